@@ -1,0 +1,90 @@
+// Splits text into words, numbers and marks, so that "Leaves heart-shaped" in a key meets "leaf"
+// and "heart shaped" in the species file.
+import unicode
+
+// `text` is in lower case and singular. `start` and `end` are byte offsets in what was written.
+pub data Word { text: Text, start: Size, end: Size }
+
+pub fn split(text: Str) -> List<Word> {
+  var found = List<Word>(), start: Size = 0
+  while start < text.size {
+    rest = text[start..]
+    (letters, _) = unicode.split_prefix_where(rest, is_letter)
+    size = max(number_size(rest), letters.size)
+    written = if size > 0 { rest[..size] } else { unicode.first_graphemes(rest, 1) }
+    end = start + written.size
+    spelled = if size > 0 { root(unicode.name_key(written)) } else { mark(written, text[end..]) }
+    if not spelled.is_empty() { found.push(Word { text: spelled, start, end }) }
+    start = end
+  }
+
+  found
+}
+
+pub fn texts(text: Str) -> List<Text> { split(text).map(word => word.text) }
+
+pub fn is_number(word: Str) -> Bool { number_size(word) > 0 }
+
+pub fn is_mark(word: Str) -> Bool { not is_number(word) and not word.chars.all(is_letter) }
+
+fn is_letter(char: Char) -> Bool {
+  if Int(char) < 128 { return char is 'a'..='z' | 'A'..='Z' }
+  not char.is_space() and not unicode.is_punctuation_or_symbol(char)
+}
+
+// "1,5" and "1/2" stay whole. They're then refused as numbers, and not mistaken for two of them.
+fn number_size(text: Str) -> Size {
+  var size: Size = 0
+  for at, byte in text.bytes {
+    if byte.is_digit() {
+      size = at + 1
+    } else if at > size or not (byte == '.' or (at > 0 and byte is ',' | '/')) {
+      break
+    }
+  }
+
+  size
+}
+
+// Returns what a mark stands for, or nothing if it only separates words.
+fn mark(written: Str, after: Str) -> Text {
+  next = unicode.trim(after)
+  match written {
+    "-" | "–" | "—" => if is_number(next) { "to" } else { "" }
+    // The stop in "5 in. long" doesn't end a sentence.
+    "." => if next.chars.first() is some(char) and not unicode.is_upper(char) { "" } else { ";" }
+    "/" | "|" => "or"
+    "[" => "("
+    "]" => ")"
+    ":" | "_" | "'" | "’" => ""
+    else => unicode.trim(written)
+  }
+}
+
+fn root(word: Str) -> Text {
+  match word {
+    "leaves" => "leaf"
+    "color" | "colors" => "colour"
+    "gray" => "grey"
+    _ if word.size <= 3 or word.ends_with("ss") or word.ends_with("us") => word
+    _ if word.ends_with("ies") => word.trim_suffix("ies") + "y"
+    _ if word.ends_with("ches") or word.ends_with("shes") => word.trim_suffix("es")
+    else => word.trim_suffix("s")
+  }
+}
+
+expect texts("Leaves heart-shaped") == texts("leaf  Heart shaped")
+expect texts("Berries, branches/STEMS") == ["berry", ",", "branch", "or", "stem"]
+expect texts("5–10.5cm") == ["5", "to", "10.5", "cm"]
+expect texts("1,5 or 1/2, 3. Then .5") == ["1,5", "or", "1/2", ",", "3", ";", "then", ".5"]
+expect texts("5 in. long.") == ["5", "in", "long", ";"]
+expect texts("3-lobed [Épineux]") == ["3", "lobed", "(", "épineux", ")"]
+expect split(" ab c")[0] == Word { text: "ab", start: 1, end: 3 }
+
+test "words are in order, and inside the text" (text: Text) {
+  var end = 0
+  for word in split(text) {
+    expect end <= word.start < word.end <= text.size
+    end = word.end
+  }
+}
