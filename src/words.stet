@@ -1,5 +1,6 @@
 // Splits text into words, numbers and marks, so that "Leaves heart-shaped" in a key meets "leaf"
 // and "heart shaped" in the species file.
+import printf
 import unicode
 
 // `text` is in lower case and singular. `start` and `end` are byte offsets in what was written.
@@ -26,6 +27,14 @@ pub fn texts(text: Str) -> List<Text> { split(text).map(word => word.text) }
 pub fn is_number(word: Str) -> Bool { number_size(word) > 0 }
 
 pub fn is_mark(word: Str) -> Bool { not is_number(word) and not word.chars.all(is_letter) }
+
+// Is this a word such as "rarely", which says that something else happens too?
+pub fn is_hedge(word: Str) -> Bool {
+  word is "usually" | "mostly" | "often" | "sometime" | "occasionally" | "rarely" | "seldom"
+}
+
+// Puts the text on one line, and makes it safe to show on a terminal.
+pub fn tidy(text: Str) -> Text { printf.replace_control_chars(unicode.words(text).join(" ")) }
 
 fn is_letter(char: Char) -> Bool {
   if Int(char) < 128 { return char is 'a'..='z' | 'A'..='Z' }
@@ -79,6 +88,7 @@ expect texts("5–10.5cm") == ["5", "to", "10.5", "cm"]
 expect texts("1,5 or 1/2, 3. Then .5") == ["1,5", "or", "1/2", ",", "3", ";", "then", ".5"]
 expect texts("5 in. long.") == ["5", "in", "long", ";"]
 expect texts("3-lobed [Épineux]") == ["3", "lobed", "(", "épineux", ")"]
+expect tidy(" a\r\n b\x1b") == "a b\u{fffd}"
 expect split(" ab c")[0] == Word { text: "ab", start: 1, end: 3 }
 
 test "words are in order, and inside the text" (text: Text) {

@@ -1,0 +1,65 @@
+// The traits that a species file describes, and each plant's record of them.
+import unicode
+import ./amounts { Unit }
+import ./values { Values, largest }
+
+// A position in `Species.traits`.
+pub type TraitId = Size
+
+pub data State { name: Text, words: List<Text> }
+
+pub type Kind =
+  // Such as a colour. A value is a position in the list, and any higher one is some other state.
+  | states(List<State>)
+  // Such as thorns, whose values are `absent` and `present`.
+  | presence
+  | measured(Unit)
+
+pub const absent = 0
+pub const present = 1
+
+// `words` are the words of the name that matter, with the part of the plant first.
+pub data Trait { name: Text, words: List<Text>, kind: Kind }
+
+// All that a plant's specimens can be, for one trait.
+pub type Recorded = Values where it.spans.size > 0
+
+// A trait that's unknown for this plant isn't in its record.
+pub data Plant { name: Text, record: Map<TraitId, Recorded> }
+
+pub data Species { traits: List<Trait>, plants: List<Plant> }
+
+pub fn name_key(name: Str) -> Text { unicode.name_key(name) }
+
+// Returns the values that the trait can have, apart from these.
+pub fn Trait.other_than(self, excluded: Values) -> Values {
+  rest = excluded.complement()
+  if @kind is :presence { rest.intersection(Values.between(absent, present)) } else { rest }
+}
+
+// Writes the values as in "white or pink", or "5–10 cm".
+pub fn Trait.show(self, shown: Values) -> Text {
+  if shown.is_empty() { return "impossible" }
+  if @other_than(shown).is_empty() { return "of any kind" }
+
+  match @kind {
+    :presence => if shown.overlaps(Values.only(present)) { "present" } else { "absent" }
+    :measured(unit) => amounts.show(shown, unit)
+    :states(states) if shown.overlaps(Values.only(largest)) => {
+      "not {state_names(states, shown.complement())}"
+    }
+    :states(states) => state_names(states, shown)
+  }
+}
+
+// Writes the values with the trait's name, as in "flower colour white or pink".
+pub fn Trait.describe(self, shown: Values) -> Text { "{@name} {@show(shown)}" }
+
+fn state_names(states: [State], shown: Values) -> Text {
+  var names = List<Text>()
+  for value, state in states {
+    if shown.overlaps(Values.only(value)) { names.push(state.name) }
+  }
+
+  names.join(" or ")
+}

@@ -1,0 +1,213 @@
+// Reads a species file: a CSV table with a row for each plant, and a column for each trait.
+import csv
+import unicode
+import ./amounts { Unit }
+import ./species { Kind, Plant, Recorded, Species, State, Trait, absent, present }
+import ./values { Values }
+import ./words { Word }
+
+pub data Mistake { line: Int, message: Text }
+
+data Row { line: Int, cells: List<Text> }
+
+// A cell that says something about its plant, which is a position among the plants.
+data Cell { plant: Size, line: Int, text: Text }
+
+pub fn parse(text: Str) -> Species {
+  rows = read_rows(text)
+  if rows.size < 2 {
+    fail Mistake { line: 1, message: "expected a row of headings, and then a row for each plant" }
+  }
+
+  (headings, body) = (rows[0], rows[1..])
+  var found = Species { traits: [], plants: name_plants(body, headings.cells.size) }
+  for column in 1..headings.cells.size {
+    heading = headings.cells[column]
+    cells = known_cells(body, column)
+    if is_remarks(heading) or (heading.is_empty() and cells.is_empty()) { continue }
+
+    var column_trait = read_heading(heading, cells)
+    if column_trait.words.is_empty() or column_trait.words.any(word => words.is_mark(word)) {
+      fail Mistake {
+        line: headings.line,
+        message: "column {column + 1} needs a heading in plain words",
+      }
+    }
+
+    if found.traits.any(other => other.words == column_trait.words) {
+      fail Mistake { line: headings.line, message: "there are two columns for {column_trait.name}" }
+    }
+
+    for cell in cells {
+      found.plants[cell.plant].record[found.traits.size] = read_cell(edit column_trait, cell)
+    }
+
+    found.traits.push(column_trait)
+  }
+
+  found
+}
+
+fn read_rows(text: Str) -> List<Row> {
+  var reader = csv.reader(text, csv.guess_separator(text)), rows = List<Row>()
+  loop {
+    has_row = reader.next() catch e { fail Mistake { line: e.line, message: "{e.kind.message()}" } }
+    if not has_row { return rows }
+
+    cells = reader.row.map(cell => words.tidy(cell))
+    if cells.any(cell => not cell.is_empty()) { rows.push(Row { line: reader.line, cells }) }
+  }
+}
+
+fn name_plants(rows: [Row], column_count: Size) -> List<Plant> {
+  var plants = List<Plant>(), seen = Set<Text>()
+  for row in rows {
+    (line, name) = (row.line, row.cells[0])
+    if row.cells.size != column_count {
+      fail Mistake { line, message: "expected {column_count} cells, but found {row.cells.size}" }
+    }
+
+    if name.is_empty() { fail Mistake { line, message: "this plant has no name" } }
+    if seen.has(species.name_key(name)) { fail Mistake { line, message: "{name} is listed twice" } }
+
+    seen.add(species.name_key(name))
+    plants.push(Plant { name, record: Map() })
+  }
+
+  plants
+}
+
+fn known_cells(rows: [Row], column: Size) -> List<Cell> {
+  var cells = List<Cell>()
+  for plant, row in rows {
+    text = row.cells[column]
+    if not is_unknown(text) { cells.push(Cell { plant, line: row.line, text }) }
+  }
+
+  cells
+}
+
+fn is_unknown(cell: Str) -> Bool {
+  cell.lower_ascii() is "" | "?" | "-" | "–" | "n/a" | "na" | "unknown" | "not known"
+    | "not recorded" | "variable"
+}
+
+// Columns such as "Scientific name" and "Notes" aren't traits.
+fn is_remarks(heading: Str) -> Bool {
+  heading.starts_with("#") or words.texts(heading).last() is some("name" | "note")
+}
+
+fn read_heading(heading: Str, cells: [Cell]) -> Trait {
+  (name, unit) = split_unit(heading.replace("_", " "))
+  kind: Kind = if unit is some(given) {
+    :measured(given)
+  } else if cells.any(cell => is_amount(cell.text)) {
+    :measured(:count)
+  } else if not cells.is_empty() and cells.all(cell => read_presence(cell.text) is not none) {
+    :presence
+  } else {
+    :states([])
+  }
+
+  Trait { name: unicode.lower(name), words: name_words(name), kind }
+}
+
+// Takes apart "Leaf length (cm)" or "leaf length cm".
+fn split_unit(heading: Str) -> (Text, Unit?) {
+  (name, rest) = if heading.ends_with(")") { heading.cut_last('(') } else { heading.cut_last(' ') }
+  written = (rest else return (heading, none)).trim_suffix(")").trim()
+  unit = words.texts(written).join(" ")
+  if amounts.length_named(unit) is some(length) { return (name.trim(), :length(length)) }
+  if not heading.ends_with(")") { return (heading, none) }
+
+  (name.trim(), if unit is "count" | "number" { :count } else { :other(written) })
+}
+
+// "Length of leaf" is named like "leaf length", and "number of petals" like "petals".
+fn name_words(name: Str) -> List<Text> {
+  var named = words.texts(name)
+  if named.find("of") is some(at) { named = named[at + 1..] + named[..at] }
+  named.filter(word => word is not "number" | "count" | "the")
+}
+
+fn is_amount(text: Str) -> Bool {
+  read_amounts(text, :count) is not none or read_amounts(text, :length(:metre)) is not none
+}
+
+fn read_amounts(text: Str, unit: Unit) -> Values? {
+  amounts.read(alternatives(text), unit, needs_unit: false)
+}
+
+// In a cell, a comma or a semicolon means "or".
+fn alternatives(text: Str) -> List<Text> {
+  words.texts(text.trim_suffix(".")).map(word => if word is "," | ";" { "or" } else { word })
+}
+
+fn read_presence(text: Str) -> Values? {
+  var found = Values {}
+  for word in alternatives(text) {
+    match word {
+      "yes" | "present" | "true" => found = found.union(Values.only(present))
+      "no" | "absent" | "false" | "none" => found = found.union(Values.only(absent))
+      else => if word != "or" { return none }
+    }
+  }
+
+  found
+}
+
+// A state that the trait doesn't have yet is added to it.
+fn read_cell(edit column_trait: Trait, cell: Cell) -> Recorded {
+  (found, expected): (Values?, Str) = match edit column_trait.kind {
+    :presence => (read_presence(cell.text), "yes or no")
+    :measured(:count) => {
+      (
+        read_amounts(cell.text, :count),
+        "a count such as 4-5, or a heading with a unit such as (cm)",
+      )
+    }
+    :measured(unit) => (read_amounts(cell.text, unit), "a number or a range such as 1.5-3")
+    :states(states) => (read_states(edit states, cell.text), "plain words such as white/pink")
+  }
+
+  Recorded.of(found else Values {}) else fail Mistake {
+    line: cell.line,
+    message: "{column_trait.name} is “{cell.text}”, but expected {expected}",
+  }
+}
+
+fn read_states(edit states: List<State>, text: Str) -> Values? {
+  var found = Values {}
+  for alternative in split_states(words.split(text)) {
+    // A plant that's "rarely pink" can be pink.
+    named = alternative.filter(word => not words.is_hedge(word.text))
+    if named.is_empty() { continue }
+    if named.any(word => words.is_mark(word.text)) { return none }
+
+    spelling = named.map(word => word.text)
+    value = states.find_where(state => state.words == spelling) else states.size
+    if value == states.size {
+      name = text[named[0].start..named[named.size - 1].end]
+      states.push(State { name: unicode.lower(name), words: spelling })
+    }
+
+    found = found.union(Values.only(value))
+  }
+
+  found
+}
+
+// "oval to round" is two states, but "3-5 lobed" is one.
+fn split_states(written: [Word]) -> List<List<Word>> {
+  var groups: List<List<Word>> = [[]]
+  for at, word in written {
+    follows_number = at > 0 and words.is_number(written[at - 1].text)
+    if word.text is "," | ";" or (word.text is "or" | "to" and not follows_number) {
+      groups.push([])
+    } else {
+      groups[groups.size - 1].push(word)
+    }
+  }
+
+  groups
+}

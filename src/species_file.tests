@@ -1,0 +1,71 @@
+// Returns what a file with one trait records for each of its plants.
+fn column(heading: Str, cells: [Str]) -> List<Text> {
+  var text = "name,{heading}\n"
+  for at, cell in cells { text.add("plant {at},\"{cell}\"\n") }
+  found = parse(text)
+  found.plants.map(plant => found.traits[0].describe(plant.record.get(0) else return "unknown"))
+}
+
+fn mistake(text: Str) -> Text {
+  _ = parse(text) catch e { return "{e.line}: {e.message}" }
+  "no mistake"
+}
+
+expect column("Flower colour", ["White", "pink/white", "red, rarely Pink", "?", ""]) == [
+  "flower colour white",
+  "flower colour white or pink",
+  "flower colour pink or red",
+  "unknown",
+  "unknown",
+]
+
+expect column("Leaf shape", ["oval to heart-shaped", "Heart shaped", "3-5 lobed"])
+  == ["leaf shape oval or heart-shaped", "leaf shape heart-shaped", "leaf shape 3-5 lobed"]
+
+expect column("Height (m)", ["1-3", "30-50 cm", "up to 2", "n/a"])
+  == ["height 1–3 m", "height 0.3–0.5 m", "height up to 2 m", "unknown"]
+
+expect column("leaf_length_cm", ["7"]) == ["leaf length 7 cm"]
+expect column("Seed weight (g)", ["0.5-2"]) == ["seed weight 0.5–2 g"]
+expect column("Petals", ["5", "4, 8"]) == ["petals 5", "petals 4 or 8"]
+
+expect column("Thorns", ["yes", "Absent", "yes/no"])
+  == ["thorns present", "thorns absent", "thorns of any kind"]
+
+test "names and notes aren't traits, and blank rows and columns are skipped" {
+  found =
+    parse("\u{feff}Name;Latin name;Notes;# source;Habit;\r\n;;;;;\r\nIvy;Hedera;(!);x;vine;\r\n")
+  expect found.traits.map(each_trait => each_trait.name) == ["habit"]
+  expect found.plants.map(plant => plant.name) == ["Ivy"]
+}
+
+expect name_words("Length of the leaves") == ["leaf", "length"]
+expect name_words("Number of petals") == ["petal"]
+
+test "a mistake is reported with its line" {
+  expect mistake(each("", "name,habit\n"))
+    == "1: expected a row of headings, and then a row for each plant"
+  expect mistake("name,habit\nIvy,vine\nIVY,tree\n") == "3: IVY is listed twice"
+  expect mistake("name,habit\n,vine\n") == "2: this plant has no name"
+  expect mistake("name,habit\nIvy,vine,tree\n") == "2: expected 2 cells, but found 3"
+  expect mistake("name,\nIvy,vine\n") == "1: column 2 needs a heading in plain words"
+  expect mistake("name,stem,Stems\nIvy,a,b\n") == "1: there are two columns for stems"
+  expect mistake("name,habit\nIvy,\"vine\n").starts_with("2: ")
+  expect mistake("name,habit\nIvy,vine?\n")
+    == "2: habit is “vine?”, but expected plain words such as white/pink"
+  expect mistake("name,height (m)\nIvy,1\nGorse,3-1\n")
+    == "3: height is “3-1”, but expected a number or a range such as 1.5-3"
+  expect mistake("name,height\nIvy,{each("1.5", "30 cm")}\n").contains("a heading with a unit")
+  expect mistake("name,petals\nIvy,5\nGorse,many\n").starts_with("3: petals is “many”")
+}
+
+test "any heading and cells are read or refused, without a panic" (
+  heading: Text,
+  cells: List<Text>,
+) {
+  var writer = csv.Writer.for_programs(',')
+  writer.write_row(["name", heading])
+  for at, cell in cells { writer.write_row(["plant {at}", cell]) }
+  found = parse(writer.take_text()) catch _ { return }
+  expect found.plants.size == cells.size
+}
