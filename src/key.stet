@@ -1,0 +1,151 @@
+// A key's pairs of choices, in the order that they're numbered, and where each choice leads.
+//
+// Pairs and choices are known by their positions from 0. Pair `n` is printed as `n + 1`, and has
+// the choices `2 * n` and `2 * n + 1`.
+
+// An ending names its plant, so a key outlasts any edit to the species file.
+pub type Destination = nowhere | pair(Size) | plant(Text)
+
+pub data Choice { text: Text = "", leads_to: Destination = :nowhere }
+
+pub type Key { pub title: Text, pub readonly choices: List<Choice> }
+  claim is_well_formed(@choices)
+
+// There are only whole pairs. A choice can only lead to a later pair, so nobody goes round in a
+// circle, and no two lead to the same one, so each choice has one path.
+pub spec fn is_well_formed(choices: [Choice]) -> Bool {
+  choices.size >= 2 and choices.size % 2 == 0 and every at, choice in choices {
+    if choice.leads_to is :pair(next) {
+      at / 2 < next < choices.size / 2 and every other in 0..choices.size {
+        other == at or choices[other].leads_to != choice.leads_to
+      }
+    }
+  }
+}
+
+pub fn Key.new() -> Key { Key { title: "", choices: [Choice {}, Choice {}] } }
+
+// Returns "1a" for the first choice, and then "1b", "2a" and so on.
+pub fn label(choice: Size) -> Text { "{choice / 2 + 1}{if choice % 2 == 0 { "a" } else { "b" }}" }
+
+// Returns the other choice of the same pair.
+pub fn partner(choice: Size) -> Size {
+  if choice % 2 == 0 { choice + 1 } else { choice - 1 }
+}
+
+pub fn Key.pair_count(self) -> Size { @choices.size / 2 }
+
+pub fn Key.set_text(edit self, choice: Size, text: Str) { @choices[choice].text = text }
+
+// Ends the choice at a plant, or nowhere. A pair that it led to stays in the key, unattached.
+pub fn Key.set_ending(edit self, choice: Size, plant: Text?) {
+  @choices[choice].leads_to = if plant is some(name) { :plant(name) } else { :nowhere }
+}
+
+// Returns the choice that leads to the pair, if any does.
+pub fn Key.choice_leading_to(self, pair: Size) -> Size? {
+  require pair < @pair_count()
+  claim if result is some(choice) {
+    choice < 2 * pair and @choices[choice].leads_to == :pair(pair)
+  } else {
+    every choice in @choices { choice.leads_to != :pair(pair) }
+  }
+
+  @choices[..2 * pair].find_last_where(choice => choice.leads_to == :pair(pair))
+}
+
+// No choice leads to an unattached pair, and it isn't where the key starts.
+pub fn Key.is_unattached(self, pair: Size) -> Bool { pair > 0 and @choice_leading_to(pair) is none }
+
+// Returns the choices that a reader makes on the way to this one, which comes last.
+pub fn Key.path_to(self, choice: Size) -> List<Size> {
+  require choice < @choices.size
+  claim result.last() == choice and every step in result { step < @choices.size }
+  claim every at in 1..result.size { @choices[result[at - 1]].leads_to == :pair(result[at] / 2) }
+  claim every other in @choices { other.leads_to != :pair(result[0] / 2) }
+
+  var path: List<Size> = [choice]
+  while @choice_leading_to(path[0] / 2) is some(step) { path.insert(0, step) }
+  path
+}
+
+// What a destination is called once a pair has been inserted at `inserted`.
+pub spec fn is_renumbered(before: Destination, after: Destination, inserted: Size) -> Bool {
+  if before is :pair(was) {
+    after is :pair(now) and now == if was < inserted { was } else { was + 1 }
+  } else {
+    after == before
+  }
+}
+
+// Where a choice is once a pair has been inserted at `inserted`.
+pub spec fn moved(choice: Int, inserted: Size) -> Int {
+  if choice < 2 * inserted { choice } else { choice + 2 }
+}
+
+// Inserts a blank pair that nothing leads to, and renumbers those after it.
+pub fn Key.insert_pair(edit self, position: Size) {
+  require position <= @pair_count()
+  claim @title == old @title and @choices.size == (old @choices).size + 2
+  claim @choices[2 * position] == Choice {} and @choices[2 * position + 1] == Choice {}
+  claim every choice in @choices { choice.leads_to != :pair(position) }
+  claim every at, before in old @choices {
+    @choices[moved(at, position)].text == before.text
+      and is_renumbered(before.leads_to, @choices[moved(at, position)].leads_to, position)
+  }
+
+  // Whatever the numbers now are, a reader who follows a choice finds the same two descriptions.
+  claim every at, before in old @choices {
+    if before.leads_to is :pair(was) {
+      @choices[moved(at, position)].leads_to is :pair(now)
+        and @choices[2 * now].text == (old @choices)[2 * was].text
+        and @choices[2 * now + 1].text == (old @choices)[2 * was + 1].text
+    }
+  }
+
+  for edit choice in @choices {
+    if choice.leads_to is :pair(next) and next >= position { choice.leads_to = :pair(next + 1) }
+  }
+
+  @choices.insert(2 * position, Choice {})
+  @choices.insert(2 * position, Choice {})
+}
+
+// Has the choice lead to a new pair, and returns that pair. If the choice led somewhere, the new
+// pair's first choice now leads there.
+pub fn Key.branch(edit self, choice: Size) -> Size {
+  require choice < @choices.size
+  claim @choices.size == (old @choices).size + 2 and choice / 2 < result < @pair_count()
+  claim @choices[choice].leads_to == :pair(result)
+  claim every at, before in old @choices {
+    @choices[moved(at, result)].text == before.text
+      and is_renumbered(
+        before.leads_to,
+        @choices[if at == choice { 2 * result } else { moved(at, result) }].leads_to,
+        result,
+      )
+  }
+
+  position = @position_for_branch(choice)
+  @insert_pair(position)
+  @choices[2 * position].leads_to = replace(edit @choices[choice].leads_to, :pair(position))
+  position
+}
+
+// Keeps the key in reading order, in which all that follows a first choice comes before what
+// follows the second.
+fn Key.position_for_branch(self, choice: Size) -> Size {
+  require choice < @choices.size
+  claim choice / 2 < result <= @pair_count()
+  claim if @choices[choice].leads_to is :pair(next) { result == next }
+
+  if @choices[choice].leads_to is :pair(next) { return next }
+
+  var last: Size = choice / 2, at = 2 * last
+  while at / 2 <= last and choice % 2 == 1 {
+    if @choices[at].leads_to is :pair(next) { last = max(last, next) }
+    at += 1
+  }
+
+  last + 1
+}
