@@ -25,6 +25,21 @@ pub spec fn is_well_formed(choices: [Choice]) -> Bool {
 
 pub fn Key.new() -> Key { Key { title: "", choices: [Choice {}, Choice {}] } }
 
+// Returns none if the choices aren't well formed.
+pub fn Key.of(title: Str, take choices: List<Choice>) -> Key? {
+  claim (result is not none) == is_well_formed(choices)
+  claim if result is some(made) { made.title == title and made.choices == choices }
+
+  if choices.size < 2 or choices.size % 2 == 1 { return none }
+  for at, choice in choices {
+    :pair(next) = choice.leads_to else continue
+    if not at / 2 < next < choices.size / 2 { return none }
+    if choices[..at].any(other => other.leads_to == choice.leads_to) { return none }
+  }
+
+  Key { title, choices }
+}
+
 // Returns "1a" for the first choice, and then "1b", "2a" and so on.
 pub fn label(choice: Size) -> Text { "{choice / 2 + 1}{if choice % 2 == 0 { "a" } else { "b" }}" }
 
@@ -148,4 +163,76 @@ fn Key.position_for_branch(self, choice: Size) -> Size {
   }
 
   last + 1
+}
+
+// The choice that led to the pair then leads nowhere, and the pairs that it led to stay in the key.
+pub fn Key.remove_pair(edit self, position: Size) {
+  require position < @pair_count() and @pair_count() > 1
+  claim @choices.size == (old @choices).size - 2
+  claim every at, after in @choices {
+    before = (old @choices)[moved(at, position)]
+    after.text == before.text
+      and if before.leads_to == :pair(position) {
+        after.leads_to is :nowhere
+      } else {
+        is_renumbered(after.leads_to, before.leads_to, position)
+      }
+  }
+
+  @choices.remove_range(2 * position, 2 * position + 2)
+  for edit choice in @choices {
+    :pair(next) = choice.leads_to else continue
+    if next == position { choice.leads_to = :nowhere }
+    if next > position { choice.leads_to = :pair(next - 1) }
+  }
+}
+
+// Returns the pairs that `attach` takes for this choice: those that nothing leads to, apart from
+// the one that the choice's own path starts at.
+pub fn Key.attachable_pairs(self, choice: Size) -> List<Size> {
+  own_start = @path_to(choice)[0] / 2
+  pairs: List<Size> = List.filled_by(@pair_count(), pair => pair)
+  pairs.filter(pair => pair != own_start and @choice_leading_to(pair) is none)
+}
+
+// Has the choice lead to the pair, and renumbers the key in reading order. If that was the first
+// pair, the key now starts where the choice's path does. Returns the choice's new position.
+pub fn Key.attach(edit self, choice: Size, pair: Size) -> Size {
+  require @attachable_pairs(choice).has(pair)
+
+  start = if pair == 0 { @path_to(choice)[0] / 2 } else { 0 }
+  var linked = @choices
+  linked[choice].leads_to = :pair(pair)
+
+  order = reading_order(linked, start)
+  var new_position: List<Size> = List.filled(order.size, 0)
+  for now, was in order { new_position[was] = now }
+
+  var renumbered = order.flat_map(was => copy linked[2 * was..2 * was + 2])
+  for edit moved_choice in renumbered {
+    if moved_choice.leads_to is :pair(was) { moved_choice.leads_to = :pair(new_position[was]) }
+  }
+
+  self = Key.of(@title, renumbered) else panic("reading order puts a pair after its choice")
+  2 * new_position[choice / 2] + choice % 2
+}
+
+// Lists `start` and all that it leads to, and then does the same for each unattached pair.
+fn reading_order(choices: [Choice], start: Size) -> List<Size> {
+  var order = List<Size>(), waiting = List<Size>()
+  for pair in reverse 0..choices.size / 2 {
+    if pair != start and choices.all(choice => choice.leads_to != :pair(pair)) {
+      waiting.push(pair)
+    }
+  }
+
+  waiting.push(start)
+  while waiting.pop() is some(pair) {
+    order.push(pair)
+    for choice in reverse choices[2 * pair..2 * pair + 2] {
+      if choice.leads_to is :pair(next) { waiting.push(next) }
+    }
+  }
+
+  order
 }

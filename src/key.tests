@@ -52,3 +52,62 @@ test "branches keep the key in reading order" (picks: List<u8>) {
   for pick in picks { _ = key.branch(pick % key.choices.size) }
   expect visited_from(key, 0) == List.filled_by(key.pair_count(), pair => pair)
 }
+
+test "removing a pair leaves what it led to unattached" {
+  var key = three_pairs()
+  _ = key.branch(0)
+  key.remove_pair(1)
+  expect outline(key) == "1a p, 1b q>3, 2a r=Ivy, 2b s, 3a t, 3b u" and key.is_unattached(1)
+}
+
+test "a branch can move to a later choice" {
+  var key = three_pairs()
+  key.set_ending(0, none)
+  expect key.attachable_pairs(5) == [1] and key.attach(5, 1) == 3
+  expect outline(key) == "1a p, 1b q>2, 2a t, 2b u>3, 3a r=Ivy, 3b s"
+}
+
+test "a new pair can become the start" {
+  var key = three_pairs()
+  key.insert_pair(3)
+  expect key.attachable_pairs(6) == [0] and key.attach(6, 0) == 0
+  expect outline(key) == "1a >2, 1b, 2a p>3, 2b q>4, 3a r=Ivy, 3b s, 4a t, 4b u"
+}
+
+test "choices that loop, meet or lead off the end aren't a key" {
+  (blank, to_second) = (Choice {}, Choice { leads_to: :pair(1) })
+  expect Key.of("", [to_second, blank, blank, blank]) is not none
+  expect Key.of("", [blank, blank, to_second, blank]) is none
+  expect Key.of("", [to_second, to_second, blank, blank]) is none
+  expect Key.of("", [to_second, blank]) is none
+  expect Key.of("", [blank, blank, blank]) is none and Key.of("", []) is none
+}
+
+// Says where each choice leads, by the texts, which don't depend on the numbering.
+fn links(key: Key) -> Map<Text, Text> {
+  Map.of(key.choices, choice => {
+    (choice.text, if choice.leads_to is :pair(next) { key.choices[2 * next].text } else { "" })
+  })
+}
+
+test "attaching changes one link, however it renumbers" (picks: List<(u8, Bool)>, a: u8, b: u8) {
+  var key = Key.new()
+  for (pick, is_attached) in picks {
+    if is_attached {
+      _ = key.branch(pick % key.choices.size)
+    } else {
+      key.insert_pair(pick % (key.pair_count() + 1))
+    }
+  }
+
+  key.insert_pair(key.pair_count())
+  for at in 0..key.choices.size { key.set_text(at, "was {at}") }
+  choice = a % key.choices.size
+  pairs = key.attachable_pairs(choice)
+  pair = pairs[b % pairs.size]
+
+  var expected = links(key)
+  expected["was {choice}"] = "was {2 * pair}"
+  now = key.attach(choice, pair)
+  expect links(key) == expected and key.choices[now].text == "was {choice}"
+}
