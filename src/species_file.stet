@@ -127,7 +127,7 @@ fn split_unit(heading: Str) -> (Text, Unit?) {
 fn name_words(name: Str) -> List<Text> {
   var named = words.texts(name)
   if named.find("of") is some(at) { named = named[at + 1..] + named[..at] }
-  named.filter(word => word is not "number" | "count" | "the")
+  named.filter(word => word is not "number" | "count" | "the" | "plant")
 }
 
 fn is_amount(text: Str) -> Bool {

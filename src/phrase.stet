@@ -1,0 +1,170 @@
+// Recognizes one phrase, such as "leaves not opposite", as a statement about one trait.
+//
+// A wrong reading would strike off the wrong plants, so a phrase is recognized only if every word
+// of it is understood, and just one trait fits.
+import ./amounts { Unit }
+import ./profile { Statement }
+import ./species { State, Trait, TraitId }
+import ./values { Values }
+
+// What the clause has been talking about, as "Leaves opposite, 5 cm long" goes on about leaves.
+pub type Subject = unstated | part(List<Text>) | unknown
+
+// `subject` is for the next phrase.
+pub data Meaning { statement: Statement, is_negated: Bool, subject: Subject }
+
+pub type Outcome = recognized(Meaning) | ambiguous(List<TraitId>) | unrecognized
+
+// How a phrase reads for one trait. `named` has those words of the trait's name that it uses.
+data Fit { named: List<Text> = [], allowed: Values = Values {}, is_negated: Bool = false }
+
+const presence_states: List<State> = [
+  State { name: "absent", words: ["absent"] },
+  State { name: "present", words: ["present"] },
+]
+
+pub fn read(written: [Text], traits: [Trait], subject: Subject) -> Outcome {
+  about: Subject = if written.has("plant") { :unstated } else { subject }
+  var fits = List<(TraitId, Fit)>()
+  for trait_id, candidate in traits {
+    fit = fit_to(written, candidate) else continue
+    if is_about(candidate, fit, about, written.has("plant")) { fits.push((trait_id, fit)) }
+  }
+
+  exact = fits.filter(((trait_id, fit)) => traits[trait_id].words.all(word => fit.named.has(word)))
+  best = if exact.is_empty() { fits } else { exact }
+  if best.is_empty() { return :unrecognized }
+  if best.size > 1 { return :ambiguous(best.map(((trait_id, _)) => trait_id)) }
+
+  (trait_id, fit) = best[0]
+  found = traits[trait_id]
+  allowed = if fit.is_negated { found.other_than(fit.allowed) } else { fit.allowed }
+  names_part = fit.named.has(found.words[0]) and found.words[0] is not "height" | "length" | "width"
+  :recognized(Meaning {
+    statement: Statement { trait_id, allowed },
+    is_negated: fit.is_negated,
+    subject: if names_part { :part(part_words(found)) } else { about },
+  })
+}
+
+// Keeps "Stems hollow, hairy" from being taken for hairy leaves.
+fn is_about(candidate: Trait, fit: Fit, subject: Subject, says_plant: Bool) -> Bool {
+  unnamed = part_words(candidate).filter(word => not fit.named.has(word))
+  if unnamed.is_empty() { return true }
+
+  match subject {
+    :part(part) =>
+      unnamed.all(word => part.has(word)) and part.all(word => candidate.words.has(word))
+    // A state can stand by itself, as "Shrub" does.
+    :unstated => {
+      is_bare_state = candidate.kind is :states(_) and fit.named.is_empty()
+      is_bare_state and (candidate.words.size == 1 or not says_plant)
+    }
+    :unknown => false
+  }
+}
+
+// Returns the words of the trait's name that can't be left out. "Leaves oval" will do for the leaf
+// shape, but "Leaves red" isn't about the leaf stalk.
+fn part_words(of_trait: Trait) -> List<Text> {
+  last = of_trait.words.size - 1
+  is_whole = last == 0 or of_trait.kind is :presence or is_lesser_part(of_trait.words[last])
+  copy of_trait.words[..if is_whole { last + 1 } else { last }]
+}
+
+fn is_lesser_part(word: Str) -> Bool {
+  word is "stalk" | "stem" | "underside" | "tip" | "base" | "vein" | "midrib" | "sheath" | "bud"
+    or word is "hair" | "node" | "pith" | "sap" | "lobe" | "spot" | "centre" | "center"
+}
+
+fn fit_to(written: [Text], candidate: Trait) -> Fit? {
+  match candidate.kind {
+    :measured(unit) => fit_amount(written, candidate, unit)
+    :states(states) => {
+      fit = try fit_states(written, candidate, states)
+      if fit.allowed.is_empty() { none } else { fit }
+    }
+    // "With thorns" says that they're present.
+    :presence => {
+      var fit = try fit_states(written, candidate, presence_states)
+      if fit.named.is_empty() and fit.allowed.is_empty() { return none }
+      if fit.allowed.is_empty() { fit.allowed = Values.only(species.present) }
+      fit
+    }
+  }
+}
+
+fn fit_states(written: [Text], candidate: Trait, states: [State]) -> Fit? {
+  var fit = Fit {}, at: Size = 0, needs_or = false
+  while at < written.size {
+    if longest_state(written[at..], states) is some(value) {
+      if needs_or { return none }
+      fit.allowed = fit.allowed.union(Values.only(value))
+      needs_or = true
+      at += states[value].words.size
+      continue
+    }
+
+    if needs_or and written[at] is "or" | "nor" | "to" {
+      needs_or = false
+    } else if not fit.take_word(written[at], candidate, fit.allowed.is_empty()) {
+      return none
+    }
+
+    at += 1
+  }
+
+  if needs_or or fit.allowed.is_empty() { fit } else { none }
+}
+
+fn longest_state(written: [Text], states: [State]) -> Size? {
+  var best: Size? = none, best_size = 0
+  for value, state in states {
+    if state.words.size > best_size and written.first_items(state.words.size) == state.words {
+      (best, best_size) = (value, state.words.size)
+    }
+  }
+
+  best
+}
+
+fn fit_amount(written: [Text], candidate: Trait, unit: Unit) -> Fit? {
+  var fit = Fit {}, amount = List<Text>()
+  for word in written {
+    // "Longer" is both the name of a trait and a comparison.
+    is_taken = fit.take_word(word, candidate, amount.is_empty())
+    if not is_taken and dimension(word) != word { return none }
+    if not is_taken or amounts.is_comparison(word) { amount.push(word) }
+  }
+
+  Fit { ..fit, allowed: try amounts.read(amount, unit, needs_unit: true) }
+}
+
+// Takes a word that isn't part of the value. Returns false if it has no place in the phrase.
+fn Fit.take_word(edit self, word: Str, candidate: Trait, is_before_value: Bool) -> Bool {
+  if candidate.words.first_where(name => name == word or name == dimension(word)) is some(name) {
+    @named.push(name)
+  } else if is_negation(word) and is_before_value and not @is_negated {
+    @is_negated = true
+  } else {
+    return is_filler(word)
+  }
+
+  true
+}
+
+table dimension(word: Str) -> Str {
+  "long" or "longer"                       => "length"
+  "tall" or "taller" or "high" or "higher" => "height"
+  "wide" or "wider" or "narrower" or "broad" or "across" => "width"
+  else                                     => word
+}
+
+pub fn is_negation(word: Str) -> Bool {
+  word is "not" | "no" | "non" | "none" | "never" | "neither" | "without" | "lacking"
+}
+
+pub fn is_filler(word: Str) -> Bool {
+  word is "a" | "an" | "the" | "is" | "are" | "has" | "have" | "with" | "of" | "either"
+    or word is "plant" | "number" | "count"
+}
