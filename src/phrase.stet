@@ -160,11 +160,18 @@ table dimension(word: Str) -> Str {
   else                                     => word
 }
 
+// "2 cm wide" plainly isn't about a length.
+pub fn names_other_dimension(written: [Text], measured: Trait) -> Bool {
+  dimensions = written.filter(word => dimension(word) != word)
+  not dimensions.is_empty()
+    and not dimensions.any(word => measured.words.has(Text(dimension(word))))
+}
+
 pub fn is_negation(word: Str) -> Bool {
   word is "not" | "no" | "non" | "none" | "never" | "neither" | "without" | "lacking"
 }
 
-pub fn is_filler(word: Str) -> Bool {
+fn is_filler(word: Str) -> Bool {
   word is "a" | "an" | "the" | "is" | "are" | "has" | "have" | "with" | "of" | "either"
     or word is "plant" | "number" | "count"
 }

@@ -1,0 +1,194 @@
+// Reads a choice's whole description: finds the statements in it, and the prose that's left.
+//
+// Semicolons and full stops divide it into clauses, and commas divide those into phrases. What's in
+// brackets is a remark, which never states anything.
+import ./amounts
+import ./phrase { Meaning, Subject }
+import ./profile { Statement }
+import ./species { Trait, TraitId }
+import ./words { Word }
+
+// `start` and `end` are byte offsets in the description.
+pub data Stated { statement: Statement, start: Size, end: Size }
+
+pub data Prose { reason: Reason, start: Size, end: Size }
+
+// Why some words rule nothing out.
+pub type Reason =
+  | remark
+  | unrecognized
+  | ambiguous(List<TraitId>)
+  // They were recognized, but other words may take them back, as in "white, rarely pink".
+  | qualified
+
+pub data Reading { stated: List<Stated> = [], prose: List<Prose> = [] }
+
+pub fn Reading.statements(self) -> List<Statement> { @stated.map(stated => stated.statement) }
+
+// Words that are read together. Clauses are numbered from 0.
+data Piece { words: List<Word>, clause: Int, is_remark: Bool = false } where words.size > 0
+
+data Found { stated: Stated, clause: Int, is_negated: Bool }
+
+type Reader {
+  found: List<Found> = [],
+  unread: List<(Piece, Reason)> = [],
+  subject: Subject = :unstated,
+}
+
+pub fn read(text: Str, traits: [Trait]) -> Reading {
+  var reader = Reader {}, clause = 0
+  for piece in split_pieces(words.split(text)) {
+    if replace(edit clause, piece.clause) != piece.clause { reader.subject = :unstated }
+    if piece.is_remark { reader.unread.push((piece, :remark)) } else { reader.add(piece, traits) }
+  }
+
+  var reading = Reading {}
+  for found in reader.found {
+    if reader.unread.any(((piece, _)) => may_qualify(piece, found, traits)) {
+      reading.prose.push(Prose {
+        reason: :qualified,
+        start: found.stated.start,
+        end: found.stated.end,
+      })
+    } else {
+      reading.stated.push(found.stated)
+    }
+  }
+
+  for (piece, reason) in reader.unread {
+    reading.prose.push(Prose { reason, start: piece.start(), end: piece.end() })
+  }
+
+  reading
+}
+
+fn Piece.start(self) -> Size { @words[0].start }
+fn Piece.end(self) -> Size { @words[@words.size - 1].end }
+fn Piece.texts(self) -> List<Text> { @words.map(word => word.text) }
+
+fn split_pieces(written: [Word]) -> List<Piece> {
+  var pieces = List<Piece>(), current = List<Word>(), remark = List<Word>(), clause = 0, depth = 0
+  for word in written {
+    if word.text == "(" {
+      depth += 1
+    } else if depth > 0 and word.text == ")" {
+      depth -= 1
+      if depth == 0 { end_piece(edit pieces, edit remark, clause, is_remark: true) }
+    } else if depth > 0 {
+      remark.push(word)
+    } else if word.text is "," | ";" {
+      end_piece(edit pieces, edit current, clause)
+      if word.text == ";" { clause += 1 }
+    } else {
+      current.push(word)
+    }
+  }
+
+  end_piece(edit pieces, edit current, clause)
+  end_piece(edit pieces, edit remark, clause, is_remark: true)
+  pieces
+}
+
+fn end_piece(
+  edit pieces: List<Piece>,
+  edit pending: List<Word>,
+  clause: Int,
+  is_remark: Bool = false,
+) {
+  if pending.is_empty() { return }
+  pieces.push(Piece { words: replace(edit pending, []), clause, is_remark })
+}
+
+fn Reader.add(edit self, take piece: Piece, traits: [Trait]) {
+  var rest = piece
+  while @add_up_to_joint(rest, traits) is some(remainder) { rest = remainder }
+
+  texts = rest.texts()
+  continues = texts[0] is "or" | "and"
+  reason: Reason = match phrase.read(texts[if continues { 1 } else { 0 }..], traits, @subject) {
+    :recognized(meaning) => if @accept(rest, meaning) { return } else { :unrecognized }
+    :ambiguous(trait_ids) => :ambiguous(trait_ids)
+    :unrecognized => :unrecognized
+  }
+
+  @unread.push((rest, reason))
+  @subject = subject_after_prose(texts, traits, @subject)
+}
+
+// Takes the first statement of a piece such as "shrub with thorns", and returns the rest. It leaves
+// one that's a single statement, such as "petals between 4 and 6".
+fn Reader.add_up_to_joint(edit self, piece: Piece, traits: [Trait]) -> Piece? {
+  texts = piece.texts()
+  for at in 1..texts.size - 1 {
+    if texts[at] is not "and" | "with" | "without" { continue }
+    :recognized(meaning) = phrase.read(texts[..at], traits, @subject) else continue
+
+    // It isn't plain how far the "not" reaches in "not a shrub with thorns".
+    if meaning.is_negated and texts[at] != "and" { return none }
+    if phrase.read(texts, traits, @subject) is :recognized(_) { return none }
+    if not @accept(Piece { ..piece, words: piece.words[..at] }, meaning) { return none }
+    return Piece { ..piece, words: piece.words[at..] }
+  }
+
+  none
+}
+
+// Adds the statement, or joins it to the one before in a list such as "white, pink or red". Returns
+// false if it isn't plain how the two go together.
+fn Reader.accept(edit self, piece: Piece, meaning: Meaning) -> Bool {
+  is_alternative = piece.words[0].text == "or"
+  if edit @found.last() is some(last)
+      and last.clause == piece.clause
+      and last.stated.statement.trait_id == meaning.statement.trait_id
+      and not meaning.is_negated {
+    if last.is_negated { return false }
+
+    edit allowed = last.stated.statement.allowed
+    if is_alternative or not allowed.overlaps(meaning.statement.allowed) {
+      allowed = allowed.union(meaning.statement.allowed)
+      last.stated.end = piece.end()
+      return true
+    }
+  }
+
+  if is_alternative { return false }
+
+  stated = Stated { statement: meaning.statement, start: piece.start(), end: piece.end() }
+  @found.push(Found { stated, clause: piece.clause, is_negated: meaning.is_negated })
+  @subject = meaning.subject
+  true
+}
+
+// A clause is still about leaves after "glossy" or "Leaves glossy", but anything longer may have
+// changed the subject.
+fn subject_after_prose(texts: [Text], traits: [Trait], before: Subject) -> Subject {
+  match texts {
+    [first] | [first, _] if traits.any(known => known.words[0] == first) => :part([first])
+    [_] if before is :part(_) => before
+    else => :unknown
+  }
+}
+
+// Could these unread words allow something that the statement doesn't?
+fn may_qualify(piece: Piece, found: Found, traits: [Trait]) -> Bool {
+  texts = piece.texts()
+  is_condition = texts[0] is "if" | "when" | "otherwise" | "else" and not piece.is_remark
+  if is_condition or texts[0] is "or" | "unless" | "except" { return true }
+  if piece.clause != found.clause and not texts.any(word => words.is_hedge(word)) { return false }
+  if texts.all(
+    word => words.is_hedge(word) or phrase.is_negation(word) or word is "but" | "alway"
+  ) {
+    return true
+  }
+
+  stated_trait = traits[found.stated.statement.trait_id]
+  match stated_trait.kind {
+    :states(states) => states.any(state => state.words.all(word => texts.has(word)))
+    :presence => texts.any(word => word is "absent" | "present" or phrase.is_negation(word))
+    :measured(_) => {
+      texts.any(word => words.is_number(word) or amounts.is_comparison(word))
+        and not phrase.names_other_dimension(texts, stated_trait)
+    }
+  }
+}
