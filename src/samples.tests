@@ -1,6 +1,30 @@
 // The example's species file, for other modules' tests.
+import ./key { Choice, Destination, Key }
 import ./species_file
 
 const plants_csv: [u8] = embed "../example/plants.csv"
 
 pub const flora = species_file.parse(plants_csv.utf8_lossy())
+
+// Makes a key from a line for each choice, such as "Shrub > 2" or "Vine > Kudzu".
+pub fn key_of(lines: [Str]) -> Key {
+  choices = lines.map(line => {
+    (text, target) = line.cut('>')
+    name = (target else "").trim()
+    leads_to: Destination = if name.to_int() is some(number) {
+      :pair(number - 1)
+    } else if name.is_empty() {
+      :nowhere
+    } else {
+      :plant(name)
+    }
+
+    Choice { text: text.trim(), leads_to }
+  })
+
+  Key.of("Weeds", choices) else panic("the test's key is well formed")
+}
+
+pub fn plant(name: Str) -> Size {
+  flora.plants.find_where(each_plant => each_plant.name == name) else panic("no such plant")
+}
