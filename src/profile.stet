@@ -49,6 +49,29 @@ pub fn Profile.narrow(self, trait_id: TraitId, given: Values) -> Values {
   if @allowed.get(trait_id) is some(allowed) { allowed.intersection(given) } else { given }
 }
 
+// Returns a trait whose statements contradict each other, if there is one.
+pub fn Profile.impossible_trait(self) -> TraitId? {
+  claim (result is none) == every trait_id: TraitId {
+    any value: Int { @allows(trait_id, value) }
+  }
+
+  for trait_id, allowed in @allowed {
+    if allowed.is_empty() {
+      prove every value: Int { not @allows(trait_id, value) }
+      return trait_id
+    }
+  }
+
+  prove every trait_id: TraitId {
+    @allows(
+      trait_id,
+      if @allowed.get(trait_id) is some(allowed) { allowed.spans[0].low } else { 0 },
+    )
+  }
+
+  none
+}
+
 // Returns a trait that rules the plant out, if there is one.
 pub fn Profile.conflict(self, plant: Plant) -> TraitId? {
   claim (result is none) == every trait_id, recorded in plant.record {
