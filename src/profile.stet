@@ -91,6 +91,10 @@ pub fn Profile.conflict(self, plant: Plant) -> TraitId? {
   none
 }
 
+pub fn Profile.admits_any(self, plants: [Plant]) -> Bool {
+  plants.any(plant => @conflict(plant) is none)
+}
+
 // Returns the positions of the plants that the statements don't rule out.
 pub fn possible_plants(plants: [Plant], statements: [Statement]) -> List<Size> {
   claim every at, plant in plants { result.has(at) == could_be(plant, statements) }

@@ -1,8 +1,9 @@
 // Follows every path through a key, and flags what would mislead a volunteer.
-import ./key { Key }
+import ./contrast { Fork, Gap }
+import ./key { Choice, Key }
 import ./profile { Statement, could_be }
 import ./reading { Reading }
-import ./species { Plant, Species }
+import ./species { Plant, Species, TraitId }
 
 // Plants are positions in `Species.plants`.
 pub type Flag =
@@ -10,15 +11,28 @@ pub type Flag =
   | contradicts_record(Size)
   // The choice ends at a name that isn't in the species file.
   | unknown_plant
+  // The choice ends at one plant, but its path doesn't rule out these others.
+  | also_possible(List<Size>)
+  // Nothing can be as both this choice and the path to it say, for this trait.
+  | contradicts_path(TraitId)
+  | fits_no_plant
   | no_description
   | leads_nowhere
-  | unattached
+
+pub type PairFlag = overlap | left_out(List<Size>) | gap(Gap) | unattached
 
 // What's known about one choice.
 pub data Finding { possible: List<Size>, flags: List<Flag> }
 
-// There's a reading and a finding for each of the key's choices.
-pub data Review { readings: List<Reading>, findings: List<Finding> }
+pub data Review {
+  // These have an item for each of the key's choices.
+  readings: List<Reading>,
+  findings: List<Finding>,
+  // This has one for each pair.
+  pair_flags: List<List<PairFlag>>,
+  // The plants that no choice ends at.
+  without_ending: List<Size>,
+}
 
 pub fn Review.new(reviewed: Key, flora: Species) -> Review {
   claim result.findings.size == reviewed.choices.size
@@ -36,12 +50,24 @@ pub fn Review.new(reviewed: Key, flora: Species) -> Review {
   readings = reviewed.choices.map(choice => reading.read(choice.text, flora.traits))
   var findings = List<Finding>()
   for choice in 0..reviewed.choices.size {
-    findings.push(
-      examine(reviewed, choice, stated_along(reviewed.path_to(choice), readings), flora.plants)
-    )
+    path = reviewed.path_to(choice)
+    var finding = examine(reviewed.choices[choice], stated_along(path, readings), flora.plants)
+    if dead_end(path, readings, flora.plants) is some(flag) { finding.flags.push(flag) }
+    findings.push(finding)
   }
 
-  Review { readings, findings }
+  pair_flags =
+    List.filled_by(reviewed.pair_count(), pair => examine_pair(reviewed, pair, readings, flora))
+  Review { readings, findings, pair_flags, without_ending: without_ending(reviewed, flora.plants) }
+}
+
+pub fn fork_at(reviewed: Key, pair: Size, readings: [Reading]) -> Fork {
+  path = reviewed.path_to(2 * pair)
+  Fork {
+    before: stated_along(path[..path.size - 1], readings),
+    first: readings[2 * pair].statements(),
+    second: readings[2 * pair + 1].statements(),
+  }
 }
 
 // Returns all that these choices state.
@@ -55,23 +81,21 @@ pub fn stated_along(path: [Size], readings: [Reading]) -> List<Statement> {
   path.flat_map(step => readings[step].statements())
 }
 
-fn examine(reviewed: Key, choice: Size, statements: [Statement], plants: [Plant]) -> Finding {
+fn examine(choice: Choice, statements: [Statement], plants: [Plant]) -> Finding {
   claim every at, plant in plants {
     result.flags.has(:contradicts_record(at))
-      == (reviewed.choices[choice].leads_to == :plant(plant.name)
-        and not could_be(plant, statements))
+      == (choice.leads_to == :plant(plant.name) and not could_be(plant, statements))
   }
 
   possible = profile.possible_plants(plants, statements)
   var flags = List<Flag>()
-  match reviewed.choices[choice].leads_to {
+  match choice.leads_to {
     :plant(name) => flags = ending_flags(name, possible, plants)
     :nowhere => flags.push(:leads_nowhere)
     :pair(_) => {}
   }
 
-  if reviewed.choices[choice].text.is_blank() { flags.push(:no_description) }
-  if choice % 2 == 0 and reviewed.is_unattached(choice / 2) { flags.push(:unattached) }
+  if choice.text.is_blank() { flags.push(:no_description) }
   Finding { possible, flags }
 }
 
@@ -86,5 +110,40 @@ fn ending_flags(name: Text, possible: [Size], plants: [Plant]) -> List<Flag> {
   }
 
   if not plants.any(plant => plant.name == name) { flags.push(:unknown_plant) }
+
+  others = possible.filter(at => plants[at].name != name)
+  if flags.is_empty() and not others.is_empty() { flags.push(:also_possible(others)) }
   flags
+}
+
+// Flags the choice that comes last in the path, if it's the first that nothing can get past.
+fn dead_end(path: [Size], readings: [Reading], plants: [Plant]) -> Flag? {
+  claim result is not some(:contradicts_record(_))
+
+  after = profile.gather(stated_along(path, readings))
+  is_open = after.impossible_trait() is none and after.admits_any(plants)
+  if is_open { return none }
+
+  before = profile.gather(stated_along(path[..path.size - 1], readings))
+  if before.impossible_trait() is not none { return none }
+  if after.impossible_trait() is some(trait_id) { return :contradicts_path(trait_id) }
+  if before.admits_any(plants) { :fits_no_plant } else { none }
+}
+
+fn examine_pair(reviewed: Key, pair: Size, readings: [Reading], flora: Species) -> List<PairFlag> {
+  fork = fork_at(reviewed, pair, readings)
+  var flags = List<PairFlag>()
+  if fork.overlaps() { flags.push(:overlap) }
+
+  left_out = fork.left_out(flora)
+  if not left_out.is_empty() { flags.push(:left_out(left_out)) }
+  for gap in fork.gaps(flora) { flags.push(:gap(gap)) }
+  if reviewed.is_unattached(pair) { flags.push(:unattached) }
+  flags
+}
+
+fn without_ending(reviewed: Key, plants: [Plant]) -> List<Size> {
+  endings = Set.of(reviewed.choices.map(choice => choice.leads_to))
+  everyone: List<Size> = List.filled_by(plants.size, at => at)
+  everyone.filter(at => not endings.has(:plant(plants[at].name)))
 }
