@@ -1,4 +1,5 @@
 // The example's species file, for other modules' tests.
+import ./draft { Draft }
 import ./key { Choice, Destination, Key }
 import ./species_file
 
@@ -28,3 +29,5 @@ pub fn key_of(lines: [Str]) -> Key {
 pub fn plant(name: Str) -> Size {
   flora.plants.find_where(each_plant => each_plant.name == name) else panic("no such plant")
 }
+
+pub fn draft_of(lines: [Str]) -> Draft { Draft.new(key_of(lines), Frozen.of(flora)) }

@@ -1,0 +1,30 @@
+// A key together with its review, which is worked out once for each edit.
+import ./key { Key }
+import ./profile { Statement }
+import ./review { Review }
+import ./species { Species }
+
+pub type Draft {
+  pub readonly key: Key,
+  pub readonly flora: Frozen<Species>,
+  pub readonly review: Review,
+}
+
+pub fn Draft.new(take written: Key, take flora: Frozen<Species>) -> Draft {
+  Draft { review: Review.new(written, flora.value), key: written, flora }
+}
+
+// Returns what the path to the choice states, and what the choice has begun to state before the
+// caret, which is a byte offset in its text.
+pub fn Draft.stated_at(self, choice: Size, caret: Size) -> List<Statement> {
+  path = @key.path_to(choice)
+  begun = @review.readings[choice].stated.filter(stated => stated.start < caret)
+  review.stated_along(path[..path.size - 1], @review.readings)
+    + begun.map(stated => stated.statement)
+}
+
+// Writes what the statements add up to, with an item for each trait.
+pub fn Draft.summary(self, statements: [Statement]) -> List<Text> {
+  profile.gather(statements).allowed
+    .map((trait_id, allowed) => @flora.traits[trait_id].describe(allowed))
+}
