@@ -106,6 +106,25 @@ pub fn read(written: [Text], unit: Unit, needs_unit: Bool) -> Values? {
   total.union(try shape.values())
 }
 
+// Returns a number with few digits, near the middle, that's at least `low` and is below `limit`.
+pub fn round_number(low: Value, limit: Value, unit: Unit) -> Value? {
+  middle = low + (limit - low) / 2
+  var step = if unit is :count { 1 } else { unit.steps_per_millionth() }, best: Value? = none
+  loop {
+    below = middle - middle % step
+    if below >= low and below < limit {
+      best = below
+    } else if below < low and step < limit - below {
+      best = below + step
+    } else {
+      return best
+    }
+
+    if step > limit / 10 { return best }
+    step *= 10
+  }
+}
+
 // Writes the values in the words that `read` takes.
 pub fn show(amounts: Values, unit: Unit) -> Text {
   ranges = amounts.spans.sorted_by(span => span.low).map(span => show_span(span, unit))

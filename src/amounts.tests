@@ -46,3 +46,9 @@ test "an amount that's shown reads back the same" (a: u8, b: u8, length: Length)
   expect read_text(show(amounts, unit), unit) == amounts
   expect read_text(show(amounts.complement(), unit), unit) == amounts.complement()
 }
+
+expect round_number(3, 19, :count) == 10
+expect round_number(4, 5, :count) == 4
+expect round_number(22, 29, :count) == 25
+expect round_number(0, 1, :count) == 0
+expect round_number(1, 99, centimetres) is none

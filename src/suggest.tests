@@ -1,0 +1,90 @@
+import ./contrast { Fork }
+import ./samples
+import ./species_file
+
+fn suggested(file: Str, path: Str = "") -> Text {
+  flora = species_file.parse(file)
+  found = best(flora, reading.read(path, flora.traits).statements()) else return "none"
+  "{found.first.text} {found.first.plant_count}, {found.second.text} {found.second.plant_count}"
+}
+
+expect suggested("name,habit,thorns\nA,tree,yes\nB,tree,yes\nC,tree,no\nD,vine,no")
+  == "Thorns present 2, Thorns absent 2"
+
+expect suggested("name,habit\nA,tree\nB,vine\nC,vine\nD,herb")
+  == "Habit tree or herb 2, Habit vine 2"
+
+expect suggested("name,height (m)\nA,1-2\nB,2-3.5\nC,12-14\nD,15")
+  == "Height up to 10 m 2, Height over 10 m 2"
+
+expect suggested("name,habit\nA,tree\nB,vine\nC,?") == "Habit tree 2, Habit not tree 2"
+
+expect suggested("name,habit,petals\nA,tree,4\nB,tree,5\nC,vine,4\nD,vine,4", "Tree")
+  == "Petals up to 4 1, Petals 5 or more 1"
+
+expect suggested("name,habit\nA,tree\nB,tree/vine") == "none"
+expect suggested("name,habit\nA,tree") == "none"
+
+test "many states are still divided evenly" {
+  var file = "name,colour\n"
+  for at in 0..12 { file.add("plant {at},shade {at}\n") }
+  expect suggested(file).ends_with("shade 9 or shade 11 6")
+}
+
+// Takes each suggestion, and checks it by reading its words. Returns the number of pairs.
+fn follow_suggestions(flora: Species, before: List<Statement>) -> Int {
+  found = best(flora, before) else return 0
+  fork = Fork {
+    before,
+    first: reading.read(found.first.text, flora.traits).statements(),
+    second: reading.read(found.second.text, flora.traits).statements(),
+  }
+
+  expect not fork.overlaps() and fork.left_out(flora) == [] and fork.gaps(flora) == []
+
+  (first, second) = (before + fork.first, before + fork.second)
+  expect profile.possible_plants(flora.plants, first).size == found.first.plant_count
+  expect profile.possible_plants(flora.plants, second).size == found.second.plant_count
+  1 + follow_suggestions(flora, first) + follow_suggestions(flora, second)
+}
+
+test "the suggestions alone tell the example's plants apart" {
+  expect follow_suggestions(samples.flora, []) >= samples.flora.plants.size - 1
+}
+
+type Digit = Int where 0 <= it <= 9
+
+table Colour | cell: Str {
+  white      | "white"
+  red        | "red"
+  blue       | "blue"
+  mixed      | "red/white"
+  unknown    | "?"
+}
+
+test "a suggestion has no overlap or gap, and no cut is more even" (
+  rows: List<(Colour, Digit, Digit)>,
+) {
+  var file = "name,flower colour,leaf length (in)\nfirst,?,?\n"
+  for at, (colour, a, b) in rows.first_items(8) {
+    file.add("p{at},{colour.cell},{min(a, b)}-{max(a, b)}\n")
+  }
+
+  flora = species_file.parse(file)
+  _ = follow_suggestions(flora, [])
+
+  larger_side = if best(flora, []) is some(found) {
+    max(found.first.plant_count, found.second.plant_count)
+  } else {
+    flora.plants.size
+  }
+
+  for cut in 0..10 {
+    sides = ["up to", "over"].map(word => {
+      statements = reading.read("Leaves {word} {cut} in", flora.traits).statements()
+      profile.possible_plants(flora.plants, statements).size
+    })
+
+    expect larger_side <= max(sides[0], sides[1])
+  }
+}
