@@ -1,0 +1,45 @@
+import system { FakeDisk }
+import ./samples { key_of }
+
+with Fs, Disk, FileInfo, FileControl = FakeDisk.new()
+
+test "any key reads back as it was written" (title: Text, steps: List<(u8, Text, Text?)>) {
+  var written = Key.new()
+  written.title = title
+  for (pick, text, plant) in steps {
+    choice = pick % written.choices.size
+    written.set_text(choice, text)
+    if plant is none { _ = written.branch(choice) } else { written.set_ending(choice, plant) }
+  }
+
+  expect decode(encode(written).bytes) == written
+}
+
+test "what isn't a well-formed key is refused" {
+  first = each(`"go_to":0`, `"go_to":1`, `"go_to":3`, `"go_to":2,"plant":"Ivy"`, `"colour":"red"`)
+  blank = `{"text":""}`
+  text =
+    `{"title":"","pairs":[{"a":{"text":"",` + first + `},"b":_},{"a":_,"b":_}]}`.replace("_", blank)
+  expect decode(text.bytes) fails NotAKey { .. }
+  expect decode(text.replace(first, `"go_to":2`).bytes).pair_count() == 2
+  expect decode(each("", "name,habit", `{"title":"","pairs":[]}`).bytes) fails NotAKey { .. }
+}
+
+test "of two editors on one file, the later doesn't overwrite the earlier" {
+  var mine = load("key.json"), theirs = load("key.json")
+  theirs.save("key.json", key_of(["Tree", "Vine"]))
+  expect mine.save("key.json", key_of(["Shrub", "Herb"])) fails ChangedElsewhere {}
+
+  theirs.save("key.json", key_of(["Tree", "Herb"]))
+  expect load("key.json").key == key_of(["Tree", "Herb"])
+}
+
+test "a failed save can be tried again" {
+  var file = load("key.json")
+  file.save("key.json", key_of(["Tree", "Vine"]))
+  simulate(() => file.save("key.json", key_of(["Shrub", "Vine"])) catch _ {})
+  if file.holds(key_of(["Tree", "Vine"])) { expect load("key.json").key == file.key }
+
+  file.save("key.json", key_of(["Herb", "Vine"]))
+  expect load("key.json").key == key_of(["Herb", "Vine"])
+}
