@@ -2,6 +2,8 @@
 import extra/tui { Editor, Event }
 import ./draft { Draft }
 import ./key { Key }
+import ./messages
+import ./outlook { Outlook }
 import ./species { Species }
 
 // The state is copied for each event, so whatever is large is Frozen.
@@ -20,6 +22,10 @@ fn editor_for(written: Key, choice: Size) -> Editor {
   Editor.with_text(written.choices[choice].text, [])
 }
 
+pub fn App.outlook(self) -> Outlook {
+  Outlook.new(@draft.value, @choice, @editor.before_cursor.size)
+}
+
 // Puts the caret at the end of the choice.
 pub fn App.go_to(edit self, choice: Size) {
   @choice = choice
@@ -29,6 +35,15 @@ pub fn App.go_to(edit self, choice: Size) {
 // Stops at the first choice or the last.
 pub fn App.move_by(edit self, choices: Int) {
   @go_to((@choice + choices).clamp(0, @draft.key.choices.size - 1))
+}
+
+// Goes to the next choice that's flagged, round the end of the key. `step` is 1 or -1.
+pub fn App.go_to_flag(edit self, step: Int) {
+  count = @draft.key.choices.size
+  for distance in 1..=count {
+    choice = (@choice + step * distance).floor_mod(count)
+    if not messages.severities(@draft.value, choice).is_empty() { return @go_to(choice) }
+  }
 }
 
 // Applies a key or a paste to the choice's text. Returns false if it isn't one that edits text.

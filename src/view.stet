@@ -1,20 +1,92 @@
 // What the screen shows, and what each key does.
 import extra/term_ui as ui
-import extra/tui { Style }
+import extra/tui { Run, Style }
 import ./app { App }
+import ./key
 import ./key_pane
+import ./messages { Message, Severity }
+
+const muted = Style { dim: true }
 
 // How many choices Page Up and Page Down move by.
 const page_of_choices = 10
 
 // `save_error` is empty unless the last save failed.
 pub fn show(edit state: App, save_error: Str) {
-  ui.panel("Key", height: :fill, () => ui.canvas((edit frame) => key_pane.draw(edit frame, state)))
-  if not save_error.is_empty() {
-    ui.text("Not saved: {save_error}", style: Style { color: :red, bold: true })
-  }
+  heading(state)
+  ui.row(height: :fill, () => {
+    ui.panel("Key", width: :weighted(2), () => ui.control("key", height: :fill, _ => {
+      ui.canvas((edit frame) => key_pane.draw(edit frame, state))
+      handle_keys(edit state)
+    }))
 
-  handle_keys(edit state)
+    ui.column(width: :weighted(1), () => at_the_caret(state))
+  })
+
+  checks(state)
+  if not save_error.is_empty() {
+    ui.text("Not saved: {save_error}", style: key_pane.severity_style(:mistake))
+  }
+}
+
+fn heading(state: App) {
+  flags = messages.all_severities(state.draft.value)
+  plant_count = state.draft.flora.plants.size
+  keyed_count = plant_count - state.draft.review.without_ending.size
+  ui.row(gap: 2, padding: (1, 0), () => {
+    title = state.draft.key.title
+    ui.label(
+      if title.is_empty() { "Untitled key" } else { title },
+      style: Style { bold: true },
+      width: :fill,
+    )
+    for severity in Severity.all {
+      count = flags.count(flag => flag == severity)
+      if count > 0 {
+        ui.label("{severity.mark} {count}", style: key_pane.severity_style(severity))
+      }
+    }
+
+    ui.label("{keyed_count} of {plant_count} plants keyed")
+  })
+}
+
+fn at_the_caret(state: App) {
+  flora = state.draft.flora
+  seen = state.outlook()
+  ui.panel("Possible: {seen.possible.size} of {flora.plants.size}", height: :fill, () => {
+    ui.scroll_list("possible", seen.possible.size, takes_focus: false, row => {
+      plant = flora.plants[seen.possible[row]]
+      unknown = seen.gathered.allowed.keys().filter(trait_id => not plant.record.has(trait_id))
+      doubts = unknown.map(trait_id => " {flora.traits[trait_id].name}?").join("")
+      ui.styled_text([Run { text: plant.name }, Run { text: doubts, style: muted }], wraps: false)
+    })
+
+    if ui.is_pressed(:up, mods: :shift) { ui.scroll_by("possible", -1) }
+    if ui.is_pressed(:down, mods: :shift) { ui.scroll_by("possible", 1) }
+  })
+
+  if seen.gathered.allowed.is_empty() { return }
+  ui.panel("The path says", height: :at_most(9), () => {
+    for trait_id, allowed in seen.gathered.allowed {
+      ui.text(flora.traits[trait_id].describe(allowed))
+    }
+  })
+}
+
+// Its height is fixed, so that the key doesn't jump about as flags come and go.
+fn checks(state: App) {
+  ui.panel("At {key.label(state.choice)}", height: :fixed(7), () => {
+    for message in messages.at_choice(state.draft.value, state.choice) { show_message(message) }
+  })
+}
+
+fn show_message(message: Message) {
+  ui.row(gap: 1, () => {
+    style = key_pane.severity_style(message.severity)
+    ui.label(message.severity.mark, style: style)
+    ui.text(message.text, style: style, width: :fill)
+  })
 }
 
 fn handle_keys(edit state: App) {
@@ -22,6 +94,8 @@ fn handle_keys(edit state: App) {
   if ui.is_pressed(:down) { state.move_by(1) }
   if ui.is_pressed(:page_up) { state.move_by(-page_of_choices) }
   if ui.is_pressed(:page_down) { state.move_by(page_of_choices) }
+  if ui.is_pressed(:tab) { state.go_to_flag(1) }
+  if ui.is_pressed(:tab, mods: :shift) { state.go_to_flag(-1) }
   if ui.is_pressed(:char('q'), mods: :ctrl) { ui.quit() }
 
   // This comes last, since the line editor has its own uses for some of the keys above.

@@ -51,3 +51,37 @@ test "the caret stays in view in a long key" {
   shown = screen.press("\x1b[6~".repeat(9) + "last")
   expect shown.contains("41b last") and not shown.contains(" 1a ")
 }
+
+test "the possible plants follow the typing, and the caret" {
+  var screen = Screen()
+  expect screen.press("Shru").contains("Possible: 12 of 12")
+  expect screen.press("b").contains("Possible: 3 of 12")
+
+  shown = screen.press("; no thorns")
+  expect shown.contains("Possible: 1 of 12") and shown.contains("│Amur honeysuckle")
+  expect shown.contains("│habit shrub") and shown.contains("│thorns absent")
+  expect screen.press(left.repeat(9)).contains("Possible: 3 of 12")
+}
+
+test "a plant whose trait is unknown stays, and says so" {
+  var screen = Screen()
+  expect screen.press("Stems hollow").contains("Garlic mustard stem?")
+}
+
+test "a long list of plants scrolls" {
+  var screen = Screen(size: (80, 16))
+  expect not screen.press("").contains("Oriental bittersweet")
+  expect screen.press("\x1b[1;2B".repeat(12)).contains("Oriental bittersweet")
+}
+
+test "a contradiction is flagged as it's typed" {
+  var screen = Screen(key_of(["Flowers purple > Kudzu", "Flowers not purple"]))
+  shown = screen.press("; herb")
+  expect shown.contains("✗ 1a Flowers purple; herb")
+  expect shown.contains("Kudzu has habit vine, but 1a says herb.")
+}
+
+test "Tab and Shift-Tab go from flag to flag" {
+  var screen = Screen(key_of(["Tree > Tree of heaven", "Not a tree > 2", "Vine", "Not a vine"]))
+  expect screen.press("\t").contains("At 2a") and screen.press("\x1b[Z").contains("At 2b")
+}
