@@ -1,7 +1,7 @@
 // The editor's state, and what the user can do to it. There are no ports here.
 import extra/tui { Editor, Event }
 import ./draft { Draft }
-import ./key { Key }
+import ./key { Key, is_renumbered, moved }
 import ./messages
 import ./outlook { Outlook }
 import ./species { Species }
@@ -12,7 +12,17 @@ pub type App {
   // The choice that has the caret. `editor` holds its text.
   pub readonly choice: Size = 0,
   pub readonly editor: Editor,
+  pub dialog: Dialog? = none,
+  // What the last command did, or why it did nothing.
+  pub notice: Text = "",
 }
+
+pub type Dialog = destination(Picker)
+
+pub data Picker { filter: Text = "", selected: Size = 0 }
+
+// Where the user can have a choice lead. A plant is a position among the plants.
+pub type Target = new_pair | pair(Size) | plant(Size) | nowhere
 
 pub fn App.new(take written: Key, take flora: Species) -> App {
   App { editor: editor_for(written, 0), draft: Frozen.of(Draft.new(written, Frozen.of(flora))) }
@@ -46,6 +56,18 @@ pub fn App.go_to_flag(edit self, step: Int) {
   }
 }
 
+// Goes to the pair that the choice leads to.
+pub fn App.follow(edit self) {
+  if @draft.key.choices[@choice].leads_to is :pair(next) { @go_to(2 * next) }
+}
+
+// Goes to the choice that leads to this pair.
+pub fn App.go_back(edit self) {
+  if @draft.key.choice_leading_to(@choice / 2) is some(from) { @go_to(from) }
+}
+
+fn App.set_key(edit self, take edited: Key) { @draft = Frozen.of(Draft.new(edited, @draft.flora)) }
+
 // Applies a key or a paste to the choice's text. Returns false if it isn't one that edits text.
 pub fn App.edit_text(edit self, event: Event) -> Bool {
   is_handled = match event {
@@ -59,7 +81,7 @@ pub fn App.edit_text(edit self, event: Event) -> Bool {
   if text != @draft.key.choices[@choice].text {
     var edited = @draft.key
     edited.set_text(@choice, text)
-    @draft = Frozen.of(Draft.new(edited, @draft.flora))
+    @set_key(edited)
   }
 
   is_handled
@@ -72,4 +94,67 @@ fn one_line(text: Str) -> Text {
   }
 
   line
+}
+
+// Returns where the choice could lead, with the likeliest first.
+pub fn App.targets(self) -> List<Target> {
+  possible = @draft.review.findings[@choice].possible
+  endings: List<Target> = possible.map(at => Target.plant(at))
+  var found: List<Target> = if endings.size == 1 {
+    endings + [:new_pair]
+  } else {
+    [Target.new_pair] + endings
+  }
+
+  for pair in @draft.key.attachable_pairs(@choice) { found.push(:pair(pair)) }
+  for at in 0..@draft.flora.plants.size {
+    if not possible.has(at) { found.push(:plant(at)) }
+  }
+
+  found + [:nowhere]
+}
+
+pub fn App.lead_to(edit self, target: Target) {
+  var edited = @draft.key, caret = @choice
+  match target {
+    :new_pair => caret = 2 * edited.branch(@choice)
+    :pair(pair) => caret = edited.attach(@choice, pair)
+    :plant(at) => edited.set_ending(@choice, @draft.flora.plants[at].name)
+    :nowhere => edited.set_ending(@choice, none)
+  }
+
+  @set_key(edited)
+  @go_to(caret)
+}
+
+// The new pair follows the caret's choice if that leads nowhere. Otherwise it's left unattached.
+pub fn App.insert_pair(edit self) {
+  claim @draft.key.choices.size == (old @draft).key.choices.size + 2
+  claim every at, before in (old @draft).key.choices {
+    after = @draft.key.choices[moved(at, @choice / 2)]
+    after.text == before.text
+      and (before.leads_to is :nowhere
+        or is_renumbered(before.leads_to, after.leads_to, @choice / 2))
+  }
+
+  if @draft.key.choices[@choice].leads_to is :nowhere { return @lead_to(:new_pair) }
+
+  var edited = @draft.key
+  position = @choice / 2 + 1
+  edited.insert_pair(position)
+  @set_key(edited)
+  @go_to(2 * position)
+  @notice = "Inserted pair {position + 1}. Press Enter on the choice that should lead to it."
+}
+
+// Removing the only pair leaves a blank one.
+pub fn App.remove_pair(edit self) {
+  var edited = @draft.key
+  pair = @choice / 2
+  caret = edited.choice_leading_to(pair) else max(2 * pair - 1, 0)
+  if edited.pair_count() == 1 { edited.insert_pair(1) }
+  edited.remove_pair(pair)
+  @set_key(edited)
+  @go_to(caret)
+  @notice = "Removed pair {pair + 1}."
 }

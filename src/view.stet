@@ -1,7 +1,8 @@
 // What the screen shows, and what each key does.
 import extra/term_ui as ui
 import extra/tui { Run, Style }
-import ./app { App }
+import ./app { App, Picker }
+import ./dialogs
 import ./key
 import ./key_pane
 import ./messages { Message, Severity }
@@ -13,6 +14,12 @@ const page_of_choices = 10
 
 // `save_error` is empty unless the last save failed.
 pub fn show(edit state: App, save_error: Str) {
+  // A notice lasts until the next key.
+  ui.intercept_keys(_ => {
+    state.notice.clear()
+    false
+  })
+
   heading(state)
   ui.row(height: :fill, () => {
     ui.panel("Key", width: :weighted(2), () => ui.control("key", height: :fill, _ => {
@@ -24,9 +31,20 @@ pub fn show(edit state: App, save_error: Str) {
   })
 
   checks(state)
+  status_line(state, save_error)
+  dialogs.show(edit state)
+}
+
+fn status_line(state: App, save_error: Str) {
   if not save_error.is_empty() {
     ui.text("Not saved: {save_error}", style: key_pane.severity_style(:mistake))
   }
+
+  if not state.notice.is_empty() {
+    return ui.label(" {state.notice}", style: Style { color: :green })
+  }
+
+  ui.label(" Enter lead to…  ^N new pair  Tab next flag  ^Q quit", style: muted)
 }
 
 fn heading(state: App) {
@@ -96,6 +114,11 @@ fn handle_keys(edit state: App) {
   if ui.is_pressed(:page_down) { state.move_by(page_of_choices) }
   if ui.is_pressed(:tab) { state.go_to_flag(1) }
   if ui.is_pressed(:tab, mods: :shift) { state.go_to_flag(-1) }
+  if ui.is_pressed(:char('g'), mods: :ctrl) { state.follow() }
+  if ui.is_pressed(:char('o'), mods: :ctrl) { state.go_back() }
+  if ui.is_pressed(:enter) { state.dialog = :destination(Picker {}) }
+  if ui.is_pressed(:char('n'), mods: :ctrl) { state.insert_pair() }
+  if ui.is_pressed(:char('x'), mods: :ctrl) { state.remove_pair() }
   if ui.is_pressed(:char('q'), mods: :ctrl) { ui.quit() }
 
   // This comes last, since the line editor has its own uses for some of the keys above.

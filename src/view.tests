@@ -85,3 +85,46 @@ test "Tab and Shift-Tab go from flag to flag" {
   var screen = Screen(key_of(["Tree > Tree of heaven", "Not a tree > 2", "Vine", "Not a vine"]))
   expect screen.press("\t").contains("At 2a") and screen.press("\x1b[Z").contains("At 2b")
 }
+
+const ctrl_g = "\x07"
+const ctrl_n = "\x0e"
+const ctrl_o = "\x0f"
+const ctrl_x = "\x18"
+
+fn Screen.is_at(self, lines: [Str]) -> Bool { @state.draft.key.choices == key_of(lines).choices }
+
+test "Enter offers the one plant that's left, or else a new pair" {
+  var screen = Screen()
+  _ = screen.press("Tree\r\r{down}Not a tree\r\rVine")
+  expect screen.is_at(["Tree > Tree of heaven", "Not a tree > 2", "Vine", ""])
+}
+
+test "a plant can be searched for, even if it's ruled out" {
+  var screen = Screen()
+  expect screen.press("Tree\r{down}{down}KUD").contains("Kudzu (ruled out)")
+  expect screen.press("\r").contains("contradicts the record")
+  expect screen.press("\rzzz\r").contains("Where does 1a lead?")
+  expect not screen.press("\x1b").contains("Where does") and screen.is_at(["Tree > Kudzu", ""])
+}
+
+test "inserting a pair renumbers the key, and every choice leads where it did" {
+  var screen = Screen(key_of(["a > 2", "b > 3", "c > Kudzu", "d", "e", "f"]))
+  expect screen.press(ctrl_n).contains("Inserted pair 2.")
+  expect not screen.press("new").contains("Inserted")
+  expect screen.is_at(["a > 3", "b > 4", "new", "", "c > Kudzu", "d", "e", "f"])
+
+  _ = screen.press("{down}{down}{down}\rpair 2\r")
+  expect screen.is_at(["a > 2", "b > 4", "c > Kudzu", "d > 3", "new", "", "e", "f"])
+}
+
+test "the caret can follow a choice, and go back" {
+  var screen = Screen(key_of(["a > 2", "b > 3", "c", "d", "e", "f"]))
+  expect screen.press(down + ctrl_g).contains("At 3a") and screen.press(ctrl_o).contains("At 1b")
+}
+
+test "pairs can be removed, down to a blank one" {
+  var screen = Screen(key_of(["a > 2", "b", "c", "d"]))
+  expect screen.press(ctrl_g + ctrl_x).contains("At 1a") and screen.is_at(["a", "b"])
+  _ = screen.press(ctrl_x)
+  expect screen.is_at(["", ""])
+}
