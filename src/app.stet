@@ -15,7 +15,13 @@ pub type App {
   pub dialog: Dialog? = none,
   // What the last command did, or why it did nothing.
   pub notice: Text = "",
+  earlier: List<Frozen<Version>> = [],
+  later: List<Frozen<Version>> = [],
+  // What's typed in one choice, without leaving it, is undone as one step.
+  is_typing: Bool = false,
 }
+
+data Version { key: Key, choice: Size }
 
 pub type Dialog = destination(Picker)
 
@@ -39,6 +45,7 @@ pub fn App.outlook(self) -> Outlook {
 // Puts the caret at the end of the choice.
 pub fn App.go_to(edit self, choice: Size) {
   @choice = choice
+  @is_typing = false
   @editor = editor_for(@draft.key, choice)
 }
 
@@ -66,7 +73,35 @@ pub fn App.go_back(edit self) {
   if @draft.key.choice_leading_to(@choice / 2) is some(from) { @go_to(from) }
 }
 
+fn App.version(self) -> Frozen<Version> { Frozen.of(Version { key: @draft.key, choice: @choice }) }
+
 fn App.set_key(edit self, take edited: Key) { @draft = Frozen.of(Draft.new(edited, @draft.flora)) }
+
+// Changes the key as one step that can be undone, and puts the caret at the end of a choice.
+fn App.change(edit self, take edited: Key, caret: Size) {
+  if edited != @draft.key { @begin_step() }
+  @set_key(edited)
+  @go_to(caret)
+}
+
+fn App.begin_step(edit self) {
+  @earlier.push(@version())
+  @later.clear()
+}
+
+pub fn App.undo(edit self) {
+  restored = @earlier.pop() else return @notice.add("There's nothing to undo.")
+  @later.push(@version())
+  @set_key(restored.key)
+  @go_to(restored.choice)
+}
+
+pub fn App.redo(edit self) {
+  restored = @later.pop() else return @notice.add("There's nothing to redo.")
+  @earlier.push(@version())
+  @set_key(restored.key)
+  @go_to(restored.choice)
+}
 
 // Applies a key or a paste to the choice's text. Returns false if it isn't one that edits text.
 pub fn App.edit_text(edit self, event: Event) -> Bool {
@@ -79,6 +114,7 @@ pub fn App.edit_text(edit self, event: Event) -> Bool {
 
   text = @editor.text()
   if text != @draft.key.choices[@choice].text {
+    if not replace(edit @is_typing, true) { @begin_step() }
     var edited = @draft.key
     edited.set_text(@choice, text)
     @set_key(edited)
@@ -123,8 +159,7 @@ pub fn App.lead_to(edit self, target: Target) {
     :nowhere => edited.set_ending(@choice, none)
   }
 
-  @set_key(edited)
-  @go_to(caret)
+  @change(edited, caret)
 }
 
 // The new pair follows the caret's choice if that leads nowhere. Otherwise it's left unattached.
@@ -142,8 +177,7 @@ pub fn App.insert_pair(edit self) {
   var edited = @draft.key
   position = @choice / 2 + 1
   edited.insert_pair(position)
-  @set_key(edited)
-  @go_to(2 * position)
+  @change(edited, 2 * position)
   @notice = "Inserted pair {position + 1}. Press Enter on the choice that should lead to it."
 }
 
@@ -154,7 +188,6 @@ pub fn App.remove_pair(edit self) {
   caret = edited.choice_leading_to(pair) else max(2 * pair - 1, 0)
   if edited.pair_count() == 1 { edited.insert_pair(1) }
   edited.remove_pair(pair)
-  @set_key(edited)
-  @go_to(caret)
-  @notice = "Removed pair {pair + 1}."
+  @change(edited, caret)
+  @notice = "Removed pair {pair + 1}. Ctrl-Z brings it back."
 }

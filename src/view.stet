@@ -44,7 +44,7 @@ fn status_line(state: App, save_error: Str) {
     return ui.label(" {state.notice}", style: Style { color: :green })
   }
 
-  ui.label(" Enter lead to…  ^N new pair  Tab next flag  ^Q quit", style: muted)
+  ui.label(" Enter lead to…  ^N new pair  ^Z undo  Tab next flag  ^Q quit", style: muted)
 }
 
 fn heading(state: App) {
@@ -119,6 +119,8 @@ fn handle_keys(edit state: App) {
   if ui.is_pressed(:enter) { state.dialog = :destination(Picker {}) }
   if ui.is_pressed(:char('n'), mods: :ctrl) { state.insert_pair() }
   if ui.is_pressed(:char('x'), mods: :ctrl) { state.remove_pair() }
+  if ui.is_pressed(:char('z'), mods: :ctrl) { state.undo() }
+  if ui.is_pressed(:char('y'), mods: :ctrl) { state.redo() }
   if ui.is_pressed(:char('q'), mods: :ctrl) { ui.quit() }
 
   // This comes last, since the line editor has its own uses for some of the keys above.

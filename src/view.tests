@@ -128,3 +128,53 @@ test "pairs can be removed, down to a blank one" {
   _ = screen.press(ctrl_x)
   expect screen.is_at(["", ""])
 }
+
+const ctrl_y = "\x19"
+const ctrl_z = "\x1a"
+
+test "undo takes back a choice's typing, or one command" {
+  var screen = Screen()
+  _ = screen.press("Tree{down}Vine{ctrl_x}{ctrl_z}")
+  expect screen.is_at(["Tree", "Vine"])
+  _ = screen.press(ctrl_z)
+  expect screen.is_at(["Tree", ""])
+  _ = screen.press(ctrl_y + "s")
+  expect screen.is_at(["Tree", "Vines"]) and screen.press(ctrl_y).contains("nothing to redo")
+}
+
+const any_keys: List<Text> = [
+  "Shrub",
+  "; leaves 5-9 cm",
+  "é界",
+  "\x7f",
+  "\r",
+  "\r\r",
+  "\rpair\r",
+  "\x1b",
+  "\t",
+  up,
+  down,
+  left,
+  ctrl_g,
+  ctrl_n,
+  ctrl_o,
+  ctrl_x,
+  ctrl_y,
+  ctrl_z,
+]
+
+test "whatever is pressed, on a screen of any size, can be undone" (
+  picks: List<u8>,
+  size: (u8, u8),
+) {
+  lines: List<Str> = ["Vine > 2", "Not a vine", "Flowers purple > Kudzu", "Flowers green"]
+  var screen = Screen(key_of(lines), (size.0 % 100, size.1 % 30))
+  pressed = picks.first_items(16)
+  for pick in pressed {
+    _ = screen.press(any_keys[pick % any_keys.size])
+    expect screen.state.editor.text() == screen.texts()[screen.state.choice]
+  }
+
+  for _ in 0..2 * pressed.size { screen.state.undo() }
+  expect screen.is_at(lines)
+}
