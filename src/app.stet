@@ -3,6 +3,7 @@ import extra/tui { Editor, Event }
 import ./draft { Draft }
 import ./key { Key, is_renumbered, moved }
 import ./messages
+import ./offer { Offer }
 import ./outlook { Outlook }
 import ./species { Species }
 
@@ -12,6 +13,8 @@ pub type App {
   // The choice that has the caret. `editor` holds its text.
   pub readonly choice: Size = 0,
   pub readonly editor: Editor,
+  // This is for the caret's choice. It's kept because it's slow to work out for every frame.
+  pub readonly offer: Offer?,
   pub dialog: Dialog? = none,
   // What the last command did, or why it did nothing.
   pub notice: Text = "",
@@ -31,7 +34,12 @@ pub data Picker { filter: Text = "", selected: Size = 0 }
 pub type Target = new_pair | pair(Size) | plant(Size) | nowhere
 
 pub fn App.new(take written: Key, take flora: Species) -> App {
-  App { editor: editor_for(written, 0), draft: Frozen.of(Draft.new(written, Frozen.of(flora))) }
+  reviewed = Draft.new(written, Frozen.of(flora))
+  App {
+    editor: editor_for(written, 0),
+    offer: offer.at_choice(reviewed, 0),
+    draft: Frozen.of(reviewed),
+  }
 }
 
 fn editor_for(written: Key, choice: Size) -> Editor {
@@ -47,6 +55,7 @@ pub fn App.go_to(edit self, choice: Size) {
   @choice = choice
   @is_typing = false
   @editor = editor_for(@draft.key, choice)
+  @offer = offer.at_choice(@draft.value, choice)
 }
 
 // Stops at the first choice or the last.
@@ -118,6 +127,7 @@ pub fn App.edit_text(edit self, event: Event) -> Bool {
     var edited = @draft.key
     edited.set_text(@choice, text)
     @set_key(edited)
+    @offer = offer.at_choice(@draft.value, @choice)
   }
 
   is_handled
@@ -190,4 +200,16 @@ pub fn App.remove_pair(edit self) {
   edited.remove_pair(pair)
   @change(edited, caret)
   @notice = "Removed pair {pair + 1}. Ctrl-Z brings it back."
+}
+
+pub fn App.take_offer(edit self) {
+  offered = @offer else return @notice.add("There's nothing to suggest here.")
+  if not offered.can_be_taken(@draft.value, @choice) {
+    return @notice.add(
+      "This choice already leads somewhere. Press Enter to give it a new pair first."
+    )
+  }
+
+  (edited, caret) = offered.taken(@draft.value, @choice)
+  @change(edited, caret)
 }

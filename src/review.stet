@@ -47,7 +47,7 @@ pub fn Review.new(reviewed: Key, flora: Species) -> Review {
     }
   }
 
-  readings = reviewed.choices.map(choice => reading.read(choice.text, flora.traits))
+  readings = read_choices(reviewed, flora)
   var findings = List<Finding>()
   for choice in 0..reviewed.choices.size {
     path = reviewed.path_to(choice)
@@ -59,6 +59,10 @@ pub fn Review.new(reviewed: Key, flora: Species) -> Review {
   pair_flags =
     List.filled_by(reviewed.pair_count(), pair => examine_pair(reviewed, pair, readings, flora))
   Review { readings, findings, pair_flags, without_ending: without_ending(reviewed, flora.plants) }
+}
+
+pub fn read_choices(reviewed: Key, flora: Species) -> List<Reading> {
+  reviewed.choices.map(choice => reading.read(choice.text, flora.traits))
 }
 
 pub fn fork_at(reviewed: Key, pair: Size, readings: [Reading]) -> Fork {

@@ -31,6 +31,7 @@ pub fn show(edit state: App, save_error: Str) {
   })
 
   checks(state)
+  suggestion(state)
   status_line(state, save_error)
   dialogs.show(edit state)
 }
@@ -94,9 +95,36 @@ fn at_the_caret(state: App) {
 
 // Its height is fixed, so that the key doesn't jump about as flags come and go.
 fn checks(state: App) {
-  ui.panel("At {key.label(state.choice)}", height: :fixed(7), () => {
+  ui.panel("At {key.label(state.choice)}", height: :fixed(6), () => {
     for message in messages.at_choice(state.draft.value, state.choice) { show_message(message) }
   })
+}
+
+fn suggestion(state: App) {
+  ui.row(height: :fixed(2), gap: 1, padding: (1, 0), () => {
+    offered = state.offer else return ui.label(why_no_suggestion(state), style: muted)
+    can_take = offered.can_be_taken(state.draft.value, state.choice)
+    lead_in = match offered {
+      :this_pair(_) => "^T writes this pair:"
+      :opposite(_) => "^T writes the opposite:"
+      :next_pair(_) => if can_take { "^T adds the next pair:" } else { "The most even split:" }
+    }
+
+    ui.label(lead_in, style: Style { color: :green, dim: not can_take })
+    ui.column(width: :fill, () => match offered {
+      :opposite(text) => ui.text(text)
+      :this_pair(found) | :next_pair(found) => for side in [found.first, found.second] {
+        count = Run { text: " ({side.plant_count.with_noun("plant", "plants")})", style: muted }
+        ui.styled_text([Run { text: side.text }, count], wraps: false)
+      }
+    })
+  })
+}
+
+fn why_no_suggestion(state: App) -> Str {
+  is_written = not state.editor.text().is_blank()
+  has_several = state.draft.review.findings[state.choice].possible.size > 1
+  if is_written and has_several { "No trait in the species file divides these plants." } else { "" }
 }
 
 fn show_message(message: Message) {
@@ -117,6 +145,7 @@ fn handle_keys(edit state: App) {
   if ui.is_pressed(:char('g'), mods: :ctrl) { state.follow() }
   if ui.is_pressed(:char('o'), mods: :ctrl) { state.go_back() }
   if ui.is_pressed(:enter) { state.dialog = :destination(Picker {}) }
+  if ui.is_pressed(:char('t'), mods: :ctrl) { state.take_offer() }
   if ui.is_pressed(:char('n'), mods: :ctrl) { state.insert_pair() }
   if ui.is_pressed(:char('x'), mods: :ctrl) { state.remove_pair() }
   if ui.is_pressed(:char('z'), mods: :ctrl) { state.undo() }

@@ -89,6 +89,7 @@ test "Tab and Shift-Tab go from flag to flag" {
 const ctrl_g = "\x07"
 const ctrl_n = "\x0e"
 const ctrl_o = "\x0f"
+const ctrl_t = "\x14"
 const ctrl_x = "\x18"
 
 fn Screen.is_at(self, lines: [Str]) -> Bool { @state.draft.key.choices == key_of(lines).choices }
@@ -158,6 +159,7 @@ const any_keys: List<Text> = [
   ctrl_g,
   ctrl_n,
   ctrl_o,
+  ctrl_t,
   ctrl_x,
   ctrl_y,
   ctrl_z,
@@ -177,4 +179,35 @@ test "whatever is pressed, on a screen of any size, can be undone" (
 
   for _ in 0..2 * pressed.size { screen.state.undo() }
   expect screen.is_at(lines)
+}
+
+test "a suggestion becomes the next pair, ending where one plant is left" {
+  var screen = Screen()
+  expect screen.press("Vine").contains("^T adds the next pair: Leaf type simple (1 plant)")
+  _ = screen.press(ctrl_t)
+  expect screen.is_at([
+    "Vine > 2",
+    "",
+    "Leaf type simple > Oriental bittersweet",
+    "Leaf type compound > Kudzu",
+  ])
+  expect screen.press(ctrl_o + ctrl_t).contains("already leads somewhere")
+}
+
+test "a blank choice is offered the opposite of its partner" {
+  var screen = Screen()
+  _ = screen.press("Leaves under 100 mm{down}{ctrl_t}")
+  expect screen.texts()[1] == "Leaf length 10 cm or more"
+}
+
+test "the suggestions alone write a whole key with no flags" {
+  var screen = Screen()
+  for _ in 0..15 {
+    _ = screen.press(ctrl_t)
+    if messages.severities(screen.state.draft.value, screen.state.choice).is_empty() {
+      _ = screen.press("\t")
+    }
+  }
+
+  expect messages.for_key(screen.state.draft.value) == []
 }
