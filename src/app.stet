@@ -6,6 +6,7 @@ import ./messages
 import ./offer { Offer }
 import ./outlook { Outlook }
 import ./species { Species }
+import ./words
 
 // The state is copied for each event, so whatever is large is Frozen.
 pub type App {
@@ -26,7 +27,7 @@ pub type App {
 
 data Version { key: Key, choice: Size }
 
-pub type Dialog = destination(Picker)
+pub type Dialog = destination(Picker) | title(Text) | help | traits | flags | preview
 
 pub data Picker { filter: Text = "", selected: Size = 0 }
 
@@ -212,4 +213,10 @@ pub fn App.take_offer(edit self) {
 
   (edited, caret) = offered.taken(@draft.value, @choice)
   @change(edited, caret)
+}
+
+pub fn App.set_title(edit self, title: Str) {
+  var edited = @draft.key
+  edited.title = words.tidy(title)
+  @change(edited, @choice)
 }

@@ -3,13 +3,101 @@ import extra/term_ui as ui
 import extra/tui { Run, Style }
 import ./app { App, Picker, Target }
 import ./key
+import ./key_pane
+import ./messages { Message }
 import ./printing
-import ./species
+import ./species { Species }
+import ./values { Values }
+
+const help = """
+  Type a description in each choice, such as
+
+    Leaves opposite, 5-10 cm long; flowers white or pink (snap one off)
+
+  Traits that are recognized turn blue. Other words are in italics, and
+  rule nothing out. Put a semicolon between parts of the plant.
+
+  Up, Down         move to another choice, or further by Page Up and Down
+  Enter            choose where this choice leads: a plant or a pair
+  Ctrl-T           write in the suggestion
+  Ctrl-N, Ctrl-X   insert a pair, or remove this one
+  Ctrl-G, Ctrl-O   go where this choice leads, or back the way it came
+  Tab, Shift-Tab   go to the next flag, or the one before
+  Shift-Up, Down   scroll the possible plants
+  Ctrl-Z, Ctrl-Y   undo, redo
+  F2, F3, F4       set the title, list the traits, list all the flags
+  Ctrl-P           see the key as it will be printed
+  Ctrl-Q           quit. The key is saved as you type
+
+  Flags:  ✗ a mistake   ! a warning   … a loose end
+  """
 
 pub fn show(edit state: App) {
   match state.dialog else return {
     :destination(picker) => pick_destination(edit state, picker)
+    :title(typed) => edit_title(edit state, typed)
+    :help => show_lines(edit state, "Help", help)
+    :preview => {
+      show_lines(
+        edit state,
+        "To print this, run fieldkey with --print",
+        printing.page(state.draft.value),
+      )
+    }
+    :traits => {
+      flora = state.draft.flora
+      show_rows(edit state, "Traits", flora.traits.size, trait_id => ui.styled_text([
+        Run { text: "{flora.traits[trait_id].name}: ", style: Style { bold: true } },
+        Run { text: recorded_values(flora.value, trait_id) },
+      ]))
+    }
+    :flags => {
+      all = messages.for_key(state.draft.value)
+      title = all.size.with_noun("flag", "flags")
+      show_rows(edit state, title, all.size, row => show_message(all[row]))
+    }
   }
+}
+
+fn show_lines(edit state: App, title: Str, text: Str) {
+  lines = text.lines()
+  show_rows(edit state, title, lines.size, row => ui.text(lines[row]))
+}
+
+fn show_rows(edit state: App, title: Str, count: Size, show_row: fn(Size)) {
+  ui.dialog("rows", "{title} (Esc closes)", width: :fixed(78), height: :fill, () => {
+    ui.scroll_list("rows", count, row => show_row(row))
+    if ui.is_pressed(:escape) or ui.is_pressed(:enter) { state.dialog = none }
+  })
+}
+
+pub fn show_message(message: Message) {
+  ui.row(gap: 1, () => {
+    style = key_pane.severity_style(message.severity)
+    ui.label(message.severity.mark, style: style)
+    ui.text(message.text, style: style, width: :fill)
+  })
+}
+
+// Says what the species file has for the trait, over all of its plants.
+fn recorded_values(flora: Species, trait_id: Size) -> Text {
+  if flora.traits[trait_id].kind is :presence { return "present or absent" }
+
+  var all = Values {}
+  for plant in flora.plants {
+    if plant.record.get(trait_id) is some(recorded) { all = all.union(recorded) }
+  }
+
+  if all.is_empty() { "unknown for every plant" } else { flora.traits[trait_id].show(all) }
+}
+
+fn edit_title(edit state: App, take typed: Text) {
+  var title = typed
+  ui.dialog("title", "The key's title", () => {
+    is_entered = ui.text_input("title", edit title)
+    if is_entered { state.set_title(title) }
+    state.dialog = if is_entered or ui.is_pressed(:escape) { none } else { :title(title) }
+  })
 }
 
 fn pick_destination(edit state: App, take opened: Picker) {

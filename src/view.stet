@@ -5,7 +5,7 @@ import ./app { App, Picker }
 import ./dialogs
 import ./key
 import ./key_pane
-import ./messages { Message, Severity }
+import ./messages { Severity }
 
 const muted = Style { dim: true }
 
@@ -45,7 +45,10 @@ fn status_line(state: App, save_error: Str) {
     return ui.label(" {state.notice}", style: Style { color: :green })
   }
 
-  ui.label(" Enter lead to…  ^N new pair  ^Z undo  Tab next flag  ^Q quit", style: muted)
+  ui.label(
+    " F1 help  F3 traits  Enter lead to  ^N new pair  Tab flags  ^Z undo  ^Q quit",
+    style: muted,
+  )
 }
 
 fn heading(state: App) {
@@ -96,7 +99,9 @@ fn at_the_caret(state: App) {
 // Its height is fixed, so that the key doesn't jump about as flags come and go.
 fn checks(state: App) {
   ui.panel("At {key.label(state.choice)}", height: :fixed(6), () => {
-    for message in messages.at_choice(state.draft.value, state.choice) { show_message(message) }
+    for message in messages.at_choice(state.draft.value, state.choice) {
+      dialogs.show_message(message)
+    }
   })
 }
 
@@ -127,14 +132,6 @@ fn why_no_suggestion(state: App) -> Str {
   if is_written and has_several { "No trait in the species file divides these plants." } else { "" }
 }
 
-fn show_message(message: Message) {
-  ui.row(gap: 1, () => {
-    style = key_pane.severity_style(message.severity)
-    ui.label(message.severity.mark, style: style)
-    ui.text(message.text, style: style, width: :fill)
-  })
-}
-
 fn handle_keys(edit state: App) {
   if ui.is_pressed(:up) { state.move_by(-1) }
   if ui.is_pressed(:down) { state.move_by(1) }
@@ -150,6 +147,11 @@ fn handle_keys(edit state: App) {
   if ui.is_pressed(:char('x'), mods: :ctrl) { state.remove_pair() }
   if ui.is_pressed(:char('z'), mods: :ctrl) { state.undo() }
   if ui.is_pressed(:char('y'), mods: :ctrl) { state.redo() }
+  if ui.is_pressed(:function(1)) { state.dialog = :help }
+  if ui.is_pressed(:function(2)) { state.dialog = :title(state.draft.key.title) }
+  if ui.is_pressed(:function(3)) { state.dialog = :traits }
+  if ui.is_pressed(:function(4)) { state.dialog = :flags }
+  if ui.is_pressed(:char('p'), mods: :ctrl) { state.dialog = :preview }
   if ui.is_pressed(:char('q'), mods: :ctrl) { ui.quit() }
 
   // This comes last, since the line editor has its own uses for some of the keys above.

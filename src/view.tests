@@ -211,3 +211,23 @@ test "the suggestions alone write a whole key with no flags" {
 
   expect messages.for_key(screen.state.draft.value) == []
 }
+
+test "the title is set with F2" {
+  var screen = Screen()
+  expect screen.press("\x1bOQRiver  weeds\r").starts_with(" River weeds")
+  _ = screen.press("\x1bOQ!\x1b")
+  expect screen.press("").starts_with(" River weeds ") and screen.is_at(["", ""])
+}
+
+test "the help, the traits, the flags and the printed key can be read" {
+  (keys, expected) = each(
+    ("\x1bOP", "undo, redo"),
+    ("\x1bOR", "habit: herb or shrub or tree or vine"),
+    ("\x1bOS", "Giant hogweed has no ending."),
+    ("\x10", "Start at 1."),
+  )
+
+  var screen = Screen()
+  expect screen.press(keys).contains(expected) and not screen.press("x\x1b").contains(expected)
+  expect screen.is_at(["", ""])
+}
