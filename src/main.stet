@@ -1,4 +1,4 @@
-// fieldkey SPECIES KEY
+// fieldkey SPECIES KEY [--print | --check]
 //
 // Edits the identification key in KEY, checking it against the species file as it's typed.
 import cli
@@ -8,16 +8,22 @@ import system
 import terminal
 import extra/term_ui as ui
 import ./app { App }
+import ./draft { Draft }
 import ./key_file { KeyFile }
+import ./messages
+import ./printing
 import ./species { Species }
 import ./species_file
 import ./view
+import ./words
 
 // Edits an identification key, and checks it against a species file.
 data Options {
   species: cli.File,  // a CSV file with a row for each plant, and a column for each trait
   key: cli.File,      // where the key is saved. It's created if it's missing
-}
+  print: Bool,        // write the numbered key to standard output, and don't open the editor
+  check: Bool,        // list the key's flags, and exit with 1 if there are any
+} where not (print and check), "choose either --print or --check"
 
 Options is cli.Cli { species as "SPECIES", key as "KEY" }
 
@@ -90,9 +96,37 @@ fn edit_key(take flora: Species, take file: KeyFile, path: Path) -> ui.Ending {
   ending
 }
 
+fn write_output(text: Str) {
+  io.write_stdout(text) catch e { fail Failure { message: "the output was lost: {e}" } }
+}
+
+fn print_key(written: Draft) -> u8 {
+  write_output(printing.page(written))
+  if printing.draft_warning(written) is not none {
+    io.print_error("fieldkey: the key is marked as a draft. Run with --check to see why")
+  }
+
+  0
+}
+
+fn check_key(written: Draft) -> u8 {
+  flags = messages.for_key(written)
+  write_output(flags.map(flag => "{flag.severity.mark} {words.tidy(flag.text)}\n").join(""))
+  if flags.is_empty() { 0 } else { 1 }
+}
+
 fn run(options: Options) -> u8 {
   flora = load_species(options.species.path())
   file = load_key(options.key.path())
+  if options.print or options.check {
+    if not file.exists {
+      fail Failure { message: "there's no key at {options.key.path().display()}" }
+    }
+
+    written = Draft.new(file.key, Frozen.of(flora))
+    return if options.print { print_key(written) } else { check_key(written) }
+  }
+
   match edit_key(flora, file, options.key.path()) {
     :quit => 0
     :interrupted => 130  // as a shell reports Ctrl-C

@@ -92,3 +92,39 @@ test "a file that can't be used is reported, and left alone" with scenarios {
     expect run_command("plants.csv key.json").stderr.contains("can't use the terminal")
   })
 }
+
+test "a finished key prints, until the species file contradicts it" with scenarios {
+  with_files(() => {
+    expect run_command("plants.csv key.json --print").stderr.contains("there's no key at")
+    editor = start_editor()
+    editor.type_text("\x14\x11")
+    expect editor.wait_for_exit(5s) == 0
+    expect run_command("plants.csv key.json --check") == CommandResult {}
+    printed = run_command("plants.csv key.json --print")
+    expect printed.stdout.contains("1b  Habit shrub ...") and not printed.stdout.contains("DRAFT")
+
+    write_file("plants.csv", "name,habit\nGorse,shrub/vine\nIvy,shrub\n")
+    checked = run_command("plants.csv key.json --check")
+    expect checked.exit_code == 1
+    expect checked.stdout.starts_with(
+      "✗ 1a contradicts the record: Ivy has habit shrub, but 1a says vine.\n"
+    )
+    expect run_command("plants.csv key.json --print").stdout.starts_with("DRAFT")
+  })
+}
+
+test "a crash or a failing disk leaves the old key or the new one" with scenarios {
+  with_files(() => {
+    first = start_editor()
+    first.type_text("Vine\x11")
+    expect first.wait_for_exit(5s) == 0
+
+    simulate(() => {
+      second = start_command("plants.csv key.json", has_terminal: true)
+      second.type_text(" or shrub\x11")
+      _ = second.wait_for_exit(1m)
+    })
+
+    expect is_on_disk(`"text": "Vine"`) or is_on_disk(`"text": "Vine or shrub"`)
+  })
+}
