@@ -28,7 +28,7 @@ pub fn read(written: [Text], traits: [Trait], subject: Subject) -> Outcome {
   var fits = List<(TraitId, Fit)>()
   for trait_id, candidate in traits {
     fit = fit_to(written, candidate) else continue
-    if is_about(candidate, fit, about, written.has("plant")) { fits.push((trait_id, fit)) }
+    if is_about(candidate, fit, about) { fits.push((trait_id, fit)) }
   }
 
   exact = fits.filter(((trait_id, fit)) => traits[trait_id].words.all(word => fit.named.has(word)))
@@ -48,17 +48,18 @@ pub fn read(written: [Text], traits: [Trait], subject: Subject) -> Outcome {
 }
 
 // Keeps "Stems hollow, hairy" from being taken for hairy leaves.
-fn is_about(candidate: Trait, fit: Fit, subject: Subject, says_plant: Bool) -> Bool {
+fn is_about(candidate: Trait, fit: Fit, subject: Subject) -> Bool {
   unnamed = part_words(candidate).filter(word => not fit.named.has(word))
   if unnamed.is_empty() { return true }
 
   match subject {
     :part(part) =>
       unnamed.all(word => part.has(word)) and part.all(word => candidate.words.has(word))
-    // A state can stand by itself, as "Shrub" does.
+    // A state of the whole plant can stand by itself, as "Shrub" does. That of a part can't, since
+    // "Green, glossy leaves" isn't about flowers.
     :unstated => {
       is_bare_state = candidate.kind is :states(_) and fit.named.is_empty()
-      is_bare_state and (candidate.words.size == 1 or not says_plant)
+      is_bare_state and not candidate.words.any(word => is_part(word))
     }
     :unknown => false
   }
@@ -70,6 +71,12 @@ fn part_words(of_trait: Trait) -> List<Text> {
   last = of_trait.words.size - 1
   is_whole = last == 0 or of_trait.kind is :presence or is_lesser_part(of_trait.words[last])
   copy of_trait.words[..if is_whole { last + 1 } else { last }]
+}
+
+pub fn is_part(word: Str) -> Bool {
+  word is "leaf" | "leaflet" | "flower" | "petal" | "sepal" | "bract" | "fruit" | "berry" | "seed"
+    or word is "pod" | "root" | "bark" | "twig" | "branch" | "shoot" | "thorn" | "spine" | "frond"
+    or is_lesser_part(word)
 }
 
 fn is_lesser_part(word: Str) -> Bool {

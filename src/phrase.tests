@@ -30,7 +30,8 @@ expect meaning(each("Leaves 50-100 mm long", "leaf length 5 to 10 cm")) == "leaf
 expect meaning("Leaves no wider than 2 cm") == "leaf width up to 2 cm"
 expect meaning(each("Over 2 m tall", "Plant taller than 200 cm")) == "plant height over 2 m"
 expect meaning(each("Petals 4 or 5", "with 4-5 petals")) == "number of petals 4–5"
-expect meaning(each("White", "Leaves 5 cm")) == "ambiguous"
+expect meaning("Leaves 5 cm") == "ambiguous"
+expect meaning(each("White", "Pink", "Hollow")) == "unrecognized"
 
 test "a phrase goes on about the clause's subject" {
   expect meaning("2 cm long", :part(["leaf"])) == "leaf length 2 cm"

@@ -163,9 +163,11 @@ fn Reader.accept(edit self, piece: Piece, meaning: Meaning) -> Bool {
 // A clause is still about leaves after "glossy" or "Leaves glossy", but anything longer may have
 // changed the subject.
 fn subject_after_prose(texts: [Text], traits: [Trait], before: Subject) -> Subject {
+  if texts.last() is some(last) and phrase.is_part(last) and texts.size > 1 { return :unknown }
+
   match texts {
     [first] | [first, _] if traits.any(known => known.words[0] == first) => :part([first])
-    [_] if before is :part(_) => before
+    [only] if before is :part(_) and not phrase.is_part(only) => before
     else => :unknown
   }
 }

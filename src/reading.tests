@@ -36,6 +36,9 @@ test "prose and remarks sit beside statements" {
 }
 
 test "prose may change the subject" {
+  expect says(each("Green, glossy leaves", "Leaf stalks, 2 cm long", "Fruit a berry; green")) == []
+  expect says("Flowers 1 cm wide, berries, green") == []
+  expect says("Leaves opposite, berries, 1 cm long") == ["leaf arrangement opposite"]
   expect says("Leaves opposite, seed pods large, green") == ["leaf arrangement opposite"]
   expect says(each("Berries round, green", "Leaves and stems hollow", "Fruit with no thorns")) == []
 }
