@@ -12,9 +12,9 @@ import ./values { Values }
 const help = """
   Type a description in each choice, such as
 
-    Leaves opposite, 5-10 cm long; flowers white or pink (snap one off)
+    Leaves opposite, 5-10 cm long; stems hollow (snap one to see)
 
-  Traits that are recognized turn blue. Other words are in italics, and
+  Traits that are recognized turn cyan. Other words are in italics, and
   rule nothing out. Put a semicolon between parts of the plant.
 
   Up, Down         move to another choice, or further by Page Up and Down
@@ -65,7 +65,7 @@ fn show_lines(edit state: App, title: Str, text: Str) {
 }
 
 fn show_rows(edit state: App, title: Str, count: Size, show_row: fn(Size)) {
-  ui.dialog("rows", "{title} (Esc closes)", width: :fixed(78), height: :fill, () => {
+  ui.dialog("rows", "{title} (Esc closes)", width: :fill, height: :fill, () => {
     ui.scroll_list("rows", count, row => show_row(row))
     if ui.is_pressed(:escape) or ui.is_pressed(:enter) { state.dialog = none }
   })

@@ -5,12 +5,12 @@ import ./profile
 import ./reading { Prose }
 import ./review { Flag, PairFlag }
 
-// The most serious comes first. A hint isn't a flag, and needs nothing done.
+// These are in the order that they're shown. A hint isn't a flag, and needs nothing done.
 pub table Severity | mark: Str {
   mistake          | "✗"
   warning          | "!"
-  unfinished       | "…"
   hint             | "·"
+  unfinished       | "…"
 }
 
 pub data Message { severity: Severity, text: Text }
@@ -45,7 +45,7 @@ pub fn all_severities(written: Draft) -> List<Severity> {
     + written.review.pair_flags.flat_map(flags => flags.map(pair_severity))
 }
 
-// Returns all that there is to say at the choice, with the most serious first.
+// Returns all that there is to say at the choice, in order of severity.
 pub fn at_choice(written: Draft, choice: Size) -> List<Message> {
   flagged = for_choice(written, choice) + for_pair(written, choice / 2)
   hints = written.review.readings[choice].prose.filter_map(prose => hint(written, choice, prose))

@@ -96,9 +96,9 @@ fn at_the_caret(state: App) {
   })
 }
 
-// Its height is fixed, so that the key doesn't jump about as flags come and go.
+// Its height doesn't follow its content, so that the key doesn't jump about as flags come and go.
 fn checks(state: App) {
-  ui.panel("At {key.label(state.choice)}", height: :fixed(6), () => {
+  ui.panel("At {key.label(state.choice)}", height: :percent(27), () => {
     for message in messages.at_choice(state.draft.value, state.choice) {
       dialogs.show_message(message)
     }
