@@ -17,6 +17,14 @@ pub fn Draft.new(take written: Key, take flora: Frozen<Species>) -> Draft {
 // Returns what the path to the choice states, and what the choice has begun to state before the
 // caret, which is a byte offset in its text.
 pub fn Draft.stated_at(self, choice: Size, caret: Size) -> List<Statement> {
+  claim every statement: Statement {
+    result.has(statement) == any step in @key.path_to(choice) {
+      any stated in @review.readings[step].stated {
+        stated.statement == statement and (step != choice or stated.start < caret)
+      }
+    }
+  }
+
   path = @key.path_to(choice)
   begun = @review.readings[choice].stated.filter(stated => stated.start < caret)
   review.stated_along(path[..path.size - 1], @review.readings)

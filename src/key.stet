@@ -78,9 +78,15 @@ pub fn Key.path_to(self, choice: Size) -> List<Size> {
   claim result.last() == choice and every step in result { step < @choices.size }
   claim every at in 1..result.size { @choices[result[at - 1]].leads_to == :pair(result[at] / 2) }
   claim every other in @choices { other.leads_to != :pair(result[0] / 2) }
+  claim every step in result[..result.size - 1] { step < choice }
 
   var path: List<Size> = [choice]
-  while @choice_leading_to(path[0] / 2) is some(step) { path.insert(0, step) }
+  while @choice_leading_to(path[0] / 2) is some(step) {
+    decreases path[0]
+
+    path.insert(0, step)
+  }
+
   path
 }
 

@@ -37,6 +37,9 @@ pub data Review {
 pub fn Review.new(reviewed: Key, flora: Species) -> Review {
   claim result.findings.size == reviewed.choices.size
   claim result.readings.size == reviewed.choices.size
+  claim every at, choice in reviewed.choices {
+    result.readings[at] == reading.read(choice.text, flora.traits)
+  }
 
   // An ending is flagged as a contradiction exactly when its path rules its plant out.
   claim every choice, finding in result.findings {
