@@ -12,3 +12,19 @@
 5. Words that the editor doesn't understand never rule a plant out.
 6. The printed key sends volunteers where the editor does, and says so if it's unfinished or contradicts a record.
 7. My key isn't lost, and a file that the editor can't read or didn't write is never overwritten.
+
+## Other rules
+- A plant with several states or a range stays possible on both sides of a pair that cuts through them. That isn't an overlap, and it needs an ending on each side.
+- What a path says about one trait is taken together, so "over 5 cm" and later "under 10 cm" leave only what's between.
+- A range includes its ends, and "over" and "under" don't. So 5-10 cm overlaps 10-15 cm, and "under 10" with "over 10" leaves out 10.
+- Lengths convert exactly among mm, cm, m, in and ft. A description has to give the unit. A number has a decimal point and at most six places.
+- A phrase is recognized only if all its words are understood and one trait fits. It has to name the part of the plant, or follow a phrase in the same clause that does.
+- A recognized phrase rules out nothing if other words may take it back, as in "white, rarely pink", or if an "or" joins it to another trait.
+- In a record, "rarely pink" counts as pink. A column that mixes numbers and words is refused, with its line.
+- A statement counts at the caret once the caret is past its first letter. Flags and suggestions always use the whole description.
+- Two choices overlap if no recognized trait tells them apart, even if no listed plant fits both. A pair isn't judged for overlap while either choice states nothing.
+- The suggestion makes the larger side as small as it can, and counts a variable or unknown plant on both sides. With more than eight states it's an estimate. A choice that it writes ends at once if it leaves one plant.
+- Removing a pair, or pointing a choice elsewhere, leaves the pairs beyond it in the key, unattached. They're checked as if their path began there.
+- An ending stores its plant's name, so renaming the plant in the species file flags the ending. That file is read once, at the start.
+- If another program changes the key's file, the editor stops saving and says so. A key that can't be saved is written to standard output on quitting.
+- The exit code is 2 if a file or the terminal can't be used, and 130 after Ctrl-C, which also saves.
