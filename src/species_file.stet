@@ -112,12 +112,15 @@ fn read_heading(heading: Str, cells: [Cell]) -> Trait {
   Trait { name: unicode.lower(name), words: name_words(name), kind }
 }
 
-// Takes apart "Leaf length (cm)" or "leaf length cm".
+// Takes apart "Leaf length (cm)", "leaf length cm" or "leaf length in cm".
 fn split_unit(heading: Str) -> (Text, Unit?) {
   (name, rest) = if heading.ends_with(")") { heading.cut_last('(') } else { heading.cut_last(' ') }
   written = (rest else return (heading, none)).trim_suffix(")").trim()
   unit = words.texts(written).join(" ")
-  if amounts.length_named(unit) is some(length) { return (name.trim(), :length(length)) }
+  if amounts.length_named(unit) is some(length) {
+    return (name.trim().trim_suffix(" in"), :length(length))
+  }
+
   if not heading.ends_with(")") { return (heading, none) }
 
   (name.trim(), if unit is "count" | "number" { :count } else { :other(written) })

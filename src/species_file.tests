@@ -25,7 +25,7 @@ expect column("Leaf shape", ["oval to heart-shaped", "Heart shaped", "3-5 lobed"
 expect column("Height (m)", ["1-3", "30-50 cm", "up to 2", "n/a"])
   == ["height 1–3 m", "height 0.3–0.5 m", "height up to 2 m", "unknown"]
 
-expect column("leaf_length_cm", ["7"]) == ["leaf length 7 cm"]
+expect column(each("leaf_length_cm", "Leaf length in cm"), ["7"]) == ["leaf length 7 cm"]
 expect column("Seed weight (g)", ["0.5-2"]) == ["seed weight 0.5–2 g"]
 expect column("Petals", ["5", "4, 8"]) == ["petals 5", "petals 4 or 8"]
 
