@@ -56,17 +56,7 @@ pub fn Profile.impossible_trait(self) -> TraitId? {
   }
 
   for trait_id, allowed in @allowed {
-    if allowed.is_empty() {
-      prove every value: Int { not @allows(trait_id, value) }
-      return trait_id
-    }
-  }
-
-  prove every trait_id: TraitId {
-    @allows(
-      trait_id,
-      if @allowed.get(trait_id) is some(allowed) { allowed.spans[0].low } else { 0 },
-    )
+    if allowed.is_empty() { return trait_id }
   }
 
   none
