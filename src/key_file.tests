@@ -40,7 +40,8 @@ test "a failed save can be tried again" {
   var file = load("key.json")
   file.save("key.json", key_of(["Tree", "Vine"]))
   simulate(() => file.save("key.json", key_of(["Shrub", "Vine"])) catch _ {})
-  if file.holds(key_of(["Tree", "Vine"])) { expect load("key.json").key == file.key }
+  expect not file.holds(key_of(["Tree", "Vine"]))
+  if file.holds(key_of(["Shrub", "Vine"])) { expect load("key.json").key == file.key }
 
   file.save("key.json", key_of(["Herb", "Vine"]))
   expect load("key.json").key == key_of(["Herb", "Vine"])
