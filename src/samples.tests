@@ -1,4 +1,4 @@
-// The example's species file, for other modules' tests.
+// Species files and keys, for other modules' tests.
 import ./draft { Draft }
 import ./key { Choice, Destination, Key }
 import ./species_file
@@ -6,6 +6,16 @@ import ./species_file
 const plants_csv: [u8] = embed "../example/plants.csv"
 
 pub const flora = species_file.parse(plants_csv.utf8_lossy())
+
+// This one is in the words that floras use.
+pub const riverside_csv = """
+  Name,Leaf margin,Flowering months,Stem
+  Knotweed,entire,August to October,hollow
+  Hogweed,toothed,June to July,hollow
+  Balsam,finely toothed,June to October,hollow
+  Loosestrife,entire,July-September,not hollow
+  Gorse,entire,November to May,solid
+  """
 
 // Makes a key from a line for each choice, such as "Shrub > 2" or "Vine > Kudzu".
 pub fn key_of(lines: [Str]) -> Key {

@@ -1,0 +1,46 @@
+// What the editor makes of records and descriptions that are worded as floras word them.
+import ./draft { Draft }
+import ./messages
+import ./outlook { Outlook }
+import ./printing
+import ./samples { key_of, riverside_csv }
+import ./species_file
+
+fn draft_of(lines: [Str], file: Str = riverside_csv) -> Draft {
+  Draft.new(key_of(lines), Frozen.of(species_file.parse(file)))
+}
+
+// Returns the plants that are possible once the text has been typed into 1a.
+fn listed(text: Str, file: Str = riverside_csv) -> Text {
+  written = draft_of([text, ""], file)
+  Outlook.new(written, 0, text.size).possible.map(at => written.flora.plants[at].name).join(" ")
+}
+
+fn mistakes(choice: Str) -> List<Text> {
+  messages.at_choice(draft_of([choice, ""]), 0)
+    .filter(message => message.severity is :mistake)
+    .map(message => message.text)
+}
+
+test "a state covers its kinds, and a plant with only that state may be any of them" {
+  expect listed(each("Leaves toothed", "Leaves finely toothed")) == "Hogweed Balsam"
+  expect listed("Leaves not finely toothed") == "Knotweed Hogweed Loosestrife Gorse"
+}
+
+test "denying a state rules out its kinds" {
+  expect listed("Leaves not toothed") == "Knotweed Loosestrife Gorse"
+  expect mistakes("Leaves not toothed > Balsam") == [
+    "1a contradicts the record: Balsam has leaf margin finely toothed, but 1a says not toothed.",
+  ]
+
+  page = printing.page(draft_of(["Leaves not toothed > Balsam", ""]))
+  expect page.contains("DRAFT, not for use in the field: it has 1 mistake")
+}
+
+test "a state overlaps its kinds" {
+  flags = messages.for_key(draft_of(["Leaves toothed", "Leaves finely toothed"]))
+  expect flags[..2].map(flag => flag.text) == [
+    "Pair 1 overlaps: both choices fit leaf margin finely toothed.",
+    "Pair 1 leaves out Knotweed, Loosestrife and Gorse.",
+  ]
+}
