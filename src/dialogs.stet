@@ -82,6 +82,9 @@ pub fn show_message(message: Message) {
 // Says what the species file has for the trait, over all of its plants.
 fn recorded_values(flora: Species, trait_id: Size) -> Text {
   if flora.traits[trait_id].kind is :presence { return "present or absent" }
+  if flora.traits[trait_id].kind is :states(states) and not states.is_empty() {
+    return states.map(state => state.name).join(" or ")
+  }
 
   var all = Values {}
   for plant in flora.plants {

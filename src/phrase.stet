@@ -10,8 +10,9 @@ import ./values { Values }
 // What the clause has been talking about, as "Leaves opposite, 5 cm long" goes on about leaves.
 pub type Subject = unstated | part(List<Text>) | unknown
 
-// `subject` is for the next phrase.
-pub data Meaning { statement: Statement, is_negated: Bool, subject: Subject }
+// `listed` has the values as they were written, without their kinds. `subject` is for the next
+// phrase.
+pub data Meaning { statement: Statement, listed: Values, is_negated: Bool, subject: Subject }
 
 pub type Outcome = recognized(Meaning) | ambiguous(List<TraitId>) | unrecognized
 
@@ -38,10 +39,12 @@ pub fn read(written: [Text], traits: [Trait], subject: Subject) -> Outcome {
 
   (trait_id, fit) = best[0]
   found = traits[trait_id]
-  allowed = if fit.is_negated { found.other_than(fit.allowed) } else { fit.allowed }
+  meant = found.with_kinds(fit.allowed)
+  allowed = if fit.is_negated { found.other_than(meant) } else { meant }
   names_part = fit.named.has(found.words[0]) and found.words[0] is not "height" | "length" | "width"
   :recognized(Meaning {
     statement: Statement { trait_id, allowed },
+    listed: fit.allowed,
     is_negated: fit.is_negated,
     subject: if names_part { :part(part_words(found)) } else { about },
   })

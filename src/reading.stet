@@ -6,6 +6,7 @@ import ./amounts
 import ./phrase { Meaning, Subject }
 import ./profile { Statement }
 import ./species { Trait, TraitId }
+import ./values { Values }
 import ./words { Word }
 
 // `start` and `end` are byte offsets in the description.
@@ -28,7 +29,7 @@ pub fn Reading.statements(self) -> List<Statement> { @stated.map(stated => state
 // Words that are read together. Clauses are numbered from 0.
 data Piece { words: List<Word>, clause: Int, is_remark: Bool = false } where words.size > 0
 
-data Found { stated: Stated, clause: Int, is_negated: Bool }
+data Found { stated: Stated, clause: Int, listed: Values, is_negated: Bool }
 
 type Reader {
   found: List<Found> = [],
@@ -144,9 +145,11 @@ fn Reader.accept(edit self, piece: Piece, meaning: Meaning) -> Bool {
       and not meaning.is_negated {
     if last.is_negated { return false }
 
-    edit allowed = last.stated.statement.allowed
-    if is_alternative or not allowed.overlaps(meaning.statement.allowed) {
+    // "White, creamy white or pink" is a list, though its first state covers its second.
+    if is_alternative or not last.listed.overlaps(meaning.listed) {
+      edit allowed = last.stated.statement.allowed
       allowed = allowed.union(meaning.statement.allowed)
+      last.listed = last.listed.union(meaning.listed)
       last.stated.end = piece.end()
       return true
     }
@@ -155,7 +158,13 @@ fn Reader.accept(edit self, piece: Piece, meaning: Meaning) -> Bool {
   if is_alternative { return false }
 
   stated = Stated { statement: meaning.statement, start: piece.start(), end: piece.end() }
-  @found.push(Found { stated, clause: piece.clause, is_negated: meaning.is_negated })
+  @found.push(Found {
+    stated,
+    clause: piece.clause,
+    listed: meaning.listed,
+    is_negated: meaning.is_negated,
+  })
+
   @subject = meaning.subject
   true
 }

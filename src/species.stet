@@ -1,12 +1,14 @@
 // The traits that a species file describes, and each plant's record of them.
 import unicode
 import ./amounts { Unit }
-import ./values { Values, largest }
+import ./values { Value, Values, largest }
 
 // A position in `Species.traits`.
 pub type TraitId = Size
 
-pub data State { name: Text, words: List<Text> }
+// `kinds` has the states that are kinds of this one, as "finely toothed" is of "toothed". A state's
+// own value stands for the specimens that have it, but have none of those kinds.
+pub data State { name: Text, words: List<Text>, kinds: Values = Values {} }
 
 pub type Kind =
   // Such as a colour. A value is a position in the list, and any higher one is some other state.
@@ -31,6 +33,27 @@ pub data Species { traits: List<Trait>, plants: List<Plant> }
 
 pub fn name_key(name: Str) -> Text { unicode.name_key(name) }
 
+// Returns the states that are kinds of these.
+pub fn kinds_of(states: [State], general: Values) -> Values {
+  claim every value: Value {
+    result.has(value) == any at, state in states { general.has(at) and state.kinds.has(value) }
+  }
+
+  var kinds = Values {}
+  for at, state in states {
+    if not state.kinds.is_empty() and general.overlaps(Values.only(at)) {
+      kinds = kinds.union(state.kinds)
+    }
+  }
+
+  kinds
+}
+
+// Returns all that's meant by naming these values, in a cell or in a description.
+pub fn Trait.with_kinds(self, named: Values) -> Values {
+  if @kind is :states(states) { named.union(kinds_of(states, named)) } else { named }
+}
+
 // Returns the values that the trait can have, apart from these.
 pub fn Trait.other_than(self, excluded: Values) -> Values {
   rest = excluded.complement()
@@ -48,17 +71,23 @@ pub fn Trait.show(self, shown: Values) -> Text {
     :states(states) if shown.overlaps(Values.only(largest)) => {
       "not {state_names(states, shown.complement())}"
     }
-    :states(states) => state_names(states, shown)
+    :states(states) => {
+      excepted = kinds_of(states, shown).without(shown)
+      names = state_names(states, shown)
+      if excepted.is_empty() { names } else { "{names} but not {state_names(states, excepted)}" }
+    }
   }
 }
 
 // Writes the values with the trait's name, as in "flower colour white or pink".
 pub fn Trait.describe(self, shown: Values) -> Text { "{@name} {@show(shown)}" }
 
+// A state's kinds go without saying.
 fn state_names(states: [State], shown: Values) -> Text {
+  general = shown.without(kinds_of(states, shown))
   var names = List<Text>()
   for value, state in states {
-    if shown.overlaps(Values.only(value)) { names.push(state.name) }
+    if general.overlaps(Values.only(value)) { names.push(state.name) }
   }
 
   names.join(" or ")

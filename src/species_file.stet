@@ -26,7 +26,7 @@ pub fn parse(text: Str) -> Species {
     cells = known_cells(body, column)
     if is_remarks(heading) or (heading.is_empty() and cells.is_empty()) { continue }
 
-    var column_trait = read_heading(heading, cells)
+    column_trait = read_heading(heading, cells)
     if column_trait.words.is_empty() or column_trait.words.any(word => words.is_mark(word)) {
       fail Mistake {
         line: headings.line,
@@ -39,7 +39,7 @@ pub fn parse(text: Str) -> Species {
     }
 
     for cell in cells {
-      found.plants[cell.plant].record[found.traits.size] = read_cell(edit column_trait, cell)
+      found.plants[cell.plant].record[found.traits.size] = read_cell(column_trait, cell)
     }
 
     found.traits.push(column_trait)
@@ -106,7 +106,7 @@ fn read_heading(heading: Str, cells: [Cell]) -> Trait {
   } else if not cells.is_empty() and cells.all(cell => read_presence(cell.text) is not none) {
     :presence
   } else {
-    :states([])
+    :states(column_states(cells))
   }
 
   Trait { name: unicode.lower(name), words: name_words(name), kind }
@@ -159,9 +159,8 @@ fn read_presence(text: Str) -> Values? {
   found
 }
 
-// A state that the trait doesn't have yet is added to it.
-fn read_cell(edit column_trait: Trait, cell: Cell) -> Recorded {
-  (found, expected): (Values?, Str) = match edit column_trait.kind {
+fn read_cell(column_trait: Trait, cell: Cell) -> Recorded {
+  (found, expected): (Values?, Str) = match column_trait.kind {
     :presence => (read_presence(cell.text), "yes or no")
     :measured(:count) => {
       (
@@ -170,7 +169,8 @@ fn read_cell(edit column_trait: Trait, cell: Cell) -> Recorded {
       )
     }
     :measured(unit) => (read_amounts(cell.text, unit), "a number or a range such as 1.5-3")
-    :states(states) => (read_states(edit states, cell.text), "plain words such as white/pink")
+    :states(states) =>
+      (read_states(column_trait, states, cell.text), "plain words such as white/pink")
   }
 
   Recorded.of(found else Values {}) else fail Mistake {
@@ -179,25 +179,52 @@ fn read_cell(edit column_trait: Trait, cell: Cell) -> Recorded {
   }
 }
 
-fn read_states(edit states: List<State>, text: Str) -> Values? {
-  var found = Values {}
-  for alternative in split_states(words.split(text)) {
-    // A plant that's "rarely pink" can be pink.
-    named = alternative.filter(word => not words.is_hedge(word.text))
-    if named.is_empty() { continue }
-    if named.any(word => words.is_mark(word.text)) { return none }
+// Returns the states that the cells name, in the order that they're first met.
+fn column_states(cells: [Cell]) -> List<State> {
+  var states = List<State>()
+  for cell in cells {
+    for named in states_in(cell.text) {
+      if not states.any(state => state.words == named.words) { states.push(named) }
+    }
+  }
 
-    spelling = named.map(word => word.text)
-    value = states.find_where(state => state.words == spelling) else states.size
-    if value == states.size {
-      name = text[named[0].start..named[named.size - 1].end]
-      states.push(State { name: unicode.lower(name), words: spelling })
+  states.map(general => {
+    var kinds = Values {}
+    for value, state in states {
+      if is_kind_of(state.words, general.words) { kinds = kinds.union(Values.only(value)) }
     }
 
+    State { ..general, kinds }
+  })
+}
+
+// "Yellow-green" is a kind of "green", and not of "yellow". "Never hollow" plainly isn't hollow.
+fn is_kind_of(state: [Text], general: [Text]) -> Bool {
+  state.size > general.size
+    and state.last_items(general.size) == general
+    and not state[..state.size - general.size].any(word => word is "never" | "neither" | "lacking")
+}
+
+fn read_states(column_trait: Trait, states: [State], text: Str) -> Values? {
+  var found = Values {}
+  for named in states_in(text) {
+    if named.words.any(word => words.is_mark(word)) { return none }
+
+    value = states.find_where(state => state.words == named.words)
+      else panic("a trait has every state that its column names")
     found = found.union(Values.only(value))
   }
 
-  found
+  column_trait.with_kinds(found)
+}
+
+fn states_in(text: Str) -> List<State> {
+  split_states(words.split(text)).filter_map(alternative => {
+    // A plant that's "rarely pink" can be pink.
+    named = alternative.filter(word => not words.is_hedge(word.text))
+    name = text[(try named.first()).start..(try named.last()).end]
+    State { name: unicode.lower(name), words: named.map(word => word.text) }
+  })
 }
 
 // "oval to round" is two states, but "3-5 lobed" is one.

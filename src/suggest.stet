@@ -3,7 +3,7 @@ import unicode
 import ./amounts { Unit }
 import ./profile { Profile, Statement }
 import ./reading
-import ./species { Species, TraitId }
+import ./species { Species, State, TraitId }
 import ./values { Span, Value, Values }
 
 // A plant that's variable or unknown for the trait is counted on both sides.
@@ -63,16 +63,18 @@ fn splits_by(
   all_in_use = Values { spans: in_use }.union(Values {})
   firsts = match divider.kind {
     :measured(unit) => cuts(in_use, unit).map(cut => Values.between(0, cut))
-    :states(_) => groupings(in_use)
+    :states(states) => groupings(known, states).map(group => divider.with_kinds(group))
     :presence => [Values.only(species.present)]
   }
 
   firsts.map(first => {
     var second = divider.other_than(first)
 
-    // Naming the other states reads better than "not", but an unknown plant may have none of them.
+    // Naming the other states reads better than "not". But an unknown plant may have none of them,
+    // and one of them may cover a kind that's in the first choice.
     if divider.kind is :states(_) and unknown_count == 0 {
-      second = second.intersection(all_in_use)
+      others = divider.with_kinds(second.intersection(all_in_use))
+      if not others.overlaps(first) { second = others }
     }
 
     Split {
@@ -102,22 +104,44 @@ fn cuts(spans: [Span], unit: Unit) -> List<Int> {
 }
 
 // Returns groups of the states, each of which could be a first choice.
-fn groupings(spans: [Span]) -> List<Values> {
+fn groupings(known: [Values], states: [State]) -> List<Values> {
   var tally = Map<Value, Int>()
-  for span in spans {
-    for state in span.low..=span.high { tally.increment(state) }
+  for recorded in known {
+    for span in recorded.spans {
+      for state in span.low..=span.high { tally.increment(state) }
+    }
   }
 
-  states = tally.keys().sorted()
-  if states.size > max_states_to_search { return [balanced_group(tally)] }
-
-  // Every group has the first state, since the others are the same splits the other way round.
-  var groups: List<Values> = [Values.only(states.first() else return [])]
-  for state in states[1..] {
-    groups += groups.map(group => group.union(Values.only(state)))
+  in_use = tally.keys().sorted()
+  has_kinds = in_use.any(state => not states[state].kinds.is_empty())
+  if in_use.size > max_states_to_search {
+    return if has_kinds {
+      balanced_kinds(tally.keys(), known, states)
+    } else {
+      [balanced_group(tally)]
+    }
   }
 
-  groups
+  first = Values.only(in_use.first() else return [])
+  var rest: List<Values> = [Values {}]
+  for state in in_use[1..] { rest += rest.map(group => group.union(Values.only(state))) }
+
+  // Unless some states cover others, a group without the first is the same split the other way
+  // round.
+  with_first = rest.map(group => group.union(first))
+  if has_kinds { with_first + rest[1..] } else { with_first }
+}
+
+// A state takes its kinds with it, so this deals out the most general states, and then the least.
+fn balanced_kinds(in_use: [Value], known: [Values], states: [State]) -> List<Values> {
+  all = Values { spans: in_use.map(state => Span { low: state, high: state }) }.union(Values {})
+  kinds = species.kinds_of(states, all)
+  most_general = in_use.filter(state => not kinds.overlaps(Values.only(state)))
+  least_general = in_use.filter(state => not states[state].kinds.overlaps(all))
+  [most_general, least_general].map(dealt => balanced_group(Map.of(dealt, state => {
+    covered = Values.only(state).union(states[state].kinds)
+    (state, known.count(recorded => recorded.overlaps(covered)))
+  })))
 }
 
 // Deals out the states, commonest first, each to the side that has fewer plants so far.

@@ -31,6 +31,26 @@ test "many states are still divided evenly" {
   expect suggested(file).ends_with("shade 9 or shade 11 6")
 }
 
+expect suggested("name,habit\nA,tree\nB,small tree") == "none"
+
+expect suggested("name,habit\nA,tree\nB,small tree\nC,vine\nD,herb")
+  == "Habit tree 2, Habit vine or herb 2"
+
+expect suggested("name,habit\nA,tree\nB,small tree\nC,tall tree")
+  == "Habit small tree 2, Habit not small tree 2"
+
+test "many kinds are divided by their general states, or else among themselves" {
+  var file = "name,colour\nA,green\nB,red\n"
+  for at in 0..6 {
+    file.add("green {at},shade {at} green\nred {at},shade {at} red\n")
+  }
+
+  expect suggested(file) == "Colour green 7, Colour red 7"
+
+  for at in 6..12 { file.add("green {at},shade {at} green\n") }
+  expect suggested(file, "Green").ends_with("shade 8 green or shade 10 green 7")
+}
+
 // Takes each suggestion, and checks it by reading its words. Returns the number of pairs.
 fn follow_suggestions(flora: Species, before: List<Statement>) -> Int {
   found = best(flora, before) else return 0

@@ -82,6 +82,12 @@ pub fn Values.complement(self) -> Values {
   rest
 }
 
+pub fn Values.without(self, other: Values) -> Values {
+  claim every value: Value { result.has(value) == (@has(value) and not other.has(value)) }
+
+  @intersection(other.complement())
+}
+
 // Spans that touch are joined, and the result's spans are in order.
 pub fn Values.union(self, other: Values) -> Values {
   claim every value: Value { result.has(value) == (@has(value) or other.has(value)) }

@@ -44,3 +44,23 @@ test "a state overlaps its kinds" {
     "Pair 1 leaves out Knotweed, Loosestrife and Gorse.",
   ]
 }
+
+test "a kind ends with all the words of its general state" {
+  file = "Name,Fruit colour\nA,yellow-green\nB,green\nC,yellow\nD,evergreen\nE,never green\n"
+  expect listed("Fruit green", file) == "A B"
+  expect listed("Fruit yellow", file) == "C"
+  expect listed("Fruit not green", file) == "C D E"
+  expect listed("Fruit dark green", file) == "A B C D E"
+  expect listed("Fruit green, yellow-green or yellow", file) == "A B C"
+}
+
+// Returns what the path says, once the text has been typed into 1a.
+fn path_says(text: Str) -> Text {
+  written = draft_of([text, ""])
+  written.summary(written.stated_at(0, text.size)).join("; ")
+}
+
+expect path_says("Leaves finely toothed or toothed") == "leaf margin toothed"
+
+expect path_says("Leaves toothed, not finely toothed")
+  == "leaf margin toothed but not finely toothed"
