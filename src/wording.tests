@@ -64,3 +64,22 @@ expect path_says("Leaves finely toothed or toothed") == "leaf margin toothed"
 
 expect path_says("Leaves toothed, not finely toothed")
   == "leaf margin toothed but not finely toothed"
+
+test "a range of months includes those between its ends" {
+  text = each("Flowering August", "Flowering Aug")
+  expect listed(text) == "Knotweed Balsam Loosestrife"
+  expect mistakes("{text} > Balsam") == []
+  expect mistakes("{text} > Hogweed")
+    == ["1a contradicts the record: Hogweed has flowering months june or july, but 1a says august."]
+}
+
+test "a range may be in a description, and may run over the new year" {
+  expect listed("Flowering January") == "Gorse"
+  expect listed("Flowering May to July") == "Hogweed Balsam Loosestrife Gorse"
+  expect listed("Flowering October-February") == "Knotweed Balsam Gorse"
+}
+
+test "a plant whose months are unknown may flower in any" {
+  expect listed("Flowering January", riverside_csv.replace("June to October", "?"))
+    == "Balsam Gorse"
+}
