@@ -14,7 +14,15 @@ import ./suggest
 data Wording { text: Text, fits: Set<Text> }
 
 // A file with one trait, and what's said of it on the way to a pair and in the pair's choices.
-data Trial { heading: Text, cells: List<Wording>, before: Wording, first: Wording, second: Wording }
+data Trial {
+  heading: Text,
+  cells: List<Wording>,
+  before: Wording,
+  first: Wording,
+  second: Wording,
+  // Among many states the suggestion is an estimate, which the first choice may then beat.
+  is_estimated: Bool = false,
+}
 
 fn Trial.flora(self, has_unknown: Bool) -> Species {
   var file = "Name,{@heading}\n"
@@ -72,6 +80,8 @@ fn Trial.check_suggestion(self, flora: Species, before: List<profile.Statement>)
     expect sides[0].size == found.first.plant_count and sides[1].size == found.second.plant_count
     larger_side = max(sides[0].size, sides[1].size)
   }
+
+  if @is_estimated { return }
 
   (inside, outside) = (@before.fits.intersection(@first.fits), @before.fits.difference(@first.fits))
   unknown_count = flora.plants.size - @cells.size
@@ -144,5 +154,64 @@ test "states and their kinds are read as the model has them" (
     before: descriptions[0],
     first: descriptions[1],
     second: descriptions[2],
+  }.check(has_unknown)
+}
+
+const calendar: List<Text> = [
+  "January", "February", "March", "April", "May", "June", "July", "August", "September",
+  "October", "November", "December",
+]
+
+type Month = Int where 0 <= it <= 11
+type Spelling = full | short | shortest
+
+table Joint | words: Str {
+  word      | " to "
+  hyphen    | "-"
+  dash      | " – "
+}
+
+// One month, or a range of them.
+data Season { from: Month, to: Month?, spelling: Spelling, joint: Joint }
+
+fn month_text(month: Month, spelling: Spelling) -> Text {
+  match spelling {
+    :full => calendar[month]
+    :short if month == 8 => "Sept"
+    else => calendar[month][..3]
+  }
+}
+
+fn Season.wording(self) -> Wording {
+  var month = @from
+  var season = Wording { text: month_text(month, @spelling), fits: Set.of([calendar[month]]) }
+  last = @to else return season
+  while month != last {
+    month = if month == 11 { 0 } else { month + 1 }
+    season.fits.add(calendar[month])
+  }
+
+  season.text.add("{@joint.words}{month_text(last, @spelling)}")
+  season
+}
+
+fn seasons(listed: [Season], form: Form) -> Wording {
+  stated = any_of(listed.map(season => season.wording()), form is :with_commas)
+  if form is :denied { denial("not ", stated, Set.of(calendar)) } else { stated }
+}
+
+test "months are read as the model has them" (
+  records: Several<Few<Season>>,
+  said: [(Few<Season>, Form); 3],
+  has_unknown: Bool,
+) {
+  descriptions = said.map(((listed, form)) => seasons(listed, form))
+  Trial {
+    heading: "Flowering months",
+    cells: records.map(record => seasons(record, :with_commas)),
+    before: descriptions[0],
+    first: descriptions[1],
+    second: descriptions[2],
+    is_estimated: said[1].0.size > 1,
   }.check(has_unknown)
 }
