@@ -3,9 +3,11 @@
 // A wrong reading would strike off the wrong plants, so a phrase is recognized only if every word
 // of it is understood, and just one trait fits.
 import ./amounts { Unit }
+import ./months
 import ./profile { Statement }
 import ./species { State, Trait, TraitId }
 import ./values { Values }
+import ./words { Word }
 
 // What the clause has been talking about, as "Leaves opposite, 5 cm long" goes on about leaves.
 pub type Subject = unstated | part(List<Text>) | unknown
@@ -24,11 +26,12 @@ const presence_states: List<State> = [
   State { name: "present", words: ["present"] },
 ]
 
-pub fn read(written: [Text], traits: [Trait], subject: Subject) -> Outcome {
-  about: Subject = if written.has("plant") { :unstated } else { subject }
+pub fn read(written: [Word], traits: [Trait], subject: Subject) -> Outcome {
+  texts = written.map(word => word.text)
+  about: Subject = if texts.has("plant") { :unstated } else { subject }
   var fits = List<(TraitId, Fit)>()
   for trait_id, candidate in traits {
-    fit = fit_to(written, candidate) else continue
+    fit = fit_to(written, texts, candidate) else continue
     if is_about(candidate, fit, about) { fits.push((trait_id, fit)) }
   }
 
@@ -61,7 +64,7 @@ fn is_about(candidate: Trait, fit: Fit, subject: Subject) -> Bool {
     // A state of the whole plant can stand by itself, as "Shrub" does. That of a part can't, since
     // "Green, glossy leaves" isn't about flowers.
     :unstated => {
-      is_bare_state = candidate.kind is :states(_) and fit.named.is_empty()
+      is_bare_state = candidate.kind is :states(_) | :months and fit.named.is_empty()
       is_bare_state and not candidate.words.any(word => is_part(word))
     }
     :unknown => false
@@ -87,16 +90,17 @@ fn is_lesser_part(word: Str) -> Bool {
     or word is "hair" | "node" | "pith" | "sap" | "lobe" | "spot" | "centre" | "center"
 }
 
-fn fit_to(written: [Text], candidate: Trait) -> Fit? {
+fn fit_to(written: [Word], texts: [Text], candidate: Trait) -> Fit? {
   match candidate.kind {
-    :measured(unit) => fit_amount(written, candidate, unit)
+    :months => fit_months(months.texts(written), candidate)
+    :measured(unit) => fit_amount(texts, candidate, unit)
     :states(states) => {
-      fit = try fit_states(written, candidate, states)
+      fit = try fit_states(texts, candidate, states)
       if fit.allowed.is_empty() { none } else { fit }
     }
     // "With thorns" says that they're present.
     :presence => {
-      var fit = try fit_states(written, candidate, presence_states)
+      var fit = try fit_states(texts, candidate, presence_states)
       if fit.named.is_empty() and fit.allowed.is_empty() { return none }
       if fit.allowed.is_empty() { fit.allowed = Values.only(species.present) }
       fit
@@ -136,6 +140,19 @@ fn longest_state(written: [Text], states: [State]) -> Size? {
   }
 
   best
+}
+
+fn fit_months(written: [Text], candidate: Trait) -> Fit? {
+  var fit = Fit {}, season = List<Text>()
+  for word in written {
+    if months.named(word) is not none or (not season.is_empty() and word is "or" | "nor" | "to") {
+      season.push(word)
+    } else if not fit.take_word(word, candidate, season.is_empty()) {
+      return none
+    }
+  }
+
+  Fit { ..fit, allowed: try months.read(season, needs_or: true) }
 }
 
 fn fit_amount(written: [Text], candidate: Trait, unit: Unit) -> Fit? {

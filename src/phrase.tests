@@ -1,5 +1,4 @@
 import ./species_file
-import ./words
 
 const flora = species_file.parse("""
   name,habit,leaf shape,leaf length (cm),leaf width (cm),leaf stalk,stem,thorns,flower colour,fruit colour,number of petals,plant height (m)
@@ -9,7 +8,7 @@ const flora = species_file.parse("""
   """)
 
 fn meaning(text: Str, subject: Subject = :unstated) -> Text {
-  match read(words.texts(text), flora.traits, subject) {
+  match read(words.split(text), flora.traits, subject) {
     :recognized(found) => flora.traits[found.statement.trait_id].describe(found.statement.allowed)
     :ambiguous(_) => "ambiguous"
     :unrecognized => "unrecognized"

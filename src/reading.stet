@@ -3,6 +3,7 @@
 // Semicolons and full stops divide it into clauses, and commas divide those into phrases. What's in
 // brackets is a remark, which never states anything.
 import ./amounts
+import ./months
 import ./phrase { Meaning, Subject }
 import ./profile { Statement }
 import ./species { Trait, TraitId }
@@ -107,8 +108,12 @@ fn Reader.add(edit self, take piece: Piece, traits: [Trait]) {
 
   texts = rest.texts()
   continues = texts[0] is "or" | "and"
-  reason: Reason = match phrase.read(texts[if continues { 1 } else { 0 }..], traits, @subject) {
-    :recognized(meaning) => if @accept(rest, meaning) { return } else { :unrecognized }
+  reason: Reason = match phrase.read(
+    rest.words[if continues { 1 } else { 0 }..],
+    traits,
+    @subject,
+  ) {
+    :recognized(meaning) => if @accept(rest, meaning, traits) { return } else { :unrecognized }
     :ambiguous(trait_ids) => :ambiguous(trait_ids)
     :unrecognized => :unrecognized
   }
@@ -123,12 +128,12 @@ fn Reader.add_up_to_joint(edit self, piece: Piece, traits: [Trait]) -> Piece? {
   texts = piece.texts()
   for at in 1..texts.size - 1 {
     if texts[at] is not "and" | "with" | "without" { continue }
-    :recognized(meaning) = phrase.read(texts[..at], traits, @subject) else continue
+    :recognized(meaning) = phrase.read(piece.words[..at], traits, @subject) else continue
 
     // It isn't plain how far the "not" reaches in "not a shrub with thorns".
     if meaning.is_negated and texts[at] != "and" { return none }
-    if phrase.read(texts, traits, @subject) is :recognized(_) { return none }
-    if not @accept(Piece { ..piece, words: piece.words[..at] }, meaning) { return none }
+    if phrase.read(piece.words, traits, @subject) is :recognized(_) { return none }
+    if not @accept(Piece { ..piece, words: piece.words[..at] }, meaning, traits) { return none }
     return Piece { ..piece, words: piece.words[at..] }
   }
 
@@ -137,7 +142,7 @@ fn Reader.add_up_to_joint(edit self, piece: Piece, traits: [Trait]) -> Piece? {
 
 // Adds the statement, or joins it to the one before in a list such as "white, pink or red". Returns
 // false if it isn't plain how the two go together.
-fn Reader.accept(edit self, piece: Piece, meaning: Meaning) -> Bool {
+fn Reader.accept(edit self, piece: Piece, meaning: Meaning, traits: [Trait]) -> Bool {
   is_alternative = piece.words[0].text == "or"
   if edit @found.last() is some(last)
       and last.clause == piece.clause
@@ -145,8 +150,10 @@ fn Reader.accept(edit self, piece: Piece, meaning: Meaning) -> Bool {
       and not meaning.is_negated {
     if last.is_negated { return false }
 
-    // "White, creamy white or pink" is a list, though its first state covers its second.
-    if is_alternative or not last.listed.overlaps(meaning.listed) {
+    // "White, creamy white or pink" is a list, though its first state covers its second. So is
+    // "May to July, July to September".
+    is_months = traits[meaning.statement.trait_id].kind is :months
+    if is_alternative or is_months or not last.listed.overlaps(meaning.listed) {
       edit allowed = last.stated.statement.allowed
       allowed = allowed.union(meaning.statement.allowed)
       last.listed = last.listed.union(meaning.listed)
@@ -196,6 +203,7 @@ fn may_qualify(piece: Piece, found: Found, traits: [Trait]) -> Bool {
   stated_trait = traits[found.stated.statement.trait_id]
   match stated_trait.kind {
     :states(states) => states.any(state => state.words.all(word => texts.has(word)))
+    :months => texts.any(word => months.named(word) is not none)
     :presence => texts.any(word => word is "absent" | "present" or phrase.is_negation(word))
     :measured(_) => {
       texts.any(word => words.is_number(word) or amounts.is_comparison(word))

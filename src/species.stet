@@ -1,6 +1,7 @@
 // The traits that a species file describes, and each plant's record of them.
 import unicode
 import ./amounts { Unit }
+import ./months
 import ./values { Value, Values, largest }
 
 // A position in `Species.traits`.
@@ -15,6 +16,8 @@ pub type Kind =
   | states(List<State>)
   // Such as thorns, whose values are `absent` and `present`.
   | presence
+  // Such as when it flowers. There are no values but the twelve months.
+  | months
   | measured(Unit)
 
 pub const absent = 0
@@ -56,17 +59,21 @@ pub fn Trait.with_kinds(self, named: Values) -> Values {
 
 // Returns the values that the trait can have, apart from these.
 pub fn Trait.other_than(self, excluded: Values) -> Values {
-  rest = excluded.complement()
-  if @kind is :presence { rest.intersection(Values.between(absent, present)) } else { rest }
+  match @kind {
+    :presence => Values.between(absent, present).without(excluded)
+    :months => months.year().without(excluded)
+    :states(_) | :measured(_) => excluded.complement()
+  }
 }
 
 // Writes the values as in "white or pink", or "5–10 cm".
 pub fn Trait.show(self, shown: Values) -> Text {
   if shown.is_empty() { return "impossible" }
-  if @other_than(shown).is_empty() { return "of any kind" }
+  if @kind is not :months and @other_than(shown).is_empty() { return "of any kind" }
 
   match @kind {
     :presence => if shown.overlaps(Values.only(present)) { "present" } else { "absent" }
+    :months => months.show(shown)
     :measured(unit) => amounts.show(shown, unit)
     :states(states) if shown.overlaps(Values.only(largest)) => {
       "not {state_names(states, shown.complement())}"

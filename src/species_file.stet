@@ -2,6 +2,7 @@
 import csv
 import unicode
 import ./amounts { Unit }
+import ./months
 import ./species { Kind, Plant, Recorded, Species, State, Trait, absent, present }
 import ./values { Values }
 import ./words { Word }
@@ -99,7 +100,9 @@ fn is_remarks(heading: Str) -> Bool {
 
 fn read_heading(heading: Str, cells: [Cell]) -> Trait {
   (name, unit) = split_unit(heading.replace("_", " "))
-  kind: Kind = if unit is some(given) {
+  kind: Kind = if not cells.is_empty() and cells.all(cell => read_months(cell.text) is not none) {
+    :months
+  } else if unit is some(given) {
     :measured(given)
   } else if cells.any(cell => is_amount(cell.text)) {
     :measured(:count)
@@ -159,9 +162,18 @@ fn read_presence(text: Str) -> Values? {
   found
 }
 
+fn read_months(text: Str) -> Values? {
+  written = months.texts(words.split(text))
+  months.read(
+    written.filter(word => word is not "," | ";" | "or" | "and" and not words.is_hedge(word)),
+    needs_or: false,
+  )
+}
+
 fn read_cell(column_trait: Trait, cell: Cell) -> Recorded {
   (found, expected): (Values?, Str) = match column_trait.kind {
     :presence => (read_presence(cell.text), "yes or no")
+    :months => (read_months(cell.text), "months such as June-October")
     :measured(:count) => {
       (
         read_amounts(cell.text, :count),

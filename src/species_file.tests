@@ -22,6 +22,17 @@ expect column("Flower colour", ["White", "pink/white", "red, rarely Pink", "?", 
 expect column("Leaf shape", ["oval to heart-shaped", "Heart shaped", "3-5 lobed"])
   == ["leaf shape oval or heart-shaped", "leaf shape heart-shaped", "leaf shape 3-5 lobed"]
 
+expect column(each("Flowering", "Flowering (months)"), [
+  "Sept.-Nov., rarely to Dec.",
+  "Oct/May and June",
+  "?",
+]) == ["flowering september to december", "flowering may or june or october", "unknown"]
+
+test "with anything else in their column, months are states like any other" {
+  expect column("Flowering", ["June to October", "July-Sept", "spring"])
+    == ["flowering june or october", "flowering july-sept", "flowering spring"]
+}
+
 expect column("Height (m)", ["1-3", "30-50 cm", "up to 2", "n/a"])
   == ["height 1–3 m", "height 0.3–0.5 m", "height up to 2 m", "unknown"]
 

@@ -1,6 +1,7 @@
 // Suggests the pair that divides the remaining plants most evenly.
 import unicode
 import ./amounts { Unit }
+import ./months { Month }
 import ./profile { Profile, Statement }
 import ./reading
 import ./species { Species, State, TraitId }
@@ -64,6 +65,7 @@ fn splits_by(
   firsts = match divider.kind {
     :measured(unit) => cuts(in_use, unit).map(cut => Values.between(0, cut))
     :states(states) => groupings(known, states).map(group => divider.with_kinds(group))
+    :months => seasons(all_in_use) + groupings(known, [])
     :presence => [Values.only(species.present)]
   }
 
@@ -72,7 +74,7 @@ fn splits_by(
 
     // Naming the other states reads better than "not". But an unknown plant may have none of them,
     // and one of them may cover a kind that's in the first choice.
-    if divider.kind is :states(_) and unknown_count == 0 {
+    if divider.kind is :states(_) | :months and unknown_count == 0 {
       others = divider.with_kinds(second.intersection(all_in_use))
       if not others.overlaps(first) { second = others }
     }
@@ -103,6 +105,13 @@ fn cuts(spans: [Span], unit: Unit) -> List<Int> {
   found
 }
 
+// Returns every range from one of these months to another.
+fn seasons(in_use: Values) -> List<Values> {
+  year: List<Month> = List.filled_by(12, month => Month(month))
+  ends = year.filter(month => in_use.overlaps(Values.only(month)))
+  ends.flat_map(first => ends.map(last => months.range(first, last)))
+}
+
 // Returns groups of the states, each of which could be a first choice.
 fn groupings(known: [Values], states: [State]) -> List<Values> {
   var tally = Map<Value, Int>()
@@ -113,7 +122,10 @@ fn groupings(known: [Values], states: [State]) -> List<Values> {
   }
 
   in_use = tally.keys().sorted()
-  has_kinds = in_use.any(state => not states[state].kinds.is_empty())
+  has_kinds = not species.kinds_of(states, Values {
+    spans: known.flat_map(recorded => recorded.spans),
+  }).is_empty()
+
   if in_use.size > max_states_to_search {
     return if has_kinds {
       balanced_kinds(tally.keys(), known, states)

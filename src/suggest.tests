@@ -51,6 +51,12 @@ test "many kinds are divided by their general states, or else among themselves" 
   expect suggested(file, "Green").ends_with("shade 8 green or shade 10 green 7")
 }
 
+expect suggested("name,flowering\nA,Jan-Mar\nB,Feb-May\nC,Jun-Sep\nD,Aug-Dec")
+  == "Flowering january to may 2, Flowering june to december 2"
+
+expect suggested("name,flowering\nA,Nov-Feb\nB,June\nC,?")
+  == "Flowering june 2, Flowering july to may 2"
+
 // Takes each suggestion, and checks it by reading its words. Returns the number of pairs.
 fn follow_suggestions(flora: Species, before: List<Statement>) -> Int {
   found = best(flora, before) else return 0

@@ -83,3 +83,12 @@ test "a plant whose months are unknown may flower in any" {
   expect listed("Flowering January", riverside_csv.replace("June to October", "?"))
     == "Balsam Gorse"
 }
+
+expect path_says("Flowering May to July, July to Sept") == "flowering months may to september"
+expect path_says("June-flowering") == "flowering months june"
+expect path_says("Flowering not Nov-Feb") == "flowering months march to october"
+
+test "months that are only partly understood rule nothing out" {
+  rest = each(", rarely Aug", " (to Sept)", " to late August", " October", " to")
+  expect path_says("Flowering June{rest}") == ""
+}

@@ -4,10 +4,10 @@ import printf
 import unicode
 
 // `text` is in lower case and singular. `start` and `end` are byte offsets in what was written.
-pub data Word { text: Text, start: Size, end: Size }
+pub data Word { text: Text, start: Size, end: Size, follows_dash: Bool = false }
 
 pub fn split(text: Str) -> List<Word> {
-  var found = List<Word>(), start: Size = 0
+  var found = List<Word>(), start: Size = 0, follows_dash = false
   while start < text.size {
     rest = text[start..]
     (letters, _) = unicode.split_prefix_where(rest, is_letter)
@@ -15,7 +15,8 @@ pub fn split(text: Str) -> List<Word> {
     written = if size > 0 { rest[..size] } else { unicode.first_graphemes(rest, 1) }
     end = start + written.size
     spelled = if size > 0 { root(unicode.name_key(written)) } else { mark(written, text[end..]) }
-    if not spelled.is_empty() { found.push(Word { text: spelled, start, end }) }
+    if not spelled.is_empty() { found.push(Word { text: spelled, start, end, follows_dash }) }
+    follows_dash = spelled.is_empty() and (follows_dash or is_dash(written))
     start = end
   }
 
@@ -55,11 +56,13 @@ fn number_size(text: Str) -> Size {
   size
 }
 
+fn is_dash(written: Str) -> Bool { written is "-" | "–" | "—" }
+
 // Returns what a mark stands for, or nothing if it only separates words.
 fn mark(written: Str, after: Str) -> Text {
   next = unicode.trim(after)
   match written {
-    "-" | "–" | "—" => if is_number(next) { "to" } else { "" }
+    _ if is_dash(written) => if is_number(next) { "to" } else { "" }
     // The stop in "5 in. long" doesn't end a sentence.
     "." => if next.chars.first() is some(char) and not unicode.is_upper(char) { "" } else { ";" }
     "/" | "|" => "or"
@@ -88,6 +91,7 @@ expect texts("5–10.5cm") == ["5", "to", "10.5", "cm"]
 expect texts("1,5 or 1/2, 3. Then .5") == ["1,5", "or", "1/2", ",", "3", ";", "then", ".5"]
 expect texts("5 in. long.") == ["5", "in", "long", ";"]
 expect texts("3-lobed [Épineux]") == ["3", "lobed", "(", "épineux", ")"]
+expect split("a-b c – d").map(word => word.follows_dash) == [false, true, false, true]
 expect tidy(" a\r\n b\x1b") == "a b\u{fffd}"
 expect split(" ab c")[0] == Word { text: "ab", start: 1, end: 3 }
 
