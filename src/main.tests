@@ -3,6 +3,7 @@ import extra/tui
 import server/scenarios {
   CommandResult, HostProcess, becomes_true, read_file, run_command, start_command, write_file,
 }
+import ./samples { riverside_csv }
 
 const plants = "name,habit\nIvy,vine\nGorse,shrub\n"
 
@@ -90,6 +91,14 @@ test "a file that can't be used is reported, and left alone" with scenarios {
 
     expect run_command("none.csv key.json").stderr.contains("can't read the species file")
     expect run_command("plants.csv key.json").stderr.contains("can't use the terminal")
+  })
+}
+
+test "a cell that mixes a denial with other states is refused" with scenarios {
+  with_files(() => {
+    write_file("bad.csv", riverside_csv.replace("solid", "solid/not hollow"))
+    refused = run_command("bad.csv key.json --check")
+    expect refused.exit_code == 2 and refused.stderr.contains("line 6 of the species file")
   })
 }
 

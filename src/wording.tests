@@ -92,3 +92,14 @@ test "months that are only partly understood rule nothing out" {
   rest = each(", rarely Aug", " (to Sept)", " to late August", " October", " to")
   expect path_says("Flowering June{rest}") == ""
 }
+
+test "a cell that denies a state allows any other" {
+  expect listed(each("Stems not hollow", "Stems solid")) == "Loosestrife Gorse"
+  expect listed("Stems hollow") == "Knotweed Hogweed Balsam"
+}
+
+test "a denial isn't a kind of what it denies" {
+  file = "Name,Habit\nA,woody\nB,non-woody\nC,softly woody\nD,floating\n"
+  expect listed("Woody", file) == "A C"
+  expect listed(each("Non-woody", "Not woody", "Floating"), file) == "B D"
+}
