@@ -215,3 +215,54 @@ test "months are read as the model has them" (
     is_estimated: said[1].0.size > 1,
   }.check(has_unknown)
 }
+
+table Denier | words: Str {
+  by_not     | "not "
+  by_non     | "non-"
+  by_no      | "no "
+  by_without | "without "
+}
+
+type Record<T, One> = one_of(Few<T>) | denies(Denier, One)
+
+test "cells that deny a state are read as the model has them" (
+  records: Several<Record<Colour, Colour>>,
+  said: [(Few<u8>, Form); 3],
+  has_unknown: Bool,
+) {
+  var named = List<Colour>(), cells = List<Wording>()
+  for record in records {
+    match record {
+      :one_of(listed) => {
+        named += listed
+        cells.push(colours(listed, has_commas: true))
+      }
+      :denies(denier, colour) => {
+        named.push(colour)
+        cells.push(denial(denier.words, colours([colour], has_commas: false), colour_specimens()))
+      }
+    }
+  }
+
+  [before, first, second] = said.map(((picks, form)) => colour_description(named, picks, form))
+    else panic("three were drawn")
+  Trial { heading: "Flower colour", cells, before, first, second }.check(has_unknown)
+}
+
+test "cells that deny a month are read as the model has them" (
+  records: Several<Record<Season, Month>>,
+  said: [(Season, Form); 3],
+  has_unknown: Bool,
+) {
+  cells = records.map(record => match record {
+    :one_of(listed) => seasons(listed, :with_commas)
+    :denies(denier, month) => {
+      denied = Season { from: month, to: none, spelling: :full, joint: :word }
+      denial(denier.words, denied.wording(), Set.of(calendar))
+    }
+  })
+
+  [before, first, second] =
+    said.map(((season, form)) => seasons([season], form)) else panic("three were drawn")
+  Trial { heading: "Flowering months", cells, before, first, second }.check(has_unknown)
+}
