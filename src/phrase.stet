@@ -111,7 +111,8 @@ fn fit_to(written: [Word], texts: [Text], candidate: Trait) -> Fit? {
 fn fit_states(written: [Text], candidate: Trait, states: [State]) -> Fit? {
   var fit = Fit {}, at: Size = 0, needs_or = false
   while at < written.size {
-    if longest_state(written[at..], states) is some(value) {
+    if longest_state(written[at..], states) is some(value)
+        and (fit.is_negated or not is_only_a_name(states[value], candidate)) {
       if needs_or { return none }
       fit.allowed = fit.allowed.union(Values.only(value))
       needs_or = true
@@ -129,6 +130,11 @@ fn fit_states(written: [Text], candidate: Trait, states: [State]) -> Fit? {
   }
 
   if needs_or or fit.allowed.is_empty() { fit } else { none }
+}
+
+// The cell "no scent" makes "scent" a state, but in "Flower scent sweet" it still names the trait.
+fn is_only_a_name(state: State, candidate: Trait) -> Bool {
+  state.is_only_denied and state.words.all(word => candidate.words.has(word))
 }
 
 fn longest_state(written: [Text], states: [State]) -> Size? {

@@ -7,9 +7,15 @@ import ./values { Value, Values, largest }
 // A position in `Species.traits`.
 pub type TraitId = Size
 
-// `kinds` has the states that are kinds of this one, as "finely toothed" is of "toothed". A state's
-// own value stands for the specimens that have it, but have none of those kinds.
-pub data State { name: Text, words: List<Text>, kinds: Values = Values {} }
+pub data State {
+  name: Text,
+  words: List<Text>,
+  // The states that are kinds of this one, as "finely toothed" is of "toothed". A state's own value
+  // stands for the specimens that have it, but have none of those kinds.
+  kinds: Values = Values {},
+  // No cell names it, except to deny it.
+  is_only_denied: Bool = false,
+}
 
 pub type Kind =
   // Such as a colour. A value is a position in the list, and any higher one is some other state.

@@ -14,6 +14,9 @@ data Row { line: Int, cells: List<Text> }
 // A cell that says something about its plant, which is a position among the plants.
 data Cell { plant: Size, line: Int, text: Text }
 
+// One of the states that a cell lists. The name and the words leave out a denial's "not".
+data Term { name: Text, words: List<Word>, is_denied: Bool } where words.size > 0
+
 pub fn parse(text: Str) -> Species {
   rows = read_rows(text)
   if rows.size < 2 {
@@ -162,8 +165,9 @@ fn read_presence(text: Str) -> Values? {
   found
 }
 
+// Returns the months that the cell names, whether or not it denies them.
 fn read_months(text: Str) -> Values? {
-  written = months.texts(words.split(text))
+  written = months.texts(words.split(text)).filter(word => not is_denial(word))
   months.read(
     written.filter(word => word is not "," | ";" | "or" | "and" and not words.is_hedge(word)),
     needs_or: false,
@@ -171,6 +175,14 @@ fn read_months(text: Str) -> Values? {
 }
 
 fn read_cell(column_trait: Trait, cell: Cell) -> Recorded {
+  terms = if column_trait.kind is :states(_) | :months { split_terms(cell.text) } else { [] }
+  if mixes_denial(terms, column_trait.kind) {
+    fail Mistake {
+      line: cell.line,
+      message: "{column_trait.name} is “{cell.text}”, but a denial has to be of one state, with nothing else in its cell",
+    }
+  }
+
   (found, expected): (Values?, Str) = match column_trait.kind {
     :presence => (read_presence(cell.text), "yes or no")
     :months => (read_months(cell.text), "months such as June-October")
@@ -181,11 +193,12 @@ fn read_cell(column_trait: Trait, cell: Cell) -> Recorded {
       )
     }
     :measured(unit) => (read_amounts(cell.text, unit), "a number or a range such as 1.5-3")
-    :states(states) =>
-      (read_states(column_trait, states, cell.text), "plain words such as white/pink")
+    :states(states) => (read_states(states, terms), "plain words such as white/pink")
   }
 
-  Recorded.of(found else Values {}) else fail Mistake {
+  named = column_trait.with_kinds(found else Values {})
+  is_denied = found is not none and terms.any(term => term.is_denied)
+  Recorded.of(if is_denied { column_trait.other_than(named) } else { named }) else fail Mistake {
     line: cell.line,
     message: "{column_trait.name} is “{cell.text}”, but expected {expected}",
   }
@@ -195,8 +208,12 @@ fn read_cell(column_trait: Trait, cell: Cell) -> Recorded {
 fn column_states(cells: [Cell]) -> List<State> {
   var states = List<State>()
   for cell in cells {
-    for named in states_in(cell.text) {
-      if not states.any(state => state.words == named.words) { states.push(named) }
+    for term in split_terms(cell.text) {
+      if term.find_in(states) is some(value) {
+        if not term.is_denied { states[value].is_only_denied = false }
+      } else {
+        states.push(State { name: term.name, words: term.texts(), is_only_denied: term.is_denied })
+      }
     }
   }
 
@@ -217,32 +234,67 @@ fn is_kind_of(state: [Text], general: [Text]) -> Bool {
     and not state[..state.size - general.size].any(word => word is "never" | "neither" | "lacking")
 }
 
-fn read_states(column_trait: Trait, states: [State], text: Str) -> Values? {
+// Returns the states that the cell names, whether or not it denies them.
+fn read_states(states: [State], terms: [Term]) -> Values? {
   var found = Values {}
-  for named in states_in(text) {
-    if named.words.any(word => words.is_mark(word)) { return none }
+  for term in terms {
+    if term.words.any(word => words.is_mark(word.text)) { return none }
 
-    value = states.find_where(state => state.words == named.words)
-      else panic("a trait has every state that its column names")
+    value = term.find_in(states) else panic("a trait has every state that its column names")
     found = found.union(Values.only(value))
   }
 
-  column_trait.with_kinds(found)
+  found
 }
 
-fn states_in(text: Str) -> List<State> {
+fn split_terms(text: Str) -> List<Term> {
   split_states(words.split(text)).filter_map(alternative => {
     // A plant that's "rarely pink" can be pink.
-    named = alternative.filter(word => not words.is_hedge(word.text))
+    var named = alternative.filter(word => not words.is_hedge(word.text))
+    is_denied = named.size > 1 and is_denial(named[0].text)
+    if is_denied {
+      has_article = named.size > 2 and named[1].text is "a" | "an" | "the" | "any"
+      named.remove_range(0, if has_article { 2 } else { 1 })
+    }
+
     name = text[(try named.first()).start..(try named.last()).end]
-    State { name: unicode.lower(name), words: named.map(word => word.text) }
+    Term { name: unicode.lower(name), words: named, is_denied }
   })
+}
+
+fn is_denial(word: Str) -> Bool { word is "not" | "non" | "no" | "without" }
+
+fn Term.texts(self) -> List<Text> { @words.map(word => word.text) }
+
+fn Term.find_in(self, states: [State]) -> Size? {
+  texts = @texts()
+  states.find_where(state => state.words == texts)
+}
+
+// Is there a denial in the cell, other than one that denies one state and says no more?
+fn mixes_denial(terms: [Term], kind: Kind) -> Bool {
+  // "Solid but not hollow" has a denial inside it, and "forget-me-not blue" doesn't.
+  has_inner_denial = terms.any(term => term.words[..term.words.size - 1].any(word => {
+    is_denial(word.text) and not (word.text == "not" and word.follows_dash)
+  }))
+
+  if has_inner_denial { return true }
+  if not terms.any(term => term.is_denied) { return false }
+  [denied] = terms else return true
+  :states(states) = kind else return denied.words.size > 1
+
+  // "Black and red" is one state if some plant has it.
+  denied.texts().any(word => word is "and" | "but" | "nor" | "with")
+    and states.any(state => state.is_only_denied and state.words == denied.texts())
 }
 
 // "oval to round" is two states, but "3-5 lobed" is one.
 fn split_states(written: [Word]) -> List<List<Word>> {
   var groups: List<List<Word>> = [[]]
   for at, word in written {
+    // This is the dash in "non-3-lobed".
+    if word.text == "to" and at > 0 and written[at - 1].text == "non" { continue }
+
     follows_number = at > 0 and words.is_number(written[at - 1].text)
     if word.text is "," | ";" or (word.text is "or" | "to" and not follows_number) {
       groups.push([])

@@ -80,3 +80,41 @@ test "any heading and cells are read or refused, without a panic" (
   found = parse(writer.take_text()) catch _ { return }
   expect found.plants.size == cells.size
 }
+
+expect column("Habit", [
+  "non-woody", "Not a tree.", "no", "no/few", "without 3-5 lobes", "non-3-lobed",
+])
+  == [
+    "habit not woody",
+    "habit not tree",
+    "habit no",
+    "habit no or few",
+    "habit not 3-5 lobes",
+    "habit not 3-lobed",
+  ]
+
+expect column("Colour", ["forget-me-not blue", "black and red", "not black and red", "not known"])
+  == ["colour forget-me-not blue", "colour black and red", "colour not black and red", "unknown"]
+
+expect column("Flowering", ["not June", "May-July"])
+  == ["flowering july to may", "flowering may to july"]
+
+test "a denial has to be alone in its cell" {
+  cell = each(
+    "solid/not hollow",
+    "not hollow or solid",
+    "not hollow/not solid",
+    "not hollow nor solid",
+    "not hollow but solid",
+    "solid but not hollow",
+    "not not hollow",
+    "May/not June",
+    "not June-August",
+    "not June to August",
+  )
+
+  expect mistake("name,stem\nIvy,?\nGorse,{cell}\n")
+    == "3: stem is “{cell}”, but a denial has to be of one state, with nothing else in its cell"
+}
+
+expect mistake("name,stem\nIvy,not hollow?\n").contains("expected plain words")

@@ -5,7 +5,7 @@ import ./months { Month }
 import ./profile { Profile, Statement }
 import ./reading
 import ./species { Species, State, TraitId }
-import ./values { Span, Value, Values }
+import ./values { Span, Value, Values, largest }
 
 // A plant that's variable or unknown for the trait is counted on both sides.
 pub data Side { text: Text, plant_count: Int }
@@ -72,9 +72,9 @@ fn splits_by(
   firsts.map(first => {
     var second = divider.other_than(first)
 
-    // Naming the other states reads better than "not". But an unknown plant may have none of them,
-    // and one of them may cover a kind that's in the first choice.
-    if divider.kind is :states(_) | :months and unknown_count == 0 {
+    // Naming the other states reads better than "not". But a plant that's unknown, or that has only
+    // a denial, may have none of them. And one may cover a kind that's in the first choice.
+    if divider.kind is :states(_) | :months and unknown_count == 0 and not is_open(all_in_use) {
       others = divider.with_kinds(second.intersection(all_in_use))
       if not others.overlaps(first) { second = others }
     }
@@ -112,19 +112,19 @@ fn seasons(in_use: Values) -> List<Values> {
   ends.flat_map(first => ends.map(last => months.range(first, last)))
 }
 
+// Do the values allow a state that no cell names, as "not hollow" does?
+fn is_open(recorded: Values) -> Bool { recorded.overlaps(Values.only(largest)) }
+
 // Returns groups of the states, each of which could be a first choice.
 fn groupings(known: [Values], states: [State]) -> List<Values> {
+  spans = known.filter(recorded => not is_open(recorded)).flat_map(recorded => recorded.spans)
   var tally = Map<Value, Int>()
-  for recorded in known {
-    for span in recorded.spans {
-      for state in span.low..=span.high { tally.increment(state) }
-    }
+  for span in spans {
+    for state in span.low..=span.high { tally.increment(state) }
   }
 
   in_use = tally.keys().sorted()
-  has_kinds = not species.kinds_of(states, Values {
-    spans: known.flat_map(recorded => recorded.spans),
-  }).is_empty()
+  has_kinds = not species.kinds_of(states, Values { spans }).is_empty()
 
   if in_use.size > max_states_to_search {
     return if has_kinds {
@@ -138,10 +138,10 @@ fn groupings(known: [Values], states: [State]) -> List<Values> {
   var rest: List<Values> = [Values {}]
   for state in in_use[1..] { rest += rest.map(group => group.union(Values.only(state))) }
 
-  // Unless some states cover others, a group without the first is the same split the other way
-  // round.
+  // A group without the first state is the same split the other way round, but for kinds and
+  // denials.
   with_first = rest.map(group => group.union(first))
-  if has_kinds { with_first + rest[1..] } else { with_first }
+  if has_kinds or known.any(is_open) { with_first + rest[1..] } else { with_first }
 }
 
 // A state takes its kinds with it, so this deals out the most general states, and then the least.

@@ -57,6 +57,9 @@ expect suggested("name,flowering\nA,Jan-Mar\nB,Feb-May\nC,Jun-Sep\nD,Aug-Dec")
 expect suggested("name,flowering\nA,Nov-Feb\nB,June\nC,?")
   == "Flowering june 2, Flowering july to may 2"
 
+expect suggested("name,stem\nA,solid\nB,hollow\nC,not hollow\nD,hollow")
+  == "Stem hollow 2, Stem not hollow 2"
+
 // Takes each suggestion, and checks it by reading its words. Returns the number of pairs.
 fn follow_suggestions(flora: Species, before: List<Statement>) -> Int {
   found = best(flora, before) else return 0

@@ -1,6 +1,7 @@
 // A Session runs the view with no terminal.
 import ./key { Key }
-import ./samples { flora, key_of }
+import ./samples { flora, key_of, riverside_csv }
+import ./species_file
 
 const up = "\x1b[A"
 const down = "\x1b[B"
@@ -230,4 +231,18 @@ test "the help, the traits, the flags and the printed key can be read" {
   var screen = Screen()
   expect screen.press(keys).contains(expected) and not screen.press("x\x1b").contains(expected)
   expect screen.is_at(["", ""])
+}
+
+test "kinds, months and denials are shown as they were read" {
+  var screen = Screen(size: (120, 30))
+  screen.state = App.new(Key.new(), species_file.parse(riverside_csv))
+  shown = screen.press("Leaves not toothed; flowering Dec-Feb or June; stems not hollow")
+  expect shown.contains("Possible: 1 of 5") and shown.contains("│Gorse")
+  expect shown.contains("│leaf margin not toothed") and shown.contains("│stem not hollow")
+  expect shown.contains("│flowering months june or december to")
+
+  traits = screen.press("\x1bOR")
+  expect traits.contains("leaf margin: entire or toothed or finely toothed")
+  expect traits.contains("flowering months: january to december")
+  expect traits.contains("stem: hollow or solid")
 }

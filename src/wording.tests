@@ -103,3 +103,15 @@ test "a denial isn't a kind of what it denies" {
   expect listed("Woody", file) == "A C"
   expect listed(each("Non-woody", "Not woody", "Floating"), file) == "B D"
 }
+
+test "a cell may deny a word of its trait's name" {
+  file = "Name,Flower scent\nA,sweet\nB,no scent\nC,foul\n"
+  expect listed("Flower scent sweet", file) == "A B"
+  expect listed("Flowers with scent", file) == "A B C"
+  expect listed("Flowers without scent", "Name,Flower scent\nA,sweet scent\nB,no scent\n") == "B"
+}
+
+test "naming the other states may not cover a plant that has only a denial" {
+  flags = messages.for_key(draft_of(["Stems hollow", "Stems solid"]))
+  expect flags[0].text == "Pair 1 leaves out Loosestrife with stem not hollow or solid."
+}
