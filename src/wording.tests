@@ -115,3 +115,9 @@ test "naming the other states may not cover a plant that has only a denial" {
   flags = messages.for_key(draft_of(["Stems hollow", "Stems solid"]))
   expect flags[0].text == "Pair 1 leaves out Loosestrife with stem not hollow or solid."
 }
+
+test "non- doesn't deny the next state in a list" {
+  file = "Name,Habit\nA,woody\nB,climbing\nC,{each("floating", "non-woody")}\n"
+  text = each("Non-woody or climbing", "Non-woody to climbing", "Non-woody, or climbing")
+  expect listed(text, file) == "A B C"
+}
