@@ -249,6 +249,24 @@ test "cells that deny a state are read as the model has them" (
   Trial { heading: "Flower colour", cells, before, first, second }.check(has_unknown)
 }
 
+test "a list with a non- in it keeps every plant that it fits" (
+  listed: Few<(Bool, Colour)>,
+  has_commas: Bool,
+) {
+  cells = Colour.all.map(colour => colours([colour], has_commas: false))
+  parts = listed.map(((is_denied, colour)) => {
+    part = cells[Int(colour)]
+    if is_denied { denial("non-", part, colour_specimens()) } else { part }
+  })
+
+  said = any_of(parts, has_commas)
+  trial = Trial { heading: "Flower colour", cells, before: said, first: said, second: said }
+  flora = trial.flora(has_unknown: false)
+  statements = reading.read("Flowers {said.text}", flora.traits).statements()
+  possible = profile.possible_plants(flora.plants, statements)
+  expect trial.plants_with(said.fits).all(at => possible.has(at))
+}
+
 test "cells that deny a month are read as the model has them" (
   records: Several<Record<Season, Month>>,
   said: [(Season, Form); 3],
