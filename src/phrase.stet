@@ -114,6 +114,12 @@ fn fit_states(written: [Text], candidate: Trait, states: [State]) -> Fit? {
     if longest_state(written[at..], states) is some(value)
         and (fit.is_negated or not is_only_a_name(states[value], candidate)) {
       if needs_or { return none }
+
+      // "Not woody or climbing" denies both, but "non-woody or climbing" doesn't.
+      if not fit.allowed.is_empty() and written[..at].has("non") and not fit.named.has("non") {
+        return none
+      }
+
       fit.allowed = fit.allowed.union(Values.only(value))
       needs_or = true
       at += states[value].words.size

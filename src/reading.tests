@@ -20,6 +20,9 @@ expect says("Leaves over 5 cm, and under 1 m")
 
 expect says("Flowers pink, not white") == ["flower colour pink", "flower colour not white"]
 
+expect says("Flowers white, pink or white")
+  == ["flower colour white", "flower colour white or pink"]
+
 test "a list is one statement" {
   listed = each("white, pink or purple", "white, pink, or purple", "white and pink, purple")
   expect says("Flowers {listed}") == ["flower colour white or pink or purple"]

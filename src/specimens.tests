@@ -254,7 +254,9 @@ test "a list with a non- in it keeps every plant that it fits" (
   has_commas: Bool,
 ) {
   cells = Colour.all.map(colour => colours([colour], has_commas: false))
-  parts = listed.map(((is_denied, colour)) => {
+
+  // A state that's repeated after a comma narrows the list, which reading.tests shows.
+  parts = (if has_commas { Set.of(listed).keys() } else { listed }).map(((is_denied, colour)) => {
     part = cells[Int(colour)]
     if is_denied { denial("non-", part, colour_specimens()) } else { part }
   })
