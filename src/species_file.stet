@@ -204,7 +204,8 @@ fn read_cell(column_trait: Trait, cell: Cell) -> Recorded {
   }
 }
 
-// Returns the states that the cells name, in the order that they're first met.
+// Returns the states that the cells name, in the order that they're first met, except that a
+// state's kinds come right after it. That makes them one span of values, however many there are.
 fn column_states(cells: [Cell]) -> List<State> {
   var states = List<State>()
   for cell in cells {
@@ -217,14 +218,25 @@ fn column_states(cells: [Cell]) -> List<State> {
     }
   }
 
-  states.map(general => {
+  ordered = states.sorted_by(state => lineage(state, states))
+  ordered.map(general => {
     var kinds = Values {}
-    for value, state in states {
+    for value, state in ordered {
       if is_kind_of(state.words, general.words) { kinds = kinds.union(Values.only(value)) }
     }
 
     State { ..general, kinds }
   })
+}
+
+// Returns the positions of the state and of those that it's a kind of, the most general first.
+fn lineage(state: State, states: [State]) -> List<Size> {
+  var found = List<Size>()
+  for at, other in states {
+    if other.words == state.words or is_kind_of(state.words, other.words) { found.push(at) }
+  }
+
+  found.sorted_by(at => states[at].words.size)
 }
 
 // "Yellow-green" is a kind of "green", and not of "yellow". "Never hollow" plainly isn't hollow.

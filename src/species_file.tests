@@ -118,3 +118,11 @@ test "a denial has to be alone in its cell" {
 }
 
 expect mistake("name,stem\nIvy,not hollow?\n").contains("expected plain words")
+
+test "a state's kinds come right after it" {
+  :states(states) = parse(
+    "name,colour\nA,dark red/white\nB,red\nC,creamy white/pale red\n"
+  ).traits[0].kind else panic("colours are states")
+  expect states.map(state => state.name) == ["white", "creamy white", "red", "dark red", "pale red"]
+  expect states[2].kinds == Values.between(3, 4)
+}

@@ -13,16 +13,26 @@ import time
 PLANTS = 500
 COLOURS = "white pink red blue yellow green purple orange".split()
 PARTS = "flower fruit bark seed root twig bract sepal".split()
+MONTHS = "Jan Feb Mar Apr May June July Aug Sept Oct Nov Dec".split()
 program = os.environ["PROGRAM"]
+
+
+def flora_cells(n):
+    """Returns a range of months, and a colour that's plain, denied, or a kind all of its own."""
+    colour = random.choice(COLOURS)
+    sap = random.choice([colour, f"not {colour}", f"shade {n} {colour}"])
+    return "-".join(random.sample(MONTHS, 2)), sap
+
 
 # Plant n is the only one that's n m tall, so the heights alone can make a key.
 random.seed(1)
 with open("plants.csv", "w") as file:
-    print("name,height (m)", *(f"{p} colour,{p} length (cm)" for p in PARTS), sep=",", file=file)
+    headings = (f"{p} colour,{p} length (cm)" for p in PARTS)
+    print("name,height (m),flowering months,sap colour", *headings, sep=",", file=file)
     for n in range(PLANTS):
         lows = [random.randrange(1000) for _ in PARTS]
         cells = (f"{random.choice(COLOURS)},{low}-{low + 20}" for low in lows)
-        print(f"Plant {n},{n}", *cells, sep=",", file=file)
+        print(f"Plant {n},{n}", *flora_cells(n), *cells, sep=",", file=file)
 
 
 def write_key(cut_of):
@@ -75,7 +85,7 @@ for shape, cut_of in [("even", lambda low, high: (low + high) // 2), ("deep", la
     page = run("--print")
     assert "DRAFT" not in page and page.count(". Plant ") == PLANTS
 
-    keys = b"; flowers not white"
+    keys = b"; flowers not white; flowering Nov-May; sap not red"
     print(f"{shape}: {type_into_editor(keys) * 1000:.0f} ms for each key")
     with open("key.json") as file:
         assert json.load(file)["pairs"][0]["a"]["text"].endswith(keys.decode())
