@@ -1,20 +1,29 @@
 # Notes
 
 ## Open questions
-- **May a choice be pointed at a pair that's put in its way?** The spec says that inserting a pair never changes where the existing choices lead, and this is taken literally. An inserted pair is either attached to a choice that led nowhere, or starts out unattached. Putting a pair between a choice and its destination is a separate request about that one choice, and the new pair's first choice then takes over the destination.
-- **May two choices lead to the same pair?** They may not, so each choice has exactly one path. A variable plant can have several endings instead.
+- **Is "never hollow" a kind of "hollow"?** It ends with that word, but "Stems not hollow" would then strike it off. So "never", "neither" and "lacking" don't make a kind. They don't make a denial either, and such a cell is a state of its own.
+- **Is "3-5 lobed" a kind of "5-lobed"?** By its words it is, so "Leaves not 5-lobed" strikes it off. A column of counts has no such trouble.
+- **Does "usually not hollow" allow a hollow stem?** It doesn't. It counts as "not hollow", just as "rarely pink" counts as pink.
+- **Should a state that's repeated after a comma narrow the list?** It does, so "Flowers white or pink, white" means white. But so does "Flowers white, pink or white", which strikes off a pink plant.
 
 ## Rules that must always hold
-1. A plant stays possible until something that the path states rules it out.
+1. A plant stays possible until something that the path states rules it out. It's never struck off by a description that its record allows.
 2. A trait that's unknown for a plant never rules that plant out.
 3. Every ending that contradicts its plant's record is flagged.
-4. Inserting a pair never changes where my existing choices lead.
+4. Inserting a pair redirects no choice that already leads somewhere.
 5. Words that the editor doesn't understand never rule a plant out.
 6. The printed key sends volunteers where the editor does, and says so if it's unfinished or contradicts a record.
 7. My key isn't lost, and a file that the editor can't read or didn't write is never overwritten.
+8. Each pair has at most one way in.
+9. A pair that Ctrl-T writes has no overlap, and leaves no plant out.
 
 ## Other rules
 - A plant with several states or a range stays possible on both sides of a pair that cuts through them. That isn't an overlap, and it needs an ending on each side.
+- An inserted pair is attached to a choice that led nowhere, or else starts out unattached. Putting a pair between a choice and its destination is a separate request, and the new pair's first choice then takes over the destination.
+- A plant with only a general state, or only a denial, may have a state that no cell names. So "hollow" with "solid" leaves out some specimens of a plant that's "not hollow".
+- "Not woody or climbing" denies both states. "Non-woody or climbing" isn't recognized.
+- A run of months over the new year is shown as one range, in the place of its first month: "june or november to january".
+- In a cell, months with only spaces between them are a list. In a description they aren't recognized.
 - What a path says about one trait is taken together, so "over 5 cm" and later "under 10 cm" leave only what's between.
 - A range includes its ends, and "over" and "under" don't. So 5-10 cm overlaps 10-15 cm, and "under 10" with "over 10" leaves out 10.
 - Lengths convert exactly among mm, cm, m, in and ft. A description has to give the unit. A number has a decimal point and at most six places.
@@ -23,7 +32,7 @@
 - In a record, "rarely pink" counts as pink. A column that mixes numbers and words is refused, with its line.
 - A statement counts at the caret once the caret is past its first letter. Flags and suggestions always use the whole description.
 - Two choices overlap if no recognized trait tells them apart, even if no listed plant fits both. A pair isn't judged for overlap while either choice states nothing.
-- The suggestion makes the larger side as small as it can, and counts a variable or unknown plant on both sides. With more than eight states it's an estimate. A choice that it writes ends at once if it leaves one plant.
+- The suggestion makes the larger side as small as it can, and counts a variable or unknown plant on both sides. With more than eight states or months it's an estimate, which tries every range of months. A choice that it writes ends at once if it leaves one plant.
 - Removing a pair, or pointing a choice elsewhere, leaves the pairs beyond it in the key, unattached. They're checked as if their path began there.
 - An ending stores its plant's name, so renaming the plant in the species file flags the ending. That file is read once, at the start.
 - If another program changes the key's file, the editor stops saving and says so. A key that can't be saved is written to standard output on quitting.
