@@ -4,7 +4,7 @@
 - **Is "never hollow" a kind of "hollow"?** It ends with that word, but "Stems not hollow" would then strike it off. So "never", "neither" and "lacking" don't make a kind. They don't make a denial either, and such a cell is a state of its own.
 - **Is "3-5 lobed" a kind of "5-lobed"?** By its words it is, so "Leaves not 5-lobed" strikes it off. A column of counts has no such trouble.
 - **Does "usually not hollow" allow a hollow stem?** It doesn't. It counts as "not hollow", just as "rarely pink" counts as pink.
-- **Should a state that's repeated after a comma narrow the list?** It does, so "Flowers white or pink, white" means white. But so does "Flowers white, pink or white", which strikes off a pink plant.
+- **Should a state or a range that's repeated after a comma narrow the list?** It does if no "or" follows, so "Flowers white or pink, white" means white, and "Petals 3-5, 5-7" means 5. With an "or", as in "white, pink or white", all of it is one list.
 
 ## Rules that must always hold
 1. A plant stays possible until something that the path states rules it out. It's never struck off by a description that its record allows.

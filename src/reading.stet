@@ -6,7 +6,7 @@ import ./amounts
 import ./months
 import ./phrase { Meaning, Subject }
 import ./profile { Statement }
-import ./species { Trait, TraitId }
+import ./species { Kind, Trait, TraitId }
 import ./values { Values }
 import ./words { Word }
 
@@ -140,40 +140,54 @@ fn Reader.add_up_to_joint(edit self, piece: Piece, traits: [Trait]) -> Piece? {
   none
 }
 
-// Adds the statement, or joins it to the one before in a list such as "white, pink or red". Returns
-// false if it isn't plain how the two go together.
+// Adds the statement, or joins it to those before in a list such as "white, pink or red". Returns
+// false if it isn't plain how they go together.
 fn Reader.accept(edit self, piece: Piece, meaning: Meaning, traits: [Trait]) -> Bool {
-  is_alternative = piece.words[0].text == "or"
-  if edit @found.last() is some(last)
-      and last.clause == piece.clause
-      and last.stated.statement.trait_id == meaning.statement.trait_id
-      and not meaning.is_negated {
-    if last.is_negated { return false }
-
-    // "White, creamy white or pink" is a list, though its first state covers its second. So is
-    // "May to July, July to September".
-    is_months = traits[meaning.statement.trait_id].kind is :months
-    if is_alternative or is_months or not last.listed.overlaps(meaning.listed) {
-      edit allowed = last.stated.statement.allowed
-      allowed = allowed.union(meaning.statement.allowed)
-      last.listed = last.listed.union(meaning.listed)
-      last.stated.end = piece.end()
-      return true
-    }
-  }
-
-  if is_alternative { return false }
-
-  stated = Stated { statement: meaning.statement, start: piece.start(), end: piece.end() }
-  @found.push(Found {
-    stated,
+  var next = Found {
+    stated: Stated { statement: meaning.statement, start: piece.start(), end: piece.end() },
     clause: piece.clause,
     listed: meaning.listed,
     is_negated: meaning.is_negated,
-  })
+  }
 
+  if @found.last() is some(last) and next.may_continue(last) {
+    if last.is_negated { return false }
+  } else if piece.words[0].text == "or" {
+    return false
+  }
+
+  // An "or" makes a list even of phrases that overlap, as in "2-5 cm, 5-8 cm or over 20 cm". Months
+  // need none, as in "May to July, July to September".
+  kind = traits[meaning.statement.trait_id].kind
+  is_list = kind is :months or has_alternative(piece.texts(), kind)
+  while @found.last() is some(last)
+      and next.may_continue(last)
+      and (is_list or not last.listed.overlaps(next.listed)) {
+    next.join_to(last)
+    _ = @found.pop()
+  }
+
+  @found.push(next)
   @subject = meaning.subject
   true
+}
+
+fn Found.may_continue(self, last: Found) -> Bool {
+  last.clause == @clause
+    and last.stated.statement.trait_id == @stated.statement.trait_id
+    and not @is_negated
+}
+
+fn Found.join_to(edit self, last: Found) {
+  @stated.statement.allowed = last.stated.statement.allowed.union(@stated.statement.allowed)
+  @stated.start = last.stated.start
+  @listed = last.listed.union(@listed)
+}
+
+// The "or" in "5 cm or more" doesn't bring in an alternative.
+fn has_alternative(texts: [Text], kind: Kind) -> Bool {
+  at = texts.find("or") else return false
+  at == 0 or kind is not :measured(_) or texts[at..].any(word => words.is_number(word))
 }
 
 // A clause is still about leaves after "glossy" or "Leaves glossy", but anything longer may have

@@ -20,8 +20,17 @@ expect says("Leaves over 5 cm, and under 1 m")
 
 expect says("Flowers pink, not white") == ["flower colour pink", "flower colour not white"]
 
-expect says("Flowers white, pink or white")
-  == ["flower colour white", "flower colour white or pink"]
+test "phrases that overlap narrow each other, unless an or makes them a list" {
+  expect says("Flowers white or pink, white")
+    == ["flower colour white or pink", "flower colour white"]
+  expect says("Leaves 2 cm or more, 5 cm or less")
+    == ["leaf length 2 cm or more", "leaf length up to 5 cm"]
+
+  expect says("Flowers {each("white, pink or white", "white, white, or pink")}")
+    == ["flower colour white or pink"]
+  expect says("Leaves 2-5 cm, 5-8 cm{each(" or", ", or")} over 20 cm")
+    == ["leaf length 2–8 cm or over 20 cm"]
+}
 
 test "a list is one statement" {
   listed = each("white, pink or purple", "white, pink, or purple", "white and pink, purple")

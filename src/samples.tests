@@ -20,7 +20,7 @@ pub const riverside_csv = """
 // Makes a key from a line for each choice, such as "Shrub > 2" or "Vine > Kudzu".
 pub fn key_of(lines: [Str]) -> Key {
   choices = lines.map(line => {
-    (text, target) = line.cut('>')
+    (text, target) = line.cut_last('>')
     name = (target else "").trim()
     leads_to: Destination = if name.to_int() is some(number) {
       :pair(number - 1)

@@ -18,9 +18,7 @@ table Colour   | words: Str          | fits: Str {
 fn colour_specimens() -> Set<Text> { Set.of(Colour.all.map(each => Text(each.words)) + ["other"]) }
 
 fn colours(listed: [Colour], has_commas: Bool) -> Wording {
-  var distinct = List<Colour>()
-  for colour in listed { distinct.push_unique(colour) }
-  parts = distinct.map(colour => Wording {
+  parts = listed.map(colour => Wording {
     text: colour.words,
     fits: Set.of(colour.fits.split(',').map(name => Text(name))),
   })
@@ -147,9 +145,7 @@ test "a list with a non- in it keeps every plant that it fits" (
   has_commas: Bool,
 ) {
   cells = Colour.all.map(colour => colours([colour], has_commas: false))
-
-  // A state that's repeated after a comma narrows the list, which reading.tests shows.
-  parts = (if has_commas { Set.of(listed).keys() } else { listed }).map(((is_denied, colour)) => {
+  parts = listed.map(((is_denied, colour)) => {
     part = cells[Int(colour)]
     if is_denied { denial("non-", part, colour_specimens()) } else { part }
   })

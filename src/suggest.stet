@@ -89,7 +89,7 @@ fn splits_by(
   })
 }
 
-// Returns a round number for each place where one range has ended and the next hasn't begun.
+// Returns a cut for each place where one range has ended and the next hasn't begun.
 fn cuts(spans: [Span], unit: Unit) -> List<Int> {
   lows = spans.map(span => span.low).sorted()
   highs = spans.map(span => span.high).sorted()
@@ -97,8 +97,10 @@ fn cuts(spans: [Span], unit: Unit) -> List<Int> {
   for at, high in highs {
     next_low = lows.get(lows.partition_point(low => low <= high)) else break
     is_last_to_end = at + 1 == highs.size or highs[at + 1] >= next_low
-    if is_last_to_end and amounts.round_number(high, next_low, unit) is some(cut) {
-      found.push(cut)
+
+    // There's no number between "under 5 cm" and "5-10 cm", so that cut is "under 5 cm" itself.
+    if is_last_to_end {
+      found.push(amounts.round_number(high, next_low, unit) else high)
     }
   }
 

@@ -17,6 +17,8 @@ expect suggested("name,habit\nA,tree\nB,vine\nC,vine\nD,herb")
 expect suggested("name,height (m)\nA,1-2\nB,2-3.5\nC,12-14\nD,15")
   == "Height up to 10 m 2, Height over 10 m 2"
 
+expect suggested("name,height (m)\nA,under 2\nB,2-5") == "Height under 2 m 1, Height 2 m or more 1"
+
 expect suggested("name,habit\nA,tree\nB,vine\nC,?") == "Habit tree 2, Habit not tree 2"
 
 expect suggested("name,habit,petals\nA,tree,4\nB,tree,5\nC,vine,4\nD,vine,4", "Tree")

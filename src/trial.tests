@@ -16,16 +16,18 @@ pub data Wording { text: Text, fits: Set<Text> }
 // A file with one trait, and what's said of it on the way to a pair and in the pair's choices.
 pub data Trial {
   heading: Text,
+  // This follows the heading in the file, but not in a description.
+  unit: Text = "",
   cells: List<Wording>,
   before: Wording,
   first: Wording,
   second: Wording,
-  // Among many states the suggestion is an estimate, which the first choice may then beat.
+  // The suggestion doesn't try every split of this kind, so the first choice may beat it.
   is_estimated: Bool = false,
 }
 
 pub fn Trial.flora(self, has_unknown: Bool) -> Species {
-  var file = "Name,{@heading}\n"
+  var file = "Name,{@heading}{@unit}\n"
   for at, cell in @cells { file.add("p{at},\"{cell.text}\"\n") }
   if has_unknown { file.add("unknown,?\n") }
   species_file.parse(file)

@@ -1,0 +1,200 @@
+// Compares how measurements and counts are read with the slow model in trial.tests.
+//
+// Every number is one of five rungs, which are written out by hand in each unit. The model does no
+// arithmetic on them. A specimen is at a rung, or somewhere between that and the next.
+import ./trial { Few, Form, Several, Trial, Wording, any_of, denial }
+
+type Rung = Int where 0 <= it <= 4
+
+table Scale   | symbol: Str | spelled: Str   | rungs: Str {
+  millimetres | " mm"       | " millimetres" | "0 76.2 304.8 312.42 3048"
+  centimetres | " cm"       | " centimeters" | "0 7.62 30.48 31.242 304.8"
+  metres      | " m"        | " metres"      | "0 .0762 0.3048 0.31242 3.048"
+  inches      | " in"       | " inches"      | "0 3 12 12.3 120"
+  feet        | " ft"       | " feet"        | "0 0.25 1.0 1.025 10"
+  grams       | " g"        | " G"           | "0 0.000001 0.5 2 1000"
+  count       | ""          | ""             | "0 1 2 3 4"
+}
+
+const lengths: List<Scale> = [:millimetres, :centimetres, :metres, :inches, :feet]
+
+// Rung n is at 2 * n. A count is never between two rungs.
+fn Scale.places(self) -> List<Int> {
+  if self is :count { [0, 2, 4, 6, 8, 10] } else { List.filled_by(10, place => place) }
+}
+
+type End = included | excluded | open
+
+// A stands for the lower number and B for the higher, which is also the only one if there's no A.
+table Pattern    | words: Str               | low: End  | high: End {
+  exactly        | "B"                      | :included | :included
+  hyphen         | "A-B"                    | :included | :included
+  dash           | "A – B"                  | :included | :included
+  to             | "A to B"                 | :included | :included
+  from           | "from A to B"            | :included | :included
+  between        | "between A and B"        | :included | :included
+  between_dash   | "between A-B"            | :included | :included
+  under          | "under B"                | :open     | :excluded
+  below          | "below B"                | :open     | :excluded
+  less           | "less than B"            | :open     | :excluded
+  fewer          | "fewer than B"           | :open     | :excluded
+  smaller        | "smaller than B"         | :open     | :excluded
+  less_sign      | "<B"                     | :open     | :excluded
+  over           | "over B"                 | :excluded | :open
+  above          | "above B"                | :excluded | :open
+  more           | "more than B"            | :excluded | :open
+  greater        | "greater than B"         | :excluded | :open
+  larger         | "larger than B"          | :excluded | :open
+  more_sign      | "> B"                    | :excluded | :open
+  only_to        | "to B"                   | :open     | :included
+  up_to          | "up to B"                | :open     | :included
+  at_most        | "at most B"              | :open     | :included
+  or_less        | "B or less"              | :open     | :included
+  at_most_sign   | "≤ B"                    | :open     | :included
+  at_most_signs  | "<=B"                    | :open     | :included
+  at_least       | "at least B"             | :included | :open
+  or_more        | "B or more"              | :included | :open
+  plus           | "B+"                     | :included | :open
+  at_least_sign  | "≥B"                     | :included | :open
+  at_least_signs | ">= B"                   | :included | :open
+  over_to        | "over A to B"            | :excluded | :included
+  over_up_to     | "over A and up to B"     | :excluded | :included
+  to_under       | "A to under B"           | :included | :excluded
+  least_under    | "at least A but under B" | :included | :excluded
+  over_to_under  | "over A to under B"      | :excluded | :excluded
+  over_under     | "over A and below B"     | :excluded | :excluded
+}
+
+// `brief` leaves out each unit that the reader can take from a later number or from the heading.
+type Spelling = symbol | joined | spelled | brief
+
+data Number { rung: Rung, length: u8 }
+
+// The pattern is a number, since drawn cases would favour the first few.
+data Amount { pattern: u8, ends: [Number; 2], spelling: Spelling }
+
+// A length may be in any unit of length.
+fn Number.scale(self, column: Scale) -> Scale {
+  if lengths.has(column) { lengths[@length % lengths.size] } else { column }
+}
+
+fn Number.text(self, column: Scale, spelling: Spelling, implied: Scale?) -> Text {
+  scale = @scale(column)
+  unit: Str = match spelling {
+    :brief if implied == scale => ""
+    :brief | :symbol => scale.symbol
+    :joined => scale.symbol.trim()
+    :spelled => scale.spelled
+  }
+
+  "{scale.rungs.words().list()[@rung]}{unit}"
+}
+
+fn Amount.wording(self, column: Scale, implied: Scale?) -> Wording {
+  pattern = Pattern.all[@pattern % Pattern.all.size]
+  ends = @ends.sorted_by(end => end.rung)
+  (a, b) = if pattern.words.contains("A") { (ends[0], ends[1]) } else { (@ends[0], @ends[0]) }
+  fitting = column.places().filter(place => {
+    (place > 2 * a.rung
+        or pattern.low is :open
+        or (place == 2 * a.rung and pattern.low is :included))
+      and (place < 2 * b.rung
+        or pattern.high is :open
+        or (place == 2 * b.rung and pattern.high is :included))
+  })
+
+  Wording {
+    text: pattern.words
+      .replace("A", a.text(column, @spelling, b.scale(column)))
+      .replace("B", b.text(column, @spelling, implied)),
+    fits: Set.of(fitting.map(place => "{place}")),
+  }
+}
+
+// Only a cell's last number can take the heading's unit, if others have units of their own.
+fn cell(listed: [Amount], column: Scale) -> Wording {
+  parts = List.filled_by(
+    listed.size,
+    at => listed[at].wording(column, if at + 1 == listed.size { column } else { none }),
+  )
+
+  any_of(parts, has_commas: true)
+}
+
+fn description(listed: [Amount], form: Form, column: Scale) -> Wording {
+  stated = any_of(listed.map(amount => amount.wording(column, none)), form is :with_commas)
+  everything = Set.of(column.places().map(place => "{place}"))
+  if form is :denied { denial("not ", stated, everything) } else { stated }
+}
+
+fn check(column: Scale, records: [Few<Amount>], said: [(Few<Amount>, Form)], has_unknown: Bool) {
+  descriptions = said.map(((listed, form)) => description(listed, form, column))
+  var tried = Trial {
+    heading: match column {
+      :count => "Petals"
+      :grams => "Seed weight"
+      else => "Leaf length"
+    },
+    unit: if column is :count { "" } else { " ({column.symbol.trim()})" },
+    cells: records.map(record => cell(record, column)),
+    before: descriptions[0],
+    first: descriptions[1],
+    second: descriptions[2],
+    is_estimated: not is_cut(descriptions[1], column),
+  }
+
+  // A cell that nothing fits, such as "under 0", is refused.
+  if tried.cells.any(each_cell => each_cell.fits.is_empty()) {
+    expect tried.flora(has_unknown) fails _
+    tried.cells.retain(each_cell => not each_cell.fits.is_empty())
+  }
+
+  if not tried.cells.is_empty() { tried.check(has_unknown) }
+}
+
+// Do the words fit just the specimens on one side of some place? A suggestion is always such a cut.
+fn is_cut(said: Wording, column: Scale) -> Bool {
+  column.places().map(place => said.fits.has("{place}")).chunks_by(fits => fits).size <= 2
+}
+
+test "lengths are read as the model has them, in any units" (
+  column: u8,
+  records: Several<Few<Amount>>,
+  said: [(Few<Amount>, Form); 3],
+  has_unknown: Bool,
+) {
+  check(lengths[column % lengths.size], records, said, has_unknown)
+}
+
+test "counts and weights are read as the model has them" (
+  is_count: Bool,
+  records: Several<Few<Amount>>,
+  said: [(Few<Amount>, Form); 3],
+  has_unknown: Bool,
+) {
+  check(if is_count { :count } else { :grams }, records, said, has_unknown)
+}
+
+// Drawn trials could miss a pattern, or never put a specimen right at its end.
+test "every pattern has the model's ends, in a cell and in a description" {
+  column = each(Scale.all)
+  ends = [Number { rung: 1, length: 1 }, Number { rung: 3, length: 3 }]
+  for pattern in Pattern.all {
+    said: Few<Amount> = [Amount { pattern: u8(Int(pattern)), ends, spelling: :brief }]
+    var records: List<Few<Amount>> = [said]
+    for rung in 0..=4 {
+      records.push([
+        Amount { pattern: 0, ends: [Number { rung, length: 0 }; 2], spelling: :symbol },
+      ])
+    }
+
+    anything: Few<Amount> = [
+      Amount {
+        pattern: u8(Int(Pattern.at_least)),
+        ends: [Number { rung: 0, length: 0 }; 2],
+        spelling: :symbol,
+      },
+    ]
+    check(column, records, [(anything, :with_or), (said, :with_or), (said, :denied)], false)
+  }
+}
