@@ -29,7 +29,7 @@
 - Lengths convert exactly among mm, cm, m, in and ft. A description has to give the unit. A number has a decimal point and at most six places.
 - A phrase is recognized only if all its words are understood and one trait fits. It has to name the part of the plant, or follow a phrase in the same clause that does.
 - A recognized phrase rules out nothing if other words may take it back, as in "white, rarely pink", or if an "or" joins it to another trait.
-- In a record, "rarely pink" counts as pink. A column that mixes numbers and words is refused, with its line.
+- In a record, "rarely pink" counts as pink. In a yes-or-no column, "not present" is no, and "rarely present" or "usually yes" allows both. A column that mixes numbers and words is refused, with its line.
 - A statement counts at the caret once the caret is past its first letter. Flags and suggestions always use the whole description.
 - Two choices overlap if no recognized trait tells them apart, even if no listed plant fits both. A pair isn't judged for overlap while either choice states nothing.
 - The suggestion makes the larger side as small as it can, and counts a variable or unknown plant on both sides. With more than eight states or months it's an estimate, which tries every range of months. A choice that it writes ends at once if it leaves one plant.

@@ -153,16 +153,18 @@ fn alternatives(text: Str) -> List<Text> {
 }
 
 fn read_presence(text: Str) -> Values? {
-  var found = Values {}
-  for word in alternatives(text) {
+  var found = Values {}, is_hedged = false
+  for word in alternatives(text.lower_ascii().replace("not present", "absent")) {
     match word {
       "yes" | "present" | "true" => found = found.union(Values.only(present))
       "no" | "absent" | "false" | "none" => found = found.union(Values.only(absent))
+      _ if words.is_hedge(word) => is_hedged = true
       else => if word != "or" { return none }
     }
   }
 
-  found
+  // Thorns that are "rarely present" are absent the rest of the time.
+  if is_hedged and not found.is_empty() { Values.between(absent, present) } else { found }
 }
 
 // Returns the months that the cell names, whether or not it denies them.

@@ -43,6 +43,12 @@ expect column("Petals", ["5", "4, 8"]) == ["petals 5", "petals 4 or 8"]
 expect column("Thorns", ["yes", "Absent", "yes/no"])
   == ["thorns present", "thorns absent", "thorns of any kind"]
 
+expect column("Thorns", ["yes", "not present", "rarely present"])
+  == ["thorns present", "thorns absent", "thorns of any kind"]
+
+expect mistake("name,thorns\nIvy,no\nGorse,sometimes\n").starts_with("3: thorns is “sometimes”")
+expect column("Petals ({each("count", "number")})", ["4-5"]) == ["petals 4–5"]
+
 test "names and notes aren't traits, and blank rows and columns are skipped" {
   found =
     parse("\u{feff}Name;Latin name;Notes;# source;Habit;\r\n;;;;;\r\nIvy;Hedera;(!);x;vine;\r\n")

@@ -18,6 +18,8 @@ pub data Trial {
   heading: Text,
   // This follows the heading in the file, but not in a description.
   unit: Text = "",
+  // Otherwise each description begins with the heading.
+  is_trait_named: Bool = false,
   cells: List<Wording>,
   before: Wording,
   first: Wording,
@@ -43,12 +45,13 @@ pub fn Trial.check(self, has_unknown: Bool) {
   flora = @flora(has_unknown)
   (first, second) =
     (@before.fits.intersection(@first.fits), @before.fits.intersection(@second.fits))
+  lead_in = if @is_trait_named { "" } else { @heading }
   written = Draft.new(
     key_of([
-      "{@heading} {@before.text} > 2",
+      "{lead_in} {@before.text} > 2",
       "",
-      "{@heading} {@first.text} > p0",
-      "{@heading} {@second.text} > p0",
+      "{lead_in} {@first.text} > p0",
+      "{lead_in} {@second.text} > p0",
     ]),
     Frozen.of(flora),
   )

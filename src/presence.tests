@@ -1,0 +1,53 @@
+// Compares how yes-or-no traits are read with the slow model in trial.tests. There are so few
+// wordings that each is tried, and none is drawn.
+import ./trial { Trial, Wording }
+
+fn wordings(texts: [Str], fits: [Text]) -> List<Wording> {
+  texts.map(text => Wording { text, fits: Set.of(fits) })
+}
+
+const plain_cells = wordings(["yes", "Present", "TRUE", "yes."], ["thorny"])
+  + wordings(["no", "absent", "False", "none"], ["smooth"])
+  + wordings(["yes/no", "no or yes", "present, absent", "true; false"], ["thorny", "smooth"])
+
+// Thorns that are "rarely present" are mostly absent, and a plant that "usually" has them may not.
+const other_cells = wordings(["not present"], ["smooth"]) + wordings(
+  ["rarely present", "usually yes", "mostly absent", "yes, rarely no"],
+  ["thorny", "smooth"],
+)
+
+const descriptions = wordings(
+  ["Thorns", "With thorns", "Thorns present", "The plant has thorns", "Thorns not absent"],
+  ["thorny"],
+)
+  + wordings(["No thorns", "Without thorns", "Lacking thorns", "Plant with no thorns"], ["smooth"])
+  + wordings(
+    ["Thorns absent", "Thorns: none", "Thorns not present", "No thorns present"],
+    ["smooth"],
+  )
+  + wordings(["Thorns neither present nor absent"], [])
+  + wordings(["Thorns present or absent", "Thorns absent, or present"], ["thorny", "smooth"])
+
+fn check(take cells: List<Wording>, before: Wording, first: Wording, second: Wording) {
+  tried = Trial { heading: "Thorns", is_trait_named: true, cells, before, first, second }
+  tried.check(has_unknown: false)
+  tried.check(has_unknown: true)
+}
+
+const either = descriptions[descriptions.size - 1]
+
+test "each description is read as the model has it, beside each other" {
+  first = descriptions[each(0..descriptions.size)]
+  for other in descriptions {
+    check(plain_cells, either, first, other)
+    check(plain_cells, other, first, either)
+  }
+}
+
+test "each cell is read as the model has it, beside each other" {
+  cells = plain_cells + other_cells
+  first = cells[each(0..cells.size)]
+  for other in cells {
+    for said in descriptions { check([first, other], either, said, descriptions[0]) }
+  }
+}
