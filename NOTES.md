@@ -29,6 +29,7 @@
 - Lengths convert exactly among mm, cm, m, in and ft. A description has to give the unit. A number has a decimal point and at most six places.
 - A phrase is recognized only if all its words are understood and one trait fits. It has to name the part of the plant, or follow a phrase in the same clause that does.
 - A recognized phrase rules out nothing if other words may take it back, as in "white, rarely pink", or if an "or" joins it to another trait.
+- A bare yes-or-no trait rules out nothing if a denial in its clause may be meant for it too, as for the tendrils in "without thorns and tendrils" or "tendrils and thorns absent". Nor does one that may begin a list, as in "with thorns, spines or prickles". Write "thorns present" to have it count.
 - In a record, "rarely pink" counts as pink. In a yes-or-no column, "not present" is no, and "rarely present" or "usually yes" allows both. A column that mixes numbers and words is refused, with its line.
 - A statement counts at the caret once the caret is past its first letter. Flags and suggestions always use the whole description.
 - Two choices overlap if no recognized trait tells them apart, even if no listed plant fits both. A pair isn't judged for overlap while either choice states nothing.

@@ -30,7 +30,8 @@ pub fn Reading.statements(self) -> List<Statement> { @stated.map(stated => state
 // Words that are read together. Clauses are numbered from 0.
 data Piece { words: List<Word>, clause: Int, is_remark: Bool = false } where words.size > 0
 
-data Found { stated: Stated, clause: Int, listed: Values, is_negated: Bool }
+// `texts` are the words of its last phrase, without an "and" before them.
+data Found { stated: Stated, clause: Int, texts: List<Text>, listed: Values, is_negated: Bool }
 
 type Reader {
   found: List<Found> = [],
@@ -47,7 +48,8 @@ pub fn read(text: Str, traits: [Trait]) -> Reading {
 
   var reading = Reading {}
   for found in reader.found {
-    if reader.unread.any(((piece, _)) => may_qualify(piece, found, traits)) {
+    if reader.unread.any(((piece, _)) => may_qualify(piece, found, traits))
+        or reader.found.any(other => may_share_words(other, found, traits)) {
       reading.prose.push(Prose {
         reason: :qualified,
         start: found.stated.start,
@@ -146,6 +148,7 @@ fn Reader.accept(edit self, piece: Piece, meaning: Meaning, traits: [Trait]) -> 
   var next = Found {
     stated: Stated { statement: meaning.statement, start: piece.start(), end: piece.end() },
     clause: piece.clause,
+    texts: piece.texts()[if piece.words[0].text == "and" { 1 } else { 0 }..],
     listed: meaning.listed,
     is_negated: meaning.is_negated,
   }
@@ -218,10 +221,45 @@ fn may_qualify(piece: Piece, found: Found, traits: [Trait]) -> Bool {
   match stated_trait.kind {
     :states(states) => states.any(state => state.words.all(word => texts.has(word)))
     :months => texts.any(word => months.named(word) is not none)
-    :presence => texts.any(word => word is "absent" | "present" or phrase.is_negation(word))
+    :presence => {
+      texts.any(word => is_verdict(word)) or may_end_list(piece, found, traits)
+    }
     :measured(_) => {
       texts.any(word => words.is_number(word) or amounts.is_comparison(word))
         and not phrase.names_other_dimension(texts, stated_trait)
     }
+  }
+}
+
+// Does the word say whether the plant has something?
+fn is_verdict(word: Str) -> Bool {
+  word is "absent" | "present" | "missing" or phrase.is_negation(word)
+}
+
+// In "with thorns, spines or prickles", the unread words make the thorns one of three alternatives.
+fn may_end_list(piece: Piece, found: Found, traits: [Trait]) -> Bool {
+  texts = piece.texts()
+  piece.start() > found.stated.start
+    and texts.has("or")
+    and not found.texts.any(word => is_verdict(word))
+    and not traits.any(other => other.kind is not :presence and texts.has(other.words[0]))
+}
+
+// Could some words of the other statement be meant for this one too?
+fn may_share_words(other: Found, found: Found, traits: [Trait]) -> Bool {
+  if other.clause != found.clause or other.stated.start == found.stated.start { return false }
+
+  is_earlier = other.stated.start < found.stated.start
+  match traits[found.stated.statement.trait_id].kind {
+    // Neither "without thorns and tendrils" nor "tendrils and thorns absent" has any tendrils.
+    :presence
+        if not found.texts.any(word => is_verdict(word) or word is "with" | "has" | "have") => {
+      if is_earlier { return other.is_negated }
+
+      traits[other.stated.statement.trait_id].kind is :presence
+        and other.stated.statement.allowed.overlaps(Values.only(species.absent))
+        and is_verdict(other.texts[other.texts.size - 1])
+    }
+    else => false
   }
 }

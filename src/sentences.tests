@@ -1,0 +1,160 @@
+// Tries descriptions that speak of several traits, on a plant for each mix of those traits.
+import ./profile
+import ./reading
+import ./species { Species }
+import ./species_file
+
+// A plant has the first cell or the second for each of these.
+table Column | heading: Str       | first: Str | second: Str {
+  habit      | "Habit"            | "shrub"    | "vine"
+  length     | "Leaf length (cm)" | "4"        | "10"
+  width      | "Leaf width (cm)"  | "2"        | "5"
+  petals     | "Petals"           | "4"        | "6"
+  sepals     | "Sepals"           | "3"        | "5"
+  thorns     | "Thorns"           | "yes"      | "no"
+  spines     | "Spines"           | "yes"      | "no"
+  tendrils   | "Tendrils"         | "yes"      | "no"
+}
+
+const plant_count = 256
+
+fn has_first(plant: Size, column: Column) -> Bool { (plant >> Int(column)) % 2 == 0 }
+
+fn every_mix() -> Species {
+  var file = "Name,{Column.all.map(column => column.heading).join(",")}\n"
+  for plant in 0..plant_count {
+    cells =
+      Column.all.map(column => if has_first(plant, column) { column.first } else { column.second })
+    file.add("p{plant},{cells.join(",")}\n")
+  }
+
+  species_file.parse(file) catch _ { panic("it's a species file") }
+}
+
+const flora = every_mix()
+
+fn listed(text: Str) -> List<Size> {
+  profile.possible_plants(flora.plants, reading.read(text, flora.traits).statements())
+}
+
+fn plants_where(fits: fn(Size) -> Bool) -> List<Size> {
+  everyone: List<Size> = List.filled_by(plant_count, plant => plant)
+  everyone.filter(plant => fits(plant))
+}
+
+// Each of these is complete in itself, and fits just the first cell of a column or the second.
+const phrases: List<(Text, Column, Bool)> = [
+  ("shrub", :habit, true),
+  ("habit vine", :habit, false),
+  ("leaves under 10 cm long", :length, true),
+  ("leaf length 50-100 mm", :length, false),
+  ("leaves narrower than 1 in", :width, true),
+  ("leaves 5 cm wide", :width, false),
+  ("petals 4 or 5", :petals, true),
+  ("more than 4 petals", :petals, false),
+  ("sepals 3", :sepals, true),
+  ("sepals not 3", :sepals, false),
+  ("with thorns", :thorns, true),
+  ("no thorns", :thorns, false),
+  ("spines present", :spines, true),
+  ("spines absent", :spines, false),
+  ("has tendrils", :tendrils, true),
+  ("without tendrils", :tendrils, false),
+]
+
+table Joint | words: Str {
+  comma     | ", "
+  also      | " and "
+  comma_and | ", and "
+  semicolon | "; "
+  remark    | " (look closely), "
+  prose     | "; smells of garlic; "
+}
+
+test "phrases about different traits all count, however they're joined" (picks: List<(u8, Joint)>) {
+  var text = "", said = Map<Column, Bool>()
+  for (pick, joint) in picks {
+    (words, column, is_first) = phrases[pick % phrases.size]
+    if said.has(column) { continue }
+
+    // A bare "shrub" can't follow a part of the plant in the same clause.
+    if not said.is_empty() {
+      text.add(if words == "shrub" { "; " } else { joint.words })
+    }
+
+    text.add(words)
+    said[column] = is_first
+  }
+
+  fitting =
+    plants_where(plant => said.all((column, is_first) => has_first(plant, column) == is_first))
+  possible = listed(text)
+  expect fitting.all(plant => possible.has(plant))
+
+  // A second "and" with no comma before it may leave its two phrases unrecognized.
+  if text.replace(";", ",").split(',').all(piece => piece.count(" and ") <= 1) {
+    expect possible == fitting
+  }
+}
+
+type Armature = thorns | spines | tendrils
+
+fn Armature.is_on(self, plant: Size) -> Bool {
+  has_first(plant, Column.from_name(@name) else panic("each has a column"))
+}
+
+// How many of the listed things a plant has to have.
+type Quota = all_of | some_of | none_of | any_number
+
+// The list takes the place of the #.
+table Frame   | words: Str                | last_joint: Str | quota: Quota {
+  bare        | "#"                       | " and "         | :all_of
+  having      | "Shrub or vine with #"    | " and "         | :all_of
+  present     | "# present"               | " and "         | :all_of
+  bare_or     | "#"                       | " or "          | :some_of
+  having_or   | "With #"                  | " or "          | :some_of
+  present_or  | "# present"               | " or "          | :some_of
+  absent      | "# absent"                | " and "         | :none_of
+  lacking     | "# lacking"               | " and "         | :none_of
+  not_present | "# not present"           | " and "         | :none_of
+  missing     | "# missing"               | " and "         | :none_of
+  without     | "Without #"               | " and "         | :none_of
+  without_or  | "Shrub or vine without #" | " or "          | :none_of
+  no          | "No #"                    | " or "          | :none_of
+  neither     | "Neither #"               | " nor "         | :none_of
+  either_way  | "# present or absent"     | " and "         | :any_number
+  not_always  | "#, sometimes missing"    | " and "         | :any_number
+}
+
+test "words that a list of traits shares never strike off a plant that they fit" {
+  frame = each(Frame.all)
+  named = Armature.all[..each(1..=3)]
+  var list = named[0].name + ""
+  for at in 1..named.size {
+    list.add("{if at + 1 < named.size { ", " } else { frame.last_joint }}{named[at].name}")
+  }
+
+  fitting = plants_where(plant => match frame.quota {
+    :all_of => named.all(armature => armature.is_on(plant))
+    :some_of => named.any(armature => armature.is_on(plant))
+    :none_of => not named.any(armature => armature.is_on(plant))
+    :any_number => true
+  })
+
+  possible = listed(frame.words.replace("#", list))
+  expect fitting.all(plant => possible.has(plant))
+  if frame.quota is :all_of { expect possible == fitting }
+}
+
+test "a denial doesn't reach a trait that speaks for itself" {
+  text = each(
+    "Thorns and no tendrils",
+    "Thorns present, tendrils absent",
+    "Without tendrils, with thorns",
+    "No tendrils; thorns",
+    "No tendrils; with thorns, leaves red or green",
+  )
+
+  expect listed(text)
+    == plants_where(plant => has_first(plant, :thorns) and not has_first(plant, :tendrils))
+}
