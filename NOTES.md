@@ -5,6 +5,8 @@
 - **Is "3-5 lobed" a kind of "5-lobed"?** By its words it is, so "Leaves not 5-lobed" strikes it off. A column of counts has no such trouble.
 - **Does "usually not hollow" allow a hollow stem?** It doesn't. It counts as "not hollow", just as "rarely pink" counts as pink.
 - **Should a state or a range that's repeated after a comma narrow the list?** It does if no "or" follows, so "Flowers white or pink, white" means white, and "Petals 3-5, 5-7" means 5. With an "or", as in "white, pink or white", all of it is one list.
+- **Does "2 or 3 m" allow 2.5 m?** It doesn't, since a single number is exact. Write "2-3 m".
+- **In a column of metres, what is "1-2; 30-50 cm"?** All of it is in cm, since a number takes the next unit that's written after it, as in "30 or 50 cm". Only a number with none after it takes the heading's.
 
 ## Rules that must always hold
 1. A plant stays possible until something that the path states rules it out. It's never struck off by a description that its record allows.
@@ -26,10 +28,11 @@
 - In a cell, months with only spaces between them are a list. In a description they aren't recognized.
 - What a path says about one trait is taken together, so "over 5 cm" and later "under 10 cm" leave only what's between.
 - A range includes its ends, and "over" and "under" don't. So 5-10 cm overlaps 10-15 cm, and "under 10" with "over 10" leaves out 10.
-- Lengths convert exactly among mm, cm, m, in and ft. A description has to give the unit. A number has a decimal point and at most six places.
+- Lengths convert exactly among mm, cm, m, in and ft. A description has to give the unit, and a cell may write feet as 6'. A number has a decimal point and at most six places.
 - A phrase is recognized only if all its words are understood and one trait fits. It has to name the part of the plant, or follow a phrase in the same clause that does.
 - A recognized phrase rules out nothing if other words may take it back, as in "white, rarely pink", or if an "or" joins it to another trait.
 - A bare yes-or-no trait rules out nothing if a denial in its clause may be meant for it too, as for the tendrils in "without thorns and tendrils" or "tendrils and thorns absent". Nor does one that may begin a list, as in "with thorns, spines or prickles". Write "thorns present" to have it count.
+- A single number rules out nothing if a comparison before it may be meant for it too, as for the width in "up to 10 cm long and 5 cm wide". "Up to 2 or 3 m" is up to 3 m.
 - In a record, "rarely pink" counts as pink. In a yes-or-no column, "not present" is no, and "rarely present" or "usually yes" allows both. A column that mixes numbers and words is refused, with its line.
 - A statement counts at the caret once the caret is past its first letter. Flags and suggestions always use the whole description.
 - Two choices overlap if no recognized trait tells them apart, even if no listed plant fits both. A pair isn't judged for overlap while either choice states nothing.

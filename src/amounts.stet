@@ -89,21 +89,36 @@ fn Shape.values(self) -> Values? {
 // it. If there's none, it's in `unit`, unless `needs_unit` is set.
 pub fn read(written: [Text], unit: Unit, needs_unit: Bool) -> Values? {
   var current: Unit? = if needs_unit and unit is not :count { none } else { unit }
-  var shape = Shape {}, total = Values {}
+  var shape = Shape {}, total = Values {}, next_number: Value? = none
   for word in reverse written {
     if unit.relative_named(word) is some(named) {
-      current = named
+      (current, next_number) = (named, none)
     } else if words.is_number(word) {
       shape.numbers.insert(0, try (try current).value_of(word))
       shape.parts.insert(0, "#")
     } else if word == "or" and not shape.numbers.is_empty() {
-      total = total.union(try replace(edit shape, Shape {}).values())
+      total = total.union(try shape.values_before(next_number))
+      next_number = if shape.parts == ["#"] and unit is not :count {
+        shape.numbers[0]
+      } else {
+        none
+      }
+
+      shape = Shape {}
     } else if word != "than" {
       shape.parts.insert(0, comparison(word))
     }
   }
 
-  total.union(try shape.values())
+  total.union(try shape.values_before(next_number))
+}
+
+// "Up to 2 or 3 m" includes 2.5 m. `next` is the number after the "or", if the two share a unit.
+fn Shape.values_before(self, next: Value?) -> Values? {
+  own = try @values()
+  is_upper_limit =
+    @numbers.size == 1 and @parts[0] != "#" and not own.overlaps(Values.only(largest))
+  if is_upper_limit and next is some(limit) { own.union(Values.between(0, limit)) } else { own }
 }
 
 // Returns a number with few digits, near the middle, that's at least `low` and is below `limit`.

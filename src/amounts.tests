@@ -15,6 +15,9 @@ expect reread("3 cm or less") == "up to 3 cm"
 expect reread("<= 3 cm") == "up to 3 cm"
 expect reread("over 5 but under 10 cm") == "over 5 to under 10 cm"
 expect reread("over 10 or under 5 cm") == "under 5 cm or over 10 cm"
+expect reread(each("up to 2 or 3 cm", "under 2 or 3 cm")) == "up to 3 cm"
+expect reread("up to 2 cm or 3 cm") == "up to 2 cm or 3 cm"
+expect reread("up to 2 or 4", :count) == "up to 2 or 4"
 expect reread("4 or 5", :count) == "4–5"
 expect reread("more than 5", :count) == "6 or more"
 expect reread("fewer than 5", :count) == "up to 4"

@@ -168,6 +168,11 @@ fn fit_months(written: [Text], candidate: Trait) -> Fit? {
 }
 
 fn fit_amount(written: [Text], candidate: Trait, unit: Unit) -> Fit? {
+  // "Stems shorter than 1 m" isn't about their diameter.
+  if written.has("shorter") and not candidate.words.any(word => word is "length" | "height") {
+    return none
+  }
+
   var fit = Fit {}, amount = List<Text>()
   for word in written {
     // "Longer" is both the name of a trait and a comparison.

@@ -27,6 +27,7 @@ expect meaning(each("With thorns", "Thorns present")) == "thorns present"
 expect meaning(each("No thorns", "Thorns absent", "Plant without thorns")) == "thorns absent"
 expect meaning(each("Leaves 50-100 mm long", "leaf length 5 to 10 cm")) == "leaf length 5–10 cm"
 expect meaning("Leaves no wider than 2 cm") == "leaf width up to 2 cm"
+expect meaning("Leaves shorter than 2 cm") == "leaf length under 2 cm"
 expect meaning(each("Over 2 m tall", "Plant taller than 200 cm")) == "plant height over 2 m"
 expect meaning(each("Petals 4 or 5", "with 4-5 petals")) == "number of petals 4–5"
 expect meaning("Leaves 5 cm") == "ambiguous"

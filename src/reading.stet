@@ -7,7 +7,7 @@ import ./months
 import ./phrase { Meaning, Subject }
 import ./profile { Statement }
 import ./species { Kind, Trait, TraitId }
-import ./values { Values }
+import ./values { Span, Values, largest }
 import ./words { Word }
 
 // `start` and `end` are byte offsets in the description.
@@ -225,10 +225,17 @@ fn may_qualify(piece: Piece, found: Found, traits: [Trait]) -> Bool {
       texts.any(word => is_verdict(word)) or may_end_list(piece, found, traits)
     }
     :measured(_) => {
-      texts.any(word => words.is_number(word) or amounts.is_comparison(word))
-        and not phrase.names_other_dimension(texts, stated_trait)
+      has_amount = texts.any(word => words.is_number(word) or amounts.is_comparison(word))
+      (has_amount and not phrase.names_other_dimension(texts, stated_trait))
+        or may_follow_number(texts[texts.size - 1])
     }
   }
+}
+
+// Could the word end a phrase that widens a number, as in "5 cm and up" or "5, sometimes absent"?
+fn may_follow_number(word: Str) -> Bool {
+  word is "up" | "upward" | "least" | "most" | "min" | "minimum" | "max" | "maximum"
+    or word is "absent" | "missing"
 }
 
 // Does the word say whether the plant has something?
@@ -260,6 +267,15 @@ fn may_share_words(other: Found, found: Found, traits: [Trait]) -> Bool {
         and other.stated.statement.allowed.overlaps(Values.only(species.absent))
         and is_verdict(other.texts[other.texts.size - 1])
     }
+    // "Up to 10 cm long and 5 cm wide" isn't exactly 5 cm wide.
+    :measured(unit) if is_earlier and words.is_number(found.texts[0]) => {
+      :measured(other_unit) = traits[other.stated.statement.trait_id].kind else return false
+      (unit is :count) == (other_unit is :count)
+        and found.listed.spans.all(span => span.low == span.high)
+        and (other.is_negated or other.listed.spans.any(span => is_open_ended(span)))
+    }
     else => false
   }
 }
+
+fn is_open_ended(span: Span) -> Bool { span.low == 0 or span.high == largest }

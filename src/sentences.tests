@@ -158,3 +158,30 @@ test "a denial doesn't reach a trait that speaks for itself" {
   expect listed(text)
     == plants_where(plant => has_first(plant, :thorns) and not has_first(plant, :tendrils))
 }
+
+test "a comparison may be meant for the next number too" {
+  joint = each(" and ", ", ")
+  narrow = plants_where(plant => has_first(plant, :width))
+  expect listed("Leaves {each("up to", "under", "no more than")} 20 cm long{joint}5 cm wide")
+      .filter(plant => narrow.has(plant))
+    == narrow
+  expect listed("At least 4 petals{joint}3 sepals").size == plant_count
+}
+
+test "a comparison doesn't reach a range, another kind of number, or one that follows its name" {
+  (text, column) = each(
+    ("Leaves up to 20 cm long and 1-2 cm wide", Column.width),
+    ("Leaves 1-20 cm long and 2 cm wide", :width),
+    ("Leaves up to 20 cm long, 4 petals", :petals),
+    ("At least 4 petals, sepals 3", :sepals),
+    ("At least 4 petals; 3 sepals", :sepals),
+  )
+
+  expect listed(text) == plants_where(plant => has_first(plant, column))
+}
+
+test "words after a number may take it back" {
+  rest = each(" and up", " and upwards", ", at least", " (at most)", " (max)", ", minimum")
+  expect listed(each("Leaves 4 cm long{rest}", "Petals 4{rest}")).size == plant_count
+  expect listed("Petals 4 (sometimes {each("absent", "missing")})").size == plant_count
+}

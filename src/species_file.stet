@@ -144,7 +144,12 @@ fn is_amount(text: Str) -> Bool {
 }
 
 fn read_amounts(text: Str, unit: Unit) -> Values? {
-  amounts.read(alternatives(text), unit, needs_unit: false)
+  // The mark would otherwise be dropped, and 6' be taken for 6 of the heading's unit.
+  amounts.read(
+    alternatives(text.replace("'", " ft ").replace("’", " ft ")),
+    unit,
+    needs_unit: false,
+  )
 }
 
 // In a cell, a comma or a semicolon means "or".

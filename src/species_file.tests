@@ -37,6 +37,7 @@ expect column("Height (m)", ["1-3", "30-50 cm", "up to 2", "n/a"])
   == ["height 1–3 m", "height 0.3–0.5 m", "height up to 2 m", "unknown"]
 
 expect column(each("leaf_length_cm", "Leaf length in cm"), ["7"]) == ["leaf length 7 cm"]
+expect column("Height (m)", ["10'", "5’-10’"]) == ["height 3.048 m", "height 1.524–3.048 m"]
 expect column("Seed weight (g)", ["0.5-2"]) == ["seed weight 0.5–2 g"]
 expect column("Petals", ["5", "4, 8"]) == ["petals 5", "petals 4 or 8"]
 
