@@ -22,6 +22,10 @@ pub fn range(first: Month, last: Month) -> Values {
     result.has(month) == ((month - first + 12) % 12 <= (last - first + 12) % 12)
   }
 
+  claim every value: Int {
+    if result.has(value) { value < 12 }
+  }
+
   if first <= last {
     Values.between(first, last)
   } else {
@@ -48,6 +52,12 @@ pub fn texts(written: [Word]) -> List<Text> {
 
 // Reads words such as "march or june to oct". The "or" may be left out, unless `needs_or` is set.
 pub fn read(written: [Text], needs_or: Bool) -> Values? {
+  claim if result is some(read) {
+    every value: Int {
+      if read.has(value) { value < 12 }
+    }
+  }
+
   var found = Values {}, previous: Month? = none, joint: Str? = none
   for word in written {
     if word is "or" | "nor" | "to" {

@@ -38,7 +38,36 @@ pub type Recorded = Values where it.spans.size > 0
 // A trait that's unknown for this plant isn't in its record.
 pub data Plant { name: Text, record: Map<TraitId, Recorded> }
 
-pub data Species { traits: List<Trait>, plants: List<Plant> }
+pub type Species { pub readonly traits: List<Trait>, pub readonly plants: List<Plant> }
+  claim every plant in @plants { is_record_of(plant, @traits) }
+
+// The record has only these traits, and only values that they can have. So a statement and its
+// opposite cover all of it.
+pub spec fn is_record_of(plant: Plant, traits: [Trait]) -> Bool {
+  every trait_id, recorded in plant.record {
+    trait_id < traits.size and traits[trait_id].can_have_all(recorded)
+  }
+}
+
+pub spec fn Trait.can_have(self, value: Int) -> Bool {
+  match @kind {
+    :presence => value == absent or value == present
+    :months => 0 <= value < 12
+    :states(_) | :measured(_) => 0 <= value <= largest
+  }
+}
+
+pub spec fn Trait.can_have_all(self, given: Values) -> Bool {
+  every value: Int {
+    if given.has(value) { @can_have(value) }
+  }
+}
+
+pub fn Species.new(take traits: List<Trait>, take plants: List<Plant>) -> Species {
+  proved require every plant in plants { is_record_of(plant, traits) }
+
+  Species { traits, plants }
+}
 
 pub fn name_key(name: Str) -> Text { unicode.name_key(name) }
 
@@ -65,6 +94,10 @@ pub fn Trait.with_kinds(self, named: Values) -> Values {
 
 // Returns the values that the trait can have, apart from these.
 pub fn Trait.other_than(self, excluded: Values) -> Values {
+  claim every value: Int {
+    result.has(value) == (@can_have(value) and not excluded.has(value))
+  }
+
   match @kind {
     :presence => Values.between(absent, present).without(excluded)
     :months => months.year().without(excluded)

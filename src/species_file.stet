@@ -3,7 +3,7 @@ import csv
 import unicode
 import ./amounts { Unit }
 import ./months
-import ./species { Kind, Plant, Recorded, Species, State, Trait, absent, present }
+import ./species { Kind, Plant, Recorded, Species, State, Trait, absent, is_record_of, present }
 import ./values { Values }
 import ./words { Word }
 
@@ -24,8 +24,10 @@ pub fn parse(text: Str) -> Species {
   }
 
   (headings, body) = (rows[0], rows[1..])
-  var found = Species { traits: [], plants: name_plants(body, headings.cells.size) }
+  var traits = List<Trait>(), plants = name_plants(body, headings.cells.size)
   for column in 1..headings.cells.size {
+    invariant every plant in plants { is_record_of(plant, traits) }
+
     heading = headings.cells[column]
     cells = known_cells(body, column)
     if is_remarks(heading) or (heading.is_empty() and cells.is_empty()) { continue }
@@ -38,18 +40,19 @@ pub fn parse(text: Str) -> Species {
       }
     }
 
-    if found.traits.any(other => other.words == column_trait.words) {
+    if traits.any(other => other.words == column_trait.words) {
       fail Mistake { line: headings.line, message: "there are two columns for {column_trait.name}" }
     }
 
+    traits.push(column_trait)
     for cell in cells {
-      found.plants[cell.plant].record[found.traits.size] = read_cell(column_trait, cell)
-    }
+      invariant every plant in plants { is_record_of(plant, traits) }
 
-    found.traits.push(column_trait)
+      plants[cell.plant].record[traits.size - 1] = read_cell(column_trait, cell)
+    }
   }
 
-  found
+  Species.new(traits, plants)
 }
 
 fn read_rows(text: Str) -> List<Row> {
@@ -64,6 +67,10 @@ fn read_rows(text: Str) -> List<Row> {
 }
 
 fn name_plants(rows: [Row], column_count: Size) -> List<Plant> {
+  claim if succeeds {
+    every plant in result { plant.record.size == 0 }
+  }
+
   var plants = List<Plant>(), seen = Set<Text>()
   for row in rows {
     (line, name) = (row.line, row.cells[0])
@@ -158,6 +165,12 @@ fn alternatives(text: Str) -> List<Text> {
 }
 
 fn read_presence(text: Str) -> Values? {
+  claim if result is some(read) {
+    every value: Int {
+      if read.has(value) { value <= present }
+    }
+  }
+
   var found = Values {}, is_hedged = false
   for word in alternatives(text.lower_ascii().replace("not present", "absent")) {
     match word {
@@ -182,6 +195,8 @@ fn read_months(text: Str) -> Values? {
 }
 
 fn read_cell(column_trait: Trait, cell: Cell) -> Recorded {
+  claim if succeeds { column_trait.can_have_all(result) }
+
   terms = if column_trait.kind is :states(_) | :months { split_terms(cell.text) } else { [] }
   if mixes_denial(terms, column_trait.kind) {
     fail Mistake {
