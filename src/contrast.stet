@@ -1,6 +1,6 @@
 // Checks that a pair's two choices divide the plants that reach it, with no overlap and no gap.
 import ./profile { Statement, all_allow, could_be, possible_plants }
-import ./species { Species, TraitId }
+import ./species { Plant, Species, TraitId }
 
 // What the path to a pair states, and what each of its choices adds.
 pub data Fork { before: List<Statement>, first: List<Statement>, second: List<Statement> }
@@ -8,25 +8,56 @@ pub data Fork { before: List<Statement>, first: List<Statement>, second: List<St
 // Specimens that are as `between` says fit neither choice, and these plants have some.
 pub data Gap { between: List<Statement>, plants: List<Size> }
 
-// Could one specimen fit both choices? A choice that states nothing can't be judged.
+pub spec fn is_in_any(gaps: [Gap], plant: Size) -> Bool {
+  any gap in gaps { gap.plants.has(plant) }
+}
+
+// One specimen could fit both choices. A choice that states nothing can't be judged.
+pub spec fn Fork.has_overlap(self) -> Bool {
+  @first.size > 0 and @second.size > 0 and every trait_id: TraitId {
+    any value: Int { all_allow(@before + @first + @second, trait_id, value) }
+  }
+}
+
+// The plant reaches the pair, and both choices rule it out.
+pub spec fn Fork.leaves_out(self, plant: Plant) -> Bool {
+  opaque
+  could_be(plant, @before)
+    and not could_be(plant, @before + @first)
+    and not could_be(plant, @before + @second)
+}
+
+// Some specimen of the plant reaches the pair, and is known to fail a statement of each choice.
+pub spec fn Fork.strands(self, plant: Plant) -> Bool {
+  any first in @first {
+    any second in @second { can_fail_both(plant, @before, first, second) }
+  }
+}
+
+pub spec fn can_fail_both(plant: Plant, before: [Statement], a: Statement, b: Statement) -> Bool {
+  opaque
+  plant.record.has(a.trait_id)
+    and plant.record.has(b.trait_id)
+    and every trait_id, recorded in plant.record {
+      any value: Int {
+        recorded.has(value)
+          and all_allow(before, trait_id, value)
+          and not (a.trait_id == trait_id and a.allowed.has(value))
+          and not (b.trait_id == trait_id and b.allowed.has(value))
+      }
+    }
+}
+
 pub fn Fork.overlaps(self) -> Bool {
-  claim result
-    == (@first.size > 0 and @second.size > 0 and every trait_id: TraitId {
-      any value: Int { all_allow(@before + @first + @second, trait_id, value) }
-    })
+  claim result == @has_overlap()
 
   if @first.is_empty() or @second.is_empty() { return false }
   profile.gather(@before + @first + @second).impossible_trait() is none
 }
 
-// Returns the plants that reach the pair, and that both of its choices rule out.
 pub fn Fork.left_out(self, flora: Species) -> List<Size> {
-  claim every at, plant in flora.plants {
-    result.has(at)
-      == (could_be(plant, @before)
-        and not could_be(plant, @before + @first)
-        and not could_be(plant, @before + @second))
-  }
+  claim every at, plant in flora.plants { result.has(at) == @leaves_out(plant) }
+  claim every at in result { at < flora.plants.size }
 
   on_first = profile.gather(@before + @first)
   on_second = profile.gather(@before + @second)
@@ -39,22 +70,94 @@ pub fn Fork.left_out(self, flora: Species) -> List<Size> {
 // Finds the plants of which only some specimens fit neither choice, as when leaves of 5-15 cm meet
 // "under 8 cm" and "over 10 cm". Each is in just one of the gaps.
 pub fn Fork.gaps(self, flora: Species) -> List<Gap> {
-  var gaps = List<Gap>(), reported = Set.of(@left_out(flora))
-  for first in @first {
-    for second in @second {
-      between: List<Statement> = [opposite(first, flora), opposite(second, flora)]
-      plants = possible_plants(flora.plants, copy @before + between).filter(at => {
-        not reported.has(at) and between.all(each => flora.plants[at].record.has(each.trait_id))
-      })
+  claim every at, plant in flora.plants {
+    is_in_any(result, at) == (@strands(plant) and not @leaves_out(plant))
+  }
 
-      reported.extend(plants)
-      if not plants.is_empty() { gaps.push(Gap { between, plants }) }
-    }
+  claim every gap in result { gap.plants.size > 0 }
+  claim every at: Size {
+    if is_in_any(result, at) { at < flora.plants.size }
+  }
+
+  without_repeats(@every_gap(flora), @left_out(flora))
+}
+
+fn Fork.every_gap(self, flora: Species) -> List<Gap> {
+  claim every at, plant in flora.plants { is_in_any(result, at) == @strands(plant) }
+  claim every at: Size {
+    if is_in_any(result, at) { at < flora.plants.size }
+  }
+
+  var gaps = List<Gap>()
+  for first in @first {
+    for second in @second { gaps.push(gap_between(@before, first, second, flora)) }
   }
 
   gaps
 }
 
+// Keeps each plant in just its first gap, and in none if it has been reported.
+fn without_repeats(gaps: [Gap], already_reported: [Size]) -> List<Gap> {
+  claim every at: Size {
+    is_in_any(result, at) == (is_in_any(gaps, at) and not already_reported.has(at))
+  }
+
+  claim every gap in result { gap.plants.size > 0 }
+
+  var kept = List<Gap>(), reported = Set.of(already_reported)
+  for done, gap in gaps {
+    invariant every at: Size {
+      reported.has(at) == (already_reported.has(at) or is_in_any(gaps[..done], at))
+    }
+
+    invariant every at: Size {
+      is_in_any(kept, at) == (is_in_any(gaps[..done], at) and not already_reported.has(at))
+    }
+
+    plants = gap.plants.filter(at => not reported.has(at))
+    reported.extend(plants)
+    if not plants.is_empty() { kept.push(Gap { ..gap, plants }) }
+  }
+
+  kept
+}
+
+fn gap_between(before: [Statement], first: Statement, second: Statement, flora: Species) -> Gap {
+  claim every at, plant in flora.plants {
+    result.plants.has(at) == can_fail_both(plant, before, first, second)
+  }
+
+  claim every at in result.plants { at < flora.plants.size }
+
+  between: List<Statement> = [opposite(first, flora), opposite(second, flora)]
+  plants = possible_plants(flora.plants, copy before + between).filter(at => {
+    flora.plants[at].record.has(first.trait_id) and flora.plants[at].record.has(second.trait_id)
+  })
+
+  Gap { between, plants }
+}
+
 pub fn opposite(statement: Statement, flora: Species) -> Statement {
   Statement { ..statement, allowed: flora.traits[statement.trait_id].other_than(statement.allowed) }
+}
+
+// Nobody is stuck at a pair with no warning: if a specimen reaches it, and fails each choice in a
+// trait that's known for its plant, then that plant is left out or is in a gap.
+pub proof fn a_stuck_specimen_is_reported(fork: Fork, plant: Plant, specimen: [Int]) {
+  require every trait_id, recorded in plant.record {
+    trait_id < specimen.size and recorded.has(specimen[trait_id])
+  }
+
+  require not is_known_to_fail(plant, specimen, fork.before)
+  require is_known_to_fail(plant, specimen, fork.first)
+  require is_known_to_fail(plant, specimen, fork.second)
+  claim fork.strands(plant)
+}
+
+pub spec fn is_known_to_fail(plant: Plant, specimen: [Int], statements: [Statement]) -> Bool {
+  any statement in statements {
+    plant.record.has(statement.trait_id)
+      and statement.trait_id < specimen.size
+      and not statement.allowed.has(specimen[statement.trait_id])
+  }
 }

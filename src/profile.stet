@@ -88,6 +88,7 @@ pub fn Profile.admits_any(self, plants: [Plant]) -> Bool {
 // Returns the positions of the plants that the statements don't rule out.
 pub fn possible_plants(plants: [Plant], statements: [Statement]) -> List<Size> {
   claim every at, plant in plants { result.has(at) == could_be(plant, statements) }
+  claim every at in result { at < plants.size }
 
   gathered = gather(statements)
   var possible = List<Size>()
