@@ -14,6 +14,7 @@ pub spec fn is_in_any(gaps: [Gap], plant: Size) -> Bool {
 
 // One specimen could fit both choices. A choice that states nothing can't be judged.
 pub spec fn Fork.has_overlap(self) -> Bool {
+  opaque
   @first.size > 0 and @second.size > 0 and every trait_id: TraitId {
     any value: Int { all_allow(@before + @first + @second, trait_id, value) }
   }
@@ -29,6 +30,7 @@ pub spec fn Fork.leaves_out(self, plant: Plant) -> Bool {
 
 // Some specimen of the plant reaches the pair, and is known to fail a statement of each choice.
 pub spec fn Fork.strands(self, plant: Plant) -> Bool {
+  opaque
   any first in @first {
     any second in @second { can_fail_both(plant, @before, first, second) }
   }

@@ -9,6 +9,8 @@ pub type Draft {
   pub readonly flora: Frozen<Species>,
   pub readonly review: Review,
 }
+  // The flags that are shown and printed are never those of an earlier version.
+  claim @review == Review.new(@key, @flora.value)
 
 pub fn Draft.new(take written: Key, take flora: Frozen<Species>) -> Draft {
   Draft { review: Review.new(written, flora.value), key: written, flora }

@@ -72,9 +72,22 @@ pub fn Key.choice_leading_to(self, pair: Size) -> Size? {
 // No choice leads to an unattached pair, and it isn't where the key starts.
 pub fn Key.is_unattached(self, pair: Size) -> Bool { pair > 0 and @choice_leading_to(pair) is none }
 
+// The choices that a reader makes on the way to the pair.
+pub spec fn way_to(choices: [Choice], pair: Int) -> [Int] {
+  claim every step in result { 0 <= step < 2 * pair and step < choices.size }
+  decreases max(pair, 0)
+
+  if not 0 <= 2 * pair <= choices.size { return [] }
+  from = choices[..2 * pair].find_last_where(
+    choice => choice.leads_to is :pair(next) and next == pair
+  ) else return []
+  way_to(choices, from / 2) + [from]
+}
+
 // Returns the choices that a reader makes on the way to this one, which comes last.
 pub fn Key.path_to(self, choice: Size) -> List<Size> {
   require choice < @choices.size
+  claim result == way_to(@choices, choice / 2) + [choice]
   claim result.last() == choice and every step in result { step < @choices.size }
   claim every at in 1..result.size { @choices[result[at - 1]].leads_to == :pair(result[at] / 2) }
   claim every other in @choices { other.leads_to != :pair(result[0] / 2) }
@@ -82,6 +95,7 @@ pub fn Key.path_to(self, choice: Size) -> List<Size> {
 
   var path: List<Size> = [choice]
   while @choice_leading_to(path[0] / 2) is some(step) {
+    invariant way_to(@choices, path[0] / 2) + path == way_to(@choices, choice / 2) + [choice]
     decreases path[0]
 
     path.insert(0, step)

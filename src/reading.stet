@@ -25,7 +25,13 @@ pub type Reason =
 
 pub data Reading { stated: List<Stated> = [], prose: List<Prose> = [] }
 
-pub fn Reading.statements(self) -> List<Statement> { @stated.map(stated => stated.statement) }
+pub spec fn Reading.said(self) -> [Statement] { @stated.map(stated => stated.statement) }
+
+pub fn Reading.statements(self) -> List<Statement> {
+  claim result == @said()
+
+  @stated.map(stated => stated.statement)
+}
 
 // Words that are read together. Clauses are numbered from 0.
 data Piece { words: List<Word>, clause: Int, is_remark: Bool = false } where words.size > 0

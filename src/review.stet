@@ -1,6 +1,6 @@
 // Follows every path through a key, and flags what would mislead a volunteer.
 import ./contrast { Fork, Gap }
-import ./key { Choice, Key }
+import ./key { Choice, Key, way_to }
 import ./profile { Statement, could_be }
 import ./reading { Reading }
 import ./species { Plant, Species, TraitId }
@@ -50,6 +50,12 @@ pub fn Review.new(reviewed: Key, flora: Species) -> Review {
     }
   }
 
+  // Each pair is judged on its own path and its own two choices.
+  claim result.pair_flags.size == reviewed.pair_count()
+  claim every pair, flags in result.pair_flags {
+    is_verdict_on(flags, fork_at(reviewed, pair, result.readings), flora.plants)
+  }
+
   readings = read_choices(reviewed, flora)
   var findings = List<Finding>()
   for choice in 0..reviewed.choices.size {
@@ -59,9 +65,41 @@ pub fn Review.new(reviewed: Key, flora: Species) -> Review {
     findings.push(finding)
   }
 
-  pair_flags =
-    List.filled_by(reviewed.pair_count(), pair => examine_pair(reviewed, pair, readings, flora))
+  var pair_flags = List<List<PairFlag>>()
+  for pair in 0..reviewed.pair_count() {
+    fork = fork_at(reviewed, pair, readings)
+    pair_flags.push(examine_pair(fork, reviewed.is_unattached(pair), flora))
+  }
+
   Review { readings, findings, pair_flags, without_ending: without_ending(reviewed, flora.plants) }
+}
+
+// The flags report an overlap just if there's one, and name just the plants that are left out, or
+// have specimens in a gap.
+pub spec fn is_verdict_on(flags: [PairFlag], fork: Fork, plants: [Plant]) -> Bool {
+  opaque
+  flags.has(:overlap) == fork.has_overlap()
+    and every at, plant in plants {
+      (any flag in flags { flag is :left_out(named) and named.has(at) }) == fork.leaves_out(plant)
+        and (any flag in flags { flag is :gap(gap) and gap.plants.has(at) })
+          == (fork.strands(plant) and not fork.leaves_out(plant))
+    }
+    and every flag in flags {
+      match flag {
+        :left_out(named) => names_some_of(named, plants)
+        :gap(gap) => names_some_of(gap.plants, plants)
+        :overlap | :unattached => true
+      }
+    }
+}
+
+spec fn names_some_of(named: [Size], plants: [Plant]) -> Bool {
+  named.size > 0 and every at in named { at < plants.size }
+}
+
+// All that these choices state, in order.
+pub spec fn said_along(path: [Int], readings: [Reading]) -> [Statement] {
+  path.flat_map(step => if 0 <= step < readings.size { readings[step].said() } else { [] })
 }
 
 pub fn read_choices(reviewed: Key, flora: Species) -> List<Reading> {
@@ -69,6 +107,9 @@ pub fn read_choices(reviewed: Key, flora: Species) -> List<Reading> {
 }
 
 pub fn fork_at(reviewed: Key, pair: Size, readings: [Reading]) -> Fork {
+  claim result.before == said_along(way_to(reviewed.choices, pair), readings)
+  claim result.first == readings[2 * pair].said() and result.second == readings[2 * pair + 1].said()
+
   path = reviewed.path_to(2 * pair)
   Fork {
     before: stated_along(path[..path.size - 1], readings),
@@ -79,6 +120,7 @@ pub fn fork_at(reviewed: Key, pair: Size, readings: [Reading]) -> Fork {
 
 // Returns all that these choices state.
 pub fn stated_along(path: [Size], readings: [Reading]) -> List<Statement> {
+  claim result == said_along(path, readings)
   claim every statement: Statement {
     result.has(statement) == any step in path {
       any stated in readings[step].stated { stated.statement == statement }
@@ -137,15 +179,17 @@ fn dead_end(path: [Size], readings: [Reading], plants: [Plant]) -> Flag? {
   if before.admits_any(plants) { :fits_no_plant } else { none }
 }
 
-fn examine_pair(reviewed: Key, pair: Size, readings: [Reading], flora: Species) -> List<PairFlag> {
-  fork = fork_at(reviewed, pair, readings)
+fn examine_pair(fork: Fork, is_unattached: Bool, flora: Species) -> List<PairFlag> {
+  claim is_verdict_on(result, fork, flora.plants)
+  claim result.has(:unattached) == is_unattached
+
   var flags = List<PairFlag>()
   if fork.overlaps() { flags.push(:overlap) }
 
   left_out = fork.left_out(flora)
   if not left_out.is_empty() { flags.push(:left_out(left_out)) }
   for gap in fork.gaps(flora) { flags.push(:gap(gap)) }
-  if reviewed.is_unattached(pair) { flags.push(:unattached) }
+  if is_unattached { flags.push(:unattached) }
   flags
 }
 
