@@ -1,9 +1,14 @@
 // Checks that a pair's two choices divide the plants that reach it, with no overlap and no gap.
-import ./profile { Statement, all_allow, could_be, possible_plants }
+import ./profile { Statement, all_allow, can_all_hold, could_be, possible_plants }
 import ./species { Plant, Species, TraitId }
 
 // What the path to a pair states, and what each of its choices adds.
 pub data Fork { before: List<Statement>, first: List<Statement>, second: List<Statement> }
+
+// A Fork as claims see it, with no limit on the size of its lists.
+pub spec data Sides { before: List<Statement>, first: List<Statement>, second: List<Statement> }
+
+pub spec fn Fork.sides(self) -> Sides { Sides { before: @before, first: @first, second: @second } }
 
 // Specimens that are as `between` says fit neither choice, and these plants have some.
 pub data Gap { between: List<Statement>, plants: List<Size> }
@@ -13,15 +18,13 @@ pub spec fn is_in_any(gaps: [Gap], plant: Size) -> Bool {
 }
 
 // One specimen could fit both choices. A choice that states nothing can't be judged.
-pub spec fn Fork.has_overlap(self) -> Bool {
+pub spec fn Sides.has_overlap(self) -> Bool {
   opaque
-  @first.size > 0 and @second.size > 0 and every trait_id: TraitId {
-    any value: Int { all_allow(@before + @first + @second, trait_id, value) }
-  }
+  @first.size > 0 and @second.size > 0 and can_all_hold(@before + @first + @second)
 }
 
 // The plant reaches the pair, and both choices rule it out.
-pub spec fn Fork.leaves_out(self, plant: Plant) -> Bool {
+pub spec fn Sides.leaves_out(self, plant: Plant) -> Bool {
   opaque
   could_be(plant, @before)
     and not could_be(plant, @before + @first)
@@ -29,7 +32,7 @@ pub spec fn Fork.leaves_out(self, plant: Plant) -> Bool {
 }
 
 // Some specimen of the plant reaches the pair, and is known to fail a statement of each choice.
-pub spec fn Fork.strands(self, plant: Plant) -> Bool {
+pub spec fn Sides.strands(self, plant: Plant) -> Bool {
   opaque
   any first in @first {
     any second in @second { can_fail_both(plant, @before, first, second) }
@@ -51,14 +54,14 @@ pub spec fn can_fail_both(plant: Plant, before: [Statement], a: Statement, b: St
 }
 
 pub fn Fork.overlaps(self) -> Bool {
-  claim result == @has_overlap()
+  claim result == @sides().has_overlap()
 
   if @first.is_empty() or @second.is_empty() { return false }
   profile.gather(@before + @first + @second).impossible_trait() is none
 }
 
 pub fn Fork.left_out(self, flora: Species) -> List<Size> {
-  claim every at, plant in flora.plants { result.has(at) == @leaves_out(plant) }
+  claim every at, plant in flora.plants { result.has(at) == @sides().leaves_out(plant) }
   claim every at in result { at < flora.plants.size }
 
   on_first = profile.gather(@before + @first)
@@ -73,7 +76,7 @@ pub fn Fork.left_out(self, flora: Species) -> List<Size> {
 // "under 8 cm" and "over 10 cm". Each is in just one of the gaps.
 pub fn Fork.gaps(self, flora: Species) -> List<Gap> {
   claim every at, plant in flora.plants {
-    is_in_any(result, at) == (@strands(plant) and not @leaves_out(plant))
+    is_in_any(result, at) == (@sides().strands(plant) and not @sides().leaves_out(plant))
   }
 
   claim every gap in result { gap.plants.size > 0 }
@@ -85,7 +88,7 @@ pub fn Fork.gaps(self, flora: Species) -> List<Gap> {
 }
 
 fn Fork.every_gap(self, flora: Species) -> List<Gap> {
-  claim every at, plant in flora.plants { is_in_any(result, at) == @strands(plant) }
+  claim every at, plant in flora.plants { is_in_any(result, at) == @sides().strands(plant) }
   claim every at: Size {
     if is_in_any(result, at) { at < flora.plants.size }
   }
@@ -153,7 +156,7 @@ pub proof fn a_stuck_specimen_is_reported(fork: Fork, plant: Plant, specimen: [I
   require not is_known_to_fail(plant, specimen, fork.before)
   require is_known_to_fail(plant, specimen, fork.first)
   require is_known_to_fail(plant, specimen, fork.second)
-  claim fork.strands(plant)
+  claim fork.sides().strands(plant)
 }
 
 pub spec fn is_known_to_fail(plant: Plant, specimen: [Int], statements: [Statement]) -> Bool {

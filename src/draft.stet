@@ -1,6 +1,7 @@
 // A key together with its review, which is worked out once for each edit.
 import ./key { Key }
 import ./profile { Statement }
+import ./reading
 import ./review { Review }
 import ./species { Species }
 
@@ -10,7 +11,10 @@ pub type Draft {
   pub readonly review: Review,
 }
   // The flags that are shown and printed are never those of an earlier version.
-  claim @review == Review.new(@key, @flora.value)
+  claim @review.is_right_for(@key, @flora.plants)
+  claim every at, choice in @key.choices {
+    @review.readings[at] == reading.read(choice.text, @flora.traits)
+  }
 
 pub fn Draft.new(take written: Key, take flora: Frozen<Species>) -> Draft {
   Draft { review: Review.new(written, flora.value), key: written, flora }

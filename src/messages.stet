@@ -41,6 +41,10 @@ pub fn severities(written: Draft, choice: Size) -> List<Severity> {
 
 // Returns the severity of every flag in the key.
 pub fn all_severities(written: Draft) -> List<Severity> {
+  claim (result.has(:mistake) or result.has(:unfinished))
+    == ((any finding in written.review.findings { finding.flags.any(flag => flag.is_fault()) })
+      or any flags in written.review.pair_flags { flags.has(:unattached) })
+
   written.review.findings.flat_map(finding => finding.flags.map(severity))
     + written.review.pair_flags.flat_map(flags => flags.map(pair_severity))
 }

@@ -3,6 +3,7 @@ import extra/tui { Run, Style }
 import ./draft { Draft }
 import ./key { Destination, label }
 import ./messages
+import ./review { has_ending, is_cut_off, is_sound }
 import ./words
 
 // This fits A4 and Letter paper at 10 characters to the inch.
@@ -11,6 +12,8 @@ const page_columns = 72
 const instructions = "Start at 1. Read both descriptions, and follow the one that fits your plant to the next number or to its name. A label in brackets says where you came from."
 
 pub fn page(written: Draft) -> Text {
+  claim if draft_warning(written) is some(warning) { result.contains(paragraph(warning)) }
+
   var blocks = List<Text>()
   title = words.tidy(written.key.title)
   if not title.is_empty() {
@@ -32,9 +35,21 @@ pub fn page(written: Draft) -> Text {
   blocks.join("\n\n") + "\n"
 }
 
+// Every choice is sound, every pair can be reached, and every plant has an ending.
+pub spec fn is_fit_for_use(written: Draft) -> Bool {
+  (every at in 0..written.key.choices.size {
+    is_sound(written.key, at, written.review.readings, written.flora.plants)
+  })
+    and (every pair in 0..written.key.choices.size / 2 { not is_cut_off(written.key, pair) })
+    and every plant in written.flora.plants { has_ending(written.key, plant) }
+}
+
 // A mere warning doesn't make a draft, since the author may tell plants apart by traits that aren't
 // in her file.
 pub fn draft_warning(written: Draft) -> Text? {
+  claim (result is none) == is_fit_for_use(written)
+  claim if result is some(warning) { warning.starts_with("DRAFT") }
+
   severities = messages.all_severities(written)
   mistakes = severities.count(severity => severity is :mistake)
   unfinished =

@@ -20,6 +20,13 @@ pub spec fn could_be(plant: Plant, statements: [Statement]) -> Bool {
   }
 }
 
+// The statements don't contradict each other.
+pub spec fn can_all_hold(statements: [Statement]) -> Bool {
+  every trait_id: TraitId {
+    any value: Int { all_allow(statements, trait_id, value) }
+  }
+}
+
 // The values that are left for each trait that's been stated.
 pub data Profile { allowed: Map<TraitId, Values> = Map() }
 

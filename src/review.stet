@@ -1,7 +1,9 @@
 // Follows every path through a key, and flags what would mislead a volunteer.
-import ./contrast { Fork, Gap }
+part review_rules
+
+import ./contrast { Fork, Gap, Sides }
 import ./key { Choice, Key, way_to }
-import ./profile { Statement, could_be }
+import ./profile { Statement, can_all_hold, could_be }
 import ./reading { Reading }
 import ./species { Plant, Species, TraitId }
 
@@ -35,25 +37,9 @@ pub data Review {
 }
 
 pub fn Review.new(reviewed: Key, flora: Species) -> Review {
-  claim result.findings.size == reviewed.choices.size
-  claim result.readings.size == reviewed.choices.size
+  claim result.is_right_for(reviewed, flora.plants)
   claim every at, choice in reviewed.choices {
     result.readings[at] == reading.read(choice.text, flora.traits)
-  }
-
-  // An ending is flagged as a contradiction exactly when its path rules its plant out.
-  claim every choice, finding in result.findings {
-    every at, plant in flora.plants {
-      finding.flags.has(:contradicts_record(at))
-        == (reviewed.choices[choice].leads_to == :plant(plant.name)
-          and not could_be(plant, stated_along(reviewed.path_to(choice), result.readings)))
-    }
-  }
-
-  // Each pair is judged on its own path and its own two choices.
-  claim result.pair_flags.size == reviewed.pair_count()
-  claim every pair, flags in result.pair_flags {
-    is_verdict_on(flags, fork_at(reviewed, pair, result.readings), flora.plants)
   }
 
   readings = read_choices(reviewed, flora)
@@ -74,41 +60,12 @@ pub fn Review.new(reviewed: Key, flora: Species) -> Review {
   Review { readings, findings, pair_flags, without_ending: without_ending(reviewed, flora.plants) }
 }
 
-// The flags report an overlap just if there's one, and name just the plants that are left out, or
-// have specimens in a gap.
-pub spec fn is_verdict_on(flags: [PairFlag], fork: Fork, plants: [Plant]) -> Bool {
-  opaque
-  flags.has(:overlap) == fork.has_overlap()
-    and every at, plant in plants {
-      (any flag in flags { flag is :left_out(named) and named.has(at) }) == fork.leaves_out(plant)
-        and (any flag in flags { flag is :gap(gap) and gap.plants.has(at) })
-          == (fork.strands(plant) and not fork.leaves_out(plant))
-    }
-    and every flag in flags {
-      match flag {
-        :left_out(named) => names_some_of(named, plants)
-        :gap(gap) => names_some_of(gap.plants, plants)
-        :overlap | :unattached => true
-      }
-    }
-}
-
-spec fn names_some_of(named: [Size], plants: [Plant]) -> Bool {
-  named.size > 0 and every at in named { at < plants.size }
-}
-
-// All that these choices state, in order.
-pub spec fn said_along(path: [Int], readings: [Reading]) -> [Statement] {
-  path.flat_map(step => if 0 <= step < readings.size { readings[step].said() } else { [] })
-}
-
 pub fn read_choices(reviewed: Key, flora: Species) -> List<Reading> {
   reviewed.choices.map(choice => reading.read(choice.text, flora.traits))
 }
 
 pub fn fork_at(reviewed: Key, pair: Size, readings: [Reading]) -> Fork {
-  claim result.before == said_along(way_to(reviewed.choices, pair), readings)
-  claim result.first == readings[2 * pair].said() and result.second == readings[2 * pair + 1].said()
+  claim result.sides() == own_fork(reviewed, pair, readings)
 
   path = reviewed.path_to(2 * pair)
   Fork {
@@ -136,6 +93,8 @@ fn examine(choice: Choice, statements: [Statement], plants: [Plant]) -> Finding 
       == (choice.leads_to == :plant(plant.name) and not could_be(plant, statements))
   }
 
+  claim result.flags.any(flag => flag.is_fault()) == not is_complete(choice, statements, plants)
+
   possible = profile.possible_plants(plants, statements)
   var flags = List<Flag>()
   match choice.leads_to {
@@ -153,6 +112,10 @@ fn ending_flags(name: Text, possible: [Size], plants: [Plant]) -> List<Flag> {
     result.has(:contradicts_record(at)) == (plant.name == name and not possible.has(at))
   }
 
+  claim result.any(flag => flag.is_fault())
+    == (plants.all(plant => plant.name != name)
+      or any at, plant in plants { plant.name == name and not possible.has(at) })
+
   var flags = List<Flag>()
   for at, plant in plants {
     if plant.name == name and not possible.has(at) { flags.push(:contradicts_record(at)) }
@@ -167,7 +130,11 @@ fn ending_flags(name: Text, possible: [Size], plants: [Plant]) -> List<Flag> {
 
 // Flags the choice that comes last in the path, if it's the first that nothing can get past.
 fn dead_end(path: [Size], readings: [Reading], plants: [Plant]) -> Flag? {
+  require path.size > 0
   claim result is not some(:contradicts_record(_))
+  claim (result is some(flag) and flag.is_fault())
+    == (not can_all_hold(said_along(path, readings))
+      and can_all_hold(said_along(path[..path.size - 1], readings)))
 
   after = profile.gather(stated_along(path, readings))
   is_open = after.impossible_trait() is none and after.admits_any(plants)
@@ -180,7 +147,7 @@ fn dead_end(path: [Size], readings: [Reading], plants: [Plant]) -> Flag? {
 }
 
 fn examine_pair(fork: Fork, is_unattached: Bool, flora: Species) -> List<PairFlag> {
-  claim is_verdict_on(result, fork, flora.plants)
+  claim is_verdict_on(result, fork.sides(), flora.plants)
   claim result.has(:unattached) == is_unattached
 
   var flags = List<PairFlag>()
@@ -194,6 +161,9 @@ fn examine_pair(fork: Fork, is_unattached: Bool, flora: Species) -> List<PairFla
 }
 
 fn without_ending(reviewed: Key, plants: [Plant]) -> List<Size> {
+  claim every at, plant in plants { result.has(at) == not has_ending(reviewed, plant) }
+  claim every at in result { at < plants.size }
+
   endings = Set.of(reviewed.choices.map(choice => choice.leads_to))
   everyone: List<Size> = List.filled_by(plants.size, at => at)
   everyone.filter(at => not endings.has(:plant(plants[at].name)))
