@@ -53,6 +53,43 @@ pub spec fn can_fail_both(plant: Plant, before: [Statement], a: Statement, b: St
     }
 }
 
+// Both choices state something, and the pair has no overlap, no plant left out and no gap.
+pub spec fn Sides.is_clean(self, plants: [Plant]) -> Bool {
+  opaque
+  @first.size > 0
+    and @second.size > 0
+    and not @has_overlap()
+    and every plant in plants { not @leaves_out(plant) and not @strands(plant) }
+}
+
+// The statements are about one trait. No value fits both, and one of them fits any value that a
+// plant's record and the path allow.
+pub spec fn divide(plants: [Plant], before: [Statement], a: Statement, b: Statement) -> Bool {
+  a.trait_id == b.trait_id
+    and (every value: Int { not (a.allowed.has(value) and b.allowed.has(value)) })
+    and every plant in plants {
+      if could_be(plant, before) and plant.record.get(a.trait_id) is some(recorded) {
+        every value: Int {
+          if recorded.has(value) and all_allow(before, a.trait_id, value) {
+            a.allowed.has(value) or b.allowed.has(value)
+          }
+        }
+      }
+    }
+}
+
+pub proof fn dividing_is_clean(plants: [Plant], before: [Statement], a: Statement, b: Statement) {
+  require divide(plants, before, a, b)
+  claim Sides { before, first: [a], second: [b] }.is_clean(plants)
+
+  sides = Sides { before, first: [a], second: [b] }
+  prove every value: Int { not all_allow(before + [a] + [b], a.trait_id, value) }
+  prove not sides.has_overlap()
+  prove every plant in plants { not can_fail_both(plant, before, a, b) }
+  prove every plant in plants { not sides.strands(plant) }
+  prove every plant in plants { not sides.leaves_out(plant) }
+}
+
 pub fn Fork.overlaps(self) -> Bool {
   claim result == @sides().has_overlap()
 

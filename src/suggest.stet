@@ -1,37 +1,37 @@
 // Suggests the pair that divides the remaining plants most evenly.
 import unicode
 import ./amounts { Unit }
+import ./contrast { Sides, divide, dividing_is_clean }
 import ./months { Month }
-import ./profile { Profile, Statement }
+import ./profile { Profile, Statement, all_allow, could_be }
 import ./reading
-import ./species { Species, State, TraitId }
+import ./species { Species, State, Trait, TraitId }
 import ./values { Span, Value, Values, largest }
 
 // A plant that's variable or unknown for the trait is counted on both sides.
 pub data Side { text: Text, plant_count: Int }
 pub data Suggestion { first: Side, second: Side }
 
-data Split { trait_id: TraitId, first: Values, second: Values, first_count: Int, second_count: Int }
+data Split { first: Statement, second: Statement, first_count: Int, second_count: Int }
 
 // Up to this many states, every way to group them is tried.
 const max_states_to_search = 8
 
 // Returns none if no trait would leave fewer plants on both sides.
 pub fn best(flora: Species, statements: [Statement]) -> Suggestion? {
-  remaining = profile.possible_plants(flora.plants, statements)
-  gathered = profile.gather(statements)
-  var splits = List<Split>()
-  for trait_id in 0..flora.traits.size { splits += splits_by(trait_id, flora, remaining, gathered) }
+  // This is about the words, as the editor will read them once they're in the key.
+  claim if result is some(found) {
+    Sides {
+      before: statements,
+      first: reading.read(found.first.text, flora.traits).said(),
+      second: reading.read(found.second.text, flora.traits).said(),
+    }.is_clean(flora.plants)
+  }
 
-  splits.retain(split => max(split.first_count, split.second_count) < remaining.size)
-  splits.sort_by(
-    split => (max(split.first_count, split.second_count), split.first_count + split.second_count)
-  )
-  for split in splits {
-    first =
-      wording(Statement { trait_id: split.trait_id, allowed: split.first }, flora) else continue
-    second =
-      wording(Statement { trait_id: split.trait_id, allowed: split.second }, flora) else continue
+  for split in useful_splits(flora, statements) {
+    first = wording(split.first, flora) else continue
+    second = wording(split.second, flora) else continue
+    proof dividing_is_clean(flora.plants, statements, split.first, split.second)
     return Suggestion {
       first: Side { text: first, plant_count: split.first_count },
       second: Side { text: second, plant_count: split.second_count },
@@ -41,27 +41,99 @@ pub fn best(flora: Species, statements: [Statement]) -> Suggestion? {
   none
 }
 
+// Returns the splits that leave fewer plants on both sides, the most even first.
+fn useful_splits(flora: Species, statements: [Statement]) -> List<Split> {
+  claim every split in result { divide(flora.plants, statements, split.first, split.second) }
+
+  remaining = profile.possible_plants(flora.plants, statements)
+  gathered = profile.gather(statements)
+  var splits = List<Split>()
+  for trait_id in 0..flora.traits.size {
+    invariant every split in splits { divide(flora.plants, statements, split.first, split.second) }
+
+    known = known_values(trait_id, flora, remaining, gathered)
+    found = splits_by(trait_id, flora.traits[trait_id], known, remaining.size - known.size)
+    prove every plant in flora.plants {
+      if could_be(plant, statements) and plant.record.get(trait_id) is some(recorded) {
+        every value: Int {
+          if recorded.has(value) and all_allow(statements, trait_id, value) {
+            flora.traits[trait_id].can_have(value) and is_in_use(known, value)
+          }
+        }
+      }
+    }
+
+    prove every split in found { divide(flora.plants, statements, split.first, split.second) }
+    splits += found
+  }
+
+  splits.retain(split => max(split.first_count, split.second_count) < remaining.size)
+  splits.sort_by(
+    split => (max(split.first_count, split.second_count), split.first_count + split.second_count)
+  )
+  splits
+}
+
 // Writes the statement as a choice. Returns none if the words wouldn't be read back as the same
 // statement, as when a species file gives a state the name of its trait.
 pub fn wording(statement: Statement, flora: Species) -> Text? {
+  claim if result is some(text) { reading.read(text, flora.traits).said() == [statement] }
+
   described = flora.traits[statement.trait_id].describe(statement.allowed)
   initial = unicode.first_graphemes(described, 1)
   text = unicode.upper(initial) + described[initial.size..]
   if reading.read(text, flora.traits).statements() == [statement] { text } else { none }
 }
 
-fn splits_by(
+spec fn is_in_use(known: [Values], value: Int) -> Bool {
+  any recorded in known { recorded.has(value) }
+}
+
+// Returns what the path leaves of each remaining plant's record, where the trait is known.
+fn known_values(
   trait_id: TraitId,
   flora: Species,
   remaining: [Size],
   gathered: Profile,
+) -> List<Values> {
+  claim every at in remaining {
+    if flora.plants.get(at) is some(plant) and plant.record.get(trait_id) is some(recorded) {
+      every value: Int {
+        if recorded.has(value) and gathered.allows(trait_id, value) { is_in_use(result, value) }
+      }
+    }
+  }
+
+  var known = List<Values>()
+  for at in remaining {
+    recorded = flora.plants[at].record.get(trait_id) else continue
+    known.push(gathered.narrow(trait_id, recorded))
+  }
+
+  known
+}
+
+fn splits_by(
+  trait_id: TraitId,
+  divider: Trait,
+  known: [Values],
+  unknown_count: Int,
 ) -> List<Split> {
-  known =
-    remaining.filter_map(at => gathered.narrow(trait_id, try flora.plants[at].record.get(trait_id)))
-  unknown_count = remaining.size - known.size
-  divider = flora.traits[trait_id]
+  claim every split in result {
+    split.first.trait_id == trait_id and split.second.trait_id == trait_id and every value: Int {
+      not (split.first.allowed.has(value) and split.second.allowed.has(value))
+        and if divider.can_have(value) and (unknown_count > 0 or is_in_use(known, value)) {
+          split.first.allowed.has(value) or split.second.allowed.has(value)
+        }
+    }
+  }
+
   in_use = known.flat_map(recorded => recorded.spans)
   all_in_use = Values { spans: in_use }.union(Values {})
+  prove every value: Value {
+    if is_in_use(known, value) { all_in_use.has(value) }
+  }
+
   firsts = match divider.kind {
     :measured(unit) => cuts(in_use, unit).map(cut => Values.between(0, cut))
     :states(states) => groupings(known, states).map(group => divider.with_kinds(group))
@@ -70,23 +142,34 @@ fn splits_by(
   }
 
   firsts.map(first => {
-    var second = divider.other_than(first)
-
-    // Naming the other states reads better than "not". But a plant that's unknown, or that has only
-    // a denial, may have none of them. And one may cover a kind that's in the first choice.
-    if divider.kind is :states(_) | :months and unknown_count == 0 and not is_open(all_in_use) {
-      others = divider.with_kinds(second.intersection(all_in_use))
-      if not others.overlaps(first) { second = others }
-    }
-
+    second = other_side(first, divider, all_in_use, unknown_count > 0)
     Split {
-      trait_id,
       first_count: unknown_count + known.count(recorded => recorded.overlaps(first)),
       second_count: unknown_count + known.count(recorded => recorded.overlaps(second)),
-      first,
-      second,
+      first: Statement { trait_id, allowed: first },
+      second: Statement { trait_id, allowed: second },
     }
   })
+}
+
+fn other_side(first: Values, divider: Trait, in_use: Values, has_unknown: Bool) -> Values {
+  claim every value: Int {
+    not (first.has(value) and result.has(value))
+      and if divider.can_have(value) and (has_unknown or in_use.has(value)) {
+        first.has(value) or result.has(value)
+      }
+  }
+
+  rest = divider.other_than(first)
+
+  // Naming the other states reads better than "not". But a plant that's unknown, or that has only a
+  // denial, may have none of them. And one may cover a kind that's in the first choice.
+  if divider.kind is :states(_) | :months and not has_unknown and not is_open(in_use) {
+    others = divider.with_kinds(rest.intersection(in_use))
+    if not others.overlaps(first) { return others }
+  }
+
+  rest
 }
 
 // Returns a cut for each place where one range has ended and the next hasn't begun.

@@ -119,3 +119,9 @@ test "a suggestion has no overlap or gap, and no cut is more even" (
     expect larger_side <= max(sides[0], sides[1])
   }
 }
+
+test "a split is passed over if its words wouldn't be read back" {
+  expect suggested("name,habit\nA,habit\nB,vine") == "none"
+  expect suggested("name,habit,thorns\nA,habit,yes\nB,vine,no")
+    == "Thorns present 1, Thorns absent 1"
+}
