@@ -5,6 +5,7 @@ import ./key { Key, is_renumbered, moved }
 import ./messages
 import ./offer { Offer }
 import ./outlook { Outlook }
+import ./review { own_fork }
 import ./species { Species }
 import ./words
 
@@ -24,6 +25,8 @@ pub type App {
   // What's typed in one choice, without leaving it, is undone as one step.
   is_typing: Bool = false,
 }
+  // What Ctrl-T writes was worked out for the key as it is now.
+  claim @choice < @draft.key.choices.size and @offer == offer.at_choice(@draft.value, @choice)
 
 data Version { key: Key, choice: Size }
 
@@ -52,11 +55,14 @@ pub fn App.outlook(self) -> Outlook {
 }
 
 // Puts the caret at the end of the choice.
-pub fn App.go_to(edit self, choice: Size) {
+pub fn App.go_to(edit self, choice: Size) { @show(@draft, choice) }
+
+fn App.show(edit self, take shown: Frozen<Draft>, choice: Size) {
+  @editor = editor_for(shown.key, choice)
+  @offer = offer.at_choice(shown.value, choice)
+  @draft = shown
   @choice = choice
   @is_typing = false
-  @editor = editor_for(@draft.key, choice)
-  @offer = offer.at_choice(@draft.value, choice)
 }
 
 // Stops at the first choice or the last.
@@ -85,13 +91,18 @@ pub fn App.go_back(edit self) {
 
 fn App.version(self) -> Frozen<Version> { Frozen.of(Version { key: @draft.key, choice: @choice }) }
 
-fn App.set_key(edit self, take edited: Key) { @draft = Frozen.of(Draft.new(edited, @draft.flora)) }
+fn App.reviewed(self, take edited: Key) -> Frozen<Draft> {
+  Frozen.of(Draft.new(edited, @draft.flora))
+}
 
 // Changes the key as one step that can be undone, and puts the caret at the end of a choice.
-fn App.change(edit self, take edited: Key, caret: Size) {
-  if edited != @draft.key { @begin_step() }
-  @set_key(edited)
-  @go_to(caret)
+fn App.change(edit self, take edited: Key, caret: Size) { @change_to(@reviewed(edited), caret) }
+
+fn App.change_to(edit self, take edited: Frozen<Draft>, caret: Size) {
+  claim identical(@draft, old edited) and @choice == caret
+
+  if edited.key != @draft.key { @begin_step() }
+  @show(edited, caret)
 }
 
 fn App.begin_step(edit self) {
@@ -102,15 +113,13 @@ fn App.begin_step(edit self) {
 pub fn App.undo(edit self) {
   restored = @earlier.pop() else return @notice.add("There's nothing to undo.")
   @later.push(@version())
-  @set_key(restored.key)
-  @go_to(restored.choice)
+  @show(@reviewed(restored.key), restored.choice)
 }
 
 pub fn App.redo(edit self) {
   restored = @later.pop() else return @notice.add("There's nothing to redo.")
   @earlier.push(@version())
-  @set_key(restored.key)
-  @go_to(restored.choice)
+  @show(@reviewed(restored.key), restored.choice)
 }
 
 // Applies a key or a paste to the choice's text. Returns false if it isn't one that edits text.
@@ -127,7 +136,7 @@ pub fn App.edit_text(edit self, event: Event) -> Bool {
     if not replace(edit @is_typing, true) { @begin_step() }
     var edited = @draft.key
     edited.set_text(@choice, text)
-    @set_key(edited)
+    @draft = @reviewed(edited)
     @offer = offer.at_choice(@draft.value, @choice)
   }
 
@@ -204,6 +213,13 @@ pub fn App.remove_pair(edit self) {
 }
 
 pub fn App.take_offer(edit self) {
+  // The pair that's written has the caret. It has no overlap, leaves no plant out and has no gap,
+  // and so it gets none of those flags.
+  claim if old @offer is some(offered) and offered.can_be_taken((old @draft).value, old @choice) {
+    own_fork(@draft.key, @choice / 2, @draft.review.readings).is_clean(@draft.flora.plants)
+      and every flag in @draft.review.pair_flags[@choice / 2] { flag is :unattached }
+  }
+
   offered = @offer else return @notice.add("There's nothing to suggest here.")
   if not offered.can_be_taken(@draft.value, @choice) {
     return @notice.add(
@@ -212,7 +228,12 @@ pub fn App.take_offer(edit self) {
   }
 
   (edited, caret) = offered.taken(@draft.value, @choice)
-  @change(edited, caret)
+  proof review.a_clean_pair_has_no_warning(
+    edited.review.pair_flags[caret / 2],
+    own_fork(edited.key, caret / 2, edited.review.readings),
+    edited.flora.plants,
+  )
+  @change_to(Frozen.of(edited), caret)
 }
 
 pub fn App.set_title(edit self, title: Str) {

@@ -84,6 +84,24 @@ pub spec fn way_to(choices: [Choice], pair: Int) -> [Int] {
   way_to(choices, from / 2) + [from]
 }
 
+// The way to a pair depends only on the links to it and to earlier pairs.
+pub proof fn same_links_make_the_same_way(a: [Choice], b: [Choice], pair: Int) {
+  require 0 <= 2 * pair <= min(a.size, b.size)
+  require every at in 0..2 * pair {
+    a[at].leads_to == b[at].leads_to or (skips(a[at], pair) and skips(b[at], pair))
+  }
+
+  claim way_to(a, pair) == way_to(b, pair)
+  decreases pair
+
+  if way_to(a, pair).last() is some(from) { same_links_make_the_same_way(a, b, from / 2) }
+}
+
+// The choice leads to neither this pair nor an earlier one.
+pub spec fn skips(choice: Choice, pair: Int) -> Bool {
+  not (choice.leads_to is :pair(next) and next <= pair)
+}
+
 // Returns the choices that a reader makes on the way to this one, which comes last.
 pub fn Key.path_to(self, choice: Size) -> List<Size> {
   require choice < @choices.size

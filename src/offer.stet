@@ -1,9 +1,11 @@
 // What the editor offers to write for the user at a choice.
-import ./contrast
+import ./contrast { Sides, divide, dividing_is_clean }
 import ./draft { Draft }
-import ./key { Key, partner }
+import ./key { Key, partner, same_links_make_the_same_way, way_to }
 import ./profile
-import ./review
+import ./reading { Reading }
+import ./review { own_fork, said_along }
+import ./species { Species }
 import ./suggest { Suggestion }
 
 pub type Offer =
@@ -15,20 +17,20 @@ pub type Offer =
   | next_pair(Suggestion)
 
 pub fn at_choice(written: Draft, choice: Size) -> Offer? {
-  path = written.stated_at(choice, written.key.choices[choice].text.size)
+  flora = written.flora.value
+  path = written.key.path_to(choice)
   if not written.key.choices[choice].text.is_blank() {
-    return :next_pair(try suggest.best(written.flora.value, path))
+    return :next_pair(try suggest.best(flora, review.stated_along(path, written.review.readings)))
   }
 
   if written.key.choices[partner(choice)].text.is_blank() {
-    return :this_pair(try suggest.best(written.flora.value, path))
+    before = review.stated_along(path[..path.size - 1], written.review.readings)
+    return :this_pair(try suggest.best(flora, before))
   }
 
   // The opposite of two statements is that either fails, which a description can't state.
   [statement] = written.review.readings[partner(choice)].statements() else return none
-  :opposite(
-    try suggest.wording(contrast.opposite(statement, written.flora.value), written.flora.value)
-  )
+  :opposite(try suggest.wording(contrast.opposite(statement, flora), flora))
 }
 
 // A next pair can only be added to a choice that leads nowhere.
@@ -37,8 +39,13 @@ pub fn Offer.can_be_taken(self, written: Draft, choice: Size) -> Bool {
 }
 
 // Returns the key with the offer written in, and the choice that should have the caret.
-pub fn Offer.taken(self, written: Draft, choice: Size) -> (Key, Size) {
-  require @can_be_taken(written, choice)
+pub fn Offer.taken(self, written: Draft, choice: Size) -> (Draft, Size) {
+  require choice < written.key.choices.size and @can_be_taken(written, choice)
+  proved require at_choice(written, choice) == self
+  claim result.1 < result.0.key.choices.size
+  claim own_fork(result.0.key, result.1 / 2, result.0.review.readings)
+    .is_clean(result.0.flora.plants)
+  claim identical(result.0.flora, written.flora)
 
   var edited = written.key
   (first, texts): (Size, List<Text>) = match self {
@@ -48,20 +55,67 @@ pub fn Offer.taken(self, written: Draft, choice: Size) -> (Key, Size) {
   }
 
   for offset, text in texts { edited.set_text(first + offset, text) }
+  caret = add_endings(edit edited, first, first + texts.size, written.flora.value)
+  made = Draft.new(edited, written.flora)
 
-  // A new choice that leaves one plant ends at it, and the caret goes to the first that doesn't.
-  readings = review.read_choices(edited, written.flora.value)
+  spec pair = first / 2
+  spec way = way_to(written.key.choices, choice / 2)
+  spec (was, now) = (written.review.readings, made.review.readings)
+  spec plants = written.flora.plants
+  proof same_links_make_the_same_way(written.key.choices, made.key.choices, choice / 2)
+  prove every at in 0..2 * pair { now[at] == was[at] }
+  proof same_readings_say_the_same(
+    way + if self is :next_pair(_) { [choice] } else { [] },
+    was,
+    now,
+  )
+  prove caret / 2 == pair
+  prove said_along([2 * pair], now) == now[2 * pair].said()
+  prove said_along([2 * pair + 1], now) == now[2 * pair + 1].said()
+  spec sides = own_fork(made.key, pair, now)
+  prove if self is :next_pair(_) { way_to(made.key.choices, pair) == way + [choice] }
+  prove if self is :next_pair(_) { sides.is_clean(plants) }
+  prove if self is :this_pair(_) { sides.is_clean(plants) }
+  prove if self is :opposite(_) { sides.first.size == 1 and sides.second.size == 1 }
+  prove if self is :opposite(_) {
+    divide(plants, sides.before, sides.first[0], sides.second[0])
+  }
+
+  prove if self is :opposite(_) { sides.is_clean(plants) } by {
+    dividing_is_clean(plants, sides.before, sides.first[0], sides.second[0])
+  }
+
+  (made, caret)
+}
+
+proof fn same_readings_say_the_same(path: [Int], was: [Reading], now: [Reading]) {
+  require every step in path {
+    0 <= step < min(was.size, now.size) and now[step] == was[step]
+  }
+
+  claim said_along(path, now) == said_along(path, was)
+}
+
+// Ends each of these choices that leads nowhere and leaves one plant. Returns the first that still
+// leads nowhere, or else the first.
+fn add_endings(edit edited: Key, first: Size, end: Size, flora: Species) -> Size {
+  require first < end <= edited.choices.size
+  claim first <= result < end
+  claim edited.choices.size == (old edited).choices.size
+  claim every at, before in (old edited).choices {
+    edited.choices[at].text == before.text
+      and (at >= first or edited.choices[at].leads_to == before.leads_to)
+  }
+
+  readings = review.read_choices(edited, flora)
   var caret = first
-  for at in reverse first..first + texts.size {
+  for at in reverse first..end {
     if edited.choices[at].leads_to is not :nowhere { continue }
-    match profile.possible_plants(
-      written.flora.plants,
-      review.stated_along(edited.path_to(at), readings),
-    ) {
-      [only] => edited.set_ending(at, written.flora.plants[only].name)
+    match profile.possible_plants(flora.plants, review.stated_along(edited.path_to(at), readings)) {
+      [only] => edited.set_ending(at, flora.plants[only].name)
       else => caret = at
     }
   }
 
-  (edited, caret)
+  caret
 }

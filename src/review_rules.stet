@@ -95,6 +95,19 @@ pub spec fn is_verdict_on(flags: [PairFlag], fork: Sides, plants: [Plant]) -> Bo
     }
 }
 
+pub proof fn a_clean_pair_has_no_warning(flags: [PairFlag], fork: Sides, plants: [Plant]) {
+  require is_verdict_on(flags, fork, plants) and fork.is_clean(plants)
+  claim every flag in flags { flag is :unattached }
+
+  prove every flag in flags {
+    if flag is :left_out(named) { named.has(named[0]) }
+  }
+
+  prove every flag in flags {
+    if flag is :gap(gap) { gap.plants.has(gap.plants[0]) }
+  }
+}
+
 spec fn names_some_of(named: [Size], plants: [Plant]) -> Bool {
   named.size > 0 and every at in named { at < plants.size }
 }
