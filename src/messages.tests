@@ -27,6 +27,11 @@ expect first_message(["Leaves under 50 cm", "Leaves over 60 cm"])
 expect first_message(["Tree; bark smooth (grey) > Tree of heaven", ""])
   == "“bark smooth” isn't recognized, so it rules nothing out."
 
+test "a statement that's taken back says so" {
+  expect first_message(["Tree; flowers green, rarely yellow > Tree of heaven", ""])
+    == "“flowers green” may be qualified by other words, so it rules nothing out."
+}
+
 test "the whole key's messages end with the plants that have no ending" {
   all = for_key(draft_of(["Tree > Tree of heaven", "Not a tree"])).map(message => message.text)
   expect all.size == 12
