@@ -32,6 +32,9 @@ pub fn load(path: Path) -> KeyFile {
 
 // Fails if someone else has written the file, so that neither's work is overwritten.
 pub fn KeyFile.save(edit self, path: Path, edited: Key) {
+  claim never uses files except [io.update]
+  claim if succeeds { @holds(edited) and io.update returned _ } else { @key == old @key }
+
   contents = encode(edited).into_bytes()
   digest = sha256.sha256(contents)
   @own_digests.push_unique(digest)

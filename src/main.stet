@@ -27,6 +27,9 @@ data Options {
 
 Options is cli.Cli { species as "SPECIES", key as "KEY" }
 
+// The only way to change a file is the one that first checks who wrote it.
+claim never uses files except [files.read, key_file.KeyFile.save]
+
 // How long the program has to finish after a signal such as SIGTERM.
 const time_to_stop = 5s
 const save_interval = 500ms
@@ -110,6 +113,8 @@ fn print_key(written: Draft) -> u8 {
 }
 
 fn check_key(written: Draft) -> u8 {
+  claim if succeeds and result == 0 { printing.is_fit_for_use(written) }
+
   flags = messages.for_key(written)
   write_output(flags.map(flag => "{flag.severity.mark} {words.tidy(flag.text)}\n").join(""))
   if flags.is_empty() { 0 } else { 1 }

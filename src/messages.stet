@@ -58,6 +58,12 @@ pub fn at_choice(written: Draft, choice: Size) -> List<Message> {
 
 // Returns a message for every flag, in the key's order, and for each plant that has no ending.
 pub fn for_key(written: Draft) -> List<Message> {
+  claim if result.is_empty() {
+    written.review.without_ending.is_empty()
+      and (every finding in written.review.findings { finding.flags.is_empty() })
+      and every flags in written.review.pair_flags { flags.is_empty() }
+  }
+
   var all = List<Message>()
   for pair in 0..written.key.pair_count() {
     all += for_pair(written, pair)
