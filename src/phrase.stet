@@ -204,8 +204,11 @@ table dimension(word: Str) -> Str {
   else                                     => word
 }
 
-// "2 cm wide" plainly isn't about a length.
+// "2 cm wide" plainly isn't about a length or a count, but may be about a diameter or a size.
 pub fn names_other_dimension(written: [Text], measured: Trait) -> Bool {
+  has_dimension = measured.words.any(word => word is "length" | "height" | "width")
+  if not has_dimension and measured.kind is not :measured(:count) { return false }
+
   dimensions = written.filter(word => dimension(word) != word)
   not dimensions.is_empty()
     and not dimensions.any(word => measured.words.has(Text(dimension(word))))

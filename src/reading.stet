@@ -231,11 +231,15 @@ fn may_qualify(piece: Piece, found: Found, traits: [Trait]) -> Bool {
       texts.any(word => is_verdict(word)) or may_end_list(piece, found, traits)
     }
     :measured(_) => {
-      has_amount = texts.any(word => words.is_number(word) or amounts.is_comparison(word))
-      (has_amount and not phrase.names_other_dimension(texts, stated_trait))
+      texts.split_where(word => word is "and" | "with").any(part => may_measure(part, stated_trait))
         or may_follow_number(texts[texts.size - 1])
     }
   }
+}
+
+fn may_measure(texts: [Text], measured: Trait) -> Bool {
+  texts.any(word => words.is_number(word) or amounts.is_comparison(word))
+    and not phrase.names_other_dimension(texts, measured)
 }
 
 // Could the word end a phrase that widens a number, as in "5 cm and up" or "5, sometimes absent"?

@@ -71,7 +71,8 @@ table Joint | words: Str {
   prose     | "; smells of garlic; "
 }
 
-test "phrases about different traits all count, however they're joined" (picks: List<(u8, Joint)>) {
+// Returns a description of several traits, and the plants that it fits.
+fn sentence(picks: [(u8, Joint)]) -> (Text, List<Size>) {
   var text = "", said = Map<Column, Bool>()
   for (pick, joint) in picks {
     (words, column, is_first) = phrases[pick % phrases.size]
@@ -88,6 +89,11 @@ test "phrases about different traits all count, however they're joined" (picks: 
 
   fitting =
     plants_where(plant => said.all((column, is_first) => has_first(plant, column) == is_first))
+  (text, fitting)
+}
+
+test "phrases about different traits all count, however they're joined" (picks: List<(u8, Joint)>) {
+  (text, fitting) = sentence(picks)
   possible = listed(text)
   expect fitting.all(plant => possible.has(plant))
 
@@ -95,6 +101,18 @@ test "phrases about different traits all count, however they're joined" (picks: 
   if text.replace(";", ",").split(',').all(piece => piece.count(" and ") <= 1) {
     expect possible == fitting
   }
+}
+
+test "an unknown word strikes off no more plants, wherever it's put" (
+  picks: List<(u8, Joint)>,
+  place: u8,
+  has_comma: Bool,
+) {
+  (text, fitting) = sentence(picks)
+  var parts = text.words().map(word => Text(word))
+  parts.insert(place % (parts.size + 1), if has_comma { "zzz," } else { "zzz" })
+  possible = listed(parts.join(" "))
+  expect fitting.all(plant => possible.has(plant))
 }
 
 type Armature = thorns | spines | tendrils
@@ -184,4 +202,13 @@ test "words after a number may take it back" {
   rest = each(" and up", " and upwards", ", at least", " (at most)", " (max)", ", minimum")
   expect listed(each("Leaves 4 cm long{rest}", "Petals 4{rest}")).size == plant_count
   expect listed("Petals 4 (sometimes {each("absent", "missing")})").size == plant_count
+}
+
+test "an unread phrase about another dimension may still take back a number" {
+  expect listed("Petals 4, rarely 6 and leaves 5 cm long").size == plant_count
+  expect listed("Leaves 4 cm long, rarely 10 cm and 2 cm wide").size == plant_count
+  expect listed("Petals 4, 2 cm long") == plants_where(plant => has_first(plant, :petals))
+
+  stems = species_file.parse("Name,Stem diameter (cm)\nA,4\n")
+  expect reading.read("Stems 2 cm, rarely 4 cm across", stems.traits).stated == []
 }
