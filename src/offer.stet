@@ -1,7 +1,7 @@
 // What the editor offers to write for the user at a choice.
 import ./contrast { Sides, divide, dividing_is_clean }
 import ./draft { Draft }
-import ./key { Key, partner, same_links_make_the_same_way, way_to }
+import ./key { Key, is_renumbered, moved, partner, same_links_make_the_same_way, way_to }
 import ./profile
 import ./reading { Reading }
 import ./review { own_fork, said_along }
@@ -46,6 +46,20 @@ pub fn Offer.taken(self, written: Draft, choice: Size) -> (Draft, Size) {
   claim own_fork(result.0.key, result.1 / 2, result.0.review.readings)
     .is_clean(result.0.flora.plants)
   claim identical(result.0.flora, written.flora)
+
+  // No choice that already led somewhere is redirected.
+  claim every at, before in written.key.choices {
+    before.leads_to is :nowhere
+      or if self is :next_pair(_) {
+        is_renumbered(
+          before.leads_to,
+          result.0.key.choices[moved(at, result.1 / 2)].leads_to,
+          result.1 / 2,
+        )
+      } else {
+        result.0.key.choices[at].leads_to == before.leads_to
+      }
+  }
 
   var edited = written.key
   (first, texts): (Size, List<Text>) = match self {
@@ -104,7 +118,8 @@ fn add_endings(edit edited: Key, first: Size, end: Size, flora: Species) -> Size
   claim edited.choices.size == (old edited).choices.size
   claim every at, before in (old edited).choices {
     edited.choices[at].text == before.text
-      and (at >= first or edited.choices[at].leads_to == before.leads_to)
+      and ((at >= first and before.leads_to is :nowhere)
+        or edited.choices[at].leads_to == before.leads_to)
   }
 
   readings = review.read_choices(edited, flora)
