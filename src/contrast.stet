@@ -81,13 +81,6 @@ pub spec fn divide(plants: [Plant], before: [Statement], a: Statement, b: Statem
 pub proof fn dividing_is_clean(plants: [Plant], before: [Statement], a: Statement, b: Statement) {
   require divide(plants, before, a, b)
   claim Sides { before, first: [a], second: [b] }.is_clean(plants)
-
-  sides = Sides { before, first: [a], second: [b] }
-  prove every value: Int { not all_allow(before + [a] + [b], a.trait_id, value) }
-  prove not sides.has_overlap()
-  prove every plant in plants { not can_fail_both(plant, before, a, b) }
-  prove every plant in plants { not sides.strands(plant) }
-  prove every plant in plants { not sides.leaves_out(plant) }
 }
 
 pub fn Fork.overlaps(self) -> Bool {

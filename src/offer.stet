@@ -72,6 +72,7 @@ pub fn Offer.taken(self, written: Draft, choice: Size) -> (Draft, Size) {
   caret = add_endings(edit edited, first, first + texts.size, written.flora.value)
   made = Draft.new(edited, written.flora)
 
+  // The path to the pair says what it did when the offer was worked out.
   spec pair = first / 2
   spec way = way_to(written.key.choices, choice / 2)
   spec (was, now) = (written.review.readings, made.review.readings)
@@ -83,6 +84,8 @@ pub fn Offer.taken(self, written: Draft, choice: Size) -> (Draft, Size) {
     was,
     now,
   )
+
+  // So the offer's words divide the same plants, whichever kind of offer it is.
   prove caret / 2 == pair
   prove said_along([2 * pair], now) == now[2 * pair].said()
   prove said_along([2 * pair + 1], now) == now[2 * pair + 1].said()

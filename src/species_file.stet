@@ -46,8 +46,6 @@ pub fn parse(text: Str) -> Species {
 
     traits.push(column_trait)
     for cell in cells {
-      invariant every plant in plants { is_record_of(plant, traits) }
-
       plants[cell.plant].record[traits.size - 1] = read_cell(column_trait, cell)
     }
   }

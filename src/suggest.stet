@@ -3,7 +3,7 @@ import unicode
 import ./amounts { Unit }
 import ./contrast { Sides, divide, dividing_is_clean }
 import ./months { Month }
-import ./profile { Profile, Statement, all_allow, could_be }
+import ./profile { Profile, Statement }
 import ./reading
 import ./species { Species, State, Trait, TraitId }
 import ./values { Span, Value, Values, largest }
@@ -52,19 +52,7 @@ fn useful_splits(flora: Species, statements: [Statement]) -> List<Split> {
     invariant every split in splits { divide(flora.plants, statements, split.first, split.second) }
 
     known = known_values(trait_id, flora, remaining, gathered)
-    found = splits_by(trait_id, flora.traits[trait_id], known, remaining.size - known.size)
-    prove every plant in flora.plants {
-      if could_be(plant, statements) and plant.record.get(trait_id) is some(recorded) {
-        every value: Int {
-          if recorded.has(value) and all_allow(statements, trait_id, value) {
-            flora.traits[trait_id].can_have(value) and is_in_use(known, value)
-          }
-        }
-      }
-    }
-
-    prove every split in found { divide(flora.plants, statements, split.first, split.second) }
-    splits += found
+    splits += splits_by(trait_id, flora.traits[trait_id], known, remaining.size - known.size)
   }
 
   splits.retain(split => max(split.first_count, split.second_count) < remaining.size)
