@@ -5,6 +5,7 @@
 - **Is "3-5 lobed" a kind of "5-lobed"?** By its words it is, so "Leaves not 5-lobed" strikes it off. A column of counts has no such trouble.
 - **Does "usually not hollow" allow a hollow stem?** It doesn't. It counts as "not hollow", just as "rarely pink" counts as pink.
 - **Should a state or a range that's repeated after a comma narrow the list?** It does if no "or" follows, so "Flowers white or pink, white" means white, and "Petals 3-5, 5-7" means 5. With an "or", as in "white, pink or white", all of it is one list.
+- **Does "Stems hollow, pithy or woody" list three states, if no cell names the last two?** It's read like "Leaves opposite, toothed or lobed", so it says hollow, and strikes off a plant that's "not hollow".
 - **Does "2 or 3 m" allow 2.5 m?** It doesn't, since a single number is exact. Write "2-3 m".
 - **In a column of metres, what is "1-2; 30-50 cm"?** All of it is in cm, since a number takes the next unit that's written after it, as in "30 or 50 cm". Only a number with none after it takes the heading's.
 
@@ -33,10 +34,10 @@
 - A recognized phrase rules out nothing if other words may take it back, as in "white, rarely pink", or if an "or" joins it to another trait.
 - A bare yes-or-no trait rules out nothing if a denial in its clause may be meant for it too, as for the tendrils in "without thorns and tendrils" or "tendrils and thorns absent". Nor does one that may begin a list, as in "with thorns, spines or prickles". Write "thorns present" to have it count.
 - A single number rules out nothing if a comparison before it may be meant for it too, as for the width in "up to 10 cm long and 5 cm wide". "Up to 2 or 3 m" is up to 3 m.
-- In a record, "rarely pink" counts as pink. In a yes-or-no column, "not present" is no, and "rarely present" or "usually yes" allows both. A column that mixes numbers and words is refused, with its line.
+- In a record, "rarely pink" counts as pink. In a yes-or-no column, "rarely present" or "usually yes" allows both, and a cell such as "few" makes the whole column ordinary states. A column that mixes numbers and words is refused, with its line.
 - A statement counts at the caret once the caret is past its first letter. Flags and suggestions always use the whole description.
 - Two choices overlap if no recognized trait tells them apart, even if no listed plant fits both. A pair isn't judged for overlap while either choice states nothing.
-- The suggestion makes the larger side as small as it can, and counts a variable or unknown plant on both sides. With more than eight states or months it's an estimate, which tries every range of months. A choice that it writes ends at once if it leaves one plant.
+- The suggestion makes the larger side as small as it can, and counts a variable or unknown plant on both sides. With more than eight states or months it's an estimate, which tries every range of months. A measurement or a count is only ever cut in two at one place. A choice that it writes ends at once if it leaves one plant.
 - Removing a pair, or pointing a choice elsewhere, leaves the pairs beyond it in the key, unattached. They're checked as if their path began there.
 - An ending stores its plant's name, so renaming the plant in the species file flags the ending. That file is read once, at the start.
 - If another program changes the key's file, the editor stops saving and says so. A key that can't be saved is written to standard output on quitting.
