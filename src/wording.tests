@@ -121,3 +121,12 @@ test "non- doesn't deny the next state in a list" {
   text = each("Non-woody or climbing", "Non-woody to climbing", "Non-woody, or climbing")
   expect listed(text, file) == "A B C"
 }
+
+test "the usual ways to write a count aren't taken for a denial, a length or a limit" {
+  file = "Name,Petals,Petal length (cm)\nA,4,1\nB,5,1\nC,6,1\n"
+  expect listed(each("No. of petals 5", "Petals 5 in number", "Petals - 5"), file) == "B"
+}
+
+test "the No. in a heading doesn't swallow a description's denial" {
+  expect listed("No more than 4 petals", "Name,No. of petals\nA,4\nB,5\n") == "A"
+}
