@@ -2,6 +2,7 @@
 //
 // Every number is one of five rungs, which are written out by hand in each unit. The model does no
 // arithmetic on them. A specimen is at a rung, or somewhere between that and the next.
+import arrays
 import ./trial { Few, Form, Several, Trial, Wording, any_of, denial }
 
 type Rung = Int where 0 <= it <= 4
@@ -196,5 +197,38 @@ test "every pattern has the model's ends, in a cell and in a description" {
       },
     ]
     check(column, records, [(anything, :with_or), (said, :with_or), (said, :denied)], false)
+  }
+}
+
+const count_headings: List<Text> = [
+  "Petals", "Number of petals", "Petal count", "No. of petals", "No of petals",
+]
+
+// The amount takes the place of the #.
+const count_frames: List<Text> = [
+  "# petals", "Petals # in number", "Petals - #", "Petals – #", "Number of petals #",
+  "Petal count: #", "No. of petals #", "No of petals: #", "No. petals #", "Petal no. #",
+]
+
+fn count_wording(pattern: Pattern, rungs: [Rung; 2]) -> Wording {
+  ends = arrays.map(rungs, rung => Number { rung, length: 0 })
+  Amount { pattern: u8(Int(pattern)), ends, spelling: :symbol }.wording(:count, none)
+}
+
+test "a count means the same, however the heading and the description name it" {
+  (heading, frame) =
+    (count_headings[each(0..count_headings.size)], count_frames[each(0..count_frames.size)])
+  cells = List.filled_by(5, rung => count_wording(:exactly, [Rung(rung); 2]))
+  anything = count_wording(:at_least, [0, 0])
+  for pattern in Pattern.all {
+    said = count_wording(pattern, [1, 3])
+    opposite = denial(if pattern is :more | :fewer { "no " } else { "not " }, said, anything.fits)
+    [before, first, second] = [anything, said, opposite].map(amount => {
+      Wording { ..amount, text: frame.replace("#", amount.text) }
+    }) else panic("there are three")
+
+    Trial { heading, is_trait_named: true, cells, before, first, second, is_estimated: true }.check(
+      has_unknown: false
+    )
   }
 }
