@@ -93,13 +93,16 @@ fn is_lesser_part(word: Str) -> Bool {
 fn fit_to(written: [Word], texts: [Text], candidate: Trait) -> Fit? {
   match candidate.kind {
     :months => fit_months(months.texts(written), candidate)
-    :measured(unit) => fit_amount(texts, candidate, unit)
+    :measured(unit) => fit_amount(written, texts, candidate, unit)
     :states(states) => {
       fit = try fit_states(texts, candidate, states)
       if fit.allowed.is_empty() { none } else { fit }
     }
     // "With thorns" says that they're present.
     :presence => {
+      // The "no." in "thorns: no. and so smooth" was taken for "number".
+      if texts.has("number") and not candidate.name.contains("number") { return none }
+
       var fit = try fit_states(texts, candidate, presence_states)
       if fit.named.is_empty() and fit.allowed.is_empty() { return none }
       if fit.allowed.is_empty() { fit.allowed = Values.only(species.present) }
@@ -167,14 +170,19 @@ fn fit_months(written: [Text], candidate: Trait) -> Fit? {
   Fit { ..fit, allowed: try months.read(season, needs_or: true) }
 }
 
-fn fit_amount(written: [Text], candidate: Trait, unit: Unit) -> Fit? {
+fn fit_amount(written: [Word], texts: [Text], candidate: Trait, unit: Unit) -> Fit? {
   // "Stems shorter than 1 m" isn't about their diameter.
-  if written.has("shorter") and not candidate.words.any(word => word is "length" | "height") {
+  if texts.has("shorter") and not candidate.words.any(word => word is "length" | "height") {
     return none
   }
 
+  if unit is :count and has_doubtful_no(texts, candidate) { return none }
+
   var fit = Fit {}, amount = List<Text>()
-  for word in written {
+  for at, word in texts {
+    // The dash in "Petals - 5" doesn't mean "up to".
+    if written[at].is_spaced_dash and amount.is_empty() and not fit.named.is_empty() { continue }
+
     // "Longer" is both the name of a trait and a comparison.
     is_taken = fit.take_word(word, candidate, amount.is_empty())
     if not is_taken and dimension(word) != word { return none }
@@ -182,6 +190,14 @@ fn fit_amount(written: [Text], candidate: Trait, unit: Unit) -> Fit? {
   }
 
   Fit { ..fit, allowed: try amounts.read(amount, unit, needs_unit: true) }
+}
+
+// With no stop after it, "no" may still be short for "number". It denies only a comparison, as in
+// "no more than 4 petals", and not even that if the trait is called "Petal no".
+fn has_doubtful_no(written: [Text], counted: Trait) -> Bool {
+  at = written.find("no") else return false
+  is_before_comparison = written.get(at + 1) is some(next) and amounts.is_comparison(next)
+  if counted.words.has("no") { is_before_comparison } else { not is_before_comparison }
 }
 
 // Takes a word that isn't part of the value. Returns false if it has no place in the phrase.

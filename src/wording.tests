@@ -130,3 +130,11 @@ test "the usual ways to write a count aren't taken for a denial, a length or a l
 test "the No. in a heading doesn't swallow a description's denial" {
   expect listed("No more than 4 petals", "Name,No. of petals\nA,4\nB,5\n") == "A"
 }
+
+test "a no that may be short for number rules nothing out" {
+  expect listed("Petal no 4", "Name,Petals\nA,4\nB,5\n") == "A B"
+  expect listed("No more than 4 petals", "Name,Petal no\nA,4\nB,5\n") == "A B"
+  expect listed("Thorns: no. and so smooth", "Name,Thorns\nA,yes\nB,no\n") == "A B"
+}
+
+expect listed("Leaves -5 cm", "Name,Leaf length (cm)\nA,4\nB,5\nC,6\n") == "A B"

@@ -4,7 +4,14 @@ import printf
 import unicode
 
 // `text` is in lower case and singular. `start` and `end` are byte offsets in what was written.
-pub data Word { text: Text, start: Size, end: Size, follows_dash: Bool = false }
+pub data Word {
+  text: Text,
+  start: Size,
+  end: Size,
+  follows_dash: Bool = false,
+  // It's a "to" that was written as a dash and a space.
+  is_spaced_dash: Bool = false,
+}
 
 pub fn split(text: Str) -> List<Word> {
   var found = List<Word>(), start: Size = 0, follows_dash = false
@@ -14,8 +21,13 @@ pub fn split(text: Str) -> List<Word> {
     size = max(number_size(rest), letters.size)
     written = if size > 0 { rest[..size] } else { unicode.first_graphemes(rest, 1) }
     end = start + written.size
-    spelled = if size > 0 { root(unicode.name_key(written)) } else { mark(written, text[end..]) }
-    if not spelled.is_empty() { found.push(Word { text: spelled, start, end, follows_dash }) }
+    after = text[end..]
+    spelled = if size > 0 { spell(written, after) } else { mark(written, after) }
+    if not spelled.is_empty() {
+      is_spaced_dash = is_dash(written) and not is_number(after)
+      found.push(Word { text: spelled, start, end, follows_dash, is_spaced_dash })
+    }
+
     follows_dash = spelled.is_empty() and (follows_dash or is_dash(written))
     start = end
   }
@@ -73,6 +85,24 @@ fn mark(written: Str, after: Str) -> Text {
   }
 }
 
+// Returns what a word stands for, or nothing if it only joins others.
+fn spell(written: Str, after: Str) -> Text {
+  word = root(unicode.name_key(written))
+  match word {
+    "no" if abbreviates_number(after) => "number"
+    // "Leaflets 5 in number" aren't 5 inches long.
+    "in" if unicode.trim(after).starts_with("number") => ""
+    else => word
+  }
+}
+
+// Is a "no" that comes before this text the one in "No. of petals" or "Petal no. 5"?
+fn abbreviates_number(after: Str) -> Bool {
+  rest = after.strip_prefix(".") else return after.first_bytes(4).equals_no_case_ascii(" of ")
+  next = unicode.trim(rest).chars.first() else return false
+  not unicode.is_upper(next) and next is not '(' | ')' | '[' | ']' | ',' | ';'
+}
+
 fn root(word: Str) -> Text {
   match word {
     "leaves" => "leaf"
@@ -90,6 +120,8 @@ expect texts("Berries, branches/STEMS") == ["berry", ",", "branch", "or", "stem"
 expect texts("5–10.5cm") == ["5", "to", "10.5", "cm"]
 expect texts("1,5 or 1/2, 3. Then .5") == ["1,5", "or", "1/2", ",", "3", ";", "then", ".5"]
 expect texts("5 in. long.") == ["5", "in", "long", ";"]
+expect texts("No. of bracts 5 in number") == ["number", "of", "bract", "5", "number"]
+expect texts("Thorns: no. Hairs: no.") == ["thorn", "no", ";", "hair", "no", ";"]
 expect texts("3-lobed [Épineux]") == ["3", "lobed", "(", "épineux", ")"]
 expect split("a-b c – d").map(word => word.follows_dash) == [false, true, false, true]
 expect tidy(" a\r\n b\x1b") == "a b\u{fffd}"
