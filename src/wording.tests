@@ -138,3 +138,13 @@ test "a no that may be short for number rules nothing out" {
 }
 
 expect listed("Leaves -5 cm", "Name,Leaf length (cm)\nA,4\nB,5\nC,6\n") == "A B"
+
+test "a leaf's width isn't taken for the whole plant's" {
+  file = "Name,Leaf shape,Leaf width (cm),Plant width (m)\nA,oval,2,3\nB,oval,9,1\n"
+  expect listed("Leaves oval, 2 cm wide", file) == "A"
+}
+
+test "what's said of the flowers isn't taken for their bracts or petals" {
+  file = "Name,Flower bracts,Flower petals\nA,green,5\nB,white,4\n"
+  expect listed(each("Flowers white", "Flowers 2 or 3"), file) == "A B"
+}
