@@ -1,0 +1,68 @@
+// Tries what's said of one part of a plant, on files with any mix of columns for the other parts.
+import ./profile
+import ./reading
+import ./species_file
+
+// Each is a different size on the true plant, so a measurement that's given to the wrong one
+// strikes that plant off.
+table Part | heading: Str   | spoken: Str     | size: Int {
+  plant    | "Plant"        | "Plant"         | 1
+  leaf     | "Leaf"         | "Leaves"        | 2
+  stalk    | "Leaf stalk"   | "Leaf stalks"   | 3
+  flower   | "Flower"       | "Flowers"       | 4
+  bract    | "Flower bract" | "Flower bracts" | 5
+}
+
+table Dimension | adjective: Str {
+  length        | "long"
+  width         | "wide"
+  height        | "tall"
+}
+
+// Returns the parts whose bits are set.
+fn parts_in(mix: Int) -> List<Part> { Part.all.filter(part => (mix >> Int(part)) % 2 == 1) }
+
+// Each column is a heading, the true plant's cell and the other plant's.
+fn listed(text: Str, columns: [(Text, Text, Text)]) -> List<Text> {
+  var headings = "Name", true_row = "true", other_row = "other"
+  for (heading, true_cell, other_cell) in columns {
+    headings.add(",{heading}")
+    true_row.add(",{true_cell}")
+    other_row.add(",{other_cell}")
+  }
+
+  flora = species_file.parse("{headings}\n{true_row}\n{other_row}\n")
+  profile.possible_plants(flora.plants, reading.read(text, flora.traits).statements())
+    .map(at => flora.plants[at].name)
+}
+
+test "a measurement goes to the part that the clause is about, or to none" {
+  (part, dimension) = (each(Part.all), each(Dimension.all))
+  shapes = Part.all.map(shaped => ("{shaped.heading} shape", Text("oval"), Text("oval")))
+  for mix in 0..32 {
+    measured = parts_in(mix)
+
+    // "Flowers white, 2 m tall" is taken for the plant's height. See NOTES.md.
+    if dimension is :height and not measured.has(part) { continue }
+
+    columns = shapes
+      + measured.map(other => ("{other.heading} {dimension.name} (cm)", "{other.size}", Text("9")))
+    for amount in ["{part.size} cm {dimension.adjective}", "{dimension.name} {part.size} cm"] {
+      expect listed("{part.spoken} {amount}", columns).size
+        == if measured.has(part) { 1 } else { 2 }
+      for between in ["", " oval,", " oval and", " glossy,", " dark and glossy,"] {
+        expect listed("{part.spoken}{between} {amount}", columns).has("true")
+      }
+    }
+  }
+}
+
+test "a count or a state goes to the part that's named, or to none" {
+  part = each(Part.all[1..])
+  cell = each("", "shade ")
+  for mix in 0..32 by 2 {
+    columns =
+      parts_in(mix).map(other => (Text(other.heading), "{cell}{other.size}", "{cell}{part.size}"))
+    expect listed("{part.spoken} {cell}{part.size}", columns).has("true")
+  }
+}
