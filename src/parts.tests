@@ -57,6 +57,11 @@ test "a measurement goes to the part that the clause is about, or to none" {
   }
 }
 
+expect listed("Stems hollow, over 2 m tall", [
+  ("Stem", "hollow", "hollow"),
+  ("Height (m)", "3", "1"),
+]) == ["true"]
+
 test "a count or a state goes to the part that's named, or to none" {
   part = each(Part.all[1..])
   cell = each("", "shade ")

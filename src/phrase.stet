@@ -32,7 +32,9 @@ pub fn read(written: [Word], traits: [Trait], subject: Subject) -> Outcome {
   var fits = List<(TraitId, Fit)>()
   for trait_id, candidate in traits {
     fit = fit_to(written, texts, candidate) else continue
-    if is_about(candidate, fit, about) { fits.push((trait_id, fit)) }
+    if is_about(candidate, fit, about) and not may_be_of_a_part(candidate, traits, about) {
+      fits.push((trait_id, fit))
+    }
   }
 
   exact = fits.filter(((trait_id, fit)) => traits[trait_id].words.all(word => fit.named.has(word)))
@@ -71,23 +73,31 @@ fn is_about(candidate: Trait, fit: Fit, subject: Subject) -> Bool {
   }
 }
 
+// Could this measurement of the whole plant be a part's instead, as in "Leaves oval, 2 cm wide"?
+fn may_be_of_a_part(candidate: Trait, traits: [Trait], subject: Subject) -> Bool {
+  if subject is :unstated { return false }
+
+  match candidate.words {
+    // "Stems hollow, over 2 m tall" is the plant's height, if the file has no other.
+    ["height"] => traits.count(other => other.words.has("height")) > 1
+    [word] => word is "length" | "width" | "diameter" | "size"
+    else => false
+  }
+}
+
 // Returns the words of the trait's name that can't be left out. "Leaves oval" will do for the leaf
 // shape, but "Leaves red" isn't about the leaf stalk.
 fn part_words(of_trait: Trait) -> List<Text> {
   last = of_trait.words.size - 1
-  is_whole = last == 0 or of_trait.kind is :presence or is_lesser_part(of_trait.words[last])
+  is_whole = last == 0 or of_trait.kind is :presence or is_part(of_trait.words[last])
   copy of_trait.words[..if is_whole { last + 1 } else { last }]
 }
 
 pub fn is_part(word: Str) -> Bool {
   word is "leaf" | "leaflet" | "flower" | "petal" | "sepal" | "bract" | "fruit" | "berry" | "seed"
     or word is "pod" | "root" | "bark" | "twig" | "branch" | "shoot" | "thorn" | "spine" | "frond"
-    or is_lesser_part(word)
-}
-
-fn is_lesser_part(word: Str) -> Bool {
-  word is "stalk" | "stem" | "underside" | "tip" | "base" | "vein" | "midrib" | "sheath" | "bud"
-    or word is "hair" | "node" | "pith" | "sap" | "lobe" | "spot" | "centre" | "center"
+    or word is "stalk" | "stem" | "underside" | "tip" | "base" | "vein" | "midrib" | "sheath"
+    or word is "bud" | "hair" | "node" | "pith" | "sap" | "lobe" | "spot" | "centre" | "center"
 }
 
 fn fit_to(written: [Word], texts: [Text], candidate: Trait) -> Fit? {
