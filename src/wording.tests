@@ -148,3 +148,17 @@ test "what's said of the flowers isn't taken for their bracts or petals" {
   file = "Name,Flower bracts,Flower petals\nA,green,5\nB,white,4\n"
   expect listed(each("Flowers white", "Flowers 2 or 3"), file) == "A B"
 }
+
+test "an exception in plain words keeps the plant that it speaks of" {
+  (text, column) = each(
+    ("Petals 5, rarely six", "Petals\nA,5\nB,6"),
+    ("Petals none, 4 or 5", "Petals\nA,5\nB,0"),
+    ("Height 1 m; up to 3 m in shade", "Height (m)\nA,1\nB,3"),
+    ("Flowering May and on into autumn", "Flowering\nA,May\nB,September"),
+    ("Thorns present, rarely unarmed", "Thorns\nA,yes\nB,no"),
+    ("Flowers white; turning pink", "Flower colour\nA,white\nB,pink"),
+    ("Stems hollow, pithy or woody", "Stem\nA,hollow\nB,not hollow"),
+  )
+
+  expect listed(text, "Name,{column}\n") == "A B"
+}
