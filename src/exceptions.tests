@@ -1,0 +1,65 @@
+// Tries descriptions that state something and then allow something else, in words that the editor
+// may not know. Both plants fit, so both have to stay listed.
+import ./profile
+import ./reading
+import ./species_file
+
+// The statement fits the usual cell, and each of the alternatives fits the other.
+table Case | heading: Str       | usual: Str | other: Str   | statement: Str     | alternatives: Str {
+  count    | "Petals"           | "5"        | "6"          | "Petals 5"         | "6,six,many,numerous,several,more"
+  zero     | "Petals"           | "5"        | "0"          | "Petals 5"         | "0,none,absent,wanting,fewer"
+  length   | "Leaf length (cm)" | "5"        | "10"         | "Leaves 5 cm long" | "10 cm,ten centimetres,twice that,bigger,longer"
+  months   | "Flowering"        | "May"      | "September"  | "Flowering May"    | "September,autumn,late summer,later,all year"
+  presence | "Thorns"           | "yes"      | "no"         | "Thorns present"   | "absent,none,wanting,unarmed,thornless"
+  state    | "Flower colour"    | "white"    | "pink"       | "Flowers white"    | "pink,quite pink"
+  denied   | "Stem"             | "hollow"   | "not hollow" | "Stems hollow"     | "pithy,solid,filled with pith"
+}
+
+// The alternative takes the place of the #.
+const frames: List<Text> = [
+  ", rarely #", ", but sometimes #", " (occasionally #)", "; seldom #", ". Sometimes #",
+  ", very rarely #", ", # or variable", ", or #",
+]
+
+// These have no word of their own that says that there's an exception.
+const plain_frames: List<Text> = [
+  ", # in gardens", "; # in gardens", ". Can be #", " (# in gardens)",
+]
+
+fn Case.listed(self, text: Str) -> List<Size> {
+  flora = species_file.parse("Name,{@heading},Seed colour\nA,{@usual},red\nB,{@other},red\n")
+  profile.possible_plants(flora.plants, reading.read(text, flora.traits).statements())
+}
+
+test "an exception keeps its plant, however it's worded" {
+  case = each(Case.all)
+  for alternative in case.alternatives.split(',') {
+    // A state that no cell names looks like any other prose, as "glossy" does.
+    for frame in frames + if case is :denied { [] } else { plain_frames } {
+      expect case.listed("{case.statement}{frame.replace("#", alternative)}") == [0, 1]
+    }
+  }
+}
+
+test "a word like rarely makes an exception of words that nobody has listed" {
+  case = each(Case.all.filter(case => case is not :state))
+  expect case.listed("{case.statement}, {each("rarely", "sometimes")} zzz") == [0, 1]
+}
+
+test "words about something else take nothing back" {
+  case = each(Case.all)
+  rest = each(
+    "",
+    "; smells of garlic",
+    "; berries sometimes glossy",
+    "; berries in threes",
+    "; berries 1 cm long in autumn",
+    "; seeds red, rarely shrivelled",
+  )
+
+  expect case.listed("{case.statement}{rest}") == [0]
+}
+
+test "a word that no record could have takes back no state" {
+  expect Case.state.listed("Flowers white, {each("sometimes scented", "single or double")}") == [0]
+}
