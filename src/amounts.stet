@@ -59,9 +59,9 @@ data Shape { parts: List<Text> = [], numbers: List<Value> = [] }
 table comparison(word: Str) -> Str {
   "under" or "below" or "less" or "fewer" or "shorter" or "narrower" or "smaller" => "<"
   "over" or "above" or "more" or "longer" or "taller" or "higher" or "wider" => ">"
-  "greater" or "larger" => ">"
-  "but"                 => "and"
-  else                  => word
+  "greater" or "larger" or "bigger" => ">"
+  "but"                             => "and"
+  else                              => word
 }
 
 pub fn is_comparison(word: Str) -> Bool { comparison(word) is "<" | ">" | "≤" | "≥" }

@@ -46,6 +46,7 @@ table Pattern    | words: Str               | low: End  | high: End {
   more           | "more than B"            | :excluded | :open
   greater        | "greater than B"         | :excluded | :open
   larger         | "larger than B"          | :excluded | :open
+  bigger         | "bigger than B"          | :excluded | :open
   more_sign      | "> B"                    | :excluded | :open
   only_to        | "to B"                   | :open     | :included
   up_to          | "up to B"                | :open     | :included

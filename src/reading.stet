@@ -54,8 +54,9 @@ pub fn read(text: Str, traits: [Trait]) -> Reading {
 
   var reading = Reading {}
   for found in reader.found {
-    if reader.unread.any(((piece, _)) => may_qualify(piece, found, traits))
-        or reader.found.any(other => may_share_words(other, found, traits)) {
+    if reader.unread.any(
+      ((piece, _)) => may_qualify(piece, found, reader.goes_on(piece, found, traits), traits)
+    ) or reader.found.any(other => may_share_words(other, found, traits)) {
       reading.prose.push(Prose {
         reason: :qualified,
         start: found.stated.start,
@@ -211,12 +212,32 @@ fn subject_after_prose(texts: [Text], traits: [Trait], before: Subject) -> Subje
   }
 }
 
+// Do these unread words come straight after the statement, and name no other part of the plant?
+fn Reader.goes_on(self, piece: Piece, found: Found, traits: [Trait]) -> Bool {
+  (from, to) = (found.stated.start, piece.start())
+  if to < from
+      or @found.any(other => from < other.stated.start < to)
+      or @unread.any(((other, _)) => not other.is_remark and from < other.start() < to) {
+    return false
+  }
+
+  // "Filled with pith" is still about the stems.
+  texts = piece.texts()
+  own_words = traits[found.stated.statement.trait_id].words
+  not texts[..texts.find("with") else texts.size].any(
+    word => phrase.is_part(word) and not own_words.has(word)
+  )
+}
+
 // Could these unread words allow something that the statement doesn't?
-fn may_qualify(piece: Piece, found: Found, traits: [Trait]) -> Bool {
+fn may_qualify(piece: Piece, found: Found, goes_on: Bool, traits: [Trait]) -> Bool {
   texts = piece.texts()
   is_condition = texts[0] is "if" | "when" | "otherwise" | "else" and not piece.is_remark
   if is_condition or texts[0] is "or" | "unless" | "except" { return true }
-  if piece.clause != found.clause and not texts.any(word => words.is_hedge(word)) { return false }
+  if piece.clause != found.clause and not goes_on and not texts.any(word => words.is_hedge(word)) {
+    return false
+  }
+
   if texts.all(
     word => words.is_hedge(word) or phrase.is_negation(word) or word is "but" | "alway"
   ) {
@@ -224,11 +245,20 @@ fn may_qualify(piece: Piece, found: Found, traits: [Trait]) -> Bool {
   }
 
   stated_trait = traits[found.stated.statement.trait_id]
+  is_exception = goes_on and texts.any(word => words.marks_exception(word))
   match stated_trait.kind {
-    :states(states) => states.any(state => state.words.all(word => texts.has(word)))
-    :months => texts.any(word => months.named(word) is not none)
+    // Only a record such as "not hollow" allows a state that no cell names.
+    :states(states) => {
+      states.any(state => state.words.all(word => texts.has(word)))
+        or ((is_exception or (goes_on and texts.has("or")))
+          and states.any(state => state.is_ever_denied))
+    }
+    _ if is_exception => true
+    :months =>
+      texts.any(word => months.named(word) is not none or (goes_on and is_time_of_year(word)))
     :presence => {
-      texts.any(word => is_verdict(word)) or may_end_list(piece, found, traits)
+      texts.any(word => is_verdict(word) or means_without(word, stated_trait))
+        or may_end_list(piece, found, traits)
     }
     :measured(_) => {
       texts.split_where(word => word is "and" | "with").any(part => may_measure(part, stated_trait))
@@ -238,19 +268,45 @@ fn may_qualify(piece: Piece, found: Found, traits: [Trait]) -> Bool {
 }
 
 fn may_measure(texts: [Text], measured: Trait) -> Bool {
-  texts.any(word => words.is_number(word) or amounts.is_comparison(word))
-    and not phrase.names_other_dimension(texts, measured)
+  texts.any(
+    word => words.is_number(word) or amounts.is_comparison(word) or spells_amount(word, measured)
+  ) and not phrase.names_other_dimension(texts, measured)
+}
+
+// Is the word part of an amount that has no digits, such as "six" or "two metres"?
+fn spells_amount(word: Str, measured: Trait) -> Bool {
+  if word is "half" | "twice" | "double" { return true }
+  if measured.kind is not :measured(:count) {
+    return word != "in" and amounts.length_named(word) is not none
+  }
+
+  word is "one" | "two" | "three" | "four" | "five" | "six" | "seven" | "eight" | "nine" | "ten"
+    or word is "eleven" | "twelve" | "dozen" | "twenty" | "few" | "several" | "many" | "numerous"
+    or word is "zero" | "none"
+    or is_absence(word)
+}
+
+fn is_time_of_year(word: Str) -> Bool {
+  word is "spring" | "summer" | "autumn" | "fall" | "winter" | "frost" | "year"
+    or word is "earlier" | "later" | "onward"
+}
+
+fn is_absence(word: Str) -> Bool { word is "absent" | "missing" | "wanting" }
+
+// Is the word one such as "thornless"?
+fn means_without(word: Str, had: Trait) -> Bool {
+  word == "unarmed" or (word.strip_suffix("less") is some(lacked) and had.words.has(Text(lacked)))
 }
 
 // Could the word end a phrase that widens a number, as in "5 cm and up" or "5, sometimes absent"?
 fn may_follow_number(word: Str) -> Bool {
   word is "up" | "upward" | "least" | "most" | "min" | "minimum" | "max" | "maximum"
-    or word is "absent" | "missing"
+    or is_absence(word)
 }
 
 // Does the word say whether the plant has something?
 fn is_verdict(word: Str) -> Bool {
-  word is "absent" | "present" | "missing" or phrase.is_negation(word)
+  word == "present" or is_absence(word) or phrase.is_negation(word)
 }
 
 // In "with thorns, spines or prickles", the unread words make the thorns one of three alternatives.

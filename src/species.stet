@@ -15,6 +15,8 @@ pub data State {
   kinds: Values = Values {},
   // No cell names it, except to deny it.
   is_only_denied: Bool = false,
+  // Some cell denies it, so that cell's plant may have a state that no cell names.
+  is_ever_denied: Bool = false,
 }
 
 pub type Kind =

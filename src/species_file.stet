@@ -231,9 +231,18 @@ fn column_states(cells: [Cell]) -> List<State> {
   for cell in cells {
     for term in split_terms(cell.text) {
       if term.find_in(states) is some(value) {
-        if not term.is_denied { states[value].is_only_denied = false }
+        if term.is_denied {
+          states[value].is_ever_denied = true
+        } else {
+          states[value].is_only_denied = false
+        }
       } else {
-        states.push(State { name: term.name, words: term.texts(), is_only_denied: term.is_denied })
+        states.push(State {
+          name: term.name,
+          words: term.texts(),
+          is_only_denied: term.is_denied,
+          is_ever_denied: term.is_denied,
+        })
       }
     }
   }

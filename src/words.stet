@@ -43,7 +43,12 @@ pub fn is_mark(word: Str) -> Bool { not is_number(word) and not word.chars.all(i
 
 // Is this a word such as "rarely", which says that something else happens too?
 pub fn is_hedge(word: Str) -> Bool {
-  word is "usually" | "mostly" | "often" | "sometime" | "occasionally" | "rarely" | "seldom"
+  word is "usually" | "mostly" | "often" or marks_exception(word)
+}
+
+// Does the hedge say that what follows is the less common case?
+pub fn marks_exception(word: Str) -> Bool {
+  word is "sometime" | "occasionally" | "rarely" | "seldom"
 }
 
 // Puts the text on one line, and makes it safe to show on a terminal.
