@@ -162,3 +162,15 @@ test "an exception in plain words keeps the plant that it speaks of" {
 
   expect listed(text, "Name,{column}\n") == "A B"
 }
+
+test "a denial or an or that a whole list shares isn't lost for part of it" {
+  file = "Name,Thorns,Tendrils,Stem,Flower colour\nA,no,no,solid,yellow\nB,yes,yes,hollow,white\n"
+  text = each(
+    "Lacks hairs, thorns and tendrils",
+    "Without thorns and hollow stems",
+    "With thorns, tendrils or solid stems",
+    "Stems hollow, tendrils present or flowers yellow",
+  )
+
+  expect listed(text, file).starts_with("A")
+}
