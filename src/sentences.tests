@@ -3,6 +3,7 @@ import ./profile
 import ./reading
 import ./species { Species }
 import ./species_file
+import ./trial { Few }
 
 // A plant has the first cell or the second for each of these.
 table Column | heading: Str       | first: Str | second: Str {
@@ -140,6 +141,9 @@ table Frame   | words: Str                | last_joint: Str | quota: Quota {
   without_or  | "Shrub or vine without #" | " or "          | :none_of
   no          | "No #"                    | " or "          | :none_of
   neither     | "Neither #"               | " nor "         | :none_of
+  lacks       | "Lacks hairs, #"          | " and "         | :none_of
+  free_of     | "Free of hairs, #"        | " and "         | :none_of
+  unknown_end | "# and hairs nowhere"     | ", "            | :none_of
   either_way  | "# present or absent"     | " and "         | :any_number
   not_always  | "#, sometimes missing"    | " and "         | :any_number
 }
@@ -162,6 +166,47 @@ test "words that a list of traits shares never strike off a plant that they fit"
   possible = listed(frame.words.replace("#", list))
   expect fitting.all(plant => possible.has(plant))
   if frame.quota is :all_of { expect possible == fitting }
+}
+
+test "a list of different traits with an or in it keeps a plant that fits any one" (
+  picks: Few<u8>,
+  last_two: [u8; 2],
+  has_last_comma: Bool,
+) {
+  named = (copy picks + last_two).map(pick => phrases[pick % phrases.size])
+  if Set.of(named.map(((_, column, _)) => column)).size < named.size { return }
+
+  last = named.size - 1
+  text = named[..last].map(((words, _, _)) => words).join(", ")
+    + "{if has_last_comma { "," } else { "" }} or {named[last].0}"
+
+  possible = listed(text)
+  fitting = plants_where(
+    plant => named.any(((_, column, is_first)) => has_first(plant, column) == is_first)
+  )
+  expect fitting.all(plant => possible.has(plant))
+}
+
+test "a denial at the head of a list may be meant for a state in it" {
+  armed = species_file.parse("Name,Thorns,Stem,Flower colour\nA,no,solid,pink\nB,no,hollow,white\n")
+  lead_in = each("Without", "Lacking", "Plant without")
+  list = each(
+    "thorns and hollow stems",
+    "thorns, hollow stems and white flowers",
+    "white flowers and hollow stems",
+    "hollow stems, thorns and white flowers",
+  )
+
+  statements = reading.read("{lead_in} {list}", armed.traits).statements()
+  expect profile.possible_plants(armed.plants, statements).has(0)
+
+  plain = each(
+    "Without thorns, stems hollow",
+    "No thorns, hollow stems",
+    "Without thorns and with hollow stems",
+  )
+  expect profile.possible_plants(armed.plants, reading.read(plain, armed.traits).statements())
+    == [1]
 }
 
 test "a denial doesn't reach a trait that speaks for itself" {
