@@ -34,7 +34,13 @@ pub fn Reading.statements(self) -> List<Statement> {
 }
 
 // Words that are read together. Clauses are numbered from 0.
-data Piece { words: List<Word>, clause: Int, is_remark: Bool = false } where words.size > 0
+data Piece {
+  words: List<Word>,
+  clause: Int,
+  is_remark: Bool = false,
+  // It hangs on the statement before it, as "with thorns" does in "shrub with thorns".
+  is_attached: Bool = false,
+} where words.size > 0
 
 // `texts` are the words of its last phrase, without an "and" before them.
 data Found { stated: Stated, clause: Int, texts: List<Text>, listed: Values, is_negated: Bool }
@@ -143,7 +149,7 @@ fn Reader.add_up_to_joint(edit self, piece: Piece, traits: [Trait]) -> Piece? {
     if meaning.is_negated and texts[at] != "and" { return none }
     if phrase.read(piece.words, traits, @subject) is :recognized(_) { return none }
     if not @accept(Piece { ..piece, words: piece.words[..at] }, meaning, traits) { return none }
-    return Piece { ..piece, words: piece.words[at..] }
+    return Piece { ..piece, words: piece.words[at..], is_attached: texts[at] != "and" }
   }
 
   none
@@ -244,6 +250,8 @@ fn may_qualify(piece: Piece, found: Found, goes_on: Bool, traits: [Trait]) -> Bo
     return true
   }
 
+  if piece.clause == found.clause and may_list_other_traits(piece, found, traits) { return true }
+
   stated_trait = traits[found.stated.statement.trait_id]
   is_exception = goes_on and texts.any(word => words.marks_exception(word))
   match stated_trait.kind {
@@ -259,6 +267,7 @@ fn may_qualify(piece: Piece, found: Found, goes_on: Bool, traits: [Trait]) -> Bo
     :presence => {
       texts.any(word => is_verdict(word) or means_without(word, stated_trait))
         or may_end_list(piece, found, traits)
+        or (piece.clause == found.clause and not piece.is_remark and found.is_bare())
     }
     :measured(_) => {
       texts.split_where(word => word is "and" | "with").any(part => may_measure(part, stated_trait))
@@ -318,15 +327,55 @@ fn may_end_list(piece: Piece, found: Found, traits: [Trait]) -> Bool {
     and not traits.any(other => other.kind is not :presence and texts.has(other.words[0]))
 }
 
+// In "stems hollow, leaves opposite or flowers white", any one of the three will do.
+fn may_list_other_traits(piece: Piece, found: Found, traits: [Trait]) -> Bool {
+  if piece.is_remark or piece.is_attached or piece.start() < found.stated.start { return false }
+
+  for at, word in piece.words {
+    if word.text == "or"
+        and topic(piece.words[..at], traits) is some(before)
+        and topic(piece.words[at + 1..], traits) is some(after)
+        and before != after {
+      return true
+    }
+  }
+
+  false
+}
+
+// Returns the words of the trait that these words state, or else the part that they name.
+fn topic(written: [Word], traits: [Trait]) -> List<Text>? {
+  if phrase.read(written, traits, :unstated) is :recognized(meaning) {
+    return traits[meaning.statement.trait_id].words
+  }
+
+  named = try written.first_where(
+    word => phrase.is_part(word.text) or traits.any(known => known.words[0] == word.text)
+  )
+  [named.text]
+}
+
+// A bare "thorns" may be part of a list that other words deny, as in "lacks hairs, thorns and sap".
+fn Found.is_bare(self) -> Bool {
+  not @texts.any(word => is_verdict(word) or word is "with" | "has" | "have")
+}
+
 // Could some words of the other statement be meant for this one too?
 fn may_share_words(other: Found, found: Found, traits: [Trait]) -> Bool {
   if other.clause != found.clause or other.stated.start == found.stated.start { return false }
 
   is_earlier = other.stated.start < found.stated.start
-  match traits[found.stated.statement.trait_id].kind {
+  stated_trait = traits[found.stated.statement.trait_id]
+  match stated_trait.kind {
+    // "Without thorns and hollow stems" has no hollow stems, unlike "without thorns, stems hollow".
+    :states(_)
+        if is_earlier
+          and found.is_bare()
+          and stated_trait.words.has(found.texts[found.texts.size - 1]) => {
+      other.texts.any(word => word is "without" | "lacking")
+    }
     // Neither "without thorns and tendrils" nor "tendrils and thorns absent" has any tendrils.
-    :presence
-        if not found.texts.any(word => is_verdict(word) or word is "with" | "has" | "have") => {
+    :presence if found.is_bare() => {
       if is_earlier { return other.is_negated }
 
       traits[other.stated.statement.trait_id].kind is :presence

@@ -15,6 +15,9 @@ expect says("Shrub with thorns and white flowers")
 expect says("Vine without thorns. Petals between 4 and 6")
   == ["habit vine", "thorns absent", "petals 4–6"]
 
+expect says("Shrub without thorns, leaves opposite, simple")
+  == ["habit shrub", "thorns absent", "leaf arrangement opposite", "leaf type simple"]
+
 expect says("Leaves over 5 cm, and under 1 m")
   == ["leaf length over 5 cm", "leaf length under 100 cm"]
 

@@ -257,3 +257,12 @@ test "an unread phrase about another dimension may still take back a number" {
   stems = species_file.parse("Name,Stem diameter (cm)\nA,4\n")
   expect reading.read("Stems 2 cm, rarely 4 cm across", stems.traits).stated == []
 }
+
+test "an or that's inside one item of a list leaves the other items alone" {
+  text = each(
+    "Shrub with thorns or tendrils",
+    "Shrub, leaves red or green",
+    "Shrub, red or green leaves",
+  )
+  expect listed(text) == plants_where(plant => has_first(plant, :habit))
+}
