@@ -174,3 +174,15 @@ test "a denial or an or that a whole list shares isn't lost for part of it" {
 
   expect listed(text, file).starts_with("A")
 }
+
+test "a cell's alternatives aren't run together into one state" {
+  colours = "Name,Flower colour\nA,white {each("rarely", "but sometimes")} pink\nB,white\nC,pink\n"
+  expect listed("Flowers white", colours) == "A B"
+
+  leaves = "Name,Leaf arrangement\nA,whorls of 3 or opposite\nB,whorls of 3\nC,opposite\n"
+  expect listed("Leaves whorls of 3", leaves) == "A B"
+}
+
+test "a plant that's only rarely in some state is mostly in another" {
+  expect listed("Stems not hollow", "Name,Stem\nA,rarely hollow\nB,hollow\n") == "A"
+}
