@@ -175,3 +175,45 @@ test "cells that deny a month are read as the model has them" (
     said.map(((season, form)) => seasons([season], form)) else panic("three were drawn")
   Trial { heading: "Flowering months", cells, before, first, second }.check(has_unknown)
 }
+
+const cell_joints: List<Text> = [
+  "/", " or ", ", ", "; ", " to ", " rarely ", ", rarely ", " or sometimes ", " but sometimes ",
+  " and occasionally ", ", very rarely ", " but only seldom ", " often ",
+]
+
+// A number may begin a state, or end it.
+const shapes: List<Text> = [
+  "oval", "heart-shaped", "3-5 lobed", "2 or 4 angled", "whorls of 3", "type 2",
+]
+
+fn shape(at: Size) -> Wording { Wording { text: shapes[at], fits: Set.of([shapes[at]]) } }
+
+// Checks the cell beside a plant for each shape, under a description of each shape.
+fn check_shapes(cell: Wording) {
+  singles = List.filled_by(shapes.size, shape)
+  for first in singles {
+    Trial {
+      heading: "Leaf shape",
+      cells: [cell] + singles,
+      before: any_of(singles, has_commas: false),
+      first,
+      second: denial("not ", first, Set.of(shapes)),
+    }.check(has_unknown: false)
+  }
+}
+
+test "a cell has both of its states, however they're joined" {
+  (a, b) = (shape(each(0..shapes.size)), shape(each(0..shapes.size)))
+  for joint in cell_joints {
+    // "Type 2 or 3-5 lobed" can't be told from one state such as "2 or 4 angled".
+    is_between_numbers = a.text.bytes[a.text.size - 1].is_digit() and b.text.bytes[0].is_digit()
+    if is_between_numbers and joint is "/" | " or " | " to " { continue }
+
+    check_shapes(Wording { text: "{a.text}{joint}{b.text}", fits: a.fits.union(b.fits) })
+  }
+}
+
+test "a cell that gives only the exception allows any state" {
+  hedge = each("rarely", "Sometimes", "occasionally", "seldom", "very rarely", "rarely not")
+  check_shapes(Wording { text: "{hedge} {shapes[each(0..shapes.size)]}", fits: Set.of(shapes) })
+}
