@@ -218,10 +218,25 @@ fn read_cell(column_trait: Trait, cell: Cell) -> Recorded {
 
   named = column_trait.with_kinds(found else Values {})
   is_denied = found is not none and terms.any(term => term.is_denied)
-  Recorded.of(if is_denied { column_trait.other_than(named) } else { named }) else fail Mistake {
+
+  recorded = if found is not none and gives_only_exception(cell.text, terms) {
+    column_trait.other_than(Values {})
+  } else if is_denied {
+    column_trait.other_than(named)
+  } else {
+    named
+  }
+
+  Recorded.of(recorded) else fail Mistake {
     line: cell.line,
     message: "{column_trait.name} is “{cell.text}”, but expected {expected}",
   }
+}
+
+// A stem that's just "rarely hollow" is something else the rest of the time.
+fn gives_only_exception(text: Str, terms: [Term]) -> Bool {
+  [only] = terms else return false
+  words.texts(text[..only.words[0].start]).any(word => words.marks_exception(word))
 }
 
 // Returns the states that the cells name, in the order that they're first met, except that a
@@ -329,20 +344,43 @@ fn mixes_denial(terms: [Term], kind: Kind) -> Bool {
     and states.any(state => state.is_only_denied and state.words == denied.texts())
 }
 
-// "oval to round" is two states, but "3-5 lobed" is one.
+// "Oval to round" and "white rarely pink" are two states each, but "3-5 lobed" is one.
 fn split_states(written: [Word]) -> List<List<Word>> {
-  var groups: List<List<Word>> = [[]]
+  var groups = List<List<Word>>(), current = List<Word>()
   for at, word in written {
     // This is the dash in "non-3-lobed".
     if word.text == "to" and at > 0 and written[at - 1].text == "non" { continue }
 
-    follows_number = at > 0 and words.is_number(written[at - 1].text)
-    if word.text is "," | ";" or (word.text is "or" | "to" and not follows_number) {
-      groups.push([])
-    } else {
-      groups[groups.size - 1].push(word)
+    if word.text is "," | ";"
+        or (word.text is "or" | "to" and not joins_numbers(current, written[at + 1..])) {
+      groups.push(replace(edit current, []))
+      continue
     }
+
+    if words.is_hedge(word.text) {
+      while current.last()?.text is some("but" | "and" | "very" | "only" | "more") {
+        _ = current.pop()
+      }
+
+      if may_end_state(current) { groups.push(replace(edit current, [])) }
+    }
+
+    current.push(word)
   }
 
-  groups
+  groups + [current]
+}
+
+// Is an "or" or a "to" between these inside one state, as in "whorls of 3 or more"?
+fn joins_numbers(before: [Word], after: [Word]) -> Bool {
+  [.., last] = before else return false
+  [next, ..] = after else return false
+  words.is_number(last.text)
+    and (before.size == 1 or words.is_number(next.text) or amounts.is_comparison(next.text))
+}
+
+// A hedge begins no new state in "not usually hollow" or "white with often pink spots".
+fn may_end_state(written: [Word]) -> Bool {
+  last = written.last() else return false
+  not is_denial(last.text) and last.text is not "with" | "or" | "to"
 }

@@ -133,3 +133,11 @@ test "a state's kinds come right after it" {
   expect states.map(state => state.name) == ["white", "creamy white", "red", "dark red", "pale red"]
   expect states[2].kinds == Values.between(3, 4)
 }
+
+expect column("Leaves", ["whorls of 3 or more", "3 to rarely 5 lobed", "not usually hairy"])
+  == ["leaves whorls of 3 or more", "leaves 3 to rarely 5 lobed", "leaves not hairy"]
+
+expect column("Flowering", ["rarely June", "June-rarely Aug"])
+  == ["flowering january to december", "flowering june to august"]
+
+expect mistake("name,stem\nIvy,rarely hollow?\n").contains("expected plain words")
