@@ -246,3 +246,9 @@ test "kinds, months and denials are shown as they were read" {
   expect traits.contains("flowering months: january to december")
   expect traits.contains("stem: hollow or solid")
 }
+
+test "a choice isn't offered the opposite of just the part that was understood" {
+  var screen = Screen()
+  _ = screen.press("Shrub; flowers white, rarely pink{down}{ctrl_t}")
+  expect screen.texts()[1] == ""
+}
