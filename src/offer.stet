@@ -17,6 +17,11 @@ pub type Offer =
   | next_pair(Suggestion)
 
 pub fn at_choice(written: Draft, choice: Size) -> Offer? {
+  // A volunteer obeys every word of the partner, so an opposite has to answer all but its remarks.
+  claim if result is some(:opposite(_)) {
+    every prose in written.review.readings[partner(choice)].prose { prose.reason is :remark }
+  }
+
   flora = written.flora.value
   path = written.key.path_to(choice)
   if not written.key.choices[choice].text.is_blank() {
