@@ -34,7 +34,10 @@ pub fn at_choice(written: Draft, choice: Size) -> Offer? {
   }
 
   // The opposite of two statements is that either fails, which a description can't state.
-  [statement] = written.review.readings[partner(choice)].statements() else return none
+  other = written.review.readings[partner(choice)]
+  [statement] = other.statements() else return none
+  if other.prose.any(prose => prose.reason is not :remark) { return none }
+
   :opposite(try suggest.wording(contrast.opposite(statement, flora), flora))
 }
 

@@ -252,3 +252,9 @@ test "a choice isn't offered the opposite of just the part that was understood" 
   _ = screen.press("Shrub; flowers white, rarely pink{down}{ctrl_t}")
   expect screen.texts()[1] == ""
 }
+
+test "a remark doesn't stop the opposite from being offered" {
+  var screen = Screen()
+  _ = screen.press("Stems hollow (snap one){down}{ctrl_t}")
+  expect screen.texts()[1] == "Stem not hollow"
+}
