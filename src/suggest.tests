@@ -125,3 +125,6 @@ test "a split is passed over if its words wouldn't be read back" {
   expect suggested("name,habit,thorns\nA,habit,yes\nB,vine,no")
     == "Thorns present 1, Thorns absent 1"
 }
+
+expect suggested("name,habitat\nA,marsh/fen/bog/ditch/pond\nB,dune/heath/scree/wall/cliff")
+  == "Habitat marsh or fen or bog or ditch or pond 1, Habitat dune or heath or scree or wall or cliff 1"
