@@ -128,3 +128,29 @@ test "a split is passed over if its words wouldn't be read back" {
 
 expect suggested("name,habitat\nA,marsh/fen/bog/ditch/pond\nB,dune/heath/scree/wall/cliff")
   == "Habitat marsh or fen or bog or ditch or pond 1, Habitat dune or heath or scree or wall or cliff 1"
+
+const calendar: List<Text> = [
+  "Jan", "Feb", "Mar", "Apr", "May", "Jun", "Jul", "Aug", "Sep", "Oct", "Nov", "Dec",
+]
+
+// Each of the twelve states or months is given to two of four plants, which may be the same one.
+test "however many states there are, two plants that share none can be divided" (
+  owners: [(u8, u8); 12],
+  is_months: Bool,
+  has_unknown: Bool,
+) {
+  var records = List.filled(4, List<Text>())
+  for at, (a, b) in owners {
+    state = if is_months { calendar[at] } else { "site {calendar[at]}" }
+    records[a % 4].push(state)
+    records[b % 4].push_unique(state)
+  }
+
+  records.retain(record => not record.is_empty())
+  var file = if has_unknown { "name,found\nunknown,?\n" } else { "name,found\n" }
+  for at, record in records { file.add("p{at},{record.join("/")}\n") }
+
+  can_divide = records.any(one => records.any(other => not one.any(state => other.has(state))))
+  expect (suggested(file) != "none") == can_divide
+  _ = follow_suggestions(species_file.parse(file), [])
+}
