@@ -200,11 +200,14 @@ fn groupings(known: [Values], states: [State]) -> List<Values> {
   has_kinds = not species.kinds_of(states, Values { spans }).is_empty()
 
   if in_use.size > max_states_to_search {
-    return if has_kinds {
+    var estimates: List<Values> = if has_kinds {
       balanced_kinds(tally.keys(), known, states)
     } else {
       [balanced_group(tally)]
     }
+
+    if distinct_record(known) is some(recorded) { estimates.push(recorded) }
+    return estimates
   }
 
   first = Values.only(in_use.first() else return [])
@@ -215,6 +218,12 @@ fn groupings(known: [Values], states: [State]) -> List<Values> {
   // denials.
   with_first = rest.map(group => group.union(first))
   if has_kinds or known.any(is_open) { with_first + rest[1..] } else { with_first }
+}
+
+// Returns a record that shares no state with some other. That divides the plants even if dealing
+// out the states puts them all on both sides.
+fn distinct_record(known: [Values]) -> Values? {
+  known.first_where(one => not is_open(one) and known.any(other => not one.overlaps(other)))
 }
 
 // A state takes its kinds with it, so this deals out the most general states, and then the least.
