@@ -1,0 +1,184 @@
+// Decides whether the words around a statement may take it back, so that it rules nothing out.
+part of reading
+
+fn Reader.is_doubtful(self, found: Found, traits: [Trait]) -> Bool {
+  @unread.any(((piece, _)) => may_qualify(piece, found, @goes_on(piece, found, traits), traits))
+    or @found.any(other => may_share_words(other, found, traits))
+}
+
+// Do these unread words come straight after the statement, and name no other part of the plant?
+fn Reader.goes_on(self, piece: Piece, found: Found, traits: [Trait]) -> Bool {
+  (from, to) = (found.stated.start, piece.start())
+  if to < from
+      or @found.any(other => from < other.stated.start < to)
+      or @unread.any(((other, _)) => not other.is_remark and from < other.start() < to) {
+    return false
+  }
+
+  // "Filled with pith" is still about the stems.
+  texts = piece.texts()
+  own_words = traits[found.stated.statement.trait_id].words
+  not texts[..texts.find("with") else texts.size].any(
+    word => phrase.is_part(word) and not own_words.has(word)
+  )
+}
+
+// Could these unread words allow something that the statement doesn't?
+fn may_qualify(piece: Piece, found: Found, goes_on: Bool, traits: [Trait]) -> Bool {
+  texts = piece.texts()
+  is_condition = texts[0] is "if" | "when" | "otherwise" | "else" and not piece.is_remark
+  if is_condition or texts[0] is "or" | "unless" | "except" { return true }
+  if piece.clause != found.clause and not goes_on and not texts.any(word => words.is_hedge(word)) {
+    return false
+  }
+
+  if texts.all(
+    word => words.is_hedge(word) or phrase.is_negation(word) or word is "but" | "alway"
+  ) {
+    return true
+  }
+
+  if piece.clause == found.clause and may_list_other_traits(piece, found, traits) { return true }
+
+  stated_trait = traits[found.stated.statement.trait_id]
+  is_exception = goes_on and texts.any(word => words.marks_exception(word))
+  match stated_trait.kind {
+    // Only a record such as "not hollow" allows a state that no cell names.
+    :states(states) => {
+      states.any(state => state.words.all(word => texts.has(word)))
+        or ((is_exception or (goes_on and texts.has("or")))
+          and states.any(state => state.is_ever_denied))
+    }
+    _ if is_exception => true
+    :months =>
+      texts.any(word => months.named(word) is not none or (goes_on and is_time_of_year(word)))
+    :presence => {
+      texts.any(word => is_verdict(word) or means_without(word, stated_trait))
+        or may_end_list(piece, found, traits)
+        or (piece.clause == found.clause and not piece.is_remark and found.is_bare())
+    }
+    :measured(_) => {
+      texts.split_where(word => word is "and" | "with").any(part => may_measure(part, stated_trait))
+        or may_follow_number(texts[texts.size - 1])
+    }
+  }
+}
+
+fn may_measure(texts: [Text], measured: Trait) -> Bool {
+  texts.any(
+    word => words.is_number(word) or amounts.is_comparison(word) or spells_amount(word, measured)
+  ) and not phrase.names_other_dimension(texts, measured)
+}
+
+// Is the word part of an amount that has no digits, such as "six" or "two metres"?
+fn spells_amount(word: Str, measured: Trait) -> Bool {
+  if word is "half" | "twice" | "double" { return true }
+  if measured.kind is not :measured(:count) {
+    return word != "in" and amounts.length_named(word) is not none
+  }
+
+  word is "one" | "two" | "three" | "four" | "five" | "six" | "seven" | "eight" | "nine" | "ten"
+    or word is "eleven" | "twelve" | "dozen" | "twenty" | "few" | "several" | "many" | "numerous"
+    or word is "zero" | "none"
+    or is_absence(word)
+}
+
+fn is_time_of_year(word: Str) -> Bool {
+  word is "spring" | "summer" | "autumn" | "fall" | "winter" | "frost" | "year"
+    or word is "earlier" | "later" | "onward"
+}
+
+fn is_absence(word: Str) -> Bool { word is "absent" | "missing" | "wanting" }
+
+// Is the word one such as "thornless"?
+fn means_without(word: Str, had: Trait) -> Bool {
+  word == "unarmed" or (word.strip_suffix("less") is some(lacked) and had.words.has(Text(lacked)))
+}
+
+// Could the word end a phrase that widens a number, as in "5 cm and up" or "5, sometimes absent"?
+fn may_follow_number(word: Str) -> Bool {
+  word is "up" | "upward" | "least" | "most" | "min" | "minimum" | "max" | "maximum"
+    or is_absence(word)
+}
+
+// Does the word say whether the plant has something?
+fn is_verdict(word: Str) -> Bool {
+  word == "present" or is_absence(word) or phrase.is_negation(word)
+}
+
+// In "with thorns, spines or prickles", the unread words make the thorns one of three alternatives.
+fn may_end_list(piece: Piece, found: Found, traits: [Trait]) -> Bool {
+  texts = piece.texts()
+  piece.start() > found.stated.start
+    and texts.has("or")
+    and not found.texts.any(word => is_verdict(word))
+    and not traits.any(other => other.kind is not :presence and texts.has(other.words[0]))
+}
+
+// In "stems hollow, leaves opposite or flowers white", any one of the three will do.
+fn may_list_other_traits(piece: Piece, found: Found, traits: [Trait]) -> Bool {
+  if piece.is_remark or piece.is_attached or piece.start() < found.stated.start { return false }
+
+  for at, word in piece.words {
+    if word.text == "or"
+        and topic(piece.words[..at], traits) is some(before)
+        and topic(piece.words[at + 1..], traits) is some(after)
+        and before != after {
+      return true
+    }
+  }
+
+  false
+}
+
+// Returns the words of the trait that these words state, or else the part that they name.
+fn topic(written: [Word], traits: [Trait]) -> List<Text>? {
+  if phrase.read(written, traits, :unstated) is :recognized(meaning) {
+    return traits[meaning.statement.trait_id].words
+  }
+
+  named = try written.first_where(
+    word => phrase.is_part(word.text) or traits.any(known => known.words[0] == word.text)
+  )
+  [named.text]
+}
+
+// A bare "thorns" may be part of a list that other words deny, as in "lacks hairs, thorns and sap".
+fn Found.is_bare(self) -> Bool {
+  not @texts.any(word => is_verdict(word) or word is "with" | "has" | "have")
+}
+
+// Could some words of the other statement be meant for this one too?
+fn may_share_words(other: Found, found: Found, traits: [Trait]) -> Bool {
+  if other.clause != found.clause or other.stated.start == found.stated.start { return false }
+
+  is_earlier = other.stated.start < found.stated.start
+  stated_trait = traits[found.stated.statement.trait_id]
+  match stated_trait.kind {
+    // "Without thorns and hollow stems" has no hollow stems, unlike "without thorns, stems hollow".
+    :states(_)
+        if is_earlier
+          and found.is_bare()
+          and stated_trait.words.has(found.texts[found.texts.size - 1]) => {
+      other.texts.any(word => word is "without" | "lacking")
+    }
+    // Neither "without thorns and tendrils" nor "tendrils and thorns absent" has any tendrils.
+    :presence if found.is_bare() => {
+      if is_earlier { return other.is_negated }
+
+      traits[other.stated.statement.trait_id].kind is :presence
+        and other.stated.statement.allowed.overlaps(Values.only(species.absent))
+        and is_verdict(other.texts[other.texts.size - 1])
+    }
+    // "Up to 10 cm long and 5 cm wide" isn't exactly 5 cm wide.
+    :measured(unit) if is_earlier and words.is_number(found.texts[0]) => {
+      :measured(other_unit) = traits[other.stated.statement.trait_id].kind else return false
+      (unit is :count) == (other_unit is :count)
+        and found.listed.spans.all(span => span.low == span.high)
+        and (other.is_negated or other.listed.spans.any(span => is_open_ended(span)))
+    }
+    else => false
+  }
+}
+
+fn is_open_ended(span: Span) -> Bool { span.low == 0 or span.high == largest }
