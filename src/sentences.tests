@@ -246,6 +246,9 @@ test "a comparison doesn't reach a range, another kind of number, or one that fo
 test "words after a number may take it back" {
   rest = each(" and up", " and upwards", ", at least", " (at most)", " (max)", ", minimum")
   expect listed(each("Leaves 4 cm long{rest}", "Petals 4{rest}")).size == plant_count
+  expect listed(
+    "Leaves 5 cm long{each(" (about)", ", approximately", " (approx)", ", roughly")}"
+  ).size == plant_count
   expect listed("Petals 4 (sometimes {each("absent", "missing")})").size == plant_count
 }
 
