@@ -98,6 +98,7 @@ fn means_without(word: Str, had: Trait) -> Bool {
 // Could the word end a phrase that widens a number, as in "5 cm and up" or "5, sometimes absent"?
 fn may_follow_number(word: Str) -> Bool {
   word is "up" | "upward" | "least" | "most" | "min" | "minimum" | "max" | "maximum"
+    or word is "about" | "approx" | "approximately" | "roughly"
     or is_absence(word)
 }
 
