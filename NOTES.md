@@ -1,11 +1,16 @@
 # Notes
 
 ## Open questions
+- **May the editor write a second file, to rescue a key that it can't save?** It writes only the key's own. So if another program changes that, and the terminal is then closed without quitting, the work since the change is lost.
+- **Is a column of "present", "absent" and "few" still yes or no?** It's ordinary states, so "Thorns present" strikes off "few" and "yes", and "No thorns" strikes off "absent" if another cell says "no". Refusing such a column would be safer.
+- **Should one "late June" stop a column from being months?** It does, without a word, and "Flowering August" then strikes off "June to October". Refusing the cell would be safer.
+- **How far does "with" reach in "Tree or shrub with thorns"?** It covers both, so a thornless tree is struck off. And "Leaves alternate, without thorns" says that the whole plant has none.
+- **Is "Flowers in spikes, 30 cm tall" the plant's height?** It is if the file has no other height, as in "Stems hollow, over 2 m tall".
+- **Is "Stems over 2 m" about their diameter?** It is if the file measures nothing else of stems. The alternative is always to ask for a word such as "long" or "wide".
 - **Is "never hollow" a kind of "hollow"?** It ends with that word, but "Stems not hollow" would then strike it off. So "never", "neither" and "lacking" don't make a kind. They don't make a denial either, and such a cell is a state of its own.
 - **Is "3-5 lobed" a kind of "5-lobed"?** By its words it is, so "Leaves not 5-lobed" strikes it off. A column of counts has no such trouble.
-- **Does "usually not hollow" allow a hollow stem?** It doesn't. It counts as "not hollow", just as "rarely pink" counts as pink.
+- **Does "usually not hollow" allow a hollow stem?** It doesn't, and "usually hollow" allows nothing else. To allow any state would keep such a plant on both sides of every pair about its stem.
 - **Should a state or a range that's repeated after a comma narrow the list?** It does if no "or" follows, so "Flowers white or pink, white" means white, and "Petals 3-5, 5-7" means 5. With an "or", as in "white, pink or white", all of it is one list.
-- **Does "Stems hollow, pithy or woody" list three states, if no cell names the last two?** It's read like "Leaves opposite, toothed or lobed", so it says hollow, and strikes off a plant that's "not hollow".
 - **Does "2 or 3 m" allow 2.5 m?** It doesn't, since a single number is exact. Write "2-3 m".
 - **In a column of metres, what is "1-2; 30-50 cm"?** All of it is in cm, since a number takes the next unit that's written after it, as in "30 or 50 cm". Only a number with none after it takes the heading's.
 
@@ -29,15 +34,19 @@
 - In a cell, months with only spaces between them are a list. In a description they aren't recognized.
 - What a path says about one trait is taken together, so "over 5 cm" and later "under 10 cm" leave only what's between.
 - A range includes its ends, and "over" and "under" don't. So 5-10 cm overlaps 10-15 cm, and "under 10" with "over 10" leaves out 10.
-- Lengths convert exactly among mm, cm, m, in and ft. A description has to give the unit, and a cell may write feet as 6'. A number has a decimal point and at most six places.
-- A phrase is recognized only if all its words are understood and one trait fits. It has to name the part of the plant, or follow a phrase in the same clause that does.
-- A recognized phrase rules out nothing if other words may take it back, as in "white, rarely pink", or if an "or" joins it to another trait.
-- A bare yes-or-no trait rules out nothing if a denial in its clause may be meant for it too, as for the tendrils in "without thorns and tendrils" or "tendrils and thorns absent". Nor does one that may begin a list, as in "with thorns, spines or prickles". Write "thorns present" to have it count.
+- Lengths convert exactly among mm, cm, m, in and ft. A description has to give the unit, and a cell may write feet as 6'. A number has a decimal point and at most six places. None is negative: "-5" is up to 5, and "Petals - 5" is 5.
+- "No. of petals" and "Petal no. 5" are counts, and deny nothing. "Petal no 5" isn't recognized, unless that's the trait's name.
+- A phrase is recognized only if all its words are understood and one trait fits. It has to name the part of the plant, or follow a phrase in the same clause that does. After such a phrase, a length or a width is never the whole plant's.
+- A recognized phrase rules out nothing if other words may take it back, as in "white, rarely pink", or if an "or" joins it to another trait, as in "stems hollow, leaves opposite or flowers white".
+- Unrecognized words straight after a phrase are about it, even in the next clause, unless they name another part. There "rarely", "seldom", "sometimes" or "occasionally" takes back a number, a month or a yes or no, whatever follows, so write "Leaves sometimes hairy; leaves 5 cm long". A state is taken back only by words that name another, unless a cell of its column is a denial.
+- A bare yes-or-no trait rules out nothing if a denial in its clause may be meant for it too, as for the tendrils in "without thorns and tendrils" or "tendrils and thorns absent". Nor does it if part of its clause isn't recognized, or if it may begin a list, as in "with thorns, spines or prickles". Write "thorns present" to have it count.
+- The stems in "without thorns and hollow stems" rule nothing out. Write "stems hollow" or "stems not hollow".
 - A single number rules out nothing if a comparison before it may be meant for it too, as for the width in "up to 10 cm long and 5 cm wide". "Up to 2 or 3 m" is up to 3 m.
-- In a record, "rarely pink" counts as pink. In a yes-or-no column, "rarely present" or "usually yes" allows both, and a cell such as "few" makes the whole column ordinary states. A column that mixes numbers and words is refused, with its line.
+- In a record, "white, rarely pink" is white or pink, with or without the comma. "Rarely pink" or "sometimes pink" by itself allows any colour. In a yes-or-no column, "rarely present" or "usually yes" allows both, and a cell such as "few" makes the whole column ordinary states. A column that mixes numbers and words is refused, with its line.
 - A statement counts at the caret once the caret is past its first letter. Flags and suggestions always use the whole description.
 - Two choices overlap if no recognized trait tells them apart, even if no listed plant fits both. A pair isn't judged for overlap while either choice states nothing.
-- The suggestion makes the larger side as small as it can, and counts a variable or unknown plant on both sides. With more than eight states or months it's an estimate, which tries every range of months. A measurement or a count is only ever cut in two at one place. A choice that it writes ends at once if it leaves one plant.
+- The suggestion makes the larger side as small as it can, and counts a variable or unknown plant on both sides. With more than eight states or months it's an estimate, which tries every range of months. A measurement or a count is only ever cut in two at one place, so nothing is suggested between "4 or 8" and "5-6". A choice that it writes ends at once if it leaves one plant.
+- The opposite of a choice is offered only if that makes one statement, and has no other words but remarks in brackets.
 - Removing a pair, or pointing a choice elsewhere, leaves the pairs beyond it in the key, unattached. They're checked as if their path began there.
 - An ending stores its plant's name, so renaming the plant in the species file flags the ending. That file is read once, at the start.
 - If another program changes the key's file, the editor stops saving and says so. A key that can't be saved is written to standard output on quitting.
