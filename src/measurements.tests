@@ -2,7 +2,6 @@
 //
 // Every number is one of five rungs, which are written out by hand in each unit. The model does no
 // arithmetic on them. A specimen is at a rung, or somewhere between that and the next.
-import arrays
 import ./trial { Few, Form, Several, Trial, Wording, any_of, denial }
 
 type Rung = Int where 0 <= it <= 4
@@ -212,7 +211,7 @@ const count_frames: List<Text> = [
 ]
 
 fn count_wording(pattern: Pattern, rungs: [Rung; 2]) -> Wording {
-  ends = arrays.map(rungs, rung => Number { rung, length: 0 })
+  ends = [Number { rung: rungs[0], length: 0 }, Number { rung: rungs[1], length: 0 }]
   Amount { pattern: u8(Int(pattern)), ends, spelling: :symbol }.wording(:count, none)
 }
 
