@@ -137,3 +137,31 @@ test "a crash or a failing disk leaves the old key or the new one" with scenario
     expect is_on_disk(`"text": "Vine"`) or is_on_disk(`"text": "Vine or shrub"`)
   })
 }
+
+// Returns the text of 1a, if the file opens as a key.
+fn first_choice(name: Str) -> Text? {
+  printed = run_command("plants.csv {name} --print")
+  if printed.exit_code != 0 { return none }
+
+  (_, rest) = printed.stdout.cut_text("\n1a ")
+  (try rest).cut_text(" ..").0.trim()
+}
+
+test "what's typed after another program changes the key's file is rescued" with scenarios {
+  with_files(() => {
+    write_file("fieldkey-rescue-1.json", "an earlier rescue")
+    editor = start_editor()
+    editor.type_text("Shrub")
+    expect becomes_true(1s, () => is_on_disk("Shrub"))
+
+    write_file("key.json", "theirs")
+    editor.type_text(" with thorns")
+    scenarios.wait(2s)
+    editor.signal(each(:hup, :kill))
+    _ = editor.wait_for_exit(5s)
+
+    expect first_choice("fieldkey-rescue-2.json") == "Shrub with thorns"
+    expect read_file("key.json") == "theirs"
+    expect read_file("fieldkey-rescue-1.json") == "an earlier rescue"
+  })
+}
