@@ -1,7 +1,8 @@
 // These tests run the real main on a simulated machine.
 import extra/tui
 import server/scenarios {
-  CommandResult, HostProcess, becomes_true, read_file, run_command, start_command, write_file,
+  CommandResult, HostProcess, becomes_true, main_host, read_file, run_command, start_command,
+  write_file,
 }
 import ./samples { riverside_csv }
 
@@ -163,5 +164,71 @@ test "what's typed after another program changes the key's file is rescued" with
     expect first_choice("fieldkey-rescue-2.json") == "Shrub with thorns"
     expect read_file("key.json") == "theirs"
     expect read_file("fieldkey-rescue-1.json") == "an earlier rescue"
+  })
+}
+
+fn files_on_disk() -> Map<Text, List<u8>> { main_host().edit_disk(disk => disk.files) }
+
+// Why the key can't be saved to its own file.
+type Trouble = replaced | emptied | denied
+
+fn Trouble.begin(self) {
+  main_host().edit_disk(disk => match self {
+    :replaced => disk.write_file("key.json", "theirs")
+    :emptied => disk.write_file("key.json", "")
+    :denied => disk.denied = ["key.json"]
+  })
+}
+
+type Stop = ctrl_q | ctrl_c | hangup | terminate | kill
+
+fn Stop.apply(self, editor: HostProcess) {
+  match self {
+    :ctrl_q => editor.type_text("\x11")
+    :ctrl_c => editor.type_text("\x03")
+    :hangup => editor.signal(:hup)
+    :terminate => editor.signal(:term)
+    :kill => {
+      // A kill gives no time to save.
+      scenarios.wait(1s)
+      editor.signal(:kill)
+    }
+  }
+
+  expect becomes_true(5s, () => editor.exit_code() is not none)
+}
+
+test "whatever stops the saving and the editor, the key is in one new file and no other changes"
+    with scenarios {
+  with_files(() => {
+    (taken, free): (List<Int>, Int) = each(([], 1), ([1, 2], 3), ([1, 3], 2))
+    editor = start_editor()
+    editor.type_text("Shrub")
+    expect becomes_true(1s, () => is_on_disk("Shrub"))
+
+    for number in taken {
+      write_file("fieldkey-rescue-{number}.json", "an earlier rescue")
+    }
+
+    each(Trouble.all).begin()
+    before = files_on_disk()
+    editor.type_text(" with")
+    scenarios.wait(1s)
+    press(editor, " thorns", "1a Shrub with thorns")
+    each(Stop.all).apply(editor)
+
+    var after = files_on_disk()
+    expect first_choice("fieldkey-rescue-{free}.json") == "Shrub with thorns"
+    _ = after.swap_remove("fieldkey-rescue-{free}.json")
+    expect after == before
+  })
+}
+
+test "a run in which every save works writes only the key" with scenarios {
+  with_files(() => {
+    editor = start_editor()
+    press(editor, "Shrub", "1a Shrub")
+    each(Stop.all).apply(editor)
+    expect files_on_disk().keys().sorted() == ["key.json", "plants.csv"]
   })
 }
