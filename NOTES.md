@@ -1,7 +1,6 @@
 # Notes
 
 ## Open questions
-- **May the editor write a second file, to rescue a key that it can't save?** It writes only the key's own. So if another program changes that, and the terminal is then closed without quitting, the work since the change is lost.
 - **Is a column of "present", "absent" and "few" still yes or no?** It's ordinary states, so "Thorns present" strikes off "few" and "yes", and "No thorns" strikes off "absent" if another cell says "no". Refusing such a column would be safer.
 - **Should one "late June" stop a column from being months?** It does, without a word, and "Flowering August" then strikes off "June to October". Refusing the cell would be safer.
 - **How far does "with" reach in "Tree or shrub with thorns"?** It covers both, so a thornless tree is struck off. And "Leaves alternate, without thorns" says that the whole plant has none.
@@ -49,5 +48,7 @@
 - The opposite of a choice is offered only if that makes one statement, and has no other words but remarks in brackets.
 - Removing a pair, or pointing a choice elsewhere, leaves the pairs beyond it in the key, unattached. They're checked as if their path began there.
 - An ending stores its plant's name, so renaming the plant in the species file flags the ending. That file is read once, at the start.
-- If another program changes the key's file, the editor stops saving and says so. A key that can't be saved is written to standard output on quitting.
+- If another program changes the key's file, the editor doesn't save over it, and says so. A key that can't be saved is written to standard output on quitting, with exit code 2, even if it was rescued.
+- The key's own file is tried again twice a second. Once that works, a rescue file is left as it was, and isn't mentioned again.
+- If another program changes the rescue file, the rescue fails, and no second one is made. One that's removed is made again.
 - The exit code is 2 if a file or the terminal can't be used, and 130 after Ctrl-C, which also saves.

@@ -1,6 +1,6 @@
 stet 55 sha384:26ddffcae810c9e652173bd82c143449b901fbec22662ef3d37be99e9c436ea6b13803723d2f2c6d0cbd96cded67af8a
 
-// It reads the species file, and edits the key.
+// It reads the species file, and edits the key. One that can't be saved goes to a rescue file.
 limits src/main.stet
   may read $1
-  may edit $2
+  may edit $2, fieldkey-rescue-*.json

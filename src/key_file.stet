@@ -22,11 +22,10 @@ pub data ChangedElsewhere {}
 pub type KeyFile { pub readonly key: Key, pub readonly exists: Bool, own_digests: List<[u8; 32]> }
 
 // A file that's missing holds a blank key.
-pub fn load(path: Path) -> KeyFile {
-  contents = io.read(path) catch io.Error { reason: :missing, .. } {
-    return KeyFile { key: Key.new(), exists: false, own_digests: [] }
-  }
+pub fn KeyFile.missing() -> KeyFile { KeyFile { key: Key.new(), exists: false, own_digests: [] } }
 
+pub fn load(path: Path) -> KeyFile {
+  contents = io.read(path) catch io.Error { reason: :missing, .. } { return KeyFile.missing() }
   KeyFile { key: decode(contents), exists: true, own_digests: [sha256.sha256(contents)] }
 }
 
@@ -34,6 +33,7 @@ pub fn load(path: Path) -> KeyFile {
 pub fn KeyFile.save(edit self, path: Path, edited: Key) {
   claim never uses files except [io.update]
   claim if succeeds { @holds(edited) and io.update returned _ } else { @key == old @key }
+  claim if old @exists { @exists }
 
   contents = encode(edited).into_bytes()
   digest = sha256.sha256(contents)
@@ -49,8 +49,40 @@ pub fn KeyFile.save(edit self, path: Path, edited: Key) {
   self = KeyFile { key: edited, exists: true, own_digests: [digest] }
 }
 
+// Saves to a new file. Returns false if anything has that name, even a copy of this key.
+pub fn KeyFile.create(edit self, path: Path, edited: Key) -> Bool {
+  claim never uses files except [files.read, io.save_new]
+  claim if succeeds and result { @holds(edited) and io.save_new returned _ }
+
+  if io.exists(path) {
+    self = KeyFile.missing()
+    return false
+  }
+
+  contents = encode(edited).into_bytes()
+  digest = sha256.sha256(contents)
+  @own_digests.push_unique(digest)
+  io.save_new(path, contents, wait: 1s) catch io.Error { reason: :exists, .. } {
+    self = KeyFile.missing()
+    return false
+  }
+
+  self = KeyFile { key: edited, exists: true, own_digests: [digest] }
+  true
+}
+
 // After a save has failed, the file may hold either version.
-pub fn KeyFile.holds(self, edited: Key) -> Bool { @key == edited and @own_digests.size <= 1 }
+pub fn KeyFile.holds(self, edited: Key) -> Bool {
+  @key == edited and @own_digests.size <= if @exists { 1 } else { 0 }
+}
+
+// Is the file there, with contents that were loaded or saved here?
+pub fn KeyFile.is_untouched(self, path: Path) -> Bool {
+  if @own_digests.is_empty() { return false }
+
+  contents = io.read(path) catch io.Error { reason: :missing, .. } { return false }
+  @own_digests.has(sha256.sha256(contents))
+}
 
 pub fn encode(written: Key) -> Text {
   choices = written.choices.map(choice => SavedChoice {

@@ -12,6 +12,7 @@ import ./draft { Draft }
 import ./key_file { KeyFile }
 import ./messages
 import ./printing
+import ./rescue { Rescue }
 import ./species { Species }
 import ./species_file
 import ./view
@@ -27,8 +28,8 @@ data Options {
 
 Options is cli.Cli { species as "SPECIES", key as "KEY" }
 
-// The only way to change a file is the one that first checks who wrote it.
-claim never uses files except [files.read, key_file.KeyFile.save]
+// A file is changed only after checking who wrote it, and made only where there's none.
+claim never uses files except [files.read, key_file.KeyFile.save, key_file.KeyFile.create]
 
 // How long the program has to finish after a signal such as SIGTERM.
 const time_to_stop = 5s
@@ -36,7 +37,14 @@ const save_interval = 500ms
 
 type Failure { message: Text }
 
-type Session { app: App, file: Frozen<KeyFile>, save_error: Text = "" }
+type Session {
+  app: App,
+  file: Frozen<KeyFile>,
+  rescue_file: Frozen<Rescue>,
+  // This is empty unless the last save failed, and `rescue_report` then says how the rescue went.
+  save_error: Text = "",
+  rescue_report: Text = "",
+}
 
 fn load_species(path: Path) -> Species {
   text = io.read_text(path) catch e { fail Failure { message: "can't read the species file: {e}" } }
@@ -59,6 +67,8 @@ fn load_key(path: Path) -> KeyFile {
 fn Session.is_saved(self) -> Bool { @file.holds(@app.draft.key) }
 
 fn Session.save(edit self, path: Path) {
+  claim key_file.KeyFile.save returned _ or rescue.Rescue.save called
+
   var file = @file.value
   @save_error.clear()
   file.save(path, @app.draft.key) catch e {
@@ -66,20 +76,45 @@ fn Session.save(edit self, path: Path) {
       io.Error(reason) => "{reason}"
       key_file.ChangedElsewhere(_) => "another program has changed the key's file"
     }
+
+    @save_rescue()
   }
 
   @file = Frozen.of(file)
 }
 
+fn Session.save_rescue(edit self) {
+  var file = @rescue_file.value, failure: Text? = none
+  file.save(@app.draft.key) catch e {
+    failure = match e {
+      io.Error(reason) => "{reason}"
+      key_file.ChangedElsewhere(_) => "another program has changed {file.name()}"
+    }
+  }
+
+  @rescue_report = if failure is some(why) {
+    "The rescue failed too: {why}"
+  } else {
+    "The key is rescued in {file.name()}"
+  }
+
+  @rescue_file = Frozen.of(file)
+}
+
 // Runs the editor until the user quits, saving as the key changes.
 fn edit_key(take flora: Species, take file: KeyFile, path: Path) -> ui.Ending {
-  var session = Session { app: App.new(file.key, flora), file: Frozen.of(file) }
+  var session = Session {
+    app: App.new(file.key, flora),
+    file: Frozen.of(file),
+    rescue_file: Frozen.of(Rescue.new()),
+  }
+
   (ending, received) = terminal.full_screen(time_to_stop, screen => with ScreenIo = screen.io() {
     ui.run(
       edit session,
       ui.Options { uses_mouse: false },
       (edit next, edit provider) => with ui.View = edit provider {
-        view.show(edit next.app, next.save_error)
+        view.show(edit next.app, next.save_error, next.rescue_report)
         if not next.is_saved() and ui.every("save", save_interval) { next.save(path) }
       },
     )
@@ -93,7 +128,9 @@ fn edit_key(take flora: Species, take file: KeyFile, path: Path) -> ui.Ending {
   if not session.is_saved() { session.save(path) }
   if not session.is_saved() {
     Console.print(key_file.encode(session.app.draft.key))
-    fail Failure { message: "can't save the key, so it's printed above: {session.save_error}" }
+    fail Failure {
+      message: "can't save the key, so it's printed above: {session.save_error}. {session.rescue_report}",
+    }
   }
 
   ending

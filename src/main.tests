@@ -72,8 +72,11 @@ test "a second editor doesn't overwrite the first, or lose its own work" with sc
     expect first.wait_for_exit(5s) == 0
 
     press(second, "Shrub", "Not saved: another program")
+    press(second, "", "The key is rescued in fieldkey-rescue-1.json")
     second.type_text("\x11")
     expect second.wait_for_exit(5s) == 2
+    expect second.terminal_output()
+      .contains("the key's file. The key is rescued in fieldkey-rescue-1.json")
     expect is_on_disk("Vine") and second.terminal_output().contains(`"text": "Shrub"`)
   })
 }
@@ -230,5 +233,59 @@ test "a run in which every save works writes only the key" with scenarios {
     press(editor, "Shrub", "1a Shrub")
     each(Stop.all).apply(editor)
     expect files_on_disk().keys().sorted() == ["key.json", "plants.csv"]
+  })
+}
+
+test "editors that rescue the same words at once each get a file of their own" with scenarios {
+  with_files(() => {
+    editors = [start_editor(), start_editor(), start_editor()]
+    Trouble.replaced.begin()
+    for editor in editors { editor.type_text("Shrub") }
+    scenarios.wait(2s)
+    for at, editor in editors { editor.type_text(" {at}\x11") }
+    expect editors.all(editor => editor.wait_for_exit(5s) == 2)
+
+    rescued = [1, 2, 3].filter_map(number => first_choice("fieldkey-rescue-{number}.json"))
+    expect rescued.sorted() == ["Shrub 0", "Shrub 1", "Shrub 2"]
+  })
+}
+
+test "a rescue that fails is reported, and tried again" with scenarios {
+  with_files(() => {
+    editor = start_editor()
+    main_host().edit_disk(disk => disk.denied = ["key.json", "fieldkey-rescue-1.json"])
+    press(editor, "Shrub", "The rescue failed too")
+    Trouble.denied.begin()
+    press(editor, "", "The key is rescued in fieldkey-rescue-1.json")
+
+    write_file("fieldkey-rescue-1.json", "theirs")
+    press(editor, "", "The rescue failed too: another program has changed fieldkey-rescue-1.json")
+    editor.type_text(" or vine\x11")
+    expect editor.wait_for_exit(5s) == 2
+    expect editor.terminal_output().contains(`"text": "Shrub or vine"`)
+    expect files_on_disk().keys().sorted() == ["fieldkey-rescue-1.json", "plants.csv"]
+    expect read_file("fieldkey-rescue-1.json") == "theirs"
+  })
+}
+
+test "saving goes back to the key's own file when it can" with scenarios {
+  with_files(() => {
+    editor = start_editor()
+    Trouble.denied.begin()
+    press(editor, "Shrub", "The key is rescued in")
+    main_host().edit_disk(disk => disk.denied = [])
+    editor.type_text(" or vine\x11")
+    expect editor.wait_for_exit(5s) == 0 and first_choice("key.json") == "Shrub or vine"
+  })
+}
+
+test "the rescue follows a new key back to being blank" with scenarios {
+  with_files(() => {
+    editor = start_editor()
+    Trouble.replaced.begin()
+    press(editor, "Shrub", "The key is rescued in")
+    editor.type_text("\x1a")
+    Stop.kill.apply(editor)
+    expect read_file("fieldkey-rescue-1.json") == key_file.encode(KeyFile.missing().key)
   })
 }

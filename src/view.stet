@@ -12,8 +12,8 @@ const muted = Style { dim: true }
 // How many choices Page Up and Page Down move by.
 const page_of_choices = 10
 
-// `save_error` is empty unless the last save failed.
-pub fn show(edit state: App, save_error: Str) {
+// `save_error` is empty unless the last save failed. `rescue_report` is shown below it.
+pub fn show(edit state: App, save_error: Str, rescue_report: Str) {
   // A notice lasts until the next key.
   ui.intercept_keys(_ => {
     state.notice.clear()
@@ -32,13 +32,13 @@ pub fn show(edit state: App, save_error: Str) {
 
   checks(state)
   suggestion(state)
-  status_line(state, save_error)
+  status_line(state, save_error, rescue_report)
   dialogs.show(edit state)
 }
 
-fn status_line(state: App, save_error: Str) {
+fn status_line(state: App, save_error: Str, rescue_report: Str) {
   if not save_error.is_empty() {
-    ui.text("Not saved: {save_error}", style: key_pane.severity_style(:mistake))
+    ui.text("Not saved: {save_error}\n{rescue_report}", style: key_pane.severity_style(:mistake))
   }
 
   if not state.notice.is_empty() {
