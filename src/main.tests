@@ -4,7 +4,7 @@ import server/scenarios {
   CommandResult, HostProcess, becomes_true, main_host, read_file, run_command, start_command,
   write_file,
 }
-import ./samples { riverside_csv }
+import ./samples { hedgerow_csv, riverside_csv }
 
 const plants = "name,habit\nIvy,vine\nGorse,shrub\n"
 
@@ -103,6 +103,21 @@ test "a cell that mixes a denial with other states is refused" with scenarios {
     write_file("bad.csv", riverside_csv.replace("solid", "solid/not hollow"))
     refused = run_command("bad.csv key.json --check")
     expect refused.exit_code == 2 and refused.stderr.contains("line 6 of the species file")
+  })
+}
+
+fn refusal(file: Str) -> Text {
+  write_file("bad.csv", file)
+  refused = run_command("bad.csv key.json")
+  expect refused.exit_code == 2
+  refused.stderr
+}
+
+test "an odd cell among months is refused" with scenarios {
+  with_files(() => {
+    expect refusal(hedgerow_csv.replace("March to May", "late March")).contains(
+      "line 2 of the species file: flowering is “late March”, but expected months such as"
+    )
   })
 }
 

@@ -17,6 +17,16 @@ pub const riverside_csv = """
   Gorse,entire,November to May,solid
   """
 
+// This one has each kind of column.
+pub const hedgerow_csv = """
+  Name,Habit,Thorns,Flower colour,Flowering,Stem,Stem diameter (cm),Leaf length (cm),Height (m)
+  Ground ivy,herb,no,purple,March to May,solid,0.1-0.3,1-3,0.1-0.3
+  Ivy,vine,no,green,September to November,never hollow,1-25,4-10,5-30
+  Bramble,shrub,yes,white,May to September,solid,1-2,5-12,1-3
+  Balsam,herb,no,pink,June to October,hollow,1-5,6-23,1-2.2
+  Buddleia,shrub,no,purple,June-August,solid,2-10,10-20,2.5
+  """
+
 // Makes a key from a line for each choice, such as "Shrub > 2" or "Vine > Kudzu".
 pub fn key_of(lines: [Str]) -> Key {
   choices = lines.map(line => {

@@ -3,7 +3,7 @@ import ./draft { Draft }
 import ./messages
 import ./outlook { Outlook }
 import ./printing
-import ./samples { key_of, riverside_csv }
+import ./samples { hedgerow_csv, key_of, riverside_csv }
 import ./species_file
 
 fn draft_of(lines: [Str], file: Str = riverside_csv) -> Draft {
@@ -82,6 +82,8 @@ test "a range may be in a description, and may run over the new year" {
 test "a plant whose months are unknown may flower in any" {
   expect listed("Flowering January", riverside_csv.replace("June to October", "?"))
     == "Balsam Gorse"
+  expect listed("Flowering June", hedgerow_csv.replace("March to May", "?"))
+    == "Ground ivy Bramble Balsam Buddleia"
 }
 
 expect path_says("Flowering May to July, July to Sept") == "flowering months may to september"
