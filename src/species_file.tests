@@ -141,3 +141,24 @@ expect column("Flowering", ["rarely June", "June-rarely Aug"])
   == ["flowering january to december", "flowering june to august"]
 
 expect mistake("name,stem\nIvy,rarely hollow?\n").contains("expected plain words")
+
+// Puts the odd cells at each place among the plain ones, and expects the first to be refused.
+fn check_odd_cells(heading: Str, plain: [Str], odd: [Str], accepted: Str) {
+  for place in 0..=plain.size {
+    var text = "name,{heading}\nunknown,?\n"
+    cells = copy plain[..place] + odd[..1] + plain[place..] + odd[1..]
+    for at, cell in cells { text.add("plant {at},\"{cell}\"\n") }
+
+    found = mistake(text)
+    expect found.starts_with("{place + 3}: ")
+    expect found.contains("is “{odd[0]}”, but expected {accepted}")
+  }
+}
+
+test "a column with months in it has nothing else" {
+  plain = each("May", "June-Aug", "Nov to Feb", "not June", "March, rarely April")
+  odd = each("late March", "spring", "all year", "June to", "May?", "6-8", "no", "not in winter")
+  heading = each("Flowering", "Fruiting (months)")
+  check_odd_cells(heading, [plain], [odd], "months")
+  check_odd_cells(heading, [plain, "July"], [odd, "autumn"], "months")
+}
