@@ -2,7 +2,6 @@
 
 ## Open questions
 - **Is a column of "present", "absent" and "few" still yes or no?** It's ordinary states, so "Thorns present" strikes off "few" and "yes", and "No thorns" strikes off "absent" if another cell says "no". Refusing such a column would be safer.
-- **Should one "late June" stop a column from being months?** It does, without a word, and "Flowering August" then strikes off "June to October". Refusing the cell would be safer.
 - **How far does "with" reach in "Tree or shrub with thorns"?** It covers both, so a thornless tree is struck off. And "Leaves alternate, without thorns" says that the whole plant has none.
 - **Is "Flowers in spikes, 30 cm tall" the plant's height?** It is if the file has no other height, as in "Stems hollow, over 2 m tall".
 - **Is "Stems over 2 m" about their diameter?** It is if the file measures nothing else of stems. The alternative is always to ask for a word such as "long" or "wide".

@@ -108,7 +108,7 @@ fn is_remarks(heading: Str) -> Bool {
 
 fn read_heading(heading: Str, cells: [Cell]) -> Trait {
   (name, unit) = split_unit(heading.replace("_", " "))
-  kind: Kind = if not cells.is_empty() and cells.all(cell => read_months(cell.text) is not none) {
+  kind: Kind = if cells.any(cell => read_months(cell.text) is not none) {
     :months
   } else if unit is some(given) {
     :measured(given)
@@ -196,16 +196,9 @@ fn read_cell(column_trait: Trait, cell: Cell) -> Recorded {
   claim if succeeds { column_trait.can_have_all(result) }
 
   terms = if column_trait.kind is :states(_) | :months { split_terms(cell.text) } else { [] }
-  if mixes_denial(terms, column_trait.kind) {
-    fail Mistake {
-      line: cell.line,
-      message: "{column_trait.name} is “{cell.text}”, but a denial has to be of one state, with nothing else in its cell",
-    }
-  }
-
   (found, expected): (Values?, Str) = match column_trait.kind {
     :presence => (read_presence(cell.text), "yes or no")
-    :months => (read_months(cell.text), "months such as June-October")
+    :months => (read_months(cell.text), "months such as June-October, like others in its column")
     :measured(:count) => {
       (
         read_amounts(cell.text, :count),
@@ -214,6 +207,13 @@ fn read_cell(column_trait: Trait, cell: Cell) -> Recorded {
     }
     :measured(unit) => (read_amounts(cell.text, unit), "a number or a range such as 1.5-3")
     :states(states) => (read_states(states, terms), "plain words such as white/pink")
+  }
+
+  if found is not none and mixes_denial(terms, column_trait.kind) {
+    fail Mistake {
+      line: cell.line,
+      message: "{column_trait.name} is “{cell.text}”, but a denial has to be of one state, with nothing else in its cell",
+    }
   }
 
   named = column_trait.with_kinds(found else Values {})

@@ -28,9 +28,9 @@ expect column(each("Flowering", "Flowering (months)"), [
   "?",
 ]) == ["flowering september to december", "flowering may or june or october", "unknown"]
 
-test "with anything else in their column, months are states like any other" {
-  expect column("Flowering", ["June to October", "July-Sept", "spring"])
-    == ["flowering june or october", "flowering july-sept", "flowering spring"]
+test "a column in which no cell has only months is ordinary states" {
+  expect column("Flowering", ["late June to October", "spring"])
+    == ["flowering late june or october", "flowering spring"]
 }
 
 expect column("Height (m)", ["1-3", "30-50 cm", "up to 2", "n/a"])
