@@ -121,6 +121,14 @@ test "an odd cell among months is refused" with scenarios {
   })
 }
 
+test "an odd cell in a yes-or-no column is refused" with scenarios {
+  with_files(() => {
+    file = hedgerow_csv.replace("yes", each("yes", "present")).replace("shrub,no", "shrub,few")
+    expect refusal(file)
+      .contains("line 6 of the species file: thorns is “few”, but expected yes or no")
+  })
+}
+
 test "a finished key prints, until the species file contradicts it" with scenarios {
   with_files(() => {
     expect run_command("plants.csv key.json --print").stderr.contains("there's no key at")

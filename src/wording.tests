@@ -188,3 +188,8 @@ test "a cell's alternatives aren't run together into one state" {
 test "a plant that's only rarely in some state is mostly in another" {
   expect listed("Stems not hollow", "Name,Stem\nA,rarely hollow\nB,hollow\n") == "A"
 }
+
+test "among ordinary states, the words for no are one state" {
+  file = hedgerow_csv.replace("yes", "curved").replace("vine,no", "vine,absent")
+  expect listed(each("No thorns", "Thorns absent"), file) == "Ground ivy Ivy Balsam Buddleia"
+}
