@@ -1,5 +1,8 @@
 // Compares how yes-or-no traits are read with the slow model in trial.tests. There are so few
 // wordings that each is tried, and none is drawn.
+import ./profile
+import ./reading
+import ./species_file
 import ./trial { Trial, Wording }
 
 fn wordings(texts: [Str], fits: [Text]) -> List<Wording> {
@@ -50,4 +53,51 @@ test "each cell is read as the model has it, beside each other" {
   for other in cells {
     for said in descriptions { check([first, other], either, said, descriptions[0]) }
   }
+}
+
+const words_for_no: List<Text> = ["no", "Absent", "none", "FALSE", "not present"]
+
+const shape_descriptions = wordings(
+  ["No thorns", "With no thorns", "Thorns absent", "Thorns: none", "Thorns false"],
+  ["smooth"],
+)
+  + wordings(["Thorns not present"], ["smooth"])
+  + wordings(["Thorns curved"], ["curved"])
+  + wordings(["Thorns not absent"], ["curved", "straight", "other"])
+  + wordings(["Thorns not curved", "No curved thorns"], ["smooth", "straight", "other"])
+  + wordings(["Thorns none or curved", "No thorns or curved thorns"], ["smooth", "curved"])
+
+test "in a column with no yes, the words for no are one state, as the model has it" {
+  (one, other) =
+    (words_for_no[each(0..words_for_no.size)], words_for_no[each(0..words_for_no.size)])
+  cells = wordings([one, other], ["smooth"])
+    + wordings(["curved"], ["curved"])
+    + wordings(["straight/{other}"], ["straight", "smooth"])
+    + wordings(["not {each("absent", "none")}"], ["curved", "straight", "other"])
+  before = Wording {
+    text: "Thorns absent, straight or curved",
+    fits: Set.of(["smooth", "straight", "curved"]),
+  }
+
+  for first in shape_descriptions {
+    Trial { heading: "Thorns", is_trait_named: true, cells, before, first, second: before }.check(
+      has_unknown: false
+    )
+  }
+}
+
+test "a no that's a state still takes words back, has kinds, and may be shared by a list" {
+  no = words_for_no[each(0..words_for_no.size)]
+  flora = species_file.parse("Name,Thorns,Tendrils\nA,{no},no\nB,curved,yes\nC,almost none,no\n")
+  (text, fitting) = each(
+    ("Thorns curved, rarely none", 0),
+    ("Thorns curved (not present on young plants)", 0),
+    ("Thorns absent, rarely present", 1),
+    ("No thorns and tendrils", 0),
+    ("Tendrils and thorns absent", 0),
+    ("Thorns none", 2),
+  )
+
+  statements = reading.read(text, flora.traits).statements()
+  expect profile.possible_plants(flora.plants, statements).has(fitting)
 }

@@ -162,3 +162,13 @@ test "a column with months in it has nothing else" {
   check_odd_cells(heading, [plain], [odd], "months")
   check_odd_cells(heading, [plain, "July"], [odd, "autumn"], "months")
 }
+
+test "a column with a yes in it has only yes and no" {
+  yes = each("yes", "Present", "TRUE", "yes.", "yes/no", "rarely present")
+  odd = each("few", "curved", "2", "1-2 cm", "yes?", "not curved", "present/few", "sometimes")
+  heading = each("Thorns", "Thorns (y/n)")
+  check_odd_cells(heading, [yes], [odd], "yes or no")
+  check_odd_cells(heading, ["no", yes, "absent"], [odd, "many"], "yes or no")
+}
+
+expect mistake("name,thorns\nA,absent\nB,present/hooked\nC,straight\n").starts_with("3: ")
