@@ -1,7 +1,6 @@
 # Notes
 
 ## Open questions
-- **Is a column of "present", "absent" and "few" still yes or no?** It's ordinary states, so "Thorns present" strikes off "few" and "yes", and "No thorns" strikes off "absent" if another cell says "no". Refusing such a column would be safer.
 - **How far does "with" reach in "Tree or shrub with thorns"?** It covers both, so a thornless tree is struck off. And "Leaves alternate, without thorns" says that the whole plant has none.
 - **Is "Flowers in spikes, 30 cm tall" the plant's height?** It is if the file has no other height, as in "Stems hollow, over 2 m tall".
 - **Is "Stems over 2 m" about their diameter?** It is if the file measures nothing else of stems. The alternative is always to ask for a word such as "long" or "wide".
@@ -40,7 +39,7 @@
 - A bare yes-or-no trait rules out nothing if a denial in its clause may be meant for it too, as for the tendrils in "without thorns and tendrils" or "tendrils and thorns absent". Nor does it if part of its clause isn't recognized, or if it may begin a list, as in "with thorns, spines or prickles". Write "thorns present" to have it count.
 - The stems in "without thorns and hollow stems" rule nothing out. Write "stems hollow" or "stems not hollow".
 - A single number rules out nothing if a comparison before it may be meant for it too, as for the width in "up to 10 cm long and 5 cm wide". "Up to 2 or 3 m" is up to 3 m.
-- In a record, "white, rarely pink" is white or pink, with or without the comma. "Rarely pink" or "sometimes pink" by itself allows any colour. In a yes-or-no column, "rarely present" or "usually yes" allows both, and a cell such as "few" makes the whole column ordinary states. A column that mixes numbers and words is refused, with its line.
+- In a record, "white, rarely pink" is white or pink, with or without the comma. "Rarely pink" or "sometimes pink" by itself allows any colour. In a yes-or-no column, "rarely present" or "usually yes" allows both. A cell says yes even if that's just one of its alternatives, so "present, hooked" is refused. A column that mixes numbers and words is refused, with its line.
 - A statement counts at the caret once the caret is past its first letter. Flags and suggestions always use the whole description.
 - Two choices overlap if no recognized trait tells them apart, even if no listed plant fits both. A pair isn't judged for overlap while either choice states nothing.
 - The suggestion makes the larger side as small as it can, and counts a variable or unknown plant on both sides. With more than eight states or months it's an estimate, which tries every range of months. A measurement or a count is only ever cut in two at one place, so nothing is suggested between "4 or 8" and "5-6". A choice that it writes ends at once if it leaves one plant.

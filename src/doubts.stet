@@ -45,7 +45,7 @@ fn may_qualify(piece: Piece, found: Found, goes_on: Bool, traits: [Trait]) -> Bo
   match stated_trait.kind {
     // Only a record such as "not hollow" allows a state that no cell names.
     :states(states) => {
-      states.any(state => state.words.all(word => texts.has(word)))
+      states.any(state => may_name(texts, state))
         or ((is_exception or (goes_on and texts.has("or")))
           and states.any(state => state.is_ever_denied))
     }
@@ -62,6 +62,14 @@ fn may_qualify(piece: Piece, found: Found, goes_on: Bool, traits: [Trait]) -> Bo
         or may_follow_number(texts[texts.size - 1])
     }
   }
+}
+
+fn may_name(texts: [Text], state: State) -> Bool {
+  if state.means_no {
+    return texts.any(word => words.is_no(word) or word == "present")
+  }
+
+  state.words.all(word => texts.has(word))
 }
 
 fn may_measure(texts: [Text], measured: Trait) -> Bool {
@@ -149,6 +157,17 @@ fn Found.is_bare(self) -> Bool {
   not @texts.any(word => is_verdict(word) or word is "with" | "has" | "have")
 }
 
+// Does the statement allow a plant that doesn't have the thing at all?
+fn Found.allows_none(self, traits: [Trait]) -> Bool {
+  value = match traits[@stated.statement.trait_id].kind {
+    :presence => species.absent
+    :states(states) => states.find_where(state => state.means_no) else return false
+    else => return false
+  }
+
+  @stated.statement.allowed.overlaps(Values.only(value))
+}
+
 // Could some words of the other statement be meant for this one too?
 fn may_share_words(other: Found, found: Found, traits: [Trait]) -> Bool {
   if other.clause != found.clause or other.stated.start == found.stated.start { return false }
@@ -165,11 +184,11 @@ fn may_share_words(other: Found, found: Found, traits: [Trait]) -> Bool {
     }
     // Neither "without thorns and tendrils" nor "tendrils and thorns absent" has any tendrils.
     :presence if found.is_bare() => {
-      if is_earlier { return other.is_negated }
+      if is_earlier {
+        return other.is_negated or other.texts.any(word => word is "no" | "none")
+      }
 
-      traits[other.stated.statement.trait_id].kind is :presence
-        and other.stated.statement.allowed.overlaps(Values.only(species.absent))
-        and is_verdict(other.texts[other.texts.size - 1])
+      other.allows_none(traits) and is_verdict(other.texts[other.texts.size - 1])
     }
     // "Up to 10 cm long and 5 cm wide" isn't exactly 5 cm wide.
     :measured(unit) if is_earlier and words.is_number(found.texts[0]) => {

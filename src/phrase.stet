@@ -124,7 +124,7 @@ fn fit_to(written: [Word], texts: [Text], candidate: Trait) -> Fit? {
 fn fit_states(written: [Text], candidate: Trait, states: [State]) -> Fit? {
   var fit = Fit {}, at: Size = 0, needs_or = false
   while at < written.size {
-    if longest_state(written[at..], states) is some(value)
+    if next_state(written[at..], candidate, states) is some((value, size))
         and (fit.is_negated or not is_only_a_name(states[value], candidate)) {
       if needs_or { return none }
 
@@ -135,7 +135,7 @@ fn fit_states(written: [Text], candidate: Trait, states: [State]) -> Fit? {
 
       fit.allowed = fit.allowed.union(Values.only(value))
       needs_or = true
-      at += states[value].words.size
+      at += size
       continue
     }
 
@@ -154,6 +154,22 @@ fn fit_states(written: [Text], candidate: Trait, states: [State]) -> Fit? {
 // The cell "no scent" makes "scent" a state, but in "Flower scent sweet" it still names the trait.
 fn is_only_a_name(state: State, candidate: Trait) -> Bool {
   state.is_only_denied and state.words.all(word => candidate.words.has(word))
+}
+
+// Returns the state that these words begin with, and how many of them name it.
+fn next_state(written: [Text], candidate: Trait, states: [State]) -> (Size, Size)? {
+  if longest_state(written, states) is some(value) { return (value, states[value].words.size) }
+
+  size = words.no_size(written)
+  if size == 0 or candidate.words.has(written[0]) { return none }
+
+  // The "no" is a state in "no thorns or curved thorns", but denies one in "no curved thorns".
+  end = written.find("or") else written.size
+  for at in size..end {
+    if longest_state(written[at..], states) is not none { return none }
+  }
+
+  (try states.find_where(state => state.means_no), size)
 }
 
 fn longest_state(written: [Text], states: [State]) -> Size? {

@@ -8,7 +8,7 @@ import ./amounts
 import ./months
 import ./phrase { Meaning, Subject }
 import ./profile { Statement }
-import ./species { Kind, Trait, TraitId }
+import ./species { Kind, State, Trait, TraitId }
 import ./values { Span, Values, largest }
 import ./words { Word }
 

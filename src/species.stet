@@ -17,6 +17,8 @@ pub data State {
   is_only_denied: Bool = false,
   // Some cell denies it, so that cell's plant may have a state that no cell names.
   is_ever_denied: Bool = false,
+  // Each of the words for no names it, as in a column of "none", "absent" and "curved".
+  means_no: Bool = false,
 }
 
 pub type Kind =

@@ -110,6 +110,8 @@ fn read_heading(heading: Str, cells: [Cell]) -> Trait {
   (name, unit) = split_unit(heading.replace("_", " "))
   kind: Kind = if cells.any(cell => read_months(cell.text) is not none) {
     :months
+  } else if cells.any(cell => says_yes(cell.text)) {
+    :presence
   } else if unit is some(given) {
     :measured(given)
   } else if cells.any(cell => is_amount(cell.text)) {
@@ -162,6 +164,11 @@ fn alternatives(text: Str) -> List<Text> {
   words.texts(text.trim_suffix(".")).map(word => if word is "," | ";" { "or" } else { word })
 }
 
+fn says_yes(text: Str) -> Bool {
+  split_terms(text)
+    .any(term => not term.is_denied and term.words.size == 1 and words.is_yes(term.words[0].text))
+}
+
 fn read_presence(text: Str) -> Values? {
   claim if result is some(read) {
     every value: Int {
@@ -172,8 +179,8 @@ fn read_presence(text: Str) -> Values? {
   var found = Values {}, is_hedged = false
   for word in alternatives(text.lower_ascii().replace("not present", "absent")) {
     match word {
-      "yes" | "present" | "true" => found = found.union(Values.only(present))
-      "no" | "absent" | "false" | "none" => found = found.union(Values.only(absent))
+      _ if words.is_yes(word) => found = found.union(Values.only(present))
+      _ if words.is_no(word) => found = found.union(Values.only(absent))
       _ if words.is_hedge(word) => is_hedged = true
       else => if word != "or" { return none }
     }
@@ -197,7 +204,7 @@ fn read_cell(column_trait: Trait, cell: Cell) -> Recorded {
 
   terms = if column_trait.kind is :states(_) | :months { split_terms(cell.text) } else { [] }
   (found, expected): (Values?, Str) = match column_trait.kind {
-    :presence => (read_presence(cell.text), "yes or no")
+    :presence => (read_presence(cell.text), "yes or no, like others in its column")
     :months => (read_months(cell.text), "months such as June-October, like others in its column")
     :measured(:count) => {
       (
@@ -257,6 +264,7 @@ fn column_states(cells: [Cell]) -> List<State> {
           words: term.texts(),
           is_only_denied: term.is_denied,
           is_ever_denied: term.is_denied,
+          means_no: term.texts() == no_words,
         })
       }
     }
@@ -286,7 +294,7 @@ fn lineage(state: State, states: [State]) -> List<Size> {
 // "Yellow-green" is a kind of "green", and not of "yellow". "Never hollow" plainly isn't hollow.
 fn is_kind_of(state: [Text], general: [Text]) -> Bool {
   state.size > general.size
-    and state.last_items(general.size) == general
+    and as_state(state.last_items(general.size)) == general
     and not state[..state.size - general.size].any(word => word is "never" | "neither" | "lacking")
 }
 
@@ -307,7 +315,8 @@ fn split_terms(text: Str) -> List<Term> {
   split_states(words.split(text)).filter_map(alternative => {
     // A plant that's "rarely pink" can be pink.
     var named = alternative.filter(word => not words.is_hedge(word.text))
-    is_denied = named.size > 1 and is_denial(named[0].text)
+    is_denied =
+      named.size > 1 and is_denial(named[0].text) and not is_just_no(named.map(word => word.text))
     if is_denied {
       has_article = named.size > 2 and named[1].text is "a" | "an" | "the" | "any"
       named.remove_range(0, if has_article { 2 } else { 1 })
@@ -320,7 +329,16 @@ fn split_terms(text: Str) -> List<Term> {
 
 fn is_denial(word: Str) -> Bool { word is "not" | "non" | "no" | "without" }
 
-fn Term.texts(self) -> List<Text> { @words.map(word => word.text) }
+fn Term.texts(self) -> List<Text> { as_state(@words.map(word => word.text)) }
+
+// These are the words of the state for no, however a cell says it.
+const no_words: List<Text> = ["absent"]
+
+fn is_just_no(written: [Text]) -> Bool { words.no_size(written) == written.size }
+
+fn as_state(written: [Text]) -> List<Text> {
+  if is_just_no(written) { no_words } else { written }
+}
 
 fn Term.find_in(self, states: [State]) -> Size? {
   texts = @texts()
@@ -330,7 +348,8 @@ fn Term.find_in(self, states: [State]) -> Size? {
 // Is there a denial in the cell, other than one that denies one state and says no more?
 fn mixes_denial(terms: [Term], kind: Kind) -> Bool {
   // "Solid but not hollow" has a denial inside it, and "forget-me-not blue" doesn't.
-  has_inner_denial = terms.any(term => term.words[..term.words.size - 1].any(word => {
+  others = terms.filter(term => term.texts() != no_words)
+  has_inner_denial = others.any(term => term.words[..term.words.size - 1].any(word => {
     is_denial(word.text) and not (word.text == "not" and word.follows_dash)
   }))
 

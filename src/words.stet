@@ -51,6 +51,18 @@ pub fn marks_exception(word: Str) -> Bool {
   word is "sometime" | "occasionally" | "rarely" | "seldom"
 }
 
+pub fn is_yes(word: Str) -> Bool { word is "yes" | "present" | "true" }
+pub fn is_no(word: Str) -> Bool { word is "no" | "absent" | "false" | "none" }
+
+// Returns how many of these words, from the first, say no.
+pub fn no_size(written: [Text]) -> Size {
+  match written {
+    ["not", "present", ..] => 2
+    [first, ..] if is_no(first) => 1
+    else => 0
+  }
+}
+
 // Puts the text on one line, and makes it safe to show on a terminal.
 pub fn tidy(text: Str) -> Text { printf.replace_control_chars(unicode.words(text).join(" ")) }
 
