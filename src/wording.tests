@@ -193,3 +193,12 @@ test "among ordinary states, the words for no are one state" {
   file = hedgerow_csv.replace("yes", "curved").replace("vine,no", "vine,absent")
   expect listed(each("No thorns", "Thorns absent"), file) == "Ground ivy Ivy Balsam Buddleia"
 }
+
+test "never denies a state" {
+  expect listed(each("Stems solid", "Stems never hollow"), hedgerow_csv)
+    == "Ground ivy Ivy Bramble Buddleia"
+  expect listed("Stems hollow", hedgerow_csv) == "Balsam"
+  expect species_file.parse(
+    hedgerow_csv.replace("never", "solid/never")
+  ) fails species_file.Mistake { line: 3, .. }
+}
