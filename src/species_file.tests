@@ -114,6 +114,8 @@ test "a denial has to be alone in its cell" {
     "not hollow nor solid",
     "not hollow but solid",
     "solid but not hollow",
+    "solid - not hollow",
+    "solid-not hollow",
     "not not hollow",
     "May/not June",
     "not June-August",

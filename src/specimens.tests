@@ -1,6 +1,7 @@
 // Compares how states, kinds, months and denials are read with the slow model in trial.tests.
 import ./profile
 import ./reading
+import ./species_file
 import ./trial { Few, Form, Several, Trial, Wording, any_of, denial }
 
 // `fits` has the colours that a specimen may turn out to be.
@@ -112,6 +113,7 @@ table Denier | words: Str {
   by_non     | "non-"
   by_no      | "no "
   by_without | "without "
+  by_never   | "never "
 }
 
 type Record<T, One> = one_of(Few<T>) | denies(Denier, One)
@@ -216,4 +218,26 @@ test "a cell has both of its states, however they're joined" {
 test "a cell that gives only the exception allows any state" {
   hedge = each("rarely", "Sometimes", "occasionally", "seldom", "very rarely", "rarely not")
   check_shapes(Wording { text: "{hedge} {shapes[each(0..shapes.size)]}", fits: Set.of(shapes) })
+}
+
+// Returns the plants that are listed, or none if the file is refused.
+fn listed_beside(cell: Str, others: Str, text: Str) -> List<Size>? {
+  flora = species_file.parse("Name,Stem\nA,\"{cell}\"\n{others}\n") catch _ { return none }
+  profile.possible_plants(flora.plants, reading.read(text, flora.traits).statements())
+}
+
+test "never means what not does, wherever it's put" {
+  (state, other) =
+    each(("hollow", "solid"), ("June", "May"), ("present", "absent"), ("absent", "curved"))
+  others = "B,{state}\nC,{other}"
+  frames = [
+    "# X", "# a X", "usually # X", "rarely # X", "Y/# X", "Y but # X", "Y - # X", "# X or Y", "X",
+    "Y",
+  ].map(frame => frame.replace("X", state).replace("Y", other))
+  for cell in frames {
+    for said in frames {
+      expect listed_beside(cell.replace("#", "never"), others, "Stems {said.replace("#", "never")}")
+        == listed_beside(cell.replace("#", "not"), others, "Stems {said.replace("#", "not")}")
+    }
+  }
 }
