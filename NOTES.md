@@ -4,7 +4,6 @@
 - **How far does "with" reach in "Tree or shrub with thorns"?** It covers both, so a thornless tree is struck off. And "Leaves alternate, without thorns" says that the whole plant has none.
 - **Is "Flowers in spikes, 30 cm tall" the plant's height?** It is if the file has no other height, as in "Stems hollow, over 2 m tall".
 - **Is "Stems over 2 m" about their diameter?** It is if the file measures nothing else of stems. The alternative is always to ask for a word such as "long" or "wide".
-- **Is "never hollow" a kind of "hollow"?** It ends with that word, but "Stems not hollow" would then strike it off. So "never", "neither" and "lacking" don't make a kind. They don't make a denial either, and such a cell is a state of its own.
 - **Is "3-5 lobed" a kind of "5-lobed"?** By its words it is, so "Leaves not 5-lobed" strikes it off. A column of counts has no such trouble.
 - **Does "usually not hollow" allow a hollow stem?** It doesn't, and "usually hollow" allows nothing else. To allow any state would keep such a plant on both sides of every pair about its stem.
 - **Should a state or a range that's repeated after a comma narrow the list?** It does if no "or" follows, so "Flowers white or pink, white" means white, and "Petals 3-5, 5-7" means 5. With an "or", as in "white, pink or white", all of it is one list.

@@ -176,8 +176,9 @@ fn read_presence(text: Str) -> Values? {
     }
   }
 
+  written = text.lower_ascii().replace("not present", "absent").replace("never present", "absent")
   var found = Values {}, is_hedged = false
-  for word in alternatives(text.lower_ascii().replace("not present", "absent")) {
+  for word in alternatives(written) {
     match word {
       _ if words.is_yes(word) => found = found.union(Values.only(present))
       _ if words.is_no(word) => found = found.union(Values.only(absent))
@@ -291,11 +292,11 @@ fn lineage(state: State, states: [State]) -> List<Size> {
   found.sorted_by(at => states[at].words.size)
 }
 
-// "Yellow-green" is a kind of "green", and not of "yellow". "Never hollow" plainly isn't hollow.
+// "Yellow-green" is a kind of "green", and not of "yellow". "Lacking sap" plainly has no sap.
 fn is_kind_of(state: [Text], general: [Text]) -> Bool {
   state.size > general.size
     and as_state(state.last_items(general.size)) == general
-    and not state[..state.size - general.size].any(word => word is "never" | "neither" | "lacking")
+    and not state[..state.size - general.size].any(word => word is "neither" | "lacking")
 }
 
 // Returns the states that the cell names, whether or not it denies them.
@@ -327,7 +328,7 @@ fn split_terms(text: Str) -> List<Term> {
   })
 }
 
-fn is_denial(word: Str) -> Bool { word is "not" | "non" | "no" | "without" }
+fn is_denial(word: Str) -> Bool { word is "not" | "never" | "non" | "no" | "without" }
 
 fn Term.texts(self) -> List<Text> { as_state(@words.map(word => word.text)) }
 
@@ -345,15 +346,20 @@ fn Term.find_in(self, states: [State]) -> Size? {
   states.find_where(state => state.words == texts)
 }
 
+// "Solid but not hollow" has one, and "forget-me-not blue" doesn't.
+fn Term.has_inner_denial(self) -> Bool {
+  texts = @texts()
+  for at in 0..texts.size - 1 {
+    is_in_name = at > 0 and texts[at - 1] == "me" and @words[at].follows_dash
+    if is_denial(texts[at]) and not is_in_name { return true }
+  }
+
+  false
+}
+
 // Is there a denial in the cell, other than one that denies one state and says no more?
 fn mixes_denial(terms: [Term], kind: Kind) -> Bool {
-  // "Solid but not hollow" has a denial inside it, and "forget-me-not blue" doesn't.
-  others = terms.filter(term => term.texts() != no_words)
-  has_inner_denial = others.any(term => term.words[..term.words.size - 1].any(word => {
-    is_denial(word.text) and not (word.text == "not" and word.follows_dash)
-  }))
-
-  if has_inner_denial { return true }
+  if terms.any(term => term.has_inner_denial()) { return true }
   if not terms.any(term => term.is_denied) { return false }
   [denied] = terms else return true
   :states(states) = kind else return denied.words.size > 1

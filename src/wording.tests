@@ -46,7 +46,7 @@ test "a state overlaps its kinds" {
 }
 
 test "a kind ends with all the words of its general state" {
-  file = "Name,Fruit colour\nA,yellow-green\nB,green\nC,yellow\nD,evergreen\nE,never green\n"
+  file = "Name,Fruit colour\nA,yellow-green\nB,green\nC,yellow\nD,evergreen\nE,lacking green\n"
   expect listed("Fruit green", file) == "A B"
   expect listed("Fruit yellow", file) == "C"
   expect listed("Fruit not green", file) == "C D E"

@@ -57,7 +57,7 @@ pub fn is_no(word: Str) -> Bool { word is "no" | "absent" | "false" | "none" }
 // Returns how many of these words, from the first, say no.
 pub fn no_size(written: [Text]) -> Size {
   match written {
-    ["not", "present", ..] => 2
+    ["not" | "never", "present", ..] => 2
     [first, ..] if is_no(first) => 1
     else => 0
   }
