@@ -202,3 +202,9 @@ test "never denies a state" {
     hedgerow_csv.replace("never", "solid/never")
   ) fails species_file.Mistake { line: 3, .. }
 }
+
+test "a measurement isn't taken for a diameter unless it says so" {
+  expect listed("Stems over 2 m", hedgerow_csv) == "Ground ivy Ivy Bramble Balsam Buddleia"
+  expect listed("Stems over 6 cm in diameter", hedgerow_csv) == "Ivy Buddleia"
+  expect listed("Leaves over 15 cm", hedgerow_csv) == "Balsam Buddleia"
+}
