@@ -71,3 +71,34 @@ test "a count or a state goes to the part that's named, or to none" {
     expect listed("{part.spoken} {cell}{part.size}", columns).has("true")
   }
 }
+
+const crosswise: List<Text> = ["width", "thickness", "diameter", "breadth", "girth", "diam"]
+
+test "a measurement that doesn't say which way is a length, or else rules nothing out" {
+  (part, across) = (each(Part.all[1..]), crosswise[each(0..crosswise.size)])
+  shape = ("{part.heading} shape", Text("oval"), Text("oval"))
+  length = ("{part.heading} length (cm)", Text("50"), Text("1"))
+  for heading in ["{part.heading} {across} (cm)", "{across} of {part.spoken} (cm)"] {
+    width = (heading, Text("2"), Text("50"))
+    for amount in ["50 cm", "over 20 cm", "40-60 cm", "bigger than 0.2 m", "not under 20 cm"] {
+      for text in ["{part.spoken} {amount}", "{part.spoken} oval, {amount}"] {
+        expect listed(text, [shape, width]) == ["true", "other"]
+        expect listed(text, [shape, width, length]) == ["true"]
+      }
+    }
+
+    expect listed("{part.spoken} {across} 2 cm", [shape, width, length]) == ["true"]
+  }
+}
+
+test "one of a list of widths isn't taken for a length" {
+  text = each(
+    "Leaf width 1 cm, 2 cm or 3 cm",
+    "Leaves 1 cm, 2 cm or 3 cm wide",
+    "Leaves 1 cm wide, up to 2 cm",
+    "Leaf width, 2 cm",
+    "Leaves 2 cm (across)",
+  )
+
+  expect listed(text, [("Leaf width (cm)", "2", "9"), ("Leaf length (cm)", "9", "2")]).has("true")
+}
