@@ -215,6 +215,9 @@ fn fit_amount(written: [Word], texts: [Text], candidate: Trait, unit: Unit) -> F
     if not is_taken or amounts.is_comparison(word) { amount.push(word) }
   }
 
+  // A width has to be called one, since "Stems over 2 m" isn't about their diameter.
+  if candidate.words.any(word => is_crosswise(word) and not fit.named.has(word)) { return none }
+
   Fit { ..fit, allowed: try amounts.read(amount, unit, needs_unit: true) }
 }
 
@@ -244,6 +247,24 @@ table dimension(word: Str) -> Str {
   "tall" or "taller" or "high" or "higher" => "height"
   "wide" or "wider" or "narrower" or "broad" or "across" => "width"
   else                                     => word
+}
+
+pub fn is_crosswise(word: Str) -> Bool {
+  dimension(word) is "width" | "breadth" | "thickness" | "thick" | "diameter" | "diam" | "girth"
+}
+
+// Do the words leave out which way a part is measured, where the file also has its width?
+pub fn may_be_crosswise(written: [Text], measured: Trait, traits: [Trait]) -> Bool {
+  last = measured.words.size - 1
+  measured.kind is :measured(:length(_))
+    and not written.any(
+      word => word == "shorter" or word == measured.words[last] or dimension(word) != word
+    )
+    and traits.any(other => {
+      other.words.size == last + 1
+        and other.words[..last] == measured.words[..last]
+        and is_crosswise(other.words[last])
+    })
 }
 
 // "2 cm wide" plainly isn't about a length or a count, but may be about a diameter or a size.

@@ -30,7 +30,13 @@ expect meaning("Leaves no wider than 2 cm") == "leaf width up to 2 cm"
 expect meaning("Leaves shorter than 2 cm") == "leaf length under 2 cm"
 expect meaning(each("Over 2 m tall", "Plant taller than 200 cm")) == "plant height over 2 m"
 expect meaning(each("Petals 4 or 5", "with 4-5 petals")) == "number of petals 4–5"
-expect meaning("Leaves 5 cm") == "ambiguous"
+expect meaning("Leaves 5 cm") == "leaf length 5 cm"
+
+test "a phrase that two traits fit is ambiguous" {
+  traits = species_file.parse("name,leaf length (cm),leaf size (cm)\nA,1,1\n").traits
+  expect read(words.split("Leaves 5 cm"), traits, :unstated) == :ambiguous([0, 1])
+}
+
 expect meaning(each("White", "Pink", "Hollow")) == "unrecognized"
 
 test "a phrase goes on about the clause's subject" {

@@ -51,11 +51,15 @@ type Reader {
   found: List<Found> = [],
   unread: List<(Piece, Reason)> = [],
   subject: Subject = :unstated,
+  // The clauses that have a word such as "wide".
+  clauses_with_width: List<Int>,
 }
 
 pub fn read(text: Str, traits: [Trait]) -> Reading {
-  var reader = Reader {}, clause = 0
-  for piece in split_pieces(words.split(text)) {
+  pieces = split_pieces(words.split(text))
+  with_width = pieces.filter(piece => piece.words.any(word => phrase.is_crosswise(word.text)))
+  var reader = Reader { clauses_with_width: with_width.map(piece => piece.clause) }, clause = 0
+  for piece in take pieces {
     if replace(edit clause, piece.clause) != piece.clause { reader.subject = :unstated }
     if piece.is_remark { reader.unread.push((piece, :remark)) } else { reader.add(piece, traits) }
   }
@@ -158,6 +162,12 @@ fn Reader.add_up_to_joint(edit self, piece: Piece, traits: [Trait]) -> Piece? {
 // Adds the statement, or joins it to those before in a list such as "white, pink or red". Returns
 // false if it isn't plain how they go together.
 fn Reader.accept(edit self, piece: Piece, meaning: Meaning, traits: [Trait]) -> Bool {
+  // In "leaves 1 cm, 2 cm or 3 cm wide", the first isn't a length.
+  if @clauses_with_width.has(piece.clause)
+      and phrase.may_be_crosswise(piece.texts(), traits[meaning.statement.trait_id], traits) {
+    return false
+  }
+
   var next = Found {
     stated: Stated { statement: meaning.statement, start: piece.start(), end: piece.end() },
     clause: piece.clause,
