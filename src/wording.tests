@@ -208,3 +208,15 @@ test "a measurement isn't taken for a diameter unless it says so" {
   expect listed("Stems over 6 cm in diameter", hedgerow_csv) == "Ivy Buddleia"
   expect listed("Leaves over 15 cm", hedgerow_csv) == "Balsam Buddleia"
 }
+
+test "a height that follows a part isn't the plant's, unless it says so" {
+  (text, expected) = each(
+    ("Flowers in spikes, 30 cm tall", "Ground ivy Ivy Bramble Balsam Buddleia"),
+    ("Flowers purple, 30 cm tall", "Ground ivy Buddleia"),
+    ("Flowers purple; 30 cm tall", "Ground ivy"),
+    ("Flowers purple, plant 30 cm tall", "Ground ivy"),
+    ("Stems hollow, over 3 m tall", ""),
+  )
+
+  expect listed(text, hedgerow_csv) == expected
+}
