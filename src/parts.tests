@@ -41,13 +41,12 @@ test "a measurement goes to the part that the clause is about, or to none" {
   shapes = Part.all.map(shaped => ("{shaped.heading} shape", Text("oval"), Text("oval")))
   for mix in 0..32 {
     measured = parts_in(mix)
-
-    // "Flowers white, 2 m tall" is taken for the plant's height. See NOTES.md.
-    if dimension is :height and not measured.has(part) { continue }
-
     columns = shapes
       + measured.map(other => ("{other.heading} {dimension.name} (cm)", "{other.size}", Text("9")))
     for amount in ["{part.size} cm {dimension.adjective}", "{dimension.name} {part.size} cm"] {
+      // A phrase that says "height" is the plant's, if the file has no other.
+      if amount.starts_with("height") and measured == [:plant] and part is not :plant { continue }
+
       expect listed("{part.spoken} {amount}", columns).size
         == if measured.has(part) { 1 } else { 2 }
       for between in ["", " oval,", " oval and", " glossy,", " dark and glossy,"] {
@@ -101,4 +100,44 @@ test "one of a list of widths isn't taken for a length" {
   )
 
   expect listed(text, [("Leaf width (cm)", "2", "9"), ("Leaf length (cm)", "9", "2")]).has("true")
+}
+
+fn listed_by_height(text: Str, heading: Str = "Height") -> List<Text> {
+  listed(text, [
+    ("{heading} (m)", "2", "0.3"),
+    ("Habit", "shrub", "shrub"),
+    ("Stem", "hollow", "hollow"),
+    ("Flower colour", "purple", "purple"),
+    ("Cyathium shape", "oval", "oval"),
+  ])
+}
+
+test "once a clause has named a part, a height is the plant's only if it says so" {
+  part = each(
+    "Flowers purple",
+    "Flowers in spikes",
+    "With purple flowers",
+    "Shrub with leaves in rosettes",
+    "Spikes dense",
+    "Cyathium oval",
+  )
+
+  for between in [",", ", erect,", ", stems hollow,", ", plant hairy,", " (look closely),"] {
+    for amount in ["30 cm tall", "under 1 m high", "not taller than 1 m", "20-40 cm tall"] {
+      expect listed_by_height("{part}{between} {amount}") == ["true", "other"]
+      expect listed_by_height("{part}{between} plant {amount}") == ["other"]
+      expect listed_by_height("{part}{between} height {amount}") == ["other"]
+      expect listed_by_height("{part}; {amount}") == ["other"]
+      expect listed_by_height("{amount}, {part}") == ["other"]
+    }
+  }
+
+  expect listed_by_height("{part}, 30 cm tall", "Height range") == ["true", "other"]
+  expect listed_by_height("{part}, max 30 cm tall", "Max height") == ["true", "other"]
+  expect listed_by_height("Plant 2 m tall, {part}, 30 cm tall").has("true")
+}
+
+test "a height is still the plant's after its stems, or after words that name no part" {
+  lead_in = each("Stems hollow", "Stems erect", "Habit shrub", "Evergreen", "Smells of garlic")
+  expect listed_by_height("{lead_in}, over 1 m tall") == ["true"]
 }
