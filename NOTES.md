@@ -2,7 +2,6 @@
 
 ## Open questions
 - **How far does "with" reach in "Tree or shrub with thorns"?** It covers both, so a thornless tree is struck off. And "Leaves alternate, without thorns" says that the whole plant has none.
-- **Is "Flowers in spikes, 30 cm tall" the plant's height?** It is if the file has no other height, as in "Stems hollow, over 2 m tall".
 - **Is "3-5 lobed" a kind of "5-lobed"?** By its words it is, so "Leaves not 5-lobed" strikes it off. A column of counts has no such trouble.
 - **Does "usually not hollow" allow a hollow stem?** It doesn't, and "usually hollow" allows nothing else. To allow any state would keep such a plant on both sides of every pair about its stem.
 - **Should a state or a range that's repeated after a comma narrow the list?** It does if no "or" follows, so "Flowers white or pink, white" means white, and "Petals 3-5, 5-7" means 5. With an "or", as in "white, pink or white", all of it is one list.
@@ -32,6 +31,7 @@
 - Lengths convert exactly among mm, cm, m, in and ft. A description has to give the unit, and a cell may write feet as 6'. A number has a decimal point and at most six places. None is negative: "-5" is up to 5, and "Petals - 5" is 5.
 - "No. of petals" and "Petal no. 5" are counts, and deny nothing. "Petal no 5" isn't recognized, unless that's the trait's name.
 - A phrase is recognized only if all its words are understood and one trait fits. It has to name the part of the plant, or follow a phrase in the same clause that does. After such a phrase, a length or a width is never the whole plant's.
+- For a height, a part is one of the usual words, such as "flowers", "thorns" or "spikes", or anything that the file gives a colour, shape, length, width or diameter. One that's named only in brackets doesn't count.
 - "Leaves 5 cm" is their length, even if the file has their width too. But it's then not recognized in a clause that speaks of a width, as in "leaves 1 cm, 2 cm or 3 cm wide".
 - A recognized phrase rules out nothing if other words may take it back, as in "white, rarely pink", or if an "or" joins it to another trait, as in "stems hollow, leaves opposite or flowers white".
 - Unrecognized words straight after a phrase are about it, even in the next clause, unless they name another part. There "rarely", "seldom", "sometimes" or "occasionally" takes back a number, a month or a yes or no, whatever follows, so write "Leaves sometimes hairy; leaves 5 cm long". A state is taken back only by words that name another, unless a cell of its column is a denial.

@@ -100,6 +100,27 @@ pub fn is_part(word: Str) -> Bool {
     or word is "bud" | "hair" | "node" | "pith" | "sap" | "lobe" | "spot" | "centre" | "center"
 }
 
+// Could a height that comes after this word be that of a part? The stems are as tall as the plant.
+pub fn has_own_height(word: Str, traits: [Trait]) -> Bool {
+  if word == "stem" { return false }
+
+  is_part(word)
+    or word is "spike" | "spikelet" | "inflorescence" | "panicle" | "raceme" | "umbel" | "catkin"
+    or word is "head" | "flowerhead" | "plume" | "cone" | "rosette" | "tendril" | "petiole"
+    or traits.any(
+      known => known.words is [part, "colour" | "shape" | "length" | "width" | "diameter"]
+        and part == word
+    )
+}
+
+// Do the words give the whole plant's height, without saying that it's the plant's?
+pub fn assumes_whole_height(written: [Text], stated: Trait) -> Bool {
+  stated.kind is :measured(_)
+    and stated.words is ["height", ..]
+      | ["max" | "maximum" | "mature" | "overall" | "total", "height"]
+    and not written.any(word => word is "plant" | "height")
+}
+
 fn fit_to(written: [Word], texts: [Text], candidate: Trait) -> Fit? {
   match candidate.kind {
     :months => fit_months(months.texts(written), candidate)

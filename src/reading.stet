@@ -24,6 +24,8 @@ pub type Reason =
   | ambiguous(List<TraitId>)
   // They were recognized, but other words may take them back, as in "white, rarely pink".
   | qualified
+  // They give a height that may not be the plant's, as in "flowers in spikes, 30 cm tall".
+  | height_of_a_part
 
 pub data Reading { stated: List<Stated> = [], prose: List<Prose> = [] }
 
@@ -45,12 +47,21 @@ data Piece {
 } where words.size > 0
 
 // `texts` are the words of its last phrase, without an "and" before them.
-data Found { stated: Stated, clause: Int, texts: List<Text>, listed: Values, is_negated: Bool }
+data Found {
+  stated: Stated,
+  clause: Int,
+  texts: List<Text>,
+  listed: Values,
+  is_negated: Bool,
+  may_be_of_a_part: Bool,
+}
 
 type Reader {
   found: List<Found> = [],
   unread: List<(Piece, Reason)> = [],
   subject: Subject = :unstated,
+  // The clause has named a part other than the stems.
+  has_named_part: Bool = false,
   // The clauses that have a word such as "wide".
   clauses_with_width: List<Int>,
 }
@@ -60,15 +71,18 @@ pub fn read(text: Str, traits: [Trait]) -> Reading {
   with_width = pieces.filter(piece => piece.words.any(word => phrase.is_crosswise(word.text)))
   var reader = Reader { clauses_with_width: with_width.map(piece => piece.clause) }, clause = 0
   for piece in take pieces {
-    if replace(edit clause, piece.clause) != piece.clause { reader.subject = :unstated }
+    if replace(edit clause, piece.clause) != piece.clause {
+      (reader.subject, reader.has_named_part) = (:unstated, false)
+    }
+
     if piece.is_remark { reader.unread.push((piece, :remark)) } else { reader.add(piece, traits) }
   }
 
   var reading = Reading {}
   for found in reader.found {
-    if reader.is_doubtful(found, traits) {
+    if found.may_be_of_a_part or reader.is_doubtful(found, traits) {
       reading.prose.push(Prose {
-        reason: :qualified,
+        reason: if found.may_be_of_a_part { :height_of_a_part } else { :qualified },
         start: found.stated.start,
         end: found.stated.end,
       })
@@ -138,7 +152,12 @@ fn Reader.add(edit self, take piece: Piece, traits: [Trait]) {
   }
 
   @unread.push((rest, reason))
-  @subject = subject_after_prose(texts, traits, @subject)
+  @move_past(rest, subject_after_prose(texts, traits, @subject), traits)
+}
+
+fn Reader.move_past(edit self, piece: Piece, take subject: Subject, traits: [Trait]) {
+  @subject = subject
+  if piece.words.any(word => phrase.has_own_height(word.text, traits)) { @has_named_part = true }
 }
 
 // Takes the first statement of a piece such as "shrub with thorns", and returns the rest. It leaves
@@ -162,18 +181,21 @@ fn Reader.add_up_to_joint(edit self, piece: Piece, traits: [Trait]) -> Piece? {
 // Adds the statement, or joins it to those before in a list such as "white, pink or red". Returns
 // false if it isn't plain how they go together.
 fn Reader.accept(edit self, piece: Piece, meaning: Meaning, traits: [Trait]) -> Bool {
+  (texts, stated_trait) = (piece.texts(), traits[meaning.statement.trait_id])
+
   // In "leaves 1 cm, 2 cm or 3 cm wide", the first isn't a length.
   if @clauses_with_width.has(piece.clause)
-      and phrase.may_be_crosswise(piece.texts(), traits[meaning.statement.trait_id], traits) {
+      and phrase.may_be_crosswise(texts, stated_trait, traits) {
     return false
   }
 
   var next = Found {
     stated: Stated { statement: meaning.statement, start: piece.start(), end: piece.end() },
     clause: piece.clause,
-    texts: piece.texts()[if piece.words[0].text == "and" { 1 } else { 0 }..],
+    texts: texts[if piece.words[0].text == "and" { 1 } else { 0 }..],
     listed: meaning.listed,
     is_negated: meaning.is_negated,
+    may_be_of_a_part: @has_named_part and phrase.assumes_whole_height(texts, stated_trait),
   }
 
   if @found.last() is some(last) and next.may_continue(last) {
@@ -184,8 +206,7 @@ fn Reader.accept(edit self, piece: Piece, meaning: Meaning, traits: [Trait]) -> 
 
   // An "or" makes a list even of phrases that overlap, as in "2-5 cm, 5-8 cm or over 20 cm". Months
   // need none, as in "May to July, July to September".
-  kind = traits[meaning.statement.trait_id].kind
-  is_list = kind is :months or has_alternative(piece.texts(), kind)
+  is_list = stated_trait.kind is :months or has_alternative(texts, stated_trait.kind)
   while @found.last() is some(last)
       and next.may_continue(last)
       and (is_list or not last.listed.overlaps(next.listed)) {
@@ -194,7 +215,7 @@ fn Reader.accept(edit self, piece: Piece, meaning: Meaning, traits: [Trait]) -> 
   }
 
   @found.push(next)
-  @subject = meaning.subject
+  @move_past(piece, meaning.subject, traits)
   true
 }
 
@@ -208,6 +229,7 @@ fn Found.join_to(edit self, last: Found) {
   @stated.statement.allowed = last.stated.statement.allowed.union(@stated.statement.allowed)
   @stated.start = last.stated.start
   @listed = last.listed.union(@listed)
+  @may_be_of_a_part = @may_be_of_a_part or last.may_be_of_a_part
 }
 
 // The "or" in "5 cm or more" doesn't bring in an alternative.

@@ -220,3 +220,6 @@ test "a height that follows a part isn't the plant's, unless it says so" {
 
   expect listed(text, hedgerow_csv) == expected
 }
+
+expect messages.at_choice(draft_of(["Flowers purple, 30 cm tall", ""], hedgerow_csv), 0)
+  .any(message => message.text.starts_with("“30 cm tall” may be the height of a part"))
