@@ -223,3 +223,9 @@ test "a height that follows a part isn't the plant's, unless it says so" {
 
 expect messages.at_choice(draft_of(["Flowers purple, 30 cm tall", ""], hedgerow_csv), 0)
   .any(message => message.text.starts_with("“30 cm tall” may be the height of a part"))
+
+test "two single lengths joined by or include what's between" {
+  expect listed("2 or 3 m tall", hedgerow_csv) == "Bramble Balsam Buddleia"
+  expect listed("Under 1 or over 4 m tall", hedgerow_csv) == "Ground ivy Ivy"
+  expect listed("2.4-2.6 m tall", hedgerow_csv.replace("2.5", "2 or 3")) == "Bramble Buddleia"
+}
