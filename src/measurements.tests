@@ -112,6 +112,21 @@ fn Amount.wording(self, column: Scale, implied: Scale?) -> Wording {
   }
 }
 
+// Two single lengths that are next to each other in a list fit all from the one to the other.
+fn with_between(take stated: Wording, listed: [Amount], column: Scale) -> Wording {
+  var all = stated
+  for at in 1..listed.size {
+    pair = listed[at - 1..=at]
+    if lengths.has(column)
+        and pair.all(amount => Pattern.all[amount.pattern % Pattern.all.size] is :exactly) {
+      rungs = pair.map(amount => amount.ends[0].rung).sorted()
+      for place in 2 * rungs[0]..=2 * rungs[1] { all.fits.add("{place}") }
+    }
+  }
+
+  all
+}
+
 // Only a cell's last number can take the heading's unit, if others have units of their own.
 fn cell(listed: [Amount], column: Scale) -> Wording {
   parts = List.filled_by(
@@ -119,11 +134,12 @@ fn cell(listed: [Amount], column: Scale) -> Wording {
     at => listed[at].wording(column, if at + 1 == listed.size { column } else { none }),
   )
 
-  any_of(parts, has_commas: true)
+  with_between(any_of(parts, has_commas: true), listed, column)
 }
 
 fn description(listed: [Amount], form: Form, column: Scale) -> Wording {
-  stated = any_of(listed.map(amount => amount.wording(column, none)), form is :with_commas)
+  parts = listed.map(amount => amount.wording(column, none))
+  stated = with_between(any_of(parts, form is :with_commas), listed, column)
   everything = Set.of(column.places().map(place => "{place}"))
   if form is :denied { denial("not ", stated, everything) } else { stated }
 }
@@ -198,6 +214,42 @@ test "every pattern has the model's ends, in a cell and in a description" {
     ]
     check(column, records, [(anything, :with_or), (said, :with_or), (said, :denied)], false)
   }
+}
+
+// Few drawn lists have two single numbers in a row. The middle one is sometimes a range.
+test "lists of single numbers are read as the model has them" (
+  column: u8,
+  lists: [Few<(Bool, [Number; 2], Spelling)>; 5],
+  forms: [Form; 3],
+) {
+  amounts = lists.map(
+    list => Few.of(List.filled_by(list.size, at => {
+      (is_range, ends, spelling) = list[at]
+      Amount {
+        pattern: u8(Int(if is_range and at == 1 { Pattern.hyphen } else { Pattern.exactly })),
+        ends,
+        spelling,
+      }
+    })) else panic("it's as long as the list")
+  )
+
+  said = List.filled_by(3, at => (amounts[at], forms[at]))
+  check(Scale.all[column % Scale.all.size], amounts[3..], said, has_unknown: false)
+}
+
+test "a length between two single ones fits them, however the or is written" {
+  cells = ["1.5", "2", "2.5", "3", "3.5"].map(text => Wording { text, fits: Set.of([Text(text)]) })
+  text =
+    each("2 or 3 m", "3 or 2 m", "200 cm or 3 m", "2 m, or 3 m", "2 m/3 m", "2 m, 2.6 m or 3 m")
+  said = Wording { text, fits: Set.of(["2", "2.5", "3"]) }
+  Trial {
+    heading: "Height",
+    unit: " (m)",
+    cells: cells + [said],
+    before: said,
+    first: said,
+    second: said,
+  }.check(has_unknown: false)
 }
 
 const count_headings: List<Text> = [

@@ -225,7 +225,8 @@ test "a denial doesn't reach a trait that speaks for itself" {
 test "a comparison may be meant for the next number too" {
   joint = each(" and ", ", ")
   narrow = plants_where(plant => has_first(plant, :width))
-  expect listed("Leaves {each("up to", "under", "no more than")} 20 cm long{joint}5 cm wide")
+  width = each("5", "4 or 5")
+  expect listed("Leaves {each("up to", "under", "no more than")} 20 cm long{joint}{width} cm wide")
       .filter(plant => narrow.has(plant))
     == narrow
   expect listed("At least 4 petals{joint}3 sepals").size == plant_count
