@@ -5,7 +5,6 @@
 - **Is "3-5 lobed" a kind of "5-lobed"?** By its words it is, so "Leaves not 5-lobed" strikes it off. A column of counts has no such trouble.
 - **Does "usually not hollow" allow a hollow stem?** It doesn't, and "usually hollow" allows nothing else. To allow any state would keep such a plant on both sides of every pair about its stem.
 - **Should a state or a range that's repeated after a comma narrow the list?** It does if no "or" follows, so "Flowers white or pink, white" means white, and "Petals 3-5, 5-7" means 5. With an "or", as in "white, pink or white", all of it is one list.
-- **Does "2 or 3 m" allow 2.5 m?** It doesn't, since a single number is exact. Write "2-3 m".
 - **In a column of metres, what is "1-2; 30-50 cm"?** All of it is in cm, since a number takes the next unit that's written after it, as in "30 or 50 cm". Only a number with none after it takes the heading's.
 
 ## Rules that must always hold
@@ -29,6 +28,7 @@
 - What a path says about one trait is taken together, so "over 5 cm" and later "under 10 cm" leave only what's between.
 - A range includes its ends, and "over" and "under" don't. So 5-10 cm overlaps 10-15 cm, and "under 10" with "over 10" leaves out 10.
 - Lengths convert exactly among mm, cm, m, in and ft. A description has to give the unit, and a cell may write feet as 6'. A number has a decimal point and at most six places. None is negative: "-5" is up to 5, and "Petals - 5" is 5.
+- In a cell, a comma, a semicolon or a slash is an "or", so "2, 3" metres includes 2.5 m. In a description, commas join lengths in that way only if an "or" follows. "Not 2 or 3 m" denies all of 2-3 m. Weights and other units stay a list, as counts do.
 - "No. of petals" and "Petal no. 5" are counts, and deny nothing. "Petal no 5" isn't recognized, unless that's the trait's name.
 - A phrase is recognized only if all its words are understood and one trait fits. It has to name the part of the plant, or follow a phrase in the same clause that does. After such a phrase, a length or a width is never the whole plant's.
 - For a height, a part is one of the usual words, such as "flowers", "thorns" or "spikes", or anything that the file gives a colour, shape, length, width or diameter. One that's named only in brackets doesn't count.

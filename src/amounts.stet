@@ -85,11 +85,29 @@ fn Shape.values(self) -> Values? {
   }
 }
 
+// A list of alternatives. `lengths` has each one's number in order, if it's a single length.
+pub data Amount { listed: Values, lengths: List<Value?> }
+
+pub fn Amount.values(self) -> Values { with_between(@listed, @lengths) }
+
+// "2 or 3 m" includes 2.5 m.
+pub fn with_between(take listed: Values, lengths: [Value?]) -> Values {
+  var all = listed
+  for at in 1..lengths.size {
+    if lengths[at - 1] is some(one) and lengths[at] is some(other) {
+      all = all.union(Values.between(min(one, other), max(one, other)))
+    }
+  }
+
+  all
+}
+
 // Reads words such as "under 5 or 8 to 10 cm". A number takes the next unit that's written after
 // it. If there's none, it's in `unit`, unless `needs_unit` is set.
-pub fn read(written: [Text], unit: Unit, needs_unit: Bool) -> Values? {
+pub fn read(written: [Text], unit: Unit, needs_unit: Bool) -> Amount? {
   var current: Unit? = if needs_unit and unit is not :count { none } else { unit }
   var shape = Shape {}, total = Values {}, next_number: Value? = none
+  var lengths = List<Value?>()
   for word in reverse written {
     if unit.relative_named(word) is some(named) {
       (current, next_number) = (named, none)
@@ -98,6 +116,7 @@ pub fn read(written: [Text], unit: Unit, needs_unit: Bool) -> Values? {
       shape.parts.insert(0, "#")
     } else if word == "or" and not shape.numbers.is_empty() {
       total = total.union(try shape.values_before(next_number))
+      lengths.insert(0, shape.single_length(unit))
       next_number = if shape.parts == ["#"] and unit is not :count {
         shape.numbers[0]
       } else {
@@ -110,7 +129,12 @@ pub fn read(written: [Text], unit: Unit, needs_unit: Bool) -> Values? {
     }
   }
 
-  total.union(try shape.values_before(next_number))
+  lengths.insert(0, shape.single_length(unit))
+  Amount { listed: total.union(try shape.values_before(next_number)), lengths }
+}
+
+fn Shape.single_length(self, unit: Unit) -> Value? {
+  if unit is :length(_) and @parts == ["#"] { @numbers[0] } else { none }
 }
 
 // "Up to 2 or 3 m" includes 2.5 m. `next` is the number after the "or", if the two share a unit.
@@ -140,7 +164,7 @@ pub fn round_number(low: Value, limit: Value, unit: Unit) -> Value? {
   }
 }
 
-// Writes the values in the words that `read` takes.
+// Writes the values in the words that `read` takes. Two single lengths would read back as a range.
 pub fn show(amounts: Values, unit: Unit) -> Text {
   ranges = amounts.spans.sorted_by(span => span.low).map(span => show_span(span, unit))
   ranges.join(" or ")

@@ -1,6 +1,8 @@
 const centimetres = Unit.length(:centimetre)
 
-fn read_text(text: Str, unit: Unit) -> Values? { read(words.texts(text), unit, needs_unit: true) }
+fn read_text(text: Str, unit: Unit) -> Values? {
+  (try read(words.texts(text), unit, needs_unit: true)).values()
+}
 
 fn reread(text: Str, unit: Unit = centimetres) -> Text {
   show(read_text(text, unit) else return "unread", unit)

@@ -243,9 +243,9 @@ test "a length between two single ones fits them, however the or is written" {
     each("2 or 3 m", "3 or 2 m", "200 cm or 3 m", "2 m, or 3 m", "2 m/3 m", "2 m, 2.6 m or 3 m")
   said = Wording { text, fits: Set.of(["2", "2.5", "3"]) }
   Trial {
-    heading: "Height",
+    heading: "Leaf length",
     unit: " (m)",
-    cells: cells + [said],
+    cells: cells + [Wording { ..said, text: text.replace(", or", " or") }],
     before: said,
     first: said,
     second: said,

@@ -6,20 +6,31 @@ import ./amounts { Unit }
 import ./months
 import ./profile { Statement }
 import ./species { State, Trait, TraitId }
-import ./values { Values }
+import ./values { Value, Values }
 import ./words { Word }
 
 // What the clause has been talking about, as "Leaves opposite, 5 cm long" goes on about leaves.
 pub type Subject = unstated | part(List<Text>) | unknown
 
-// `listed` has the values as they were written, without their kinds. `subject` is for the next
-// phrase.
-pub data Meaning { statement: Statement, listed: Values, is_negated: Bool, subject: Subject }
+// `listed` has the values as they were written, without their kinds or what's between two lengths.
+// `lengths` is as in an Amount. `subject` is for the next phrase.
+pub data Meaning {
+  statement: Statement,
+  listed: Values,
+  lengths: List<Value?>,
+  is_negated: Bool,
+  subject: Subject,
+}
 
 pub type Outcome = recognized(Meaning) | ambiguous(List<TraitId>) | unrecognized
 
 // How a phrase reads for one trait. `named` has those words of the trait's name that it uses.
-data Fit { named: List<Text> = [], allowed: Values = Values {}, is_negated: Bool = false }
+data Fit {
+  named: List<Text> = [],
+  allowed: Values = Values {},
+  lengths: List<Value?> = [],
+  is_negated: Bool = false,
+}
 
 const presence_states: List<State> = [
   State { name: "absent", words: ["absent"] },
@@ -44,12 +55,13 @@ pub fn read(written: [Word], traits: [Trait], subject: Subject) -> Outcome {
 
   (trait_id, fit) = best[0]
   found = traits[trait_id]
-  meant = found.with_kinds(fit.allowed)
+  meant = amounts.with_between(found.with_kinds(fit.allowed), fit.lengths)
   allowed = if fit.is_negated { found.other_than(meant) } else { meant }
   names_part = fit.named.has(found.words[0]) and found.words[0] is not "height" | "length" | "width"
   :recognized(Meaning {
     statement: Statement { trait_id, allowed },
     listed: fit.allowed,
+    lengths: fit.lengths,
     is_negated: fit.is_negated,
     subject: if names_part { :part(part_words(found)) } else { about },
   })
@@ -239,7 +251,8 @@ fn fit_amount(written: [Word], texts: [Text], candidate: Trait, unit: Unit) -> F
   // A width has to be called one, since "Stems over 2 m" isn't about their diameter.
   if candidate.words.any(word => is_crosswise(word) and not fit.named.has(word)) { return none }
 
-  Fit { ..fit, allowed: try amounts.read(amount, unit, needs_unit: true) }
+  alternatives = try amounts.read(amount, unit, needs_unit: true)
+  Fit { ..fit, allowed: alternatives.listed, lengths: alternatives.lengths }
 }
 
 // With no stop after it, "no" may still be short for "number". It denies only a comparison, as in

@@ -9,7 +9,7 @@ import ./months
 import ./phrase { Meaning, Subject }
 import ./profile { Statement }
 import ./species { Kind, State, Trait, TraitId }
-import ./values { Span, Values, largest }
+import ./values { Span, Value, Values, largest }
 import ./words { Word }
 
 // `start` and `end` are byte offsets in the description.
@@ -52,6 +52,7 @@ data Found {
   clause: Int,
   texts: List<Text>,
   listed: Values,
+  lengths: List<Value?>,
   is_negated: Bool,
   may_be_of_a_part: Bool,
 }
@@ -194,6 +195,7 @@ fn Reader.accept(edit self, piece: Piece, meaning: Meaning, traits: [Trait]) -> 
     clause: piece.clause,
     texts: texts[if piece.words[0].text == "and" { 1 } else { 0 }..],
     listed: meaning.listed,
+    lengths: meaning.lengths,
     is_negated: meaning.is_negated,
     may_be_of_a_part: @has_named_part and phrase.assumes_whole_height(texts, stated_trait),
   }
@@ -214,6 +216,12 @@ fn Reader.accept(edit self, piece: Piece, meaning: Meaning, traits: [Trait]) -> 
     _ = @found.pop()
   }
 
+  // The "or" in "2 m, or 3 m" joins two lengths, though they're in different phrases.
+  if is_list and not next.is_negated {
+    edit statement = next.stated.statement
+    statement.allowed = amounts.with_between(statement.allowed, next.lengths)
+  }
+
   @found.push(next)
   @move_past(piece, meaning.subject, traits)
   true
@@ -229,6 +237,7 @@ fn Found.join_to(edit self, last: Found) {
   @stated.statement.allowed = last.stated.statement.allowed.union(@stated.statement.allowed)
   @stated.start = last.stated.start
   @listed = last.listed.union(@listed)
+  @lengths = last.lengths + @lengths
   @may_be_of_a_part = @may_be_of_a_part or last.may_be_of_a_part
 }
 

@@ -152,11 +152,8 @@ fn is_amount(text: Str) -> Bool {
 
 fn read_amounts(text: Str, unit: Unit) -> Values? {
   // The mark would otherwise be dropped, and 6' be taken for 6 of the heading's unit.
-  amounts.read(
-    alternatives(text.replace("'", " ft ").replace("’", " ft ")),
-    unit,
-    needs_unit: false,
-  )
+  written = alternatives(text.replace("'", " ft ").replace("’", " ft "))
+  (try amounts.read(written, unit, needs_unit: false)).values()
 }
 
 // In a cell, a comma or a semicolon means "or".
