@@ -1,6 +1,6 @@
 // A Session runs the view with no terminal.
 import ./key { Key }
-import ./samples { flora, key_of, riverside_csv }
+import ./samples { flora, hedgerow_csv, key_of, riverside_csv }
 import ./species_file
 
 const up = "\x1b[A"
@@ -107,6 +107,13 @@ test "a plant can be searched for, even if it's ruled out" {
   expect screen.press("\r").contains("contradicts the record")
   expect screen.press("\rzzz\r").contains("Where does 1a lead?")
   expect not screen.press("\x1b").contains("Where does") and screen.is_at(["Tree > Kudzu", ""])
+}
+
+test "a plant's whole name finds that plant, though it's part of another's" {
+  var screen = Screen()
+  screen.state = App.new(Key.new(), species_file.parse(hedgerow_csv))
+  _ = screen.press("Evergreen\rivy\r")
+  expect screen.is_at(["Evergreen > Ivy", ""])
 }
 
 test "inserting a pair renumbers the key, and every choice leads where it did" {
