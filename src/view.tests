@@ -1,4 +1,5 @@
 // A Session runs the view with no terminal.
+import unicode
 import ./key { Key }
 import ./samples { flora, hedgerow_csv, key_of, riverside_csv }
 import ./species_file
@@ -114,6 +115,19 @@ test "a plant's whole name finds that plant, though it's part of another's" {
   screen.state = App.new(Key.new(), species_file.parse(hedgerow_csv))
   _ = screen.press("Evergreen\rivy\r")
   expect screen.is_at(["Evergreen > Ivy", ""])
+}
+
+test "each plant is found by its whole name, in any capitals, even if it's ruled out" {
+  names = ["Ground ivy", "Ivy-leaved toadflax", "Ivy", "Yew", "New", "Érable rouge", "Érable"]
+  rows = names.map(name => "{name},{if name.size > 7 { "herb" } else { "tree" }}\n")
+  plants = species_file.parse("Name,Habit\n{rows.join("")}")
+  (text, name) = (each("Evergreen", "Herb", "Tree"), names[each(0..names.size)])
+  for typed in [Text(name), unicode.lower(name), unicode.upper(name), "{name} "] {
+    var screen = Screen()
+    screen.state = App.new(key_of([text, ""]), plants)
+    _ = screen.press("\r{typed}\r")
+    expect screen.is_at(["{text} > {name}", ""])
+  }
 }
 
 test "inserting a pair renumbers the key, and every choice leads where it did" {
