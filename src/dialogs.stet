@@ -115,9 +115,7 @@ fn pick_destination(edit state: App, take opened: Picker) {
         ui.text_input("filter", edit picker.filter, placeholder: "Type to search, and press Enter")
       if ui.has_changed("filter text", picker.filter) { picker.selected = 0 }
 
-      wanted = species.name_key(picker.filter)
-      targets = state.targets()
-        .filter(target => species.name_key(target_name(state, target)).contains(wanted))
+      targets = search(state, picker.filter)
       ui.separator()
       picker.selected = ui.list(
         "targets",
@@ -137,6 +135,22 @@ fn pick_destination(edit state: App, take opened: Picker) {
 
   state.dialog = if is_open and chosen is none { :destination(picker) } else { none }
   if chosen is some(target) { state.lead_to(target) }
+}
+
+// Returns the targets with this in their names. A plant whose whole name it is comes first.
+fn search(state: App, typed: Str) -> List<Target> {
+  wanted = species.name_key(typed)
+  var found = List<Target>()
+  for target in state.targets() {
+    name = species.name_key(target_name(state, target))
+    if target is :plant(_) and name == wanted {
+      found.insert(0, target)
+    } else if name.contains(wanted) {
+      found.push(target)
+    }
+  }
+
+  found
 }
 
 fn target_name(state: App, target: Target) -> Text {
