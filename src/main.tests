@@ -81,6 +81,17 @@ test "a second editor doesn't overwrite the first, or lose its own work" with sc
   })
 }
 
+test "Ctrl-Q cancels a dialog, and quits" with scenarios {
+  with_files(() => {
+    write_file("plants.csv", hedgerow_csv)
+    editor = start_editor()
+    editor.type_text("Evergreen\rivy\r")
+    press(editor, "\rBram", "Where does 1a lead?")
+    editor.type_text("\x11")
+    expect editor.wait_for_exit(5s) == 0 and is_on_disk(`"plant": "Ivy"`)
+  })
+}
+
 test "a file that can't be used is reported, and left alone" with scenarios {
   with_files(() => {
     swapped = run_command("plants.csv plants.csv")
