@@ -92,6 +92,18 @@ test "Ctrl-Q cancels a dialog, and quits" with scenarios {
   })
 }
 
+// These are Enter, F1 to F4 and Ctrl-P.
+const dialog_keys: List<Text> = ["\r", "\x1bOP", "\x1bOQ", "\x1bOR", "\x1bOS", "\x10"]
+
+test "Ctrl-Q quits from any dialog, and keeps nothing that was typed there" with scenarios {
+  with_files(() => {
+    editor = start_editor()
+    editor.type_text("Vine{dialog_keys[each(0..dialog_keys.size)]}Ivy\x11")
+    expect editor.wait_for_exit(5s) == 0
+    expect is_on_disk(`"text": "Vine"`) and not is_on_disk("Ivy")
+  })
+}
+
 test "a file that can't be used is reported, and left alone" with scenarios {
   with_files(() => {
     swapped = run_command("plants.csv plants.csv")
