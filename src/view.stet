@@ -14,10 +14,15 @@ const page_of_choices = 10
 
 // `save_error` is empty unless the last save failed. `rescue_report` is shown below it.
 pub fn show(edit state: App, save_error: Str, rescue_report: Str) {
-  // A notice lasts until the next key.
-  ui.intercept_keys(_ => {
+  ui.intercept_keys(event => {
+    // A notice lasts until the next key.
     state.notice.clear()
-    false
+
+    // This is here since a dialog shuts out the other shortcuts.
+    if event is not :key(:char('q'), :ctrl) { return false }
+    state.dialog = none
+    ui.quit()
+    true
   })
 
   heading(state)
@@ -152,7 +157,6 @@ fn handle_keys(edit state: App) {
   if ui.is_pressed(:function(3)) { state.dialog = :traits }
   if ui.is_pressed(:function(4)) { state.dialog = :flags }
   if ui.is_pressed(:char('p'), mods: :ctrl) { state.dialog = :preview }
-  if ui.is_pressed(:char('q'), mods: :ctrl) { ui.quit() }
 
   // This comes last, since the line editor has its own uses for some of the keys above.
   ui.on_event(event => state.edit_text(event))
