@@ -1,11 +1,7 @@
 # Notes
 
 ## Open questions
-- **How far does "with" reach in "Tree or shrub with thorns"?** It covers both, so a thornless tree is struck off. And "Leaves alternate, without thorns" says that the whole plant has none.
-- **Is "3-5 lobed" a kind of "5-lobed"?** By its words it is, so "Leaves not 5-lobed" strikes it off. A column of counts has no such trouble.
-- **Does "usually not hollow" allow a hollow stem?** It doesn't, and "usually hollow" allows nothing else. To allow any state would keep such a plant on both sides of every pair about its stem.
-- **Should a state or a range that's repeated after a comma narrow the list?** It does if no "or" follows, so "Flowers white or pink, white" means white, and "Petals 3-5, 5-7" means 5. With an "or", as in "white, pink or white", all of it is one list.
-- **In a column of metres, what is "1-2; 30-50 cm"?** All of it is in cm, since a number takes the next unit that's written after it, as in "30 or 50 cm". Only a number with none after it takes the heading's.
+- **Does "2 or 3 m or more" allow 2.5 m?** It doesn't, since "3 m or more" is a comparison, and only two single lengths include what's between them. Nor does "1-2 or 3 m". Write "2 m or more" and "1-3 m".
 
 ## Rules that must always hold
 1. A plant stays possible until something that the path states rules it out. It's never struck off by a description that its record allows.

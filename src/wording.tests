@@ -229,3 +229,26 @@ test "two single lengths joined by or include what's between" {
   expect listed("Under 1 or over 4 m tall", hedgerow_csv) == "Ground ivy Ivy"
   expect listed("2.4-2.6 m tall", hedgerow_csv.replace("2.5", "2 or 3")) == "Bramble Buddleia"
 }
+
+test "each of README.md's limits strikes a plant off, and what it says to write instead doesn't" {
+  thorny = "Name,Habit,Thorns,Leaf arrangement\nA,tree,no,alternate\nB,shrub,yes,alternate\n"
+  varied = "Name,Flower colour,Petals\nA,white,5\nB,pink,3\n"
+  for (file, limited, instead) in [
+    (thorny, "Tree or shrub with thorns", "Tree or shrub"),
+    (thorny, "Leaves alternate, without thorns", "Leaves alternate; leaves without thorns"),
+    (varied, "Flowers white or pink, white", "Flowers white or pink"),
+    (varied, "Petals 3-5, 5-7", "Petals 3-5 or 5-7"),
+  ] {
+    expect listed(limited, file) is "A" | "B" and listed(instead, file) == "A B"
+  }
+
+  for (heading, other, text, limited, instead) in [
+    ("Leaf shape", "5-lobed", "Leaves not 5-lobed", "3-5 lobed", "3-lobed/4-lobed/5-lobed"),
+    ("Stem", "solid", "Stems hollow", "usually not hollow", "solid, rarely hollow"),
+    ("Height (m)", "9", "1.5 m tall", "1-2; 30-50 cm", "1-2 m; 30-50 cm"),
+  ] {
+    file = "Name,{heading}\nA,\"#\"\nB,{other}\n"
+    expect listed(text, file.replace("#", limited)) == ""
+    expect listed(text, file.replace("#", instead)) == "A"
+  }
+}
