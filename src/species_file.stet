@@ -313,8 +313,13 @@ fn split_terms(text: Str) -> List<Term> {
   split_states(words.split(text)).filter_map(alternative => {
     // A plant that's "rarely pink" can be pink.
     var named = alternative.filter(word => not words.is_hedge(word.text))
-    is_denied =
-      named.size > 1 and is_denial(named[0].text) and not is_just_no(named.map(word => word.text))
+
+    // "Not present" is shown as "absent", since "not present or curved" would seem to deny both.
+    if named.size > 1 and is_just_no(named.map(word => word.text)) {
+      return Term { name: "absent", words: named, is_denied: false }
+    }
+
+    is_denied = named.size > 1 and is_denial(named[0].text)
     if is_denied {
       has_article = named.size > 2 and named[1].text is "a" | "an" | "the" | "any"
       named.remove_range(0, if has_article { 2 } else { 1 })

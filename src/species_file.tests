@@ -174,3 +174,6 @@ test "a column with a yes in it has only yes and no" {
 }
 
 expect mistake("name,thorns\nA,absent\nB,present/hooked\nC,straight\n").starts_with("3: ")
+
+expect column("Thorns", ["not present", "none/curved"])
+  == ["thorns absent", "thorns absent or curved"]
