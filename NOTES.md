@@ -2,6 +2,7 @@
 
 ## Open questions
 - **Does "2 or 3 m or more" allow 2.5 m?** It doesn't, since "3 m or more" is a comparison, and only two single lengths include what's between them. Nor does "1-2 or 3 m". Write "2 m or more" and "1-3 m".
+- **Should quitting rescue a key whose file was changed after my last edit?** It doesn't. The editor only finds out when it next saves, so if nothing more is typed, it quits as usual and the other program's version is the only one.
 
 ## Rules that must always hold
 1. A plant stays possible until something that the path states rules it out. It's never struck off by a description that its record allows.
