@@ -129,8 +129,9 @@ pub fn read(written: [Text], unit: Unit, needs_unit: Bool) -> Amount? {
     }
   }
 
+  total = total.union(try shape.values_before(next_number))
   lengths.insert(0, shape.single_length(unit))
-  Amount { listed: total.union(try shape.values_before(next_number)), lengths }
+  Amount { listed: total, lengths }
 }
 
 fn Shape.single_length(self, unit: Unit) -> Value? {

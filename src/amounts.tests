@@ -29,6 +29,7 @@ test "what isn't plainly an amount is left unread" {
   expect reread(each("", "5", "10-5 cm", "5 g", "1,5 cm", "1/2 in", "5 10 cm", "5 cm or"))
     == "unread"
   expect reread(each("from 5 cm", "about 5 cm", "99999999999999 m", "0.1234567 cm")) == "unread"
+  expect reread(each("#", "# cm", "# or 5 cm")) == "unread"
   expect reread(each("2.5", "5 cm"), :count) == "unread"
 }
 
