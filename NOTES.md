@@ -1,8 +1,8 @@
 # Notes
 
 ## Open questions
-- **Does "2 or 3 m or more" allow 2.5 m?** It doesn't, since "3 m or more" is a comparison, and only two single lengths include what's between them. Nor does "1-2 or 3 m". Write "2 m or more" and "1-3 m".
-- **Should quitting rescue a key whose file was changed after my last edit?** It doesn't. The editor only finds out when it next saves, so if nothing more is typed, it quits as usual and the other program's version is the only one.
+- **Is a term beside "and" or "with" inside a longer phrase?** It's a phrase of its own if the words on the other side are recognized too, as in "Woody plant with thorns" or "Shrub with leaves in pairs". It isn't recognized in "Leaves in pairs with one at the tip".
+- **May a term's first word be left out once its clause has turned to another part?** It may not, since "Leaves undivided, flowers white, in pairs" would strike off plants that it fits. Nor may a first word that denies, so "Not a climber, woody" is never the term "Not woody".
 
 ## Rules that must always hold
 1. A plant stays possible until something that the path states rules it out. It's never struck off by a description that its record allows.
@@ -14,6 +14,8 @@
 7. My key isn't lost, and a file that the editor can't read or didn't write is never overwritten.
 8. Each pair has at most one way in.
 9. A pair that Ctrl-T writes has no overlap, and leaves no plant out.
+10. A term rules out exactly the plants that its meaning does, and none while that meaning isn't recognized.
+11. Adding, changing or removing a term alters no description and no destination.
 
 ## Other rules
 - A plant with several states or a range stays possible on both sides of a pair that cuts through them. That isn't an overlap, and it needs an ending on each side.
@@ -36,6 +38,15 @@
 - The stems in "without thorns and hollow stems" rule nothing out. Write "stems hollow" or "stems not hollow".
 - A single number rules out nothing if a comparison before it may be meant for it too, as for the width in "up to 10 cm long and 5 cm wide". "Up to 2 or 3 m" is up to 3 m.
 - In a record, "white, rarely pink" is white or pink, with or without the comma. "Rarely pink" or "sometimes pink" by itself allows any colour. In a yes-or-no column, "rarely present" or "usually yes" allows both. A cell says yes even if that's just one of its alternatives, so "present, hooked" is refused. A column that mixes numbers and words is refused, with its line.
+- A term's words are compared as other words are, so plurals and hyphens don't matter. They're refused as recognized only if all of them are, so "Tree with one trunk" can be a term. A decimal point counts as a full stop.
+- A meaning may have remarks, and may say several things of its one trait, as in "Leaves over 5 cm, under 10 cm".
+- A phrase that's recognized without terms, and isn't itself one, is read as before. So a term "Green" doesn't change "Flowers white or green".
+- "Not a woody plant or climber" denies both. A denial after an "or" isn't recognized, unless it's part of a term's words.
+- If a term's words name no part, later phrases go by its meaning's. That's no part at all if the trait is yes or no.
+- A term's words among unrecognized ones take back a statement about its trait, as a state's name would. A remark that only says a term again takes nothing back, as in "Leaves in pairs (opposite)" or "Vine (a climber)".
+- A denial in the clause may be meant for a term as for a bare trait, so with a term "Prickles", the prickles in "without tendrils and prickles" rule nothing out.
+- A choice uses a term if the term is cyan there.
+- The warning for an ignored term makes `--check` exit with 1, but doesn't make the key a draft. If a file has two terms with the same words, both are ignored.
 - A statement counts at the caret once the caret is past its first letter. Flags and suggestions always use the whole description.
 - Two choices overlap if no recognized trait tells them apart, even if no listed plant fits both. A pair isn't judged for overlap while either choice states nothing.
 - The suggestion makes the larger side as small as it can, and counts a variable or unknown plant on both sides. With more than eight states or months it's an estimate, which tries every range of months. A measurement or a count is only ever cut in two at one place, so nothing is suggested between "4 or 8" and "5-6". A choice that it writes ends at once if it leaves one plant.
@@ -43,6 +54,7 @@
 - Removing a pair, or pointing a choice elsewhere, leaves the pairs beyond it in the key, unattached. They're checked as if their path began there.
 - An ending stores its plant's name, so renaming the plant in the species file flags the ending. That file is read once, at the start.
 - If another program changes the key's file, the editor doesn't save over it, and says so. A key that can't be saved is written to standard output on quitting, with exit code 2, even if it was rescued.
+- If I've edited the key, even by a change that I undid, its file is looked at again however the editor is stopped, short of a kill. One that another program has changed is a failed save, and one that's been removed is made again.
 - The key's own file is tried again twice a second. Once that works, a rescue file is left as it was, and isn't mentioned again.
 - If another program changes the rescue file, the rescue fails, and no second one is made. One that's removed is made again.
 - The exit code is 2 if a file or the terminal can't be used, and 130 after Ctrl-C, which also saves.
