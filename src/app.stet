@@ -110,6 +110,9 @@ fn App.begin_step(edit self) {
   @later.clear()
 }
 
+// Has the key been edited since it was opened, even by a step that was then undone?
+pub fn App.was_edited(self) -> Bool { not @earlier.is_empty() or not @later.is_empty() }
+
 pub fn App.undo(edit self) {
   restored = @earlier.pop() else return @notice.add("There's nothing to undo.")
   @later.push(@version())

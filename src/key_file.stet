@@ -84,6 +84,11 @@ pub fn KeyFile.is_untouched(self, path: Path) -> Bool {
   @own_digests.has(sha256.sha256(contents))
 }
 
+// Has the file been changed, made or removed by someone else?
+pub fn KeyFile.is_changed(self, path: Path) -> Bool {
+  if @exists { not @is_untouched(path) } else { io.exists(path) }
+}
+
 pub fn encode(written: Key) -> Text {
   choices = written.choices.map(choice => SavedChoice {
     text: choice.text,

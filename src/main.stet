@@ -64,7 +64,12 @@ fn load_key(path: Path) -> KeyFile {
   }
 }
 
-fn Session.is_saved(self) -> Bool { @file.holds(@app.draft.key) }
+fn Session.is_saved(self) -> Bool { @save_error.is_empty() and @file.holds(@app.draft.key) }
+
+// Could another program have changed or removed the key's file since the last edit was saved?
+fn Session.may_have_lost_edits(self, path: Path) -> Bool {
+  @app.was_edited() and (@file.is_changed(path) catch _ { true })
+}
 
 fn Session.save(edit self, path: Path) {
   claim key_file.KeyFile.save returned _ or rescue.Rescue.save called
@@ -125,7 +130,7 @@ fn edit_key(take flora: Species, take file: KeyFile, path: Path) -> ui.Ending {
   // If a signal stopped the program, it exits by that signal once main has returned.
   if received is some(signal) { Signals.exit_with_signal(signal) }
 
-  if not session.is_saved() { session.save(path) }
+  if not session.is_saved() or session.may_have_lost_edits(path) { session.save(path) }
   if not session.is_saved() {
     Console.print(key_file.encode(session.app.draft.key))
     fail Failure {

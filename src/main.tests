@@ -335,3 +335,53 @@ test "the rescue follows a new key back to being blank" with scenarios {
     expect read_file("fieldkey-rescue-1.json") == key_file.encode(KeyFile.missing().key)
   })
 }
+
+test "an edited key is rescued on quitting, if its file was changed after the last edit"
+    with scenarios {
+  with_files(() => {
+    editor = start_editor()
+    editor.type_text("Shrub")
+    expect becomes_true(1s, () => is_on_disk("Shrub"))
+
+    each(Trouble.all).begin()
+    before = files_on_disk()
+    stop = each(Stop.ctrl_q, :ctrl_c, :hangup, :terminate)
+    stop.apply(editor)
+    if stop is :ctrl_q | :ctrl_c {
+      expect editor.exit_code() == 2
+      expect editor.terminal_output().contains("The key is rescued in fieldkey-rescue-1.json")
+    }
+
+    var after = files_on_disk()
+    expect first_choice("fieldkey-rescue-1.json") == "Shrub"
+    _ = after.swap_remove("fieldkey-rescue-1.json")
+    expect after == before
+  })
+}
+
+test "a key that wasn't edited isn't rescued, whatever became of its file" with scenarios {
+  with_files(() => {
+    if each(true, false) {
+      write_file("key.json", key_file.encode(samples.key_of(["Vine", ""])))
+    }
+
+    editor = start_editor()
+    press(editor, "\x1b[B", "At 1b")
+    each(Trouble.all).begin()
+    before = files_on_disk()
+    Stop.ctrl_q.apply(editor)
+    expect editor.exit_code() == 0 and files_on_disk() == before
+  })
+}
+
+test "an edited key whose file was removed is saved again on quitting" with scenarios {
+  with_files(() => {
+    editor = start_editor()
+    editor.type_text("Shrub")
+    expect becomes_true(1s, () => is_on_disk("Shrub"))
+
+    main_host().edit_disk(disk => disk.files.retain((name, _) => name != "key.json"))
+    Stop.ctrl_q.apply(editor)
+    expect editor.exit_code() == 0 and first_choice("key.json") == "Shrub"
+  })
+}
