@@ -8,7 +8,11 @@ pub type Destination = nowhere | pair(Size) | plant(Text)
 
 pub data Choice { text: Text = "", leads_to: Destination = :nowhere }
 
-pub type Key { pub title: Text, pub readonly choices: List<Choice> }
+// The author's own words for something, such as "Leaves in pairs" for "Leaves opposite". It's kept
+// as it was written, so it too outlasts any edit to the species file.
+pub data Term { words: Text, meaning: Text }
+
+pub type Key { pub title: Text, pub readonly choices: List<Choice>, pub terms: List<Term> }
   claim is_well_formed(@choices)
 
 // There are only whole pairs. A choice can only lead to a later pair, so nobody goes round in a
@@ -23,12 +27,16 @@ pub spec fn is_well_formed(choices: [Choice]) -> Bool {
   }
 }
 
-pub fn Key.new() -> Key { Key { title: "", choices: [Choice {}, Choice {}] } }
+pub fn Key.new() -> Key {
+  Key { title: "", choices: [Choice {}, Choice {}], terms: [] }
+}
 
 // Returns none if the choices aren't well formed.
-pub fn Key.of(title: Str, take choices: List<Choice>) -> Key? {
+pub fn Key.of(title: Str, take choices: List<Choice>, take terms: List<Term> = []) -> Key? {
   claim (result is not none) == is_well_formed(choices)
-  claim if result is some(made) { made.title == title and made.choices == choices }
+  claim if result is some(made) {
+    made.title == title and made.choices == choices and made.terms == terms
+  }
 
   if choices.size < 2 or choices.size % 2 == 1 { return none }
   for at, choice in choices {
@@ -37,7 +45,7 @@ pub fn Key.of(title: Str, take choices: List<Choice>) -> Key? {
     if choices[..at].any(other => other.leads_to == choice.leads_to) { return none }
   }
 
-  Key { title, choices }
+  Key { title, choices, terms }
 }
 
 // Returns "1a" for the first choice, and then "1b", "2a" and so on.
@@ -251,7 +259,7 @@ pub fn Key.attach(edit self, choice: Size, pair: Size) -> Size {
     if moved_choice.leads_to is :pair(was) { moved_choice.leads_to = :pair(new_position[was]) }
   }
 
-  self = Key.of(@title, renumbered) else panic("reading order puts a pair after its choice")
+  self = Key.of(@title, renumbered, @terms) else panic("reading order puts a pair after its choice")
   2 * new_position[choice / 2] + choice % 2
 }
 

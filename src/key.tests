@@ -111,3 +111,14 @@ test "attaching changes one link, however it renumbers" (picks: List<(u8, Bool)>
   now = key.attach(choice, pair)
   expect links(key) == expected and key.choices[now].text == "was {choice}"
 }
+
+test "the terms stay, however the pairs are rearranged" {
+  terms: List<Term> = [Term { words: "Climber", meaning: "Vine" }]
+  var key = three_pairs()
+  key.terms = terms
+  _ = key.branch(2)
+  key.insert_pair(4)
+  _ = key.attach(3, 4)
+  key.remove_pair(1)
+  expect key.terms == terms
+}

@@ -2,7 +2,7 @@
 import io
 import json { Json }
 import sha256
-import ./key { Choice, Destination, Key }
+import ./key { Choice, Destination, Key, Term }
 
 type PairNumber = Size where 1 <= it
 
@@ -10,7 +10,10 @@ data SavedChoice { text: Text, go_to: PairNumber?, plant: Text? }
   where go_to is none or plant is none, "can't have both go_to and plant"
 
 data SavedPair { a: SavedChoice, b: SavedChoice }
-data SavedKey { title: Text, pairs: List<SavedPair> }
+data SavedTerm { words: Text, meaning: Text }
+
+// A key with no terms leaves them out, so that older versions of the program still open it.
+data SavedKey { title: Text, pairs: List<SavedPair>, terms: List<SavedTerm>? }
 
 SavedKey is Json { is_saved = true }
 
@@ -101,7 +104,14 @@ pub fn encode(written: Key) -> Text {
     b: choices[2 * pair + 1],
   })
 
-  json.pretty(json.encode(SavedKey { title: written.title, pairs })) + "\n"
+  terms = written.terms.map(term => SavedTerm { words: term.words, meaning: term.meaning })
+  saved = SavedKey {
+    title: written.title,
+    pairs,
+    terms: if terms.is_empty() { none } else { terms },
+  }
+
+  json.pretty(json.encode(saved)) + "\n"
 }
 
 fn decode(contents: [u8]) -> Key {
@@ -113,7 +123,8 @@ fn decode(contents: [u8]) -> Key {
     }
   }
 
-  Key.of(saved.title, choices) else fail NotAKey {
+  terms = (saved.terms else []).map(term => Term { words: term.words, meaning: term.meaning })
+  Key.of(saved.title, choices, terms) else fail NotAKey {
     why: "it needs a pair, and each go_to has to name a later pair that no other names",
   }
 }

@@ -5,9 +5,14 @@ import ./samples { flora, key_of }
 
 with Fs, Disk, FileInfo, FileControl = FakeDisk.new()
 
-test "any key reads back as it was written" (title: Text, steps: List<(u8, Text, Text?)>) {
+test "any key reads back as it was written" (
+  title: Text,
+  steps: List<(u8, Text, Text?)>,
+  terms: List<Term>,
+) {
   var written = Key.new()
   written.title = title
+  written.terms = terms
   for (pick, text, plant) in steps {
     choice = pick % written.choices.size
     written.set_text(choice, text)
@@ -53,4 +58,8 @@ test "the example's key is wholly recognized, and has no flags" {
   example = Draft.new(decode(example_key), Frozen.of(flora))
   expect messages.for_key(example) == []
   for choice in 0..example.key.choices.size { expect messages.at_choice(example, choice) == [] }
+}
+
+test "a key from before there were terms opens, and is written as it was" {
+  expect decode(example_key).terms == [] and encode(decode(example_key)).bytes == example_key
 }
