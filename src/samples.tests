@@ -1,11 +1,22 @@
 // Species files and keys, for other modules' tests.
 import ./draft { Draft }
-import ./key { Choice, Destination, Key }
+import ./key { Choice, Destination, Key, Term }
 import ./species_file
 
 const plants_csv: [u8] = embed "../example/plants.csv"
 
 pub const flora = species_file.parse(plants_csv.utf8_lossy())
+
+pub const volunteer_terms: List<Term> = [
+  Term { words: "Leaves in pairs", meaning: "Leaves opposite" },
+  Term { words: "Leaves in rings", meaning: "Leaves whorled" },
+  Term { words: "Leaves undivided", meaning: "Leaves simple" },
+  Term { words: "Leaves longer than your hand", meaning: "Leaves over 18 cm long" },
+  Term { words: "Stems prickly", meaning: "Thorns present" },
+  Term { words: "Woody plant", meaning: "Shrub or tree" },
+  Term { words: "Climber", meaning: "Vine" },
+  Term { words: "Soft green plant", meaning: "Herb" },
+]
 
 // This one is in the words that floras use.
 pub const riverside_csv = """

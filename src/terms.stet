@@ -1,0 +1,73 @@
+// Decides which of a key's terms can be used with this species file, and what each one states.
+import ./key { Term }
+import ./profile { Statement }
+import ./reading { Reading }
+import ./species { Trait }
+import ./values { Values }
+import ./words
+
+pub table Refusal      | why: Str {
+  no_words             | "its words are empty"
+  punctuated           | "its words have a comma, a semicolon, a full stop or a bracket"
+  repeated             | "its words are another term's"
+  already_recognized   | "its words are recognized without terms"
+  unrecognized_meaning | "its meaning isn't wholly recognized without terms"
+  several_traits       | "its meaning states more than one trait"
+}
+
+pub data Definition { term: Term, statement: Statement }
+
+pub data Glossary {
+  // These are for the terms that can be used, in the key's order.
+  definitions: List<Definition> = [],
+  // This has an item for each of the key's terms. One that would be refused is ignored.
+  refusals: List<Refusal?> = [],
+}
+
+pub fn Glossary.new(terms: [Term], traits: [Trait]) -> Glossary {
+  var tally = Map<List<Text>, Int>(), made = Glossary {}
+  for term in terms { tally.increment(words.texts(term.words)) }
+  for term in terms {
+    meant = reading.read(term.meaning, traits)
+    is_repeated = tally[words.texts(term.words)] > 1
+    refusal = words_refusal(term.words, is_repeated, traits) else meaning_refusal(meant)
+    if refusal is none {
+      made.definitions.push(Definition { term, statement: combined(meant) })
+    }
+
+    made.refusals.push(refusal)
+  }
+
+  made
+}
+
+fn words_refusal(text: Str, is_repeated: Bool, traits: [Trait]) -> Refusal? {
+  if text.bytes.any(byte => byte is ',' | ';' | '.' | '(' | ')' | '[' | ']') { return :punctuated }
+  if words.split(text).is_empty() { return :no_words }
+  if is_repeated { return :repeated }
+  if is_wholly_recognized(reading.read(text, traits)) { :already_recognized } else { none }
+}
+
+fn meaning_refusal(meant: Reading) -> Refusal? {
+  if not is_wholly_recognized(meant) { return :unrecognized_meaning }
+
+  trait_id = meant.stated[0].statement.trait_id
+  if meant.stated.all(stated => stated.statement.trait_id == trait_id) {
+    none
+  } else {
+    :several_traits
+  }
+}
+
+fn is_wholly_recognized(read: Reading) -> Bool {
+  not read.stated.is_empty() and read.prose.all(prose => prose.reason is :remark)
+}
+
+// Makes one statement of a meaning such as "Leaves over 5 cm, under 10 cm".
+fn combined(meant: Reading) -> Statement {
+  var allowed = meant.stated[0].statement.allowed
+  for stated in meant.stated { allowed = allowed.intersection(stated.statement.allowed) }
+
+  // The union puts the spans in order, so that `==` can tell if two statements say the same.
+  Statement { trait_id: meant.stated[0].statement.trait_id, allowed: allowed.union(Values {}) }
+}
