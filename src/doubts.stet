@@ -55,7 +55,9 @@ fn may_qualify(piece: Piece, found: Found, goes_on: Bool, traits: [Trait]) -> Bo
     :presence => {
       texts.any(word => is_verdict(word) or means_without(word, stated_trait))
         or may_end_list(piece, found, traits)
-        or (piece.clause == found.clause and not piece.is_remark and found.is_bare())
+        or (piece.clause == found.clause
+          and not piece.is_remark
+          and is_bare(found.texts + found.meant))
     }
     :measured(_) => {
       texts.split_where(word => word is "and" | "with").any(part => may_measure(part, stated_trait))
@@ -120,7 +122,7 @@ fn may_end_list(piece: Piece, found: Found, traits: [Trait]) -> Bool {
   texts = piece.texts()
   piece.start() > found.stated.start
     and texts.has("or")
-    and not found.texts.any(word => is_verdict(word))
+    and not (found.texts + found.meant).any(word => is_verdict(word))
     and not traits.any(other => other.kind is not :presence and texts.has(other.words[0]))
 }
 
@@ -153,8 +155,8 @@ fn topic(written: [Word], traits: [Trait]) -> List<Text>? {
 }
 
 // A bare "thorns" may be part of a list that other words deny, as in "lacks hairs, thorns and sap".
-fn Found.is_bare(self) -> Bool {
-  not @texts.any(word => is_verdict(word) or word is "with" | "has" | "have")
+fn is_bare(texts: [Text]) -> Bool {
+  not texts.any(word => is_verdict(word) or word is "with" | "has" | "have")
 }
 
 // Does the statement allow a plant that doesn't have the thing at all?
@@ -178,12 +180,12 @@ fn may_share_words(other: Found, found: Found, traits: [Trait]) -> Bool {
     // "Without thorns and hollow stems" has no hollow stems, unlike "without thorns, stems hollow".
     :states(_)
         if is_earlier
-          and found.is_bare()
+          and is_bare(found.texts)
           and stated_trait.words.has(found.texts[found.texts.size - 1]) => {
       other.texts.any(word => word is "without" | "lacking")
     }
     // Neither "without thorns and tendrils" nor "tendrils and thorns absent" has any tendrils.
-    :presence if found.is_bare() => {
+    :presence if is_bare(found.texts) => {
       if is_earlier {
         return other.is_negated or other.texts.any(word => word is "no" | "none")
       }

@@ -4,6 +4,7 @@ import ./profile { Statement }
 import ./reading
 import ./review { Review }
 import ./species { Species }
+import ./terms { Glossary }
 
 pub type Draft {
   pub readonly key: Key,
@@ -12,8 +13,9 @@ pub type Draft {
 }
   // The flags that are shown and printed are never those of an earlier version.
   claim @review.is_right_for(@key, @flora.plants)
+  claim @review.glossary == Glossary.new(@key.terms, @flora.traits)
   claim every at, choice in @key.choices {
-    @review.readings[at] == reading.read(choice.text, @flora.traits)
+    @review.readings[at] == reading.read(choice.text, @flora.traits, @review.glossary.definitions)
   }
 
 pub fn Draft.new(take written: Key, take flora: Frozen<Species>) -> Draft {

@@ -5,7 +5,6 @@ import ./key { Key, is_renumbered, moved, partner, same_links_make_the_same_way,
 import ./profile
 import ./reading { Reading }
 import ./review { own_fork, said_along }
-import ./species { Species }
 import ./suggest { Suggestion }
 
 pub type Offer =
@@ -77,7 +76,7 @@ pub fn Offer.taken(self, written: Draft, choice: Size) -> (Draft, Size) {
   }
 
   for offset, text in texts { edited.set_text(first + offset, text) }
-  caret = add_endings(edit edited, first, first + texts.size, written.flora.value)
+  caret = add_endings(edit edited, first, first + texts.size, written)
   made = Draft.new(edited, written.flora)
 
   // The path to the pair says what it did when the offer was worked out.
@@ -123,7 +122,7 @@ proof fn same_readings_say_the_same(path: [Int], was: [Reading], now: [Reading])
 
 // Ends each of these choices that leads nowhere and leaves one plant. Returns the first that still
 // leads nowhere, or else the first.
-fn add_endings(edit edited: Key, first: Size, end: Size, flora: Species) -> Size {
+fn add_endings(edit edited: Key, first: Size, end: Size, written: Draft) -> Size {
   require first < end <= edited.choices.size
   claim first <= result < end
   claim edited.choices.size == (old edited).choices.size
@@ -133,7 +132,8 @@ fn add_endings(edit edited: Key, first: Size, end: Size, flora: Species) -> Size
         or edited.choices[at].leads_to == before.leads_to)
   }
 
-  readings = review.read_choices(edited, flora)
+  flora = written.flora.value
+  readings = review.read_choices(edited, flora, written.review.glossary.definitions)
   var caret = first
   for at in reverse first..end {
     if edited.choices[at].leads_to is not :nowhere { continue }

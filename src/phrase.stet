@@ -13,13 +13,15 @@ import ./words { Word }
 pub type Subject = unstated | part(List<Text>) | unknown
 
 // `listed` has the values as they were written, without their kinds or what's between two lengths.
-// `lengths` is as in an Amount. `subject` is for the next phrase.
+// `lengths` is as in an Amount. `subject` is for the next phrase. `terms` are those that it uses,
+// as positions among the key's definitions.
 pub data Meaning {
   statement: Statement,
   listed: Values,
   lengths: List<Value?>,
   is_negated: Bool,
   subject: Subject,
+  terms: List<Size> = [],
 }
 
 pub type Outcome = recognized(Meaning) | ambiguous(List<TraitId>) | unrecognized
@@ -99,7 +101,7 @@ fn may_be_of_a_part(candidate: Trait, traits: [Trait], subject: Subject) -> Bool
 
 // Returns the words of the trait's name that can't be left out. "Leaves oval" will do for the leaf
 // shape, but "Leaves red" isn't about the leaf stalk.
-fn part_words(of_trait: Trait) -> List<Text> {
+pub fn part_words(of_trait: Trait) -> List<Text> {
   last = of_trait.words.size - 1
   is_whole = last == 0 or of_trait.kind is :presence or is_part(of_trait.words[last])
   copy of_trait.words[..if is_whole { last + 1 } else { last }]
@@ -123,6 +125,10 @@ pub fn has_own_height(word: Str, traits: [Trait]) -> Bool {
       known => known.words is [part, "colour" | "shape" | "length" | "width" | "diameter"]
         and part == word
     )
+}
+
+pub fn names_part(word: Str, traits: [Trait]) -> Bool {
+  word == "stem" or has_own_height(word, traits)
 }
 
 // Do the words give the whole plant's height, without saying that it's the plant's?

@@ -6,14 +6,15 @@ part doubts
 
 import ./amounts
 import ./months
-import ./phrase { Meaning, Subject }
+import ./phrase { Meaning, Outcome, Subject }
 import ./profile { Statement }
 import ./species { Kind, State, Trait, TraitId }
+import ./term_phrase { Definition }
 import ./values { Span, Value, Values, largest }
 import ./words { Word }
 
-// `start` and `end` are byte offsets in the description.
-pub data Stated { statement: Statement, start: Size, end: Size }
+// `start` and `end` are byte offsets in the description. `terms` is as in a Meaning.
+pub data Stated { statement: Statement, start: Size, end: Size, terms: List<Size> }
 
 pub data Prose { reason: Reason, start: Size, end: Size }
 
@@ -46,11 +47,13 @@ data Piece {
   is_attached: Bool = false,
 } where words.size > 0
 
-// `texts` are the words of its last phrase, without an "and" before them.
+// `texts` are the words of its last phrase, without an "and" before them. If that uses a term,
+// `meant` are those of the term's meaning.
 data Found {
   stated: Stated,
   clause: Int,
   texts: List<Text>,
+  meant: List<Text>,
   listed: Values,
   lengths: List<Value?>,
   is_negated: Bool,
@@ -58,6 +61,7 @@ data Found {
 }
 
 type Reader {
+  terms: [Definition],
   found: List<Found> = [],
   unread: List<(Piece, Reason)> = [],
   subject: Subject = :unstated,
@@ -67,10 +71,11 @@ type Reader {
   clauses_with_width: List<Int>,
 }
 
-pub fn read(text: Str, traits: [Trait]) -> Reading {
+fn Reader.new(text: Str, traits: [Trait], terms: [Definition]) -> Reader {
   pieces = split_pieces(words.split(text))
   with_width = pieces.filter(piece => piece.words.any(word => phrase.is_crosswise(word.text)))
-  var reader = Reader { clauses_with_width: with_width.map(piece => piece.clause) }, clause = 0
+  var reader = Reader { terms, clauses_with_width: with_width.map(piece => piece.clause) }
+  var clause = 0
   for piece in take pieces {
     if replace(edit clause, piece.clause) != piece.clause {
       (reader.subject, reader.has_named_part) = (:unstated, false)
@@ -79,6 +84,11 @@ pub fn read(text: Str, traits: [Trait]) -> Reading {
     if piece.is_remark { reader.unread.push((piece, :remark)) } else { reader.add(piece, traits) }
   }
 
+  reader
+}
+
+pub fn read(text: Str, traits: [Trait], terms: [Definition] = []) -> Reading {
+  reader = Reader.new(text, traits, terms)
   var reading = Reading {}
   for found in reader.found {
     if found.may_be_of_a_part or reader.is_doubtful(found, traits) {
@@ -97,6 +107,17 @@ pub fn read(text: Str, traits: [Trait]) -> Reading {
   }
 
   reading
+}
+
+// How a term's meaning is worded, so that the term joins a list as its meaning would. `listed` is
+// none for a denial, or for several statements.
+pub data Listing { texts: List<Text>, listed: Values? = none, lengths: List<Value?> = [none] }
+
+pub fn listing(meaning: Str, traits: [Trait]) -> Listing {
+  found = Reader.new(meaning, traits, []).found
+  last = found.last() else panic("a meaning that's recognized states something")
+  if found.size > 1 or last.is_negated { return Listing { texts: last.texts } }
+  Listing { texts: last.texts, listed: last.listed, lengths: last.lengths }
 }
 
 fn Piece.start(self) -> Size { @words[0].start }
@@ -141,12 +162,8 @@ fn Reader.add(edit self, take piece: Piece, traits: [Trait]) {
   while @add_up_to_joint(rest, traits) is some(remainder) { rest = remainder }
 
   texts = rest.texts()
-  continues = texts[0] is "or" | "and"
-  reason: Reason = match phrase.read(
-    rest.words[if continues { 1 } else { 0 }..],
-    traits,
-    @subject,
-  ) {
+  continues = texts[0] is "or" | "and" and not @is_term(texts)
+  reason: Reason = match @read_phrase(rest.words[if continues { 1 } else { 0 }..], traits) {
     :recognized(meaning) => if @accept(rest, meaning, traits) { return } else { :unrecognized }
     :ambiguous(trait_ids) => :ambiguous(trait_ids)
     :unrecognized => :unrecognized
@@ -156,9 +173,20 @@ fn Reader.add(edit self, take piece: Piece, traits: [Trait]) {
   @move_past(rest, subject_after_prose(texts, traits, @subject), traits)
 }
 
+fn Reader.is_term(self, texts: [Text]) -> Bool { @terms.any(known => known.words == texts) }
+
+fn Reader.read_phrase(self, written: [Word], traits: [Trait]) -> Outcome {
+  term_phrase.read(written, traits, @subject, @terms)
+}
+
 fn Reader.move_past(edit self, piece: Piece, take subject: Subject, traits: [Trait]) {
+  // A term may be about a part that its words don't name.
+  if piece.words.any(word => phrase.has_own_height(word.text, traits))
+      or (subject is :part([part, ..]) and phrase.has_own_height(part, traits)) {
+    @has_named_part = true
+  }
+
   @subject = subject
-  if piece.words.any(word => phrase.has_own_height(word.text, traits)) { @has_named_part = true }
 }
 
 // Takes the first statement of a piece such as "shrub with thorns", and returns the rest. It leaves
@@ -171,7 +199,7 @@ fn Reader.add_up_to_joint(edit self, piece: Piece, traits: [Trait]) -> Piece? {
 
     // It isn't plain how far the "not" reaches in "not a shrub with thorns".
     if meaning.is_negated and texts[at] != "and" { return none }
-    if phrase.read(piece.words, traits, @subject) is :recognized(_) { return none }
+    if @read_phrase(piece.words, traits) is :recognized(_) { return none }
     if not @accept(Piece { ..piece, words: piece.words[..at] }, meaning, traits) { return none }
     return Piece { ..piece, words: piece.words[at..], is_attached: texts[at] != "and" }
   }
@@ -183,32 +211,42 @@ fn Reader.add_up_to_joint(edit self, piece: Piece, traits: [Trait]) -> Piece? {
 // false if it isn't plain how they go together.
 fn Reader.accept(edit self, piece: Piece, meaning: Meaning, traits: [Trait]) -> Bool {
   (texts, stated_trait) = (piece.texts(), traits[meaning.statement.trait_id])
+  meant: List<Text> = if meaning.terms.last() is some(term) { @terms[term].meant } else { [] }
 
   // In "leaves 1 cm, 2 cm or 3 cm wide", the first isn't a length.
-  if @clauses_with_width.has(piece.clause)
+  if meaning.terms.is_empty()
+      and @clauses_with_width.has(piece.clause)
       and phrase.may_be_crosswise(texts, stated_trait, traits) {
     return false
   }
 
   var next = Found {
-    stated: Stated { statement: meaning.statement, start: piece.start(), end: piece.end() },
+    stated: Stated {
+      statement: meaning.statement,
+      start: piece.start(),
+      end: piece.end(),
+      terms: meaning.terms,
+    },
     clause: piece.clause,
     texts: texts[if piece.words[0].text == "and" { 1 } else { 0 }..],
+    meant,
     listed: meaning.listed,
     lengths: meaning.lengths,
     is_negated: meaning.is_negated,
-    may_be_of_a_part: @has_named_part and phrase.assumes_whole_height(texts, stated_trait),
+    may_be_of_a_part: @has_named_part and phrase.assumes_whole_height(texts + meant, stated_trait),
   }
 
   if @found.last() is some(last) and next.may_continue(last) {
     if last.is_negated { return false }
-  } else if piece.words[0].text == "or" {
+  } else if texts[0] == "or" and not @is_term(texts) {
     return false
   }
 
   // An "or" makes a list even of phrases that overlap, as in "2-5 cm, 5-8 cm or over 20 cm". Months
   // need none, as in "May to July, July to September".
-  is_list = stated_trait.kind is :months or has_alternative(texts, stated_trait.kind)
+  is_list = stated_trait.kind is :months
+    or has_alternative(texts, stated_trait.kind)
+    or has_alternative(next.meant, stated_trait.kind)
   while @found.last() is some(last)
       and next.may_continue(last)
       and (is_list or not last.listed.overlaps(next.listed)) {
@@ -236,6 +274,7 @@ fn Found.may_continue(self, last: Found) -> Bool {
 fn Found.join_to(edit self, last: Found) {
   @stated.statement.allowed = last.stated.statement.allowed.union(@stated.statement.allowed)
   @stated.start = last.stated.start
+  @stated.terms = last.stated.terms + @stated.terms
   @listed = last.listed.union(@listed)
   @lengths = last.lengths + @lengths
   @may_be_of_a_part = @may_be_of_a_part or last.may_be_of_a_part

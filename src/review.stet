@@ -6,6 +6,8 @@ import ./key { Choice, Key, way_to }
 import ./profile { Statement, can_all_hold, could_be }
 import ./reading { Reading }
 import ./species { Plant, Species, TraitId }
+import ./term_phrase { Definition }
+import ./terms { Glossary }
 
 // Plants are positions in `Species.plants`.
 pub type Flag =
@@ -27,6 +29,7 @@ pub type PairFlag = overlap | left_out(List<Size>) | gap(Gap) | unattached
 pub data Finding { possible: List<Size>, flags: List<Flag> }
 
 pub data Review {
+  glossary: Glossary,
   // These have an item for each of the key's choices.
   readings: List<Reading>,
   findings: List<Finding>,
@@ -38,11 +41,13 @@ pub data Review {
 
 pub fn Review.new(reviewed: Key, flora: Species) -> Review {
   claim result.is_right_for(reviewed, flora.plants)
+  claim result.glossary == Glossary.new(reviewed.terms, flora.traits)
   claim every at, choice in reviewed.choices {
-    result.readings[at] == reading.read(choice.text, flora.traits)
+    result.readings[at] == reading.read(choice.text, flora.traits, result.glossary.definitions)
   }
 
-  readings = read_choices(reviewed, flora)
+  glossary = Glossary.new(reviewed.terms, flora.traits)
+  readings = read_choices(reviewed, flora, glossary.definitions)
   var findings = List<Finding>()
   for choice in 0..reviewed.choices.size {
     path = reviewed.path_to(choice)
@@ -57,11 +62,17 @@ pub fn Review.new(reviewed: Key, flora: Species) -> Review {
     pair_flags.push(examine_pair(fork, reviewed.is_unattached(pair), flora))
   }
 
-  Review { readings, findings, pair_flags, without_ending: without_ending(reviewed, flora.plants) }
+  Review {
+    glossary,
+    readings,
+    findings,
+    pair_flags,
+    without_ending: without_ending(reviewed, flora.plants),
+  }
 }
 
-pub fn read_choices(reviewed: Key, flora: Species) -> List<Reading> {
-  reviewed.choices.map(choice => reading.read(choice.text, flora.traits))
+pub fn read_choices(reviewed: Key, flora: Species, known: [Definition]) -> List<Reading> {
+  reviewed.choices.map(choice => reading.read(choice.text, flora.traits, known))
 }
 
 pub fn fork_at(reviewed: Key, pair: Size, readings: [Reading]) -> Fork {

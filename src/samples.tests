@@ -39,7 +39,7 @@ pub const hedgerow_csv = """
   """
 
 // Makes a key from a line for each choice, such as "Shrub > 2" or "Vine > Kudzu".
-pub fn key_of(lines: [Str]) -> Key {
+pub fn key_of(lines: [Str], terms: [Term] = []) -> Key {
   choices = lines.map(line => {
     (text, target) = line.cut_last('>')
     name = (target else "").trim()
@@ -54,11 +54,13 @@ pub fn key_of(lines: [Str]) -> Key {
     Choice { text: text.trim(), leads_to }
   })
 
-  Key.of("Weeds", choices) else panic("the test's key is well formed")
+  Key.of("Weeds", choices, terms) else panic("the test's key is well formed")
 }
 
 pub fn plant(name: Str) -> Size {
   flora.plants.find_where(each_plant => each_plant.name == name) else panic("no such plant")
 }
 
-pub fn draft_of(lines: [Str]) -> Draft { Draft.new(key_of(lines), Frozen.of(flora)) }
+pub fn draft_of(lines: [Str], terms: [Term] = []) -> Draft {
+  Draft.new(key_of(lines, terms), Frozen.of(flora))
+}

@@ -1,8 +1,10 @@
 // Decides which of a key's terms can be used with this species file, and what each one states.
 import ./key { Term }
+import ./phrase { Meaning }
 import ./profile { Statement }
 import ./reading { Reading }
 import ./species { Trait }
+import ./term_phrase { Definition }
 import ./values { Values }
 import ./words
 
@@ -14,8 +16,6 @@ pub table Refusal      | why: Str {
   unrecognized_meaning | "its meaning isn't wholly recognized without terms"
   several_traits       | "its meaning states more than one trait"
 }
-
-pub data Definition { term: Term, statement: Statement }
 
 pub data Glossary {
   // These are for the terms that can be used, in the key's order.
@@ -32,7 +32,7 @@ pub fn Glossary.new(terms: [Term], traits: [Trait]) -> Glossary {
     is_repeated = tally[words.texts(term.words)] > 1
     refusal = words_refusal(term.words, is_repeated, traits) else meaning_refusal(meant)
     if refusal is none {
-      made.definitions.push(Definition { term, statement: combined(meant) })
+      made.definitions.push(define(term, made.definitions.size, combined(meant), traits))
     }
 
     made.refusals.push(refusal)
@@ -61,6 +61,25 @@ fn meaning_refusal(meant: Reading) -> Refusal? {
 
 fn is_wholly_recognized(read: Reading) -> Bool {
   not read.stated.is_empty() and read.prose.all(prose => prose.reason is :remark)
+}
+
+fn define(term: Term, position: Size, take statement: Statement, traits: [Trait]) -> Definition {
+  written = words.texts(term.words)
+  listing = reading.listing(term.meaning, traits)
+  subject = term_phrase.subject_after(written, traits[statement.trait_id], traits)
+  Definition {
+    term,
+    words: written,
+    meant: listing.texts,
+    meaning: Meaning {
+      listed: listing.listed else statement.allowed,
+      lengths: listing.lengths,
+      statement,
+      is_negated: false,
+      subject,
+      terms: [position],
+    },
+  }
 }
 
 // Makes one statement of a meaning such as "Leaves over 5 cm, under 10 cm".

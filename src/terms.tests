@@ -22,7 +22,7 @@ expect refusal("Like bamboo", each("Herb; stems hollow", "Shrub with thorns")) =
 
 test "a meaning may have remarks, and say several things of one trait" {
   term = Term { words: "Leaves middling", meaning: "Leaves over 5 cm (a thumb), under 10 cm" }
-  statement = Glossary.new([term], flora.traits).definitions[0].statement
+  statement = Glossary.new([term], flora.traits).definitions[0].meaning.statement
   expect flora.traits[statement.trait_id].describe(statement.allowed)
     == "leaf length over 5 to under 10 cm"
 }
