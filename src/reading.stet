@@ -9,7 +9,7 @@ import ./months
 import ./phrase { Meaning, Outcome, Subject }
 import ./profile { Statement }
 import ./species { Kind, State, Trait, TraitId }
-import ./term_phrase { Definition }
+import ./term_phrase { Definition, Lead }
 import ./values { Span, Value, Values, largest }
 import ./words { Word }
 
@@ -65,6 +65,7 @@ type Reader {
   found: List<Found> = [],
   unread: List<(Piece, Reason)> = [],
   subject: Subject = :unstated,
+  lead: Lead = Lead {},
   // The clause has named a part other than the stems.
   has_named_part: Bool = false,
   // The clauses that have a word such as "wide".
@@ -78,7 +79,7 @@ fn Reader.new(text: Str, traits: [Trait], terms: [Definition]) -> Reader {
   var clause = 0
   for piece in take pieces {
     if replace(edit clause, piece.clause) != piece.clause {
-      (reader.subject, reader.has_named_part) = (:unstated, false)
+      (reader.subject, reader.lead, reader.has_named_part) = (:unstated, Lead {}, false)
     }
 
     if piece.is_remark { reader.unread.push((piece, :remark)) } else { reader.add(piece, traits) }
@@ -158,6 +159,8 @@ fn end_piece(
 }
 
 fn Reader.add(edit self, take piece: Piece, traits: [Trait]) {
+  if @lead.word.is_empty() { @lead.word = piece.words[0].text }
+
   var rest = piece
   while @add_up_to_joint(rest, traits) is some(remainder) { rest = remainder }
 
@@ -171,12 +174,18 @@ fn Reader.add(edit self, take piece: Piece, traits: [Trait]) {
 
   @unread.push((rest, reason))
   @move_past(rest, subject_after_prose(texts, traits, @subject), traits)
+
+  // "Hairy on the underside" is still about the leaves.
+  end = texts.find_where(word => word is "with" | "without" | "at" | "on" | "along")
+  @lead = @lead.after(texts[..end else texts.size], traits)
 }
 
-fn Reader.is_term(self, texts: [Text]) -> Bool { @terms.any(known => known.words == texts) }
+fn Reader.is_term(self, texts: [Text]) -> Bool {
+  term_phrase.find(texts, @lead, @terms) is not none
+}
 
 fn Reader.read_phrase(self, written: [Word], traits: [Trait]) -> Outcome {
-  term_phrase.read(written, traits, @subject, @terms)
+  term_phrase.read(written, traits, @subject, @lead, @terms)
 }
 
 fn Reader.move_past(edit self, piece: Piece, take subject: Subject, traits: [Trait]) {
@@ -262,6 +271,7 @@ fn Reader.accept(edit self, piece: Piece, meaning: Meaning, traits: [Trait]) -> 
 
   @found.push(next)
   @move_past(piece, meaning.subject, traits)
+  if meaning.subject is :part(part) { @lead = @lead.after(part, traits) }
   true
 }
 

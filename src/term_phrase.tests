@@ -61,3 +61,68 @@ test "a term that would be refused rules nothing out" {
     == all_but([])
   expect listed("Tree", [("Tree", "Vine")]) == ["Tree of heaven"]
 }
+
+expect listed("Woody plant; stems not prickly") == ["Amur honeysuckle", "Tree of heaven"]
+expect listed("{each("Not a", "Not", "Never a")} woody plant") == plainly("Herb or vine")
+
+expect listed(each("Leaves not in pairs", "Leaves never in pairs", "Not leaves in pairs"))
+  == all_but(["Amur honeysuckle"])
+
+expect listed("Leaves not longer than your hand")
+  == all_but(["Giant knotweed", "Giant hogweed", "Tree of heaven"])
+
+expect listed("Stems not prickly, solid")
+  == ["Purple loosestrife", "Garlic mustard", "Tree of heaven", "Kudzu", "Oriental bittersweet"]
+
+expect listed(each("Leaves in not pairs", "No woody plant", "Not not a climber", "Not"))
+  == all_but([])
+
+expect listed("Stems not smooth", [("Stems smooth", "No thorns")]) == plainly("With thorns")
+
+test "a term that looks like the denial of another is still itself" {
+  more = [("Leaves not in pairs", "Leaves whorled")]
+  expect listed(each("Leaves not in pairs", "Leaves undivided, not in pairs"), more)
+    == plainly("Leaves whorled")
+}
+
+expect listed("Woody plant or climber") == plainly("Not a herb")
+
+expect listed(each("Climber or tree", "Tree or a climber", "Tree, or climber", "Climber/tree"))
+  == ["Tree of heaven", "Kudzu", "Oriental bittersweet"]
+
+expect listed(each("Leaves in rings or alternate", "Leaves alternate or in rings"))
+  == all_but(["Amur honeysuckle"])
+
+expect listed("Shrub, leaves in rings or in pairs") == ["Amur honeysuckle"]
+
+expect listed(each("Not a woody plant or climber", "Not a tree or shrub or a climber"))
+  == plainly("Herb")
+
+expect listed("Leaves 1 or 2 cm long or longer than your hand")
+  == plainly("Leaves 1-2 cm or over 18 cm long")
+
+expect listed("Bush or sapling or climber", [("Bush", "Shrub"), ("Bush or sapling", "Tree")])
+  == plainly("Tree or vine")
+
+expect listed("Knee high or 7 m tall", [("Knee high", "50 cm tall")]) == all_but([])
+expect listed("Flowers white or green", [("Green", "Herb")]) == plainly("Flowers white or green")
+
+test "an or between traits, or beside anything else, isn't recognized" {
+  other = each("leaves in pairs", "stems hollow", "weed", "not a tree", "rarely tree", "or", "")
+  expect listed("Climber or {other}") == all_but([])
+  expect listed(each("Stems prickly or solid", "Without thorns or stems prickly")) == all_but([])
+}
+
+expect listed("Leaves undivided, longer than your hand") == ["Giant knotweed", "Himalayan balsam"]
+expect listed("Flowers white, in pairs") == plainly("Flowers white")
+
+expect listed("Leaves {each("glossy and dark", "hairy on the veins")}, in pairs")
+  == plainly("Leaves opposite")
+
+test "a first word is left out only in its own clause, while that's about the same part" {
+  between = each("; ", ", berries red, ", ", small red berries, ", ", leaf stalks red, ")
+  expect listed("Leaves undivided{between}in pairs") == plainly("Leaves simple")
+  expect listed("Leaves undivided, flowers white, in pairs")
+    == plainly("Leaves simple; flowers white")
+  expect listed("Not a climber, woody", [("Not woody", "Herb")]) == plainly("Not a vine")
+}
