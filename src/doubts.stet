@@ -2,8 +2,58 @@
 part of reading
 
 fn Reader.is_doubtful(self, found: Found, traits: [Trait]) -> Bool {
-  @unread.any(((piece, _)) => may_qualify(piece, found, @goes_on(piece, found, traits), traits))
-    or @found.any(other => may_share_words(other, found, traits))
+  @unread.any(((piece, _)) => {
+    may_qualify(piece, found, @goes_on(piece, found, traits), traits, @terms)
+      and not restates_term(piece, found, traits, @terms)
+  }) or @found.any(other => may_share_words(other, found, traits, @terms))
+}
+
+// Returns the terms for the statement's trait that these unread words may speak of.
+fn mentioned_terms(
+  texts: [Text],
+  found: Found,
+  traits: [Trait],
+  terms: [Definition],
+) -> List<Definition> {
+  terms.filter(known => {
+    known.meaning.statement.trait_id == found.stated.statement.trait_id
+      and known.is_mentioned(texts, found.first_word, traits)
+  })
+}
+
+// Is this a remark that only says the statement again, in terms or out of them, as in "Leaves in
+// pairs (opposite)" or "Leaves alternate (not in pairs)"?
+fn restates_term(piece: Piece, found: Found, traits: [Trait], terms: [Definition]) -> Bool {
+  if not piece.is_remark or terms.is_empty() { return false }
+
+  stated = found.stated.statement
+  subject: Subject = :part(phrase.part_words(traits[stated.trait_id]))
+  outcome = term_phrase.read(piece.words, traits, subject, Lead { word: found.first_word }, terms)
+  :recognized(remark) = outcome else return false
+  said = remark.statement.allowed
+  difference = if remark.is_negated {
+    stated.allowed.without(said)
+  } else {
+    said.without(stated.allowed)
+  }
+
+  (found.has_terms() or not remark.terms.is_empty())
+    and remark.statement.trait_id == stated.trait_id
+    and difference.is_empty()
+}
+
+fn Found.has_terms(self) -> Bool { not @stated.terms.is_empty() }
+
+// Could the words bring in a term that the statement doesn't allow, or cast doubt on one that it
+// does?
+fn may_name_term(piece: Piece, found: Found, traits: [Trait], terms: [Definition]) -> Bool {
+  texts = piece.texts()
+  mentioned_terms(texts, found, traits, terms).any(known => {
+    // "Vine (a climber on other plants)" is still a vine.
+    not piece.is_remark
+      or texts.any(word => words.is_hedge(word) or phrase.is_negation(word) or word == "or")
+      or not known.meaning.statement.allowed.without(found.stated.statement.allowed).is_empty()
+  })
 }
 
 // Do these unread words come straight after the statement, and name no other part of the plant?
@@ -15,16 +65,26 @@ fn Reader.goes_on(self, piece: Piece, found: Found, traits: [Trait]) -> Bool {
     return false
   }
 
-  // "Filled with pith" is still about the stems.
+  // A term such as "Stems prickly" may name another part than its trait does.
   texts = piece.texts()
   own_words = traits[found.stated.statement.trait_id].words
+    + found.stated.terms.flat_map(term => @terms[term].words)
+    + mentioned_terms(texts, found, traits, @terms).flat_map(known => known.words)
+
+  // "Filled with pith" is still about the stems.
   not texts[..texts.find("with") else texts.size].any(
     word => phrase.is_part(word) and not own_words.has(word)
   )
 }
 
 // Could these unread words allow something that the statement doesn't?
-fn may_qualify(piece: Piece, found: Found, goes_on: Bool, traits: [Trait]) -> Bool {
+fn may_qualify(
+  piece: Piece,
+  found: Found,
+  goes_on: Bool,
+  traits: [Trait],
+  terms: [Definition],
+) -> Bool {
   texts = piece.texts()
   is_condition = texts[0] is "if" | "when" | "otherwise" | "else" and not piece.is_remark
   if is_condition or texts[0] is "or" | "unless" | "except" { return true }
@@ -38,7 +98,11 @@ fn may_qualify(piece: Piece, found: Found, goes_on: Bool, traits: [Trait]) -> Bo
     return true
   }
 
-  if piece.clause == found.clause and may_list_other_traits(piece, found, traits) { return true }
+  if piece.clause == found.clause and may_list_other_traits(piece, found, traits, terms) {
+    return true
+  }
+
+  if may_name_term(piece, found, traits, terms) { return true }
 
   stated_trait = traits[found.stated.statement.trait_id]
   is_exception = goes_on and texts.any(word => words.marks_exception(word))
@@ -127,13 +191,13 @@ fn may_end_list(piece: Piece, found: Found, traits: [Trait]) -> Bool {
 }
 
 // In "stems hollow, leaves opposite or flowers white", any one of the three will do.
-fn may_list_other_traits(piece: Piece, found: Found, traits: [Trait]) -> Bool {
+fn may_list_other_traits(piece: Piece, found: Found, traits: [Trait], terms: [Definition]) -> Bool {
   if piece.is_remark or piece.is_attached or piece.start() < found.stated.start { return false }
 
   for at, word in piece.words {
     if word.text == "or"
-        and topic(piece.words[..at], traits) is some(before)
-        and topic(piece.words[at + 1..], traits) is some(after)
+        and topic(piece.words[..at], found.first_word, traits, terms) is some(before)
+        and topic(piece.words[at + 1..], found.first_word, traits, terms) is some(after)
         and before != after {
       return true
     }
@@ -143,9 +207,15 @@ fn may_list_other_traits(piece: Piece, found: Found, traits: [Trait]) -> Bool {
 }
 
 // Returns the words of the trait that these words state, or else the part that they name.
-fn topic(written: [Word], traits: [Trait]) -> List<Text>? {
-  if phrase.read(written, traits, :unstated) is :recognized(meaning) {
+fn topic(written: [Word], first_word: Str, traits: [Trait], terms: [Definition]) -> List<Text>? {
+  lead = Lead { word: first_word }
+  if term_phrase.read(written, traits, :unstated, lead, terms) is :recognized(meaning) {
     return traits[meaning.statement.trait_id].words
+  }
+
+  texts = written.map(word => word.text)
+  if terms.first_where(known => known.is_mentioned(texts, first_word, traits)) is some(known) {
+    return traits[known.meaning.statement.trait_id].words[..1]
   }
 
   named = try written.first_where(
@@ -171,7 +241,7 @@ fn Found.allows_none(self, traits: [Trait]) -> Bool {
 }
 
 // Could some words of the other statement be meant for this one too?
-fn may_share_words(other: Found, found: Found, traits: [Trait]) -> Bool {
+fn may_share_words(other: Found, found: Found, traits: [Trait], terms: [Definition]) -> Bool {
   if other.clause != found.clause or other.stated.start == found.stated.start { return false }
 
   is_earlier = other.stated.start < found.stated.start
@@ -186,9 +256,12 @@ fn may_share_words(other: Found, found: Found, traits: [Trait]) -> Bool {
     }
     // Neither "without thorns and tendrils" nor "tendrils and thorns absent" has any tendrils.
     :presence if is_bare(found.texts) => {
-      if is_earlier {
-        return other.is_negated or other.texts.any(word => word is "no" | "none")
+      // A term such as "Prickles" may be an item of such a list, but "Stems prickly" can't be.
+      if found.stated.terms.last() is some(term) and terms[term].describes_part(traits) {
+        return false
       }
+
+      if is_earlier { return other.may_deny(found) }
 
       other.allows_none(traits) and is_verdict(other.texts[other.texts.size - 1])
     }
@@ -201,6 +274,15 @@ fn may_share_words(other: Found, found: Found, traits: [Trait]) -> Bool {
     }
     else => false
   }
+}
+
+// A term says its own yes or no, so only a word such as "without" reaches it, or reaches out of it.
+fn Found.may_deny(self, later: Found) -> Bool {
+  if @has_terms() or later.has_terms() {
+    if @texts.any(word => word is "without" | "lacking") { return true }
+  }
+
+  (@is_negated and not later.has_terms()) or @texts.any(word => word is "no" | "none")
 }
 
 fn is_open_ended(span: Span) -> Bool { span.low == 0 or span.high == largest }

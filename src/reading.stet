@@ -48,10 +48,11 @@ data Piece {
 } where words.size > 0
 
 // `texts` are the words of its last phrase, without an "and" before them. If that uses a term,
-// `meant` are those of the term's meaning.
+// `meant` are those of the term's meaning. `first_word` is its clause's.
 data Found {
   stated: Stated,
   clause: Int,
+  first_word: Text,
   texts: List<Text>,
   meant: List<Text>,
   listed: Values,
@@ -237,6 +238,7 @@ fn Reader.accept(edit self, piece: Piece, meaning: Meaning, traits: [Trait]) -> 
       terms: meaning.terms,
     },
     clause: piece.clause,
+    first_word: @lead.word,
     texts: texts[if piece.words[0].text == "and" { 1 } else { 0 }..],
     meant,
     listed: meaning.listed,

@@ -11,6 +11,25 @@ import ./words { Word }
 pub data Definition { term: Term, words: List<Text>, meant: List<Text>, meaning: Meaning }
   where words.size > 0
 
+// Could these unrecognized words speak of the term, as "rarely in pairs" does? `first_word` is that
+// of the clause that they'd take back.
+pub fn Definition.is_mentioned(self, texts: [Text], first_word: Str, traits: [Trait]) -> Bool {
+  (first, rest) = (@words[0], @words[1..])
+  if not rest.all(word => texts.has(word)) { return false }
+  if texts.has(first) { return true }
+
+  // "Flowers in pairs" doesn't speak of leaves, nor "a garden plant" of a woody one.
+  rest is not [] | ["plant"]
+    and not (texts.first() is some(word) and phrase.names_part(word, traits))
+    and (phrase.names_part(first, traits)
+      or (first == first_word and not phrase.is_negation(first)))
+}
+
+// Do its words name a part and then say something of it?
+pub fn Definition.describes_part(self, traits: [Trait]) -> Bool {
+  phrase.names_part(@words[0], traits) and not phrase.names_part(@words[@words.size - 1], traits)
+}
+
 // Returns what later phrases are about, once a term with these words has stated the trait.
 pub fn subject_after(written: [Text], stated: Trait, traits: [Trait]) -> Subject {
   if written.find_where(word => phrase.names_part(word, traits)) is some(first) {

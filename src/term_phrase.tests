@@ -126,3 +126,58 @@ test "a first word is left out only in its own clause, while that's about the sa
     == plainly("Leaves simple; flowers white")
   expect listed("Not a climber, woody", [("Not woody", "Herb")]) == plainly("Not a vine")
 }
+
+test "an exception takes a term back, and a term may be the exception" {
+  text = each(
+    "Leaves in pairs, rarely alternate",
+    "Leaves in pairs (alternate above)",
+    "Leaves in pairs (usually)",
+    "Leaves in pairs (rarely in rings)",
+    "Leaves alternate, rarely in pairs",
+    "Leaves alternate; sometimes in pairs",
+    "Leaves alternate (in pairs below)",
+    "Leaves opposite (not always in pairs)",
+    "Leaves alternate, lower leaves in pairs",
+    "Leaves not in pairs, in rings or alternate",
+    "Leaves under 5 cm, lower ones longer than your hand",
+    "Stems prickly; stems rarely smooth",
+    "Thorns absent; lower stems prickly",
+    "Tree, seldom a climber",
+    "Soft green plant, rarely a woody plant",
+  )
+
+  expect listed(text) == all_but([])
+}
+
+expect listed("Shrub, leaves alternate, in pairs or in rings") == plainly("Shrub")
+
+test "an or between traits takes back the rest of its list" {
+  rest =
+    each("climber or leaves in pairs", "tall climber or petals 4", "stems prickly or stems solid")
+  expect listed("{each("Flowers yellow", "Leaves undivided")}, {rest}") == all_but([])
+  expect listed("Leaves undivided, {each("in pairs or", "or")} climber") == all_but([])
+}
+
+test "words that only say a term again, or are about something else, take nothing back" {
+  (text, meant) = each(
+    ("Leaves in pairs (opposite)", "Leaves opposite"),
+    ("Leaves opposite (in pairs)", "Leaves opposite"),
+    ("Leaves alternate (not in pairs)", "Leaves alternate"),
+    ("Leaves longer than your hand (over 20 cm)", "Leaves over 18 cm long"),
+    ("Stems prickly (thorns present), glossy", "Thorns present"),
+    ("Vine (a climber on other plants)", "Vine"),
+    ("Shrub or tree (woody)", "Shrub or tree"),
+    ("Woody plant, a garden plant", "Shrub or tree"),
+    ("Leaves alternate, flowers in pairs", "Leaves alternate"),
+  )
+
+  expect listed(text) == plainly(meant)
+}
+
+test "a denial at the head of a list may be meant for a term in it" {
+  more = [("Prickles", "Thorns present"), ("Without rings", "Leaves opposite or alternate")]
+  lead_in = each("Without white flowers", "No white flowers", "Without rings")
+  expect listed("{lead_in} and {each("prickles", "thorns")}", more) == listed(lead_in, more)
+  expect listed("Not a climber, prickles", more) == plainly("With thorns")
+  expect listed("Without white flowers, stems prickly") == plainly("Flowers not white; with thorns")
+}
