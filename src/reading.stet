@@ -166,8 +166,7 @@ fn Reader.add(edit self, take piece: Piece, traits: [Trait]) {
   while @add_up_to_joint(rest, traits) is some(remainder) { rest = remainder }
 
   texts = rest.texts()
-  continues = texts[0] is "or" | "and" and not @is_term(texts)
-  reason: Reason = match @read_phrase(rest.words[if continues { 1 } else { 0 }..], traits) {
+  reason: Reason = match @read_past_joint(rest, traits) {
     :recognized(meaning) => if @accept(rest, meaning, traits) { return } else { :unrecognized }
     :ambiguous(trait_ids) => :ambiguous(trait_ids)
     :unrecognized => :unrecognized
@@ -185,7 +184,28 @@ fn Reader.is_term(self, texts: [Text]) -> Bool {
   term_phrase.find(texts, @lead, @terms) is not none
 }
 
-fn Reader.read_phrase(self, written: [Word], traits: [Trait]) -> Outcome {
+// Reads the piece as one phrase.
+fn Reader.read_phrase(self, piece: Piece, traits: [Trait]) -> Outcome {
+  outcome = @read_words(piece.words, traits)
+  if outcome is :recognized(_) or not piece.is_attached or piece.words[0].text != "with" {
+    return outcome
+  }
+
+  // The "with" in "shrub with leaves in pairs" is no part of the term.
+  rest = @read_words(piece.words[1..], traits)
+  if rest is :recognized(meaning) and not meaning.terms.is_empty() { rest } else { outcome }
+}
+
+// Likewise, but passes over an "or" or an "and" that joins it to the phrase before.
+fn Reader.read_past_joint(self, piece: Piece, traits: [Trait]) -> Outcome {
+  if piece.words[0].text is "or" | "and" and not @is_term(piece.texts()) {
+    return @read_words(piece.words[1..], traits)
+  }
+
+  @read_phrase(piece, traits)
+}
+
+fn Reader.read_words(self, written: [Word], traits: [Trait]) -> Outcome {
   term_phrase.read(written, traits, @subject, @lead, @terms)
 }
 
@@ -204,17 +224,42 @@ fn Reader.move_past(edit self, piece: Piece, take subject: Subject, traits: [Tra
 fn Reader.add_up_to_joint(edit self, piece: Piece, traits: [Trait]) -> Piece? {
   texts = piece.texts()
   for at in 1..texts.size - 1 {
-    if texts[at] is not "and" | "with" | "without" { continue }
-    :recognized(meaning) = phrase.read(piece.words[..at], traits, @subject) else continue
+    if not is_joint(texts[at]) { continue }
+
+    head = Piece { ..piece, words: copy piece.words[..at] }
+    :recognized(meaning) = @read_phrase(head, traits) else continue
+    rest = Piece { ..piece, words: piece.words[at..], is_attached: texts[at] != "and" }
+
+    // The term in "leaves in pairs with one at the tip" is inside a longer phrase.
+    has_terms = not meaning.terms.is_empty()
+    if has_terms and not @begins_with_phrase(rest, meaning.subject, traits) { continue }
 
     // It isn't plain how far the "not" reaches in "not a shrub with thorns".
-    if meaning.is_negated and texts[at] != "and" { return none }
-    if @read_phrase(piece.words, traits) is :recognized(_) { return none }
-    if not @accept(Piece { ..piece, words: piece.words[..at] }, meaning, traits) { return none }
-    return Piece { ..piece, words: piece.words[at..], is_attached: texts[at] != "and" }
+    has_denial =
+      meaning.is_negated or (has_terms and texts[..at].any(word => phrase.is_negation(word)))
+    if has_denial and rest.is_attached { return none }
+    if @read_phrase(piece, traits) is :recognized(_) { return none }
+    if not @accept(head, meaning, traits) { return none }
+    return rest
   }
 
   none
+}
+
+fn is_joint(word: Str) -> Bool { word is "and" | "with" | "without" }
+
+// Would these words be recognized, up to a joint or their end, after a phrase about the subject?
+fn Reader.begins_with_phrase(self, piece: Piece, take subject: Subject, traits: [Trait]) -> Bool {
+  ahead = Reader { terms: @terms, subject, lead: @lead, clauses_with_width: [] }
+  for end in 2..=piece.words.size {
+    if piece.words.get(end) is some(next) and not is_joint(next.text) { continue }
+    if ahead.read_past_joint(Piece { ..piece, words: copy piece.words[..end] }, traits)
+        is :recognized(_) {
+      return true
+    }
+  }
+
+  false
 }
 
 // Adds the statement, or joins it to those before in a list such as "white, pink or red". Returns
@@ -239,7 +284,7 @@ fn Reader.accept(edit self, piece: Piece, meaning: Meaning, traits: [Trait]) -> 
     },
     clause: piece.clause,
     first_word: @lead.word,
-    texts: texts[if piece.words[0].text == "and" { 1 } else { 0 }..],
+    texts: texts[if texts is ["and", _, ..] { 1 } else { 0 }..],
     meant,
     listed: meaning.listed,
     lengths: meaning.lengths,

@@ -181,3 +181,29 @@ test "a denial at the head of a list may be meant for a term in it" {
   expect listed("Not a climber, prickles", more) == plainly("With thorns")
   expect listed("Without white flowers, stems prickly") == plainly("Flowers not white; with thorns")
 }
+
+test "a term is a phrase beside a joint, if the other side is one too" {
+  (text, meant) = each(
+    ("Woody plant with thorns and white flowers", "Shrub or tree with thorns and white flowers"),
+    ("Shrub with leaves in pairs", "Shrub with opposite leaves"),
+    ("Woody plant with leaves not in pairs", "Shrub or tree with leaves not opposite"),
+    ("Woody plant without thorns", "Shrub or tree without thorns"),
+    ("Leaves undivided and longer than your hand", "Leaves simple and over 18 cm long"),
+  )
+
+  expect listed(text) == plainly(meant)
+}
+
+test "otherwise it's inside a longer phrase" {
+  text = each(
+    "Leaves in pairs with one at the tip",
+    "Bracts and leaves in pairs",
+    "With leaves in pairs",
+    "Not a woody plant with thorns",
+    "Not woody with thorns",
+  )
+
+  expect listed(text, [("Not woody", "Herb")]) == all_but([])
+}
+
+expect listed("And, thorns", [("And", "Shrub")]) == plainly("Shrub with thorns")
