@@ -21,15 +21,16 @@ pub fn at_choice(written: Draft, choice: Size) -> Offer? {
     every prose in written.review.readings[partner(choice)].prose { prose.reason is :remark }
   }
 
-  flora = written.flora.value
+  (flora, terms) = (written.flora.value, written.review.glossary.definitions)
   path = written.key.path_to(choice)
   if not written.key.choices[choice].text.is_blank() {
-    return :next_pair(try suggest.best(flora, review.stated_along(path, written.review.readings)))
+    stated = review.stated_along(path, written.review.readings)
+    return :next_pair(try suggest.best(flora, stated, terms))
   }
 
   if written.key.choices[partner(choice)].text.is_blank() {
     before = review.stated_along(path[..path.size - 1], written.review.readings)
-    return :this_pair(try suggest.best(flora, before))
+    return :this_pair(try suggest.best(flora, before, terms))
   }
 
   // The opposite of two statements is that either fails, which a description can't state.
@@ -37,7 +38,7 @@ pub fn at_choice(written: Draft, choice: Size) -> Offer? {
   [statement] = other.statements() else return none
   if other.prose.any(prose => prose.reason is not :remark) { return none }
 
-  :opposite(try suggest.wording(contrast.opposite(statement, flora), flora))
+  :opposite(try suggest.wording(contrast.opposite(statement, flora), flora, terms))
 }
 
 // A next pair can only be added to a choice that leads nowhere.

@@ -6,7 +6,9 @@ import ./months { Month }
 import ./profile { Profile, Statement }
 import ./reading
 import ./species { Species, State, Trait, TraitId }
+import ./term_phrase { Definition }
 import ./values { Span, Value, Values, largest }
+import ./words
 
 // A plant that's variable or unknown for the trait is counted on both sides.
 pub data Side { text: Text, plant_count: Int }
@@ -18,19 +20,19 @@ data Split { first: Statement, second: Statement, first_count: Int, second_count
 const max_states_to_search = 8
 
 // Returns none if no trait would leave fewer plants on both sides.
-pub fn best(flora: Species, statements: [Statement]) -> Suggestion? {
+pub fn best(flora: Species, statements: [Statement], terms: [Definition] = []) -> Suggestion? {
   // This is about the words, as the editor will read them once they're in the key.
   claim if result is some(found) {
     Sides {
       before: statements,
-      first: reading.read(found.first.text, flora.traits).said(),
-      second: reading.read(found.second.text, flora.traits).said(),
+      first: reading.read(found.first.text, flora.traits, terms).said(),
+      second: reading.read(found.second.text, flora.traits, terms).said(),
     }.is_clean(flora.plants)
   }
 
   for split in useful_splits(flora, statements) {
-    first = wording(split.first, flora) else continue
-    second = wording(split.second, flora) else continue
+    first = wording(split.first, flora, terms) else continue
+    second = wording(split.second, flora, terms) else continue
     proof dividing_is_clean(flora.plants, statements, split.first, split.second)
     return Suggestion {
       first: Side { text: first, plant_count: split.first_count },
@@ -62,15 +64,22 @@ fn useful_splits(flora: Species, statements: [Statement]) -> List<Split> {
   splits
 }
 
-// Writes the statement as a choice. Returns none if the words wouldn't be read back as the same
-// statement, as when a species file gives a state the name of its trait.
-pub fn wording(statement: Statement, flora: Species) -> Text? {
-  claim if result is some(text) { reading.read(text, flora.traits).said() == [statement] }
+// Writes the statement as a choice, in the words of the first term that means just that. Returns
+// none if its plain words wouldn't be read back as the same statement, as when a species file gives
+// a state the name of its trait. So terms never change which split is chosen.
+pub fn wording(statement: Statement, flora: Species, terms: [Definition]) -> Text? {
+  claim if result is some(text) {
+    reading.read(text, flora.traits, terms).said() == [statement]
+  }
 
   described = flora.traits[statement.trait_id].describe(statement.allowed)
   initial = unicode.first_graphemes(described, 1)
-  text = unicode.upper(initial) + described[initial.size..]
-  if reading.read(text, flora.traits).statements() == [statement] { text } else { none }
+  plain = unicode.upper(initial) + described[initial.size..]
+  if reading.read(plain, flora.traits).statements() != [statement] { return none }
+
+  known = terms.first_where(candidate => candidate.meaning.statement == statement)
+  text = if known is some(found) { words.tidy(found.term.words) } else { plain }
+  if reading.read(text, flora.traits, terms).statements() == [statement] { text } else { none }
 }
 
 spec fn is_in_use(known: [Values], value: Int) -> Bool {

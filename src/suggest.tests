@@ -1,6 +1,8 @@
 import ./contrast { Fork }
+import ./key { Term }
 import ./samples
 import ./species_file
+import ./terms { Glossary }
 
 fn suggested(file: Str, path: Str = "") -> Text {
   flora = species_file.parse(file)
@@ -153,4 +155,33 @@ test "however many states there are, two plants that share none can be divided" 
   can_divide = records.any(one => records.any(other => not one.any(state => other.has(state))))
   expect (suggested(file) != "none") == can_divide
   _ = follow_suggestions(species_file.parse(file), [])
+}
+
+fn worded(file: Str, terms: [(Str, Str)]) -> (Text, Text)? {
+  flora = species_file.parse(file)
+  glossary = Glossary.new(terms.map(((own, meaning)) => Term { words: own, meaning }), flora.traits)
+  found = try best(flora, [], glossary.definitions)
+  (found.first.text, found.second.text)
+}
+
+test "a side takes the words of the first term that means exactly that" {
+  terms = [
+    ("Broken", "Habit weed"),
+    ("Not climbing", "Not a vine"),
+    ("Big", "Tree"),
+    ("Woody", "Shrub or tree"),
+    ("Stiff", "Tree or shrub"),
+  ]
+
+  expect worded("name,habit\nA,tree\nB,vine\nC,vine\nD,shrub", terms) == ("Woody", "Habit vine")
+  expect worded("name,habit\nA,vine\nB,tree\nC,?", terms) == ("Habit vine", "Not climbing")
+  expect worded("name,height (m)\nA,1-3.5\nB,12", [("Towering", "Over 1000 cm tall")])
+    == ("Height up to 10 m", "Towering")
+}
+
+test "terms never change the split" {
+  expect worded("name,habit\nA,habit\nB,vine", [("Clinging", "Vine"), ("Habit habit", "Not vine")])
+    is none
+  expect worded("name,flower colour\nA,white\nB,red\nC,red\nD,pink", [("Pink", "Flowers red")])
+    == ("Flower colour white or pink", "Pink")
 }

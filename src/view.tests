@@ -1,7 +1,7 @@
 // A Session runs the view with no terminal.
 import unicode
 import ./key { Key }
-import ./samples { flora, hedgerow_csv, key_of, riverside_csv }
+import ./samples { flora, hedgerow_csv, key_of, riverside_csv, volunteer_terms }
 import ./species_file
 
 const up = "\x1b[A"
@@ -223,7 +223,7 @@ test "a blank choice is offered the opposite of its partner" {
 }
 
 test "the suggestions alone write a whole key with no flags" {
-  var screen = Screen()
+  var screen = Screen(key_of(["", ""], volunteer_terms[..each(0, 8)]))
   for _ in 0..15 {
     _ = screen.press(ctrl_t)
     if messages.severities(screen.state.draft.value, screen.state.choice).is_empty() {
@@ -278,4 +278,15 @@ test "a remark doesn't stop the opposite from being offered" {
   var screen = Screen()
   _ = screen.press("Stems hollow (snap one){down}{ctrl_t}")
   expect screen.texts()[1] == "Stem not hollow"
+}
+
+test "a suggestion and an opposite are shown and written in my words" {
+  var screen = Screen(key_of(["", ""], volunteer_terms))
+  expect screen.press("").contains("^T writes this pair: Soft green plant (6 plants)")
+  _ = screen.press(ctrl_t)
+  expect screen.texts() == ["Soft green plant", "Habit shrub or tree or vine"]
+
+  screen = Screen(key_of(["No thorns", ""], volunteer_terms))
+  _ = screen.press(down + ctrl_t)
+  expect screen.texts() == ["No thorns", "Stems prickly"]
 }
