@@ -1,10 +1,10 @@
 // A key together with its review, which is worked out once for each edit.
-import ./key { Key }
+import ./key { Key, Term }
 import ./profile { Statement }
 import ./reading
 import ./review { Review }
 import ./species { Species }
-import ./terms { Glossary }
+import ./terms { Glossary, Refusal }
 
 pub type Draft {
   pub readonly key: Key,
@@ -37,6 +37,16 @@ pub fn Draft.stated_at(self, choice: Size, caret: Size) -> List<Statement> {
   begun = @review.readings[choice].stated.filter(stated => stated.start < caret)
   review.stated_along(path[..path.size - 1], @review.readings)
     + begun.map(stated => stated.statement)
+}
+
+// Returns the terms that would now be refused, as when the species file has changed.
+pub fn Draft.ignored_terms(self) -> List<(Term, Refusal)> {
+  var ignored = List<(Term, Refusal)>()
+  for at, term in @key.terms {
+    if @review.glossary.refusals[at] is some(refusal) { ignored.push((term, refusal)) }
+  }
+
+  ignored
 }
 
 // Writes what the statements add up to, with an item for each trait.

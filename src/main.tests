@@ -4,7 +4,7 @@ import server/scenarios {
   CommandResult, HostProcess, becomes_true, main_host, read_file, run_command, start_command,
   write_file,
 }
-import ./samples { hedgerow_csv, riverside_csv }
+import ./samples { hedgerow_csv, key_of, plants_csv, riverside_csv, volunteer_terms }
 
 const plants = "name,habit\nIvy,vine\nGorse,shrub\n"
 
@@ -362,7 +362,7 @@ test "an edited key is rescued on quitting, if its file was changed after the la
 test "a key that wasn't edited isn't rescued, whatever became of its file" with scenarios {
   with_files(() => {
     if each(true, false) {
-      write_file("key.json", key_file.encode(samples.key_of(["Vine", ""])))
+      write_file("key.json", key_file.encode(key_of(["Vine", ""])))
     }
 
     editor = start_editor()
@@ -383,5 +383,69 @@ test "an edited key whose file was removed is saved again on quitting" with scen
     main_host().edit_disk(disk => disk.files.retain((name, _) => name != "key.json"))
     Stop.ctrl_q.apply(editor)
     expect editor.exit_code() == 0 and first_choice("key.json") == "Shrub"
+  })
+}
+
+// The files are the example's plants, and a key with the volunteers' terms.
+fn with_terms(lines: [Str], scene: fn()) {
+  with_files(() => {
+    write_file("plants.csv", plants_csv)
+    write_file("key.json", key_file.encode(key_of(lines, volunteer_terms)))
+    scene()
+  })
+}
+
+test "a term whose column is gone is kept, but ignored with a warning" with scenarios {
+  with_terms(["Stems prickly", ""], () => {
+    file = plants_csv.utf8_lossy()
+    write_file("plants.csv", file.replace(",Thorns", "").replace(",yes,", ",").replace(",no,", ","))
+    checked = run_command("plants.csv key.json --check")
+    expect checked.exit_code == 1
+      and checked.stdout.starts_with(
+        "! The term “Stems prickly” is ignored, since its meaning isn't wholly recognized without terms.\n"
+      )
+
+    editor = start_editor()
+    press(editor, "", "Possible: 12 of 12")
+    press(editor, "\x1b[BHerb", "! Ignored terms (F4 says why): “Stems prickly”")
+    Stop.ctrl_q.apply(editor)
+    expect editor.exit_code() == 0 and is_on_disk(`"text": "Herb"`)
+
+    write_file("plants.csv", file)
+    expect_listed(start_editor(), ["Japanese barberry", "Multiflora rose"])
+  })
+}
+
+fn expect_listed(editor: HostProcess, names: [Str]) {
+  press(editor, "", "Possible: {names.size} of 12")
+  for name in names { press(editor, "", "│{name}") }
+}
+
+test "an ignored term doesn't make a finished key a draft" with scenarios {
+  with_files(() => {
+    write_file(
+      "key.json",
+      key_file.encode(key_of(["Climber > Ivy", "Shrub > Gorse"], volunteer_terms)),
+    )
+    printed = run_command("plants.csv key.json --print")
+    expect printed.stdout.contains("1a  Climber ...") and not printed.stdout.contains("DRAFT")
+    expect run_command("plants.csv key.json --check").exit_code == 1
+  })
+}
+
+test "the terms are rescued with the key" with scenarios {
+  with_terms(["", ""], () => {
+    editor = start_editor()
+    editor.type_text("Climber")
+    expect becomes_true(1s, () => is_on_disk(`"text": "Climber"`))
+
+    write_file("key.json", "theirs")
+    Stop.ctrl_q.apply(editor)
+    expect editor.exit_code() == 2 and read_file("key.json") == "theirs"
+    expect read_file("fieldkey-rescue-1.json")
+      == key_file.encode(key_of(["Climber", ""], volunteer_terms))
+
+    rescued = start_command("plants.csv fieldkey-rescue-1.json", has_terminal: true)
+    expect_listed(rescued, ["Kudzu", "Oriental bittersweet"])
   })
 }

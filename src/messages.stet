@@ -4,6 +4,7 @@ import ./key { label }
 import ./profile
 import ./reading { Prose }
 import ./review { Flag, PairFlag }
+import ./words
 
 // These are in the order that they're shown. A hint isn't a flag, and needs nothing done.
 pub table Severity | mark: Str {
@@ -56,7 +57,8 @@ pub fn at_choice(written: Draft, choice: Size) -> List<Message> {
   (flagged + hints).sorted_by(message => Int(message.severity))
 }
 
-// Returns a message for every flag, in the key's order, and for each plant that has no ending.
+// Returns a message for each term that's ignored, for every flag, in the key's order, and for each
+// plant that has no ending.
 pub fn for_key(written: Draft) -> List<Message> {
   claim if result.is_empty() {
     written.review.without_ending.is_empty()
@@ -64,7 +66,7 @@ pub fn for_key(written: Draft) -> List<Message> {
       and every flags in written.review.pair_flags { flags.is_empty() }
   }
 
-  var all = List<Message>()
+  var all = for_terms(written)
   for pair in 0..written.key.pair_count() {
     all += for_pair(written, pair)
       + for_choice(written, 2 * pair)
@@ -79,6 +81,13 @@ pub fn for_key(written: Draft) -> List<Message> {
   }
 
   all
+}
+
+pub fn for_terms(written: Draft) -> List<Message> {
+  written.ignored_terms().map(((term, refusal)) => Message {
+    severity: :warning,
+    text: "The term “{words.tidy(term.words)}” is ignored, since {refusal.why}.",
+  })
 }
 
 fn for_choice(written: Draft, choice: Size) -> List<Message> {

@@ -3,7 +3,7 @@ import ./draft { Draft }
 import ./key { Choice, Destination, Key, Term }
 import ./species_file
 
-const plants_csv: [u8] = embed "../example/plants.csv"
+pub const plants_csv: [u8] = embed "../example/plants.csv"
 
 pub const flora = species_file.parse(plants_csv.utf8_lossy())
 

@@ -6,6 +6,7 @@ import ./dialogs
 import ./key
 import ./key_pane
 import ./messages { Severity }
+import ./words
 
 const muted = Style { dim: true }
 
@@ -46,6 +47,14 @@ fn status_line(state: App, save_error: Str, rescue_report: Str) {
     ui.text("Not saved: {save_error}\n{rescue_report}", style: key_pane.severity_style(:mistake))
   }
 
+  ignored = state.draft.ignored_terms().map(((term, _)) => "“{words.tidy(term.words)}”")
+  if not ignored.is_empty() {
+    ui.label(
+      " {Severity.warning.mark} Ignored terms (F4 says why): {ignored.join(", ")}",
+      style: key_pane.severity_style(:warning),
+    )
+  }
+
   if not state.notice.is_empty() {
     return ui.label(" {state.notice}", style: Style { color: :green })
   }
@@ -58,6 +67,7 @@ fn status_line(state: App, save_error: Str, rescue_report: Str) {
 
 fn heading(state: App) {
   flags = messages.all_severities(state.draft.value)
+    + messages.for_terms(state.draft.value).map(message => message.severity)
   plant_count = state.draft.flora.plants.size
   keyed_count = plant_count - state.draft.review.without_ending.size
   ui.row(gap: 2, padding: (1, 0), () => {
