@@ -1,12 +1,13 @@
 // The editor's state, and what the user can do to it. There are no ports here.
 import extra/tui { Editor, Event }
 import ./draft { Draft }
-import ./key { Key, is_renumbered, moved }
+import ./key { Key, Term, is_renumbered, moved }
 import ./messages
 import ./offer { Offer }
 import ./outlook { Outlook }
 import ./review { own_fork }
 import ./species { Species }
+import ./terms { Refusal }
 import ./words
 
 // The state is copied for each event, so whatever is large is Frozen.
@@ -30,7 +31,18 @@ pub type App {
 
 data Version { key: Key, choice: Size }
 
-pub type Dialog = destination(Picker) | title(Text) | help | traits | flags | preview
+pub type Dialog =
+  | destination(Picker)
+  | title(Text)
+  | help
+  | traits
+  | flags
+  | preview
+  | terms(selected: Size)
+  | term(TermForm)
+
+// `at` is a position among the terms, or their number for a new one.
+pub data TermForm { at: Size, term: Term, refusal: Refusal? = none }
 
 pub data Picker { filter: Text = "", selected: Size = 0 }
 
@@ -243,4 +255,42 @@ pub fn App.set_title(edit self, title: Str) {
   var edited = @draft.key
   edited.title = words.tidy(title)
   @change(edited, @choice)
+}
+
+// Opens the form for the term at this position, or for a new one after the last.
+pub fn App.open_term(edit self, at: Size) {
+  @dialog = :term(
+    if at < @draft.key.terms.size {
+      TermForm { at, term: @draft.key.terms[at], refusal: @draft.review.glossary.refusals[at] }
+    } else {
+      unrecognized =
+        @draft.review.readings[@choice].first_unrecognized(@draft.key.choices[@choice].text)
+      TermForm { at, term: Term { words: unrecognized else "", meaning: "" } }
+    }
+  )
+}
+
+// Changes the term at this position, or adds one after the last, unless it's refused.
+pub fn App.set_term(edit self, at: Size, term: Term) -> Refusal? {
+  require at <= @draft.key.terms.size
+  claim @draft.key.choices == (old @draft).key.choices
+  claim if result is not none { identical(self, old self) }
+
+  var edited = @draft.key
+  tidied = Term { words: words.tidy(term.words), meaning: words.tidy(term.meaning) }
+  if at < edited.terms.size { edited.terms[at] = tidied } else { edited.terms.push(tidied) }
+
+  changed = @reviewed(edited)
+  if changed.review.glossary.refusals[at] is some(refusal) { return refusal }
+  @change_to(changed, @choice)
+  none
+}
+
+pub fn App.remove_term(edit self, at: Size) {
+  claim @draft.key.choices == (old @draft).key.choices
+
+  var edited = @draft.key
+  removed = edited.terms.remove(at)
+  @change(edited, @choice)
+  @notice = "Removed “{words.tidy(removed.words)}”. Ctrl-Z brings it back."
 }

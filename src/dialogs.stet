@@ -7,6 +7,7 @@ import ./key_pane
 import ./messages { Message }
 import ./printing
 import ./species { Species }
+import ./term_dialogs
 import ./values { Values }
 
 const help = """
@@ -26,6 +27,7 @@ const help = """
   Shift-Up, Down   scroll the possible plants
   Ctrl-Z, Ctrl-Y   undo, redo
   F2, F3, F4       set the title, list the traits, list all the flags
+  F5               teach it my own words, such as "Leaves in pairs"
   Ctrl-P           see the key as it will be printed
   Ctrl-Q           quit. The key is saved as you type
 
@@ -36,6 +38,8 @@ pub fn show(edit state: App) {
   match state.dialog else return {
     :destination(picker) => pick_destination(edit state, picker)
     :title(typed) => edit_title(edit state, typed)
+    :terms(selected) => term_dialogs.show_list(edit state, selected)
+    :term(form) => term_dialogs.show_form(edit state, form)
     :help => show_lines(edit state, "Help", help)
     :preview => {
       show_lines(

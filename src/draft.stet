@@ -49,6 +49,12 @@ pub fn Draft.ignored_terms(self) -> List<(Term, Refusal)> {
   ignored
 }
 
+// Counts the choices in which the term is recognized.
+pub fn Draft.use_count(self, term: Term) -> Int {
+  position = @review.glossary.definitions.find_where(known => known.term == term) else return 0
+  @review.readings.count(read => read.stated.any(stated => stated.terms.has(position)))
+}
+
 // Writes what the statements add up to, with an item for each trait.
 pub fn Draft.summary(self, statements: [Statement]) -> List<Text> {
   profile.gather(statements).allowed

@@ -92,8 +92,10 @@ test "Ctrl-Q cancels a dialog, and quits" with scenarios {
   })
 }
 
-// These are Enter, F1 to F4 and Ctrl-P.
-const dialog_keys: List<Text> = ["\r", "\x1bOP", "\x1bOQ", "\x1bOR", "\x1bOS", "\x10"]
+// These are Enter, F1 to F5, F5 with Ctrl-N, and Ctrl-P.
+const dialog_keys: List<Text> = [
+  "\r", "\x1bOP", "\x1bOQ", "\x1bOR", "\x1bOS", "\x1b[15~", "\x1b[15~\x0e", "\x10",
+]
 
 test "Ctrl-Q quits from any dialog, and keeps nothing that was typed there" with scenarios {
   with_files(() => {
@@ -447,5 +449,24 @@ test "the terms are rescued with the key" with scenarios {
 
     rescued = start_command("plants.csv fieldkey-rescue-1.json", has_terminal: true)
     expect_listed(rescued, ["Kudzu", "Oriental bittersweet"])
+  })
+}
+
+test "a term is there next time, and the page has my words and not their meaning" with scenarios {
+  with_files(() => {
+    write_file("plants.csv", plants_csv)
+    editor = start_editor()
+    press(editor, "Leaves in pairs (look at the stem)\x1b[15~\x0e\rLeaves opposite\r", "1 choice")
+    Stop.ctrl_q.apply(editor)
+    expect_listed(start_editor(), ["Himalayan balsam", "Purple loosestrife", "Amur honeysuckle"])
+
+    page = run_command("plants.csv key.json --print").stdout
+    expect page.contains("Leaves in pairs (look at the stem)") and not page.contains("opposite")
+  })
+}
+
+test "the check uses the terms" with scenarios {
+  with_terms(["Climber > Tree of heaven", "Woody plant"], () => {
+    expect run_command("plants.csv key.json --check").stdout.contains("✗ 1a contradicts the record")
   })
 }

@@ -111,6 +111,29 @@ pub fn read(text: Str, traits: [Trait], terms: [Definition] = []) -> Reading {
   reading
 }
 
+// Returns the first phrase of the text that wasn't recognized, without its remarks, or an "and" or
+// an "or" before it.
+pub fn Reading.first_unrecognized(self, text: Str) -> Text? {
+  prose = try @prose.first_where(found => found.reason is :unrecognized | :ambiguous(_))
+  var written = text[prose.start..prose.end], kept = "", depth = 0
+  if words.split(written) is [first, _, ..] and first.text is "and" | "or" {
+    written = written[first.end..]
+  }
+
+  for char in written.chars {
+    if char is '(' | '[' {
+      depth += 1
+    } else if depth > 0 and char is ')' | ']' {
+      depth -= 1
+      kept.push(' ')
+    } else if depth == 0 {
+      kept.push_char(char)
+    }
+  }
+
+  words.tidy(kept)
+}
+
 // How a term's meaning is worded, so that the term joins a list as its meaning would. `listed` is
 // none for a denial, or for several statements.
 pub data Listing { texts: List<Text>, listed: Values? = none, lengths: List<Value?> = [none] }

@@ -17,6 +17,8 @@ pub table Refusal      | why: Str {
   several_traits       | "its meaning states more than one trait"
 }
 
+pub fn Refusal.is_of_words(self) -> Bool { self is not :unrecognized_meaning | :several_traits }
+
 pub data Glossary {
   // These are for the terms that can be used, in the key's order.
   definitions: List<Definition> = [],

@@ -166,6 +166,7 @@ fn handle_keys(edit state: App) {
   if ui.is_pressed(:function(2)) { state.dialog = :title(state.draft.key.title) }
   if ui.is_pressed(:function(3)) { state.dialog = :traits }
   if ui.is_pressed(:function(4)) { state.dialog = :flags }
+  if ui.is_pressed(:function(5)) { state.dialog = :terms(0) }
   if ui.is_pressed(:char('p'), mods: :ctrl) { state.dialog = :preview }
 
   // This comes last, since the line editor has its own uses for some of the keys above.

@@ -1,6 +1,6 @@
 // A Session runs the view with no terminal.
 import unicode
-import ./key { Key }
+import ./key { Key, Term }
 import ./samples { flora, hedgerow_csv, key_of, riverside_csv, volunteer_terms }
 import ./species_file
 
@@ -185,6 +185,8 @@ const any_keys: List<Text> = [
   ctrl_x,
   ctrl_y,
   ctrl_z,
+  f5,
+  "{f5}{ctrl_n}Twining\rVine\r",
 ]
 
 test "whatever is pressed, on a screen of any size, can be undone" (
@@ -200,7 +202,7 @@ test "whatever is pressed, on a screen of any size, can be undone" (
   }
 
   for _ in 0..2 * pressed.size { screen.state.undo() }
-  expect screen.is_at(lines)
+  expect screen.state.draft.key == key_of(lines)
 }
 
 test "a suggestion becomes the next pair, ending where one plant is left" {
@@ -289,4 +291,94 @@ test "a suggestion and an opposite are shown and written in my words" {
   screen = Screen(key_of(["No thorns", ""], volunteer_terms))
   _ = screen.press(down + ctrl_t)
   expect screen.texts() == ["No thorns", "Stems prickly"]
+}
+
+const f5 = "\x1b[15~"
+const ctrl_u = "\x15"
+const escape = "\x1b"
+
+fn Screen.listed(self) -> List<Text> { @state.outlook().possible.map(at => flora.plants[at].name) }
+
+test "a new term starts as the unrecognized words, and is one step of undo" {
+  text = "Leaves in pairs (look at the stem)"
+  paired: List<Text> = ["Himalayan balsam", "Purple loosestrife", "Amur honeysuckle"]
+  var screen = Screen()
+  expect screen.press(text).contains("Possible: 12 of 12")
+
+  shown = screen.press("{f5}{ctrl_n}\rLeaves opposite\r")
+  expect screen.state.draft.key.terms == volunteer_terms[..1] and screen.listed() == paired
+  expect shown.contains("1 choice") and shown.contains("Possible: 3 of 12")
+
+  if each(true, false) { _ = screen.press(escape) }
+  expect screen.press(ctrl_z).contains("Possible: 12 of 12") and screen.is_at([text, ""])
+  expect screen.press(ctrl_y).contains("Possible: 3 of 12") and screen.is_at([text, ""])
+}
+
+test "the words that a new term starts as have no remarks" {
+  (text, expected) = each(
+    ("Shrub; leaves (the [very] lowest) heart-shaped, smelly", "leaves heart-shaped"),
+    ("Flowers white (usually); climber and smelly", "climber and smelly"),
+    ("Shrub and smelly", "smelly"),
+    ("Climber (twining)", ""),
+  )
+
+  var screen = Screen(key_of([text, ""], volunteer_terms))
+  _ = screen.press(f5 + ctrl_n)
+  expect screen.state.dialog is some(:term(form)) and form.term.words == expected
+}
+
+test "a term is cyan, and is counted once for each choice that uses it" {
+  lines: List<Str> = ["Climber, climber; pretty", "Not a climber or tree", "Tall climber", ""]
+  var screen = Screen(key_of(lines, volunteer_terms))
+  runs = screen.frame().runs().flat_map(row => row)
+  expect runs.filter(run => run.style == Style { color: :cyan }).map(run => run.text)
+    == ["Climber", "climber", "Not a climber or tree"]
+
+  shown = screen.press(f5)
+  expect shown.lines()
+    .any(line => ["Climber", "Vine", "2 choices"].all(cell => line.contains(cell)))
+  expect shown.count("0 choices") == 7
+}
+
+test "a refused term says why, and can be corrected" {
+  (own, meaning, why) = each(
+    ("Leaves opposite", "Tree", "its words are recognized"),
+    ("leaves  IN pairs", "Tree", "its words are another term's"),
+    ("Tall, woody", "Tree", "its words have a comma"),
+    ("", "Tree", "its words are empty"),
+    ("Like bamboo", "Leaves hairy", "its meaning isn't wholly recognized"),
+    ("Like bamboo", "Woody plant", "its meaning isn't wholly recognized"),
+    ("Like bamboo", "Herb; stems hollow", "its meaning states more than one trait"),
+  )
+
+  var screen = Screen(key_of(["", ""], volunteer_terms))
+  expect screen.press("{f5}{ctrl_n}{own}\r{meaning}\r").contains("Refused, since {why}")
+  expect screen.state.draft.key.terms == volunteer_terms and not screen.state.was_edited()
+
+  // The caret is in the field that was wrong.
+  _ = screen.press(ctrl_u + if meaning == "Tree" { "Like bamboo\r\r" } else { "Tree\r" })
+  expect screen.state.draft.key.terms
+    == volunteer_terms + [Term { words: "Like bamboo", meaning: "Tree" }]
+}
+
+test "changing or removing a term updates the flags, and no choice" {
+  lines: List<Str> = ["Climber > Tree of heaven", "Woody plant"]
+  var screen = Screen(key_of(lines, volunteer_terms))
+  expect screen.press("").contains("1a contradicts the record")
+
+  _ = screen.press("{f5}{down.repeat(6)}\r\r or tree\r")
+  shown = screen.press(escape)
+  expect shown.contains("Pair 1 overlaps") and not shown.contains("contradicts")
+
+  _ = screen.press("{f5}{down.repeat(6)}{ctrl_x}")
+  expect not screen.press(escape).contains("overlaps") and screen.state.draft.key.terms.size == 7
+  expect screen.is_at(lines) and screen.press(ctrl_z).contains("Pair 1 overlaps")
+  expect screen.press(ctrl_z).contains("1a contradicts the record")
+}
+
+test "an ignored term is listed as such, and opens with the reason" {
+  var screen = Screen(key_of(["", ""], [Term { words: "Furry", meaning: "Leaves hairy" }]))
+  expect screen.press(f5).contains("ignored") and screen.press("\r").contains("its meaning isn't")
+  _ = screen.press(escape)
+  expect not screen.press(ctrl_x).contains("Ignored terms")
 }
