@@ -189,7 +189,7 @@ fn Reader.add(edit self, take piece: Piece, traits: [Trait]) {
   while @add_up_to_joint(rest, traits) is some(remainder) { rest = remainder }
 
   texts = rest.texts()
-  reason: Reason = match @read_past_joint(rest, traits) {
+  reason: Reason = match @read_past_joint(rest.words, rest.is_attached, traits) {
     :recognized(meaning) => if @accept(rest, meaning, traits) { return } else { :unrecognized }
     :ambiguous(trait_ids) => :ambiguous(trait_ids)
     :unrecognized => :unrecognized
@@ -203,29 +203,27 @@ fn Reader.add(edit self, take piece: Piece, traits: [Trait]) {
   @lead = @lead.after(texts[..end else texts.size], traits)
 }
 
-fn Reader.is_term(self, texts: [Text]) -> Bool {
-  term_phrase.find(texts, @lead, @terms) is not none
+fn Reader.is_term(self, written: [Word]) -> Bool {
+  term_phrase.find(written.map(word => word.text), @lead, @terms) is not none
 }
 
-// Reads the piece as one phrase.
-fn Reader.read_phrase(self, piece: Piece, traits: [Trait]) -> Outcome {
-  outcome = @read_words(piece.words, traits)
-  if outcome is :recognized(_) or not piece.is_attached or piece.words[0].text != "with" {
-    return outcome
-  }
+// Reads the words as one phrase. `is_attached` is as in a Piece.
+fn Reader.read_phrase(self, written: [Word], is_attached: Bool, traits: [Trait]) -> Outcome {
+  outcome = @read_words(written, traits)
+  if outcome is :recognized(_) or not is_attached or written[0].text != "with" { return outcome }
 
   // The "with" in "shrub with leaves in pairs" is no part of the term.
-  rest = @read_words(piece.words[1..], traits)
+  rest = @read_words(written[1..], traits)
   if rest is :recognized(meaning) and not meaning.terms.is_empty() { rest } else { outcome }
 }
 
 // Likewise, but passes over an "or" or an "and" that joins it to the phrase before.
-fn Reader.read_past_joint(self, piece: Piece, traits: [Trait]) -> Outcome {
-  if piece.words[0].text is "or" | "and" and not @is_term(piece.texts()) {
-    return @read_words(piece.words[1..], traits)
+fn Reader.read_past_joint(self, written: [Word], is_attached: Bool, traits: [Trait]) -> Outcome {
+  if written[0].text is "or" | "and" and not @is_term(written) {
+    return @read_words(written[1..], traits)
   }
 
-  @read_phrase(piece, traits)
+  @read_phrase(written, is_attached, traits)
 }
 
 fn Reader.read_words(self, written: [Word], traits: [Trait]) -> Outcome {
@@ -249,8 +247,7 @@ fn Reader.add_up_to_joint(edit self, piece: Piece, traits: [Trait]) -> Piece? {
   for at in 1..texts.size - 1 {
     if not is_joint(texts[at]) { continue }
 
-    head = Piece { ..piece, words: copy piece.words[..at] }
-    :recognized(meaning) = @read_phrase(head, traits) else continue
+    :recognized(meaning) = @read_phrase(piece.words[..at], piece.is_attached, traits) else continue
     rest = Piece { ..piece, words: piece.words[at..], is_attached: texts[at] != "and" }
 
     // The term in "leaves in pairs with one at the tip" is inside a longer phrase.
@@ -261,8 +258,8 @@ fn Reader.add_up_to_joint(edit self, piece: Piece, traits: [Trait]) -> Piece? {
     has_denial =
       meaning.is_negated or (has_terms and texts[..at].any(word => phrase.is_negation(word)))
     if has_denial and rest.is_attached { return none }
-    if @read_phrase(piece, traits) is :recognized(_) { return none }
-    if not @accept(head, meaning, traits) { return none }
+    if @read_phrase(piece.words, piece.is_attached, traits) is :recognized(_) { return none }
+    if not @accept(Piece { ..piece, words: piece.words[..at] }, meaning, traits) { return none }
     return rest
   }
 
@@ -276,8 +273,7 @@ fn Reader.begins_with_phrase(self, piece: Piece, take subject: Subject, traits: 
   ahead = Reader { terms: @terms, subject, lead: @lead, clauses_with_width: [] }
   for end in 2..=piece.words.size {
     if piece.words.get(end) is some(next) and not is_joint(next.text) { continue }
-    if ahead.read_past_joint(Piece { ..piece, words: copy piece.words[..end] }, traits)
-        is :recognized(_) {
+    if ahead.read_past_joint(piece.words[..end], piece.is_attached, traits) is :recognized(_) {
       return true
     }
   }
@@ -317,7 +313,7 @@ fn Reader.accept(edit self, piece: Piece, meaning: Meaning, traits: [Trait]) -> 
 
   if @found.last() is some(last) and next.may_continue(last) {
     if last.is_negated { return false }
-  } else if texts[0] == "or" and not @is_term(texts) {
+  } else if texts[0] == "or" and not @is_term(piece.words) {
     return false
   }
 

@@ -123,7 +123,7 @@ fn read_denial(written: [Word], traits: [Trait], lead: Lead, terms: [Definition]
 }
 
 // One alternative of a list. Words that aren't a term may have an "or" of their own.
-type Alternative = term(Size) | plain(List<Word>)
+type Alternative = term(Size) | plain([Word])
 
 fn split_list(
   written: [Word],
