@@ -1,8 +1,10 @@
 // Tries descriptions that speak of several traits, on a plant for each mix of those traits.
+import ./key { Term }
 import ./profile
 import ./reading
 import ./species { Species }
 import ./species_file
+import ./terms { Glossary }
 import ./trial { Few }
 
 // A plant has the first cell or the second for each of these.
@@ -269,4 +271,70 @@ test "an or that's inside one item of a list leaves the other items alone" {
     "Shrub, red or green leaves",
   )
   expect listed(text) == plants_where(plant => has_first(plant, :habit))
+}
+
+// Each of the phrases is the meaning of a term, from "stems zz a" to "stems zz p". They begin with
+// a part, since a denial may reach over a comma to a term that doesn't.
+fn own_words(at: Size) -> Text { "stems zz {Char(u8('a' + at))}" }
+
+const glossary = Glossary.new(
+  List.filled_by(phrases.size, at => Term { words: own_words(at), meaning: phrases[at].0 }),
+  flora.traits,
+)
+
+fn listed_with_terms(text: Str) -> List<Size> {
+  statements = reading.read(text, flora.traits, glossary.definitions).statements()
+  profile.possible_plants(flora.plants, statements)
+}
+
+// Puts a term in the place of each phrase that's picked.
+fn in_own_words(text: Str, is_picked: [Bool; 16]) -> Text {
+  var rewritten = Text(text)
+  for at, (words, _, _) in phrases {
+    if is_picked[at] { rewritten = rewritten.replace(words, own_words(at)) }
+  }
+
+  rewritten
+}
+
+test "terms count as their meanings, however they're joined" (
+  picks: List<(u8, Joint)>,
+  is_picked: [Bool; 16],
+) {
+  (text, fitting) = sentence(picks)
+  expect listed_with_terms(text) == listed(text)
+
+  possible = listed_with_terms(in_own_words(text, is_picked))
+  expect fitting.all(plant => possible.has(plant))
+  if text.replace(";", ",").split(',').all(piece => piece.count(" and ") <= 1) {
+    expect possible == fitting
+  }
+}
+
+test "no exception and no or strikes off a plant that a term or its meaning fits" {
+  (first, second) = (each(0..phrases.size), each(0..phrases.size))
+  is_one_trait = phrases[first].1 == phrases[second].1
+  fitting = plants_where(plant => {
+    [first, second].any(at => has_first(plant, phrases[at].1) == phrases[at].2)
+  })
+
+  joints: List<Str> = if is_one_trait {
+    [" or ", ", or ", ", rarely ", " (or ", "; seldom "]
+  } else {
+    [" or ", ", or "]
+  }
+
+  for joint in joints {
+    for (before, after) in [
+      (own_words(first), own_words(second)),
+      (own_words(first), phrases[second].0),
+      (phrases[first].0, own_words(second)),
+    ] {
+      // A "not" reaches over an "or", with or without terms.
+      if before == "sepals not 3" and joint == " or " and is_one_trait { continue }
+
+      possible = listed_with_terms(before + joint + after)
+      expect fitting.all(plant => possible.has(plant))
+    }
+  }
 }

@@ -1,4 +1,6 @@
+import ./reading
 import ./samples { draft_of, flora, volunteer_terms }
+import ./terms { Glossary }
 
 // Returns the plants that are listed for a description, given the volunteers' terms and these.
 fn listed(text: Str, more: [(Str, Str)] = []) -> List<Text> {
@@ -207,3 +209,31 @@ test "otherwise it's inside a longer phrase" {
 }
 
 expect listed("And, thorns", [("And", "Shrub")]) == plainly("Shrub with thorns")
+
+const vocabulary: List<Text> = [
+  "leaves", "in pairs", "woody plant", "climber", "stems", "prickly", "thorns", "tree", "a", "not",
+  "never", "or", "and", "with", "without", "5 cm", "rarely", "-", "é", ",", ";", "(", ")",
+]
+
+// Reading takes time that grows with the square of a phrase's length, with or without terms.
+type Picks = List<u8> where it.size <= 100
+
+fn mix(picks: [u8]) -> Text {
+  picks.map(pick => vocabulary[pick % vocabulary.size]).join(" ")
+}
+
+test "any words are refused as a term or else stand for its meaning, and any mix can be read" (
+  own: List<u8>,
+  picks: Picks,
+) {
+  term = Term { words: mix(own.first_items(4)), meaning: "Flowers purple" }
+  glossary = Glossary.new(volunteer_terms + [term], flora.traits)
+  if glossary.refusals[8] is none {
+    expect listed(term.words, [(term.words, term.meaning)]) == plainly(term.meaning)
+  }
+
+  text = "{mix(picks)} {term.words}, {mix(picks)}"
+  found = reading.read(text, flora.traits, glossary.definitions)
+  expect found.stated.all(stated => not text[stated.start..stated.end].is_empty())
+  expect found.first_unrecognized(text) != ""
+}

@@ -2,6 +2,7 @@
 // specimens each cell and description fits, and uses none of the program's reading of words.
 import ./contrast { Fork }
 import ./draft { Draft }
+import ./key { Term }
 import ./profile
 import ./reading
 import ./review
@@ -67,6 +68,35 @@ pub fn Trial.check(self, has_unknown: Bool) {
   expect fork.overlaps() == first.has_any(second)
   expect stranded.sorted() == @plants_with(@before.fits.difference(first).difference(second))
   @check_suggestion(flora, fork.before)
+  @check_terms(flora, lead_in)
+}
+
+// A term fits the specimens that its meaning does, however it's denied or joined to another.
+fn Trial.check_terms(self, flora: Species, lead_in: Str) {
+  terms: List<Term> = [
+    Term { words: "Like this", meaning: "{lead_in} {@first.text}" },
+    Term { words: "Like that", meaning: "{lead_in} {@second.text}" },
+  ]
+
+  (this, either) = (@first.fits, @first.fits.union(@second.fits))
+  for (text, fitting, is_list) in [
+    ("like  THIS (look)", @before.fits.intersection(this), false),
+    ("Not like this", @before.fits.difference(this), false),
+    ("Like never that", @before.fits.difference(@second.fits), false),
+    ("Like this or that", @before.fits.intersection(either), true),
+  ] {
+    key = key_of(["{lead_in} {@before.text} > 2", "", text, ""], terms)
+    possible = Draft.new(key, Frozen.of(flora)).review.findings[2].possible
+    expected = @plants_with(fitting)
+      + if flora.plants.size > @cells.size { [@cells.size] } else { [] }
+
+    // Two single lengths bring in what's between them, which the model leaves to a plain test.
+    if is_list and not @unit.is_empty() {
+      expect expected.all(plant => possible.has(plant))
+    } else {
+      expect possible == expected
+    }
+  }
 }
 
 // The suggestion has no overlap or gap, and is as even as the first choice and its opposite.

@@ -35,8 +35,14 @@ with open("plants.csv", "w") as file:
         print(f"Plant {n},{n}", *flora_cells(n), *cells, sep=",", file=file)
 
 
-def write_key(cut_of):
-    pairs = []
+def write_key(cut_of, has_terms):
+    pairs, terms = [], []
+
+    def in_my_words(text, words):
+        if not has_terms:
+            return text
+        terms.append({"words": words, "meaning": text})
+        return words
 
     def lead(low, high):
         if low == high:
@@ -44,13 +50,14 @@ def write_key(cut_of):
         pair, cut = {}, cut_of(low, high)
         pairs.append(pair)
         number = len(pairs)
-        pair["a"] = {"text": f"Up to {cut} m tall; smells of garlic (crush it)", **lead(low, cut)}
+        below = in_my_words(f"Up to {cut} m tall", f"Below mark {cut}")
+        pair["a"] = {"text": f"{below}; smells of garlic (crush it)", **lead(low, cut)}
         pair["b"] = {"text": f"Over {cut} m tall; bark peeling, rough", **lead(cut + 1, high)}
         return {"go_to": number}
 
     lead(0, PLANTS - 1)
     with open("key.json", "w") as file:
-        json.dump({"title": "Large", "pairs": pairs}, file)
+        json.dump({"title": "Large", "pairs": pairs, **({"terms": terms} if terms else {})}, file)
 
 
 def run(option):
@@ -78,9 +85,11 @@ def type_into_editor(keys):
     return (time.monotonic() - start) / len(keys)
 
 
-# The second key is as deep as a key can be, since each pair splits off one plant.
-for shape, cut_of in [("even", lambda low, high: (low + high) // 2), ("deep", lambda low, _: low)]:
-    write_key(cut_of)
+# The second key is as deep as a key can be, since each pair splits off one plant. The third has
+# a term for each pair.
+even, deep = lambda low, high: (low + high) // 2, lambda low, _: low
+for shape, cut_of, has_terms in [("even", even, False), ("deep", deep, False), ("terms", even, True)]:
+    write_key(cut_of, has_terms)
     assert run("--check") == ""
     page = run("--print")
     assert "DRAFT" not in page and page.count(". Plant ") == PLANTS
