@@ -1,9 +1,9 @@
 // Decides which of a key's terms can be used with this species file, and what each one states.
 import ./key { Term }
 import ./phrase { Meaning }
-import ./profile { Statement }
+import ./profile { Statement, all_allow, could_be }
 import ./reading { Reading }
-import ./species { Trait }
+import ./species { Plant, Trait }
 import ./term_phrase { Definition }
 import ./values { Values }
 import ./words
@@ -27,6 +27,16 @@ pub data Glossary {
 }
 
 pub fn Glossary.new(terms: [Term], traits: [Trait]) -> Glossary {
+  claim result.refusals.size == terms.size
+  claim every at, term in terms {
+    result.refusals[at] is not none or any known in result.definitions { known.term == term }
+  }
+
+  claim every known in result.definitions {
+    terms.has(known.term)
+      and stands_for(known.meaning.statement, reading.read(known.term.meaning, traits))
+  }
+
   var tally = Map<List<Text>, Int>(), made = Glossary {}
   for term in terms { tally.increment(words.texts(term.words)) }
   for term in terms {
@@ -41,6 +51,27 @@ pub fn Glossary.new(terms: [Term], traits: [Trait]) -> Glossary {
   }
 
   made
+}
+
+// All of the meaning was recognized, but for its remarks, and the statement allows just what it
+// does.
+pub spec fn stands_for(statement: Statement, meant: Reading) -> Bool {
+  meant.stated.size > 0
+    and (every prose in meant.prose { prose.reason is :remark })
+    and every trait_id: Int, value: Int {
+      all_allow([statement], trait_id, value) == all_allow(meant.said(), trait_id, value)
+    }
+}
+
+// Whatever else a path states, a term leaves just the plants that its meaning would.
+pub proof fn a_term_rules_out_what_its_meaning_does(
+  statement: Statement,
+  meant: Reading,
+  others: [Statement],
+  plant: Plant,
+) {
+  require stands_for(statement, meant)
+  claim could_be(plant, others + [statement]) == could_be(plant, others + meant.said())
 }
 
 fn words_refusal(text: Str, is_repeated: Bool, traits: [Trait]) -> Refusal? {
@@ -66,6 +97,8 @@ fn is_wholly_recognized(read: Reading) -> Bool {
 }
 
 fn define(term: Term, position: Size, take statement: Statement, traits: [Trait]) -> Definition {
+  claim result.term == term and result.meaning.statement == statement
+
   written = words.texts(term.words)
   listing = reading.listing(term.meaning, traits)
   subject = term_phrase.subject_after(written, traits[statement.trait_id], traits)
@@ -86,9 +119,19 @@ fn define(term: Term, position: Size, take statement: Statement, traits: [Trait]
 
 // Makes one statement of a meaning such as "Leaves over 5 cm, under 10 cm".
 fn combined(meant: Reading) -> Statement {
-  var allowed = meant.stated[0].statement.allowed
-  for stated in meant.stated { allowed = allowed.intersection(stated.statement.allowed) }
+  claim if meaning_refusal(meant) is none { stands_for(result, meant) }
+
+  statements = meant.statements()
+  trait_id = statements[0].trait_id
+  allowed = profile.gather(statements).narrow(trait_id, statements[0].allowed)
 
   // The union puts the spans in order, so that `==` can tell if two statements say the same.
-  Statement { trait_id: meant.stated[0].statement.trait_id, allowed: allowed.union(Values {}) }
+  ordered = allowed.union(Values {})
+  prove every value: Int { ordered.has(value) == allowed.has(value) }
+  prove every value: Int { allowed.has(value) == all_allow(statements, trait_id, value) }
+  prove if meaning_refusal(meant) is none {
+    every statement in statements { statement.trait_id == trait_id }
+  }
+
+  Statement { trait_id, allowed: ordered }
 }
