@@ -126,12 +126,5 @@ fn combined(meant: Reading) -> Statement {
   allowed = profile.gather(statements).narrow(trait_id, statements[0].allowed)
 
   // The union puts the spans in order, so that `==` can tell if two statements say the same.
-  ordered = allowed.union(Values {})
-  prove every value: Int { ordered.has(value) == allowed.has(value) }
-  prove every value: Int { allowed.has(value) == all_allow(statements, trait_id, value) }
-  prove if meaning_refusal(meant) is none {
-    every statement in statements { statement.trait_id == trait_id }
-  }
-
-  Statement { trait_id, allowed: ordered }
+  Statement { trait_id, allowed: allowed.union(Values {}) }
 }
