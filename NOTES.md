@@ -42,9 +42,10 @@
 - A meaning may have remarks, and may say several things of its one trait, as in "Leaves over 5 cm, under 10 cm".
 - A phrase that's recognized without terms, and isn't itself one, is read as before. So a term "Green" doesn't change "Flowers white or green".
 - "Not a woody plant or climber" denies both. A denial after an "or" isn't recognized, unless it's part of a term's words.
-- If a term's words name no part, later phrases go by its meaning's. That's no part at all if the trait is yes or no.
-- A term's words among unrecognized ones take back a statement about its trait, as a state's name would. A remark that only says a term again takes nothing back, as in "Leaves in pairs (opposite)" or "Vine (a climber)".
-- A denial in the clause may be meant for a term as for a bare trait, so with a term "Prickles", the prickles in "without tendrils and prickles" rule nothing out.
+- If a term's words name no part, later phrases go by its meaning's. If that's a yes-or-no part such as thorns, they have to name their own.
+- A term's words among unrecognized ones take back a statement about its trait, as a state's name would. A remark that only says a term again takes nothing back, as in "Leaves in pairs (opposite)" or "Vine (a climber)". Any other remark is judged as it would be beside the meaning, so "Leaves longer than your hand (about 18 cm)" rules nothing out.
+- A yes-or-no term rules out nothing if a "no", "without" or "absent" in its clause may be meant for it too, as for a term "Prickles" in "without tendrils and prickles". One such as "Stems prickly", which says something of a part, is safe from that.
+- A term for a height may be a part's, as a plain height may, unless its words or its meaning say "plant" or "height".
 - A choice uses a term if the term is cyan there.
 - The warning for an ignored term makes `--check` exit with 1, but doesn't make the key a draft. If a file has two terms with the same words, both are ignored.
 - A statement counts at the caret once the caret is past its first letter. Flags and suggestions always use the whole description.
