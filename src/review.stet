@@ -48,6 +48,19 @@ pub fn Review.new(reviewed: Key, flora: Species) -> Review {
 
   glossary = Glossary.new(reviewed.terms, flora.traits)
   readings = read_choices(reviewed, flora, glossary.definitions)
+  judge(reviewed, flora, glossary, readings)
+}
+
+fn judge(
+  reviewed: Key,
+  flora: Species,
+  take glossary: Glossary,
+  take readings: List<Reading>,
+) -> Review {
+  require readings.size == reviewed.choices.size
+  claim result.is_right_for(reviewed, flora.plants)
+  claim result.glossary == old glossary and result.readings == old readings
+
   var findings = List<Finding>()
   for choice in 0..reviewed.choices.size {
     path = reviewed.path_to(choice)
