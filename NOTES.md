@@ -1,8 +1,8 @@
 # Notes
 
 ## Open questions
-- **Is a term beside "and" or "with" inside a longer phrase?** It's a phrase of its own if the words on the other side are recognized too, as in "Woody plant with thorns" or "Shrub with leaves in pairs". It isn't recognized in "Leaves in pairs with one at the tip".
-- **May a term's first word be left out once its clause has turned to another part?** It may not, since "Leaves undivided, flowers white, in pairs" would strike off plants that it fits. Nor may a first word that denies, so "Not a climber, woody" is never the term "Not woody".
+- **Should "Not as above" count when part of the first choice isn't recognized?** It rules nothing out there, isn't cyan, and a hint says why. After "Herb; smells of garlic", a herb with no smell belongs in the second choice, so striking off the herbs would break rules 1 and 5. Later clauses still count. To have it count, put the other words in brackets or make them a term.
+- **May any remark follow it?** Any may, but one that makes an exception can take it back, as in "Not as above (rarely a herb)", since rule 1 comes first. That's a remark that begins with "or", or has a hedge such as "usually", or "always", "but", "also", "except" or "unless".
 
 ## Rules that must always hold
 1. A plant stays possible until something that the path states rules it out. It's never struck off by a description that its record allows.
@@ -16,6 +16,8 @@
 9. A pair that Ctrl-T writes has no overlap, and leaves no plant out.
 10. A term rules out exactly the plants that its meaning does, and none while that meaning isn't recognized.
 11. Adding, changing or removing a term alters no description and no destination.
+12. "Not as above" always goes by its own pair's first choice, as that now stands.
+13. A key that uses neither "Not as above" nor "Otherwise" is read, flagged and printed as if the editor didn't know them.
 
 ## Other rules
 - A plant with several states or a range stays possible on both sides of a pair that cuts through them. That isn't an overlap, and it needs an ending on each side.
@@ -39,6 +41,8 @@
 - A single number rules out nothing if a comparison before it may be meant for it too, as for the width in "up to 10 cm long and 5 cm wide". "Up to 2 or 3 m" is up to 3 m.
 - In a record, "white, rarely pink" is white or pink, with or without the comma. "Rarely pink" or "sometimes pink" by itself allows any colour. In a yes-or-no column, "rarely present" or "usually yes" allows both. A cell says yes even if that's just one of its alternatives, so "present, hooked" is refused. A column that mixes numbers and words is refused, with its line.
 - A term's words are compared as other words are, so plurals and hyphens don't matter. They're refused as recognized only if all of them are, so "Tree with one trunk" can be a term. A decimal point counts as a full stop.
+- A term beside "and" or "with" is a phrase of its own if the words on the other side are recognized too, as in "Woody plant with thorns" or "Shrub with leaves in pairs". It isn't recognized in "Leaves in pairs with one at the tip".
+- A term's first word can't be left out once its clause has turned to another part, as in "Leaves undivided, flowers white, in pairs". Nor can a first word that denies, so "Not a climber, woody" is never the term "Not woody".
 - A meaning may have remarks, and may say several things of its one trait, as in "Leaves over 5 cm, under 10 cm".
 - A phrase that's recognized without terms, and isn't itself one, is read as before. So a term "Green" doesn't change "Flowers white or green".
 - "Not a woody plant or climber" denies both. A denial after an "or" isn't recognized, unless it's part of a term's words.
@@ -48,6 +52,10 @@
 - A term for a height may be a part's, as a plain height may, unless its words or its meaning say "plant" or "height".
 - A choice uses a term if the term is cyan there.
 - The warning for an ignored term makes `--check` exit with 1, but doesn't make the key a draft. If a file has two terms with the same words, both are ignored.
+- "Not as above" and "Otherwise" are compared as other words are, so hyphens don't matter. As a whole first clause they never mean anything else, even with a term "As above" or a state of that name.
+- A later clause takes "Not as above" back as it would the opposite written out, as in "Not as above; or flowers purple". If it would do so for any one trait of the first choice, all of it is taken back.
+- An unrecognized "Otherwise", as in a first choice, is a condition like "if", so nothing else in its description counts.
+- "Not as above" doesn't count as a use of the first choice's terms.
 - A statement counts at the caret once the caret is past its first letter. Flags and suggestions always use the whole description.
 - Two choices overlap if no recognized trait tells them apart, even if no listed plant fits both. A pair isn't judged for overlap while either choice states nothing.
 - The suggestion makes the larger side as small as it can, and counts a variable or unknown plant on both sides. With more than eight states or months it's an estimate, which tries every range of months. A measurement or a count is only ever cut in two at one place, so nothing is suggested between "4 or 8" and "5-6". A choice that it writes ends at once if it leaves one plant.
