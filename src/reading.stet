@@ -2,7 +2,7 @@
 //
 // Semicolons and full stops divide it into clauses, and commas divide those into phrases. What's in
 // brackets is a remark, which never states anything.
-part doubts
+part doubts, otherwise
 
 import ./amounts
 import ./months
@@ -36,6 +36,10 @@ pub fn Reading.statements(self) -> List<Statement> {
   claim result == @said()
 
   @stated.map(stated => stated.statement)
+}
+
+pub fn Reading.is_wholly_recognized(self) -> Bool {
+  not @stated.is_empty() and @prose.all(prose => prose.reason is :remark)
 }
 
 // Words that are read together. Clauses are numbered from 0.
@@ -77,13 +81,21 @@ fn Reader.new(text: Str, traits: [Trait], terms: [Definition]) -> Reader {
   pieces = split_pieces(words.split(text))
   with_width = pieces.filter(piece => piece.words.any(word => phrase.is_crosswise(word.text)))
   var reader = Reader { terms, clauses_with_width: with_width.map(piece => piece.clause) }
+  reference = find_reference(pieces)
   var clause = 0
-  for piece in take pieces {
+  for at, piece in take pieces {
     if replace(edit clause, piece.clause) != piece.clause {
       (reader.subject, reader.lead, reader.has_named_part) = (:unstated, Lead {}, false)
     }
 
-    if piece.is_remark { reader.unread.push((piece, :remark)) } else { reader.add(piece, traits) }
+    if piece.is_remark {
+      reader.unread.push((piece, :remark))
+    } else if reference == at {
+      // "Not as above" never denies a term or a state that's called "as above".
+      reader.unread.push((piece, :unrecognized))
+    } else {
+      reader.add(piece, traits)
+    }
   }
 
   reader

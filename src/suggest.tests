@@ -179,6 +179,10 @@ test "a side takes the words of the first term that means exactly that" {
     == ("Height up to 10 m", "Towering")
 }
 
+test "Not as above is never written, even if a trait and its state spell it" {
+  expect suggested("name,not\nA,as above\nB,vine") == "none"
+}
+
 test "terms never change the split" {
   expect worded("name,habit\nA,habit\nB,vine", [("Clinging", "Vine"), ("Habit habit", "Not vine")])
     is none

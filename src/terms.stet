@@ -13,11 +13,15 @@ pub table Refusal      | why: Str {
   punctuated           | "its words have a comma, a semicolon, a full stop or a bracket"
   repeated             | "its words are another term's"
   already_recognized   | "its words are recognized without terms"
+  words_refer_above    | "its words are kept for a pair's second choice"
+  meaning_refers_above | "its meaning depends on a pair's first choice"
   unrecognized_meaning | "its meaning isn't wholly recognized without terms"
   several_traits       | "its meaning states more than one trait"
 }
 
-pub fn Refusal.is_of_words(self) -> Bool { self is not :unrecognized_meaning | :several_traits }
+pub fn Refusal.is_of_words(self) -> Bool {
+  self is not :meaning_refers_above | :unrecognized_meaning | :several_traits
+}
 
 pub data Glossary {
   // These are for the terms that can be used, in the key's order.
@@ -42,7 +46,8 @@ pub fn Glossary.new(terms: [Term], traits: [Trait]) -> Glossary {
   for term in terms {
     meant = reading.read(term.meaning, traits)
     is_repeated = tally[words.texts(term.words)] > 1
-    refusal = words_refusal(term.words, is_repeated, traits) else meaning_refusal(meant)
+    refusal =
+      words_refusal(term.words, is_repeated, traits) else meaning_refusal(term.meaning, meant)
     if refusal is none {
       made.definitions.push(define(term, made.definitions.size, combined(meant), traits))
     }
@@ -77,23 +82,21 @@ pub proof fn a_term_rules_out_what_its_meaning_does(
 fn words_refusal(text: Str, is_repeated: Bool, traits: [Trait]) -> Refusal? {
   if text.bytes.any(byte => byte is ',' | ';' | '.' | '(' | ')' | '[' | ']') { return :punctuated }
   if words.split(text).is_empty() { return :no_words }
+  if reading.refers_above(text) { return :words_refer_above }
   if is_repeated { return :repeated }
-  if is_wholly_recognized(reading.read(text, traits)) { :already_recognized } else { none }
+  if reading.read(text, traits).is_wholly_recognized() { :already_recognized } else { none }
 }
 
-fn meaning_refusal(meant: Reading) -> Refusal? {
-  if not is_wholly_recognized(meant) { return :unrecognized_meaning }
-
-  trait_id = meant.stated[0].statement.trait_id
-  if meant.stated.all(stated => stated.statement.trait_id == trait_id) {
-    none
-  } else {
-    :several_traits
+fn meaning_refusal(text: Str, meant: Reading) -> Refusal? {
+  if not meant.is_wholly_recognized() {
+    return if reading.refers_above(text) { :meaning_refers_above } else { :unrecognized_meaning }
   }
+
+  if states_one_trait(meant) { none } else { :several_traits }
 }
 
-fn is_wholly_recognized(read: Reading) -> Bool {
-  not read.stated.is_empty() and read.prose.all(prose => prose.reason is :remark)
+fn states_one_trait(meant: Reading) -> Bool {
+  meant.stated.all(stated => stated.statement.trait_id == meant.stated[0].statement.trait_id)
 }
 
 fn define(term: Term, position: Size, take statement: Statement, traits: [Trait]) -> Definition {
@@ -119,7 +122,7 @@ fn define(term: Term, position: Size, take statement: Statement, traits: [Trait]
 
 // Makes one statement of a meaning such as "Leaves over 5 cm, under 10 cm".
 fn combined(meant: Reading) -> Statement {
-  claim if meaning_refusal(meant) is none { stands_for(result, meant) }
+  claim if meant.is_wholly_recognized() and states_one_trait(meant) { stands_for(result, meant) }
 
   statements = meant.statements()
   trait_id = statements[0].trait_id

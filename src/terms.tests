@@ -20,6 +20,12 @@ expect refusal("Like bamboo", each("Leaves hairy", "Woody plant", "", "(Tree)", 
 expect refusal("Like bamboo", "Flowers white, rarely pink") == :unrecognized_meaning
 expect refusal("Like bamboo", each("Herb; stems hollow", "Shrub with thorns")) == :several_traits
 
+expect refusal(each("Otherwise", "NOT  as-above"), "Tree") == :words_refer_above
+expect refusal(each("Otherwise green", "Leaves not as above", "As above"), "Tree") is none
+
+expect refusal("The rest", each("Not as above", "otherwise (look).", "Not as above; tree"))
+  == :meaning_refers_above
+
 test "a meaning may have remarks, and say several things of one trait" {
   term = Term { words: "Leaves middling", meaning: "Leaves over 5 cm (a thumb), under 10 cm" }
   statement = Glossary.new([term], flora.traits).definitions[0].meaning.statement

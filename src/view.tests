@@ -346,6 +346,8 @@ test "a refused term says why, and can be corrected" {
     ("leaves  IN pairs", "Tree", "its words are another term's"),
     ("Tall, woody", "Tree", "its words have a comma"),
     ("", "Tree", "its words are empty"),
+    ("Otherwise", "Tree", "its words are kept for a pair's second choice"),
+    ("The rest", "Not as above", "its meaning depends on a pair's first choice"),
     ("Like bamboo", "Leaves hairy", "its meaning isn't wholly recognized"),
     ("Like bamboo", "Woody plant", "its meaning isn't wholly recognized"),
     ("Like bamboo", "Herb; stems hollow", "its meaning states more than one trait"),
@@ -357,8 +359,8 @@ test "a refused term says why, and can be corrected" {
 
   // The caret is in the field that was wrong.
   _ = screen.press(ctrl_u + if meaning == "Tree" { "Like bamboo\r\r" } else { "Tree\r" })
-  expect screen.state.draft.key.terms
-    == volunteer_terms + [Term { words: "Like bamboo", meaning: "Tree" }]
+  kept = if own == "The rest" { own } else { "Like bamboo" }
+  expect screen.state.draft.key.terms == volunteer_terms + [Term { words: kept, meaning: "Tree" }]
 }
 
 test "changing or removing a term updates the flags, and no choice" {
