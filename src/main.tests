@@ -4,6 +4,7 @@ import server/scenarios {
   CommandResult, HostProcess, becomes_true, main_host, read_file, run_command, start_command,
   write_file,
 }
+import ./key
 import ./samples { hedgerow_csv, key_of, plants_csv, riverside_csv, volunteer_terms }
 
 const plants = "name,habit\nIvy,vine\nGorse,shrub\n"
@@ -468,5 +469,51 @@ test "a term is there next time, and the page has my words and not their meaning
 test "the check uses the terms" with scenarios {
   with_terms(["Climber > Tree of heaven", "Woody plant"], () => {
     expect run_command("plants.csv key.json --check").stdout.contains("✗ 1a contradicts the record")
+  })
+}
+
+test "the check goes by Not as above, and the page has it as it was typed" with scenarios {
+  with_terms(["Herb", "Otherwise > 2", "Thorns present", "Not as above > Multiflora rose"], () => {
+    expect run_command("plants.csv key.json --check").stdout.contains(
+      "✗ 2b contradicts the record: Multiflora rose has thorns present, but 2b says absent."
+    )
+
+    page = run_command("plants.csv key.json --print").stdout
+    expect page.contains("1b       Otherwise ...") and page.contains("2b       Not as above ...")
+  })
+}
+
+test "Not as above follows a term, an undo, and a first choice that's retyped" with scenarios {
+  with_files(() => {
+    write_file("plants.csv", plants_csv)
+    editor = start_editor()
+    editor.type_text("Climber\x1b[15~\x0e\rVine\r")
+    press(editor, "", "1 choice")
+    press(editor, "\x1b", "At 1a")
+    press(editor, "\x1b[BNot as above", "Possible: 10 of 12")
+    press(editor, "\x1b[15~\r\r or tree\r", "Possible: 9 of 12")
+    press(editor, "\x1a", "Possible: 10 of 12")
+    Stop.ctrl_q.apply(editor)
+
+    reopened = start_editor()
+    press(reopened, "\x1b[B", "Possible: 10 of 12")
+    press(reopened, "\x1b[A\x15Herb\x1b[B", "At 1b")
+    expect_listed(reopened, [
+      "Japanese barberry",
+      "Multiflora rose",
+      "Amur honeysuckle",
+      "Tree of heaven",
+      "Kudzu",
+      "Oriental bittersweet",
+    ])
+  })
+}
+
+test "a saved term called Otherwise is kept, but ignored with a warning" with scenarios {
+  with_files(() => {
+    terms = [key.Term { words: "Otherwise", meaning: "Vine" }]
+    write_file("key.json", key_file.encode(key_of(["Vine > Ivy", "Otherwise > Gorse"], terms)))
+    expect run_command("plants.csv key.json --check").stdout
+      == "! The term “Otherwise” is ignored, since its words are kept for a pair's second choice.\n"
   })
 }

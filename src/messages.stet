@@ -161,6 +161,7 @@ fn hint(written: Draft, choice: Size, prose: Prose) -> Message? {
       "could be {trait_ids.map(at => written.flora.traits[at].name).join(" or ")}"
     :qualified => "may be qualified by other words"
     :height_of_a_part => "may be the height of a part and not of the plant"
+    :unclear_first_choice => "goes by {label(choice - 1)}, which isn't wholly recognized"
   }
 
   quoted = written.key.choices[choice].text[prose.start..prose.end]

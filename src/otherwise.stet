@@ -1,6 +1,66 @@
 // Reads "Not as above" and "Otherwise", which say that a plant doesn't fit its pair's first choice.
 part of reading
 
+// Reads a pair's second choice. `first` is the reading of its first.
+pub fn read_second(text: Str, first: Reading, traits: [Trait], terms: [Definition]) -> Reading {
+  if first == Reading {} or not refers_above(text) { return read(text, traits, terms) }
+
+  var reader = Reader.new(text, traits, terms)
+  at = reader.unread.find_where(((piece, _)) => not piece.is_remark)
+    else panic("the wording is left unread")
+  (reference, _) = reader.unread.remove(at)
+  (start, end) = (reference.start(), reference.end())
+  var reading = reader.finish(traits)
+
+  reader.unread.retain(((piece, _)) => piece.clause > 0 or makes_exception(piece))
+  match first.opposite(traits) {
+    none => reading.prose.push(Prose { reason: :unclear_first_choice, start, end })
+    some(statement) if reader.is_doubtful(written_out(statement, reference), traits) => {
+      reading.prose.push(Prose { reason: :qualified, start, end })
+    }
+    some(statement) => reading.stated.insert(0, Stated { statement, start, end, terms: [] })
+  }
+
+  reading
+}
+
+// Returns the statement that a specimen doesn't fit this description. There's none unless all of it
+// was recognized, since a herb with no smell doesn't fit "Herb; smells of garlic".
+fn Reading.opposite(self, traits: [Trait]) -> Statement? {
+  if not @is_wholly_recognized() { return none }
+
+  opposites = profile.gather(@statements()).allowed.map((trait_id, allowed) => Statement {
+    trait_id,
+    allowed: traits[trait_id].other_than(allowed),
+  })
+
+  if opposites is [only] { only } else { none }
+}
+
+// Stands for a denial such as "not herb" in the wording's place, which other words may take back.
+fn written_out(statement: Statement, reference: Piece) -> Found {
+  Found {
+    stated: Stated { statement, start: reference.start(), end: reference.end(), terms: [] },
+    clause: 0,
+    first_word: "not",
+    texts: ["not"],
+    meant: [],
+    listed: Values {},
+    lengths: [],
+    is_negated: true,
+    may_be_of_a_part: false,
+  }
+}
+
+// "(rarely a herb)" may take the wording back, but "(a shrub or tree)" or "(see 4)" can't.
+fn makes_exception(remark: Piece) -> Bool {
+  texts = remark.texts()
+  texts[0] == "or"
+    or texts.any(
+      word => words.is_hedge(word) or word is "alway" | "but" | "also" | "except" | "unless"
+    )
+}
+
 // Is either wording the whole first clause, apart from remarks?
 pub fn refers_above(text: Str) -> Bool {
   find_reference(split_pieces(words.split(text))) is not none

@@ -27,6 +27,8 @@ pub type Reason =
   | qualified
   // They give a height that may not be the plant's, as in "flowers in spikes, 30 cm tall".
   | height_of_a_part
+  // They're "Not as above", and a plant may fail the first choice by words that weren't recognized.
+  | unclear_first_choice
 
 pub data Reading { stated: List<Stated> = [], prose: List<Prose> = [] }
 
@@ -102,10 +104,13 @@ fn Reader.new(text: Str, traits: [Trait], terms: [Definition]) -> Reader {
 }
 
 pub fn read(text: Str, traits: [Trait], terms: [Definition] = []) -> Reading {
-  reader = Reader.new(text, traits, terms)
+  Reader.new(text, traits, terms).finish(traits)
+}
+
+fn Reader.finish(self, traits: [Trait]) -> Reading {
   var reading = Reading {}
-  for found in reader.found {
-    if found.may_be_of_a_part or reader.is_doubtful(found, traits) {
+  for found in @found {
+    if found.may_be_of_a_part or @is_doubtful(found, traits) {
       reading.prose.push(Prose {
         reason: if found.may_be_of_a_part { :height_of_a_part } else { :qualified },
         start: found.stated.start,
@@ -116,7 +121,7 @@ pub fn read(text: Str, traits: [Trait], terms: [Definition] = []) -> Reading {
     }
   }
 
-  for (piece, reason) in reader.unread {
+  for (piece, reason) in @unread {
     reading.prose.push(Prose { reason, start: piece.start(), end: piece.end() })
   }
 

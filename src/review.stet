@@ -43,7 +43,13 @@ pub fn Review.new(reviewed: Key, flora: Species) -> Review {
   claim result.is_right_for(reviewed, flora.plants)
   claim result.glossary == Glossary.new(reviewed.terms, flora.traits)
   claim every at, choice in reviewed.choices {
-    result.readings[at] == reading.read(choice.text, flora.traits, result.glossary.definitions)
+    known = result.glossary.definitions
+    result.readings[at]
+      == if at % 2 == 0 {
+        reading.read(choice.text, flora.traits, known)
+      } else {
+        reading.read_second(choice.text, result.readings[at - 1], flora.traits, known)
+      }
   }
 
   glossary = Glossary.new(reviewed.terms, flora.traits)
@@ -85,7 +91,18 @@ fn judge(
 }
 
 pub fn read_choices(reviewed: Key, flora: Species, known: [Definition]) -> List<Reading> {
-  reviewed.choices.map(choice => reading.read(choice.text, flora.traits, known))
+  var readings = List<Reading>()
+  for at, choice in reviewed.choices {
+    readings.push(
+      if at % 2 == 0 {
+        reading.read(choice.text, flora.traits, known)
+      } else {
+        reading.read_second(choice.text, readings[at - 1], flora.traits, known)
+      }
+    )
+  }
+
+  readings
 }
 
 pub fn fork_at(reviewed: Key, pair: Size, readings: [Reading]) -> Fork {

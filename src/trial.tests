@@ -69,6 +69,17 @@ pub fn Trial.check(self, has_unknown: Bool) {
   expect stranded.sorted() == @plants_with(@before.fits.difference(first).difference(second))
   @check_suggestion(flora, fork.before)
   @check_terms(flora, lead_in)
+  @check_otherwise(flora, lead_in)
+}
+
+// "Not as above" fits the specimens that the first choice doesn't.
+fn Trial.check_otherwise(self, flora: Species, lead_in: Str) {
+  key = key_of(["{lead_in} {@before.text} > 2", "", "{lead_in} {@first.text} > p0", "Not as above"])
+  reviewed = Draft.new(key, Frozen.of(flora)).review
+  expect reviewed.pair_flags[1] == []
+  expect reviewed.findings[3].possible
+    == @plants_with(@before.fits.difference(@first.fits))
+      + if flora.plants.size > @cells.size { [@cells.size] } else { [] }
 }
 
 // A term fits the specimens that its meaning does, however it's denied or joined to another.

@@ -384,3 +384,32 @@ test "an ignored term is listed as such, and opens with the reason" {
   _ = screen.press(escape)
   expect not screen.press(ctrl_x).contains("Ignored terms")
 }
+
+test "Not as above is cyan, and follows the first choice as it's typed" {
+  var screen = Screen()
+  shown = screen.press("Herb{down}Not as above")
+  expect shown.contains("Possible: 6 of 12") and shown.contains("│habit not herb")
+
+  runs = screen.frame().runs().flat_map(row => row)
+  expect runs.filter(run => run.style == Style { color: :cyan }).map(run => run.text)
+    == ["Herb", "Not as above"]
+
+  _ = screen.press("{up} or vine")
+  expect screen.state.draft.review.findings[1].possible.size == 4
+}
+
+test "Not as above stays with its own pair when others come and go" {
+  var screen = Screen(key_of(["Herb", "Otherwise > 2", "Vine", "Not as above"]))
+  _ = screen.press("{ctrl_n}Shrub{down.repeat(3)}")
+  expect screen.state.choice == 5 and screen.listed().size == 4
+  _ = screen.press("{up.repeat(5)}{ctrl_x}{down}")
+  expect screen.is_at(["Shrub", "", "Vine", "Not as above"])
+  expect screen.press(down + down).contains("Possible: 10 of 12")
+}
+
+test "the suggestion goes by Not as above, and an empty first choice is offered nothing" {
+  var screen = Screen(key_of(["Not a vine", "Not as above"]))
+  expect screen.press(down).contains("^T adds the next pair: Leaf type simple (1 plant)")
+  _ = screen.press("{up}{ctrl_u}{ctrl_t}")
+  expect screen.is_at(["", "Not as above"])
+}

@@ -1,0 +1,131 @@
+import ./messages
+import ./key { Term }
+import ./samples { draft_of, flora, plant, volunteer_terms }
+
+const not_herbs: List<Text> = [
+  "Japanese barberry",
+  "Multiflora rose",
+  "Amur honeysuckle",
+  "Tree of heaven",
+  "Kudzu",
+  "Oriental bittersweet",
+]
+
+fn listed(lines: [Str], choice: Size = 1, terms: [Term] = []) -> List<Text> {
+  draft_of(lines, terms).review.findings[choice].possible.map(at => flora.plants[at].name)
+}
+
+fn all_but(names: [Str]) -> List<Text> {
+  flora.plants.map(known => known.name).filter(name => not names.has(name))
+}
+
+test "either wording is the opposite of the first choice, with any remarks" {
+  lines: List<Str> = [
+    each("Herb", "Herb (no wood)"),
+    each(
+      "Not as above",
+      "otherwise.",
+      "NOT AS ABOVE (look again)",
+      "(If in doubt) not [quite] as above",
+      "Otherwise (a shrub, tree or vine)",
+      "Otherwise (not a herb)",
+      "Otherwise (usually in woods)",
+    ),
+  ]
+
+  expect listed(lines) == not_herbs and draft_of(lines).review.pair_flags == [[]]
+}
+
+expect listed(["No thorns", "Otherwise"]) == ["Japanese barberry", "Multiflora rose"]
+expect listed(["Shrub or tree", "Otherwise"]) == all_but(not_herbs[..4].map(name => name[..]))
+
+expect listed(["Leaves over 18 cm long", each("Otherwise", "Otherwise (see 4)")])
+  == all_but(["Giant knotweed", "Giant hogweed", "Tree of heaven"])
+
+expect listed(["Leaves over 2 cm, under 14 cm", "Otherwise; shrub"]) == ["Japanese barberry"]
+expect listed(["Stems hollow", "Otherwise; herb"]) == ["Purple loosestrife", "Garlic mustard"]
+
+test "each goes by its own pair" {
+  lines: List<Str> = ["Herb", "Otherwise > 2", "Thorns present", "Not as above > Multiflora rose"]
+  expect listed(lines, 3) == not_herbs[2..]
+  expect draft_of(lines).review.findings[3].flags == [:contradicts_record(plant("Multiflora rose"))]
+}
+
+test "later clauses count as usual" {
+  lines: List<Str> = ["Herb", each("Not as above; flowers purple", "Otherwise. Flowers purple")]
+  left_out = not_herbs.filter(name => name != "Kudzu").map(name => plant(name))
+  expect listed(lines) == ["Kudzu"] and draft_of(lines).review.pair_flags == [[:left_out(left_out)]]
+}
+
+test "anywhere else the words aren't recognized" {
+  (first, second, choice): (Str, Str, Size) = each(
+    ("Not as above", "Herb", 0),
+    ("Otherwise; herb", "Herb", 0),
+    ("", "Not as above", 1),
+    (" ", "Otherwise; herb", 1),
+    ("Herb", "Leaves not as above", 1),
+    ("Herb", "Not as above, smelly", 1),
+    ("Herb", "Otherwise smelly", 1),
+    ("Herb", "Smelly; not as above", 1),
+  )
+
+  read_as = draft_of([first, second]).review.readings[choice]
+  expect listed([first, second], choice) == all_but([])
+  expect read_as == read([first, second][choice], flora.traits)
+}
+
+test "a term As above doesn't change the wording" {
+  terms: List<Term> = [Term { words: "As above", meaning: "Tree" }]
+  expect listed(["Herb", "Not as above"], 1, terms) == not_herbs
+  expect listed(["Not as above", "Herb"], 0, terms) == all_but([])
+}
+
+test "a first choice that isn't wholly recognized has no opposite" {
+  first = each("Herb; smells of garlic", "Herb; flowers white, rarely pink", "Smelly", "(See 4)")
+  wording = each("Not as above", "Otherwise")
+  expect listed([first, wording]) == all_but([])
+  expect listed([first, "{wording}; flowers purple"]) == ["Purple loosestrife", "Kudzu"]
+  expect messages.at_choice(draft_of([first, wording]), 1)[0].text
+    == "“{wording}” goes by 1a, which isn't wholly recognized, so it rules nothing out."
+}
+
+test "an exception takes it back" {
+  rest = each(
+    "; or flowers purple",
+    "; sometimes a herb",
+    " (rarely a herb)",
+    " (usually)",
+    " (not always)",
+    " (but some herbs too)",
+    " (except in spring)",
+    " (or purple)",
+  )
+
+  expect listed(["Herb", "Not as above{rest}"]) == all_but([])
+}
+
+test "later clauses are read as they are after the opposite written out" {
+  (first, opposite) = each(
+    ("Leaves opposite", "Leaves not opposite"),
+    ("Leaves in pairs", "Leaves not opposite"),
+    ("Thorns present", "No thorns"),
+    ("Leaves over 18 cm long", "Leaves not over 18 cm long"),
+  )
+
+  rest = each(
+    "stems hollow",
+    "5 cm long",
+    "smelly",
+    "found in woods or hedges",
+    "rarely in pairs",
+    "bark often grey",
+    "unless young",
+    "climber with leaves undivided",
+  )
+
+  said = ["Otherwise", opposite].map(text => {
+    draft_of([first, "{text}; {rest}"], volunteer_terms).review.readings[1].statements()
+  })
+
+  expect said[0] == said[1]
+}
