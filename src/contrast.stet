@@ -1,6 +1,7 @@
 // Checks that a pair's two choices divide the plants that reach it, with no overlap and no gap.
-import ./profile { Statement, all_allow, can_all_hold, could_be, possible_plants }
-import ./species { Plant, Species, TraitId }
+import ./profile { Statement, can_all_hold, could_be, gets_past, is_known_to_fail, possible_plants }
+import ./species { Plant, Species }
+import ./specimen { Specimen }
 
 // What the path to a pair states, and what each of its choices adds.
 pub data Fork { before: List<Statement>, first: List<Statement>, second: List<Statement> }
@@ -41,16 +42,9 @@ pub spec fn Sides.strands(self, plant: Plant) -> Bool {
 
 pub spec fn can_fail_both(plant: Plant, before: [Statement], a: Statement, b: Statement) -> Bool {
   opaque
-  plant.record.has(a.trait_id)
-    and plant.record.has(b.trait_id)
-    and every trait_id, recorded in plant.record {
-      any value: Int {
-        recorded.has(value)
-          and all_allow(before, trait_id, value)
-          and not (a.trait_id == trait_id and a.allowed.has(value))
-          and not (b.trait_id == trait_id and b.allowed.has(value))
-      }
-    }
+  a.is_known(plant.record) and b.is_known(plant.record) and any one: Specimen {
+    gets_past(plant, one, before) and not a.fits(one) and not b.fits(one)
+  }
 }
 
 // Both choices state something, and the pair has no overlap, no plant left out and no gap.
@@ -66,13 +60,13 @@ pub spec fn Sides.is_clean(self, plants: [Plant]) -> Bool {
 // plant's record and the path allow.
 pub spec fn divide(plants: [Plant], before: [Statement], a: Statement, b: Statement) -> Bool {
   a.trait_id == b.trait_id
+    and a.or_else.is_empty()
+    and b.or_else.is_empty()
     and (every value: Int { not (a.allowed.has(value) and b.allowed.has(value)) })
     and every plant in plants {
-      if could_be(plant, before) and plant.record.get(a.trait_id) is some(recorded) {
-        every value: Int {
-          if recorded.has(value) and all_allow(before, a.trait_id, value) {
-            a.allowed.has(value) or b.allowed.has(value)
-          }
+      every one: Specimen {
+        if plant.record.has(a.trait_id) and gets_past(plant, one, before) {
+          a.fits(one) or b.fits(one)
         }
       }
     }
@@ -87,7 +81,7 @@ pub fn Fork.overlaps(self) -> Bool {
   claim result == @sides().has_overlap()
 
   if @first.is_empty() or @second.is_empty() { return false }
-  profile.gather(@before + @first + @second).impossible_trait() is none
+  profile.gather(@before + @first + @second).can_hold()
 }
 
 pub fn Fork.left_out(self, flora: Species) -> List<Size> {
@@ -97,8 +91,7 @@ pub fn Fork.left_out(self, flora: Species) -> List<Size> {
   on_first = profile.gather(@before + @first)
   on_second = profile.gather(@before + @second)
   possible_plants(flora.plants, @before).filter(at => {
-    on_first.conflict(flora.plants[at]) is not none
-      and on_second.conflict(flora.plants[at]) is not none
+    not on_first.admits(flora.plants[at]) and not on_second.admits(flora.plants[at])
   })
 }
 
@@ -164,35 +157,27 @@ fn gap_between(before: [Statement], first: Statement, second: Statement, flora: 
 
   claim every at in result.plants { at < flora.plants.size }
 
-  between: List<Statement> = [opposite(first, flora), opposite(second, flora)]
+  between = opposites(first, flora) + opposites(second, flora)
   plants = possible_plants(flora.plants, copy before + between).filter(at => {
-    flora.plants[at].record.has(first.trait_id) and flora.plants[at].record.has(second.trait_id)
+    between.all(statement => flora.plants[at].record.has(statement.trait_id))
   })
 
   Gap { between, plants }
 }
 
-pub fn opposite(statement: Statement, flora: Species) -> Statement {
-  Statement { ..statement, allowed: flora.traits[statement.trait_id].other_than(statement.allowed) }
+// Returns what's true of a specimen that fails the statement, with an item for each of its traits.
+pub fn opposites(statement: Statement, flora: Species) -> List<Statement> {
+  statement.conditions().map(condition => Statement {
+    trait_id: condition.trait_id,
+    allowed: flora.traits[condition.trait_id].other_than(condition.allowed),
+  })
 }
 
 // Nobody is stuck at a pair with no warning: if a specimen reaches it, and fails each choice in a
 // trait that's known for its plant, then that plant is left out or is in a gap.
-pub proof fn a_stuck_specimen_is_reported(fork: Fork, plant: Plant, specimen: [Int]) {
-  require every trait_id, recorded in plant.record {
-    trait_id < specimen.size and recorded.has(specimen[trait_id])
-  }
-
-  require not is_known_to_fail(plant, specimen, fork.before)
-  require is_known_to_fail(plant, specimen, fork.first)
-  require is_known_to_fail(plant, specimen, fork.second)
+pub proof fn a_stuck_specimen_is_reported(fork: Fork, plant: Plant, one: Specimen) {
+  require gets_past(plant, one, fork.before)
+  require is_known_to_fail(plant, one, fork.first)
+  require is_known_to_fail(plant, one, fork.second)
   claim fork.sides().strands(plant)
-}
-
-pub spec fn is_known_to_fail(plant: Plant, specimen: [Int], statements: [Statement]) -> Bool {
-  any statement in statements {
-    plant.record.has(statement.trait_id)
-      and statement.trait_id < specimen.size
-      and not statement.allowed.has(specimen[statement.trait_id])
-  }
 }

@@ -111,7 +111,8 @@ fn explain(written: Draft, choice: Size, flag: Flag) -> Text {
     :contradicts_record(at) => "contradicts the record: {contradiction(written, choice, at)}"
     :unknown_plant => "ends at {ending}, which isn't in the species file"
     :also_possible(others) => "ends at {ending}, but doesn't rule out {names(written, others)}"
-    :contradicts_path(trait_id) => "can never be true: {who_says(written, choice, trait_id)}"
+    :contradicts_path(some(trait_id)) => "can never be true: {who_says(written, choice, trait_id)}"
+    :contradicts_path(none) => "can never be true"
     :fits_no_plant => "fits none of the plants that reach it"
     :no_description => "has no description"
     :leads_nowhere => "leads nowhere yet"

@@ -38,7 +38,8 @@ pub fn at_choice(written: Draft, choice: Size) -> Offer? {
   [statement] = other.statements() else return none
   if other.prose.any(prose => prose.reason is not :remark) { return none }
 
-  :opposite(try suggest.wording(contrast.opposite(statement, flora), flora, terms))
+  [opposite] = contrast.opposites(statement, flora) else return none
+  :opposite(try suggest.wording(opposite, flora, terms))
 }
 
 // A next pair can only be added to a choice that leads nowhere.

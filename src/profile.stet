@@ -1,34 +1,59 @@
 // What a path's statements add up to, and which plants that leaves possible.
-import ./species { Plant, TraitId }
-import ./values { Values }
+import ./species { Plant, Recorded, TraitId }
+import ./specimen { Condition, Either, Record, Specimen }
+import ./values { Values, largest }
 
-// Says that a specimen's value for one trait is among these.
-pub data Statement { trait_id: TraitId, allowed: Values }
+// Says that a specimen's value for one trait is among these, or else that it meets one of the other
+// conditions. Only the opposite of a description of several traits has any of those.
+pub data Statement { trait_id: TraitId, allowed: Values, or_else: List<Condition> = [] }
 
-pub spec fn all_allow(statements: [Statement], trait_id: Int, value: Int) -> Bool {
-  every statement in statements {
-    statement.trait_id != trait_id or statement.allowed.has(value)
-  }
+pub fn Statement.conditions(self) -> Either {
+  [Condition { trait_id: @trait_id, allowed: @allowed }] + @or_else
 }
 
-// Each trait that's in the plant's record has a recorded value that every statement allows.
+pub spec fn Statement.fits(self, one: Specimen) -> Bool {
+  @allowed.has(one.value(@trait_id))
+    or any condition in @or_else { condition.allowed.has(one.value(condition.trait_id)) }
+}
+
+// The record has every trait that it speaks of.
+pub spec fn Statement.is_known(self, record: Record) -> Bool {
+  record.has(@trait_id) and every condition in @or_else { record.has(condition.trait_id) }
+}
+
+pub spec fn is_known_to_fail(plant: Plant, one: Specimen, statements: [Statement]) -> Bool {
+  any statement in statements { statement.is_known(plant.record) and not statement.fits(one) }
+}
+
+// The specimen is one that the plant's record allows, and the statements don't rule it out.
+pub spec fn gets_past(plant: Plant, one: Specimen, statements: [Statement]) -> Bool {
+  one.is_of(plant.record) and not is_known_to_fail(plant, one, statements)
+}
+
 pub spec fn could_be(plant: Plant, statements: [Statement]) -> Bool {
-  every trait_id, recorded in plant.record {
-    any value: Int {
-      recorded.has(value) and all_allow(statements, trait_id, value)
-    }
-  }
+  any one: Specimen { gets_past(plant, one, statements) }
 }
 
 // The statements don't contradict each other.
 pub spec fn can_all_hold(statements: [Statement]) -> Bool {
-  every trait_id: TraitId {
-    any value: Int { all_allow(statements, trait_id, value) }
+  any one: Specimen {
+    every statement in statements { statement.fits(one) }
   }
 }
 
-// The values that are left for each trait that's been stated.
-pub data Profile { allowed: Map<TraitId, Values> = Map() }
+// This goes by the statements that are about the one trait alone.
+pub spec fn all_allow(statements: [Statement], trait_id: Int, value: Int) -> Bool {
+  every statement in statements {
+    statement.trait_id != trait_id or statement.or_else.size > 0 or statement.allowed.has(value)
+  }
+}
+
+pub data Profile {
+  // The values that are left for each trait that's been stated by itself.
+  allowed: Map<TraitId, Values> = Map(),
+  // The statements about several traits.
+  eithers: List<Either> = [],
+}
 
 pub spec fn Profile.allows(self, trait_id: TraitId, value: Int) -> Bool {
   if @allowed.get(trait_id) is some(allowed) { allowed.has(value) } else { true }
@@ -41,7 +66,11 @@ pub fn gather(statements: [Statement]) -> Profile {
 
   var gathered = Profile {}
   for statement in statements {
-    gathered.allowed[statement.trait_id] = gathered.narrow(statement.trait_id, statement.allowed)
+    if statement.or_else.is_empty() {
+      gathered.allowed[statement.trait_id] = gathered.narrow(statement.trait_id, statement.allowed)
+    } else {
+      gathered.eithers.push(statement.conditions())
+    }
   }
 
   gathered
@@ -69,7 +98,7 @@ pub fn Profile.impossible_trait(self) -> TraitId? {
   none
 }
 
-// Returns a trait that rules the plant out, if there is one.
+// Returns a trait that rules the plant out by itself, if there is one.
 pub fn Profile.conflict(self, plant: Plant) -> TraitId? {
   claim (result is none) == every trait_id, recorded in plant.record {
     any value: Int { recorded.has(value) and @allows(trait_id, value) }
@@ -88,8 +117,40 @@ pub fn Profile.conflict(self, plant: Plant) -> TraitId? {
   none
 }
 
-pub fn Profile.admits_any(self, plants: [Plant]) -> Bool {
-  plants.any(plant => @conflict(plant) is none)
+pub fn Profile.admits(self, plant: Plant) -> Bool {
+  @conflict(plant) is none
+    and (@eithers.is_empty() or specimen.can_meet(@narrow_record(plant), @eithers))
+}
+
+// Returns what's left of a record that has no conflict.
+fn Profile.narrow_record(self, plant: Plant) -> Record {
+  var left = copy plant.record
+  for trait_id, allowed in @allowed {
+    if plant.record.get(trait_id) is some(recorded) {
+      left[trait_id] = Recorded(allowed.intersection(recorded))
+    }
+  }
+
+  left
+}
+
+pub fn Profile.admits_any(self, plants: [Plant]) -> Bool { plants.any(plant => @admits(plant)) }
+
+// Returns the traits that have been stated.
+pub fn Profile.traits(self) -> Set<TraitId> {
+  var stated = Set.of(@allowed.keys())
+  for either in @eithers {
+    for condition in either { stated.add(condition.trait_id) }
+  }
+
+  stated
+}
+
+// Could anything at all be as it says?
+pub fn Profile.can_hold(self) -> Bool {
+  var record = Record()
+  for trait_id in @traits() { record[trait_id] = Recorded(Values.between(0, largest)) }
+  @admits(Plant { name: "", record })
 }
 
 // Returns the positions of the plants that the statements don't rule out.
@@ -100,7 +161,7 @@ pub fn possible_plants(plants: [Plant], statements: [Statement]) -> List<Size> {
   gathered = gather(statements)
   var possible = List<Size>()
   for at, plant in plants {
-    if gathered.conflict(plant) is none { possible.push(at) }
+    if gathered.admits(plant) { possible.push(at) }
   }
 
   possible
@@ -111,31 +172,21 @@ pub fn possible_plants(plants: [Plant], statements: [Statement]) -> List<Size> {
 pub proof fn a_fitting_specimen_keeps_its_plant(
   plants: [Plant],
   at: Size,
-  specimen: [Int],
+  one: Specimen,
   statements: [Statement],
 ) {
-  require at < plants.size
-  require every trait_id, recorded in plants[at].record {
-    trait_id < specimen.size and recorded.has(specimen[trait_id])
-  }
-
+  require at < plants.size and one.is_of(plants[at].record)
   require every statement in statements {
-    if plants[at].record.has(statement.trait_id) {
-      statement.allowed.has(specimen[statement.trait_id])
-    }
+    if statement.is_known(plants[at].record) { statement.fits(one) }
   }
 
   claim possible_plants(plants, statements).has(at)
 }
 
-// Plants about which nothing known is stated stay possible, even if the statements contradict each
-// other.
+// A plant stays possible if each statement speaks of a trait that's unknown for it, even if the
+// statements contradict each other.
 pub proof fn unknown_traits_rule_out_nothing(plants: [Plant], at: Size, statements: [Statement]) {
   require at < plants.size
-  require every statement in statements { not plants[at].record.has(statement.trait_id) }
+  require every statement in statements { not statement.is_known(plants[at].record) }
   claim possible_plants(plants, statements).has(at)
-
-  prove every trait_id, recorded in plants[at].record {
-    recorded.has(recorded.spans[0].low) and all_allow(statements, trait_id, recorded.spans[0].low)
-  }
 }

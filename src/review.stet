@@ -17,8 +17,8 @@ pub type Flag =
   | unknown_plant
   // The choice ends at one plant, but its path doesn't rule out these others.
   | also_possible(List<Size>)
-  // Nothing can be as both this choice and the path to it say, for this trait.
-  | contradicts_path(TraitId)
+  // Nothing can be as both this choice and the path to it say. It has the trait, if one is enough.
+  | contradicts_path(TraitId?)
   | fits_no_plant
   | no_description
   | leads_nowhere
@@ -178,12 +178,12 @@ fn dead_end(path: [Size], readings: [Reading], plants: [Plant]) -> Flag? {
       and can_all_hold(said_along(path[..path.size - 1], readings)))
 
   after = profile.gather(stated_along(path, readings))
-  is_open = after.impossible_trait() is none and after.admits_any(plants)
-  if is_open { return none }
+  can_hold = after.can_hold()
+  if can_hold and after.admits_any(plants) { return none }
 
   before = profile.gather(stated_along(path[..path.size - 1], readings))
-  if before.impossible_trait() is not none { return none }
-  if after.impossible_trait() is some(trait_id) { return :contradicts_path(trait_id) }
+  if not before.can_hold() { return none }
+  if not can_hold { return :contradicts_path(after.impossible_trait()) }
   if before.admits_any(plants) { :fits_no_plant } else { none }
 }
 

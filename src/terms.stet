@@ -62,6 +62,7 @@ pub fn Glossary.new(terms: [Term], traits: [Trait]) -> Glossary {
 // does.
 pub spec fn stands_for(statement: Statement, meant: Reading) -> Bool {
   meant.stated.size > 0
+    and (every said in meant.said() + [statement] { said.or_else.is_empty() })
     and (every prose in meant.prose { prose.reason is :remark })
     and every trait_id: Int, value: Int {
       all_allow([statement], trait_id, value) == all_allow(meant.said(), trait_id, value)
@@ -96,7 +97,10 @@ fn meaning_refusal(text: Str, meant: Reading) -> Refusal? {
 }
 
 fn states_one_trait(meant: Reading) -> Bool {
-  meant.stated.all(stated => stated.statement.trait_id == meant.stated[0].statement.trait_id)
+  meant.stated.all(stated => {
+    stated.statement.trait_id == meant.stated[0].statement.trait_id
+      and stated.statement.or_else.is_empty()
+  })
 }
 
 fn define(term: Term, position: Size, take statement: Statement, traits: [Trait]) -> Definition {

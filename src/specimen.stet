@@ -1,0 +1,65 @@
+// Searches a plant's record for one specimen that fits, where an "or" joins different traits.
+import ./species { Recorded, TraitId }
+import ./values { Value, Values }
+
+// A single plant in the field, which has one value for each trait.
+pub spec data Specimen { values: SpecMap<TraitId, Value> }
+
+pub spec fn Specimen.value(self, trait_id: TraitId) -> Value { @values.get(trait_id) else 0 }
+
+pub type Record = Map<TraitId, Recorded>
+
+pub spec fn Specimen.is_of(self, record: Record) -> Bool {
+  every trait_id, recorded in record { recorded.has(@value(trait_id)) }
+}
+
+// A specimen's value for one trait is among these.
+pub data Condition { trait_id: TraitId, allowed: Values }
+
+// One of these will do.
+pub type Either = List<Condition>
+
+// An unknown trait meets any condition.
+pub spec fn Specimen.may_meet(self, record: Record, either: [Condition]) -> Bool {
+  any condition in either {
+    not record.has(condition.trait_id) or condition.allowed.has(@value(condition.trait_id))
+  }
+}
+
+pub spec fn Specimen.may_meet_all(self, record: Record, eithers: [Either]) -> Bool {
+  every either in eithers { @may_meet(record, either) }
+}
+
+// Cuts the record in two at a condition that's still open, and tries each part.
+pub fn can_meet(record: Record, eithers: [Either]) -> Bool {
+  claim result == any one: Specimen { one.is_of(record) and one.may_meet_all(record, eithers) }
+
+  var open = List<Either>()
+  for either in eithers {
+    if either.any(condition => condition.is_sure(record)) { continue }
+
+    possible = either.filter(condition => record[condition.trait_id].overlaps(condition.allowed))
+    if possible.is_empty() { return false }
+    open.push(possible)
+  }
+
+  // The one with the fewest ways out fails soonest.
+  tightest = open.min_by(either => either.size) else return true
+  (trait_id, allowed) = (tightest[0].trait_id, tightest[0].allowed)
+  can_meet_within(record, trait_id, record[trait_id].intersection(allowed), open)
+    or can_meet_within(record, trait_id, record[trait_id].without(allowed), open)
+}
+
+// Likewise, but with just these values for a trait that's known.
+pub fn can_meet_within(record: Record, trait_id: TraitId, part: Values, eithers: [Either]) -> Bool {
+  var narrowed = copy record
+  narrowed[trait_id] = Recorded.of(part) else return false
+  can_meet(narrowed, eithers)
+}
+
+fn Condition.is_sure(self, record: Record) -> Bool {
+  recorded = record.get(@trait_id) else return true
+  recorded.spans.all(span => {
+    @allowed.spans.any(wider => wider.low <= span.low and span.high <= wider.high)
+  })
+}
