@@ -146,6 +146,40 @@ pub fn Profile.traits(self) -> Set<TraitId> {
   stated
 }
 
+// Returns those of a possible plant's recorded values for the trait that some specimen can still
+// have.
+pub fn Profile.values_left(self, plant: Plant, trait_id: TraitId) -> Values {
+  require plant.record.has(trait_id)
+
+  var left = @narrow(trait_id, plant.record[trait_id])
+  if @eithers.is_empty() { return left }
+
+  // No condition tells apart two values of the same part.
+  var parts: List<Values> = [left]
+  for either in @eithers {
+    for condition in either {
+      if condition.trait_id == trait_id { parts = cut(parts, condition.allowed) }
+    }
+  }
+
+  if parts.size == 1 { return left }
+
+  record = @narrow_record(plant)
+  for part in parts {
+    if not specimen.can_meet_within(record, trait_id, part, @eithers) { left = left.without(part) }
+  }
+
+  left
+}
+
+fn cut(parts: [Values], allowed: Values) -> List<Values> {
+  parts.flat_map(
+    part => [part.intersection(allowed), part.without(allowed)].filter(
+      piece => not piece.is_empty()
+    )
+  )
+}
+
 // Could anything at all be as it says?
 pub fn Profile.can_hold(self) -> Bool {
   var record = Record()

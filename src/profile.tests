@@ -61,6 +61,15 @@ test "statements about several traits are taken together, as trying every specim
   gathered = gather(said.map(ranges => one_of(ranges)))
   plant = counted(cells).plants[0]
   expect gathered.admits(plant) == not fitting.is_empty()
+  for trait_id, _ in plant.record {
+    if fitting.is_empty() { break }
+
+    left = gathered.values_left(plant, trait_id)
+    for value in 0..=3 {
+      expect left.overlaps(Values.only(value)) == fitting.any(one => one[trait_id] == value)
+    }
+  }
+
   expect gathered.can_hold() == specimens.any(
     one => said.all(either => either.any(((at, range)) => is_within(one[at], range)))
   )

@@ -103,8 +103,8 @@ fn known_values(
 
   var known = List<Values>()
   for at in remaining {
-    recorded = flora.plants[at].record.get(trait_id) else continue
-    known.push(gathered.narrow(trait_id, recorded))
+    plant = flora.plants[at]
+    if plant.record.has(trait_id) { known.push(gathered.values_left(plant, trait_id)) }
   }
 
   known

@@ -29,6 +29,17 @@ expect suggested("name,habit,petals\nA,tree,4\nB,tree,5\nC,vine,4\nD,vine,4", "T
 expect suggested("name,habit\nA,tree\nB,tree/vine") == "none"
 expect suggested("name,habit\nA,tree") == "none"
 
+test "a plant is counted by what an or between traits leaves of its record" {
+  flora = species_file.parse("name,habit,colour\nA,herb,white/pink\nB,herb/vine,white")
+  [habit, colour] = reading.read("Not herb; colour not white", flora.traits).statements()
+    else panic("both are recognized")
+  found = best(flora, [Statement { ..habit, or_else: colour.conditions() }])
+  expect found == Suggestion {
+    first: Side { text: "Habit herb", plant_count: 1 },
+    second: Side { text: "Habit vine", plant_count: 1 },
+  }
+}
+
 test "many states are still divided evenly" {
   var file = "name,colour\n"
   for at in 0..12 { file.add("plant {at},shade {at}\n") }
