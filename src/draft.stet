@@ -1,6 +1,6 @@
 // A key together with its review, which is worked out once for each edit.
 import ./key { Key, Term }
-import ./profile { Statement }
+import ./profile { Profile, Statement }
 import ./reading
 import ./review { Review }
 import ./species { Species }
@@ -62,8 +62,16 @@ pub fn Draft.use_count(self, term: Term) -> Int {
   @review.readings.count(read => read.stated.any(stated => stated.terms.has(position)))
 }
 
-// Writes what the statements add up to, with an item for each trait.
+// Writes what the profile says, with an item for each trait, and for each "or" between traits.
+pub fn Draft.describe(self, gathered: Profile) -> List<Text> {
+  traits = @flora.traits
+  gathered.allowed.map((trait_id, allowed) => traits[trait_id].describe(allowed))
+    + gathered.eithers.map(either => {
+      either.map(one => traits[one.trait_id].describe(one.allowed)).join(", or ")
+    })
+}
+
+// Writes what the statements add up to.
 pub fn Draft.summary(self, statements: [Statement]) -> List<Text> {
-  profile.gather(statements).allowed
-    .map((trait_id, allowed) => @flora.traits[trait_id].describe(allowed))
+  @describe(profile.gather(statements))
 }

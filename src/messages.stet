@@ -1,7 +1,7 @@
 // Puts a review's flags into words.
 import ./draft { Draft }
 import ./key { label }
-import ./profile
+import ./profile { Profile, Statement }
 import ./reading { Prose }
 import ./review { Flag, PairFlag }
 import ./words
@@ -112,7 +112,10 @@ fn explain(written: Draft, choice: Size, flag: Flag) -> Text {
     :unknown_plant => "ends at {ending}, which isn't in the species file"
     :also_possible(others) => "ends at {ending}, but doesn't rule out {names(written, others)}"
     :contradicts_path(some(trait_id)) => "can never be true: {who_says(written, choice, trait_id)}"
-    :contradicts_path(none) => "can never be true"
+    :contradicts_path(none) => {
+      quoted = culprits(written, choice, gathered => not gathered.can_hold())
+      "can never be true: {quote(written, quoted)}"
+    }
     :fits_no_plant => "fits none of the plants that reach it"
     :no_description => "has no description"
     :leads_nowhere => "leads nowhere yet"
@@ -122,9 +125,45 @@ fn explain(written: Draft, choice: Size, flag: Flag) -> Text {
 fn contradiction(written: Draft, choice: Size, at: Size) -> Text {
   plant = written.flora.plants[at]
   statements = review.stated_along(written.key.path_to(choice), written.review.readings)
-  trait_id = profile.gather(statements).conflict(plant) else panic("a flagged plant is ruled out")
-  recorded = written.flora.traits[trait_id].describe(plant.record[trait_id])
-  "{plant.name} has {recorded}, but {who_says(written, choice, trait_id)}"
+  if profile.gather(statements).conflict(plant) is some(trait_id) {
+    recorded = written.flora.traits[trait_id].describe(plant.record[trait_id])
+    return "{plant.name} has {recorded}, but {who_says(written, choice, trait_id)}"
+  }
+
+  quoted = culprits(written, choice, gathered => not gathered.admits(plant))
+  recorded = gather_quoted(quoted)
+    .traits()
+    .map(trait_id => written.flora.traits[trait_id].describe(plant.record[trait_id]))
+  "{plant.name} has {recorded.join(" and ")}, but {quote(written, quoted)}"
+}
+
+// A statement, and the choice that makes it.
+data Quoted { choice: Size, statement: Statement }
+
+fn gather_quoted(quoted: [Quoted]) -> Profile { profile.gather(quoted.map(one => one.statement)) }
+
+// Where no one trait is to blame, returns some of the path's statements that are enough for the
+// mistake, with none to spare. It drops long runs of them first, since a path may have hundreds.
+fn culprits(written: Draft, choice: Size, is_mistake: fn(Profile) -> Bool) -> List<Quoted> {
+  var kept = written.key.path_to(choice).flat_map(step => {
+    written.review.readings[step].statements().map(statement => Quoted { choice: step, statement })
+  })
+
+  var run = kept.size
+  while run > 1 {
+    run = run.ceil_div(2)
+    var at = 0
+    while at < kept.size {
+      rest = copy kept[..at] + kept[min(at + run, kept.size)..]
+      if is_mistake(gather_quoted(rest)) { kept = rest } else { at += run }
+    }
+  }
+
+  kept
+}
+
+fn quote(written: Draft, quoted: [Quoted]) -> Text {
+  quoted.map(one => "{label(one.choice)} says {written.summary([one.statement])[0]}").join(", and ")
 }
 
 // Quotes what the path says about the trait, as in "1a says white or pink and 4b says not pink".
@@ -132,7 +171,7 @@ fn who_says(written: Draft, choice: Size, trait_id: Size) -> Text {
   var quotes = List<Text>()
   for step in written.key.path_to(choice) {
     for statement in written.review.readings[step].statements() {
-      if statement.trait_id != trait_id { continue }
+      if statement.trait_id != trait_id or not statement.or_else.is_empty() { continue }
       quotes.push("{label(step)} says {written.flora.traits[trait_id].show(statement.allowed)}")
     }
   }

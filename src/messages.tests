@@ -37,3 +37,13 @@ test "the whole key's messages end with the plants that have no ending" {
   expect all.size == 12
     and all[..2] == ["1b leads nowhere yet.", "Japanese knotweed has no ending."]
 }
+
+test "a mistake that takes several traits quotes just the statements that make it" {
+  path: List<Str> = ["Petals 5; herb", "Otherwise > 2", "Shrub with thorns", "Not as above > 3"]
+  expect first_message(path + ["Leaves simple; shrub > Japanese barberry", ""], 4)
+    == "3a contradicts the record: Japanese barberry has habit shrub and thorns present, but 2b says habit not shrub, or thorns absent."
+  expect first_message(path + ["Leaves simple; thorns present; shrub", ""], 4)
+    == "3a can never be true: 2b says habit not shrub, or thorns absent, and 3a says thorns present, and 3a says habit shrub."
+  expect first_message(path + ["Shrub > Kudzu", ""], 4)
+    == "3a contradicts the record: Kudzu has habit vine, but 3a says shrub."
+}

@@ -11,14 +11,17 @@ pub fn read_second(text: Str, first: Reading, traits: [Trait], terms: [Definitio
   (reference, _) = reader.unread.remove(at)
   (start, end) = (reference.start(), reference.end())
   var reading = reader.finish(traits)
+  statement = first.opposite(traits) else {
+    reading.prose.push(Prose { reason: :unclear_first_choice, start, end })
+    return reading
+  }
 
+  opposite = Stated { statement, start, end, terms: [] }
   reader.unread.retain(((piece, _)) => piece.clause > 0 or makes_exception(piece))
-  match first.opposite(traits) {
-    none => reading.prose.push(Prose { reason: :unclear_first_choice, start, end })
-    some(statement) if reader.is_doubtful(written_out(statement, reference), traits) => {
-      reading.prose.push(Prose { reason: :qualified, start, end })
-    }
-    some(statement) => reading.stated.insert(0, Stated { statement, start, end, terms: [] })
+  if reader.doubts_opposite(opposite, traits) {
+    reading.prose.push(Prose { reason: :qualified, start, end })
+  } else {
+    reading.stated.insert(0, opposite)
   }
 
   reading
@@ -29,27 +32,33 @@ pub fn read_second(text: Str, first: Reading, traits: [Trait], terms: [Definitio
 fn Reading.opposite(self, traits: [Trait]) -> Statement? {
   if not @is_wholly_recognized() { return none }
 
-  opposites = profile.gather(@statements()).allowed.map((trait_id, allowed) => Statement {
-    trait_id,
-    allowed: traits[trait_id].other_than(allowed),
+  // Failing it in any one trait is enough.
+  failures = profile.gather(@statements()).allowed.map((trait_id, allowed) => {
+    Condition { trait_id, allowed: traits[trait_id].other_than(allowed) }
   })
 
-  if opposites is [only] { only } else { none }
+  Statement { trait_id: failures[0].trait_id, allowed: failures[0].allowed, or_else: failures[1..] }
 }
 
-// Stands for a denial such as "not herb" in the wording's place, which other words may take back.
-fn written_out(statement: Statement, reference: Piece) -> Found {
-  Found {
-    stated: Stated { statement, start: reference.start(), end: reference.end(), terms: [] },
-    clause: 0,
-    first_word: "not",
-    texts: ["not"],
-    meant: [],
-    listed: Values {},
-    lengths: [],
-    is_negated: true,
-    may_be_of_a_part: false,
-  }
+// Would other words take back any of the opposite's conditions, if it were written in the wording's
+// place as a denial such as "not herb"?
+fn Reader.doubts_opposite(self, opposite: Stated, traits: [Trait]) -> Bool {
+  opposite.statement.conditions().any(condition => {
+    statement = Statement { trait_id: condition.trait_id, allowed: condition.allowed }
+    denial = Found {
+      stated: Stated { ..opposite, statement, terms: [] },
+      clause: 0,
+      first_word: "not",
+      texts: ["not"],
+      meant: [],
+      listed: Values {},
+      lengths: [],
+      is_negated: true,
+      may_be_of_a_part: false,
+    }
+
+    @is_doubtful(denial, traits)
+  })
 }
 
 // "(rarely a herb)" may take the wording back, but "(a shrub or tree)" or "(see 4)" can't.

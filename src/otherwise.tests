@@ -45,6 +45,27 @@ expect listed(["Leaves over 18 cm long", each("Otherwise", "Otherwise (see 4)")]
 expect listed(["Leaves over 2 cm, under 14 cm", "Otherwise; shrub"]) == ["Japanese barberry"]
 expect listed(["Stems hollow", "Otherwise; herb"]) == ["Purple loosestrife", "Garlic mustard"]
 
+test "failing one of several traits is enough" {
+  lines: List<Str> = [each("Shrub with thorns", "Woody plant; stems prickly"), "Not as above"]
+  expect listed(lines, 1, volunteer_terms) == all_but(["Japanese barberry", "Multiflora rose"])
+  expect draft_of(lines, volunteer_terms).review.pair_flags == [[]]
+}
+
+test "a plant stays if one of those traits is unknown, or some of its specimens fail it" {
+  expect listed(["Herb; stems hollow; flowers white", "Otherwise"])
+    == all_but(["Japanese knotweed", "Giant hogweed"])
+}
+
+test "later choices are taken together with it" {
+  lines: List<Str> = ["Herb; flowers white", "Otherwise > 2", "Herb; flowers pink", "Otherwise"]
+  expect listed(lines).has("Himalayan balsam") and not listed(lines, 3).has("Himalayan balsam")
+  expect listed(lines[..2] + ["Flowers white", ""], 2) == ["Multiflora rose", "Amur honeysuckle"]
+}
+
+test "an exception to any one of the traits takes all of it back" {
+  expect listed(["Shrub with thorns", "Not as above (rarely a shrub)"]) == all_but([])
+}
+
 test "each goes by its own pair" {
   lines: List<Str> = ["Herb", "Otherwise > 2", "Thorns present", "Not as above > Multiflora rose"]
   expect listed(lines, 3) == not_herbs[2..]

@@ -91,10 +91,11 @@ fn heading(state: App) {
 fn at_the_caret(state: App) {
   flora = state.draft.flora
   seen = state.outlook()
+  stated = seen.gathered.traits().keys()
   ui.panel("Possible: {seen.possible.size} of {flora.plants.size}", height: :fill, () => {
     ui.scroll_list("possible", seen.possible.size, takes_focus: false, row => {
       plant = flora.plants[seen.possible[row]]
-      unknown = seen.gathered.allowed.keys().filter(trait_id => not plant.record.has(trait_id))
+      unknown = stated.filter(trait_id => not plant.record.has(trait_id))
       doubts = unknown.map(trait_id => " {flora.traits[trait_id].name}?").join("")
       ui.styled_text([Run { text: plant.name }, Run { text: doubts, style: muted }], wraps: false)
     })
@@ -103,11 +104,9 @@ fn at_the_caret(state: App) {
     if ui.is_pressed(:down, mods: :shift) { ui.scroll_by("possible", 1) }
   })
 
-  if seen.gathered.allowed.is_empty() { return }
+  if stated.is_empty() { return }
   ui.panel("The path says", height: :at_most(9), () => {
-    for trait_id, allowed in seen.gathered.allowed {
-      ui.text(flora.traits[trait_id].describe(allowed))
-    }
+    for said in state.draft.describe(seen.gathered) { ui.text(said) }
   })
 }
 

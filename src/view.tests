@@ -413,3 +413,9 @@ test "the suggestion goes by Not as above, and an empty first choice is offered 
   _ = screen.press("{up}{ctrl_u}{ctrl_t}")
   expect screen.is_at(["", "Not as above"])
 }
+
+test "the opposite of several traits is shown with an or, and a plant says which is unknown" {
+  var screen = Screen(key_of(["Vine; over 2 m tall", "Otherwise"]), (140, 30))
+  shown = screen.press(down)
+  expect shown.contains("│habit not vine, or height up to 2 m") and shown.contains("Kudzu height?")
+}
