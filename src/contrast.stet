@@ -90,8 +90,13 @@ pub fn Fork.left_out(self, flora: Species) -> List<Size> {
 
   on_first = profile.gather(@before + @first)
   on_second = profile.gather(@before + @second)
-  possible_plants(flora.plants, @before).filter(at => {
-    not on_first.admits(flora.plants[at]) and not on_second.admits(flora.plants[at])
+  on_the_way = profile.gather(@before)
+  everyone: List<Size> = List.filled_by(flora.plants.size, at => at)
+  everyone.filter(at => {
+    plant = flora.plants[at]
+    not (profile.all_pass(plant, @first) or profile.all_pass(plant, @second))
+      and on_the_way.admits(plant)
+      and not (on_first.admits(plant) or on_second.admits(plant))
   })
 }
 

@@ -187,6 +187,23 @@ pub fn Profile.can_hold(self) -> Bool {
   @admits(Plant { name: "", record })
 }
 
+// Do the statements plainly rule out none of the plant's specimens? If so, the plant is possible
+// after them just if it was before, which saves a search.
+pub fn all_pass(plant: Plant, statements: [Statement]) -> Bool {
+  claim if result {
+    every one: Specimen {
+      not (one.is_of(plant.record) and is_known_to_fail(plant, one, statements))
+    }
+  }
+
+  statements.all(statement => {
+    specimen.is_sure(plant.record, statement.trait_id, statement.allowed)
+      or statement.or_else.any(
+        other => specimen.is_sure(plant.record, other.trait_id, other.allowed)
+      )
+  })
+}
+
 // Returns the positions of the plants that the statements don't rule out.
 pub fn possible_plants(plants: [Plant], statements: [Statement]) -> List<Size> {
   claim every at, plant in plants { result.has(at) == could_be(plant, statements) }

@@ -34,20 +34,20 @@ pub spec fn Specimen.may_meet_all(self, record: Record, eithers: [Either]) -> Bo
 pub fn can_meet(record: Record, eithers: [Either]) -> Bool {
   claim result == any one: Specimen { one.is_of(record) and one.may_meet_all(record, eithers) }
 
-  var open = List<Either>()
-  for either in eithers {
-    if either.any(condition => condition.is_sure(record)) { continue }
+  // It cuts where there are the fewest ways out, since that fails soonest. Among those it takes the
+  // last, since what a path says later often settles what it said before.
+  var cut: Condition? = none, fewest = 0
+  for either in reverse eithers {
+    if either.any(one => is_sure(record, one.trait_id, one.allowed)) { continue }
 
-    possible = either.filter(condition => record[condition.trait_id].overlaps(condition.allowed))
-    if possible.is_empty() { return false }
-    open.push(possible)
+    way_out = either.first_where(one => one.is_possible(record)) else return false
+    count = either.count(one => one.is_possible(record))
+    if cut is none or count < fewest { (cut, fewest) = (copy way_out, count) }
   }
 
-  // The one with the fewest ways out fails soonest.
-  tightest = open.min_by(either => either.size) else return true
-  (trait_id, allowed) = (tightest[0].trait_id, tightest[0].allowed)
-  can_meet_within(record, trait_id, record[trait_id].intersection(allowed), open)
-    or can_meet_within(record, trait_id, record[trait_id].without(allowed), open)
+  Condition { trait_id, allowed } = cut else return true
+  can_meet_within(record, trait_id, record[trait_id].intersection(allowed), eithers)
+    or can_meet_within(record, trait_id, record[trait_id].without(allowed), eithers)
 }
 
 // Likewise, but with just these values for a trait that's known.
@@ -57,9 +57,12 @@ pub fn can_meet_within(record: Record, trait_id: TraitId, part: Values, eithers:
   can_meet(narrowed, eithers)
 }
 
-fn Condition.is_sure(self, record: Record) -> Bool {
-  recorded = record.get(@trait_id) else return true
+fn Condition.is_possible(self, record: Record) -> Bool { record[@trait_id].overlaps(@allowed) }
+
+// Is the trait unknown, or plainly one of these values in every specimen?
+pub fn is_sure(record: Record, trait_id: TraitId, allowed: Values) -> Bool {
+  recorded = record.get(trait_id) else return true
   recorded.spans.all(span => {
-    @allowed.spans.any(wider => wider.low <= span.low and span.high <= wider.high)
+    allowed.spans.any(wider => wider.low <= span.low and span.high <= wider.high)
   })
 }

@@ -35,7 +35,7 @@ with open("plants.csv", "w") as file:
         print(f"Plant {n},{n}", *flora_cells(n), *cells, sep=",", file=file)
 
 
-def write_key(cut_of, has_terms):
+def write_key(cut_of, has_terms, has_otherwise):
     pairs, terms = [], []
 
     def in_my_words(text, words):
@@ -53,6 +53,9 @@ def write_key(cut_of, has_terms):
         below = in_my_words(f"Up to {cut} m tall", f"Below mark {cut}")
         pair["a"] = {"text": f"{below}; smells of garlic (crush it)", **lead(low, cut)}
         pair["b"] = {"text": f"Over {cut} m tall; bark peeling, rough", **lead(cut + 1, high)}
+        if has_otherwise:
+            pair["a"]["text"] = f"{below}; bark up to {2000 + cut} cm long"
+            pair["b"]["text"] = "Not as above; bark peeling, rough"
         return {"go_to": number}
 
     lead(0, PLANTS - 1)
@@ -86,10 +89,12 @@ def type_into_editor(keys):
 
 
 # The second key is as deep as a key can be, since each pair splits off one plant. The third has
-# a term for each pair.
+# a term for each pair. In the last two, each second choice is the opposite of two traits.
 even, deep = lambda low, high: (low + high) // 2, lambda low, _: low
-for shape, cut_of, has_terms in [("even", even, False), ("deep", deep, False), ("terms", even, True)]:
-    write_key(cut_of, has_terms)
+for shape, cut_of in [
+    ("even", even), ("deep", deep), ("terms", even), ("even otherwise", even), ("deep otherwise", deep)
+]:
+    write_key(cut_of, shape == "terms", "otherwise" in shape)
     assert run("--check") == ""
     page = run("--print")
     assert "DRAFT" not in page and page.count(". Plant ") == PLANTS
