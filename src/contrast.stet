@@ -1,7 +1,7 @@
 // Checks that a pair's two choices divide the plants that reach it, with no overlap and no gap.
 import ./profile { Statement, can_all_hold, could_be, gets_past, is_known_to_fail, possible_plants }
 import ./species { Plant, Species }
-import ./specimen { Specimen }
+import ./specimen { Record, Specimen }
 
 // What the path to a pair states, and what each of its choices adds.
 pub data Fork { before: List<Statement>, first: List<Statement>, second: List<Statement> }
@@ -92,6 +92,14 @@ pub fn Fork.left_out(self, flora: Species) -> List<Size> {
   on_second = profile.gather(@before + @second)
   on_the_way = profile.gather(@before)
   everyone: List<Size> = List.filled_by(flora.plants.size, at => at)
+  prove every plant in flora.plants {
+    (any one: Specimen { on_the_way.lets_past(plant.record, one) }) == could_be(plant, @before)
+      and (any one: Specimen { on_first.lets_past(plant.record, one) })
+        == could_be(plant, @before + @first)
+      and (any one: Specimen { on_second.lets_past(plant.record, one) })
+        == could_be(plant, @before + @second)
+  }
+
   everyone.filter(at => {
     plant = flora.plants[at]
     not (profile.all_pass(plant, @first) or profile.all_pass(plant, @second))
@@ -172,6 +180,25 @@ fn gap_between(before: [Statement], first: Statement, second: Statement, flora: 
 
 // Returns what's true of a specimen that fails the statement, with an item for each of its traits.
 pub fn opposites(statement: Statement, flora: Species) -> List<Statement> {
+  claim result.size == statement.or_else.size + 1 and result[0].trait_id == statement.trait_id
+  claim every value: Int {
+    result[0].allowed.has(value)
+      == (flora.traits[statement.trait_id].can_have(value) and not statement.allowed.has(value))
+  }
+
+  claim every opposite in result { opposite.or_else.is_empty() }
+  claim every record: Record {
+    statement.is_known(record) == every opposite in result { record.has(opposite.trait_id) }
+  }
+
+  claim every plant in flora.plants {
+    every one: Specimen {
+      if one.is_of(plant.record) and statement.is_known(plant.record) {
+        is_known_to_fail(plant, one, result) == statement.fits(one)
+      }
+    }
+  }
+
   statement.conditions().map(condition => Statement {
     trait_id: condition.trait_id,
     allowed: flora.traits[condition.trait_id].other_than(condition.allowed),

@@ -14,15 +14,19 @@ pub type Draft {
   // The flags that are shown and printed are never those of an earlier version.
   claim @review.is_right_for(@key, @flora.plants)
   claim @review.glossary == Glossary.new(@key.terms, @flora.traits)
+  // A choice that uses neither "Not as above" nor "Otherwise" is read by its own words alone.
+  claim every at, choice in @key.choices {
+    if at % 2 == 0 or not reading.refers_above(choice.text) {
+      @review.readings[at] == reading.read(choice.text, @flora.traits, @review.glossary.definitions)
+    }
+  }
   // "Not as above" always goes by its own pair's first choice, as that now stands.
   claim every at, choice in @key.choices {
     known = @review.glossary.definitions
-    @review.readings[at]
-      == if at % 2 == 0 {
-        reading.read(choice.text, @flora.traits, known)
-      } else {
-        reading.read_second(choice.text, @review.readings[at - 1], @flora.traits, known)
-      }
+    if at % 2 == 1 {
+      @review.readings[at]
+        == reading.read_second(choice.text, @review.readings[at - 1], @flora.traits, known)
+    }
   }
 
 pub fn Draft.new(take written: Key, take flora: Frozen<Species>) -> Draft {

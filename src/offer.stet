@@ -33,7 +33,10 @@ pub fn at_choice(written: Draft, choice: Size) -> Offer? {
     return :this_pair(try suggest.best(flora, before, terms))
   }
 
-  // The opposite of two statements is that either fails, which a description can't state.
+  // Writing the first choice would change what "Not as above" says.
+  if reading.refers_above(written.key.choices[partner(choice)].text) { return none }
+
+  // The opposite of two statements is that either fails, which only "Not as above" can state.
   other = written.review.readings[partner(choice)]
   [statement] = other.statements() else return none
   if other.prose.any(prose => prose.reason is not :remark) { return none }
@@ -87,6 +90,10 @@ pub fn Offer.taken(self, written: Draft, choice: Size) -> (Draft, Size) {
   spec (was, now) = (written.review.readings, made.review.readings)
   spec plants = written.flora.plants
   proof same_links_make_the_same_way(written.key.choices, made.key.choices, choice / 2)
+  prove every at in 0..2 * pair {
+    if at % 2 == 0 { now[at] == was[at] }
+  }
+
   prove every at in 0..2 * pair { now[at] == was[at] }
   proof same_readings_say_the_same(
     way + if self is :next_pair(_) { [choice] } else { [] },
@@ -98,6 +105,9 @@ pub fn Offer.taken(self, written: Draft, choice: Size) -> (Draft, Size) {
   prove caret / 2 == pair
   prove said_along([2 * pair], now) == now[2 * pair].said()
   prove said_along([2 * pair + 1], now) == now[2 * pair + 1].said()
+  prove made.review.glossary.definitions == written.review.glossary.definitions
+  prove not reading.refers_above(made.key.choices[2 * pair + 1].text)
+  prove if self is :opposite(_) { now[partner(choice)] == was[partner(choice)] }
   spec sides = own_fork(made.key, pair, now)
   prove if self is :next_pair(_) { way_to(made.key.choices, pair) == way + [choice] }
   prove if self is :next_pair(_) { sides.is_clean(plants) }

@@ -3,6 +3,11 @@ part of reading
 
 // Reads a pair's second choice. `first` is the reading of its first.
 pub fn read_second(text: Str, first: Reading, traits: [Trait], terms: [Definition]) -> Reading {
+  // A choice that uses neither wording is read as any other is.
+  claim if not refers_above(text) {
+    read(text, traits, terms) returns _ and result == read(text, traits, terms)
+  }
+
   if first == Reading {} or not refers_above(text) { return read(text, traits, terms) }
 
   var reader = Reader.new(text, traits, terms)
@@ -30,6 +35,16 @@ pub fn read_second(text: Str, first: Reading, traits: [Trait], terms: [Definitio
 // Returns the statement that a specimen doesn't fit this description. There's none unless all of it
 // was recognized, since a herb with no smell doesn't fit "Herb; smells of garlic".
 fn Reading.opposite(self, traits: [Trait]) -> Statement? {
+  require @stated.all(stated => stated.statement.or_else.is_empty())  // It's a first choice.
+  claim (result is not none) == @is_wholly_recognized()
+  claim if result is some(opposite) {
+    every one: Specimen {
+      if every trait_id, known in traits { known.can_have(one.value(trait_id)) } {
+        opposite.fits(one) == any statement in @said() { not statement.fits(one) }
+      }
+    }
+  }
+
   if not @is_wholly_recognized() { return none }
 
   // Failing it in any one trait is enough.

@@ -1,13 +1,18 @@
 // What a path's statements add up to, and which plants that leaves possible.
 import ./species { Plant, Recorded, TraitId }
-import ./specimen { Condition, Either, Record, Specimen }
-import ./values { Values, largest }
+import ./specimen { Condition, Either, Record, Specimen, lowest_specimen }
+import ./values { Value, Values, largest }
 
 // Says that a specimen's value for one trait is among these, or else that it meets one of the other
 // conditions. Only the opposite of a description of several traits has any of those.
 pub data Statement { trait_id: TraitId, allowed: Values, or_else: List<Condition> = [] }
 
 pub fn Statement.conditions(self) -> Either {
+  claim every one: Specimen { one.meets(result) == @fits(one) }
+  claim every one: Specimen, record: Record {
+    one.may_meet(record, result) == (@fits(one) or not @is_known(record))
+  }
+
   [Condition { trait_id: @trait_id, allowed: @allowed }] + @or_else
 }
 
@@ -59,13 +64,50 @@ pub spec fn Profile.allows(self, trait_id: TraitId, value: Int) -> Bool {
   if @allowed.get(trait_id) is some(allowed) { allowed.has(value) } else { true }
 }
 
+pub spec fn Profile.allows_known(self, record: Record, one: Specimen) -> Bool {
+  every trait_id, _ in record { @allows(trait_id, one.value(trait_id)) }
+}
+
+// The specimen is one that the record allows, and it's not known to fail the profile.
+pub spec fn Profile.lets_past(self, record: Record, one: Specimen) -> Bool {
+  one.is_of(record) and @allows_known(record, one) and one.may_meet_all(record, @eithers)
+}
+
+pub spec fn Profile.fits(self, one: Specimen) -> Bool {
+  (every trait_id, allowed in @allowed { allowed.has(one.value(trait_id)) })
+    and every either in @eithers { one.meets(either) }
+}
+
 pub fn gather(statements: [Statement]) -> Profile {
+  claim every plant: Plant, one: Specimen {
+    result.lets_past(plant.record, one) == gets_past(plant, one, statements)
+  }
+
+  claim every one: Specimen {
+    result.fits(one) == every statement in statements { statement.fits(one) }
+  }
+
   claim every trait_id: TraitId, value: Int {
     result.allows(trait_id, value) == all_allow(statements, trait_id, value)
   }
 
   var gathered = Profile {}
-  for statement in statements {
+  for done, statement in statements {
+    invariant every trait_id: TraitId, value: Int {
+      gathered.allows(trait_id, value) == all_allow(statements[..done], trait_id, value)
+    }
+
+    invariant every record: Record, one: Specimen {
+      one.may_meet_all(record, gathered.eithers) == every earlier in statements[..done] {
+        earlier.or_else.is_empty() or earlier.fits(one) or not earlier.is_known(record)
+      }
+    }
+
+    invariant every one: Specimen {
+      (every either in gathered.eithers { one.meets(either) })
+        == every earlier in statements[..done] { earlier.or_else.is_empty() or earlier.fits(one) }
+    }
+
     if statement.or_else.is_empty() {
       gathered.allowed[statement.trait_id] = gathered.narrow(statement.trait_id, statement.allowed)
     } else {
@@ -118,14 +160,80 @@ pub fn Profile.conflict(self, plant: Plant) -> TraitId? {
 }
 
 pub fn Profile.admits(self, plant: Plant) -> Bool {
-  @conflict(plant) is none
-    and (@eithers.is_empty() or specimen.can_meet(@narrow_record(plant), @eithers))
+  claim result == any one: Specimen { @lets_past(plant.record, one) }
+
+  if @conflict(plant) is not none { return false }
+
+  spec witness = @some_allowed(plant.record)
+  prove witness.is_of(plant.record) and @allows_known(plant.record, witness)
+  @eithers.is_empty() or specimen.can_meet(@narrow_record(plant), @eithers)
+}
+
+// Each trait has a recorded value that's allowed, if there is one.
+spec fn Profile.some_allowed(self, record: Record) -> Specimen {
+  opaque
+
+  claim every trait_id, recorded in record {
+    every value: Int {
+      if recorded.has(value) and @allows(trait_id, value) {
+        recorded.has(result.value(trait_id)) and @allows(trait_id, result.value(trait_id))
+      }
+    }
+  }
+
+  var lows = SpecMap<TraitId, Value>()
+  for trait_id, recorded in record {
+    allowed = @allowed.get(trait_id) else recorded
+    lows = lows.with_entry(trait_id, common_value(recorded, allowed))
+  }
+
+  Specimen { values: lows }
+}
+
+spec fn common_value(a: Values, b: Values) -> Value {
+  opaque
+
+  claim every value: Int {
+    if a.has(value) and b.has(value) { a.has(result) and b.has(result) }
+  }
+
+  for mine in a.spans {
+    for theirs in b.spans {
+      low = max(mine.low, theirs.low)
+      if low <= min(mine.high, theirs.high) { return low }
+    }
+  }
+
+  0
 }
 
 // Returns what's left of a record that has no conflict.
 fn Profile.narrow_record(self, plant: Plant) -> Record {
+  claim every trait_id: TraitId { result.has(trait_id) == plant.record.has(trait_id) }
+  claim every trait_id, recorded in plant.record {
+    every value: Int {
+      result[trait_id].has(value) == (recorded.has(value) and @allows(trait_id, value))
+    }
+  }
+
+  claim every one: Specimen {
+    one.is_of(result) == (one.is_of(plant.record) and @allows_known(plant.record, one))
+  }
+
+  claim every one: Specimen {
+    one.may_meet_all(result, @eithers) == one.may_meet_all(plant.record, @eithers)
+  }
+
   var left = copy plant.record
   for trait_id, allowed in @allowed {
+    invariant every known: TraitId { left.has(known) == plant.record.has(known) }
+    invariant every known, recorded in plant.record {
+      every value: Int {
+        left[known].has(value)
+          == (recorded.has(value) and (_rest.has(known) or @allows(known, value)))
+      }
+    }
+
     if plant.record.get(trait_id) is some(recorded) {
       left[trait_id] = Recorded(allowed.intersection(recorded))
     }
@@ -138,6 +246,11 @@ pub fn Profile.admits_any(self, plants: [Plant]) -> Bool { plants.any(plant => @
 
 // Returns the traits that have been stated.
 pub fn Profile.traits(self) -> Set<TraitId> {
+  claim every trait_id, _ in @allowed { result.has(trait_id) }
+  claim every either in @eithers {
+    every condition in either { result.has(condition.trait_id) }
+  }
+
   var stated = Set.of(@allowed.keys())
   for either in @eithers {
     for condition in either { stated.add(condition.trait_id) }
@@ -150,6 +263,9 @@ pub fn Profile.traits(self) -> Set<TraitId> {
 // have.
 pub fn Profile.values_left(self, plant: Plant, trait_id: TraitId) -> Values {
   require plant.record.has(trait_id)
+  claim every one: Specimen {
+    if @lets_past(plant.record, one) { result.has(one.value(trait_id)) }
+  }
 
   var left = @narrow(trait_id, plant.record[trait_id])
   if @eithers.is_empty() { return left }
@@ -182,8 +298,17 @@ fn cut(parts: [Values], allowed: Values) -> List<Values> {
 
 // Could anything at all be as it says?
 pub fn Profile.can_hold(self) -> Bool {
+  claim result == any one: Specimen { @fits(one) }
+
   var record = Record()
   for trait_id in @traits() { record[trait_id] = Recorded(Values.between(0, largest)) }
+  prove every one: Specimen { one.is_of(record) }
+  prove every one: Specimen {
+    @allows_known(record, one)
+      == every trait_id, allowed in @allowed { allowed.has(one.value(trait_id)) }
+  }
+
+  prove every one: Specimen { @lets_past(record, one) == @fits(one) }
   @admits(Plant { name: "", record })
 }
 
@@ -193,6 +318,12 @@ pub fn all_pass(plant: Plant, statements: [Statement]) -> Bool {
   claim if result {
     every one: Specimen {
       not (one.is_of(plant.record) and is_known_to_fail(plant, one, statements))
+    }
+  }
+
+  claim if result {
+    every before: List<Statement> {
+      could_be(plant, before + statements) == could_be(plant, before)
     }
   }
 
@@ -240,4 +371,6 @@ pub proof fn unknown_traits_rule_out_nothing(plants: [Plant], at: Size, statemen
   require at < plants.size
   require every statement in statements { not statement.is_known(plants[at].record) }
   claim possible_plants(plants, statements).has(at)
+
+  prove gets_past(plants[at], lowest_specimen(plants[at].record), statements)
 }

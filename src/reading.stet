@@ -9,7 +9,7 @@ import ./months
 import ./phrase { Meaning, Outcome, Subject }
 import ./profile { Statement }
 import ./species { Kind, State, Trait, TraitId }
-import ./specimen { Condition }
+import ./specimen { Condition, Specimen }
 import ./term_phrase { Definition, Lead }
 import ./values { Span, Value, Values, largest }
 import ./words { Word }

@@ -43,13 +43,17 @@ pub fn Review.new(reviewed: Key, flora: Species) -> Review {
   claim result.is_right_for(reviewed, flora.plants)
   claim result.glossary == Glossary.new(reviewed.terms, flora.traits)
   claim every at, choice in reviewed.choices {
+    if at % 2 == 0 or not reading.refers_above(choice.text) {
+      result.readings[at] == reading.read(choice.text, flora.traits, result.glossary.definitions)
+    }
+  }
+
+  claim every at, choice in reviewed.choices {
     known = result.glossary.definitions
-    result.readings[at]
-      == if at % 2 == 0 {
-        reading.read(choice.text, flora.traits, known)
-      } else {
-        reading.read_second(choice.text, result.readings[at - 1], flora.traits, known)
-      }
+    if at % 2 == 1 {
+      result.readings[at]
+        == reading.read_second(choice.text, result.readings[at - 1], flora.traits, known)
+    }
   }
 
   glossary = Glossary.new(reviewed.terms, flora.traits)

@@ -13,11 +13,26 @@ pub spec fn Specimen.is_of(self, record: Record) -> Bool {
   every trait_id, recorded in record { recorded.has(@value(trait_id)) }
 }
 
+// Every record allows some specimen.
+pub spec fn lowest_specimen(record: Record) -> Specimen {
+  opaque
+
+  claim result.is_of(record)
+
+  var lows = SpecMap<TraitId, Value>()
+  for trait_id, recorded in record { lows = lows.with_entry(trait_id, recorded.spans[0].low) }
+  Specimen { values: lows }
+}
+
 // A specimen's value for one trait is among these.
 pub data Condition { trait_id: TraitId, allowed: Values }
 
 // One of these will do.
 pub type Either = List<Condition>
+
+pub spec fn Specimen.meets(self, either: [Condition]) -> Bool {
+  any condition in either { condition.allowed.has(@value(condition.trait_id)) }
+}
 
 // An unknown trait meets any condition.
 pub spec fn Specimen.may_meet(self, record: Record, either: [Condition]) -> Bool {
@@ -37,7 +52,10 @@ pub fn can_meet(record: Record, eithers: [Either]) -> Bool {
   // It cuts where there are the fewest ways out, since that fails soonest. Among those it takes the
   // last, since what a path says later often settles what it said before.
   var cut: Condition? = none, fewest = 0
-  for either in reverse eithers {
+  spec lowest = lowest_specimen(record)
+  for at, either in reverse eithers {
+    invariant if cut is none { lowest.may_meet_all(record, eithers[at..]) }
+
     if either.any(one => is_sure(record, one.trait_id, one.allowed)) { continue }
 
     way_out = either.first_where(one => one.is_possible(record)) else return false
@@ -45,15 +63,24 @@ pub fn can_meet(record: Record, eithers: [Either]) -> Bool {
     if cut is none or count < fewest { (cut, fewest) = (copy way_out, count) }
   }
 
+  prove if cut is none {
+    lowest.is_of(record) and lowest.may_meet_all(record, eithers)
+  }
+
   Condition { trait_id, allowed } = cut else return true
-  can_meet_within(record, trait_id, record[trait_id].intersection(allowed), eithers)
-    or can_meet_within(record, trait_id, record[trait_id].without(allowed), eithers)
+  can_meet_within(record, trait_id, allowed, eithers)
+    or can_meet_within(record, trait_id, allowed.complement(), eithers)
 }
 
-// Likewise, but with just these values for a trait that's known.
+// Likewise, but keeps just this part of what's recorded for one trait.
 pub fn can_meet_within(record: Record, trait_id: TraitId, part: Values, eithers: [Either]) -> Bool {
+  require record.has(trait_id)
+  claim result == any one: Specimen {
+    one.is_of(record) and part.has(one.value(trait_id)) and one.may_meet_all(record, eithers)
+  }
+
   var narrowed = copy record
-  narrowed[trait_id] = Recorded.of(part) else return false
+  narrowed[trait_id] = Recorded.of(record[trait_id].intersection(part)) else return false
   can_meet(narrowed, eithers)
 }
 
@@ -61,6 +88,13 @@ fn Condition.is_possible(self, record: Record) -> Bool { record[@trait_id].overl
 
 // Is the trait unknown, or plainly one of these values in every specimen?
 pub fn is_sure(record: Record, trait_id: TraitId, allowed: Values) -> Bool {
+  claim record.has(trait_id) or result
+  claim if result and record.get(trait_id) is some(recorded) {
+    every value: Int {
+      if recorded.has(value) { allowed.has(value) }
+    }
+  }
+
   recorded = record.get(trait_id) else return true
   recorded.spans.all(span => {
     allowed.spans.any(wider => wider.low <= span.low and span.high <= wider.high)

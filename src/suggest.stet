@@ -6,6 +6,7 @@ import ./months { Month }
 import ./profile { Profile, Statement }
 import ./reading
 import ./species { Species, State, Trait, TraitId }
+import ./specimen { Specimen }
 import ./term_phrase { Definition }
 import ./values { Span, Value, Values, largest }
 import ./words
@@ -29,6 +30,8 @@ pub fn best(flora: Species, statements: [Statement], terms: [Definition] = []) -
       second: reading.read(found.second.text, flora.traits, terms).said(),
     }.is_clean(flora.plants)
   }
+
+  claim if result is some(found) { not reading.refers_above(found.second.text) }
 
   for split in useful_splits(flora, statements) {
     first = wording(split.first, flora, terms) else continue
@@ -69,7 +72,7 @@ fn useful_splits(flora: Species, statements: [Statement]) -> List<Split> {
 // a state the name of its trait. So terms never change which split is chosen.
 pub fn wording(statement: Statement, flora: Species, terms: [Definition]) -> Text? {
   claim if result is some(text) {
-    reading.read(text, flora.traits, terms).said() == [statement]
+    reading.read(text, flora.traits, terms).said() == [statement] and not reading.refers_above(text)
   }
 
   described = flora.traits[statement.trait_id].describe(statement.allowed)
@@ -79,6 +82,7 @@ pub fn wording(statement: Statement, flora: Species, terms: [Definition]) -> Tex
 
   known = terms.first_where(candidate => candidate.meaning.statement == statement)
   text = if known is some(found) { words.tidy(found.term.words) } else { plain }
+  if reading.refers_above(text) { return none }
   if reading.read(text, flora.traits, terms).statements() == [statement] { text } else { none }
 }
 
@@ -94,9 +98,9 @@ fn known_values(
   gathered: Profile,
 ) -> List<Values> {
   claim every at in remaining {
-    if flora.plants.get(at) is some(plant) and plant.record.get(trait_id) is some(recorded) {
-      every value: Int {
-        if recorded.has(value) and gathered.allows(trait_id, value) { is_in_use(result, value) }
+    if flora.plants.get(at) is some(plant) and plant.record.has(trait_id) {
+      every one: Specimen {
+        if gathered.lets_past(plant.record, one) { is_in_use(result, one.value(trait_id)) }
       }
     }
   }
@@ -116,6 +120,10 @@ fn splits_by(
   known: [Values],
   unknown_count: Int,
 ) -> List<Split> {
+  claim every split in result {
+    split.first.or_else.is_empty() and split.second.or_else.is_empty()
+  }
+
   claim every split in result {
     split.first.trait_id == trait_id and split.second.trait_id == trait_id and every value: Int {
       not (split.first.allowed.has(value) and split.second.allowed.has(value))

@@ -1,9 +1,10 @@
 // Decides which of a key's terms can be used with this species file, and what each one states.
 import ./key { Term }
 import ./phrase { Meaning }
-import ./profile { Statement, all_allow, could_be }
+import ./profile { Statement, all_allow, could_be, gets_past, is_known_to_fail }
 import ./reading { Reading }
 import ./species { Plant, Trait }
+import ./specimen { Specimen }
 import ./term_phrase { Definition }
 import ./values { Values }
 import ./words
@@ -78,6 +79,14 @@ pub proof fn a_term_rules_out_what_its_meaning_does(
 ) {
   require stands_for(statement, meant)
   claim could_be(plant, others + [statement]) == could_be(plant, others + meant.said())
+
+  prove every one: Specimen {
+    is_known_to_fail(plant, one, [statement]) == is_known_to_fail(plant, one, meant.said())
+  }
+
+  prove every one: Specimen {
+    gets_past(plant, one, others + [statement]) == gets_past(plant, one, others + meant.said())
+  }
 }
 
 fn words_refusal(text: Str, is_repeated: Bool, traits: [Trait]) -> Refusal? {
