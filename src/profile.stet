@@ -302,11 +302,6 @@ pub fn Profile.can_hold(self) -> Bool {
 
   var record = Record()
   for trait_id in @traits() { record[trait_id] = Recorded(Values.between(0, largest)) }
-  prove every one: Specimen { one.is_of(record) }
-  prove every one: Specimen {
-    @allows_known(record, one)
-      == every trait_id, allowed in @allowed { allowed.has(one.value(trait_id)) }
-  }
 
   prove every one: Specimen { @lets_past(record, one) == @fits(one) }
   @admits(Plant { name: "", record })

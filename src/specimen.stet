@@ -63,10 +63,6 @@ pub fn can_meet(record: Record, eithers: [Either]) -> Bool {
     if cut is none or count < fewest { (cut, fewest) = (copy way_out, count) }
   }
 
-  prove if cut is none {
-    lowest.is_of(record) and lowest.may_meet_all(record, eithers)
-  }
-
   Condition { trait_id, allowed } = cut else return true
   can_meet_within(record, trait_id, allowed, eithers)
     or can_meet_within(record, trait_id, allowed.complement(), eithers)

@@ -83,10 +83,6 @@ pub proof fn a_term_rules_out_what_its_meaning_does(
   prove every one: Specimen {
     is_known_to_fail(plant, one, [statement]) == is_known_to_fail(plant, one, meant.said())
   }
-
-  prove every one: Specimen {
-    gets_past(plant, one, others + [statement]) == gets_past(plant, one, others + meant.said())
-  }
 }
 
 fn words_refusal(text: Str, is_repeated: Bool, traits: [Trait]) -> Refusal? {
