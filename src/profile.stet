@@ -289,11 +289,8 @@ pub fn Profile.values_left(self, plant: Plant, trait_id: TraitId) -> Values {
 }
 
 fn cut(parts: [Values], allowed: Values) -> List<Values> {
-  parts.flat_map(
-    part => [part.intersection(allowed), part.without(allowed)].filter(
-      piece => not piece.is_empty()
-    )
-  )
+  pieces = parts.flat_map(part => [part.intersection(allowed), part.without(allowed)])
+  pieces.filter(piece => not piece.is_empty())
 }
 
 // Could anything at all be as it says?

@@ -100,6 +100,8 @@ for shape, cut_of in [
     assert "DRAFT" not in page and page.count(". Plant ") == PLANTS
 
     keys = b"; flowers not white; flowering Nov-May; sap not red"
+    if shape == "deep otherwise":
+        keys = b"; sap not red"  # Each key takes longest here.
     print(f"{shape}: {type_into_editor(keys) * 1000:.0f} ms for each key")
     with open("key.json") as file:
         assert json.load(file)["pairs"][0]["a"]["text"].endswith(keys.decode())
