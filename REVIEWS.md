@@ -54,3 +54,77 @@ These look deliberate, and all but the last can mislead a volunteer with no flag
 - **Each row of "Limits" in README.md does strike off a plant, as it warns.** The likeliest are `Tree or shrub with thorns` and the cell `usually hollow`. In the same way, `Leaves 5-10 cm long, up to 20 cm` is just 5-10 cm.
 - **Some ordinary cells make a state of their own.** `Flowers pink` strikes off a plant with `white, pink and red`, `varies` or `n.a.`, and `Flowers white` one with `white and pink`. `Leaves alternate` strikes off `sometimes opposite or whorled`, though not `sometimes opposite`.
 - **The cell `4/5` is refused in a column of counts,** though NOTES.md says that a slash in a cell is an "or".
+
+## 2027-01-09, a second review, of 8e2b8f9
+The code is as it was, so the six bugs above stand. This review looked elsewhere, at about 250 descriptions, mostly lists, conditions and comparisons, and about 100 species files with odd headings, separators and encodings. It had Ctrl-T write keys for 300 random files, and they had no mistake or warning, nor a first pair less even than a search of every split within the limits in NOTES.md. It also tried two editors on one key, bursts of keys through the dialogs, a dangling link, piped files, the page with long and wide text, and chains of up to 300 "Not as above", which were checked in under a second. Nothing panicked, and no saved key was lost.
+
+### Bugs, worst first
+The plants are the example's unless a file is shown.
+
+**7. A list of states strikes off plants that fit its unrecognized items.**
+- Input: `Shrub, climber or creeper`, ending at Kudzu.
+- Right: it rules nothing out, as `Shrub or climber` does. It's a list of alternatives, and by rule 5 of NOTES.md, words that aren't understood never rule a plant out.
+- Seen: only the shrubs stay, and "Kudzu has habit vine, but 1a says shrub". Likewise, `Leaves simple, trifoliate or pinnate` strikes off every plant with compound leaves.
+- It also happens if the first item is the unrecognized one. `Flowers whitish, pink or purple` strikes off Garlic mustard, though `Flowers purple, pink or whitish` rules nothing out.
+- It needs no unusual word. With this file, `Flowers white, pink or red` strikes off Balsam and Rose, and `Flowers white or pink` doesn't.
+
+      Name,Flower colour
+      Balsam,pale pink
+      Rose,dark pink
+      Knotweed,white
+
+**8. "Over" before a range makes the range's top an upper limit.**
+- Input: `Taller than 2-3 m`, ending at Tree of heaven, which is 6-25 m.
+- Right: the tree stays, since it's taller than either number. Or the phrase isn't recognized, as `At least 2-3 m tall` and `Leaves less than 5-10 cm` aren't.
+- Seen: "Tree of heaven has height 6–25 m, but 1a says over 2 to 3 m". `Leaves longer than 5-10 cm` strikes off Giant hogweed, whose leaves are the longest. A height cell of `>2-3` is struck off by `Over 5 m tall`.
+
+**9. Some plain headings make a column that can't be stated, so a backwards key is printed as finished.**
+- Input: this file, with 1a `Over 10 ft tall` ending at Mustard, and 1b `Up to 10 ft tall` ending at Tree of heaven.
+
+      Name,Height (ft.)
+      Mustard,1-3
+      Tree of heaven,20-80
+
+- Right: both endings are mistakes and the page says DRAFT, as with the heading `Height (ft)`. Or the heading is refused with its line.
+- Seen: the file loads, and F3 shows "1–3 ft. or 20–80 ft.". The descriptions aren't recognized, even with `ft.` in them, and the editor says "No trait in the species file divides these plants". Each ending gets only the warning that it doesn't rule out the other plant, and the page has no DRAFT.
+- Likewise for `Leaf length (in.)` and `Height (in metres)`. With a yes-or-no column headed `Thorns present`, none of `Thorns present`, `Thorns absent`, `With thorns` and `No thorns` is recognized.
+
+**10. A condition is dropped unless its phrase begins with "if".**
+- Input: `Herb or shrub, but if a shrub, with thorns`, ending at Garlic mustard, a herb.
+- Right: the herbs stay, since only a shrub needs thorns. They do stay with `Herb or shrub; if a shrub, with thorns`.
+- Seen: all six herbs are struck off, and "Garlic mustard has thorns absent, but 1a says present".
+- Likewise for `and if a shrub`, `Herb or shrub; in shrubs, thorns present` and `Herb or shrub; thorns present (if a shrub)`.
+
+**11. Ctrl-T leaves the unit out of a yes-or-no heading, and the page has it that way.**
+- Input: Ctrl-T in a new key, with this file.
+
+      Name,Taller than 2 m
+      Tree of heaven,yes
+      Garlic mustard,no
+
+- Right: the choices say 2 m, since a volunteer can't otherwise tell metres from feet.
+- Seen: the finished page has "Taller than 2 present" and "Taller than 2 absent", and `--check` exits with 0.
+
+**12. Words about one part of the plant are taken for another part that a heading names.**
+- Input: `Purple, hollow stems`, with the columns `Stem` and `Bloom colour`, and a plant that's `hollow` and `white`.
+- Right: it stays, since it's the stems that are purple. It does stay if the heading is `Flower colour`.
+- Seen: it's struck off for its bloom colour. Likewise with `Corolla colour` and `Flowerhead colour`, and for `Simple, alternate leaves` with a column `Inflorescence` that has the state `simple`.
+- The other way round, `Flowers under 2 cm` strikes off a plant whose `Flower spike (cm)` is 10-40, and `Plant with over 20 flowers` one whose `Flower parts` is 5.
+
+**13. "Or both" and "Any of" make a trait compulsory.** This is akin to bugs 2 and 5.
+- Input: `Thorns present, stems hollow or both`, ending at Japanese knotweed, which is hollow.
+- Right: it stays, as it does if there's a comma before "or both".
+- Seen: "Japanese knotweed has thorns absent, but 1a says present". And `Any of: thorns, hollow stems, white flowers` strikes off Multiflora rose, which has two of them, for its solid stem.
+
+**14. A line break or an invisible character in a cell changes its state, with no warning.**
+- Input: `Flowers white`, where Balsam's cell has `white` and `pink` on two lines, as a spreadsheet allows, and another plant's is `white`.
+- Right: Balsam stays, or the cell is refused with its line.
+- Seen: "Balsam has flower colour white pink, but 1a says white".
+- A cell of `pink` with a zero-width space (U+200B) after it, as pasted from a web page, gets "has flower colour pink, but 1a says pink" if another cell is plain `pink`. A soft hyphen (U+00AD) inside the word does the same.
+
+### For the owner to decide
+- **Undo can't bring back words that were typed and erased in one visit to a choice.** Type a description and press Ctrl-U by accident, and neither Ctrl-Z nor Ctrl-Y restores it.
+- **A term whose words name no part keeps its meaning after another part.** With "In pairs" for "Leaves opposite", `Flowers white, in pairs` strikes off every plant with alternate leaves.
+- **A prefix in brackets is a remark.** Floras write `Leaves (bi)pinnate` and `Leaves (ob)ovate` to mean either form, and those strike off `bipinnate` and `obovate`.
+- **A measurement goes with the last part that was named.** `Leaves compound with 5 leaflets, 10-20 cm long` is the leaflets' length, if the file has one.
+- **More cells that a reader would take differently.** `June...August` leaves out July, and `up to 2 m or 3 m` leaves out 2.5 m, though `up to 2 or 3` doesn't. `hollow when old` is struck off by `Stems hollow`, and `tbc`, `any` and `unknown.` by any colour that another plant has.
