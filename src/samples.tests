@@ -64,3 +64,9 @@ pub fn plant(name: Str) -> Size {
 pub fn draft_of(lines: [Str], terms: [Term] = []) -> Draft {
   Draft.new(key_of(lines, terms), Frozen.of(flora))
 }
+
+// Returns the plants of this species file that a first choice leaves possible.
+pub fn listed_in(file: Str, text: Str, terms: [Term] = []) -> List<Text> {
+  written = Draft.new(key_of([text, ""], terms), Frozen.of(species_file.parse(file)))
+  written.review.findings[0].possible.map(at => written.flora.plants[at].name)
+}
