@@ -46,9 +46,29 @@ test "a heading that no description could state is refused, with its line" {
     sizes("Days to flower (days)"),
     thorns("Thorns absent"),
     thorns("Hairs present below"),
+    thorns("Thorns {each("not", "rarely", "always", "absent or")} present"),
     Text("Name,Hollow stem\nRose,solid\nKnotweed,hollow\n"),
     Text("Name,Thorns,Has thorns\nRose,yes,yes\n"),
   )
 
   expect species_file.parse("\n{file}") fails species_file.Mistake { line: 2, .. }
+}
+
+test "a unit of length is the same however it's written" {
+  (symbol, spelled) = each(
+    ("mm", "millimetres"),
+    ("cm", "centimeters"),
+    ("m", "Metres"),
+    ("in", "inches"),
+    ("ft", "feet"),
+  )
+  unit = each(symbol, spelled)
+  heading = "Height {each("({unit})", "({unit}.)", "(in {unit})", "(In {unit}.)", "in {unit}")}"
+  expect species_file.parse(sizes(heading)).traits
+    == species_file.parse(sizes("Height ({symbol})")).traits
+}
+
+test "a column still loads if its name has a word of its cells, or if they're all unknown" {
+  file = "Name,Stem hollow,Evergreen or deciduous,Bark\nA,hollow,evergreen,?\nB,solid,deciduous,\n"
+  expect listed_in(file, each("Stem hollow", "Evergreen")) == ["A"]
 }

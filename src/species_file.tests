@@ -1,3 +1,5 @@
+import ./reading
+
 // Returns what a file with one trait records for each of its plants.
 fn column(heading: Str, cells: [Str]) -> List<Text> {
   var text = "name,{heading}\n"
@@ -177,3 +179,54 @@ expect mistake("name,thorns\nA,absent\nB,present/hooked\nC,straight\n").starts_w
 
 expect column("Thorns", ["not present", "none/curved"])
   == ["thorns absent", "thorns absent or curved"]
+
+const heading_words: List<Text> = [
+  "leaf", "stem", "thorns", "length", "width", "present", "absent", "hollow", "not", "of", "or",
+  "with", "in", "days", "1", "June", "shorter", "above",
+]
+
+const heading_ends: List<Text> = [
+  "", " cm", " in ft", " (in)", " (ft.)", " (in metres)", " (in in.)", " (m approx)", " (days)",
+  " (g)", " (g.)", " (in grams)", " (°C)", " (%)", " (no.)", " (count)", " ()", " (plants)",
+]
+
+// Two plants' cells, and the ways to say either one, once the heading's unit is put for the #.
+table Sample | first: Str | second: Str | values: Str {
+  number     | "2"        | "9"         | "2,2 #,2 mm"
+  yes_or_no  | "yes"      | "no"        | "present,absent"
+  state      | "hollow"   | "solid"     | "hollow,solid"
+  month      | "June"     | "May"       | "June,May"
+}
+
+type HeadingWords = List<u8> where 1 <= it.size <= 3
+
+// Tries each value with every choice of the heading's words, before it and after it.
+fn descriptions(heading: Str, sample: Sample) -> List<Text> {
+  (name, unit) = heading.cut('(')
+  var names: List<Text> = [""]
+  for word in name.words() { names += names.map(named => "{named} {word}") }
+
+  said = sample.values.replace("#", (unit else "").trim_suffix(")")).split(',').list()
+  names.flat_map(named => said.flat_map(value => ["{named} {value}", "{value} {named}"]))
+}
+
+test "a column loads just if some description can state it" (picks: HeadingWords, end: u8) {
+  // No heading repeats a word, or begins with "or".
+  name = Set.of(picks.map(pick => heading_words[pick % heading_words.size])).keys().join(" ")
+  if name.starts_with("or ") { return }
+
+  for sample in Sample.all {
+    heading = name + if sample is :number { heading_ends[end % heading_ends.size] } else { "" }
+    cells = [sample.first, sample.second].map(text => Cell { plant: 0, line: 2, text })
+    traits = [read_heading(heading, cells)]
+
+    // Under "leaf in", which is in inches, it's the cells that are refused.
+    if sample is :state and traits[0].kind is :measured(_) { continue }
+
+    is_stated = not traits[0].words.is_empty()
+      and descriptions(heading, sample).any(text => reading.read(text, traits).stated != [])
+
+    refusal = mistake("name,{heading}\nA,{sample.first}\nB,{sample.second}\n")
+    expect if is_stated { refusal == "no mistake" } else { refusal.starts_with("1: ") }
+  }
+}
