@@ -18,10 +18,12 @@
 11. Adding, changing or removing a term alters no description and no destination.
 12. "Not as above" always goes by its own pair's first choice, as that now stands.
 13. A key that uses neither "Not as above" nor "Otherwise" is read, flagged and printed as if the editor didn't know them.
+14. Every trait of a species file that loads can be stated, so an ending that contradicts it is flagged.
 
 ## Other rules
 - A plant with several states or a range stays possible on both sides of a pair that cuts through them. That isn't an overlap, and it needs an ending on each side.
 - An inserted pair is attached to a choice that led nowhere, or else starts out unattached. Putting a pair between a choice and its destination is a separate request, and the new pair's first choice then takes over the destination.
+- A column of states whose cells are all unknown loads under any plain heading, since no ending can contradict it.
 - A plant with only a general state, or only a denial, may have a state that no cell names. So "hollow" with "solid" leaves out some specimens of a plant that's "not hollow".
 - "Not woody or climbing" denies both states. "Non-woody or climbing" isn't recognized.
 - A run of months over the new year is shown as one range, in the place of its first month: "june or november to january".

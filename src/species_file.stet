@@ -4,6 +4,7 @@ import unicode
 import ./amounts { Unit }
 import ./months
 import ./species { Kind, Plant, Recorded, Species, State, Trait, absent, is_record_of, present }
+import ./stating
 import ./values { Values }
 import ./words { Word }
 
@@ -25,6 +26,7 @@ pub fn parse(text: Str) -> Species {
 
   (headings, body) = (rows[0], rows[1..])
   var traits = List<Trait>(), plants = name_plants(body, headings.cells.size)
+  var trait_headings = List<Text>()
   for column in 1..headings.cells.size {
     invariant every plant in plants { is_record_of(plant, traits) }
 
@@ -45,8 +47,20 @@ pub fn parse(text: Str) -> Species {
     }
 
     traits.push(column_trait)
+    trait_headings.push(heading)
     for cell in cells {
       plants[cell.plant].record[traits.size - 1] = read_cell(column_trait, cell)
+    }
+  }
+
+  // This waits for every column, since one may take the words that would state another. A column of
+  // states has none while all its cells are unknown, and then there's nothing to contradict.
+  for trait_id, heading in trait_headings {
+    if traits[trait_id].kind != :states([]) and not stating.can_be_stated(trait_id, traits) {
+      fail Mistake {
+        line: headings.line,
+        message: "no description could state “{heading}”, so it needs a plainer heading, such as “Thorns” or “Height (m)”",
+      }
     }
   }
 
@@ -122,15 +136,28 @@ fn read_heading(heading: Str, cells: [Cell]) -> Trait {
     :states(column_states(cells))
   }
 
-  Trait { name: unicode.lower(name), words: name_words(name), kind }
+  own_name = if kind is :presence { without_present(name) } else { name }
+  Trait { name: unicode.lower(own_name), words: name_words(own_name), kind }
 }
 
-// Takes apart "Leaf length (cm)", "leaf length cm" or "leaf length in cm".
+// A yes under "Thorns present" says what it does under "Thorns". A no under "Thorns always
+// present" doesn't say that they're always absent.
+fn without_present(name: Str) -> Text {
+  written = words.split(name)
+  [.., before, last] = written else return name
+  is_qualified = before.text == "or"
+    or written.any(
+      word => is_denial(word.text) or words.is_hedge(word.text) or word.text == "alway"
+    )
+  if last.text == "present" and not is_qualified { name[..before.end] } else { name }
+}
+
+// Takes apart "Leaf length (cm)", "leaf length (in cm.)", "leaf length cm" or "leaf length in cm".
 fn split_unit(heading: Str) -> (Text, Unit?) {
   (name, rest) = if heading.ends_with(")") { heading.cut_last('(') } else { heading.cut_last(' ') }
   written = (rest else return (heading, none)).trim_suffix(")").trim()
   unit = words.texts(written).join(" ")
-  if amounts.length_named(unit) is some(length) {
+  if amounts.length_named(unit.trim_suffix(" ;").trim_prefix("in ")) is some(length) {
     return (name.trim().trim_suffix(" in"), :length(length))
   }
 
