@@ -61,5 +61,6 @@ test "words about something else take nothing back" {
 }
 
 test "a word that no record could have takes back no state" {
-  expect Case.state.listed("Flowers white, {each("sometimes scented", "single or double")}") == [0]
+  expect Case.state.listed("Flowers white{each(", sometimes scented", "; single or double")}")
+    == [0]
 }

@@ -200,6 +200,7 @@ fn hint(written: Draft, choice: Size, prose: Prose) -> Message? {
     :ambiguous(trait_ids) =>
       "could be {trait_ids.map(at => written.flora.traits[at].name).join(" or ")}"
     :qualified => "may be qualified by other words"
+    :in_unclear_list => "may be in a list with an item that isn't recognized"
     :height_of_a_part => "may be the height of a part and not of the plant"
     :unclear_first_choice => "goes by {label(choice - 1)}, which isn't wholly recognized"
   }

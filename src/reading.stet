@@ -2,7 +2,7 @@
 //
 // Semicolons and full stops divide it into clauses, and commas divide those into phrases. What's in
 // brackets is a remark, which never states anything.
-part doubts, otherwise
+part alternatives, doubts, otherwise
 
 import ./amounts
 import ./months
@@ -26,6 +26,9 @@ pub type Reason =
   | ambiguous(List<TraitId>)
   // They were recognized, but other words may take them back, as in "white, rarely pink".
   | qualified
+  // They were recognized, but may be one of several alternatives, as in "shrub, climber or
+  // creeper".
+  | in_unclear_list
   // They give a height that may not be the plant's, as in "flowers in spikes, 30 cm tall".
   | height_of_a_part
   // They're "Not as above", and a plant may fail the first choice by words that weren't recognized.
@@ -72,6 +75,8 @@ type Reader {
   terms: [Definition],
   found: List<Found> = [],
   unread: List<(Piece, Reason)> = [],
+  // Every phrase, in order.
+  items: List<Item> = [],
   subject: Subject = :unstated,
   lead: Lead = Lead {},
   // The clause has named a part other than the stems.
@@ -110,13 +115,15 @@ pub fn read(text: Str, traits: [Trait], terms: [Definition] = []) -> Reading {
 
 fn Reader.finish(self, traits: [Trait]) -> Reading {
   var reading = Reading {}
+  unclear = starts_in_unclear_lists(@items, traits)
   for found in @found {
-    if found.may_be_of_a_part or @is_doubtful(found, traits) {
-      reading.prose.push(Prose {
-        reason: if found.may_be_of_a_part { :height_of_a_part } else { :qualified },
-        start: found.stated.start,
-        end: found.stated.end,
-      })
+    (start, end) = (found.stated.start, found.stated.end)
+    if found.may_be_of_a_part {
+      reading.prose.push(Prose { reason: :height_of_a_part, start, end })
+    } else if @is_doubtful(found, traits) {
+      reading.prose.push(Prose { reason: :qualified, start, end })
+    } else if unclear.any(at => start <= at < end) {
+      reading.prose.push(Prose { reason: :in_unclear_list, start, end })
     } else {
       reading.stated.push(found.stated)
     }
@@ -214,6 +221,7 @@ fn Reader.add(edit self, take piece: Piece, traits: [Trait]) {
   }
 
   @unread.push((rest, reason))
+  @items.push(rest.item())
   @move_past(rest, subject_after_prose(texts, traits, @subject), traits)
 
   // "Hairy on the underside" is still about the leaves.
@@ -352,6 +360,13 @@ fn Reader.accept(edit self, piece: Piece, meaning: Meaning, traits: [Trait]) -> 
     edit statement = next.stated.statement
     statement.allowed = amounts.with_between(statement.allowed, next.lengths)
   }
+
+  @items.push(Item {
+    ..piece.item(),
+    trait_id: meaning.statement.trait_id,
+    subject: meaning.subject,
+    is_joined: next.stated.start < piece.start(),
+  })
 
   @found.push(next)
   @move_past(piece, meaning.subject, traits)

@@ -236,6 +236,8 @@ test "each of README.md's limits strikes a plant off, and what it says to write 
   for (file, limited, instead) in [
     (thorny, "Tree or shrub with thorns", "Tree or shrub"),
     (thorny, "Leaves alternate, without thorns", "Leaves alternate; leaves without thorns"),
+    (thorny, "Shrub with thorns or climber", "Shrub or climber"),
+    (varied, "Flowers white, cream", "Flowers white or cream"),
     (varied, "Flowers white or pink, white", "Flowers white or pink"),
     (varied, "Petals 3-5, 5-7", "Petals 3-5 or 5-7"),
   ] {
