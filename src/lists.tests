@@ -127,3 +127,17 @@ test "what's outside such a list still counts" {
 
   expect listed(text) == listed(meant) and listed(text) != everyone
 }
+
+test "and/or is or" {
+  expect listed("Thorns present and/or leaves compound") == everyone
+  expect draft_of(["Herb", "Not as above; and/or flowers purple"]).review.findings[1].possible.size
+    == everyone.size
+  expect listed("Flowers yellow and/or purple")
+    == ["Purple loosestrife", "Japanese barberry", "Amur honeysuckle", "Tree of heaven", "Kudzu"]
+
+  file =
+    "Name,Flower colour\nKnotweed,white\nRose,pink\nBarberry,yellow\nBalsam,white and/or pink\n"
+  expect listed_in(file, "Flowers white") == ["Knotweed", "Balsam"]
+  expect listed_in(file, "Flowers pink") == ["Rose", "Balsam"]
+  expect listed_in(file, "Flowers yellow") == ["Barberry"]
+}
