@@ -94,3 +94,16 @@ test "a clause that isn't understood never adds a statement" (picks: List<u8>, n
   before = says(text)
   expect says("z{"q".repeat(nonsense % 3)}; {text}") == before
 }
+
+test "and/or is read as or is, wherever it comes" (before: List<u8>, after: List<u8>) {
+  [first, second] = [before, after].map(picks => {
+    picks.last_items(6).map(pick => vocabulary[pick % vocabulary.size]).join(" ")
+  }) else panic("there are two")
+
+  for joint in ["and/or", "AND/OR", "and / or"] {
+    expect words.texts("{first} {joint} {second}")
+      == words.texts("{first} {joint.last_bytes(2)} {second}")
+    expect says("Flowers white {first} {joint} {second}")
+      == says("Flowers white {first} or {second}")
+  }
+}

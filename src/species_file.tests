@@ -230,3 +230,17 @@ test "a column loads just if some description can state it" (picks: HeadingWords
     expect if is_stated { refusal == "no mistake" } else { refusal.starts_with("1: ") }
   }
 }
+
+test "and/or is read as or is, in each kind of column" {
+  (heading, one, other) = each(
+    ("Flower colour", "white", "pink"),
+    ("Leaves", "whorls of 3", "4"),
+    ("Thorns", "yes", "no"),
+    ("Flowering", "May", "July-Aug"),
+    ("Petals", "4", "6"),
+    ("Height (m)", "2", "3"),
+  )
+
+  expect column(heading, [one, "{one} and/or {other}"]).map(text => text.replace("and/", ""))
+    == column(heading, [one, "{one} or {other}"])
+}
