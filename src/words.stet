@@ -30,6 +30,16 @@ pub fn split(text: Str) -> List<Word> {
 
     follows_dash = spelled.is_empty() and (follows_dash or is_dash(written))
     start = end
+
+    // The slash in "and/or" is an "or" too, and the three are one word.
+    if found is [.., first, slash, last]
+        and first.text == "and"
+        and last.text == "or"
+        and text[slash.start..slash.end] == "/" {
+      joined = Word { ..first, text: "or", end: last.end }
+      found.truncate(found.size - 3)
+      found.push(joined)
+    }
   }
 
   found
