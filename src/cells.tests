@@ -1,5 +1,6 @@
 // Cells as people write them: with words for unknown, with "and", or with a minus.
 import ./samples { listed_in }
+import ./species_file
 
 fn colours(balsam: Str) -> Text {
   "Name,Flower colour\nKnotweed,white\nRose,pink\nBarberry,yellow\nBalsam,\"{balsam}\"\n"
@@ -19,4 +20,54 @@ test "and lists a cell's states" {
   expect listed_in(file, "Flowers white") == ["Knotweed", "Balsam"]
   expect listed_in(file, "Flowers pink") == ["Rose", "Balsam"]
   expect listed_in(file, "Flowers yellow") == ["Barberry"]
+}
+
+// A column of each kind, with two of its cells.
+table Column | heading: Str      | one: Str | other: Str {
+  states     | "Flower colour"   | "white"  | "pale pink"
+  presence   | "Thorns"          | "yes"    | "no"
+  months     | "Flowering"       | "May"    | "July-Aug"
+  count      | "Petals"          | "4"      | "6-8"
+  length     | "Height (m)"      | "1.5"    | "over 3"
+  weight     | "Seed weight (g)" | "2"      | "up to 1"
+}
+
+fn Column.file(self, cell: Str) -> Text { "Name,{@heading}\nA,{@one}\nB,\"{cell}\"\nC,{@other}\n" }
+
+const unknown_words: List<Text> = [
+  "?", "-", "–", "n/a", "na", "n.a.", "unknown", "not known", "not recorded", "variable", "varies",
+  "various", "varied", "any", "tbc", "tbd", "unsure",
+]
+
+test "a cell with a word for unknown is as a blank one, in any column and any list" {
+  (column, word) = (each(Column.all), unknown_words[each(0..unknown_words.size)])
+  blank = species_file.parse(column.file(""))
+  for unknown in [word, word.upper_ascii(), word.trim_suffix(".") + "."] {
+    var cells: List<Text> = [unknown]
+    for joint in ["/", " / ", " or ", ", ", "; ", " and ", " and/or ", ", rarely ", " but "] {
+      cells += ["{column.one}{joint}{unknown}", "{unknown}{joint}{column.other}"]
+    }
+
+    for cell in cells {
+      read = species_file.parse(column.file(cell))
+      expect (cell, read.traits, read.plants) == (cell, blank.traits, blank.plants)
+    }
+  }
+}
+
+test "any other word is a state" {
+  cell =
+    each("variegated", "green/amber", "any red", "varied blue", "nankeen", "mixed", "tan/a red")
+  expect listed_in(colours(cell), "Flowers white") == ["Knotweed"]
+}
+
+test "and is a slash, between states or between yes and no" {
+  column = each(Column.states, :presence)
+  frame = each("A#B", "B#A#B", "A, B#A", "usually A#B", "not A#B")
+  [by_and, by_slash] = [" and ", "/"].map(joint => {
+    cell = frame.replace("A", column.one).replace("B", column.other).replace("#", joint)
+    (species_file.parse(column.file(cell)) catch _ { return none }).plants
+  }) else panic("there are two")
+
+  expect by_and == by_slash
 }

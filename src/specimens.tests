@@ -180,7 +180,8 @@ test "cells that deny a month are read as the model has them" (
 
 const cell_joints: List<Text> = [
   "/", " or ", ", ", "; ", " to ", " rarely ", ", rarely ", " or sometimes ", " but sometimes ",
-  " and occasionally ", ", very rarely ", " but only seldom ", " often ",
+  " and occasionally ", ", very rarely ", " but only seldom ", " often ", " and ", ", and ",
+  " and/or ",
 ]
 
 // A number may begin a state, or end it.
@@ -209,7 +210,7 @@ test "a cell has both of its states, however they're joined" {
   for joint in cell_joints {
     // "Type 2 or 3-5 lobed" can't be told from one state such as "2 or 4 angled".
     is_between_numbers = a.text.bytes[a.text.size - 1].is_digit() and b.text.bytes[0].is_digit()
-    if is_between_numbers and joint is "/" | " or " | " to " { continue }
+    if is_between_numbers and joint is "/" | " or " | " to " | " and " | " and/or " { continue }
 
     check_shapes(Wording { text: "{a.text}{joint}{b.text}", fits: a.fits.union(b.fits) })
   }
@@ -217,7 +218,11 @@ test "a cell has both of its states, however they're joined" {
 
 test "a cell that gives only the exception allows any state" {
   hedge = each("rarely", "Sometimes", "occasionally", "seldom", "very rarely", "rarely not")
-  check_shapes(Wording { text: "{hedge} {shapes[each(0..shapes.size)]}", fits: Set.of(shapes) })
+  rest = if hedge == "rarely not" { "" } else { each("", " and oval") }
+  check_shapes(Wording {
+    text: "{hedge} {shapes[each(0..shapes.size)]}{rest}",
+    fits: Set.of(shapes),
+  })
 }
 
 // Returns the plants that are listed, or none if the file is refused.
