@@ -43,7 +43,8 @@
 - A bare yes-or-no trait rules out nothing if a denial in its clause may be meant for it too, as for the tendrils in "without thorns and tendrils" or "tendrils and thorns absent". Nor does it if part of its clause isn't recognized, or if it may begin a list, as in "with thorns, spines or prickles". Write "thorns present" to have it count.
 - The stems in "without thorns and hollow stems" rule nothing out. Write "stems hollow" or "stems not hollow".
 - A single number rules out nothing if a comparison before it may be meant for it too, as for the width in "up to 10 cm long and 5 cm wide". "Up to 2 or 3 m" is up to 3 m.
-- In a record, "white, rarely pink" is white or pink, with or without the comma. "Rarely pink" or "sometimes pink" by itself allows any colour. In a yes-or-no column, "rarely present" or "usually yes" allows both. A cell says yes even if that's just one of its alternatives, so "present, hooked" is refused. A column that mixes numbers and words is refused, with its line.
+- In a record, "white, rarely pink" is white or pink, with or without the comma. "Rarely pink", "sometimes pink" or "sometimes pink and white" by itself allows any colour. In a yes-or-no column, "rarely present" or "usually yes" allows both. A cell says yes even if that's just one of its alternatives, so "present, hooked" is refused. A column that mixes numbers and words is refused, with its line.
+- A cell such as "pink or unknown" is as a blank one, so it doesn't make "pink" a state of its column. An "and" doesn't list numbers.
 - A term's words are compared as other words are, so plurals and hyphens don't matter. They're refused as recognized only if all of them are, so "Tree with one trunk" can be a term. A decimal point counts as a full stop.
 - A term beside "and" or "with" is a phrase of its own if the words on the other side are recognized too, as in "Woody plant with thorns" or "Shrub with leaves in pairs". It isn't recognized in "Leaves in pairs with one at the tip".
 - A term's first word can't be left out once its clause has turned to another part, as in "Leaves undivided, flowers white, in pairs". Nor can a first word that denies, so "Not a climber, woody" is never the term "Not woody".

@@ -4,7 +4,7 @@ const flora = species_file.parse("""
   name,habit,leaf shape,leaf length (cm),leaf width (cm),leaf stalk,stem,thorns,flower colour,fruit colour,number of petals,plant height (m)
   A,shrub,oval,1,1,red,hollow,yes,white,black,4,1
   B,tree,heart-shaped,1,1,green,solid,no,pink,white,5,1
-  C,vine,3-lobed,1,1,green,solid,no,pale pink,black and red,5,1
+  C,vine,3-lobed,1,1,green,solid,no,pale pink,black with red,5,1
   """)
 
 fn meaning(text: Str, subject: Subject = :unstated) -> Text {
@@ -21,7 +21,7 @@ expect meaning(each("Leaves heart shaped", "heart-shaped leaves", "Leaf shape: h
 expect meaning("Leaves 3-lobed") == "leaf shape 3-lobed"
 expect meaning("Flowers pale pink or white") == "flower colour white or pale pink"
 expect meaning("Flowers neither white nor pink") == "flower colour not white or pink"
-expect meaning("Fruit black and red") == "fruit colour black and red"
+expect meaning("Fruit black with red") == "fruit colour black with red"
 expect meaning(each("Shrub", "The plant is a shrub")) == "habit shrub"
 expect meaning(each("With thorns", "Thorns present")) == "thorns present"
 expect meaning(each("No thorns", "Thorns absent", "Plant without thorns")) == "thorns absent"

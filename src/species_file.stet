@@ -110,9 +110,26 @@ fn known_cells(rows: [Row], column: Size) -> List<Cell> {
   cells
 }
 
+// A plant that's "pink or unknown" may be any colour.
 fn is_unknown(cell: Str) -> Bool {
-  cell.lower_ascii() is "" | "?" | "-" | "–" | "n/a" | "na" | "unknown" | "not known"
-    | "not recorded" | "variable"
+  written = words.split(cell)
+  var start: Size = 0
+  for at, word in written {
+    is_in_na = written.get(at - 1)?.text is some("n") and written.get(at + 1)?.text is some("a")
+    is_joint = word.text is "," | ";" | "or" | "to" | "and" | "but" or words.is_hedge(word.text)
+    if is_joint and not is_in_na {
+      if means_unknown(cell[start..word.start]) { return true }
+      start = word.end
+    }
+  }
+
+  cell.is_empty() or means_unknown(cell[start..])
+}
+
+fn means_unknown(text: Str) -> Bool {
+  word = text.trim().trim_suffix(".").lower_ascii()
+  word is "?" | "-" | "–" | "n/a" | "na" | "n.a" | "unknown" | "not known" | "not recorded"
+    or word is "variable" | "varies" | "various" | "varied" | "any" | "tbc" | "tbd" | "unsure"
 }
 
 // Columns such as "Scientific name" and "Notes" aren't traits.
@@ -207,7 +224,7 @@ fn read_presence(text: Str) -> Values? {
       _ if words.is_yes(word) => found = found.union(Values.only(present))
       _ if words.is_no(word) => found = found.union(Values.only(absent))
       _ if words.is_hedge(word) => is_hedged = true
-      else => if word != "or" { return none }
+      else => if word is not "or" | "and" { return none }
     }
   }
 
@@ -265,10 +282,14 @@ fn read_cell(column_trait: Trait, cell: Cell) -> Recorded {
   }
 }
 
-// A stem that's just "rarely hollow" is something else the rest of the time.
+// A stem that's just "rarely hollow", or "rarely hollow and ribbed", is something else the rest of
+// the time.
 fn gives_only_exception(text: Str, terms: [Term]) -> Bool {
-  [only] = terms else return false
-  words.texts(text[..only.words[0].start]).any(word => words.marks_exception(word))
+  first = terms.first() else return false
+  words.texts(text[..first.words[0].start]).any(word => words.marks_exception(word))
+    and terms[1..].all(
+      term => text[..term.words[0].start].trim_end().lower_ascii().ends_with("and")
+    )
 }
 
 // Returns the states that the cells name, in the order that they're first met, except that a
@@ -393,12 +414,13 @@ fn mixes_denial(terms: [Term], kind: Kind) -> Bool {
   [denied] = terms else return true
   :states(states) = kind else return denied.words.size > 1
 
-  // "Black and red" is one state if some plant has it.
+  // "White with spots" is one state if some plant has it.
   denied.texts().any(word => word is "and" | "but" | "nor" | "with")
     and states.any(state => state.is_only_denied and state.words == denied.texts())
 }
 
-// "Oval to round" and "white rarely pink" are two states each, but "3-5 lobed" is one.
+// "Oval to round", "white and pink" and "white rarely pink" are two states each, but "3-5 lobed" is
+// one.
 fn split_states(written: [Word]) -> List<List<Word>> {
   var groups = List<List<Word>>(), current = List<Word>()
   for at, word in written {
@@ -406,7 +428,7 @@ fn split_states(written: [Word]) -> List<List<Word>> {
     if word.text == "to" and at > 0 and written[at - 1].text == "non" { continue }
 
     if word.text is "," | ";"
-        or (word.text is "or" | "to" and not joins_numbers(current, written[at + 1..])) {
+        or (word.text is "or" | "and" | "to" and not joins_numbers(current, written[at + 1..])) {
       groups.push(replace(edit current, []))
       continue
     }
@@ -425,7 +447,7 @@ fn split_states(written: [Word]) -> List<List<Word>> {
   groups + [current]
 }
 
-// Is an "or" or a "to" between these inside one state, as in "whorls of 3 or more"?
+// Is an "or", an "and" or a "to" between these inside one state, as in "whorls of 3 or more"?
 fn joins_numbers(before: [Word], after: [Word]) -> Bool {
   [.., last] = before else return false
   [next, ..] = after else return false

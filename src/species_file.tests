@@ -102,8 +102,8 @@ expect column("Habit", [
     "habit not 3-lobed",
   ]
 
-expect column("Colour", ["forget-me-not blue", "black and red", "not black and red", "not known"])
-  == ["colour forget-me-not blue", "colour black and red", "colour not black and red", "unknown"]
+expect column("Colour", ["forget-me-not blue", "red with spots", "not red with spots", "not known"])
+  == ["colour forget-me-not blue", "colour red with spots", "colour not red with spots", "unknown"]
 
 expect column("Flowering", ["not June", "May-July"])
   == ["flowering july to may", "flowering may to july"]
@@ -114,6 +114,7 @@ test "a denial has to be alone in its cell" {
     "not hollow or solid",
     "not hollow/not solid",
     "not hollow nor solid",
+    "not hollow and solid",
     "not hollow but solid",
     "solid but not hollow",
     "solid - not hollow",
