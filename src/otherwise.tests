@@ -1,5 +1,6 @@
 import ./messages
 import ./key { Term }
+import ./offer
 import ./samples { draft_of, flora, plant, volunteer_terms }
 
 const not_herbs: List<Text> = [
@@ -150,3 +151,31 @@ test "later clauses are read as they are after the opposite written out" {
 
   expect said[0] == said[1]
 }
+
+const overlapping_terms: List<Term> = [
+  Term { words: "Climber", meaning: "Vine" },
+  Term { words: "Woody plant", meaning: "Shrub or tree or vine" },
+]
+
+test "states that are joined without an or have no opposite" {
+  first = each("Flowers white and pink", "Flowers pink with white", "Climber, woody plant")
+  lines: List<Str> = [first, "Not as above > Garlic mustard"]
+  written = draft_of(lines, overlapping_terms)
+  expect listed(lines, 1, overlapping_terms) == all_but([])
+  expect written.review.readings[1].stated == []
+  expect not written.review.findings[1].flags.has(:contradicts_record(plant("Garlic mustard")))
+  expect messages.at_choice(written, 1).last()?.text
+    == "“Not as above” goes by 1a, which joins states without an “or” and may mean them all at once, so it rules nothing out."
+
+  expect offer.at_choice(draft_of([first, ""], overlapping_terms), 1) is none
+}
+
+expect listed(["Flowers white and pink", ""], 0) == listed(["Flowers white or pink", ""], 0)
+
+expect listed(["Flowers white, pink or purple", "Not as above"]) == [
+  "Giant knotweed",
+  "Japanese barberry",
+  "Amur honeysuckle",
+  "Tree of heaven",
+  "Oriental bittersweet",
+]
