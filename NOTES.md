@@ -1,8 +1,7 @@
 # Notes
 
 ## Open questions
-- **Should "Not as above" count when part of the first choice isn't recognized?** It rules nothing out there, isn't cyan, and a hint says why. After "Herb; smells of garlic", a herb with no smell belongs in the second choice, so striking off the herbs would break rules 1 and 5. Later clauses still count. To have it count, put the other words in brackets or make them a term.
-- **May any remark follow it?** Any may, but one that makes an exception can take it back, as in "Not as above (rarely a herb)", since rule 1 comes first. That's a remark that begins with "or", or has a hedge such as "usually", or "always", "but", "also", "except" or "unless".
+None.
 
 ## Rules that must always hold
 1. A plant stays possible until something that the path states rules it out. It's never struck off by a description that its record allows.
@@ -55,16 +54,20 @@
 - A term's words among unrecognized ones take back a statement about its trait, as a state's name would. A remark that only says a term again takes nothing back, as in "Leaves in pairs (opposite)" or "Vine (a climber)". Any other remark is judged as it would be beside the meaning, so "Leaves longer than your hand (about 18 cm)" rules nothing out.
 - A yes-or-no term rules out nothing if a "no", "without" or "absent" in its clause may be meant for it too, as for a term "Prickles" in "without tendrils and prickles". One such as "Stems prickly", which says something of a part, is safe from that.
 - A term for a height may be a part's, as a plain height may, unless its words or its meaning say "plant" or "height".
+- A term whose meaning joins values without an "or", such as "Flowers white and pink", has no opposite either. Its denial isn't recognized, and Ctrl-T never writes it.
 - A choice uses a term if the term is cyan there.
 - The warning for an ignored term makes `--check` exit with 1, but doesn't make the key a draft. If a file has two terms with the same words, both are ignored.
 - "Not as above" and "Otherwise" are compared as other words are, so hyphens don't matter. As a whole first clause they never mean anything else, even with a term "As above" or a state of that name.
+- "Not as above" rules nothing out if part of the first choice isn't recognized, though its later clauses still count. To have it count, put the other words in brackets or make them a term.
+- Any remark may follow "Not as above", but one that makes an exception can take it back, as in "Not as above (rarely a herb)". That's a remark that begins with "or", or has a hedge such as "usually", or "always", "but", "also", "except" or "unless".
+- Months and numbers that are listed without an "or", as in "Flowering June and July" or "Petals 4, 5", have no opposite, just as such states haven't. A comma is an "or" only if one is written later in its list, and never after an "and" or a "with". "Flowers pink, not white" and "Leaves over 5 cm, under 10 cm" do have opposites.
 - A later clause takes "Not as above" back as it would the opposite written out, as in "Not as above; or flowers purple". If it would do so for any one trait of the first choice, all of it is taken back.
 - An unrecognized "Otherwise", as in a first choice, is a condition like "if", so nothing else in its description counts.
 - "Not as above" doesn't count as a use of the first choice's terms.
 - A statement counts at the caret once the caret is past its first letter. Flags and suggestions always use the whole description.
 - Two choices overlap if no recognized trait tells them apart, even if no listed plant fits both. A pair isn't judged for overlap while either choice states nothing.
 - The suggestion makes the larger side as small as it can, and counts a variable or unknown plant on both sides. With more than eight states or months it's an estimate, which tries every range of months. A measurement or a count is only ever cut in two at one place, so nothing is suggested between "4 or 8" and "5-6". A choice that it writes ends at once if it leaves one plant.
-- The opposite of a choice is offered only if that makes one statement, and has no other words but remarks in brackets.
+- The opposite of a choice is offered only if that makes one statement, joins no values without an "or", and has no other words but remarks in brackets.
 - Removing a pair, or pointing a choice elsewhere, leaves the pairs beyond it in the key, unattached. They're checked as if their path began there.
 - An ending stores its plant's name, so renaming the plant in the species file flags the ending. That file is read once, at the start.
 - If another program changes the key's file, the editor doesn't save over it, and says so. A key that can't be saved is written to standard output on quitting, with exit code 2, even if it was rescued.

@@ -203,6 +203,7 @@ fn hint(written: Draft, choice: Size, prose: Prose) -> Message? {
     :in_unclear_list => "may be in a list with an item that isn't recognized"
     :height_of_a_part => "may be the height of a part and not of the plant"
     :unclear_first_choice => "goes by {label(choice - 1)}, which isn't wholly recognized"
+    :joined_first_choice => "goes by {label(choice - 1)}, which joins states without an “or” and may mean them all at once"
   }
 
   quoted = written.key.choices[choice].text[prose.start..prose.end]

@@ -21,6 +21,11 @@ pub fn at_choice(written: Draft, choice: Size) -> Offer? {
     every prose in written.review.readings[partner(choice)].prose { prose.reason is :remark }
   }
 
+  // A plain white flower would fit neither "Flowers white and pink" nor "not white or pink".
+  claim if result is some(:opposite(_)) {
+    every stated in written.review.readings[partner(choice)].stated { not stated.may_mean_all }
+  }
+
   (flora, terms) = (written.flora.value, written.review.glossary.definitions)
   path = written.key.path_to(choice)
   if not written.key.choices[choice].text.is_blank() {
@@ -39,7 +44,7 @@ pub fn at_choice(written: Draft, choice: Size) -> Offer? {
   // The opposite of two statements is that either fails, which only "Not as above" can state.
   other = written.review.readings[partner(choice)]
   [statement] = other.statements() else return none
-  if other.prose.any(prose => prose.reason is not :remark) { return none }
+  if other.prose.any(prose => prose.reason is not :remark) or other.may_mean_all() { return none }
 
   [opposite] = contrast.opposites(statement, flora) else return none
   :opposite(try suggest.wording(opposite, flora, terms))

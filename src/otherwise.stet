@@ -17,7 +17,13 @@ pub fn read_second(text: Str, first: Reading, traits: [Trait], terms: [Definitio
   (start, end) = (reference.start(), reference.end())
   var reading = reader.finish(traits)
   statement = first.opposite(traits) else {
-    reading.prose.push(Prose { reason: :unclear_first_choice, start, end })
+    reason: Reason = if first.is_wholly_recognized() {
+      :joined_first_choice
+    } else {
+      :unclear_first_choice
+    }
+
+    reading.prose.push(Prose { reason, start, end })
     return reading
   }
 
@@ -33,10 +39,11 @@ pub fn read_second(text: Str, first: Reading, traits: [Trait], terms: [Definitio
 }
 
 // Returns the statement that a specimen doesn't fit this description. There's none unless all of it
-// was recognized, since a herb with no smell doesn't fit "Herb; smells of garlic".
+// was recognized, since a herb with no smell doesn't fit "Herb; smells of garlic". Nor is there
+// one for "Flowers white and pink", which a plain white flower doesn't fit.
 fn Reading.opposite(self, traits: [Trait]) -> Statement? {
   require @stated.all(stated => stated.statement.or_else.is_empty())  // It's a first choice.
-  claim (result is not none) == @is_wholly_recognized()
+  claim (result is not none) == (@is_wholly_recognized() and not @may_mean_all())
   claim if result is some(opposite) {
     every one: Specimen {
       if every trait_id, known in traits { known.can_have(one.value(trait_id)) } {
@@ -45,7 +52,7 @@ fn Reading.opposite(self, traits: [Trait]) -> Statement? {
     }
   }
 
-  if not @is_wholly_recognized() { return none }
+  if not @is_wholly_recognized() or @may_mean_all() { return none }
 
   // Failing it in any one trait is enough.
   failures = profile.gather(@statements()).allowed.map((trait_id, allowed) => {

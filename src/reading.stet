@@ -15,7 +15,16 @@ import ./values { Span, Value, Values, largest }
 import ./words { Word }
 
 // `start` and `end` are byte offsets in the description. `terms` is as in a Meaning.
-pub data Stated { statement: Statement, start: Size, end: Size, terms: List<Size> }
+pub data Stated {
+  statement: Statement,
+  start: Size,
+  end: Size,
+  terms: List<Size>,
+  // Its words join values without an "or", as in "white and pink". The statement allows each of
+  // them, but a plant that has just one may not fit the words, so there's no telling what their
+  // opposite is.
+  may_mean_all: Bool = false,
+}
 
 pub data Prose { reason: Reason, start: Size, end: Size }
 
@@ -33,6 +42,8 @@ pub type Reason =
   | height_of_a_part
   // They're "Not as above", and a plant may fail the first choice by words that weren't recognized.
   | unclear_first_choice
+  // They're "Not as above", after a first choice such as "Flowers white and pink".
+  | joined_first_choice
 
 pub data Reading { stated: List<Stated> = [], prose: List<Prose> = [] }
 
@@ -47,6 +58,8 @@ pub fn Reading.statements(self) -> List<Statement> {
 pub fn Reading.is_wholly_recognized(self) -> Bool {
   not @stated.is_empty() and @prose.all(prose => prose.reason is :remark)
 }
+
+pub fn Reading.may_mean_all(self) -> Bool { @stated.any(stated => stated.may_mean_all) }
 
 // Words that are read together. Clauses are numbered from 0.
 data Piece {
@@ -69,6 +82,8 @@ data Found {
   lengths: List<Value?>,
   is_negated: Bool,
   may_be_of_a_part: Bool,
+  // It may mean all of its values even if an "or" follows, unlike one that has just commas.
+  has_and: Bool = false,
 }
 
 type Reader {
@@ -327,6 +342,7 @@ fn Reader.accept(edit self, piece: Piece, meaning: Meaning, traits: [Trait]) -> 
       end: piece.end(),
       terms: meaning.terms,
     },
+    has_and: meaning.may_mean_all,
     clause: piece.clause,
     first_word: @lead.word,
     texts: texts[if texts is ["and", _, ..] { 1 } else { 0 }..],
@@ -337,8 +353,10 @@ fn Reader.accept(edit self, piece: Piece, meaning: Meaning, traits: [Trait]) -> 
     may_be_of_a_part: @has_named_part and phrase.assumes_whole_height(texts + meant, stated_trait),
   }
 
+  var follows_state = false
   if @found.last() is some(last) and next.may_continue(last) {
     if last.is_negated { return false }
+    follows_state = stated_trait.kind is :states(_)
   } else if texts[0] == "or" and not @is_term(piece.words) {
     return false
   }
@@ -361,12 +379,17 @@ fn Reader.accept(edit self, piece: Piece, meaning: Meaning, traits: [Trait]) -> 
     statement.allowed = amounts.with_between(statement.allowed, next.lengths)
   }
 
-  @items.push(Item {
-    ..piece.item(),
-    trait_id: meaning.statement.trait_id,
-    subject: meaning.subject,
-    is_joined: next.stated.start < piece.start(),
-  })
+  // Only a written "or" shows a volunteer that these are alternatives, and not one in a term's
+  // meaning.
+  is_joined = next.stated.start < piece.start()
+  if is_joined or follows_state {
+    next.has_and = next.has_and or is_joint(texts[0])
+    next.stated.may_mean_all = not texts.has("or")
+  }
+
+  if next.has_and { next.stated.may_mean_all = true }
+  trait_id = meaning.statement.trait_id
+  @items.push(Item { ..piece.item(), trait_id, subject: meaning.subject, is_joined })
 
   @found.push(next)
   @move_past(piece, meaning.subject, traits)
@@ -387,6 +410,7 @@ fn Found.join_to(edit self, last: Found) {
   @listed = last.listed.union(@listed)
   @lengths = last.lengths + @lengths
   @may_be_of_a_part = @may_be_of_a_part or last.may_be_of_a_part
+  @has_and = @has_and or last.has_and
 }
 
 // The "or" in "5 cm or more" doesn't bring in an alternative.

@@ -80,7 +80,9 @@ pub fn wording(statement: Statement, flora: Species, terms: [Definition]) -> Tex
   plain = unicode.upper(initial) + described[initial.size..]
   if reading.read(plain, flora.traits).statements() != [statement] { return none }
 
-  known = terms.first_where(candidate => candidate.meaning.statement == statement)
+  known = terms.first_where(
+    candidate => candidate.meaning.statement == statement and not candidate.meaning.may_mean_all
+  )
   text = if known is some(found) { words.tidy(found.term.words) } else { plain }
   if reading.refers_above(text) { return none }
   if reading.read(text, flora.traits, terms).statements() == [statement] { text } else { none }

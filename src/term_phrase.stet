@@ -117,6 +117,8 @@ fn read_denial(written: [Word], traits: [Trait], lead: Lead, terms: [Definition]
   at = try written.first_items(2).find_where(word => word.text is "not" | "never")
   rest = copy written[..at] + written[at + 1..]
   denied = try read_list(rest, traits, lead, terms, follows_denial: at == 0)
+  if denied.may_mean_all { return none }
+
   statement = denied.statement
   allowed = traits[statement.trait_id].other_than(statement.allowed)
   Meaning { ..denied, statement: Statement { ..statement, allowed }, is_negated: true }
@@ -186,5 +188,13 @@ fn read_list(
   }
 
   statement = Statement { trait_id, allowed: amounts.with_between(allowed, lengths) }
-  Meaning { statement, listed, lengths, is_negated: false, subject: last.subject, terms: used }
+  Meaning {
+    statement,
+    listed,
+    lengths,
+    is_negated: false,
+    subject: last.subject,
+    terms: used,
+    may_mean_all: used.any(term => terms[term].meaning.may_mean_all),
+  }
 }

@@ -50,7 +50,9 @@ pub fn Glossary.new(terms: [Term], traits: [Trait]) -> Glossary {
     refusal =
       words_refusal(term.words, is_repeated, traits) else meaning_refusal(term.meaning, meant)
     if refusal is none {
-      made.definitions.push(define(term, made.definitions.size, combined(meant), traits))
+      made.definitions.push(
+        define(term, made.definitions.size, combined(meant), meant.may_mean_all(), traits)
+      )
     }
 
     made.refusals.push(refusal)
@@ -108,7 +110,13 @@ fn states_one_trait(meant: Reading) -> Bool {
   })
 }
 
-fn define(term: Term, position: Size, take statement: Statement, traits: [Trait]) -> Definition {
+fn define(
+  term: Term,
+  position: Size,
+  take statement: Statement,
+  may_mean_all: Bool,
+  traits: [Trait],
+) -> Definition {
   claim result.term == term and result.meaning.statement == statement
 
   written = words.texts(term.words)
@@ -125,6 +133,7 @@ fn define(term: Term, position: Size, take statement: Statement, traits: [Trait]
       is_negated: false,
       subject,
       terms: [position],
+      may_mean_all,
     },
   }
 }
