@@ -254,3 +254,8 @@ test "each of README.md's limits strikes a plant off, and what it says to write 
     expect listed(text, file.replace("#", instead)) == "A"
   }
 }
+
+test "18 cm and up isn't just 18 cm" {
+  kept = samples.listed_in(samples.plants_csv.utf8_lossy(), "Leaves 18 cm and up long")
+  expect kept.has("Giant knotweed") and kept.has("Giant hogweed") and kept.has("Tree of heaven")
+}
