@@ -338,3 +338,28 @@ test "no exception and no or strikes off a plant that a term or its meaning fits
     }
   }
 }
+
+test "words that widen a number keep the plants beyond it, whatever follows them" {
+  (start, dimension, column) = each(
+    ("Leaves 4 cm", " long", Column.length),
+    ("Leaves 4 cm", " in length", :length),
+    ("Leaves 4 cm", " wide", :length),
+    ("Leaf width 2 cm", " across", :width),
+    ("Petals 4", " per flower", :petals),
+  )
+
+  widening = each("and up", "and upwards", "and over", "and beyond", "and more", "at least")
+  for rest in ["", " when mature", " with 5 lobes", " and 2 mm thick"] {
+    for frame in [" #D", ", #D", " (#)D", " (#D)", "D #"] {
+      text = start + frame.replace("#", widening).replace("D", dimension) + rest
+      expect (text, listed(text).any(plant => not has_first(plant, column))) == (text, true)
+    }
+  }
+}
+
+test "a comparison with a number of its own doesn't widen the one before" {
+  lengths = species_file.parse("Name,Leaf length (cm)\nA,4\nB,10\n")
+  rest = each("up to 2 cm wide", "over 2 cm wide", "more than 2 cm wide", "at least 2 cm wide")
+  statements = reading.read("Leaves 4 cm long and {rest}", lengths.traits).statements()
+  expect profile.possible_plants(lengths.plants, statements) == [0]
+}
