@@ -41,6 +41,7 @@ None.
 - Unrecognized words straight after a phrase are about it, even in the next clause, unless they name another part. There "rarely", "seldom", "sometimes" or "occasionally" takes back a number, a month or a yes or no, whatever follows, so write "Leaves sometimes hairy; leaves 5 cm long". A state is taken back only by words that name another, unless a cell of its column is a denial.
 - A bare yes-or-no trait rules out nothing if a denial in its clause may be meant for it too, as for the tendrils in "without thorns and tendrils" or "tendrils and thorns absent". Nor does it if part of its clause isn't recognized, or if it may begin a list, as in "with thorns, spines or prickles". Write "thorns present" to have it count.
 - The stems in "without thorns and hollow stems" rule nothing out. Write "stems hollow" or "stems not hollow".
+- A number rules out nothing if words such as "and up" follow it, as in "Leaves 18 cm and up long". Write "18 cm or more".
 - A single number rules out nothing if a comparison before it may be meant for it too, as for the width in "up to 10 cm long and 5 cm wide". "Up to 2 or 3 m" is up to 3 m.
 - In a record, "white, rarely pink" is white or pink, with or without the comma. "Rarely pink", "sometimes pink" or "sometimes pink and white" by itself allows any colour. In a yes-or-no column, "rarely present" or "usually yes" allows both. A cell says yes even if that's just one of its alternatives, so "present, hooked" is refused. A column that mixes numbers and words is refused, with its line.
 - A cell such as "pink or unknown" is as a blank one, so it doesn't make "pink" a state of its column. An "and" doesn't list numbers.

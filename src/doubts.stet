@@ -126,6 +126,7 @@ fn may_qualify(
     :measured(_) => {
       texts.split_where(word => word is "and" | "with").any(part => may_measure(part, stated_trait))
         or may_follow_number(texts[texts.size - 1])
+        or begins_by_widening(texts, stated_trait)
     }
   }
 }
@@ -174,6 +175,22 @@ fn may_follow_number(word: Str) -> Bool {
   word is "up" | "upward" | "least" | "most" | "min" | "minimum" | "max" | "maximum"
     or word is "about" | "approx" | "approximately" | "roughly"
     or is_absence(word)
+}
+
+// Do the words begin as they do after the number in "18 cm and up long"? Those in "and up to 2 cm
+// wide" have a number of their own, and "and wider below" is about another dimension.
+fn begins_by_widening(texts: [Text], measured: Trait) -> Bool {
+  is_widening = match texts {
+    ["at", "least" | "most", ..] => true
+    ["and", "up" | "upward" | "onward" | "beyond" | "down" | "downward", ..] => true
+    ["and", word, ..] =>
+      amounts.is_comparison(word) and not phrase.names_other_dimension([word], measured)
+    else => false
+  }
+
+  is_widening
+    and not (texts[2..].first_where(word => word is not "to" | "than") is some(next)
+      and words.is_number(next))
 }
 
 // Does the word say whether the plant has something?
