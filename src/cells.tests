@@ -71,3 +71,11 @@ test "and is a slash, between states or between yes and no" {
 
   expect by_and == by_slash
 }
+
+expect species_file.parse("Name,Hardiness (C)\nRose,-20\n") fails species_file.Mistake {
+  line: 2,
+  ..,
+}
+
+expect listed_in("Name,Height (m)\nRose,-5\n", "4 m tall") == ["Rose"]
+expect listed_in("Name,Height (m)\nRose,-5\n", "Over 6 m tall") == []
