@@ -79,3 +79,27 @@ expect species_file.parse("Name,Hardiness (C)\nRose,-20\n") fails species_file.M
 
 expect listed_in("Name,Height (m)\nRose,-5\n", "4 m tall") == ["Rose"]
 expect listed_in("Name,Height (m)\nRose,-5\n", "Over 6 m tall") == []
+
+test "a minus before a number means up to for lengths and counts, and is refused elsewhere" {
+  minus = each("-", "–", "—", "- ")
+  frame = each("#20", "#2 or 30", "30, #2", "30 or #2")
+  for column in Column.all {
+    file = column.file(frame.replace("#", minus))
+    if column is :count | :length {
+      expect species_file.parse(file).plants
+        == species_file.parse(column.file(frame.replace("#", "up to "))).plants
+    } else if column is :states {
+      // A number by itself would make it a column of counts.
+      expect species_file.parse(
+        column.file(frame.replace("#", minus) + " spotted")
+      ) fails species_file.Mistake { line: 3, .. }
+    } else {
+      expect species_file.parse(file) fails species_file.Mistake { line: 3, .. }
+    }
+  }
+}
+
+test "a dash between numbers isn't a minus, and nor is the word to" {
+  cell = each("1-3", "1 - 3", "1 g-3 g", "to 3", "up to 3")
+  expect listed_in(Column.weight.file(cell), "Seed weight 3 g") == ["B"]
+}
