@@ -29,7 +29,7 @@ None.
 - In a cell, months with only spaces between them are a list. In a description they aren't recognized.
 - What a path says about one trait is taken together, so "over 5 cm" and later "under 10 cm" leave only what's between.
 - A range includes its ends, and "over" and "under" don't. So 5-10 cm overlaps 10-15 cm, and "under 10" with "over 10" leaves out 10.
-- Lengths convert exactly among mm, cm, m, in and ft. A description has to give the unit, and a cell may write feet as 6'. A number has a decimal point and at most six places. None is negative: "-5" is up to 5, and "Petals - 5" is 5.
+- Lengths convert exactly among mm, cm, m, in and ft. A description has to give the unit, and a cell may write feet as 6'. A number has a decimal point and at most six places. None is negative: in a description "-5" is up to 5, and "Petals - 5" is 5.
 - In a cell, a comma, a semicolon or a slash is an "or", so "2, 3" metres includes 2.5 m. In a description, commas join lengths in that way only if an "or" follows. "Not 2 or 3 m" denies all of 2-3 m. Weights and other units stay a list, as counts do.
 - "No. of petals" and "Petal no. 5" are counts, and deny nothing. "Petal no 5" isn't recognized, unless that's the trait's name.
 - A phrase is recognized only if all its words are understood and one trait fits. It has to name the part of the plant, or follow a phrase in the same clause that does. After such a phrase, a length or a width is never the whole plant's.

@@ -244,6 +244,14 @@ fn read_months(text: Str) -> Values? {
 fn read_cell(column_trait: Trait, cell: Cell) -> Recorded {
   claim if succeeds { column_trait.can_have_all(result) }
 
+  // A flora's "-5 m" is up to 5 m, but "-20 C" is below zero, and no value is.
+  if column_trait.kind is not :measured(:count | :length(_)) and has_minus(cell.text) {
+    fail Mistake {
+      line: cell.line,
+      message: "{column_trait.name} is “{cell.text}”, but a number can't be negative",
+    }
+  }
+
   terms = if column_trait.kind is :states(_) | :months { split_terms(cell.text) } else { [] }
   (found, expected): (Values?, Str) = match column_trait.kind {
     :presence => (read_presence(cell.text), "yes or no, like others in its column")
@@ -280,6 +288,13 @@ fn read_cell(column_trait: Trait, cell: Cell) -> Recorded {
     line: cell.line,
     message: "{column_trait.name} is “{cell.text}”, but expected {expected}",
   }
+}
+
+// Does the cell, or one of its alternatives, begin with a dash and a number?
+fn has_minus(text: Str) -> Bool {
+  words.split(text).split_where(word => word.text is "," | ";" | "or").any(alternative => {
+    alternative.first() is some(first) and words.is_dash(text[first.start..first.end])
+  })
 }
 
 // A stem that's just "rarely hollow", or "rarely hollow and ribbed", is something else the rest of

@@ -95,7 +95,7 @@ fn number_size(text: Str) -> Size {
   size
 }
 
-fn is_dash(written: Str) -> Bool { written is "-" | "–" | "—" }
+pub fn is_dash(written: Str) -> Bool { written is "-" | "–" | "—" }
 
 // Returns what a mark stands for, or nothing if it only separates words.
 fn mark(written: Str, after: Str) -> Text {
