@@ -72,3 +72,5 @@ test "a column still loads if its name has a word of its cells, or if they're al
   file = "Name,Stem hollow,Evergreen or deciduous,Bark\nA,hollow,evergreen,?\nB,solid,deciduous,\n"
   expect listed_in(file, each("Stem hollow", "Evergreen")) == ["A"]
 }
+
+expect listed_in("Name,Flower scent\nA,no scent\nB,?\n", "Flowers without scent") == ["A", "B"]

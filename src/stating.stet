@@ -25,7 +25,8 @@ fn sample_values(tried: Trait) -> List<Text> {
   numbers = List.filled_by(tried.words.size + 1, number => "{number}")
   match tried.kind {
     :presence => ["present"]
-    :states(known) => known.map(state => state.name)
+    // A cell's "no scent" makes a state that can only be denied, if the trait is the scent.
+    :states(known) => known.flat_map(state => [state.name, "not {state.name}"])
     :months => List.filled_by(12, month => months.show(Values.only(month)))
     :measured(:count) => numbers
     :measured(:other(unit)) => numbers.map(number => "{number} {unit}")
