@@ -1,4 +1,5 @@
 # Reviews
+Bugs 1, 2, 7 and 9 have since been fixed, and so have the cells `varies`, `n.a.`, `tbc`, `any`, `unknown.` and those that list states by "and". The rest stand.
 
 ## 2027-01-09, of 6c8cbff
 Tried about 130 descriptions and 20 odd columns through `--check`, most of them where "Not as above" meets another rule, and 20,000 random keys with terms. In a real terminal, tried 14,000 random keystrokes with resizing, undo and redo, and changing a first choice. Tried a key reached through a link, one replaced while open, one in a missing folder, one with unknown fields, files cut short, and species files of up to 2,000 plants. Nothing panicked, and no key was lost or overwritten.
