@@ -1,7 +1,7 @@
 # Notes
 
 ## Open questions
-None.
+- **Does a list go on after its last "or"?** It's taken to end there, so "Leaves opposite or whorled, hairy" counts, as "Leaves opposite, hairy" does. The price is that "Flowers white or pink, cream" strikes off a cream flower if "cream" isn't recognized. README.md has that among its limits.
 
 ## Rules that must always hold
 1. A plant stays possible until something that the path states rules it out. It's never struck off by a description that its record allows.
@@ -36,7 +36,7 @@ None.
 - For a height, a part is one of the usual words, such as "flowers", "thorns" or "spikes", or anything that the file gives a colour, shape, length, width or diameter. One that's named only in brackets doesn't count.
 - "Leaves 5 cm" is their length, even if the file has their width too. But it's then not recognized in a clause that speaks of a width, as in "leaves 1 cm, 2 cm or 3 cm wide".
 - A recognized phrase rules out nothing if other words may take it back, as in "white, rarely pink", or if an "or" joins it to another trait, as in "stems hollow, leaves opposite or flowers white".
-- A list of alternatives goes back from its "or", and takes in phrases about any trait, so "Leaves opposite, simple, hairy or downy" states nothing. It ends at its last "or", so "Leaves opposite or whorled, hairy" counts. States of one trait with just commas between them are a list too, so "Flowers white, pink, red" rules nothing out if red isn't recognized. An "or" in "5 cm or more" makes no list, nor does one in "Leaves opposite and hairy or downy".
+- A list of alternatives goes back from its "or", and takes in phrases about any trait, so "Leaves opposite, simple, hairy or downy" states nothing. States of one trait with just commas between them are a list too, so "Flowers white, pink, red" rules nothing out if red isn't recognized. An "or" in "5 cm or more" makes no list, nor does one in "Leaves opposite and hairy or downy".
 - A part doesn't end a list if it's by itself, as in "Shrub with thorns, climber or creeper", next to the "or", or after a word such as "in" or "on". One that comes last covers the unrecognized items before it, as in "Whitish, pink or purple flowers".
 - Unrecognized words straight after a phrase are about it, even in the next clause, unless they name another part. There "rarely", "seldom", "sometimes" or "occasionally" takes back a number, a month or a yes or no, whatever follows, so write "Leaves sometimes hairy; leaves 5 cm long". A state is taken back only by words that name another, unless a cell of its column is a denial.
 - A bare yes-or-no trait rules out nothing if a denial in its clause may be meant for it too, as for the tendrils in "without thorns and tendrils" or "tendrils and thorns absent". Nor does it if part of its clause isn't recognized, or if it may begin a list, as in "with thorns, spines or prickles". Write "thorns present" to have it count.
