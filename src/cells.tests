@@ -72,6 +72,13 @@ test "and is a slash, between states or between yes and no" {
   expect by_and == by_slash
 }
 
+test "and doesn't list numbers, though it may bring in a word for unknown" {
+  file = "Name,Petals\nA,\"#\"\nB,6\n"
+  expect species_file.parse(file.replace("#", "4 and 5")) fails species_file.Mistake { line: 2, .. }
+  expect listed_in(file.replace("#", "4, 5"), "Petals 6") == ["B"]
+  expect listed_in(file.replace("#", "4 and unknown"), "Petals 6") == ["A", "B"]
+}
+
 expect species_file.parse("Name,Hardiness (C)\nRose,-20\n") fails species_file.Mistake {
   line: 2,
   ..,

@@ -1,7 +1,7 @@
 import system { FakeDisk }
 import ./draft { Draft }
 import ./messages
-import ./samples { flora, key_of }
+import ./samples { example_key, flora, key_of }
 
 with Fs, Disk, FileInfo, FileControl = FakeDisk.new()
 
@@ -51,8 +51,6 @@ test "a failed save can be tried again" {
   file.save("key.json", key_of(["Herb", "Vine"]))
   expect load("key.json").key == key_of(["Herb", "Vine"])
 }
-
-const example_key: [u8] = embed "../example/key.json"
 
 test "the example's key is wholly recognized, and has no flags" {
   example = Draft.new(decode(example_key), Frozen.of(flora))

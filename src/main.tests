@@ -5,7 +5,7 @@ import server/scenarios {
   write_file,
 }
 import ./key
-import ./samples { hedgerow_csv, key_of, plants_csv, riverside_csv, volunteer_terms }
+import ./samples { example_key, hedgerow_csv, key_of, plants_csv, riverside_csv, volunteer_terms }
 
 const plants = "name,habit\nIvy,vine\nGorse,shrub\n"
 
@@ -172,6 +172,37 @@ test "a finished key prints, until the species file contradicts it" with scenari
       "✗ 1a contradicts the record: Ivy has habit shrub, but 1a says vine.\n"
     )
     expect run_command("plants.csv key.json --print").stdout.starts_with("DRAFT")
+  })
+}
+
+test "the check lists a choice that no plant fits, and a pair that can't be reached"
+    with scenarios {
+  with_files(() => {
+    write_file("plants.csv", plants_csv)
+    written = key_of(["Tree with thorns", "Not a tree", "Herb", "Vine"])
+    write_file("key.json", key_file.encode(written))
+    checked = run_command("plants.csv key.json --check")
+    lines = checked.stdout.lines()
+    expect checked.exit_code == 1 and lines.has("! 1a fits none of the plants that reach it.")
+    expect lines.has("… Pair 2 can't be reached, since no choice leads to it.")
+  })
+}
+
+test "printing and checking at once is refused" with scenarios {
+  with_files(() => {
+    refused = run_command("plants.csv key.json --print --check")
+    expect refused.exit_code == 2 and refused.stdout == ""
+    expect refused.stderr.contains("choose either --print or --check")
+  })
+}
+
+test "Page Down and Page Up move by five pairs, and stop at the key's ends" with scenarios {
+  with_files(() => {
+    write_file("plants.csv", plants_csv)
+    write_file("key.json", example_key)
+    editor = start_editor()
+    for label in ["6a", "11a", "11b"] { press(editor, "\x1b[6~", "At {label}") }
+    for label in ["6b", "1b", "1a"] { press(editor, "\x1b[5~", "At {label}") }
   })
 }
 

@@ -4,6 +4,7 @@ import ./key { Choice, Destination, Key, Term }
 import ./species_file
 
 pub const plants_csv: [u8] = embed "../example/plants.csv"
+pub const example_key: [u8] = embed "../example/key.json"
 
 pub const flora = species_file.parse(plants_csv.utf8_lossy())
 

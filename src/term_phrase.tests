@@ -129,6 +129,12 @@ test "a first word is left out only in its own clause, while that's about the sa
   expect listed("Not a climber, woody", [("Not woody", "Herb")]) == plainly("Not a vine")
 }
 
+test "a part after into is a new subject for a term, but one after at isn't" {
+  expect listed("Leaves hairy at the base, in pairs")
+    == ["Himalayan balsam", "Purple loosestrife", "Amur honeysuckle"]
+  expect listed("Leaves divided into leaflets, in pairs") == all_but([])
+}
+
 test "an exception takes a term back, and a term may be the exception" {
   text = each(
     "Leaves in pairs, rarely alternate",

@@ -102,6 +102,22 @@ test "Enter offers the one plant that's left, or else a new pair" {
   expect screen.is_at(["Tree > Tree of heaven", "Not a tree > 2", "Vine", ""])
 }
 
+test "Enter at an ending offers to put a pair before it, or to lead nowhere" {
+  var screen = Screen(key_of(["Vine > Kudzu", ""]))
+  shown = screen.press("")
+  expect ["! 1", "… 2", "1 of 12 plants keyed"].all(count => shown.lines()[0].contains(count))
+  expect shown.contains("The most even split:")
+
+  expect screen.press("\r").contains("A new pair, whose first choice leads on to Kudzu")
+  if each(true, false) {
+    _ = screen.press("\r")
+    expect screen.is_at(["Vine > 2", "", "> Kudzu", ""])
+  } else {
+    expect screen.press("Nowhere yet\r").lines()[0].contains("0 of 12 plants keyed")
+    expect screen.is_at(["Vine", ""])
+  }
+}
+
 test "a plant can be searched for, even if it's ruled out" {
   var screen = Screen()
   expect screen.press("Tree\r{down}{down}KUD").contains("Kudzu (ruled out)")
@@ -218,6 +234,18 @@ test "a suggestion becomes the next pair, ending where one plant is left" {
   expect screen.press(ctrl_o + ctrl_t).contains("already leads somewhere")
 }
 
+test "with nothing to suggest or undo, the editor says so and changes nothing" {
+  written = key_of(["Shrub", ""])
+  var screen = Screen()
+  screen.state =
+    App.new(written, species_file.parse("Name,Habit\nGorse,shrub\nBroom,shrub\nIvy,vine"))
+  expect screen.press("").contains("No trait in the species file divides these plants.")
+  expect screen.press(ctrl_t).contains("There's nothing to suggest here.")
+  expect screen.state.draft.key == written
+  expect screen.press(ctrl_z).contains("There's nothing to undo.")
+  expect screen.state.draft.key == written
+}
+
 test "a blank choice is offered the opposite of its partner" {
   var screen = Screen()
   _ = screen.press("Leaves under 100 mm{down}{ctrl_t}")
@@ -268,6 +296,19 @@ test "kinds, months and denials are shown as they were read" {
   expect traits.contains("leaf margin: entire or toothed or finely toothed")
   expect traits.contains("flowering months: january to december")
   expect traits.contains("stem: hollow or solid")
+}
+
+test "a phrase that two traits fit says which, and F3 shows what each column has" {
+  file = "Name,Leaf length (cm),Leaf size (cm),Bark\nRose,2,2,?\nIvy,9,9,\n"
+  var screen = Screen(size: (120, 30))
+  screen.state = App.new(Key.new(), species_file.parse(file))
+  shown = screen.press("Leaves 5 cm")
+  expect shown.contains("│Rose") and shown.contains("│Ivy")
+  expect shown.contains("“Leaves 5 cm” could be leaf length or leaf size, so it rules nothing out.")
+
+  traits = screen.press("\x1bOR")
+  expect traits.contains("leaf length: 2 cm or 9 cm")
+  expect traits.contains("bark: unknown for every plant")
 }
 
 test "a choice isn't offered the opposite of just the part that was understood" {
