@@ -1,8 +1,6 @@
 // Tries descriptions that state something and then allow something else, in words that the editor
 // may not know. Both plants fit, so both have to stay listed.
-import ./profile
-import ./reading
-import ./species_file
+import ./samples { listed_in }
 
 // The statement fits the usual cell, and each of the alternatives fits the other.
 table Case | heading: Str       | usual: Str | other: Str   | statement: Str     | alternatives: Str {
@@ -26,9 +24,8 @@ const plain_frames: List<Text> = [
   ", # in gardens", "; # in gardens", ". Can be #", " (# in gardens)",
 ]
 
-fn Case.listed(self, text: Str) -> List<Size> {
-  flora = species_file.parse("Name,{@heading},Seed colour\nA,{@usual},red\nB,{@other},red\n")
-  profile.possible_plants(flora.plants, reading.read(text, flora.traits).statements())
+fn Case.file(self) -> Text {
+  "Name,{@heading},Seed colour\nA,{@usual},red\nB,{@other},red\n"
 }
 
 test "an exception keeps its plant, however it's worded" {
@@ -36,14 +33,15 @@ test "an exception keeps its plant, however it's worded" {
   for alternative in case.alternatives.split(',') {
     // A state that no cell names looks like any other prose, as "glossy" does.
     for frame in frames + if case is :denied { [] } else { plain_frames } {
-      expect case.listed("{case.statement}{frame.replace("#", alternative)}") == [0, 1]
+      expect listed_in(case.file(), "{case.statement}{frame.replace("#", alternative)}")
+        == ["A", "B"]
     }
   }
 }
 
 test "a word like rarely makes an exception of words that nobody has listed" {
   case = each(Case.all.filter(case => case is not :state))
-  expect case.listed("{case.statement}, {each("rarely", "sometimes")} zzz") == [0, 1]
+  expect listed_in(case.file(), "{case.statement}, {each("rarely", "sometimes")} zzz") == ["A", "B"]
 }
 
 test "words about something else take nothing back" {
@@ -57,10 +55,12 @@ test "words about something else take nothing back" {
     "; seeds red, rarely shrivelled",
   )
 
-  expect case.listed("{case.statement}{rest}") == [0]
+  expect listed_in(case.file(), "{case.statement}{rest}") == ["A"]
 }
 
 test "a word that no record could have takes back no state" {
-  expect Case.state.listed("Flowers white{each(", sometimes scented", "; single or double")}")
-    == [0]
+  expect listed_in(
+    Case.state.file(),
+    "Flowers white{each(", sometimes scented", "; single or double")}",
+  ) == ["A"]
 }

@@ -1,21 +1,16 @@
 // Headings as people write them, and the keys that are then checked against their columns.
-import ./draft { Draft }
 import ./messages
 import ./offer
 import ./printing
-import ./samples { key_of, listed_in }
+import ./samples { draft_in, listed_in }
 import ./species_file
-
-fn draft_of(lines: [Str], file: Str) -> Draft {
-  Draft.new(key_of(lines), Frozen.of(species_file.parse(file)))
-}
 
 fn sizes(heading: Str) -> Text { "Name,{heading}\nMustard,1-3\nTree of heaven,20-80\n" }
 fn thorns(heading: Str) -> Text { "Name,{heading}\nRose,yes\nMustard,no\n" }
 
 test "a backwards key is a draft, though its unit has a full stop" {
   file = sizes("Height (ft.)")
-  backwards = draft_of(["Over 10 ft tall > Mustard", "Up to 10 ft tall > Tree of heaven"], file)
+  backwards = draft_in(file, ["Over 10 ft tall > Mustard", "Up to 10 ft tall > Tree of heaven"])
   expect messages.for_key(backwards).map(message => message.text) == [
     "1a contradicts the record: Mustard has height 1–3 ft, but 1a says over 10 ft.",
     "1b contradicts the record: Tree of heaven has height 20–80 ft, but 1b says up to 10 ft.",
@@ -23,7 +18,7 @@ test "a backwards key is a draft, though its unit has a full stop" {
 
   expect printing.page(backwards).contains("DRAFT")
 
-  swapped = draft_of(["Over 10 ft tall > Tree of heaven", "Up to 10 ft tall > Mustard"], file)
+  swapped = draft_in(file, ["Over 10 ft tall > Tree of heaven", "Up to 10 ft tall > Mustard"])
   expect messages.for_key(swapped) == []
 }
 
@@ -35,8 +30,8 @@ test "a yes-or-no column may be headed Thorns present" {
   expect listed_in(file, each("Thorns present", "With thorns")) == ["Rose"]
   expect listed_in(file, each("Thorns absent", "No thorns")) == ["Mustard"]
 
-  offered = offer.at_choice(draft_of(["", ""], file), 0)
-  expect offered is not none and offered == offer.at_choice(draft_of(["", ""], thorns("Thorns")), 0)
+  offered = offer.at_choice(draft_in(file, ["", ""]), 0)
+  expect offered is not none and offered == offer.at_choice(draft_in(thorns("Thorns"), ["", ""]), 0)
 }
 
 test "a heading that no description could state is refused, with its line" {

@@ -4,8 +4,7 @@
 import ./draft { Draft }
 import ./key { Term }
 import ./offer
-import ./samples { key_of }
-import ./species_file
+import ./samples { draft_in }
 import ./suggest
 
 // There's a plant for each of the four values.
@@ -29,7 +28,7 @@ table Joint  | words: Str | is_or: Bool {
 fn Column.draft(self, lines: [Str], terms: [Term] = []) -> Draft {
   var file = "Name,{@heading}\n"
   for value in @values.split(',') { file.add("{value},{value}\n") }
-  Draft.new(key_of(lines, terms), Frozen.of(species_file.parse(file)))
+  draft_in(file, lines, terms)
 }
 
 test "a plant with one of a choice's values fails it for certain only if they're alternatives" {

@@ -1,12 +1,6 @@
 // Lists of alternatives in which some item isn't recognized.
 import ./messages
-import ./samples { draft_of, flora, listed_in }
-
-fn listed(text: Str) -> List<Text> {
-  draft_of([text, ""]).review.findings[0].possible.map(at => flora.plants[at].name)
-}
-
-const everyone = flora.plants.map(plant => plant.name)
+import ./samples { draft_of, everyone, listed, listed_in }
 
 test "a list with an unrecognized item rules nothing out" {
   text = each(

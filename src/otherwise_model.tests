@@ -3,8 +3,7 @@
 import ./draft { Draft }
 import ./messages
 import ./offer
-import ./samples { key_of }
-import ./species_file
+import ./samples { draft_in }
 
 const parts: List<Text> = ["Petals", "Sepals", "Bracts"]
 
@@ -69,7 +68,7 @@ fn draft_for(rows: [Row], pairs: [Pair]) -> Draft {
     }
   }
 
-  Draft.new(key_of(lines.map(line => line[..])), Frozen.of(species_file.parse(file)))
+  draft_in(file, lines.map(line => line[..]))
 }
 
 test "the plants and the flags are as trying every specimen shows" (

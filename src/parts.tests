@@ -1,7 +1,5 @@
 // Tries what's said of one part of a plant, on files with any mix of columns for the other parts.
-import ./profile
-import ./reading
-import ./species_file
+import ./samples { listed_in }
 
 // Each is a different size on the true plant, so a measurement that's given to the wrong one
 // strikes that plant off.
@@ -23,7 +21,7 @@ table Dimension | adjective: Str {
 fn parts_in(mix: Int) -> List<Part> { Part.all.filter(part => (mix >> Int(part)) % 2 == 1) }
 
 // Each column is a heading, the true plant's cell and the other plant's.
-fn listed(text: Str, columns: [(Text, Text, Text)]) -> List<Text> {
+fn file_of(columns: [(Text, Text, Text)]) -> Text {
   var headings = "Name", true_row = "true", other_row = "other"
   for (heading, true_cell, other_cell) in columns {
     headings.add(",{heading}")
@@ -31,9 +29,7 @@ fn listed(text: Str, columns: [(Text, Text, Text)]) -> List<Text> {
     other_row.add(",{other_cell}")
   }
 
-  flora = species_file.parse("{headings}\n{true_row}\n{other_row}\n")
-  profile.possible_plants(flora.plants, reading.read(text, flora.traits).statements())
-    .map(at => flora.plants[at].name)
+  "{headings}\n{true_row}\n{other_row}\n"
 }
 
 test "a measurement goes to the part that the clause is about, or to none" {
@@ -47,19 +43,19 @@ test "a measurement goes to the part that the clause is about, or to none" {
       // A phrase that says "height" is the plant's, if the file has no other.
       if amount.starts_with("height") and measured == [:plant] and part is not :plant { continue }
 
-      expect listed("{part.spoken} {amount}", columns).size
+      expect listed_in(file_of(columns), "{part.spoken} {amount}").size
         == if measured.has(part) { 1 } else { 2 }
       for between in ["", " oval,", " oval and", " glossy,", " dark and glossy,"] {
-        expect listed("{part.spoken}{between} {amount}", columns).has("true")
+        expect listed_in(file_of(columns), "{part.spoken}{between} {amount}").has("true")
       }
     }
   }
 }
 
-expect listed("Stems hollow, over 2 m tall", [
-  ("Stem", "hollow", "hollow"),
-  ("Height (m)", "3", "1"),
-]) == ["true"]
+expect listed_in(
+  file_of([("Stem", "hollow", "hollow"), ("Height (m)", "3", "1")]),
+  "Stems hollow, over 2 m tall",
+) == ["true"]
 
 test "a count or a state goes to the part that's named, or to none" {
   part = each(Part.all[1..])
@@ -67,7 +63,7 @@ test "a count or a state goes to the part that's named, or to none" {
   for mix in 0..32 by 2 {
     columns =
       parts_in(mix).map(other => (Text(other.heading), "{cell}{other.size}", "{cell}{part.size}"))
-    expect listed("{part.spoken} {cell}{part.size}", columns).has("true")
+    expect listed_in(file_of(columns), "{part.spoken} {cell}{part.size}").has("true")
   }
 }
 
@@ -81,12 +77,12 @@ test "a measurement that doesn't say which way is a length, or else rules nothin
     width = (heading, Text("2"), Text("50"))
     for amount in ["50 cm", "over 20 cm", "40-60 cm", "bigger than 0.2 m", "not under 20 cm"] {
       for text in ["{part.spoken} {amount}", "{part.spoken} oval, {amount}"] {
-        expect listed(text, [shape, width]) == ["true", "other"]
-        expect listed(text, [shape, width, length]) == ["true"]
+        expect listed_in(file_of([shape, width]), text) == ["true", "other"]
+        expect listed_in(file_of([shape, width, length]), text) == ["true"]
       }
     }
 
-    expect listed("{part.spoken} {across} 2 cm", [shape, width, length]) == ["true"]
+    expect listed_in(file_of([shape, width, length]), "{part.spoken} {across} 2 cm") == ["true"]
   }
 }
 
@@ -99,17 +95,21 @@ test "one of a list of widths isn't taken for a length" {
     "Leaves 2 cm (across)",
   )
 
-  expect listed(text, [("Leaf width (cm)", "2", "9"), ("Leaf length (cm)", "9", "2")]).has("true")
+  expect listed_in(file_of([("Leaf width (cm)", "2", "9"), ("Leaf length (cm)", "9", "2")]), text)
+    .has("true")
 }
 
 fn listed_by_height(text: Str, heading: Str = "Height") -> List<Text> {
-  listed(text, [
-    ("{heading} (m)", "2", "0.3"),
-    ("Habit", "shrub", "shrub"),
-    ("Stem", "hollow", "hollow"),
-    ("Flower colour", "purple", "purple"),
-    ("Cyathium shape", "oval", "oval"),
-  ])
+  listed_in(
+    file_of([
+      ("{heading} (m)", "2", "0.3"),
+      ("Habit", "shrub", "shrub"),
+      ("Stem", "hollow", "hollow"),
+      ("Flower colour", "purple", "purple"),
+      ("Cyathium shape", "oval", "oval"),
+    ]),
+    text,
+  )
 }
 
 test "once a clause has named a part, a height is the plant's only if it says so" {

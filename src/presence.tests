@@ -1,7 +1,6 @@
 // Compares how yes-or-no traits are read with the slow model in trial.tests. There are so few
 // wordings that each is tried, and none is drawn.
-import ./profile
-import ./reading
+import ./samples { kept }
 import ./species_file
 import ./trial { Trial, Wording }
 
@@ -98,6 +97,5 @@ test "a no that's a state still takes words back, has kinds, and may be shared b
     ("Thorns none", 2),
   )
 
-  statements = reading.read(text, flora.traits).statements()
-  expect profile.possible_plants(flora.plants, statements).has(fitting)
+  expect kept(flora, text).has(fitting)
 }

@@ -1,7 +1,12 @@
-// Species files and keys, for other modules' tests.
+// Species files, keys and the plants that they list, for other modules' tests.
 import ./draft { Draft }
 import ./key { Choice, Destination, Key, Term }
+import ./outlook { Outlook }
+import ./profile
+import ./reading
+import ./species { Species }
 import ./species_file
+import ./term_phrase { Definition }
 
 pub const plants_csv: [u8] = embed "../example/plants.csv"
 pub const example_key: [u8] = embed "../example/key.json"
@@ -66,8 +71,36 @@ pub fn draft_of(lines: [Str], terms: [Term] = []) -> Draft {
   Draft.new(key_of(lines, terms), Frozen.of(flora))
 }
 
-// Returns the plants of this species file that a first choice leaves possible.
+pub fn draft_in(file: Str, lines: [Str], terms: [Term] = []) -> Draft {
+  Draft.new(key_of(lines, terms), Frozen.of(species_file.parse(file)))
+}
+
+pub const everyone = flora.plants.map(known => known.name)
+
+pub fn all_but(names: [Text]) -> List<Text> { everyone.filter(name => not names.has(name)) }
+
+// Returns the example's plants that a first choice leaves possible.
+pub fn listed(text: Str, terms: [Term] = []) -> List<Text> { listed_at([text, ""], 0, terms) }
+
+// Likewise, at any choice of a key.
+pub fn listed_at(lines: [Str], choice: Size, terms: [Term] = []) -> List<Text> {
+  names_at(draft_of(lines, terms), choice)
+}
+
+// Likewise, for a first choice and the plants of this species file.
 pub fn listed_in(file: Str, text: Str, terms: [Term] = []) -> List<Text> {
-  written = Draft.new(key_of([text, ""], terms), Frozen.of(species_file.parse(file)))
-  written.review.findings[0].possible.map(at => written.flora.plants[at].name)
+  names_at(draft_in(file, [text, ""], terms), 0)
+}
+
+// The flags go by the same plants as are listed with the caret at the end of the choice.
+fn names_at(written: Draft, choice: Size) -> List<Text> {
+  possible = written.review.findings[choice].possible
+  expect Outlook.new(written, choice, written.key.choices[choice].text.size).possible == possible
+  possible.map(at => written.flora.plants[at].name)
+}
+
+// Returns the positions of the plants that a description keeps. It makes no key, so it's quick even
+// with hundreds of plants.
+pub fn kept(known: Species, text: Str, definitions: [Definition] = []) -> List<Size> {
+  profile.possible_plants(known.plants, reading.read(text, known.traits, definitions).statements())
 }

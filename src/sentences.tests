@@ -1,7 +1,7 @@
 // Tries descriptions that speak of several traits, on a plant for each mix of those traits.
 import ./key { Term }
-import ./profile
 import ./reading
+import ./samples { kept }
 import ./species { Species }
 import ./species_file
 import ./terms { Glossary }
@@ -35,10 +35,6 @@ fn every_mix() -> Species {
 }
 
 const flora = every_mix()
-
-fn listed(text: Str) -> List<Size> {
-  profile.possible_plants(flora.plants, reading.read(text, flora.traits).statements())
-}
 
 fn plants_where(fits: fn(Size) -> Bool) -> List<Size> {
   everyone: List<Size> = List.filled_by(plant_count, plant => plant)
@@ -97,7 +93,7 @@ fn sentence(picks: [(u8, Joint)]) -> (Text, List<Size>) {
 
 test "phrases about different traits all count, however they're joined" (picks: List<(u8, Joint)>) {
   (text, fitting) = sentence(picks)
-  possible = listed(text)
+  possible = kept(flora, text)
   expect fitting.all(plant => possible.has(plant))
 
   // A second "and" with no comma before it may leave its two phrases unrecognized.
@@ -114,7 +110,7 @@ test "an unknown word strikes off no more plants, wherever it's put" (
   (text, fitting) = sentence(picks)
   var parts = text.words().map(word => Text(word))
   parts.insert(place % (parts.size + 1), if has_comma { "zzz," } else { "zzz" })
-  possible = listed(parts.join(" "))
+  possible = kept(flora, parts.join(" "))
   expect fitting.all(plant => possible.has(plant))
 }
 
@@ -165,7 +161,7 @@ test "words that a list of traits shares never strike off a plant that they fit"
     :any_number => true
   })
 
-  possible = listed(frame.words.replace("#", list))
+  possible = kept(flora, frame.words.replace("#", list))
   expect fitting.all(plant => possible.has(plant))
   if frame.quota is :all_of { expect possible == fitting }
 }
@@ -182,7 +178,7 @@ test "a list of different traits with an or in it keeps a plant that fits any on
   text = named[..last].map(((words, _, _)) => words).join(", ")
     + "{if has_last_comma { "," } else { "" }} or {named[last].0}"
 
-  possible = listed(text)
+  possible = kept(flora, text)
   fitting = plants_where(
     plant => named.any(((_, column, is_first)) => has_first(plant, column) == is_first)
   )
@@ -199,16 +195,14 @@ test "a denial at the head of a list may be meant for a state in it" {
     "hollow stems, thorns and white flowers",
   )
 
-  statements = reading.read("{lead_in} {list}", armed.traits).statements()
-  expect profile.possible_plants(armed.plants, statements).has(0)
+  expect kept(armed, "{lead_in} {list}").has(0)
 
   plain = each(
     "Without thorns, stems hollow",
     "No thorns, hollow stems",
     "Without thorns and with hollow stems",
   )
-  expect profile.possible_plants(armed.plants, reading.read(plain, armed.traits).statements())
-    == [1]
+  expect kept(armed, plain) == [1]
 }
 
 test "a denial doesn't reach a trait that speaks for itself" {
@@ -220,7 +214,7 @@ test "a denial doesn't reach a trait that speaks for itself" {
     "No tendrils; with thorns, leaves red or green",
   )
 
-  expect listed(text)
+  expect kept(flora, text)
     == plants_where(plant => has_first(plant, :thorns) and not has_first(plant, :tendrils))
 }
 
@@ -228,10 +222,11 @@ test "a comparison may be meant for the next number too" {
   joint = each(" and ", ", ")
   narrow = plants_where(plant => has_first(plant, :width))
   width = each("5", "4 or 5")
-  expect listed("Leaves {each("up to", "under", "no more than")} 20 cm long{joint}{width} cm wide")
-      .filter(plant => narrow.has(plant))
-    == narrow
-  expect listed("At least 4 petals{joint}3 sepals").size == plant_count
+  expect kept(
+    flora,
+    "Leaves {each("up to", "under", "no more than")} 20 cm long{joint}{width} cm wide",
+  ).filter(plant => narrow.has(plant)) == narrow
+  expect kept(flora, "At least 4 petals{joint}3 sepals").size == plant_count
 }
 
 test "a comparison doesn't reach a range, another kind of number, or one that follows its name" {
@@ -243,22 +238,23 @@ test "a comparison doesn't reach a range, another kind of number, or one that fo
     ("At least 4 petals; 3 sepals", :sepals),
   )
 
-  expect listed(text) == plants_where(plant => has_first(plant, column))
+  expect kept(flora, text) == plants_where(plant => has_first(plant, column))
 }
 
 test "words after a number may take it back" {
   rest = each(" and up", " and upwards", ", at least", " (at most)", " (max)", ", minimum")
-  expect listed(each("Leaves 4 cm long{rest}", "Petals 4{rest}")).size == plant_count
-  expect listed(
-    "Leaves 5 cm long{each(" (about)", ", approximately", " (approx)", ", roughly")}"
+  expect kept(flora, each("Leaves 4 cm long{rest}", "Petals 4{rest}")).size == plant_count
+  expect kept(
+    flora,
+    "Leaves 5 cm long{each(" (about)", ", approximately", " (approx)", ", roughly")}",
   ).size == plant_count
-  expect listed("Petals 4 (sometimes {each("absent", "missing")})").size == plant_count
+  expect kept(flora, "Petals 4 (sometimes {each("absent", "missing")})").size == plant_count
 }
 
 test "an unread phrase about another dimension may still take back a number" {
-  expect listed("Petals 4, rarely 6 and leaves 5 cm long").size == plant_count
-  expect listed("Leaves 4 cm long, rarely 10 cm and 2 cm wide").size == plant_count
-  expect listed("Petals 4, 2 cm long") == plants_where(plant => has_first(plant, :petals))
+  expect kept(flora, "Petals 4, rarely 6 and leaves 5 cm long").size == plant_count
+  expect kept(flora, "Leaves 4 cm long, rarely 10 cm and 2 cm wide").size == plant_count
+  expect kept(flora, "Petals 4, 2 cm long") == plants_where(plant => has_first(plant, :petals))
 
   stems = species_file.parse("Name,Stem diameter (cm)\nA,4\n")
   expect reading.read("Stems 2 cm, rarely 4 cm across", stems.traits).stated == []
@@ -270,7 +266,7 @@ test "an or that's inside one item of a list leaves the other items alone" {
     "Shrub, leaves red or green",
     "Shrub, red or green leaves",
   )
-  expect listed(text) == plants_where(plant => has_first(plant, :habit))
+  expect kept(flora, text) == plants_where(plant => has_first(plant, :habit))
 }
 
 // Each of the phrases is the meaning of a term, from "stems zz a" to "stems zz p". They begin with
@@ -281,11 +277,6 @@ const glossary = Glossary.new(
   List.filled_by(phrases.size, at => Term { words: own_words(at), meaning: phrases[at].0 }),
   flora.traits,
 )
-
-fn listed_with_terms(text: Str) -> List<Size> {
-  statements = reading.read(text, flora.traits, glossary.definitions).statements()
-  profile.possible_plants(flora.plants, statements)
-}
 
 // Puts a term in the place of each phrase that's picked.
 fn in_own_words(text: Str, is_picked: [Bool; 16]) -> Text {
@@ -302,9 +293,9 @@ test "terms count as their meanings, however they're joined" (
   is_picked: [Bool; 16],
 ) {
   (text, fitting) = sentence(picks)
-  expect listed_with_terms(text) == listed(text)
+  expect kept(flora, text, glossary.definitions) == kept(flora, text)
 
-  possible = listed_with_terms(in_own_words(text, is_picked))
+  possible = kept(flora, in_own_words(text, is_picked), glossary.definitions)
   expect fitting.all(plant => possible.has(plant))
   if text.replace(";", ",").split(',').all(piece => piece.count(" and ") <= 1) {
     expect possible == fitting
@@ -333,7 +324,7 @@ test "no exception and no or strikes off a plant that a term or its meaning fits
       // A "not" reaches over an "or", with or without terms.
       if before == "sepals not 3" and joint == " or " and is_one_trait { continue }
 
-      possible = listed_with_terms(before + joint + after)
+      possible = kept(flora, before + joint + after, glossary.definitions)
       expect fitting.all(plant => possible.has(plant))
     }
   }
@@ -352,7 +343,7 @@ test "words that widen a number keep the plants beyond it, whatever follows them
   for rest in ["", " when mature", " with 5 lobes", " and 2 mm thick"] {
     for frame in [" #D", ", #D", " (#)D", " (#D)", "D #"] {
       text = start + frame.replace("#", widening).replace("D", dimension) + rest
-      expect (text, listed(text).any(plant => not has_first(plant, column))) == (text, true)
+      expect (text, kept(flora, text).any(plant => not has_first(plant, column))) == (text, true)
     }
   }
 }
@@ -360,6 +351,5 @@ test "words that widen a number keep the plants beyond it, whatever follows them
 test "a comparison with a number of its own doesn't widen the one before" {
   lengths = species_file.parse("Name,Leaf length (cm)\nA,4\nB,10\n")
   rest = each("up to 2 cm wide", "over 2 cm wide", "more than 2 cm wide", "at least 2 cm wide")
-  statements = reading.read("Leaves 4 cm long and {rest}", lengths.traits).statements()
-  expect profile.possible_plants(lengths.plants, statements) == [0]
+  expect kept(lengths, "Leaves 4 cm long and {rest}") == [0]
 }

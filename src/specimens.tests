@@ -1,6 +1,5 @@
 // Compares how states, kinds, months and denials are read with the slow model in trial.tests.
-import ./profile
-import ./reading
+import ./samples { kept }
 import ./species_file
 import ./trial { Few, Form, Several, Trial, Wording, any_of, denial }
 
@@ -155,8 +154,7 @@ test "a list with a non- in it keeps every plant that it fits" (
   said = any_of(parts, has_commas)
   tried = Trial { heading: "Flower colour", cells, before: said, first: said, second: said }
   flora = tried.flora(has_unknown: false)
-  statements = reading.read("Flowers {said.text}", flora.traits).statements()
-  possible = profile.possible_plants(flora.plants, statements)
+  possible = kept(flora, "Flowers {said.text}")
   expect tried.plants_with(said.fits).all(at => possible.has(at))
 }
 
@@ -228,7 +226,7 @@ test "a cell that gives only the exception allows any state" {
 // Returns the plants that are listed, or none if the file is refused.
 fn listed_beside(cell: Str, others: Str, text: Str) -> List<Size>? {
   flora = species_file.parse("Name,Stem\nA,\"{cell}\"\n{others}\n") catch _ { return none }
-  profile.possible_plants(flora.plants, reading.read(text, flora.traits).statements())
+  kept(flora, text)
 }
 
 test "never means what not does, wherever it's put" {

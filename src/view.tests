@@ -338,7 +338,9 @@ const f5 = "\x1b[15~"
 const ctrl_u = "\x15"
 const escape = "\x1b"
 
-fn Screen.listed(self) -> List<Text> { @state.outlook().possible.map(at => flora.plants[at].name) }
+fn Screen.possible(self) -> List<Text> {
+  @state.outlook().possible.map(at => flora.plants[at].name)
+}
 
 test "a new term starts as the unrecognized words, and is one step of undo" {
   text = "Leaves in pairs (look at the stem)"
@@ -347,7 +349,7 @@ test "a new term starts as the unrecognized words, and is one step of undo" {
   expect screen.press(text).contains("Possible: 12 of 12")
 
   shown = screen.press("{f5}{ctrl_n}\rLeaves opposite\r")
-  expect screen.state.draft.key.terms == volunteer_terms[..1] and screen.listed() == paired
+  expect screen.state.draft.key.terms == volunteer_terms[..1] and screen.possible() == paired
   expect shown.contains("1 choice") and shown.contains("Possible: 3 of 12")
 
   if each(true, false) { _ = screen.press(escape) }
@@ -442,7 +444,7 @@ test "Not as above is cyan, and follows the first choice as it's typed" {
 test "Not as above stays with its own pair when others come and go" {
   var screen = Screen(key_of(["Herb", "Otherwise > 2", "Vine", "Not as above"]))
   _ = screen.press("{ctrl_n}Shrub{down.repeat(3)}")
-  expect screen.state.choice == 5 and screen.listed().size == 4
+  expect screen.state.choice == 5 and screen.possible().size == 4
   _ = screen.press("{up.repeat(5)}{ctrl_x}{down}")
   expect screen.is_at(["Shrub", "", "Vine", "Not as above"])
   expect screen.press(down + down).contains("Possible: 10 of 12")
