@@ -5,6 +5,10 @@ import server/scenarios {
   write_file,
 }
 import ./key
+import ./keyboard {
+  ctrl_c, ctrl_n, ctrl_p, ctrl_q, ctrl_t, ctrl_u, ctrl_z, down, escape, f1, f2, f3, f4, f5,
+  page_down, page_up, up,
+}
 import ./samples { example_key, hedgerow_csv, key_of, plants_csv, riverside_csv, volunteer_terms }
 
 const plants = "name,habit\nIvy,vine\nGorse,shrub\n"
@@ -49,11 +53,11 @@ test "the last keys are saved, however the editor is stopped" with scenarios {
     press(editor, "Vine", "1a Vine")
     match each("Ctrl-Q", "Ctrl-C", "hangup") {
       "Ctrl-Q" => {
-        editor.type_text("\x11")
+        editor.type_text(ctrl_q)
         expect editor.wait_for_exit(5s) == 0
       }
       "Ctrl-C" => {
-        editor.type_text("\x03")
+        editor.type_text(ctrl_c)
         expect editor.wait_for_exit(5s) == 130
       }
       else => {
@@ -69,12 +73,12 @@ test "the last keys are saved, however the editor is stopped" with scenarios {
 test "a second editor doesn't overwrite the first, or lose its own work" with scenarios {
   with_files(() => {
     (first, second) = (start_editor(), start_editor())
-    first.type_text("Vine\x11")
+    first.type_text("Vine{ctrl_q}")
     expect first.wait_for_exit(5s) == 0
 
     press(second, "Shrub", "Not saved: another program")
     press(second, "", "The key is rescued in fieldkey-rescue-1.json")
-    second.type_text("\x11")
+    second.type_text(ctrl_q)
     expect second.wait_for_exit(5s) == 2
     expect second.terminal_output()
       .contains("the key's file. The key is rescued in fieldkey-rescue-1.json")
@@ -88,20 +92,17 @@ test "Ctrl-Q cancels a dialog, and quits" with scenarios {
     editor = start_editor()
     editor.type_text("Evergreen\rivy\r")
     press(editor, "\rBram", "Where does 1a lead?")
-    editor.type_text("\x11")
+    editor.type_text(ctrl_q)
     expect editor.wait_for_exit(5s) == 0 and is_on_disk(`"plant": "Ivy"`)
   })
 }
 
-// These are Enter, F1 to F5, F5 with Ctrl-N, and Ctrl-P.
-const dialog_keys: List<Text> = [
-  "\r", "\x1bOP", "\x1bOQ", "\x1bOR", "\x1bOS", "\x1b[15~", "\x1b[15~\x0e", "\x10",
-]
+const dialog_keys: List<Text> = ["\r", f1, f2, f3, f4, f5, "{f5}{ctrl_n}", ctrl_p]
 
 test "Ctrl-Q quits from any dialog, and keeps nothing that was typed there" with scenarios {
   with_files(() => {
     editor = start_editor()
-    editor.type_text("Vine{dialog_keys[each(0..dialog_keys.size)]}Ivy\x11")
+    editor.type_text("Vine{dialog_keys[each(0..dialog_keys.size)]}Ivy{ctrl_q}")
     expect editor.wait_for_exit(5s) == 0
     expect is_on_disk(`"text": "Vine"`) and not is_on_disk("Ivy")
   })
@@ -159,7 +160,7 @@ test "a finished key prints, until the species file contradicts it" with scenari
   with_files(() => {
     expect run_command("plants.csv key.json --print").stderr.contains("there's no key at")
     editor = start_editor()
-    editor.type_text("\x14\x11")
+    editor.type_text("{ctrl_t}{ctrl_q}")
     expect editor.wait_for_exit(5s) == 0
     expect run_command("plants.csv key.json --check") == CommandResult {}
     printed = run_command("plants.csv key.json --print")
@@ -201,20 +202,20 @@ test "Page Down and Page Up move by five pairs, and stop at the key's ends" with
     write_file("plants.csv", plants_csv)
     write_file("key.json", example_key)
     editor = start_editor()
-    for label in ["6a", "11a", "11b"] { press(editor, "\x1b[6~", "At {label}") }
-    for label in ["6b", "1b", "1a"] { press(editor, "\x1b[5~", "At {label}") }
+    for label in ["6a", "11a", "11b"] { press(editor, page_down, "At {label}") }
+    for label in ["6b", "1b", "1a"] { press(editor, page_up, "At {label}") }
   })
 }
 
 test "a crash or a failing disk leaves the old key or the new one" with scenarios {
   with_files(() => {
     first = start_editor()
-    first.type_text("Vine\x11")
+    first.type_text("Vine{ctrl_q}")
     expect first.wait_for_exit(5s) == 0
 
     simulate(() => {
       second = start_command("plants.csv key.json", has_terminal: true)
-      second.type_text(" or shrub\x11")
+      second.type_text(" or shrub{ctrl_q}")
       _ = second.wait_for_exit(1m)
     })
 
@@ -267,8 +268,8 @@ type Stop = ctrl_q | ctrl_c | hangup | terminate | kill
 
 fn Stop.apply(self, editor: HostProcess) {
   match self {
-    :ctrl_q => editor.type_text("\x11")
-    :ctrl_c => editor.type_text("\x03")
+    :ctrl_q => editor.type_text(ctrl_q)
+    :ctrl_c => editor.type_text(ctrl_c)
     :hangup => editor.signal(:hup)
     :terminate => editor.signal(:term)
     :kill => {
@@ -322,7 +323,7 @@ test "editors that rescue the same words at once each get a file of their own" w
     Trouble.replaced.begin()
     for editor in editors { editor.type_text("Shrub") }
     scenarios.wait(2s)
-    for at, editor in editors { editor.type_text(" {at}\x11") }
+    for at, editor in editors { editor.type_text(" {at}{ctrl_q}") }
     expect editors.all(editor => editor.wait_for_exit(5s) == 2)
 
     rescued = [1, 2, 3].filter_map(number => first_choice("fieldkey-rescue-{number}.json"))
@@ -340,7 +341,7 @@ test "a rescue that fails is reported, and tried again" with scenarios {
 
     write_file("fieldkey-rescue-1.json", "theirs")
     press(editor, "", "The rescue failed too: another program has changed fieldkey-rescue-1.json")
-    editor.type_text(" or vine\x11")
+    editor.type_text(" or vine{ctrl_q}")
     expect editor.wait_for_exit(5s) == 2
     expect editor.terminal_output().contains(`"text": "Shrub or vine"`)
     expect files_on_disk().keys().sorted() == ["fieldkey-rescue-1.json", "plants.csv"]
@@ -354,7 +355,7 @@ test "saving goes back to the key's own file when it can" with scenarios {
     Trouble.denied.begin()
     press(editor, "Shrub", "The key is rescued in")
     main_host().edit_disk(disk => disk.denied = [])
-    editor.type_text(" or vine\x11")
+    editor.type_text(" or vine{ctrl_q}")
     expect editor.wait_for_exit(5s) == 0 and first_choice("key.json") == "Shrub or vine"
   })
 }
@@ -364,7 +365,7 @@ test "the rescue follows a new key back to being blank" with scenarios {
     editor = start_editor()
     Trouble.replaced.begin()
     press(editor, "Shrub", "The key is rescued in")
-    editor.type_text("\x1a")
+    editor.type_text(ctrl_z)
     Stop.kill.apply(editor)
     expect read_file("fieldkey-rescue-1.json") == key_file.encode(KeyFile.missing().key)
   })
@@ -400,7 +401,7 @@ test "a key that wasn't edited isn't rescued, whatever became of its file" with 
     }
 
     editor = start_editor()
-    press(editor, "\x1b[B", "At 1b")
+    press(editor, down, "At 1b")
     each(Trouble.all).begin()
     before = files_on_disk()
     Stop.ctrl_q.apply(editor)
@@ -441,7 +442,7 @@ test "a term whose column is gone is kept, but ignored with a warning" with scen
 
     editor = start_editor()
     press(editor, "", "Possible: 12 of 12")
-    press(editor, "\x1b[BHerb", "! Ignored terms (F4 says why): “Stems prickly”")
+    press(editor, "{down}Herb", "! Ignored terms (F4 says why): “Stems prickly”")
     Stop.ctrl_q.apply(editor)
     expect editor.exit_code() == 0 and is_on_disk(`"text": "Herb"`)
 
@@ -488,7 +489,7 @@ test "a term is there next time, and the page has my words and not their meaning
   with_files(() => {
     write_file("plants.csv", plants_csv)
     editor = start_editor()
-    press(editor, "Leaves in pairs (look at the stem)\x1b[15~\x0e\rLeaves opposite\r", "1 choice")
+    press(editor, "Leaves in pairs (look at the stem){f5}{ctrl_n}\rLeaves opposite\r", "1 choice")
     Stop.ctrl_q.apply(editor)
     expect_listed(start_editor(), ["Himalayan balsam", "Purple loosestrife", "Amur honeysuckle"])
 
@@ -518,17 +519,17 @@ test "Not as above follows a term, an undo, and a first choice that's retyped" w
   with_files(() => {
     write_file("plants.csv", plants_csv)
     editor = start_editor()
-    editor.type_text("Climber\x1b[15~\x0e\rVine\r")
+    editor.type_text("Climber{f5}{ctrl_n}\rVine\r")
     press(editor, "", "1 choice")
-    press(editor, "\x1b", "At 1a")
-    press(editor, "\x1b[BNot as above", "Possible: 10 of 12")
-    press(editor, "\x1b[15~\r\r or tree\r", "Possible: 9 of 12")
-    press(editor, "\x1a", "Possible: 10 of 12")
+    press(editor, escape, "At 1a")
+    press(editor, "{down}Not as above", "Possible: 10 of 12")
+    press(editor, "{f5}\r\r or tree\r", "Possible: 9 of 12")
+    press(editor, ctrl_z, "Possible: 10 of 12")
     Stop.ctrl_q.apply(editor)
 
     reopened = start_editor()
-    press(reopened, "\x1b[B", "Possible: 10 of 12")
-    press(reopened, "\x1b[A\x15Herb\x1b[B", "At 1b")
+    press(reopened, down, "Possible: 10 of 12")
+    press(reopened, "{up}{ctrl_u}Herb{down}", "At 1b")
     expect_listed(reopened, [
       "Japanese barberry",
       "Multiflora rose",

@@ -1,12 +1,12 @@
 // A Session runs the view with no terminal.
 import unicode
 import ./key { Key, Term }
+import ./keyboard {
+  backspace, ctrl_g, ctrl_n, ctrl_o, ctrl_p, ctrl_t, ctrl_u, ctrl_x, ctrl_y, ctrl_z, down, escape,
+  f1, f2, f3, f4, f5, left, page_down, paste, shift_down, shift_tab, up,
+}
 import ./samples { flora, hedgerow_csv, key_of, riverside_csv, volunteer_terms }
 import ./species_file
-
-const up = "\x1b[A"
-const down = "\x1b[B"
-const left = "\x1b[D"
 
 type Screen { state: App, session: ui.Session }
 
@@ -36,7 +36,7 @@ test "each choice is edited in place" {
 
 test "a description stays on one line" {
   var screen = Screen()
-  _ = screen.press("a\x1b[200~b\r\nc\x1b[201~\nd")
+  _ = screen.press("a" + paste("b\r\nc") + "\nd")
   expect screen.texts() == ["ab cd", ""]
 }
 
@@ -50,7 +50,7 @@ test "the caret stays in view in a long key" {
   var written = Key.new()
   for pair in 0..40 { _ = written.branch(2 * pair + 1) }
   var screen = Screen(written)
-  shown = screen.press("\x1b[6~".repeat(9) + "last")
+  shown = screen.press(page_down.repeat(9) + "last")
   expect shown.contains("41b last") and not shown.contains(" 1a ")
 }
 
@@ -73,7 +73,7 @@ test "a plant whose trait is unknown stays, and says so" {
 test "a long list of plants scrolls" {
   var screen = Screen(size: (80, 16))
   expect not screen.press("").contains("Oriental bittersweet")
-  expect screen.press("\x1b[1;2B".repeat(12)).contains("Oriental bittersweet")
+  expect screen.press(shift_down.repeat(12)).contains("Oriental bittersweet")
 }
 
 test "a contradiction is flagged as it's typed" {
@@ -85,14 +85,8 @@ test "a contradiction is flagged as it's typed" {
 
 test "Tab and Shift-Tab go from flag to flag" {
   var screen = Screen(key_of(["Tree > Tree of heaven", "Not a tree > 2", "Vine", "Not a vine"]))
-  expect screen.press("\t").contains("At 2a") and screen.press("\x1b[Z").contains("At 2b")
+  expect screen.press("\t").contains("At 2a") and screen.press(shift_tab).contains("At 2b")
 }
-
-const ctrl_g = "\x07"
-const ctrl_n = "\x0e"
-const ctrl_o = "\x0f"
-const ctrl_t = "\x14"
-const ctrl_x = "\x18"
 
 fn Screen.is_at(self, lines: [Str]) -> Bool { @state.draft.key.choices == key_of(lines).choices }
 
@@ -123,7 +117,7 @@ test "a plant can be searched for, even if it's ruled out" {
   expect screen.press("Tree\r{down}{down}KUD").contains("Kudzu (ruled out)")
   expect screen.press("\r").contains("contradicts the record")
   expect screen.press("\rzzz\r").contains("Where does 1a lead?")
-  expect not screen.press("\x1b").contains("Where does") and screen.is_at(["Tree > Kudzu", ""])
+  expect not screen.press(escape).contains("Where does") and screen.is_at(["Tree > Kudzu", ""])
 }
 
 test "a plant's whole name finds that plant, though it's part of another's" {
@@ -168,9 +162,6 @@ test "pairs can be removed, down to a blank one" {
   expect screen.is_at(["", ""])
 }
 
-const ctrl_y = "\x19"
-const ctrl_z = "\x1a"
-
 test "undo takes back a choice's typing, or one command" {
   var screen = Screen()
   _ = screen.press("Tree{down}Vine{ctrl_x}{ctrl_z}")
@@ -185,11 +176,11 @@ const any_keys: List<Text> = [
   "Shrub",
   "; leaves 5-9 cm",
   "é界",
-  "\x7f",
+  backspace,
   "\r",
   "\r\r",
   "\rpair\r",
-  "\x1b",
+  escape,
   "\t",
   up,
   down,
@@ -266,21 +257,21 @@ test "the suggestions alone write a whole key with no flags" {
 
 test "the title is set with F2" {
   var screen = Screen()
-  expect screen.press("\x1bOQRiver  weeds\r").starts_with(" River weeds")
-  _ = screen.press("\x1bOQ!\x1b")
+  expect screen.press("{f2}River  weeds\r").starts_with(" River weeds")
+  _ = screen.press("{f2}!{escape}")
   expect screen.press("").starts_with(" River weeds ") and screen.is_at(["", ""])
 }
 
 test "the help, the traits, the flags and the printed key can be read" {
   (keys, expected) = each(
-    ("\x1bOP", "undo, redo"),
-    ("\x1bOR", "habit: herb or shrub or tree or vine"),
-    ("\x1bOS", "Giant hogweed has no ending."),
-    ("\x10", "Start at 1."),
+    (f1, "undo, redo"),
+    (f3, "habit: herb or shrub or tree or vine"),
+    (f4, "Giant hogweed has no ending."),
+    (ctrl_p, "Start at 1."),
   )
 
   var screen = Screen()
-  expect screen.press(keys).contains(expected) and not screen.press("x\x1b").contains(expected)
+  expect screen.press(keys).contains(expected) and not screen.press("x{escape}").contains(expected)
   expect screen.is_at(["", ""])
 }
 
@@ -292,7 +283,7 @@ test "kinds, months and denials are shown as they were read" {
   expect shown.contains("│leaf margin not toothed") and shown.contains("│stem not hollow")
   expect shown.contains("│flowering months june or december to")
 
-  traits = screen.press("\x1bOR")
+  traits = screen.press(f3)
   expect traits.contains("leaf margin: entire or toothed or finely toothed")
   expect traits.contains("flowering months: january to december")
   expect traits.contains("stem: hollow or solid")
@@ -306,7 +297,7 @@ test "a phrase that two traits fit says which, and F3 shows what each column has
   expect shown.contains("│Rose") and shown.contains("│Ivy")
   expect shown.contains("“Leaves 5 cm” could be leaf length or leaf size, so it rules nothing out.")
 
-  traits = screen.press("\x1bOR")
+  traits = screen.press(f3)
   expect traits.contains("leaf length: 2 cm or 9 cm")
   expect traits.contains("bark: unknown for every plant")
 }
@@ -333,10 +324,6 @@ test "a suggestion and an opposite are shown and written in my words" {
   _ = screen.press(down + ctrl_t)
   expect screen.texts() == ["No thorns", "Stems prickly"]
 }
-
-const f5 = "\x1b[15~"
-const ctrl_u = "\x15"
-const escape = "\x1b"
 
 fn Screen.possible(self) -> List<Text> {
   @state.outlook().possible.map(at => flora.plants[at].name)
