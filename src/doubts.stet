@@ -51,7 +51,7 @@ fn may_name_term(piece: Piece, found: Found, traits: [Trait], terms: [Definition
   mentioned_terms(texts, found, traits, terms).any(known => {
     // "Vine (a climber on other plants)" is still a vine.
     not piece.is_remark
-      or texts.any(word => words.is_hedge(word) or phrase.is_negation(word) or word == "or")
+      or texts.any(word => vocabulary.is_hedge(word) or vocabulary.is_denial(word) or word == "or")
       or not known.meaning.statement.allowed.without(found.stated.statement.allowed).is_empty()
   })
 }
@@ -88,12 +88,14 @@ fn may_qualify(
   texts = piece.texts()
   is_condition = texts[0] is "if" | "when" | "otherwise" | "else" and not piece.is_remark
   if is_condition or texts[0] is "or" | "unless" | "except" { return true }
-  if piece.clause != found.clause and not goes_on and not texts.any(word => words.is_hedge(word)) {
+  if piece.clause != found.clause
+      and not goes_on
+      and not texts.any(word => vocabulary.is_hedge(word)) {
     return false
   }
 
   if texts.all(
-    word => words.is_hedge(word) or phrase.is_negation(word) or word is "but" | "alway"
+    word => vocabulary.says_how_often(word) or vocabulary.is_denial(word) or word == "but"
   ) {
     return true
   }
@@ -105,7 +107,7 @@ fn may_qualify(
   if may_name_term(piece, found, traits, terms) { return true }
 
   stated_trait = traits[found.stated.statement.trait_id]
-  is_exception = goes_on and texts.any(word => words.marks_exception(word))
+  is_exception = goes_on and texts.any(word => vocabulary.marks_exception(word))
   match stated_trait.kind {
     // Only a record such as "not hollow" allows a state that no cell names.
     :states(states) => {
@@ -117,7 +119,7 @@ fn may_qualify(
     :months =>
       texts.any(word => months.named(word) is not none or (goes_on and is_time_of_year(word)))
     :presence => {
-      texts.any(word => is_verdict(word) or means_without(word, stated_trait))
+      texts.any(word => vocabulary.is_verdict(word) or means_without(word, stated_trait))
         or may_end_list(piece, found, traits)
         or (piece.clause == found.clause
           and not piece.is_remark
@@ -133,7 +135,7 @@ fn may_qualify(
 
 fn may_name(texts: [Text], state: State) -> Bool {
   if state.means_no {
-    return texts.any(word => words.is_no(word) or word == "present")
+    return texts.any(word => vocabulary.is_no(word) or word == "present")
   }
 
   state.words.all(word => texts.has(word))
@@ -155,15 +157,13 @@ fn spells_amount(word: Str, measured: Trait) -> Bool {
   word is "one" | "two" | "three" | "four" | "five" | "six" | "seven" | "eight" | "nine" | "ten"
     or word is "eleven" | "twelve" | "dozen" | "twenty" | "few" | "several" | "many" | "numerous"
     or word is "zero" | "none"
-    or is_absence(word)
+    or vocabulary.is_absence(word)
 }
 
 fn is_time_of_year(word: Str) -> Bool {
   word is "spring" | "summer" | "autumn" | "fall" | "winter" | "frost" | "year"
     or word is "earlier" | "later" | "onward"
 }
-
-fn is_absence(word: Str) -> Bool { word is "absent" | "missing" | "wanting" }
 
 // Is the word one such as "thornless"?
 fn means_without(word: Str, had: Trait) -> Bool {
@@ -174,7 +174,7 @@ fn means_without(word: Str, had: Trait) -> Bool {
 fn may_follow_number(word: Str) -> Bool {
   word is "up" | "upward" | "least" | "most" | "min" | "minimum" | "max" | "maximum"
     or word is "about" | "approx" | "approximately" | "roughly"
-    or is_absence(word)
+    or vocabulary.is_absence(word)
 }
 
 // Do the words begin as they do after the number in "18 cm and up long"? Those in "and up to 2 cm
@@ -193,17 +193,12 @@ fn begins_by_widening(texts: [Text], measured: Trait) -> Bool {
       and words.is_number(next))
 }
 
-// Does the word say whether the plant has something?
-fn is_verdict(word: Str) -> Bool {
-  word == "present" or is_absence(word) or phrase.is_negation(word)
-}
-
 // In "with thorns, spines or prickles", the unread words make the thorns one of three alternatives.
 fn may_end_list(piece: Piece, found: Found, traits: [Trait]) -> Bool {
   texts = piece.texts()
   piece.start() > found.stated.start
     and texts.has("or")
-    and not (found.texts + found.meant).any(word => is_verdict(word))
+    and not (found.texts + found.meant).any(word => vocabulary.is_verdict(word))
     and not traits.any(other => other.kind is not :presence and texts.has(other.words[0]))
 }
 
@@ -243,7 +238,7 @@ fn topic(written: [Word], first_word: Str, traits: [Trait], terms: [Definition])
 
 // A bare "thorns" may be part of a list that other words deny, as in "lacks hairs, thorns and sap".
 fn is_bare(texts: [Text]) -> Bool {
-  not texts.any(word => is_verdict(word) or word is "with" | "has" | "have")
+  not texts.any(word => vocabulary.is_verdict(word) or word is "with" | "has" | "have")
 }
 
 // Does the statement allow a plant that doesn't have the thing at all?
@@ -269,7 +264,7 @@ fn may_share_words(other: Found, found: Found, traits: [Trait], terms: [Definiti
         if is_earlier
           and is_bare(found.texts)
           and stated_trait.words.has(found.texts[found.texts.size - 1]) => {
-      other.texts.any(word => word is "without" | "lacking")
+      other.texts.any(word => vocabulary.is_without(word))
     }
     // Neither "without thorns and tendrils" nor "tendrils and thorns absent" has any tendrils.
     :presence if is_bare(found.texts) => {
@@ -280,7 +275,7 @@ fn may_share_words(other: Found, found: Found, traits: [Trait], terms: [Definiti
 
       if is_earlier { return other.may_deny(found) }
 
-      other.allows_none(traits) and is_verdict(other.texts[other.texts.size - 1])
+      other.allows_none(traits) and vocabulary.is_verdict(other.texts[other.texts.size - 1])
     }
     // "Up to 10 cm long and 5 cm wide" isn't exactly 5 cm wide.
     :measured(unit) if is_earlier and words.is_number(found.texts[0]) => {
@@ -296,10 +291,10 @@ fn may_share_words(other: Found, found: Found, traits: [Trait], terms: [Definiti
 // A term says its own yes or no, so only a word such as "without" reaches it, or reaches out of it.
 fn Found.may_deny(self, later: Found) -> Bool {
   if @has_terms() or later.has_terms() {
-    if @texts.any(word => word is "without" | "lacking") { return true }
+    if @texts.any(word => vocabulary.is_without(word)) { return true }
   }
 
-  (@is_negated and not later.has_terms()) or @texts.any(word => word is "no" | "none")
+  (@is_negated and not later.has_terms()) or @texts.any(word => vocabulary.is_denying_no(word))
 }
 
 fn is_open_ended(span: Span) -> Bool { span.low == 0 or span.high == largest }

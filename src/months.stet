@@ -1,5 +1,6 @@
 // Months, such as "June to October" and "Nov-Feb", as sets of values. January is 0.
 import ./values { Values }
+import ./vocabulary
 import ./words { Word }
 
 pub type Month = Int where 0 <= it <= 11
@@ -40,7 +41,7 @@ pub fn texts(written: [Word]) -> List<Text> {
     if word.follows_dash
         and at > 0
         and named(written[at - 1].text) is not none
-        and (named(word.text) is not none or words.is_hedge(word.text)) {
+        and (named(word.text) is not none or vocabulary.is_hedge(word.text)) {
       found.push("to")
     }
 

@@ -88,7 +88,7 @@ fn makes_exception(remark: Piece) -> Bool {
   texts = remark.texts()
   texts[0] == "or"
     or texts.any(
-      word => words.is_hedge(word) or word is "alway" | "but" | "also" | "except" | "unless"
+      word => vocabulary.says_how_often(word) or word is "but" | "also" | "except" | "unless"
     )
 }
 

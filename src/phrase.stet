@@ -7,6 +7,7 @@ import ./months
 import ./profile { Statement }
 import ./species { State, Trait, TraitId }
 import ./values { Value, Values }
+import ./vocabulary
 import ./words { Word }
 
 // What the clause has been talking about, as "Leaves opposite, 5 cm long" goes on about leaves.
@@ -200,7 +201,7 @@ fn is_only_a_name(state: State, candidate: Trait) -> Bool {
 fn next_state(written: [Text], candidate: Trait, states: [State]) -> (Size, Size)? {
   if longest_state(written, states) is some(value) { return (value, states[value].words.size) }
 
-  size = words.no_size(written)
+  size = vocabulary.no_size(written)
   if size == 0 or candidate.words.has(written[0]) { return none }
 
   // The "no" is a state in "no thorns or curved thorns", but denies one in "no curved thorns".
@@ -274,7 +275,7 @@ fn has_doubtful_no(written: [Text], counted: Trait) -> Bool {
 fn Fit.take_word(edit self, word: Str, candidate: Trait, is_before_value: Bool) -> Bool {
   if candidate.words.first_where(name => name == word or name == dimension(word)) is some(name) {
     @named.push(name)
-  } else if is_negation(word) and is_before_value and not @is_negated {
+  } else if vocabulary.is_denial(word) and is_before_value and not @is_negated {
     @is_negated = true
   } else {
     return is_filler(word)
@@ -316,10 +317,6 @@ pub fn names_other_dimension(written: [Text], measured: Trait) -> Bool {
   dimensions = written.filter(word => dimension(word) != word)
   not dimensions.is_empty()
     and not dimensions.any(word => measured.words.has(Text(dimension(word))))
-}
-
-pub fn is_negation(word: Str) -> Bool {
-  word is "not" | "no" | "non" | "none" | "never" | "neither" | "without" | "lacking"
 }
 
 fn is_filler(word: Str) -> Bool {

@@ -12,6 +12,7 @@ import ./species { Kind, State, Trait, TraitId }
 import ./specimen { Condition, Specimen }
 import ./term_phrase { Definition, Lead }
 import ./values { Span, Value, Values, largest }
+import ./vocabulary
 import ./words { Word }
 
 // `start` and `end` are byte offsets in the description. `terms` is as in a Meaning.
@@ -297,7 +298,7 @@ fn Reader.add_up_to_joint(edit self, piece: Piece, traits: [Trait]) -> Piece? {
 
     // It isn't plain how far the "not" reaches in "not a shrub with thorns".
     has_denial =
-      meaning.is_negated or (has_terms and texts[..at].any(word => phrase.is_negation(word)))
+      meaning.is_negated or (has_terms and texts[..at].any(word => vocabulary.is_denial(word)))
     if has_denial and rest.is_attached { return none }
     if @read_phrase(piece.words, piece.is_attached, traits) is :recognized(_) { return none }
     if not @accept(Piece { ..piece, words: piece.words[..at] }, meaning, traits) { return none }

@@ -77,27 +77,27 @@ test "each part is found where it was written" {
   ]
 }
 
-const vocabulary: List<Text> = [
+const mixed_words: List<Text> = [
   "leaves", "flowers", "white", "pink", "opposite", "thorns", "not", "or", "and", "with", "5",
   "cm", "long", "over", "-", ",", ";", "(", ")", "rarely", "é",
 ]
 
 test "any mix of words is read, as it's typed, without a panic" (picks: List<u8>) {
-  text = picks.map(pick => vocabulary[pick % vocabulary.size]).join(" ")
+  text = picks.map(pick => mixed_words[pick % mixed_words.size]).join(" ")
   reading = read(text, flora.traits)
   expect reading.stated.all(stated => not text[stated.start..stated.end].is_empty())
   expect reading.prose.all(prose => not text[prose.start..prose.end].is_empty())
 }
 
 test "a clause that isn't understood never adds a statement" (picks: List<u8>, nonsense: u8) {
-  text = picks.map(pick => vocabulary[pick % vocabulary.size]).join(" ")
+  text = picks.map(pick => mixed_words[pick % mixed_words.size]).join(" ")
   before = says(text)
   expect says("z{"q".repeat(nonsense % 3)}; {text}") == before
 }
 
 test "and/or is read as or is, wherever it comes" (before: List<u8>, after: List<u8>) {
   [first, second] = [before, after].map(picks => {
-    picks.last_items(6).map(pick => vocabulary[pick % vocabulary.size]).join(" ")
+    picks.last_items(6).map(pick => mixed_words[pick % mixed_words.size]).join(" ")
   }) else panic("there are two")
 
   for joint in ["and/or", "AND/OR", "and / or"] {

@@ -6,6 +6,7 @@ import ./months
 import ./species { Kind, Plant, Recorded, Species, State, Trait, absent, is_record_of, present }
 import ./stating
 import ./values { Values }
+import ./vocabulary
 import ./words { Word }
 
 pub data Mistake { line: Int, message: Text }
@@ -116,7 +117,8 @@ fn is_unknown(cell: Str) -> Bool {
   var start: Size = 0
   for at, word in written {
     is_in_na = written.get(at - 1)?.text is some("n") and written.get(at + 1)?.text is some("a")
-    is_joint = word.text is "," | ";" | "or" | "to" | "and" | "but" or words.is_hedge(word.text)
+    is_joint =
+      word.text is "," | ";" | "or" | "to" | "and" | "but" or vocabulary.is_hedge(word.text)
     if is_joint and not is_in_na {
       if means_unknown(cell[start..word.start]) { return true }
       start = word.end
@@ -164,7 +166,7 @@ fn without_present(name: Str) -> Text {
   [.., before, last] = written else return name
   is_qualified = before.text == "or"
     or written.any(
-      word => is_denial(word.text) or words.is_hedge(word.text) or word.text == "alway"
+      word => vocabulary.is_cell_denial(word.text) or vocabulary.says_how_often(word.text)
     )
   if last.text == "present" and not is_qualified { name[..before.end] } else { name }
 }
@@ -206,8 +208,9 @@ fn alternatives(text: Str) -> List<Text> {
 }
 
 fn says_yes(text: Str) -> Bool {
-  split_terms(text)
-    .any(term => not term.is_denied and term.words.size == 1 and words.is_yes(term.words[0].text))
+  split_terms(text).any(
+    term => not term.is_denied and term.words.size == 1 and vocabulary.is_yes(term.words[0].text)
+  )
 }
 
 fn read_presence(text: Str) -> Values? {
@@ -221,9 +224,9 @@ fn read_presence(text: Str) -> Values? {
   var found = Values {}, is_hedged = false
   for word in alternatives(written) {
     match word {
-      _ if words.is_yes(word) => found = found.union(Values.only(present))
-      _ if words.is_no(word) => found = found.union(Values.only(absent))
-      _ if words.is_hedge(word) => is_hedged = true
+      _ if vocabulary.is_yes(word) => found = found.union(Values.only(present))
+      _ if vocabulary.is_no(word) => found = found.union(Values.only(absent))
+      _ if vocabulary.is_hedge(word) => is_hedged = true
       else => if word is not "or" | "and" { return none }
     }
   }
@@ -234,9 +237,9 @@ fn read_presence(text: Str) -> Values? {
 
 // Returns the months that the cell names, whether or not it denies them.
 fn read_months(text: Str) -> Values? {
-  written = months.texts(words.split(text)).filter(word => not is_denial(word))
+  written = months.texts(words.split(text)).filter(word => not vocabulary.is_cell_denial(word))
   months.read(
-    written.filter(word => word is not "," | ";" | "or" | "and" and not words.is_hedge(word)),
+    written.filter(word => word is not "," | ";" | "or" | "and" and not vocabulary.is_hedge(word)),
     needs_or: false,
   )
 }
@@ -301,7 +304,7 @@ fn has_minus(text: Str) -> Bool {
 // the time.
 fn gives_only_exception(text: Str, terms: [Term]) -> Bool {
   first = terms.first() else return false
-  words.texts(text[..first.words[0].start]).any(word => words.marks_exception(word))
+  words.texts(text[..first.words[0].start]).any(word => vocabulary.marks_exception(word))
     and terms[1..].all(
       term => text[..term.words[0].start].trim_end().lower_ascii().ends_with("and")
     )
@@ -356,7 +359,7 @@ fn lineage(state: State, states: [State]) -> List<Size> {
 fn is_kind_of(state: [Text], general: [Text]) -> Bool {
   state.size > general.size
     and as_state(state.last_items(general.size)) == general
-    and not state[..state.size - general.size].any(word => word is "neither" | "lacking")
+    and not state[..state.size - general.size].any(word => vocabulary.is_denial_in_name(word))
 }
 
 // Returns the states that the cell names, whether or not it denies them.
@@ -375,14 +378,14 @@ fn read_states(states: [State], terms: [Term]) -> Values? {
 fn split_terms(text: Str) -> List<Term> {
   split_states(words.split(text)).filter_map(alternative => {
     // A plant that's "rarely pink" can be pink.
-    var named = alternative.filter(word => not words.is_hedge(word.text))
+    var named = alternative.filter(word => not vocabulary.is_hedge(word.text))
 
     // "Not present" is shown as "absent", since "not present or curved" would seem to deny both.
     if named.size > 1 and is_just_no(named.map(word => word.text)) {
       return Term { name: "absent", words: named, is_denied: false }
     }
 
-    is_denied = named.size > 1 and is_denial(named[0].text)
+    is_denied = named.size > 1 and vocabulary.is_cell_denial(named[0].text)
     if is_denied {
       has_article = named.size > 2 and named[1].text is "a" | "an" | "the" | "any"
       named.remove_range(0, if has_article { 2 } else { 1 })
@@ -393,14 +396,12 @@ fn split_terms(text: Str) -> List<Term> {
   })
 }
 
-fn is_denial(word: Str) -> Bool { word is "not" | "never" | "non" | "no" | "without" }
-
 fn Term.texts(self) -> List<Text> { as_state(@words.map(word => word.text)) }
 
 // These are the words of the state for no, however a cell says it.
 const no_words: List<Text> = ["absent"]
 
-fn is_just_no(written: [Text]) -> Bool { words.no_size(written) == written.size }
+fn is_just_no(written: [Text]) -> Bool { vocabulary.no_size(written) == written.size }
 
 fn as_state(written: [Text]) -> List<Text> {
   if is_just_no(written) { no_words } else { written }
@@ -416,7 +417,7 @@ fn Term.has_inner_denial(self) -> Bool {
   texts = @texts()
   for at in 0..texts.size - 1 {
     is_in_name = at > 0 and texts[at - 1] == "me" and @words[at].follows_dash
-    if is_denial(texts[at]) and not is_in_name { return true }
+    if vocabulary.is_cell_denial(texts[at]) and not is_in_name { return true }
   }
 
   false
@@ -448,7 +449,7 @@ fn split_states(written: [Word]) -> List<List<Word>> {
       continue
     }
 
-    if words.is_hedge(word.text) {
+    if vocabulary.is_hedge(word.text) {
       while current.last()?.text is some("but" | "and" | "very" | "only" | "more") {
         _ = current.pop()
       }
@@ -473,5 +474,5 @@ fn joins_numbers(before: [Word], after: [Word]) -> Bool {
 // A hedge begins no new state in "not usually hollow" or "white with often pink spots".
 fn may_end_state(written: [Word]) -> Bool {
   last = written.last() else return false
-  not is_denial(last.text) and last.text is not "with" | "or" | "to"
+  not vocabulary.is_cell_denial(last.text) and last.text is not "with" | "or" | "to"
 }

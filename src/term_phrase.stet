@@ -5,6 +5,7 @@ import ./phrase { Meaning, Outcome, Subject }
 import ./profile { Statement }
 import ./species { Trait }
 import ./values { Value, Values }
+import ./vocabulary
 import ./words { Word }
 
 // A term that can be used. `words` are its own, and `meant` are those of its meaning's last phrase.
@@ -22,7 +23,7 @@ pub fn Definition.is_mentioned(self, texts: [Text], first_word: Str, traits: [Tr
   rest is not [] | ["plant"]
     and not (texts.first() is some(word) and phrase.names_part(word, traits))
     and (phrase.names_part(first, traits)
-      or (first == first_word and not phrase.is_negation(first)))
+      or (first == first_word and not vocabulary.is_denial(first)))
 }
 
 // Do its words name a part and then say something of it?
@@ -58,7 +59,7 @@ pub fn Lead.after(self, texts: [Text], traits: [Trait]) -> Lead {
 fn Definition.may_be_shortened(self, lead: Lead) -> Bool {
   @words.size > 1
     and @words[0] == lead.word
-    and not phrase.is_negation(lead.word)
+    and not vocabulary.is_denial(lead.word)
     and (lead.parts.is_empty() or @meaning.subject == :part(lead.parts))
 }
 
@@ -114,7 +115,7 @@ pub fn read(
 
 // Reads "not a woody plant" or "leaves never in pairs or in rings".
 fn read_denial(written: [Word], traits: [Trait], lead: Lead, terms: [Definition]) -> Meaning? {
-  at = try written.first_items(2).find_where(word => word.text is "not" | "never")
+  at = try written.first_items(2).find_where(word => vocabulary.is_not(word.text))
   rest = copy written[..at] + written[at + 1..]
   denied = try read_list(rest, traits, lead, terms, follows_denial: at == 0)
   if denied.may_mean_all { return none }

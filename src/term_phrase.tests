@@ -212,7 +212,7 @@ test "otherwise it's inside a longer phrase" {
 
 expect in_terms("And, thorns", [("And", "Shrub")]) == plainly("Shrub with thorns")
 
-const vocabulary: List<Text> = [
+const mixed_words: List<Text> = [
   "leaves", "in pairs", "woody plant", "climber", "stems", "prickly", "thorns", "tree", "a", "not",
   "never", "or", "and", "with", "without", "5 cm", "rarely", "-", "é", ",", ";", "(", ")",
 ]
@@ -221,7 +221,7 @@ const vocabulary: List<Text> = [
 type Picks = List<u8> where it.size <= 100
 
 fn mix(picks: [u8]) -> Text {
-  picks.map(pick => vocabulary[pick % vocabulary.size]).join(" ")
+  picks.map(pick => mixed_words[pick % mixed_words.size]).join(" ")
 }
 
 test "any words are refused as a term or else stand for its meaning, and any mix can be read" (

@@ -51,28 +51,6 @@ pub fn is_number(word: Str) -> Bool { number_size(word) > 0 }
 
 pub fn is_mark(word: Str) -> Bool { not is_number(word) and not word.chars.all(is_letter) }
 
-// Is this a word such as "rarely", which says that something else happens too?
-pub fn is_hedge(word: Str) -> Bool {
-  word is "usually" | "mostly" | "often" or marks_exception(word)
-}
-
-// Does the hedge say that what follows is the less common case?
-pub fn marks_exception(word: Str) -> Bool {
-  word is "sometime" | "occasionally" | "rarely" | "seldom"
-}
-
-pub fn is_yes(word: Str) -> Bool { word is "yes" | "present" | "true" }
-pub fn is_no(word: Str) -> Bool { word is "no" | "absent" | "false" | "none" }
-
-// Returns how many of these words, from the first, say no.
-pub fn no_size(written: [Text]) -> Size {
-  match written {
-    ["not" | "never", "present", ..] => 2
-    [first, ..] if is_no(first) => 1
-    else => 0
-  }
-}
-
 // Puts the text on one line, and makes it safe to show on a terminal.
 pub fn tidy(text: Str) -> Text { printf.replace_control_chars(unicode.words(text).join(" ")) }
 
@@ -130,7 +108,8 @@ fn abbreviates_number(after: Str) -> Bool {
   not unicode.is_upper(next) and next is not '(' | ')' | '[' | ']' | ',' | ';'
 }
 
-fn root(word: Str) -> Text {
+// Returns the singular, in British spelling. It can't tell a plural from a word such as "always".
+pub fn root(word: Str) -> Text {
   match word {
     "leaves" => "leaf"
     "color" | "colors" => "colour"

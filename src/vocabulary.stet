@@ -1,0 +1,73 @@
+// The lists of words that several rules share, and those that are easily taken for one another,
+// with the reason wherever two differ. A list that's like no other stays with its rule, as the
+// units do in amounts.stet.
+//
+// Each function takes a word as `words.split` gives it, in lower case and with no plural "s".
+import ./words
+
+// These two lose their last letter, as a plural does.
+const always = words.root("always")
+const sometimes = words.root("sometimes")
+
+// Yes and no
+
+pub fn is_yes(word: Str) -> Bool { word is "yes" | "present" | "true" }
+
+// Each of these is a whole answer, in a cell or a description.
+pub fn is_no(word: Str) -> Bool { word is "no" | "absent" | "false" | "none" }
+
+// Returns how many of these words, from the first, say no.
+pub fn no_size(written: [Text]) -> Size {
+  match written {
+    [first, "present", ..] if is_not(first) => 2
+    [first, ..] if is_no(first) => 1
+    else => 0
+  }
+}
+
+// These say in prose that a part isn't there. Unlike `is_no`, the list only serves to take a
+// statement back, so it can have words that are never read as an answer.
+pub fn is_absence(word: Str) -> Bool { word is "absent" | "missing" | "wanting" }
+
+// Does the word say whether the plant has something?
+pub fn is_verdict(word: Str) -> Bool { word == "present" or is_absence(word) or is_denial(word) }
+
+// Denials
+
+// Any of these denies what follows it in a description, as in "flowers neither white nor pink". The
+// other lists of denials are parts of this one.
+pub fn is_denial(word: Str) -> Bool {
+  is_cell_denial(word) or is_denial_in_name(word) or word == "none"
+}
+
+// Fewer words deny a state in a cell. There "none" is itself a state, and the next two are in one.
+pub fn is_cell_denial(word: Str) -> Bool { word is "not" | "never" | "non" | "no" | "without" }
+
+// The cell "lacking hairs" names a state of its own, but not one that's a kind of "hairs".
+pub fn is_denial_in_name(word: Str) -> Bool { word is "neither" | "lacking" }
+
+// Only these can be put before any words at all, so only they deny a term, or the word "present".
+pub fn is_not(word: Str) -> Bool { word is "not" | "never" }
+
+// These reach over a whole list, even to its states and terms, as in "without thorns and hollow
+// stems".
+pub fn is_without(word: Str) -> Bool { word is "without" | "lacking" }
+
+// These are both denials and answers. "No thorns" may have been read as the answer, and its "no"
+// still reaches the bare trait in "no thorns and tendrils".
+pub fn is_denying_no(word: Str) -> Bool { word is "no" | "none" }
+
+// Hedges
+
+// Is this a word such as "usually" or "rarely", which says that something else happens too?
+pub fn is_hedge(word: Str) -> Bool {
+  word is "usually" | "mostly" | "often" or marks_exception(word)
+}
+
+// Does the hedge say that what follows is the less common case?
+pub fn marks_exception(word: Str) -> Bool {
+  word == sometimes or word is "occasionally" | "rarely" | "seldom"
+}
+
+// "Always" is no hedge, since it leaves no other case. It still says how often, as in "not always".
+pub fn says_how_often(word: Str) -> Bool { is_hedge(word) or word == always }
