@@ -94,7 +94,7 @@ fn Item.has_alternative(self) -> Bool {
 fn Item.parts(self, traits: [Trait]) -> List<Text> {
   // A part by itself may be an item, as in "Fruit capsule, pod or nut", or belong to one, as in
   // "Shrub with thorns, climber or creeper".
-  own = @texts[if @hangs_on() { 1 } else { 0 }..].filter(word => word is not "a" | "an" | "the")
+  own = @texts[if @hangs_on() { 1 } else { 0 }..].filter(word => not vocabulary.is_article(word))
   if own.size < 2 { return [] }
   if own[0] == "plant" { return ["plant"] }
   if @trait_id is not none {
@@ -102,8 +102,8 @@ fn Item.parts(self, traits: [Trait]) -> List<Text> {
   }
 
   // "Divided into leaflets" is still about the leaves.
-  rest = own[if is_joint(own[0]) { 1 } else { 0 }..]
-  named = rest[..rest.find_where(word => is_preposition(word)) else rest.size]
+  rest = own[if vocabulary.is_joint(own[0]) { 1 } else { 0 }..]
+  named = rest[..rest.find_where(word => vocabulary.is_preposition(word)) else rest.size]
 
   // So are "trifoliate or leaflets 5" and "three leaflets or pinnate", where a part is next to the
   // "or", and is in just one alternative. "Red or green stalks" isn't.
@@ -113,21 +113,17 @@ fn Item.parts(self, traits: [Trait]) -> List<Text> {
 
     begins_trait =
       at == 0 and traits.any(known => known.kind is not :presence and known.words[0] == word)
-    if begins_trait or phrase.names_part(word, traits) { parts.push(word) }
+    if begins_trait or vocabulary.is_any_part(word, traits) { parts.push(word) }
   }
 
   parts
-}
-
-fn is_preposition(word: Str) -> Bool {
-  word is "with" | "without" | "in" | "into" | "at" | "on" | "along"
 }
 
 // In "whitish, pink or purple flowers", the part comes last, and is the item before's too.
 fn Item.may_share_part(self, parts: [Text], before: Item, traits: [Trait]) -> Bool {
   parts.has(@texts[@texts.size - 1])
     and not parts.has(@texts[0])
-    and not is_joint(@texts[0])
+    and not vocabulary.is_joint(@texts[0])
     and before.trait_id is none
     and before.parts(traits).is_empty()
 }

@@ -73,7 +73,7 @@ fn Reader.goes_on(self, piece: Piece, found: Found, traits: [Trait]) -> Bool {
 
   // "Filled with pith" is still about the stems.
   not texts[..texts.find("with") else texts.size].any(
-    word => phrase.is_part(word) and not own_words.has(word)
+    word => vocabulary.is_basic_part(word) and not own_words.has(word)
   )
 }
 
@@ -231,7 +231,7 @@ fn topic(written: [Word], first_word: Str, traits: [Trait], terms: [Definition])
   }
 
   named = try written.first_where(
-    word => phrase.is_part(word.text) or traits.any(known => known.words[0] == word.text)
+    word => vocabulary.is_basic_part(word.text) or traits.any(known => known.words[0] == word.text)
   )
   [named.text]
 }

@@ -83,7 +83,7 @@ fn is_about(candidate: Trait, fit: Fit, subject: Subject) -> Bool {
     // "Green, glossy leaves" isn't about flowers.
     :unstated => {
       is_bare_state = candidate.kind is :states(_) | :months and fit.named.is_empty()
-      is_bare_state and not candidate.words.any(word => is_part(word))
+      is_bare_state and not candidate.words.any(word => vocabulary.is_basic_part(word))
     }
     :unknown => false
   }
@@ -105,32 +105,9 @@ fn may_be_of_a_part(candidate: Trait, traits: [Trait], subject: Subject) -> Bool
 // shape, but "Leaves red" isn't about the leaf stalk.
 pub fn part_words(of_trait: Trait) -> List<Text> {
   last = of_trait.words.size - 1
-  is_whole = last == 0 or of_trait.kind is :presence or is_part(of_trait.words[last])
+  is_whole =
+    last == 0 or of_trait.kind is :presence or vocabulary.is_basic_part(of_trait.words[last])
   copy of_trait.words[..if is_whole { last + 1 } else { last }]
-}
-
-pub fn is_part(word: Str) -> Bool {
-  word is "leaf" | "leaflet" | "flower" | "petal" | "sepal" | "bract" | "fruit" | "berry" | "seed"
-    or word is "pod" | "root" | "bark" | "twig" | "branch" | "shoot" | "thorn" | "spine" | "frond"
-    or word is "stalk" | "stem" | "underside" | "tip" | "base" | "vein" | "midrib" | "sheath"
-    or word is "bud" | "hair" | "node" | "pith" | "sap" | "lobe" | "spot" | "centre" | "center"
-}
-
-// Could a height that comes after this word be that of a part? The stems are as tall as the plant.
-pub fn has_own_height(word: Str, traits: [Trait]) -> Bool {
-  if word == "stem" { return false }
-
-  is_part(word)
-    or word is "spike" | "spikelet" | "inflorescence" | "panicle" | "raceme" | "umbel" | "catkin"
-    or word is "head" | "flowerhead" | "plume" | "cone" | "rosette" | "tendril" | "petiole"
-    or traits.any(
-      known => known.words is [part, "colour" | "shape" | "length" | "width" | "diameter"]
-        and part == word
-    )
-}
-
-pub fn names_part(word: Str, traits: [Trait]) -> Bool {
-  word == "stem" or has_own_height(word, traits)
 }
 
 // Do the words give the whole plant's height, without saying that it's the plant's?
@@ -320,6 +297,7 @@ pub fn names_other_dimension(written: [Text], measured: Trait) -> Bool {
 }
 
 fn is_filler(word: Str) -> Bool {
-  word is "a" | "an" | "the" | "is" | "are" | "has" | "have" | "with" | "of" | "either"
-    or word is "plant" | "number" | "count"
+  vocabulary.is_article(word)
+    or word is "is" | "are" | "has" | "have" | "with" | "of" | "either" | "plant" | "number"
+      | "count"
 }

@@ -241,7 +241,7 @@ fn Reader.add(edit self, take piece: Piece, traits: [Trait]) {
   @move_past(rest, subject_after_prose(texts, traits, @subject), traits)
 
   // "Hairy on the underside" is still about the leaves.
-  end = texts.find_where(word => word is "with" | "without" | "at" | "on" | "along")
+  end = texts.find_where(word => vocabulary.begins_detail(word))
   @lead = @lead.after(texts[..end else texts.size], traits)
 }
 
@@ -274,8 +274,8 @@ fn Reader.read_words(self, written: [Word], traits: [Trait]) -> Outcome {
 
 fn Reader.move_past(edit self, piece: Piece, take subject: Subject, traits: [Trait]) {
   // A term may be about a part that its words don't name.
-  if piece.words.any(word => phrase.has_own_height(word.text, traits))
-      or (subject is :part([part, ..]) and phrase.has_own_height(part, traits)) {
+  if piece.words.any(word => vocabulary.is_part_other_than_stem(word.text, traits))
+      or (subject is :part([part, ..]) and vocabulary.is_part_other_than_stem(part, traits)) {
     @has_named_part = true
   }
 
@@ -287,7 +287,7 @@ fn Reader.move_past(edit self, piece: Piece, take subject: Subject, traits: [Tra
 fn Reader.add_up_to_joint(edit self, piece: Piece, traits: [Trait]) -> Piece? {
   texts = piece.texts()
   for at in 1..texts.size - 1 {
-    if not is_joint(texts[at]) { continue }
+    if not vocabulary.is_joint(texts[at]) { continue }
 
     :recognized(meaning) = @read_phrase(piece.words[..at], piece.is_attached, traits) else continue
     rest = Piece { ..piece, words: piece.words[at..], is_attached: texts[at] != "and" }
@@ -308,13 +308,11 @@ fn Reader.add_up_to_joint(edit self, piece: Piece, traits: [Trait]) -> Piece? {
   none
 }
 
-fn is_joint(word: Str) -> Bool { word is "and" | "with" | "without" }
-
 // Would these words be recognized, up to a joint or their end, after a phrase about the subject?
 fn Reader.begins_with_phrase(self, piece: Piece, take subject: Subject, traits: [Trait]) -> Bool {
   ahead = Reader { terms: @terms, subject, lead: @lead, clauses_with_width: [] }
   for end in 2..=piece.words.size {
-    if piece.words.get(end) is some(next) and not is_joint(next.text) { continue }
+    if piece.words.get(end) is some(next) and not vocabulary.is_joint(next.text) { continue }
     if ahead.read_past_joint(piece.words[..end], piece.is_attached, traits) is :recognized(_) {
       return true
     }
@@ -384,7 +382,7 @@ fn Reader.accept(edit self, piece: Piece, meaning: Meaning, traits: [Trait]) -> 
   // meaning.
   is_joined = next.stated.start < piece.start()
   if is_joined or follows_state {
-    next.has_and = next.has_and or is_joint(texts[0])
+    next.has_and = next.has_and or vocabulary.is_joint(texts[0])
     next.stated.may_mean_all = not texts.has("or")
   }
 
@@ -423,11 +421,13 @@ fn has_alternative(texts: [Text], kind: Kind) -> Bool {
 // A clause is still about leaves after "glossy" or "Leaves glossy", but anything longer may have
 // changed the subject.
 fn subject_after_prose(texts: [Text], traits: [Trait], before: Subject) -> Subject {
-  if texts.last() is some(last) and phrase.is_part(last) and texts.size > 1 { return :unknown }
+  if texts.last() is some(last) and vocabulary.is_basic_part(last) and texts.size > 1 {
+    return :unknown
+  }
 
   match texts {
     [first] | [first, _] if traits.any(known => known.words[0] == first) => :part([first])
-    [only] if before is :part(_) and not phrase.is_part(only) => before
+    [only] if before is :part(_) and not vocabulary.is_basic_part(only) => before
     else => :unknown
   }
 }

@@ -387,7 +387,8 @@ fn split_terms(text: Str) -> List<Term> {
 
     is_denied = named.size > 1 and vocabulary.is_cell_denial(named[0].text)
     if is_denied {
-      has_article = named.size > 2 and named[1].text is "a" | "an" | "the" | "any"
+      has_article =
+        named.size > 2 and (vocabulary.is_article(named[1].text) or named[1].text == "any")
       named.remove_range(0, if has_article { 2 } else { 1 })
     }
 

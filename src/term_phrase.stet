@@ -21,26 +21,29 @@ pub fn Definition.is_mentioned(self, texts: [Text], first_word: Str, traits: [Tr
 
   // "Flowers in pairs" doesn't speak of leaves, nor "a garden plant" of a woody one.
   rest is not [] | ["plant"]
-    and not (texts.first() is some(word) and phrase.names_part(word, traits))
-    and (phrase.names_part(first, traits)
+    and not (texts.first() is some(word) and vocabulary.is_any_part(word, traits))
+    and (vocabulary.is_any_part(first, traits)
       or (first == first_word and not vocabulary.is_denial(first)))
 }
 
 // Do its words name a part and then say something of it?
 pub fn Definition.describes_part(self, traits: [Trait]) -> Bool {
-  phrase.names_part(@words[0], traits) and not phrase.names_part(@words[@words.size - 1], traits)
+  vocabulary.is_any_part(@words[0], traits)
+    and not vocabulary.is_any_part(@words[@words.size - 1], traits)
 }
 
 // Returns what later phrases are about, once a term with these words has stated the trait.
 pub fn subject_after(written: [Text], stated: Trait, traits: [Trait]) -> Subject {
-  if written.find_where(word => phrase.names_part(word, traits)) is some(first) {
+  if written.find_where(word => vocabulary.is_any_part(word, traits)) is some(first) {
     rest = written[first..]
     return :part(
-      rest[..rest.find_where(word => not phrase.names_part(word, traits)) else rest.size]
+      rest[..rest.find_where(word => not vocabulary.is_any_part(word, traits)) else rest.size]
     )
   }
 
-  if written.has("plant") or not phrase.names_part(stated.words[0], traits) { return :unstated }
+  if written.has("plant") or not vocabulary.is_any_part(stated.words[0], traits) {
+    return :unstated
+  }
 
   // "Blooms snowy" is about the flowers, but "Canes prickly" isn't about the thorns.
   if stated.kind is :presence { :unknown } else { :part(phrase.part_words(stated)) }
@@ -50,7 +53,7 @@ pub fn subject_after(written: [Text], stated: Trait, traits: [Trait]) -> Subject
 pub data Lead { word: Text = "", parts: List<Text> = [] }
 
 pub fn Lead.after(self, texts: [Text], traits: [Trait]) -> Lead {
-  parts = texts.filter(word => phrase.names_part(word, traits))
+  parts = texts.filter(word => vocabulary.is_any_part(word, traits))
   if parts.is_empty() { self } else { Lead { ..self, parts } }
 }
 
@@ -141,7 +144,7 @@ fn split_list(
   var found = List<Alternative>(), plain_start: Size = 0, at: Size = 0
   while at < texts.size {
     var start = at, next = next_term(texts[at..], leads, terms)
-    if next is none and texts[at] is "a" | "an" and (at > 0 or follows_denial) {
+    if next is none and vocabulary.is_indefinite_article(texts[at]) and (at > 0 or follows_denial) {
       (start, next) = (at + 1, next_term(texts[at + 1..], leads, terms))
     }
 

@@ -3,6 +3,7 @@
 // units do in amounts.stet.
 //
 // Each function takes a word as `words.split` gives it, in lower case and with no plural "s".
+import ./species { Trait }
 import ./words
 
 // These two lose their last letter, as a plural does.
@@ -71,3 +72,50 @@ pub fn marks_exception(word: Str) -> Bool {
 
 // "Always" is no hedge, since it leaves no other case. It still says how often, as in "not always".
 pub fn says_how_often(word: Str) -> Bool { is_hedge(word) or word == always }
+
+// Joining words
+
+// These may begin another statement with no comma before it, as in "shrub with thorns".
+pub fn is_joint(word: Str) -> Bool { word is "and" | "with" | "without" }
+
+// A part that's named after one of these doesn't end a list of alternatives, as the leaflets don't
+// in "Leaves simple, divided into leaflets or pinnate".
+pub fn is_preposition(word: Str) -> Bool { begins_detail(word) or word is "in" | "into" }
+
+// A part that's named after one of these is only a detail, so a term that follows "Leaves hairy at
+// the base" is still about the leaves. "In" and "into" are left out, since it may be the leaflets
+// that are paired in "Leaves divided into leaflets, in pairs".
+pub fn begins_detail(word: Str) -> Bool { word is "with" | "without" | "at" | "on" | "along" }
+
+pub fn is_article(word: Str) -> Bool { is_indefinite_article(word) or word == "the" }
+
+// Only these may come before a term, as in "not a climber".
+pub fn is_indefinite_article(word: Str) -> Bool { word is "a" | "an" }
+
+// Parts of the plant
+
+// These are parts whatever the species file has. They decide how a heading is understood and what
+// a phrase is about, so a word that's added here changes which descriptions are recognized.
+pub fn is_basic_part(word: Str) -> Bool {
+  word is "leaf" | "leaflet" | "flower" | "petal" | "sepal" | "bract" | "fruit" | "berry" | "seed"
+    or word is "pod" | "root" | "bark" | "twig" | "branch" | "shoot" | "thorn" | "spine" | "frond"
+    or word is "stalk" | "stem" | "underside" | "tip" | "base" | "vein" | "midrib" | "sheath"
+    or word is "bud" | "hair" | "node" | "pith" | "sap" | "lobe" | "spot" | "centre" | "center"
+}
+
+// This adds the rarer parts, and whatever the species file describes as it would a part. It's for
+// noticing that a clause has turned to something else.
+pub fn is_any_part(word: Str, traits: [Trait]) -> Bool {
+  is_basic_part(word)
+    or word is "spike" | "spikelet" | "inflorescence" | "panicle" | "raceme" | "umbel" | "catkin"
+    or word is "head" | "flowerhead" | "plume" | "cone" | "rosette" | "tendril" | "petiole"
+    or traits.any(
+      known => known.words is [part, "colour" | "shape" | "length" | "width" | "diameter"]
+        and part == word
+    )
+}
+
+// A height that comes after such a part may be the part's. The stems are as tall as the plant.
+pub fn is_part_other_than_stem(word: Str, traits: [Trait]) -> Bool {
+  word != "stem" and is_any_part(word, traits)
+}
