@@ -69,3 +69,6 @@ test "a column still loads if its name has a word of its cells, or if they're al
 }
 
 expect listed_in("Name,Flower scent\nA,no scent\nB,?\n", "Flowers without scent") == ["A", "B"]
+
+expect name_words("Length of the leaves") == ["leaf", "length"]
+expect name_words("Number of petals") == ["petal"]

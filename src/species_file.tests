@@ -1,4 +1,5 @@
 import ./reading
+import ./values { Values }
 
 // Returns what a file with one trait records for each of its plants.
 fn column(heading: Str, cells: [Str]) -> List<Text> {
@@ -58,9 +59,6 @@ test "names and notes aren't traits, and blank rows and columns are skipped" {
   expect found.traits.map(each_trait => each_trait.name) == ["habit"]
   expect found.plants.map(plant => plant.name) == ["Ivy"]
 }
-
-expect name_words("Length of the leaves") == ["leaf", "length"]
-expect name_words("Number of petals") == ["petal"]
 
 test "a mistake is reported with its line" {
   expect mistake(each("", "name,habit\n"))
@@ -218,8 +216,8 @@ test "a column loads just if some description can state it" (picks: HeadingWords
 
   for sample in Sample.all {
     heading = name + if sample is :number { heading_ends[end % heading_ends.size] } else { "" }
-    cells = [sample.first, sample.second].map(text => Cell { plant: 0, line: 2, text })
-    traits = [read_heading(heading, cells)]
+    known = [sample.first, sample.second].map(text => Cell { plant: 0, line: 2, text })
+    traits = [headings.read(heading, known)]
 
     // Under "leaf in", which is in inches, it's the cells that are refused.
     if sample is :state and traits[0].kind is :measured(_) { continue }

@@ -1,0 +1,135 @@
+// Splits a cell into the states that it lists or denies, as in "white, rarely pink" or "not
+// hollow".
+import unicode
+import ./amounts
+import ./species { Kind, State }
+import ./values { Values }
+import ./vocabulary
+import ./words { Word }
+
+// One of the states that a cell lists. The name and the words leave out a denial's "not".
+pub data CellState { name: Text, words: List<Word>, is_denied: Bool } where words.size > 0
+
+pub fn split(text: Str) -> List<CellState> {
+  group_words(words.split(text)).filter_map(alternative => {
+    // A plant that's "rarely pink" can be pink.
+    var named = alternative.filter(word => not vocabulary.is_hedge(word.text))
+
+    // "Not present" is shown as "absent", since "not present or curved" would seem to deny both.
+    if named.size > 1 and is_just_no(named.map(word => word.text)) {
+      return CellState { name: "absent", words: named, is_denied: false }
+    }
+
+    is_denied = named.size > 1 and vocabulary.is_cell_denial(named[0].text)
+    if is_denied {
+      has_article =
+        named.size > 2 and (vocabulary.is_article(named[1].text) or named[1].text == "any")
+      named.remove_range(0, if has_article { 2 } else { 1 })
+    }
+
+    name = text[(try named.first()).start..(try named.last()).end]
+    CellState { name: unicode.lower(name), words: named, is_denied }
+  })
+}
+
+// "Oval to round", "white and pink" and "white rarely pink" are two states each, but "3-5 lobed" is
+// one.
+fn group_words(written: [Word]) -> List<List<Word>> {
+  var groups = List<List<Word>>(), current = List<Word>()
+  for at, word in written {
+    // This is the dash in "non-3-lobed".
+    if word.text == "to" and at > 0 and written[at - 1].text == "non" { continue }
+
+    if word.text is "," | ";"
+        or (word.text is "or" | "and" | "to" and not joins_numbers(current, written[at + 1..])) {
+      groups.push(replace(edit current, []))
+      continue
+    }
+
+    if vocabulary.is_hedge(word.text) {
+      while current.last()?.text is some("but" | "and" | "very" | "only" | "more") {
+        _ = current.pop()
+      }
+
+      if may_end_state(current) { groups.push(replace(edit current, [])) }
+    }
+
+    current.push(word)
+  }
+
+  groups + [current]
+}
+
+// Is an "or", an "and" or a "to" between these inside one state, as in "whorls of 3 or more"?
+fn joins_numbers(before: [Word], after: [Word]) -> Bool {
+  [.., last] = before else return false
+  [next, ..] = after else return false
+  words.is_number(last.text)
+    and (before.size == 1 or words.is_number(next.text) or amounts.is_comparison(next.text))
+}
+
+// A hedge begins no new state in "not usually hollow" or "white with often pink spots".
+fn may_end_state(written: [Word]) -> Bool {
+  last = written.last() else return false
+  not vocabulary.is_cell_denial(last.text) and last.text is not "with" | "or" | "to"
+}
+
+pub fn CellState.texts(self) -> List<Text> { as_state(@words.map(word => word.text)) }
+
+// These are the words of the state for no, however a cell says it.
+pub const no_words: List<Text> = ["absent"]
+
+fn is_just_no(written: [Text]) -> Bool { vocabulary.no_size(written) == written.size }
+
+pub fn as_state(written: [Text]) -> List<Text> {
+  if is_just_no(written) { no_words } else { written }
+}
+
+pub fn CellState.find_in(self, states: [State]) -> Size? {
+  texts = @texts()
+  states.find_where(state => state.words == texts)
+}
+
+// Returns the states that the cell names, whether or not it denies them.
+pub fn values_of(states: [State], listed: [CellState]) -> Values? {
+  var found = Values {}
+  for one in listed {
+    if one.words.any(word => words.is_mark(word.text)) { return none }
+
+    value = one.find_in(states) else panic("a trait has every state that its column names")
+    found = found.union(Values.only(value))
+  }
+
+  found
+}
+
+// A stem that's just "rarely hollow", or "rarely hollow and ribbed", is something else the rest of
+// the time.
+pub fn gives_only_exception(text: Str, listed: [CellState]) -> Bool {
+  first = listed.first() else return false
+  words.texts(text[..first.words[0].start]).any(word => vocabulary.marks_exception(word))
+    and listed[1..].all(one => text[..one.words[0].start].trim_end().lower_ascii().ends_with("and"))
+}
+
+// Is there a denial in the cell, other than one that denies one state and says no more?
+pub fn mixes_denial(listed: [CellState], kind: Kind) -> Bool {
+  if listed.any(one => one.has_inner_denial()) { return true }
+  if not listed.any(one => one.is_denied) { return false }
+  [denied] = listed else return true
+  :states(states) = kind else return denied.words.size > 1
+
+  // "White with spots" is one state if some plant has it.
+  denied.texts().any(word => word is "and" | "but" | "nor" | "with")
+    and states.any(state => state.is_only_denied and state.words == denied.texts())
+}
+
+// "Solid but not hollow" has one, and "forget-me-not blue" doesn't.
+fn CellState.has_inner_denial(self) -> Bool {
+  texts = @texts()
+  for at in 0..texts.size - 1 {
+    is_in_name = at > 0 and texts[at - 1] == "me" and @words[at].follows_dash
+    if vocabulary.is_cell_denial(texts[at]) and not is_in_name { return true }
+  }
+
+  false
+}
