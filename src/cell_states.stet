@@ -10,8 +10,8 @@ import ./words { Word }
 // One of the states that a cell lists. The name and the words leave out a denial's "not".
 pub data CellState { name: Text, words: List<Word>, is_denied: Bool } where words.size > 0
 
-pub fn split(text: Str) -> List<CellState> {
-  group_words(words.split(text)).filter_map(alternative => {
+pub fn split(text: Str, written: [Word]) -> List<CellState> {
+  group_words(written).filter_map(alternative => {
     // A plant that's "rarely pink" can be pink.
     var named = alternative.filter(word => not vocabulary.is_hedge(word.text))
 
@@ -40,8 +40,7 @@ fn group_words(written: [Word]) -> List<List<Word>> {
     // This is the dash in "non-3-lobed".
     if word.text == "to" and at > 0 and written[at - 1].text == "non" { continue }
 
-    if word.text is "," | ";"
-        or (word.text is "or" | "and" | "to" and not joins_numbers(current, written[at + 1..])) {
+    if vocabulary.separates(word.text, :states) and not joins_numbers(current, written[at..]) {
       groups.push(replace(edit current, []))
       continue
     }
@@ -60,11 +59,13 @@ fn group_words(written: [Word]) -> List<List<Word>> {
   groups + [current]
 }
 
-// Is an "or", an "and" or a "to" between these inside one state, as in "whorls of 3 or more"?
-fn joins_numbers(before: [Word], after: [Word]) -> Bool {
+// Is the separator that `rest` begins with inside one state, as the "or" is in "whorls of 3 or
+// more"? A comma or a semicolon never is.
+fn joins_numbers(before: [Word], rest: [Word]) -> Bool {
   [.., last] = before else return false
-  [next, ..] = after else return false
+  [separator, next, ..] = rest else return false
   words.is_number(last.text)
+    and not words.is_mark(separator.text)
     and (before.size == 1 or words.is_number(next.text) or amounts.is_comparison(next.text))
 }
 

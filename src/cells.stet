@@ -1,38 +1,39 @@
 // Reads one cell of a species file, as the values that its plant can have.
 import ./amounts { Unit }
-import ./cell_states
+import ./cell_states { CellState }
 import ./months
 import ./species { Recorded, Trait, absent, present }
 import ./species_file { Mistake }
 import ./values { Values }
 import ./vocabulary
-import ./words
+import ./words { Word }
 
-// A cell that says something about its plant, which is a position among the plants.
-pub data Cell { plant: Size, line: Int, text: Text }
+// `plant` is a position among the plants.
+pub data Cell { plant: Size, line: Int, text: Text, words: List<Word> }
+
+pub fn Cell.new(plant: Size, line: Int, text: Str) -> Cell {
+  Cell { plant, line, text, words: words.split(text) }
+}
 
 pub fn read(column_trait: Trait, cell: Cell) -> Recorded {
   claim if succeeds { column_trait.can_have_all(result) }
 
   // A flora's "-5 m" is up to 5 m, but "-20 C" is below zero, and no value is.
-  if column_trait.kind is not :measured(:count | :length(_)) and has_minus(cell.text) {
+  if column_trait.kind is not :measured(:count | :length(_)) and cell.has_minus() {
     fail Mistake {
       line: cell.line,
       message: "{column_trait.name} is “{cell.text}”, but a number can't be negative",
     }
   }
 
-  listed = if column_trait.kind is :states(_) | :months { cell_states.split(cell.text) } else { [] }
+  listed = if column_trait.kind is :states(_) | :months { cell.states() } else { [] }
   (found, expected): (Values?, Str) = match column_trait.kind {
-    :presence => (read_presence(cell.text), "yes or no, like others in its column")
-    :months => (read_months(cell.text), "months such as June-October, like others in its column")
+    :presence => (cell.read_presence(), "yes or no, like others in its column")
+    :months => (cell.read_months(), "months such as June-October, like others in its column")
     :measured(:count) => {
-      (
-        read_amounts(cell.text, :count),
-        "a count such as 4-5, or a heading with a unit such as (cm)",
-      )
+      (cell.read_amounts(:count), "a count such as 4-5, or a heading with a unit such as (cm)")
     }
-    :measured(unit) => (read_amounts(cell.text, unit), "a number or a range such as 1.5-3")
+    :measured(unit) => (cell.read_amounts(unit), "a number or a range such as 1.5-3")
     :states(states) => (cell_states.values_of(states, listed), "plain words such as white/pink")
   }
 
@@ -61,47 +62,46 @@ pub fn read(column_trait: Trait, cell: Cell) -> Recorded {
 }
 
 // Does the cell, or one of its alternatives, begin with a dash and a number?
-fn has_minus(text: Str) -> Bool {
-  words.split(text).split_where(word => word.text is "," | ";" | "or").any(alternative => {
-    alternative.first() is some(first) and words.is_dash(text[first.start..first.end])
+fn Cell.has_minus(self) -> Bool {
+  @words.split_where(word => vocabulary.separates(word.text, :numbers)).any(alternative => {
+    alternative.first() is some(first) and words.is_dash(@text[first.start..first.end])
   })
 }
 
-pub fn is_amount(text: Str) -> Bool {
-  read_amounts(text, :count) is not none or read_amounts(text, :length(:metre)) is not none
+pub fn Cell.is_amount(self) -> Bool {
+  @read_amounts(:count) is not none or @read_amounts(:length(:metre)) is not none
 }
 
-fn read_amounts(text: Str, unit: Unit) -> Values? {
+fn Cell.read_amounts(self, unit: Unit) -> Values? {
   // The mark would otherwise be dropped, and 6' be taken for 6 of the heading's unit.
-  written = alternatives(text.replace("'", " ft ").replace("’", " ft "))
+  text = @text.replace("'", " ft ").replace("’", " ft ")
+  written: List<Text> = words.texts(text.trim_suffix("."))
+    .map(word => if vocabulary.separates(word, :numbers) { "or" } else { word })
   (try amounts.read(written, unit, needs_unit: false)).values()
 }
 
-// In a cell, a comma or a semicolon means "or".
-fn alternatives(text: Str) -> List<Text> {
-  words.texts(text.trim_suffix(".")).map(word => if word is "," | ";" { "or" } else { word })
+pub fn Cell.states(self) -> List<CellState> { cell_states.split(@text, @words) }
+
+pub fn Cell.says_yes(self) -> Bool {
+  @states()
+    .any(state => not state.is_denied and state.words is [word] and vocabulary.is_yes(word.text))
 }
 
-pub fn says_yes(text: Str) -> Bool {
-  cell_states.split(text)
-    .any(one => not one.is_denied and one.words.size == 1 and vocabulary.is_yes(one.words[0].text))
-}
-
-pub fn read_presence(text: Str) -> Values? {
+pub fn Cell.read_presence(self) -> Values? {
   claim if result is some(read) {
     every value: Int {
       if read.has(value) { value <= present }
     }
   }
 
-  written = text.lower_ascii().replace("not present", "absent").replace("never present", "absent")
+  written = @text.lower_ascii().replace("not present", "absent").replace("never present", "absent")
   var found = Values {}, is_hedged = false
-  for word in alternatives(written) {
+  for word in words.texts(written.trim_suffix(".")) {
     match word {
       _ if vocabulary.is_yes(word) => found = found.union(Values.only(present))
       _ if vocabulary.is_no(word) => found = found.union(Values.only(absent))
       _ if vocabulary.is_hedge(word) => is_hedged = true
-      else => if word is not "or" | "and" { return none }
+      else => if not vocabulary.separates(word, :yes_or_no) { return none }
     }
   }
 
@@ -110,10 +110,8 @@ pub fn read_presence(text: Str) -> Values? {
 }
 
 // Returns the months that the cell names, whether or not it denies them.
-pub fn read_months(text: Str) -> Values? {
-  written = months.texts(words.split(text)).filter(word => not vocabulary.is_cell_denial(word))
-  months.read(
-    written.filter(word => word is not "," | ";" | "or" | "and" and not vocabulary.is_hedge(word)),
-    needs_or: false,
-  )
+pub fn Cell.read_months(self) -> Values? {
+  written = months.texts(@words)
+    .filter(word => not vocabulary.is_cell_denial(word) and not vocabulary.separates(word, :months))
+  months.read(written, needs_or: false)
 }

@@ -14,16 +14,15 @@ pub fn is_remarks(heading: Str) -> Bool {
 
 pub fn read(heading: Str, column: [Cell]) -> Trait {
   (name, unit) = split_unit(heading.replace("_", " "))
-  kind: Kind = if column.any(cell => cells.read_months(cell.text) is not none) {
+  kind: Kind = if column.any(cell => cell.read_months() is not none) {
     :months
-  } else if column.any(cell => cells.says_yes(cell.text)) {
+  } else if column.any(cell => cell.says_yes()) {
     :presence
   } else if unit is some(given) {
     :measured(given)
-  } else if column.any(cell => cells.is_amount(cell.text)) {
+  } else if column.any(cell => cell.is_amount()) {
     :measured(:count)
-  } else if not column.is_empty()
-      and column.all(cell => cells.read_presence(cell.text) is not none) {
+  } else if not column.is_empty() and column.all(cell => cell.read_presence() is not none) {
     :presence
   } else {
     :states(kinds.column_states(column))

@@ -11,7 +11,7 @@ import ./vocabulary
 pub fn column_states(column: [Cell]) -> List<State> {
   var states = List<State>()
   for cell in column {
-    for one in cell_states.split(cell.text) {
+    for one in cell.states() {
       if one.find_in(states) is some(value) {
         if one.is_denied {
           states[value].is_ever_denied = true

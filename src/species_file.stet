@@ -93,8 +93,8 @@ fn name_plants(rows: [Row], column_count: Size) -> List<Plant> {
 fn known_cells(rows: [Row], column: Size) -> List<Cell> {
   var known = List<Cell>()
   for plant, row in rows {
-    text = row.cells[column]
-    if not unknowns.is_unknown(text) { known.push(Cell { plant, line: row.line, text }) }
+    cell = Cell(plant, row.line, row.cells[column])
+    if not unknowns.is_unknown(cell) { known.push(cell) }
   }
 
   known

@@ -216,7 +216,7 @@ test "a column loads just if some description can state it" (picks: HeadingWords
 
   for sample in Sample.all {
     heading = name + if sample is :number { heading_ends[end % heading_ends.size] } else { "" }
-    known = [sample.first, sample.second].map(text => Cell { plant: 0, line: 2, text })
+    known = [sample.first, sample.second].map(text => Cell(0, 2, text))
     traits = [headings.read(heading, known)]
 
     // Under "leaf in", which is in inches, it's the cells that are refused.

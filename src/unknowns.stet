@@ -1,22 +1,23 @@
 // Finds the cells of a species file that say nothing about their plant.
+import ./cells { Cell }
 import ./vocabulary
-import ./words
+import ./words { Word }
 
 // A plant that's "pink or unknown" may be any colour.
-pub fn is_unknown(cell: Str) -> Bool {
-  written = words.split(cell)
+pub fn is_unknown(cell: Cell) -> Bool {
   var start: Size = 0
-  for at, word in written {
-    is_in_na = written.get(at - 1)?.text is some("n") and written.get(at + 1)?.text is some("a")
-    is_joint =
-      word.text is "," | ";" | "or" | "to" | "and" | "but" or vocabulary.is_hedge(word.text)
-    if is_joint and not is_in_na {
-      if means_unknown(cell[start..word.start]) { return true }
+  for at, word in cell.words {
+    if vocabulary.separates(word.text, :unknowns) and not is_slash_in_na(cell.words, at) {
+      if means_unknown(cell.text[start..word.start]) { return true }
       start = word.end
     }
   }
 
-  cell.is_empty() or means_unknown(cell[start..])
+  cell.text.is_empty() or means_unknown(cell.text[start..])
+}
+
+fn is_slash_in_na(written: [Word], at: Size) -> Bool {
+  written.get(at - 1)?.text is some("n") and written.get(at + 1)?.text is some("a")
 }
 
 fn means_unknown(text: Str) -> Bool {

@@ -92,6 +92,24 @@ pub fn is_article(word: Str) -> Bool { is_indefinite_article(word) or word == "t
 // Only these may come before a term, as in "not a climber".
 pub fn is_indefinite_article(word: Str) -> Bool { word is "a" | "an" }
 
+// What a cell's alternatives are taken to be. Any cell is first searched for a word for unknown.
+pub type Alternatives = unknowns | states | months | yes_or_no | numbers
+
+// Does the word come between two alternatives in a cell? A slash has already become an "or".
+pub table separates(word: Str, alternatives: Alternatives) -> Bool {
+  "," or ";" or "or" | _                    => true
+  // "Between 4 and 6" is one alternative.
+  "and"              | :numbers             => false
+  "and"              | _                    => true
+  // Between months or numbers, it makes a range.
+  "to"               | :unknowns or :states => true
+  // "White but varies" is unknown, but "solid but not hollow" has to stay whole to be refused.
+  "but"              | :unknowns            => true
+  // A hedge means more than that to states and to yes or no, so their readers look for it.
+  _                  | :unknowns or :months => is_hedge(word)
+  _                  | _                    => false
+}
+
 // Parts of the plant
 
 // These are parts whatever the species file has. They decide how a heading is understood and what
