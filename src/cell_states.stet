@@ -8,52 +8,74 @@ import ./vocabulary
 import ./words { Word }
 
 // One of the states that a cell lists. The name and the words leave out a denial's "not".
-pub data CellState { name: Text, words: List<Word>, is_denied: Bool } where words.size > 0
+pub data CellState {
+  name: Text,
+  words: List<Word>,
+  is_denied: Bool,
+  // A word such as "rarely" comes somewhere before it in the cell.
+  follows_exception: Bool,
+  // It comes straight after an "and", with not even a hedge or a hyphen between them.
+  follows_and: Bool,
+} where words.size > 0
 
+// The words of one state, and the separator that came before them, if any.
+data Group { separator: Word? = none, words: List<Word> = [] }
+
+// `written` are the words of the text.
 pub fn split(text: Str, written: [Word]) -> List<CellState> {
-  group_words(written).filter_map(alternative => {
+  exception = written.first_where(word => vocabulary.marks_exception(word.text))
+  group_words(written).filter_map(group => {
     // A plant that's "rarely pink" can be pink.
-    var named = alternative.filter(word => not vocabulary.is_hedge(word.text))
+    var named = group.words.filter(word => not vocabulary.is_hedge(word.text))
 
     // "Not present" is shown as "absent", since "not present or curved" would seem to deny both.
-    if named.size > 1 and is_just_no(named.map(word => word.text)) {
-      return CellState { name: "absent", words: named, is_denied: false }
-    }
+    is_long_no = named.size > 1 and is_just_no(named.map(word => word.text))
+    denial = if is_long_no { 0 } else { denial_size(named) }
+    named.remove_range(0, denial)
 
-    is_denied = named.size > 1 and vocabulary.is_cell_denial(named[0].text)
-    if is_denied {
-      has_article =
-        named.size > 2 and (vocabulary.is_article(named[1].text) or named[1].text == "any")
-      named.remove_range(0, if has_article { 2 } else { 1 })
+    (start, end) = ((try named.first()).start, (try named.last()).end)
+    CellState {
+      name: if is_long_no { "absent" } else { unicode.lower(text[start..end]) },
+      words: named,
+      is_denied: denial > 0,
+      follows_exception: exception is some(hedge) and hedge.start < start,
+      follows_and: group.separator is some(separator)
+        and text[separator.start..start].trim_end().equals_no_case_ascii("and"),
     }
-
-    name = text[(try named.first()).start..(try named.last()).end]
-    CellState { name: unicode.lower(name), words: named, is_denied }
   })
+}
+
+// Returns how many of these words, from the first, deny the rest, as "not a" does in "not a tree".
+fn denial_size(named: [Word]) -> Size {
+  if named.size < 2 or not vocabulary.is_cell_denial(named[0].text) { return 0 }
+
+  has_article = named.size > 2 and (vocabulary.is_article(named[1].text) or named[1].text == "any")
+  if has_article { 2 } else { 1 }
 }
 
 // "Oval to round", "white and pink" and "white rarely pink" are two states each, but "3-5 lobed" is
 // one.
-fn group_words(written: [Word]) -> List<List<Word>> {
-  var groups = List<List<Word>>(), current = List<Word>()
+fn group_words(written: [Word]) -> List<Group> {
+  var groups = List<Group>(), current = Group {}
   for at, word in written {
     // This is the dash in "non-3-lobed".
     if word.text == "to" and at > 0 and written[at - 1].text == "non" { continue }
 
-    if vocabulary.separates(word.text, :states) and not joins_numbers(current, written[at..]) {
-      groups.push(replace(edit current, []))
+    if vocabulary.separates(word.text, :states)
+        and not joins_numbers(current.words, written[at..]) {
+      groups.push(replace(edit current, Group { separator: word }))
       continue
     }
 
     if vocabulary.is_hedge(word.text) {
-      while current.last()?.text is some("but" | "and" | "very" | "only" | "more") {
-        _ = current.pop()
+      while current.words.last()?.text is some("but" | "and" | "very" | "only" | "more") {
+        _ = current.words.pop()
       }
 
-      if may_end_state(current) { groups.push(replace(edit current, [])) }
+      if may_end_state(current.words) { groups.push(replace(edit current, Group {})) }
     }
 
-    current.push(word)
+    current.words.push(word)
   }
 
   groups + [current]
@@ -106,10 +128,9 @@ pub fn values_of(states: [State], listed: [CellState]) -> Values? {
 
 // A stem that's just "rarely hollow", or "rarely hollow and ribbed", is something else the rest of
 // the time.
-pub fn gives_only_exception(text: Str, listed: [CellState]) -> Bool {
+pub fn gives_only_exception(listed: [CellState]) -> Bool {
   first = listed.first() else return false
-  words.texts(text[..first.words[0].start]).any(word => vocabulary.marks_exception(word))
-    and listed[1..].all(one => text[..one.words[0].start].trim_end().lower_ascii().ends_with("and"))
+  first.follows_exception and listed[1..].all(one => one.follows_and)
 }
 
 // Is there a denial in the cell, other than one that denies one state and says no more?

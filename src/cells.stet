@@ -2,8 +2,7 @@
 import ./amounts { Unit }
 import ./cell_states { CellState }
 import ./months
-import ./species { Recorded, Trait, absent, present }
-import ./species_file { Mistake }
+import ./species { Kind, Recorded, Trait, absent, present }
 import ./values { Values }
 import ./vocabulary
 import ./words { Word }
@@ -15,50 +14,62 @@ pub fn Cell.new(plant: Size, line: Int, text: Str) -> Cell {
   Cell { plant, line, text, words: words.split(text) }
 }
 
-pub fn read(column_trait: Trait, cell: Cell) -> Recorded {
+// Why a cell can't be read.
+pub type Refusal = negative | unexpected(Kind) | mixed_denial
+
+pub fn Refusal.why(self) -> Text {
+  match self {
+    :negative => "a number can't be negative"
+    :unexpected(kind) => "expected {expected(kind)}"
+    :mixed_denial => "a denial has to be of one state, with nothing else in its cell"
+  }
+}
+
+fn expected(kind: Kind) -> Str {
+  match kind {
+    :presence => "yes or no, like others in its column"
+    :months => "months such as June-October, like others in its column"
+    :measured(:count) => "a count such as 4-5, or a heading with a unit such as (cm)"
+    :measured(_) => "a number or a range such as 1.5-3"
+    :states(_) => "plain words such as white/pink"
+  }
+}
+
+pub fn Cell.read(self, column_trait: Trait) -> Recorded fails Refusal {
   claim if succeeds { column_trait.can_have_all(result) }
 
+  kind = column_trait.kind
+  listed = if kind is :states(_) | :months { @states() } else { [] }
+  named = @named_values(kind, listed) else Values {}
+  if @refusal(kind, listed, named) is some(refusal) { fail refusal }
+
+  Recorded.of(allowed(column_trait, listed, named))
+    else panic("a cell that names a value, and denies one at most, allows some")
+}
+
+// Returns the values that the cell names, whether or not it denies them.
+fn Cell.named_values(self, kind: Kind, listed: [CellState]) -> Values? {
+  match kind {
+    :presence => @read_presence()
+    :months => @read_months()
+    :measured(unit) => @read_amounts(unit)
+    :states(states) => cell_states.values_of(states, listed)
+  }
+}
+
+// Returns all that the plant can be, given the values that its cell names.
+fn allowed(column_trait: Trait, listed: [CellState], named: Values) -> Values {
+  if cell_states.gives_only_exception(listed) { return column_trait.other_than(Values {}) }
+
+  meant = column_trait.with_kinds(named)
+  if listed.any(state => state.is_denied) { column_trait.other_than(meant) } else { meant }
+}
+
+fn Cell.refusal(self, kind: Kind, listed: [CellState], named: Values) -> Refusal? {
   // A flora's "-5 m" is up to 5 m, but "-20 C" is below zero, and no value is.
-  if column_trait.kind is not :measured(:count | :length(_)) and cell.has_minus() {
-    fail Mistake {
-      line: cell.line,
-      message: "{column_trait.name} is “{cell.text}”, but a number can't be negative",
-    }
-  }
-
-  listed = if column_trait.kind is :states(_) | :months { cell.states() } else { [] }
-  (found, expected): (Values?, Str) = match column_trait.kind {
-    :presence => (cell.read_presence(), "yes or no, like others in its column")
-    :months => (cell.read_months(), "months such as June-October, like others in its column")
-    :measured(:count) => {
-      (cell.read_amounts(:count), "a count such as 4-5, or a heading with a unit such as (cm)")
-    }
-    :measured(unit) => (cell.read_amounts(unit), "a number or a range such as 1.5-3")
-    :states(states) => (cell_states.values_of(states, listed), "plain words such as white/pink")
-  }
-
-  if found is not none and cell_states.mixes_denial(listed, column_trait.kind) {
-    fail Mistake {
-      line: cell.line,
-      message: "{column_trait.name} is “{cell.text}”, but a denial has to be of one state, with nothing else in its cell",
-    }
-  }
-
-  named = column_trait.with_kinds(found else Values {})
-  is_denied = found is not none and listed.any(one => one.is_denied)
-
-  recorded = if found is not none and cell_states.gives_only_exception(cell.text, listed) {
-    column_trait.other_than(Values {})
-  } else if is_denied {
-    column_trait.other_than(named)
-  } else {
-    named
-  }
-
-  Recorded.of(recorded) else fail Mistake {
-    line: cell.line,
-    message: "{column_trait.name} is “{cell.text}”, but expected {expected}",
-  }
+  if kind is not :measured(:count | :length(_)) and @has_minus() { return :negative }
+  if named.is_empty() { return :unexpected(kind) }
+  if cell_states.mixes_denial(listed, kind) { :mixed_denial } else { none }
 }
 
 // Does the cell, or one of its alternatives, begin with a dash and a number?

@@ -110,3 +110,11 @@ test "a dash between numbers isn't a minus, and nor is the word to" {
   cell = each("1-3", "1 - 3", "1 g-3 g", "to 3", "up to 3")
   expect listed_in(Column.weight.file(cell), "Seed weight 3 g") == ["B"]
 }
+
+test "only a plain and keeps a second state inside an exception" {
+  expect listed_in(colours("rarely pink {each("and", "AND")} white"), "Flowers yellow")
+    .has("Balsam")
+
+  joint = each("/", ", ", " and sometimes ", " and/or ", "-and-")
+  expect listed_in(colours("rarely pink{joint}white"), "Flowers yellow") == ["Barberry"]
+}

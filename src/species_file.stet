@@ -39,7 +39,12 @@ pub fn parse(text: Str) -> Species {
     traits.push(column_trait)
     trait_headings.push(heading)
     for cell in known {
-      plants[cell.plant].record[traits.size - 1] = cells.read(column_trait, cell)
+      plants[cell.plant].record[traits.size - 1] = cell.read(column_trait) catch refusal {
+        fail Mistake {
+          line: cell.line,
+          message: "{column_trait.name} is “{cell.text}”, but {refusal.why()}",
+        }
+      }
     }
   }
 
