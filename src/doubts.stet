@@ -16,7 +16,7 @@ fn mentioned_terms(
   terms: [Definition],
 ) -> List<Definition> {
   terms.filter(known => {
-    known.meaning.statement.trait_id == found.stated.statement.trait_id
+    known.meaning.statement.trait_id == found.statement.trait_id
       and known.is_mentioned(texts, found.first_word, traits)
   })
 }
@@ -26,7 +26,7 @@ fn mentioned_terms(
 fn restates_term(piece: Piece, found: Found, traits: [Trait], terms: [Definition]) -> Bool {
   if not piece.is_remark or terms.is_empty() { return false }
 
-  stated = found.stated.statement
+  stated = found.statement
   subject: Subject = :part(phrase.part_words(traits[stated.trait_id]))
   outcome = term_phrase.read(piece.words, traits, subject, Lead { word: found.first_word }, terms)
   :recognized(remark) = outcome else return false
@@ -42,7 +42,7 @@ fn restates_term(piece: Piece, found: Found, traits: [Trait], terms: [Definition
     and difference.is_empty()
 }
 
-fn Found.has_terms(self) -> Bool { not @stated.terms.is_empty() }
+fn Found.has_terms(self) -> Bool { not @terms.is_empty() }
 
 // Could the words bring in a term that the statement doesn't allow, or cast doubt on one that it
 // does?
@@ -52,23 +52,23 @@ fn may_name_term(piece: Piece, found: Found, traits: [Trait], terms: [Definition
     // "Vine (a climber on other plants)" is still a vine.
     not piece.is_remark
       or texts.any(word => vocabulary.is_hedge(word) or vocabulary.is_denial(word) or word == "or")
-      or not known.meaning.statement.allowed.without(found.stated.statement.allowed).is_empty()
+      or not known.meaning.statement.allowed.without(found.statement.allowed).is_empty()
   })
 }
 
 // Do these unread words come straight after the statement, and name no other part of the plant?
 fn Reader.goes_on(self, piece: Piece, found: Found, traits: [Trait]) -> Bool {
-  (from, to) = (found.stated.start, piece.start())
+  (from, to) = (found.start, piece.start())
   if to < from
-      or @found.any(other => from < other.stated.start < to)
+      or @found.any(other => from < other.start < to)
       or @unread.any(((other, _)) => not other.is_remark and from < other.start() < to) {
     return false
   }
 
   // A term such as "Stems prickly" may name another part than its trait does.
   texts = piece.texts()
-  own_words = traits[found.stated.statement.trait_id].words
-    + found.stated.terms.flat_map(term => @terms[term].words)
+  own_words = traits[found.statement.trait_id].words
+    + found.terms.flat_map(term => @terms[term].words)
     + mentioned_terms(texts, found, traits, @terms).flat_map(known => known.words)
 
   // "Filled with pith" is still about the stems.
@@ -106,7 +106,7 @@ fn may_qualify(
 
   if may_name_term(piece, found, traits, terms) { return true }
 
-  stated_trait = traits[found.stated.statement.trait_id]
+  stated_trait = traits[found.statement.trait_id]
   is_exception = goes_on and texts.any(word => vocabulary.marks_exception(word))
   match stated_trait.kind {
     // Only a record such as "not hollow" allows a state that no cell names.
@@ -196,7 +196,7 @@ fn begins_by_widening(texts: [Text], measured: Trait) -> Bool {
 // In "with thorns, spines or prickles", the unread words make the thorns one of three alternatives.
 fn may_end_list(piece: Piece, found: Found, traits: [Trait]) -> Bool {
   texts = piece.texts()
-  piece.start() > found.stated.start
+  piece.start() > found.start
     and texts.has("or")
     and not (found.texts + found.meant).any(word => vocabulary.is_verdict(word))
     and not traits.any(other => other.kind is not :presence and texts.has(other.words[0]))
@@ -204,7 +204,7 @@ fn may_end_list(piece: Piece, found: Found, traits: [Trait]) -> Bool {
 
 // In "stems hollow, leaves opposite or flowers white", any one of the three will do.
 fn may_list_other_traits(piece: Piece, found: Found, traits: [Trait], terms: [Definition]) -> Bool {
-  if piece.is_remark or piece.is_attached or piece.start() < found.stated.start { return false }
+  if piece.is_remark or piece.is_attached or piece.start() < found.start { return false }
 
   for at, word in piece.words {
     if word.text == "or"
@@ -243,21 +243,21 @@ fn is_bare(texts: [Text]) -> Bool {
 
 // Does the statement allow a plant that doesn't have the thing at all?
 fn Found.allows_none(self, traits: [Trait]) -> Bool {
-  value = match traits[@stated.statement.trait_id].kind {
+  value = match traits[@statement.trait_id].kind {
     :presence => species.absent
     :states(states) => states.find_where(state => state.means_no) else return false
     else => return false
   }
 
-  @stated.statement.allowed.overlaps(Values.only(value))
+  @statement.allowed.overlaps(Values.only(value))
 }
 
 // Could some words of the other statement be meant for this one too?
 fn may_share_words(other: Found, found: Found, traits: [Trait], terms: [Definition]) -> Bool {
-  if other.clause != found.clause or other.stated.start == found.stated.start { return false }
+  if other.clause != found.clause or other.start == found.start { return false }
 
-  is_earlier = other.stated.start < found.stated.start
-  stated_trait = traits[found.stated.statement.trait_id]
+  is_earlier = other.start < found.start
+  stated_trait = traits[found.statement.trait_id]
   match stated_trait.kind {
     // "Without thorns and hollow stems" has no hollow stems, unlike "without thorns, stems hollow".
     :states(_)
@@ -269,9 +269,7 @@ fn may_share_words(other: Found, found: Found, traits: [Trait], terms: [Definiti
     // Neither "without thorns and tendrils" nor "tendrils and thorns absent" has any tendrils.
     :presence if is_bare(found.texts) => {
       // A term such as "Prickles" may be an item of such a list, but "Stems prickly" can't be.
-      if found.stated.terms.last() is some(term) and terms[term].describes_part(traits) {
-        return false
-      }
+      if found.terms.last() is some(term) and terms[term].describes_part(traits) { return false }
 
       if is_earlier { return other.may_deny(found) }
 
@@ -279,7 +277,7 @@ fn may_share_words(other: Found, found: Found, traits: [Trait], terms: [Definiti
     }
     // "Up to 10 cm long and 5 cm wide" isn't exactly 5 cm wide.
     :measured(unit) if is_earlier and words.is_number(found.texts[0]) => {
-      :measured(other_unit) = traits[other.stated.statement.trait_id].kind else return false
+      :measured(other_unit) = traits[other.statement.trait_id].kind else return false
       (unit is :count) == (other_unit is :count)
         and found.listed.spans.all(span => span.low == span.high)
         and (other.is_negated or other.listed.spans.any(span => is_open_ended(span)))

@@ -68,7 +68,11 @@ fn Reader.doubts_opposite(self, opposite: Stated, traits: [Trait]) -> Bool {
   opposite.statement.conditions().any(condition => {
     statement = Statement { trait_id: condition.trait_id, allowed: condition.allowed }
     denial = Found {
-      stated: Stated { ..opposite, statement, terms: [] },
+      statement,
+      start: opposite.start,
+      end: opposite.end,
+      terms: [],
+      phrases: [],
       clause: 0,
       first_word: "not",
       texts: ["not"],

@@ -15,7 +15,7 @@ pub type Subject = unstated | part(List<Text>) | unknown
 
 // `listed` has the values as they were written, without their kinds or what's between two lengths.
 // `lengths` is as in an Amount. `subject` is for the next phrase. `terms` are those that it uses,
-// as positions among the key's definitions. `may_mean_all` is as in a Stated, and comes from those.
+// as positions among the key's definitions.
 pub data Meaning {
   statement: Statement,
   listed: Values,
@@ -23,7 +23,6 @@ pub data Meaning {
   is_negated: Bool,
   subject: Subject,
   terms: List<Size> = [],
-  may_mean_all: Bool = false,
 }
 
 pub type Outcome = recognized(Meaning) | ambiguous(List<TraitId>) | unrecognized

@@ -2,7 +2,7 @@
 //
 // Semicolons and full stops divide it into clauses, and commas divide those into phrases. What's in
 // brackets is a remark, which never states anything.
-part alternatives, doubts, otherwise
+part alternatives, doubts, joining, otherwise
 
 import ./amounts
 import ./months
@@ -71,22 +71,6 @@ data Piece {
   is_attached: Bool = false,
 } where words.size > 0
 
-// `texts` are the words of its last phrase, without an "and" before them. If that uses a term,
-// `meant` are those of the term's meaning. `first_word` is its clause's.
-data Found {
-  stated: Stated,
-  clause: Int,
-  first_word: Text,
-  texts: List<Text>,
-  meant: List<Text>,
-  listed: Values,
-  lengths: List<Value?>,
-  is_negated: Bool,
-  may_be_of_a_part: Bool,
-  // It may mean all of its values even if an "or" follows, unlike one that has just commas.
-  has_and: Bool = false,
-}
-
 type Reader {
   terms: [Definition],
   found: List<Found> = [],
@@ -133,7 +117,7 @@ fn Reader.finish(self, traits: [Trait]) -> Reading {
   var reading = Reading {}
   unclear = starts_in_unclear_lists(@items, traits)
   for found in @found {
-    (start, end) = (found.stated.start, found.stated.end)
+    (start, end) = (found.start, found.end)
     if found.may_be_of_a_part {
       reading.prose.push(Prose { reason: :height_of_a_part, start, end })
     } else if @is_doubtful(found, traits) {
@@ -141,7 +125,13 @@ fn Reader.finish(self, traits: [Trait]) -> Reading {
     } else if unclear.any(at => start <= at < end) {
       reading.prose.push(Prose { reason: :in_unclear_list, start, end })
     } else {
-      reading.stated.push(found.stated)
+      reading.stated.push(Stated {
+        statement: found.statement,
+        start,
+        end,
+        terms: found.terms,
+        may_mean_all: found.may_mean_all(@terms),
+      })
     }
   }
 
@@ -321,101 +311,25 @@ fn Reader.begins_with_phrase(self, piece: Piece, take subject: Subject, traits: 
   false
 }
 
-// Adds the statement, or joins it to those before in a list such as "white, pink or red". Returns
-// false if it isn't plain how they go together.
+// Adds what the piece states. Returns false if the rest of its clause leaves that unclear.
 fn Reader.accept(edit self, piece: Piece, meaning: Meaning, traits: [Trait]) -> Bool {
-  (texts, stated_trait) = (piece.texts(), traits[meaning.statement.trait_id])
-  meant: List<Text> = if meaning.terms.last() is some(term) { @terms[term].meant } else { [] }
+  next = @found_in(piece, meaning, traits)
+  if @may_be_a_width(piece, meaning, traits) or not @can_join(piece, next) { return false }
 
-  // In "leaves 1 cm, 2 cm or 3 cm wide", the first isn't a length.
-  if meaning.terms.is_empty()
-      and @clauses_with_width.has(piece.clause)
-      and phrase.may_be_crosswise(texts, stated_trait, traits) {
-    return false
-  }
-
-  var next = Found {
-    stated: Stated {
-      statement: meaning.statement,
-      start: piece.start(),
-      end: piece.end(),
-      terms: meaning.terms,
-    },
-    has_and: meaning.may_mean_all,
-    clause: piece.clause,
-    first_word: @lead.word,
-    texts: texts[if texts is ["and", _, ..] { 1 } else { 0 }..],
-    meant,
-    listed: meaning.listed,
-    lengths: meaning.lengths,
-    is_negated: meaning.is_negated,
-    may_be_of_a_part: @has_named_part and phrase.assumes_whole_height(texts + meant, stated_trait),
-  }
-
-  var follows_state = false
-  if @found.last() is some(last) and next.may_continue(last) {
-    if last.is_negated { return false }
-    follows_state = stated_trait.kind is :states(_)
-  } else if texts[0] == "or" and not @is_term(piece.words) {
-    return false
-  }
-
-  // An "or" makes a list even of phrases that overlap, as in "2-5 cm, 5-8 cm or over 20 cm". Months
-  // need none, as in "May to July, July to September".
-  is_list = stated_trait.kind is :months
-    or has_alternative(texts, stated_trait.kind)
-    or has_alternative(next.meant, stated_trait.kind)
-  while @found.last() is some(last)
-      and next.may_continue(last)
-      and (is_list or not last.listed.overlaps(next.listed)) {
-    next.join_to(last)
-    _ = @found.pop()
-  }
-
-  // The "or" in "2 m, or 3 m" joins two lengths, though they're in different phrases.
-  if is_list and not next.is_negated {
-    edit statement = next.stated.statement
-    statement.allowed = amounts.with_between(statement.allowed, next.lengths)
-  }
-
-  // Only a written "or" shows a volunteer that these are alternatives, and not one in a term's
-  // meaning.
-  is_joined = next.stated.start < piece.start()
-  if is_joined or follows_state {
-    next.has_and = next.has_and or vocabulary.is_joint(texts[0])
-    next.stated.may_mean_all = not texts.has("or")
-  }
-
-  if next.has_and { next.stated.may_mean_all = true }
   trait_id = meaning.statement.trait_id
+  @join(next, piece, meaning.subject, traits[trait_id].kind)
+  is_joined = @found[@found.size - 1].start < piece.start()
   @items.push(Item { ..piece.item(), trait_id, subject: meaning.subject, is_joined })
-
-  @found.push(next)
   @move_past(piece, meaning.subject, traits)
   if meaning.subject is :part(part) { @lead = @lead.after(part, traits) }
   true
 }
 
-fn Found.may_continue(self, last: Found) -> Bool {
-  last.clause == @clause
-    and last.stated.statement.trait_id == @stated.statement.trait_id
-    and not @is_negated
-}
-
-fn Found.join_to(edit self, last: Found) {
-  @stated.statement.allowed = last.stated.statement.allowed.union(@stated.statement.allowed)
-  @stated.start = last.stated.start
-  @stated.terms = last.stated.terms + @stated.terms
-  @listed = last.listed.union(@listed)
-  @lengths = last.lengths + @lengths
-  @may_be_of_a_part = @may_be_of_a_part or last.may_be_of_a_part
-  @has_and = @has_and or last.has_and
-}
-
-// The "or" in "5 cm or more" doesn't bring in an alternative.
-fn has_alternative(texts: [Text], kind: Kind) -> Bool {
-  at = texts.find("or") else return false
-  at == 0 or kind is not :measured(_) or texts[at..].any(word => words.is_number(word))
+// In "leaves 1 cm, 2 cm or 3 cm wide", the first isn't a length.
+fn Reader.may_be_a_width(self, piece: Piece, meaning: Meaning, traits: [Trait]) -> Bool {
+  meaning.terms.is_empty()
+    and @clauses_with_width.has(piece.clause)
+    and phrase.may_be_crosswise(piece.texts(), traits[meaning.statement.trait_id], traits)
 }
 
 // A clause is still about leaves after "glossy" or "Leaves glossy", but anything longer may have

@@ -81,7 +81,7 @@ pub fn wording(statement: Statement, flora: Species, terms: [Definition]) -> Tex
   if reading.read(plain, flora.traits).statements() != [statement] { return none }
 
   known = terms.first_where(
-    candidate => candidate.meaning.statement == statement and not candidate.meaning.may_mean_all
+    candidate => candidate.meaning.statement == statement and not candidate.may_mean_all
   )
   text = if known is some(found) { words.tidy(found.term.words) } else { plain }
   if reading.refers_above(text) { return none }

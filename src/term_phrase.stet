@@ -9,8 +9,19 @@ import ./vocabulary
 import ./words { Word }
 
 // A term that can be used. `words` are its own, and `meant` are those of its meaning's last phrase.
-pub data Definition { term: Term, words: List<Text>, meant: List<Text>, meaning: Meaning }
-  where words.size > 0
+// `may_mean_all` is what the reading of its meaning found, as for "Flowers white and pink".
+pub data Definition {
+  term: Term,
+  words: List<Text>,
+  meant: List<Text>,
+  meaning: Meaning,
+  may_mean_all: Bool,
+} where words.size > 0
+
+// Does any of the terms at these positions join values without an "or"?
+pub fn may_mean_all(used: [Size], terms: [Definition]) -> Bool {
+  used.any(term => terms[term].may_mean_all)
+}
 
 // Could these unrecognized words speak of the term, as "rarely in pairs" does? `first_word` is that
 // of the clause that they'd take back.
@@ -121,7 +132,7 @@ fn read_denial(written: [Word], traits: [Trait], lead: Lead, terms: [Definition]
   at = try written.first_items(2).find_where(word => vocabulary.is_not(word.text))
   rest = copy written[..at] + written[at + 1..]
   denied = try read_list(rest, traits, lead, terms, follows_denial: at == 0)
-  if denied.may_mean_all { return none }
+  if may_mean_all(denied.terms, terms) { return none }
 
   statement = denied.statement
   allowed = traits[statement.trait_id].other_than(statement.allowed)
@@ -192,13 +203,5 @@ fn read_list(
   }
 
   statement = Statement { trait_id, allowed: amounts.with_between(allowed, lengths) }
-  Meaning {
-    statement,
-    listed,
-    lengths,
-    is_negated: false,
-    subject: last.subject,
-    terms: used,
-    may_mean_all: used.any(term => terms[term].meaning.may_mean_all),
-  }
+  Meaning { statement, listed, lengths, is_negated: false, subject: last.subject, terms: used }
 }

@@ -133,8 +133,8 @@ fn define(
       is_negated: false,
       subject,
       terms: [position],
-      may_mean_all,
     },
+    may_mean_all,
   }
 }
 
