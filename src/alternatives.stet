@@ -5,41 +5,55 @@
 // goes back from its "or" to the start of its clause, or to where another part is named.
 part of reading
 
-// One phrase, recognized or not. `start` is a byte offset in the description.
+// A view of one phrase, recognized or not. `start` is a byte offset in the description.
 data Item {
   texts: List<Text>,
   start: Size,
   clause: Int,
   is_attached: Bool,
-  // These are for one that's recognized, and `subject` is as in its Meaning.
-  trait_id: TraitId? = none,
+  // These are for one that's recognized. `found` is its statement's position among the reader's.
+  found: Size? = none,
   subject: Subject = :unstated,
-  // It's read as an alternative to the phrase before it.
-  is_joined: Bool = false,
+  link: Link = :apart,
 } where texts.size > 0
 
 fn Piece.item(self) -> Item {
   Item { texts: @texts(), start: @start(), clause: @clause, is_attached: @is_attached }
 }
 
+// Returns every phrase but the remarks, in the order that they were written.
+fn Reader.items(self) -> List<Item> {
+  var items = @unread.filter_map(((piece, _)) => if piece.is_remark { none } else { piece.item() })
+  for at, found in @found {
+    for one in found.phrases {
+      items.push(Item { ..one.piece.item(), found: at, subject: one.subject, link: one.link })
+    }
+  }
+
+  items.sort_by(item => item.start)
+  items
+}
+
 // The items so far that are about one part of the plant.
 data Run {
   // Naming any of these again doesn't end it.
   words: List<Text>,
-  // Where its recognized items start, apart from those already found to be in an unclear list.
-  starts: List<Size> = [],
+  // The positions of its statements, apart from those already known to be in an unclear list.
+  found: List<Size> = [],
   has_unrecognized: Bool = false,
   has_comma: Bool = false,
   // It has alternatives with just a comma between them, as in "white, pink", so more may follow.
   is_open: Bool = false,
 }
 
-// Returns where each recognized item starts that may be in a list with an unrecognized one.
-fn starts_in_unclear_lists(items: [Item], traits: [Trait]) -> List<Size> {
-  if items.all(item => item.trait_id is not none) { return [] }
-  if not items.any(item => item.is_joined or item.has_alternative()) { return [] }
+// Returns the positions of the statements that may be in a list with an unrecognized item.
+fn Reader.in_unclear_lists(self, traits: [Trait]) -> List<Size> {
+  if @found.is_empty() or @unread.all(((piece, _)) => piece.is_remark) { return [] }
 
-  var found = List<Size>(), run = Run { words: [] }
+  items = @items()
+  if not items.any(item => item.link is :joined or item.has_listing_or()) { return [] }
+
+  var unclear = List<Size>(), run = Run { words: [] }
   for at, item in items {
     parts = item.parts(traits)
     if at == 0 or items[at - 1].clause != item.clause {
@@ -51,31 +65,32 @@ fn starts_in_unclear_lists(items: [Item], traits: [Trait]) -> List<Size> {
       run.has_comma = true
     }
 
-    run.add(item, traits)
-    is_in_list = run.is_open or (run.has_comma and item.has_alternative())
-    if is_in_list and run.has_unrecognized { found += replace(edit run.starts, []) }
+    run.add(item, @found, traits)
+    is_in_list = run.is_open or (run.has_comma and item.has_listing_or())
+    if is_in_list and run.has_unrecognized { unclear += replace(edit run.found, []) }
   }
 
-  found
+  unclear
 }
 
-fn Run.add(edit self, item: Item, traits: [Trait]) {
+fn Run.add(edit self, item: Item, statements: [Found], traits: [Trait]) {
   @words += item.texts
-  trait_id = item.trait_id else {
+  at = item.found else {
     @has_unrecognized = true
     return
   }
 
-  @words += traits[trait_id].words
-  @starts.push(item.start)
-  if item.is_joined { @is_open = not item.hangs_on() and not item.texts.has("or") }
+  @words += traits[statements[at].statement.trait_id].words
+  @found.push(at)
+  if item.link is :joined { @is_open = not item.hangs_on() and not item.texts.has("or") }
 }
 
 // Does it go on from the phrase before, and so not look like the next item of a list?
 fn Item.hangs_on(self) -> Bool { @is_attached or @texts[0] is "and" | "either" }
 
-// The "or" in "5 cm or more" or in "more or less hairy" doesn't bring in an alternative.
-fn Item.has_alternative(self) -> Bool {
+// Has it an "or", other than the one in "5 cm or more" or "more or less hairy"? Unlike
+// `makes_list`, this can't go by the kind of trait, since the item may not be recognized.
+fn Item.has_listing_or(self) -> Bool {
   for at, word in @texts {
     if word != "or" { continue }
 
@@ -97,7 +112,7 @@ fn Item.parts(self, traits: [Trait]) -> List<Text> {
   own = @texts[if @hangs_on() { 1 } else { 0 }..].filter(word => not vocabulary.is_article(word))
   if own.size < 2 { return [] }
   if own[0] == "plant" { return ["plant"] }
-  if @trait_id is not none {
+  if @found is not none {
     return if @subject is :part(part) { part } else { [] }
   }
 
@@ -124,6 +139,6 @@ fn Item.may_share_part(self, parts: [Text], before: Item, traits: [Trait]) -> Bo
   parts.has(@texts[@texts.size - 1])
     and not parts.has(@texts[0])
     and not vocabulary.is_joint(@texts[0])
-    and before.trait_id is none
+    and before.found is none
     and before.parts(traits).is_empty()
 }

@@ -73,10 +73,9 @@ data Piece {
 
 type Reader {
   terms: [Definition],
+  // Each piece that's been read is either a phrase of one of these statements, or else unread.
   found: List<Found> = [],
   unread: List<(Piece, Reason)> = [],
-  // Every phrase, in order.
-  items: List<Item> = [],
   subject: Subject = :unstated,
   lead: Lead = Lead {},
   // The clause has named a part other than the stems.
@@ -115,14 +114,14 @@ pub fn read(text: Str, traits: [Trait], terms: [Definition] = []) -> Reading {
 
 fn Reader.finish(self, traits: [Trait]) -> Reading {
   var reading = Reading {}
-  unclear = starts_in_unclear_lists(@items, traits)
-  for found in @found {
+  unclear = @in_unclear_lists(traits)
+  for at, found in @found {
     (start, end) = (found.start, found.end)
     if found.may_be_of_a_part {
       reading.prose.push(Prose { reason: :height_of_a_part, start, end })
     } else if @is_doubtful(found, traits) {
       reading.prose.push(Prose { reason: :qualified, start, end })
-    } else if unclear.any(at => start <= at < end) {
+    } else if unclear.has(at) {
       reading.prose.push(Prose { reason: :in_unclear_list, start, end })
     } else {
       reading.stated.push(Stated {
@@ -227,7 +226,6 @@ fn Reader.add(edit self, take piece: Piece, traits: [Trait]) {
   }
 
   @unread.push((rest, reason))
-  @items.push(rest.item())
   @move_past(rest, subject_after_prose(texts, traits, @subject), traits)
 
   // "Hairy on the underside" is still about the leaves.
@@ -316,10 +314,7 @@ fn Reader.accept(edit self, piece: Piece, meaning: Meaning, traits: [Trait]) -> 
   next = @found_in(piece, meaning, traits)
   if @may_be_a_width(piece, meaning, traits) or not @can_join(piece, next) { return false }
 
-  trait_id = meaning.statement.trait_id
-  @join(next, piece, meaning.subject, traits[trait_id].kind)
-  is_joined = @found[@found.size - 1].start < piece.start()
-  @items.push(Item { ..piece.item(), trait_id, subject: meaning.subject, is_joined })
+  @join(next, piece, meaning.subject, traits[meaning.statement.trait_id].kind)
   @move_past(piece, meaning.subject, traits)
   if meaning.subject is :part(part) { @lead = @lead.after(part, traits) }
   true
