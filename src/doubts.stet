@@ -3,9 +3,61 @@ part of reading
 
 fn Reader.is_doubtful(self, found: Found, traits: [Trait]) -> Bool {
   @unread.any(((piece, _)) => {
-    may_qualify(piece, found, @goes_on(piece, found, traits), traits, @terms)
-      and not restates_term(piece, found, traits, @terms)
+    aside = @aside(piece, found, traits)
+    aside.may_qualify() and not aside.restates_term()
   }) or @found.any(other => may_share_words(other, found, traits, @terms))
+}
+
+// Some unread words, beside a statement that they may take back.
+type Aside {
+  piece: read Piece,
+  texts: List<Text>,
+  found: read Found,
+  // The words come straight after the statement, and name no other part of the plant.
+  goes_on: Bool,
+  traits: [Trait],
+  terms: [Definition],
+}
+
+// Could the words allow something that the statement doesn't? Each example follows a statement such
+// as "Flowers white", "Thorns" or "Petals 5".
+fn Aside.may_qualify(self) -> Bool {
+  if @sets_condition() { return true }  // "unless young"
+  if not @is_near() { return false }
+
+  @only_hedges()  // "but not always"
+    or @may_list_other_traits()  // "leaves opposite or stems hollow"
+    or @may_name_term()          // "lower leaves in pairs"
+    or @may_make_exception()     // "rarely lots"
+    or @may_give_other_value()   // "six in gardens"
+    or @may_list_bare_trait()    // "spines or prickles"
+    or @may_widen_number()       // "and up"
+}
+
+fn Reader.aside(self, piece: Piece, found: Found, traits: [Trait]) -> Aside {
+  texts = piece.texts()
+  goes_on = @comes_next(piece, found) and not names_other_part(texts, found, traits, @terms)
+  Aside { piece, texts, found, goes_on, traits, terms: @terms }
+}
+
+// Is there nothing but remarks between the statement and the piece?
+fn Reader.comes_next(self, piece: Piece, found: Found) -> Bool {
+  (from, to) = (found.start, piece.start())
+  from <= to
+    and not @found.any(other => from < other.start < to)
+    and not @unread.any(((other, _)) => not other.is_remark and from < other.start() < to)
+}
+
+fn names_other_part(texts: [Text], found: Found, traits: [Trait], terms: [Definition]) -> Bool {
+  // A term such as "Stems prickly" may name another part than its trait does.
+  own_words = traits[found.statement.trait_id].words
+    + found.terms.flat_map(term => terms[term].words)
+    + mentioned_terms(texts, found, traits, terms).flat_map(known => known.words)
+
+  // "Filled with pith" is still about the stems.
+  texts[..texts.find("with") else texts.size].any(
+    word => vocabulary.is_basic_part(word) and not own_words.has(word)
+  )
 }
 
 // Returns the terms for the statement's trait that these unread words may speak of.
@@ -21,115 +73,93 @@ fn mentioned_terms(
   })
 }
 
-// Is this a remark that only says the statement again, in terms or out of them, as in "Leaves in
-// pairs (opposite)" or "Leaves alternate (not in pairs)"?
-fn restates_term(piece: Piece, found: Found, traits: [Trait], terms: [Definition]) -> Bool {
-  if not piece.is_remark or terms.is_empty() { return false }
+fn Aside.stated_trait(self) -> read Trait { @traits[@found.statement.trait_id] }
 
-  stated = found.statement
-  subject: Subject = :part(phrase.part_words(traits[stated.trait_id]))
-  outcome = term_phrase.read(piece.words, traits, subject, Lead { word: found.first_word }, terms)
-  :recognized(remark) = outcome else return false
-  said = remark.statement.allowed
-  difference = if remark.is_negated {
-    stated.allowed.without(said)
-  } else {
-    said.without(stated.allowed)
-  }
+fn Aside.is_in_same_clause(self) -> Bool { @piece.clause == @found.clause }
 
-  (found.has_terms() or not remark.terms.is_empty())
-    and remark.statement.trait_id == stated.trait_id
-    and difference.is_empty()
+// A condition or an "or" may be about any of the description, however far away it is.
+fn Aside.sets_condition(self) -> Bool {
+  @texts[0] is "or" | "unless" | "except"
+    or (@texts[0] is "if" | "when" | "otherwise" | "else" and not @piece.is_remark)
 }
 
-fn Found.has_terms(self) -> Bool { not @terms.is_empty() }
+// Words in another clause matter only if they go on from the statement, or have a hedge.
+fn Aside.is_near(self) -> Bool {
+  @is_in_same_clause() or @goes_on or @texts.any(word => vocabulary.is_hedge(word))
+}
+
+// In "Flowers white (usually)", there's nothing else for the words to be about.
+fn Aside.only_hedges(self) -> Bool {
+  @texts.all(word => vocabulary.says_how_often(word) or vocabulary.is_denial(word) or word == "but")
+}
+
+// In "stems hollow, leaves opposite or flowers white", any one of the three will do.
+fn Aside.may_list_other_traits(self) -> Bool {
+  if not @is_in_same_clause() or @piece.start() < @found.start { return false }
+  if @piece.is_remark or @piece.is_attached { return false }
+
+  for at, word in @texts {
+    if word == "or"
+        and topic(@piece.words[..at], @found.first_word, @traits, @terms) is some(before)
+        and topic(@piece.words[at + 1..], @found.first_word, @traits, @terms) is some(after)
+        and before != after {
+      return true
+    }
+  }
+
+  false
+}
+
+// Returns the words of the trait that these words state, or else the part that they name.
+fn topic(written: [Word], first_word: Str, traits: [Trait], terms: [Definition]) -> List<Text>? {
+  lead = Lead { word: first_word }
+  if term_phrase.read(written, traits, :unstated, lead, terms) is :recognized(meaning) {
+    return traits[meaning.statement.trait_id].words
+  }
+
+  texts = written.map(word => word.text)
+  if terms.first_where(known => known.is_mentioned(texts, first_word, traits)) is some(known) {
+    return traits[known.meaning.statement.trait_id].words[..1]
+  }
+
+  named = try written.first_where(
+    word => vocabulary.is_basic_part(word.text) or traits.any(known => known.words[0] == word.text)
+  )
+  [named.text]
+}
 
 // Could the words bring in a term that the statement doesn't allow, or cast doubt on one that it
 // does?
-fn may_name_term(piece: Piece, found: Found, traits: [Trait], terms: [Definition]) -> Bool {
-  texts = piece.texts()
-  mentioned_terms(texts, found, traits, terms).any(known => {
+fn Aside.may_name_term(self) -> Bool {
+  mentioned_terms(@texts, @found, @traits, @terms).any(known => {
     // "Vine (a climber on other plants)" is still a vine.
-    not piece.is_remark
-      or texts.any(word => vocabulary.is_hedge(word) or vocabulary.is_denial(word) or word == "or")
-      or not known.meaning.statement.allowed.without(found.statement.allowed).is_empty()
+    not @piece.is_remark
+      or @texts.any(word => vocabulary.is_hedge(word) or vocabulary.is_denial(word) or word == "or")
+      or not known.meaning.statement.allowed.without(@found.statement.allowed).is_empty()
   })
 }
 
-// Do these unread words come straight after the statement, and name no other part of the plant?
-fn Reader.goes_on(self, piece: Piece, found: Found, traits: [Trait]) -> Bool {
-  (from, to) = (found.start, piece.start())
-  if to < from
-      or @found.any(other => from < other.start < to)
-      or @unread.any(((other, _)) => not other.is_remark and from < other.start() < to) {
-    return false
-  }
+// Could the words go on to a value that the editor has no word for, as in "Petals 5, rarely lots"?
+fn Aside.may_make_exception(self) -> Bool {
+  if not @goes_on { return false }
 
-  // A term such as "Stems prickly" may name another part than its trait does.
-  texts = piece.texts()
-  own_words = traits[found.statement.trait_id].words
-    + found.terms.flat_map(term => @terms[term].words)
-    + mentioned_terms(texts, found, traits, @terms).flat_map(known => known.words)
+  is_marked = @texts.any(word => vocabulary.marks_exception(word))
+  :states(states) = @stated_trait().kind else return is_marked
 
-  // "Filled with pith" is still about the stems.
-  not texts[..texts.find("with") else texts.size].any(
-    word => vocabulary.is_basic_part(word) and not own_words.has(word)
-  )
+  // Only a record such as "not hollow" allows a state that no cell names.
+  (is_marked or @texts.has("or")) and states.any(state => state.is_ever_denied)
 }
 
-// Could these unread words allow something that the statement doesn't?
-fn may_qualify(
-  piece: Piece,
-  found: Found,
-  goes_on: Bool,
-  traits: [Trait],
-  terms: [Definition],
-) -> Bool {
-  texts = piece.texts()
-  is_condition = texts[0] is "if" | "when" | "otherwise" | "else" and not piece.is_remark
-  if is_condition or texts[0] is "or" | "unless" | "except" { return true }
-  if piece.clause != found.clause
-      and not goes_on
-      and not texts.any(word => vocabulary.is_hedge(word)) {
-    return false
-  }
-
-  if texts.all(
-    word => vocabulary.says_how_often(word) or vocabulary.is_denial(word) or word == "but"
-  ) {
-    return true
-  }
-
-  if piece.clause == found.clause and may_list_other_traits(piece, found, traits, terms) {
-    return true
-  }
-
-  if may_name_term(piece, found, traits, terms) { return true }
-
-  stated_trait = traits[found.statement.trait_id]
-  is_exception = goes_on and texts.any(word => vocabulary.marks_exception(word))
-  match stated_trait.kind {
-    // Only a record such as "not hollow" allows a state that no cell names.
-    :states(states) => {
-      states.any(state => may_name(texts, state))
-        or ((is_exception or (goes_on and texts.has("or")))
-          and states.any(state => state.is_ever_denied))
-    }
-    _ if is_exception => true
+// Do the words have what looks like a value of the statement's trait, as "turning pink" does?
+fn Aside.may_give_other_value(self) -> Bool {
+  stated = @stated_trait()
+  match stated.kind {
+    :states(states) => states.any(state => may_name(@texts, state))
     :months =>
-      texts.any(word => months.named(word) is not none or (goes_on and is_time_of_year(word)))
-    :presence => {
-      texts.any(word => vocabulary.is_verdict(word) or means_without(word, stated_trait))
-        or may_end_list(piece, found, traits)
-        or (piece.clause == found.clause
-          and not piece.is_remark
-          and is_bare(found.texts + found.meant))
-    }
-    :measured(_) => {
-      texts.split_where(word => word is "and" | "with").any(part => may_measure(part, stated_trait))
-        or may_follow_number(texts[texts.size - 1])
-        or begins_by_widening(texts, stated_trait)
-    }
+      @texts.any(word => months.named(word) is not none or (@goes_on and is_time_of_year(word)))
+    :presence => @texts.any(word => vocabulary.is_verdict(word) or means_without(word, stated))
+    :measured(_) =>
+      @texts.split_where(word => word is "and" | "with").any(part => may_measure(part, stated))
   }
 }
 
@@ -170,76 +200,77 @@ fn means_without(word: Str, had: Trait) -> Bool {
   word == "unarmed" or (word.strip_suffix("less") is some(lacked) and had.words.has(Text(lacked)))
 }
 
-// Could the word end a phrase that widens a number, as in "5 cm and up" or "5, sometimes absent"?
-fn may_follow_number(word: Str) -> Bool {
-  word is "up" | "upward" | "least" | "most" | "min" | "minimum" | "max" | "maximum"
-    or word is "about" | "approx" | "approximately" | "roughly"
-    or vocabulary.is_absence(word)
-}
+// Could a yes-or-no trait be one item of a list that these words deny, or make alternatives of?
+fn Aside.may_list_bare_trait(self) -> Bool {
+  if @stated_trait().kind is not :presence { return false }
 
-// Do the words begin as they do after the number in "18 cm and up long"? Those in "and up to 2 cm
-// wide" have a number of their own, and "and wider below" is about another dimension.
-fn begins_by_widening(texts: [Text], measured: Trait) -> Bool {
-  is_widening = match texts {
-    ["at", "least" | "most", ..] => true
-    ["and", "up" | "upward" | "onward" | "beyond" | "down" | "downward", ..] => true
-    ["and", word, ..] =>
-      amounts.is_comparison(word) and not phrase.names_other_dimension([word], measured)
-    else => false
-  }
+  own = @found.texts + @found.meant
+  if @is_in_same_clause() and not @piece.is_remark and is_bare(own) { return true }
 
-  is_widening
-    and not (texts[2..].first_where(word => word is not "to" | "than") is some(next)
-      and words.is_number(next))
-}
-
-// In "with thorns, spines or prickles", the unread words make the thorns one of three alternatives.
-fn may_end_list(piece: Piece, found: Found, traits: [Trait]) -> Bool {
-  texts = piece.texts()
-  piece.start() > found.start
-    and texts.has("or")
-    and not (found.texts + found.meant).any(word => vocabulary.is_verdict(word))
-    and not traits.any(other => other.kind is not :presence and texts.has(other.words[0]))
-}
-
-// In "stems hollow, leaves opposite or flowers white", any one of the three will do.
-fn may_list_other_traits(piece: Piece, found: Found, traits: [Trait], terms: [Definition]) -> Bool {
-  if piece.is_remark or piece.is_attached or piece.start() < found.start { return false }
-
-  for at, word in piece.words {
-    if word.text == "or"
-        and topic(piece.words[..at], found.first_word, traits, terms) is some(before)
-        and topic(piece.words[at + 1..], found.first_word, traits, terms) is some(after)
-        and before != after {
-      return true
-    }
-  }
-
-  false
-}
-
-// Returns the words of the trait that these words state, or else the part that they name.
-fn topic(written: [Word], first_word: Str, traits: [Trait], terms: [Definition]) -> List<Text>? {
-  lead = Lead { word: first_word }
-  if term_phrase.read(written, traits, :unstated, lead, terms) is :recognized(meaning) {
-    return traits[meaning.statement.trait_id].words
-  }
-
-  texts = written.map(word => word.text)
-  if terms.first_where(known => known.is_mentioned(texts, first_word, traits)) is some(known) {
-    return traits[known.meaning.statement.trait_id].words[..1]
-  }
-
-  named = try written.first_where(
-    word => vocabulary.is_basic_part(word.text) or traits.any(known => known.words[0] == word.text)
-  )
-  [named.text]
+  // In "with thorns, spines or prickles", the thorns are one of three alternatives.
+  @piece.start() > @found.start
+    and @texts.has("or")
+    and not own.any(word => vocabulary.is_verdict(word))
+    and not @traits.any(other => other.kind is not :presence and @texts.has(other.words[0]))
 }
 
 // A bare "thorns" may be part of a list that other words deny, as in "lacks hairs, thorns and sap".
 fn is_bare(texts: [Text]) -> Bool {
   not texts.any(word => vocabulary.is_verdict(word) or word is "with" | "has" | "have")
 }
+
+// Could the words make a number just a limit or a guess, as in "18 cm and up" or "5 (approx)"?
+fn Aside.may_widen_number(self) -> Bool {
+  if @stated_trait().kind is not :measured(_) { return false }
+  if widens(@texts[@texts.size - 1], :last) { return true }
+
+  // More words may follow, as in "and up long". But "and wider below" is about another dimension,
+  // and "and up to 2 cm wide" has a number of its own.
+  [first, second, ..] = @texts else return false
+  next = @texts[2..].first_where(word => word is not "to" | "than")
+  ((first == "and" and widens(second, :after_and)) or (first == "at" and widens(second, :after_at)))
+    and not phrase.names_other_dimension([second], @stated_trait())
+    and not (next is some(word) and words.is_number(word))
+}
+
+// Where a word is in its piece: at the end, or just after an "and" or an "at" that begins it.
+type Place = last | after_and | after_at
+
+table widens(word: Str, place: Place) -> Bool {
+  "up" or "upward"                         | :last or :after_and => true
+  "least" or "most"                        | :last or :after_at  => true
+  "onward" or "beyond" or "down" or "downward" | :after_and      => true
+  "min" or "minimum" or "max" or "maximum" | :last               => true
+  "about" or "approx" or "approximately" or "roughly" | :last    => true
+  // "5, sometimes absent" goes down to none.
+  _                                        | :last               => vocabulary.is_absence(word)
+  _                                        | :after_and          => amounts.is_comparison(word)
+  _                                        | :after_at           => false
+}
+
+// Is this a remark that only says the statement again, in terms or out of them, as in "Leaves in
+// pairs (opposite)" or "Leaves alternate (not in pairs)"?
+fn Aside.restates_term(self) -> Bool {
+  if not @piece.is_remark or @terms.is_empty() { return false }
+
+  stated = @found.statement
+  subject: Subject = :part(phrase.part_words(@stated_trait()))
+  lead = Lead { word: @found.first_word }
+  :recognized(remark) =
+    term_phrase.read(@piece.words, @traits, subject, lead, @terms) else return false
+  said = remark.statement.allowed
+  difference = if remark.is_negated {
+    stated.allowed.without(said)
+  } else {
+    said.without(stated.allowed)
+  }
+
+  (@found.has_terms() or not remark.terms.is_empty())
+    and remark.statement.trait_id == stated.trait_id
+    and difference.is_empty()
+}
+
+fn Found.has_terms(self) -> Bool { not @terms.is_empty() }
 
 // Does the statement allow a plant that doesn't have the thing at all?
 fn Found.allows_none(self, traits: [Trait]) -> Bool {

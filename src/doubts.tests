@@ -1,6 +1,7 @@
 // Tries descriptions that state something and then allow something else, in words that the editor
 // may not know. Both plants fit, so both have to stay listed.
-import ./samples { listed_in }
+import ./samples { flora, listed_in, volunteer_terms }
+import ./terms { Glossary }
 
 // The statement fits the usual cell, and each of the alternatives fits the other.
 table Case | heading: Str       | usual: Str | other: Str   | statement: Str     | alternatives: Str {
@@ -63,4 +64,37 @@ test "a word that no record could have takes back no state" {
     Case.state.file(),
     "Flowers white{each(", sometimes scented", "; single or double")}",
   ) == ["A"]
+}
+
+// Returns which of the reasons in `may_qualify` hold for the first statement and the first unread
+// words.
+fn reasons(text: Str) -> List<Str> {
+  glossary = Glossary.new(volunteer_terms, flora.traits)
+  reader = Reader.new(text, flora.traits, glossary.definitions)
+  aside = reader.aside(reader.unread[0].0, reader.found[0], flora.traits)
+  holding = [
+    ("condition", aside.sets_condition()),
+    ("hedges", aside.only_hedges()),
+    ("other traits", aside.may_list_other_traits()),
+    ("term", aside.may_name_term()),
+    ("exception", aside.may_make_exception()),
+    ("other value", aside.may_give_other_value()),
+    ("bare trait", aside.may_list_bare_trait()),
+    ("widening", aside.may_widen_number()),
+  ].filter_map(((name, holds)) => if holds { name } else { none })
+
+  expect aside.may_qualify() == not holding.is_empty()
+  holding
+}
+
+test "each reason is enough by itself to take a statement back" {
+  expect reasons("Flowers white; unless young") == ["condition"]
+  expect reasons("Flowers white, but not always") == ["hedges"]
+  expect reasons("Flowers white, leaves opposite or stems hollow") == ["other traits"]
+  expect reasons("Leaves alternate, lower leaves in pairs") == ["term"]
+  expect reasons("Petals 5, rarely lots") == ["exception"]
+  expect reasons("Petals 5, six in gardens") == ["other value"]
+  expect reasons("With thorns, spines or prickles") == ["bare trait"]
+  expect reasons("Petals 5 and up") == ["widening"]
+  expect reasons("Petals 5, glossy") == []
 }
