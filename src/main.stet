@@ -15,6 +15,7 @@ import ./printing
 import ./rescue { Rescue }
 import ./species { Species }
 import ./species_file
+import ./unsaved { Rescued, Unsaved }
 import ./view
 import ./words
 
@@ -41,9 +42,8 @@ type Session {
   app: App,
   file: Frozen<KeyFile>,
   rescue_file: Frozen<Rescue>,
-  // This is empty unless the last save failed, and `rescue_report` then says how the rescue went.
-  save_error: Text = "",
-  rescue_report: Text = "",
+  // This is none unless the last save failed.
+  unsaved: Unsaved? = none,
 }
 
 fn load_species(path: Path) -> Species {
@@ -64,7 +64,7 @@ fn load_key(path: Path) -> KeyFile {
   }
 }
 
-fn Session.is_saved(self) -> Bool { @save_error.is_empty() and @file.holds(@app.draft.key) }
+fn Session.is_saved(self) -> Bool { @unsaved is none and @file.holds(@app.draft.key) }
 
 // Could another program have changed or removed the key's file since the last edit was saved?
 fn Session.may_have_lost_edits(self, path: Path) -> Bool {
@@ -75,35 +75,28 @@ fn Session.save(edit self, path: Path) {
   claim key_file.KeyFile.save returned _ or rescue.Rescue.save called
 
   var file = @file.value
-  @save_error.clear()
-  file.save(path, @app.draft.key) catch e {
-    @save_error = match e {
-      io.Error(reason) => "{reason}"
-      key_file.ChangedElsewhere(_) => "another program has changed the key's file"
-    }
-
-    @save_rescue()
-  }
-
+  failure = try_saving("the key's file", () => file.save(path, @app.draft.key))
+  @unsaved = if failure is some(why) { Unsaved { why, rescue: @save_rescue() } } else { none }
   @file = Frozen.of(file)
 }
 
-fn Session.save_rescue(edit self) {
-  var file = @rescue_file.value, failure: Text? = none
-  file.save(@app.draft.key) catch e {
-    failure = match e {
+fn Session.save_rescue(edit self) -> Rescued {
+  var file = @rescue_file.value
+  failure = try_saving(@rescue_file.name(), () => file.save(@app.draft.key))
+  @rescue_file = Frozen.of(file)
+  if failure is some(why) { :failed(why) } else { :in_file(@rescue_file.name()) }
+}
+
+// Says why a save to this file failed, unless it worked.
+fn try_saving(file_name: Str, save: fn() fails io.Error | key_file.ChangedElsewhere) -> Text? {
+  save() catch e {
+    return match e {
       io.Error(reason) => "{reason}"
-      key_file.ChangedElsewhere(_) => "another program has changed {file.name()}"
+      key_file.ChangedElsewhere(_) => "another program has changed {file_name}"
     }
   }
 
-  @rescue_report = if failure is some(why) {
-    "The rescue failed too: {why}"
-  } else {
-    "The key is rescued in {file.name()}"
-  }
-
-  @rescue_file = Frozen.of(file)
+  none
 }
 
 // Runs the editor until the user quits, saving as the key changes.
@@ -119,7 +112,7 @@ fn edit_key(take flora: Species, take file: KeyFile, path: Path) -> ui.Ending {
       edit session,
       ui.Options { uses_mouse: false },
       (edit next, edit provider) => with ui.View = edit provider {
-        view.show(edit next.app, next.save_error, next.rescue_report)
+        view.show(edit next.app, next.unsaved)
         if not next.is_saved() and ui.every("save", save_interval) { next.save(path) }
       },
     )
@@ -131,10 +124,10 @@ fn edit_key(take flora: Species, take file: KeyFile, path: Path) -> ui.Ending {
   if received is some(signal) { Signals.exit_with_signal(signal) }
 
   if not session.is_saved() or session.may_have_lost_edits(path) { session.save(path) }
-  if not session.is_saved() {
+  if session.unsaved is some(failure) {
     Console.print(key_file.encode(session.app.draft.key))
     fail Failure {
-      message: "can't save the key, so it's printed above: {session.save_error}. {session.rescue_report}",
+      message: "can't save the key, so it's printed above: {failure.why}. {failure.rescue.report()}",
     }
   }
 

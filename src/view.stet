@@ -6,6 +6,7 @@ import ./dialogs
 import ./key
 import ./key_pane
 import ./messages { Severity }
+import ./unsaved { Unsaved }
 import ./words
 
 const muted = Style { dim: true }
@@ -13,8 +14,8 @@ const muted = Style { dim: true }
 // How many choices Page Up and Page Down move by.
 const page_of_choices = 10
 
-// `save_error` is empty unless the last save failed. `rescue_report` is shown below it.
-pub fn show(edit state: App, save_error: Str, rescue_report: Str) {
+// `unsaved` is none unless the last save failed.
+pub fn show(edit state: App, unsaved: Unsaved?) {
   ui.intercept_keys(event => {
     // A notice lasts until the next key.
     state.notice.clear()
@@ -38,13 +39,16 @@ pub fn show(edit state: App, save_error: Str, rescue_report: Str) {
 
   checks(state)
   suggestion(state)
-  status_line(state, save_error, rescue_report)
+  status_line(state, unsaved)
   dialogs.show(edit state)
 }
 
-fn status_line(state: App, save_error: Str, rescue_report: Str) {
-  if not save_error.is_empty() {
-    ui.text("Not saved: {save_error}\n{rescue_report}", style: key_pane.severity_style(:mistake))
+fn status_line(state: App, unsaved: Unsaved?) {
+  if unsaved is some(failure) {
+    ui.text(
+      "Not saved: {failure.why}\n{failure.rescue.report()}",
+      style: key_pane.severity_style(:mistake),
+    )
   }
 
   ignored = state.draft.ignored_terms().map(((term, _)) => "“{words.tidy(term.words)}”")

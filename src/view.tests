@@ -15,7 +15,7 @@ fn Screen.new(take written: Key = Key.new(), size: (Int, Int) = (80, 24)) -> Scr
 }
 
 fn Screen.frame(edit self) -> tui.Frame {
-  @session.render((edit provider) => with ui.View = edit provider { show(edit @state, "", "") })
+  @session.render((edit provider) => with ui.View = edit provider { show(edit @state, none) })
 }
 
 // Returns the text on the screen after these keys are typed.
