@@ -118,3 +118,15 @@ test "only a plain and keeps a second state inside an exception" {
   joint = each("/", ", ", " and sometimes ", " and/or ", "-and-")
   expect listed_in(colours("rarely pink{joint}white"), "Flowers yellow") == ["Barberry"]
 }
+
+test "a cell's alternatives aren't run together into one state" {
+  colours = "Name,Flower colour\nA,white {each("rarely", "but sometimes")} pink\nB,white\nC,pink\n"
+  expect listed_in(colours, "Flowers white") == ["A", "B"]
+
+  leaves = "Name,Leaf arrangement\nA,whorls of 3 or opposite\nB,whorls of 3\nC,opposite\n"
+  expect listed_in(leaves, "Leaves whorls of 3") == ["A", "B"]
+}
+
+test "a plant that's only rarely in some state is mostly in another" {
+  expect listed_in("Name,Stem\nA,rarely hollow\nB,hollow\n", "Stems not hollow") == ["A"]
+}

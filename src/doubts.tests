@@ -1,6 +1,6 @@
 // Tries descriptions that state something and then allow something else, in words that the editor
 // may not know. Both plants fit, so both have to stay listed.
-import ./samples { flora, listed_in, volunteer_terms }
+import ./samples { flora, listed, listed_in, volunteer_terms }
 import ./terms { Glossary }
 
 // The statement fits the usual cell, and each of the alternatives fits the other.
@@ -97,4 +97,35 @@ test "each reason is enough by itself to take a statement back" {
   expect reasons("With thorns, spines or prickles") == ["bare trait"]
   expect reasons("Petals 5 and up") == ["widening"]
   expect reasons("Petals 5, glossy") == []
+}
+
+test "an exception in plain words keeps the plant that it speaks of" {
+  (text, column) = each(
+    ("Petals 5, rarely six", "Petals\nA,5\nB,6"),
+    ("Petals none, 4 or 5", "Petals\nA,5\nB,0"),
+    ("Height 1 m; up to 3 m in shade", "Height (m)\nA,1\nB,3"),
+    ("Flowering May and on into autumn", "Flowering\nA,May\nB,September"),
+    ("Thorns present, rarely unarmed", "Thorns\nA,yes\nB,no"),
+    ("Flowers white; turning pink", "Flower colour\nA,white\nB,pink"),
+    ("Stems hollow, pithy or woody", "Stem\nA,hollow\nB,not hollow"),
+  )
+
+  expect listed_in("Name,{column}\n", text) == ["A", "B"]
+}
+
+test "a denial or an or that a whole list shares isn't lost for part of it" {
+  file = "Name,Thorns,Tendrils,Stem,Flower colour\nA,no,no,solid,yellow\nB,yes,yes,hollow,white\n"
+  text = each(
+    "Lacks hairs, thorns and tendrils",
+    "Without thorns and hollow stems",
+    "With thorns, tendrils or solid stems",
+    "Stems hollow, tendrils present or flowers yellow",
+  )
+
+  expect listed_in(file, text).has("A")
+}
+
+test "18 cm and up isn't just 18 cm" {
+  kept = listed("Leaves 18 cm and up long")
+  expect kept.has("Giant knotweed") and kept.has("Giant hogweed") and kept.has("Tree of heaven")
 }

@@ -2,6 +2,7 @@
 //
 // Every number is one of five rungs, which are written out by hand in each unit. The model does no
 // arithmetic on them. A specimen is at a rung, or somewhere between that and the next.
+import ./samples { hedgerow_csv, listed_in }
 import ./trial { Few, Form, Several, Trial, Wording, any_of, denial }
 
 type Rung = Int where 0 <= it <= 4
@@ -283,4 +284,28 @@ test "a count means the same, however the heading and the description name it" {
       has_unknown: false
     )
   }
+}
+
+test "the usual ways to write a count aren't taken for a denial, a length or a limit" {
+  file = "Name,Petals,Petal length (cm)\nA,4,1\nB,5,1\nC,6,1\n"
+  expect listed_in(file, each("No. of petals 5", "Petals 5 in number", "Petals - 5")) == ["B"]
+}
+
+test "the No. in a heading doesn't swallow a description's denial" {
+  expect listed_in("Name,No. of petals\nA,4\nB,5\n", "No more than 4 petals") == ["A"]
+}
+
+test "a no that may be short for number rules nothing out" {
+  expect listed_in("Name,Petals\nA,4\nB,5\n", "Petal no 4") == ["A", "B"]
+  expect listed_in("Name,Petal no\nA,4\nB,5\n", "No more than 4 petals") == ["A", "B"]
+  expect listed_in("Name,Thorns\nA,yes\nB,no\n", "Thorns: no. and so smooth") == ["A", "B"]
+}
+
+expect listed_in("Name,Leaf length (cm)\nA,4\nB,5\nC,6\n", "Leaves -5 cm") == ["A", "B"]
+
+test "two single lengths joined by or include what's between" {
+  expect listed_in(hedgerow_csv, "2 or 3 m tall") == ["Bramble", "Balsam", "Buddleia"]
+  expect listed_in(hedgerow_csv, "Under 1 or over 4 m tall") == ["Ground ivy", "Ivy"]
+  expect listed_in(hedgerow_csv.replace("2.5", "2 or 3"), "2.4-2.6 m tall")
+    == ["Bramble", "Buddleia"]
 }

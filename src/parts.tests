@@ -1,5 +1,6 @@
 // Tries what's said of one part of a plant, on files with any mix of columns for the other parts.
-import ./samples { listed_in }
+import ./messages
+import ./samples { draft_in, hedgerow_csv, listed_in }
 
 // Each is a different size on the true plant, so a measurement that's given to the wrong one
 // strikes that plant off.
@@ -141,3 +142,35 @@ test "a height is still the plant's after its stems, or after words that name no
   lead_in = each("Stems hollow", "Stems erect", "Habit shrub", "Evergreen", "Smells of garlic")
   expect listed_by_height("{lead_in}, over 1 m tall") == ["true"]
 }
+
+test "a leaf's width isn't taken for the whole plant's" {
+  file = "Name,Leaf shape,Leaf width (cm),Plant width (m)\nA,oval,2,3\nB,oval,9,1\n"
+  expect listed_in(file, "Leaves oval, 2 cm wide") == ["A"]
+}
+
+test "what's said of the flowers isn't taken for their bracts or petals" {
+  file = "Name,Flower bracts,Flower petals\nA,green,5\nB,white,4\n"
+  expect listed_in(file, each("Flowers white", "Flowers 2 or 3")) == ["A", "B"]
+}
+
+test "a measurement isn't taken for a diameter unless it says so" {
+  expect listed_in(hedgerow_csv, "Stems over 2 m")
+    == ["Ground ivy", "Ivy", "Bramble", "Balsam", "Buddleia"]
+  expect listed_in(hedgerow_csv, "Stems over 6 cm in diameter") == ["Ivy", "Buddleia"]
+  expect listed_in(hedgerow_csv, "Leaves over 15 cm") == ["Balsam", "Buddleia"]
+}
+
+test "a height that follows a part isn't the plant's, unless it says so" {
+  (text, expected): (Str, List<Text>) = each(
+    ("Flowers in spikes, 30 cm tall", ["Ground ivy", "Ivy", "Bramble", "Balsam", "Buddleia"]),
+    ("Flowers purple, 30 cm tall", ["Ground ivy", "Buddleia"]),
+    ("Flowers purple; 30 cm tall", ["Ground ivy"]),
+    ("Flowers purple, plant 30 cm tall", ["Ground ivy"]),
+    ("Stems hollow, over 3 m tall", []),
+  )
+
+  expect listed_in(hedgerow_csv, text) == expected
+}
+
+expect messages.at_choice(draft_in(hedgerow_csv, ["Flowers purple, 30 cm tall", ""]), 0)
+  .any(message => message.text.starts_with("“30 cm tall” may be the height of a part"))

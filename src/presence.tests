@@ -1,6 +1,6 @@
 // Compares how yes-or-no traits are read with the slow model in trial.tests. There are so few
 // wordings that each is tried, and none is drawn.
-import ./samples { kept }
+import ./samples { hedgerow_csv, kept, listed_in }
 import ./species_file
 import ./trial { Trial, Wording }
 
@@ -98,4 +98,10 @@ test "a no that's a state still takes words back, has kinds, and may be shared b
   )
 
   expect kept(flora, text).has(fitting)
+}
+
+test "among ordinary states, the words for no are one state" {
+  file = hedgerow_csv.replace("yes", "curved").replace("vine,no", "vine,absent")
+  expect listed_in(file, each("No thorns", "Thorns absent"))
+    == ["Ground ivy", "Ivy", "Balsam", "Buddleia"]
 }

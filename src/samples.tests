@@ -1,6 +1,7 @@
 // Species files, keys and the plants that they list, for other modules' tests.
 import ./draft { Draft }
 import ./key { Choice, Destination, Key, Term }
+import ./messages
 import ./outlook { Outlook }
 import ./profile
 import ./reading
@@ -103,4 +104,17 @@ fn names_at(written: Draft, choice: Size) -> List<Text> {
 // with hundreds of plants.
 pub fn kept(known: Species, text: Str, definitions: [Definition] = []) -> List<Size> {
   profile.possible_plants(known.plants, reading.read(text, known.traits, definitions).statements())
+}
+
+// Returns the mistakes that are flagged at a first choice, which is written as for `key_of`.
+pub fn mistakes_in(file: Str, choice: Str) -> List<Text> {
+  messages.at_choice(draft_in(file, [choice, ""]), 0)
+    .filter(message => message.severity is :mistake)
+    .map(message => message.text)
+}
+
+// Returns what the path says, once the text has been typed into 1a.
+pub fn path_says(file: Str, text: Str) -> Text {
+  written = draft_in(file, [text, ""])
+  written.summary(written.stated_at(0, text.size)).join("; ")
 }

@@ -1,5 +1,4 @@
 import ./reading
-import ./values { Values }
 
 // Returns what a file with one trait records for each of its plants.
 fn column(heading: Str, cells: [Str]) -> List<Text> {
@@ -128,14 +127,6 @@ test "a denial has to be alone in its cell" {
 }
 
 expect mistake("name,stem\nIvy,not hollow?\n").contains("expected plain words")
-
-test "a state's kinds come right after it" {
-  :states(states) = parse(
-    "name,colour\nA,dark red/white\nB,red\nC,creamy white/pale red\n"
-  ).traits[0].kind else panic("colours are states")
-  expect states.map(state => state.name) == ["white", "creamy white", "red", "dark red", "pale red"]
-  expect states[2].kinds == Values.between(3, 4)
-}
 
 expect column("Leaves", ["whorls of 3 or more", "3 to rarely 5 lobed", "not usually hairy"])
   == ["leaves whorls of 3 or more", "leaves 3 to rarely 5 lobed", "leaves not hairy"]

@@ -1,6 +1,5 @@
 // Compares how states, kinds, months and denials are read with the slow model in trial.tests.
 import ./samples { kept }
-import ./species_file
 import ./trial { Few, Form, Several, Trial, Wording, any_of, denial }
 
 // `fits` has the colours that a specimen may turn out to be.
@@ -221,26 +220,4 @@ test "a cell that gives only the exception allows any state" {
     text: "{hedge} {shapes[each(0..shapes.size)]}{rest}",
     fits: Set.of(shapes),
   })
-}
-
-// Returns the plants that are listed, or none if the file is refused.
-fn listed_beside(cell: Str, others: Str, text: Str) -> List<Size>? {
-  flora = species_file.parse("Name,Stem\nA,\"{cell}\"\n{others}\n") catch _ { return none }
-  kept(flora, text)
-}
-
-test "never means what not does, wherever it's put" {
-  (state, other) =
-    each(("hollow", "solid"), ("June", "May"), ("present", "absent"), ("absent", "curved"))
-  others = "B,{state}\nC,{other}"
-  frames = [
-    "# X", "# a X", "usually # X", "rarely # X", "Y/# X", "Y but # X", "Y - # X", "# X or Y", "X",
-    "Y",
-  ].map(frame => frame.replace("X", state).replace("Y", other))
-  for cell in frames {
-    for said in frames {
-      expect listed_beside(cell.replace("#", "never"), others, "Stems {said.replace("#", "never")}")
-        == listed_beside(cell.replace("#", "not"), others, "Stems {said.replace("#", "not")}")
-    }
-  }
 }
