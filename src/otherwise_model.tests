@@ -4,12 +4,12 @@ import ./draft { Draft }
 import ./messages
 import ./offer
 import ./samples { draft_in }
+import ./trial { Few }
 
 const parts: List<Text> = ["Petals", "Sepals", "Bracts"]
 
 type Count = Int where 1 <= it <= 3
 type Part = Int where 0 <= it <= 2
-type Few<T> = List<T> where 1 <= it.size <= 3
 
 data Range { from: Count, to: Count }
 data Clause { part: Part, range: Range }

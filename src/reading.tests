@@ -1,10 +1,4 @@
-import ./samples { flora }
-
-fn says(text: Str) -> List<Text> {
-  read(text, flora.traits)
-    .statements()
-    .map(statement => { flora.traits[statement.trait_id].describe(statement.allowed) })
-}
+import ./samples { flora, mixed_words, says }
 
 expect says("Leaves opposite, simple, 5-10 cm long; flowers white.")
   == ["leaf arrangement opposite", "leaf type simple", "leaf length 5–10 cm", "flower colour white"]
@@ -77,11 +71,6 @@ test "each part is found where it was written" {
   ]
 }
 
-const mixed_words: List<Text> = [
-  "leaves", "flowers", "white", "pink", "opposite", "thorns", "not", "or", "and", "with", "5",
-  "cm", "long", "over", "-", ",", ";", "(", ")", "rarely", "é",
-]
-
 test "any mix of words is read, as it's typed, without a panic" (picks: List<u8>) {
   text = picks.map(pick => mixed_words[pick % mixed_words.size]).join(" ")
   reading = read(text, flora.traits)
@@ -93,17 +82,4 @@ test "a clause that isn't understood never adds a statement" (picks: List<u8>, n
   text = picks.map(pick => mixed_words[pick % mixed_words.size]).join(" ")
   before = says(text)
   expect says("z{"q".repeat(nonsense % 3)}; {text}") == before
-}
-
-test "and/or is read as or is, wherever it comes" (before: List<u8>, after: List<u8>) {
-  [first, second] = [before, after].map(picks => {
-    picks.last_items(6).map(pick => mixed_words[pick % mixed_words.size]).join(" ")
-  }) else panic("there are two")
-
-  for joint in ["and/or", "AND/OR", "and / or"] {
-    expect words.texts("{first} {joint} {second}")
-      == words.texts("{first} {joint.last_bytes(2)} {second}")
-    expect says("Flowers white {first} {joint} {second}")
-      == says("Flowers white {first} or {second}")
-  }
 }

@@ -118,3 +118,24 @@ pub fn path_says(file: Str, text: Str) -> Text {
   written = draft_in(file, [text, ""])
   written.summary(written.stated_at(0, text.size)).join("; ")
 }
+
+// Returns what a description states of the example's traits.
+pub fn says(text: Str) -> List<Text> {
+  reading.read(text, flora.traits)
+    .statements()
+    .map(statement => { flora.traits[statement.trait_id].describe(statement.allowed) })
+}
+
+// Drawn descriptions are made from these.
+pub const mixed_words: List<Text> = [
+  "leaves", "flowers", "white", "pink", "opposite", "thorns", "not", "or", "and", "with", "5",
+  "cm", "long", "over", "-", ",", ";", "(", ")", "rarely", "é",
+]
+
+// Returns what a file with one trait records for each of its plants.
+pub fn recorded(heading: Str, cells: [Str]) -> List<Text> {
+  var text = "name,{heading}\n"
+  for at, cell in cells { text.add("plant {at},\"{cell}\"\n") }
+  found = species_file.parse(text)
+  found.plants.map(plant => found.traits[0].describe(plant.record.get(0) else return "unknown"))
+}

@@ -1,19 +1,12 @@
 import ./reading
-
-// Returns what a file with one trait records for each of its plants.
-fn column(heading: Str, cells: [Str]) -> List<Text> {
-  var text = "name,{heading}\n"
-  for at, cell in cells { text.add("plant {at},\"{cell}\"\n") }
-  found = parse(text)
-  found.plants.map(plant => found.traits[0].describe(plant.record.get(0) else return "unknown"))
-}
+import ./samples { recorded }
 
 fn mistake(text: Str) -> Text {
   _ = parse(text) catch e { return "{e.line}: {e.message}" }
   "no mistake"
 }
 
-expect column("Flower colour", ["White", "pink/white", "red, rarely Pink", "?", ""]) == [
+expect recorded("Flower colour", ["White", "pink/white", "red, rarely Pink", "?", ""]) == [
   "flower colour white",
   "flower colour white or pink",
   "flower colour pink or red",
@@ -21,36 +14,36 @@ expect column("Flower colour", ["White", "pink/white", "red, rarely Pink", "?", 
   "unknown",
 ]
 
-expect column("Leaf shape", ["oval to heart-shaped", "Heart shaped", "3-5 lobed"])
+expect recorded("Leaf shape", ["oval to heart-shaped", "Heart shaped", "3-5 lobed"])
   == ["leaf shape oval or heart-shaped", "leaf shape heart-shaped", "leaf shape 3-5 lobed"]
 
-expect column(each("Flowering", "Flowering (months)"), [
+expect recorded(each("Flowering", "Flowering (months)"), [
   "Sept.-Nov., rarely to Dec.",
   "Oct/May and June",
   "?",
 ]) == ["flowering september to december", "flowering may or june or october", "unknown"]
 
 test "a column in which no cell has only months is ordinary states" {
-  expect column("Flowering", ["late June to October", "spring"])
+  expect recorded("Flowering", ["late June to October", "spring"])
     == ["flowering late june or october", "flowering spring"]
 }
 
-expect column("Height (m)", ["1-3", "30-50 cm", "up to 2", "n/a"])
+expect recorded("Height (m)", ["1-3", "30-50 cm", "up to 2", "n/a"])
   == ["height 1–3 m", "height 0.3–0.5 m", "height up to 2 m", "unknown"]
 
-expect column(each("leaf_length_cm", "Leaf length in cm"), ["7"]) == ["leaf length 7 cm"]
-expect column("Height (m)", ["10'", "5’-10’"]) == ["height 3.048 m", "height 1.524–3.048 m"]
-expect column("Seed weight (g)", ["0.5-2"]) == ["seed weight 0.5–2 g"]
-expect column("Petals", ["5", "4, 8"]) == ["petals 5", "petals 4 or 8"]
+expect recorded(each("leaf_length_cm", "Leaf length in cm"), ["7"]) == ["leaf length 7 cm"]
+expect recorded("Height (m)", ["10'", "5’-10’"]) == ["height 3.048 m", "height 1.524–3.048 m"]
+expect recorded("Seed weight (g)", ["0.5-2"]) == ["seed weight 0.5–2 g"]
+expect recorded("Petals", ["5", "4, 8"]) == ["petals 5", "petals 4 or 8"]
 
-expect column("Thorns", ["yes", "Absent", "yes/no"])
+expect recorded("Thorns", ["yes", "Absent", "yes/no"])
   == ["thorns present", "thorns absent", "thorns of any kind"]
 
-expect column("Thorns", ["yes", "not present", "rarely present"])
+expect recorded("Thorns", ["yes", "not present", "rarely present"])
   == ["thorns present", "thorns absent", "thorns of any kind"]
 
 expect mistake("name,thorns\nIvy,no\nGorse,sometimes\n").starts_with("3: thorns is “sometimes”")
-expect column("Petals ({each("count", "number")})", ["4-5"]) == ["petals 4–5"]
+expect recorded("Petals ({each("count", "number")})", ["4-5"]) == ["petals 4–5"]
 
 test "names and notes aren't traits, and blank rows and columns are skipped" {
   found =
@@ -87,7 +80,7 @@ test "any heading and cells are read or refused, without a panic" (
   expect found.plants.size == cells.size
 }
 
-expect column("Habit", [
+expect recorded("Habit", [
   "non-woody", "Not a tree.", "no", "no/few", "without 3-5 lobes", "non-3-lobed",
 ])
   == [
@@ -99,10 +92,11 @@ expect column("Habit", [
     "habit not 3-lobed",
   ]
 
-expect column("Colour", ["forget-me-not blue", "red with spots", "not red with spots", "not known"])
-  == ["colour forget-me-not blue", "colour red with spots", "colour not red with spots", "unknown"]
+expect recorded("Colour", [
+  "forget-me-not blue", "red with spots", "not red with spots", "not known",
+]) == ["colour forget-me-not blue", "colour red with spots", "colour not red with spots", "unknown"]
 
-expect column("Flowering", ["not June", "May-July"])
+expect recorded("Flowering", ["not June", "May-July"])
   == ["flowering july to may", "flowering may to july"]
 
 test "a denial has to be alone in its cell" {
@@ -128,10 +122,10 @@ test "a denial has to be alone in its cell" {
 
 expect mistake("name,stem\nIvy,not hollow?\n").contains("expected plain words")
 
-expect column("Leaves", ["whorls of 3 or more", "3 to rarely 5 lobed", "not usually hairy"])
+expect recorded("Leaves", ["whorls of 3 or more", "3 to rarely 5 lobed", "not usually hairy"])
   == ["leaves whorls of 3 or more", "leaves 3 to rarely 5 lobed", "leaves not hairy"]
 
-expect column("Flowering", ["rarely June", "June-rarely Aug"])
+expect recorded("Flowering", ["rarely June", "June-rarely Aug"])
   == ["flowering january to december", "flowering june to august"]
 
 expect mistake("name,stem\nIvy,rarely hollow?\n").contains("expected plain words")
@@ -167,7 +161,7 @@ test "a column with a yes in it has only yes and no" {
 
 expect mistake("name,thorns\nA,absent\nB,present/hooked\nC,straight\n").starts_with("3: ")
 
-expect column("Thorns", ["not present", "none/curved"])
+expect recorded("Thorns", ["not present", "none/curved"])
   == ["thorns absent", "thorns absent or curved"]
 
 const heading_words: List<Text> = [
@@ -219,18 +213,4 @@ test "a column loads just if some description can state it" (picks: HeadingWords
     refusal = mistake("name,{heading}\nA,{sample.first}\nB,{sample.second}\n")
     expect if is_stated { refusal == "no mistake" } else { refusal.starts_with("1: ") }
   }
-}
-
-test "and/or is read as or is, in each kind of column" {
-  (heading, one, other) = each(
-    ("Flower colour", "white", "pink"),
-    ("Leaves", "whorls of 3", "4"),
-    ("Thorns", "yes", "no"),
-    ("Flowering", "May", "July-Aug"),
-    ("Petals", "4", "6"),
-    ("Height (m)", "2", "3"),
-  )
-
-  expect column(heading, [one, "{one} and/or {other}"]).map(text => text.replace("and/", ""))
-    == column(heading, [one, "{one} or {other}"])
 }

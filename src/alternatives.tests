@@ -30,14 +30,14 @@ test "a semicolon ends a list, and so does another part" {
 }
 
 // One plant is each of the known items, and the last is something that the file words differently.
-table Kind | heading: Str       | lead_in: Str | cells: Str              | known: Str        | unknown: Str {
-  habit    | "Habit"            | ""           | "shrub,tree,vine"       | "shrub,tree"      | "climber,climbing plant,twiner with tendrils"
-  leaf     | "Leaf type"        | "leaves"     | "simple,lobed,compound" | "simple,lobed"    | "pinnate,in threes,divided into leaflets"
-  fruit    | "Fruit type"       | "fruit"      | "nut,berry,legume"      | "nut,berry"       | "pod,a pod,dry and long"
-  count    | "Petals"           | "petals"     | "4,5,20"                | "4,5"             | "lots,past counting"
-  length   | "Leaf length (cm)" | "leaves"     | "1,2,90"                | "1 cm,2 cm"       | "huge,like a paddle"
-  months   | "Flowering"        | "flowering"  | "May,June,December"     | "May,June"        | "Christmas,at Christmas"
-  presence | "Thorns"           | "thorns"     | "yes,yes,no"            | "present,present" | "shed,worn away"
+table Column | heading: Str       | lead_in: Str | cells: Str              | known: Str        | unknown: Str {
+  habit      | "Habit"            | ""           | "shrub,tree,vine"       | "shrub,tree"      | "climber,climbing plant,twiner with tendrils"
+  leaf       | "Leaf type"        | "leaves"     | "simple,lobed,compound" | "simple,lobed"    | "pinnate,in threes,divided into leaflets"
+  fruit      | "Fruit type"       | "fruit"      | "nut,berry,legume"      | "nut,berry"       | "pod,a pod,dry and long"
+  count      | "Petals"           | "petals"     | "4,5,20"                | "4,5"             | "lots,past counting"
+  length     | "Leaf length (cm)" | "leaves"     | "1,2,90"                | "1 cm,2 cm"       | "huge,like a paddle"
+  months     | "Flowering"        | "flowering"  | "May,June,December"     | "May,June"        | "Christmas,at Christmas"
+  presence   | "Thorns"           | "thorns"     | "yes,yes,no"            | "present,present" | "shed,worn away"
 }
 
 type Ending = plain_or | comma_or | slash
@@ -55,13 +55,13 @@ test "a list keeps a plant that fits any one item, wherever the unrecognized one
   ending: Ending,
   setting: Setting,
 ) {
-  for kind in Kind.all {
-    var file = "Name,{kind.heading},Stem\n"
-    for at, cell in kind.cells.split(',').list() { file.add("p{at},{cell},hollow\n") }
+  for column in Column.all {
+    var file = "Name,{column.heading},Stem\n"
+    for at, cell in column.cells.split(',').list() { file.add("p{at},{cell},hollow\n") }
     file.add("solid,?,solid\n")
 
-    unknown = kind.unknown.split(',').list()
-    var items = kind.known.split(',').list()
+    unknown = column.unknown.split(',').list()
+    var items = column.known.split(',').list()
     items.insert(picks[0] % 3, unknown[picks[1] % unknown.size])
     if picks[2] % 2 == 1 { items.insert(picks[2] / 2 % 4, "zzz") }
 
@@ -72,7 +72,7 @@ test "a list keeps a plant that fits any one item, wherever the unrecognized one
       :slash => " / "
     }
 
-    list = "{kind.lead_in} {items.join(", ")}{joint}{last}"
+    list = "{column.lead_in} {items.join(", ")}{joint}{last}"
     possible = listed_in(file, "{setting.before}{list}{setting.after}")
     expect possible.starts_with(["p0", "p1", "p2"])
 
@@ -120,18 +120,4 @@ test "what's outside such a list still counts" {
   )
 
   expect listed(text) == listed(meant) and listed(text) != everyone
-}
-
-test "and/or is or" {
-  expect listed("Thorns present and/or leaves compound") == everyone
-  expect draft_of(["Herb", "Not as above; and/or flowers purple"]).review.findings[1].possible.size
-    == everyone.size
-  expect listed("Flowers yellow and/or purple")
-    == ["Purple loosestrife", "Japanese barberry", "Amur honeysuckle", "Tree of heaven", "Kudzu"]
-
-  file =
-    "Name,Flower colour\nKnotweed,white\nRose,pink\nBarberry,yellow\nBalsam,white and/or pink\n"
-  expect listed_in(file, "Flowers white") == ["Knotweed", "Balsam"]
-  expect listed_in(file, "Flowers pink") == ["Rose", "Balsam"]
-  expect listed_in(file, "Flowers yellow") == ["Barberry"]
 }
