@@ -18,7 +18,7 @@ Where the program is known to fall short of these, "Limits" in README.md says so
 ### The species file
 - The file is read once, at the start. An ending stores its plant's name, so renaming the plant there flags the ending.
 - A column that mixes numbers and words is refused, with its line. A column of states whose cells are all unknown loads under any plain heading, since no ending can contradict it.
-- In a cell, a comma, a semicolon or a slash is an "or", so "2, 3" metres includes 2.5 m. An "and" doesn't list numbers. Months with only spaces between them are a list, though in a description they aren't recognized.
+- In a cell, a comma, a semicolon or a slash is an "or", so "2, 3" metres includes 2.5 m. A comma or a slash straight between two digits isn't, and an "and" doesn't list numbers. Months with only spaces between them are a list, though in a description they aren't recognized.
 - A cell such as "pink or unknown" is as a blank one, so it doesn't make "pink" a state of its column.
 - The cell "white, rarely pink" is white or pink, with or without the comma. "Rarely pink", "sometimes pink" or "sometimes pink and white" by itself allows any colour.
 - In a yes-or-no column, "rarely present" or "usually yes" allows both. A cell says yes even if that's just one of its alternatives, so "present, hooked" is refused.
@@ -79,7 +79,7 @@ Where the program is known to fall short of these, "Limits" in README.md says so
 ### Editing and suggestions
 - An inserted pair is attached to a choice that led nowhere, or else starts out unattached. Putting a pair between a choice and its destination is a separate request, and the new pair's first choice then takes over the destination.
 - Removing a pair, or pointing a choice elsewhere, leaves the pairs beyond it in the key, unattached. They're checked as if their path began there.
-- The suggestion makes the larger side as small as it can, and counts a variable or unknown plant on both sides. With more than eight states or months it's an estimate, which tries every range of months. A measurement or a count is only ever cut in two at one place, so nothing is suggested between "4 or 8" and "5-6". A choice that it writes ends at once if it leaves one plant.
+- The suggestion makes the larger side as small as it can, and counts a variable or unknown plant on both sides. A choice that it writes ends at once if it leaves one plant.
 - Ctrl-T offers the opposite of a choice only if that makes just one statement.
 
 ### Saving and exiting
