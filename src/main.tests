@@ -549,3 +549,32 @@ test "a saved term called Otherwise is kept, but ignored with a warning" with sc
       == "! The term “Otherwise” is ignored, since its words are kept for a pair's second choice.\n"
   })
 }
+
+const readme: [u8] = embed "../README.md"
+const hedge_csv: [u8] = embed "../example/hedge.csv"
+
+// Does README.md have this text, as an indented block?
+fn is_in_readme(text: Str) -> Bool {
+  readme.contains(
+    text.lines().map(line => if line.is_empty() { "" } else { "    {line}" }).join("\n")
+  )
+}
+
+test "the example in README.md runs as it's shown" with scenarios {
+  with_files(() => {
+    write_file("plants.csv", hedge_csv)
+    editor = start_editor()
+    press(editor, "{f2}Hedge plants\rVine", "Possible: 1 of 3")
+    press(editor, "\r\r{down}Shrub", "Thorns present")
+    press(editor, ctrl_t, "3 of 3 plants keyed")
+    Stop.ctrl_q.apply(editor)
+
+    page = run_command("plants.csv key.json --print").stdout
+    expect page.starts_with("Hedge plants") and is_in_readme(page)
+    expect is_in_readme(hedge_csv.utf8_lossy())
+
+    write_file("key.json", key_file.encode(key_of(["Vine > Gorse", ""])))
+    flag = run_command("plants.csv key.json --check").stdout.lines()[0]
+    expect flag.starts_with("✗ ") and readme.contains(flag.trim_prefix("✗ "))
+  })
+}
