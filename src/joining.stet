@@ -17,6 +17,8 @@ data Found {
   listed: Values,
   lengths: List<Value?>,
   is_negated: Bool,
+  // This is what `makes_list` says of its last phrase.
+  is_list: Bool,
   may_be_of_a_part: Bool,
 }
 
@@ -48,6 +50,7 @@ fn Reader.found_in(self, piece: Piece, meaning: Meaning, traits: [Trait]) -> Fou
     listed: meaning.listed,
     lengths: meaning.lengths,
     is_negated: meaning.is_negated,
+    is_list: makes_list(texts, stated_trait.kind) or makes_list(meant, stated_trait.kind),
     may_be_of_a_part: @has_named_part and phrase.assumes_whole_height(texts + meant, stated_trait),
   }
 }
@@ -61,13 +64,12 @@ fn Reader.can_join(self, piece: Piece, next: Found) -> Bool {
 
 // Adds what the piece states, in place of the statements before it that it's an alternative to.
 fn Reader.join(edit self, take found: Found, piece: Piece, take subject: Subject, kind: Kind) {
-  is_list = makes_list(piece.texts(), kind) or makes_list(found.meant, kind)
-  link = @link_of(found, is_list, kind)
+  link = @link_of(found, kind)
   var next = found
-  while @link_of(next, is_list, kind) is :joined { next.take_in(@found.remove(@found.size - 1)) }
+  while @link_of(next, kind) is :joined { next.take_in(@found.remove(@found.size - 1)) }
 
   // The "or" in "2 m, or 3 m" joins two lengths, though they're in different phrases.
-  if is_list and not next.is_negated {
+  if next.is_list and not next.is_negated {
     next.statement.allowed = amounts.with_between(next.statement.allowed, next.lengths)
   }
 
@@ -85,10 +87,10 @@ fn makes_list(texts: [Text], kind: Kind) -> Bool {
   at == 0 or kind is not :measured(_) or texts[at..].any(word => words.is_number(word))
 }
 
-fn Reader.link_of(self, next: Found, is_list: Bool, kind: Kind) -> Link {
+fn Reader.link_of(self, next: Found, kind: Kind) -> Link {
   last = @found.last() else return :apart
   if not next.may_continue(last) { return :apart }
-  if is_list or not last.listed.overlaps(next.listed) { return :joined }
+  if next.is_list or not last.listed.overlaps(next.listed) { return :joined }
   if kind is :states(_) { :narrowing } else { :apart }
 }
 

@@ -80,6 +80,7 @@ fn Reader.doubts_opposite(self, opposite: Stated, traits: [Trait]) -> Bool {
       listed: Values {},
       lengths: [],
       is_negated: true,
+      is_list: false,
       may_be_of_a_part: false,
     }
 

@@ -24,8 +24,10 @@ pub fn parse(text: Str) -> Species {
     invariant every plant in plants { is_record_of(plant, traits) }
 
     heading = top.cells[column]
+    if headings.is_remarks(heading) { continue }
+
     known = known_cells(body, column)
-    if headings.is_remarks(heading) or (heading.is_empty() and known.is_empty()) { continue }
+    if heading.is_empty() and known.is_empty() { continue }
 
     column_trait = headings.read(heading, known)
     if column_trait.words.is_empty() or column_trait.words.any(word => words.is_mark(word)) {
