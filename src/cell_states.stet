@@ -49,6 +49,7 @@ pub fn split(text: Str, written: [Word]) -> List<CellState> {
 fn denial_size(named: [Word]) -> Size {
   if named.size < 2 or not vocabulary.is_cell_denial(named[0].text) { return 0 }
 
+  // A cell may also say "without any hairs".
   has_article = named.size > 2 and (vocabulary.is_article(named[1].text) or named[1].text == "any")
   if has_article { 2 } else { 1 }
 }

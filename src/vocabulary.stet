@@ -41,7 +41,8 @@ pub fn is_denial(word: Str) -> Bool {
   is_cell_denial(word) or is_denial_in_name(word) or word == "none"
 }
 
-// Fewer words deny a state in a cell. There "none" is itself a state, and the next two are in one.
+// Fewer words deny a state in a cell. There "none" is itself a state, and "neither" or "lacking"
+// may be part of one's name.
 pub fn is_cell_denial(word: Str) -> Bool { word is "not" | "never" | "non" | "no" | "without" }
 
 // The cell "lacking hairs" names a state of its own, but not one that's a kind of "hairs".
@@ -89,7 +90,7 @@ pub fn begins_detail(word: Str) -> Bool { word is "with" | "without" | "at" | "o
 
 pub fn is_article(word: Str) -> Bool { is_indefinite_article(word) or word == "the" }
 
-// Only these may come before a term, as in "not a climber".
+// A term may follow one of these, as in "not a climber", but isn't recognized after "the".
 pub fn is_indefinite_article(word: Str) -> Bool { word is "a" | "an" }
 
 // What a cell's alternatives are taken to be. Any cell is first searched for a word for unknown.
